@@ -1,0 +1,66 @@
+// Where each page is permitted to live.
+//
+// Memory is a row of main buckets, followed by as many overflow buckets. One hash of a page picks
+// its main bucket, and further hashes pick its candidates among the overflow buckets. A choice
+// number counts through the main bucket's frames, and then through each candidate's in turn.
+import splitmix
+
+pub const max_frames = 1 << 32
+
+// A virtual address divided by the page size.
+pub type Page = u64
+
+pub type BucketCount = Int where 1 <= it <= max_frames
+pub type MainFrames = Int where 1 <= it <= 65_536
+pub type OverflowFrames = Int where 0 <= it <= 65_536
+pub type CandidateCount = Int where 1 <= it <= 256
+
+pub data Layout {
+  buckets: BucketCount,             // of each kind
+  main_frames: MainFrames,          // in one main bucket
+  overflow_frames: OverflowFrames,  // in one overflow bucket
+  candidates: CandidateCount,       // overflow buckets for each page
+  seed: u64 = 0,
+}
+
+pub fn Layout.frame_count(self) -> Size { @overflow_area() + @buckets * @overflow_frames }
+
+// The first frame of the first overflow bucket.
+pub fn Layout.overflow_area(self) -> Size { @buckets * @main_frames }
+
+pub fn Layout.choice_count(self) -> Size { @main_frames + @candidates * @overflow_frames }
+
+// The first frame of the page's main bucket.
+pub fn Layout.main_start(self, page: Page) -> Size {
+  claim result + @main_frames <= @overflow_area()
+
+  @bucket(page, 0) * @main_frames
+}
+
+// The first frame of one of the page's overflow buckets.
+pub fn Layout.candidate_start(self, page: Page, candidate: Size) -> Size {
+  require candidate < @candidates
+  claim @overflow_area() <= result and result + @overflow_frames <= @frame_count()
+
+  @overflow_area() + @bucket(page, 1 + candidate) * @overflow_frames
+}
+
+// Translates as the hardware would, from nothing but the page and its choice number.
+pub fn Layout.frame_of(self, page: Page, choice: Size) -> Size {
+  require choice < @choice_count()
+  claim result < @frame_count()
+  claim (result < @overflow_area()) == (choice < @main_frames)
+
+  if choice < @main_frames { return @main_start(page) + choice }
+  past_main = choice - @main_frames
+  @candidate_start(page, past_main / @overflow_frames) + past_main % @overflow_frames
+}
+
+// Applies one of a family of hash functions. The seed is mixed first, or neighboring seeds would
+// give the same buckets to neighboring pages.
+fn Layout.bucket(self, page: Page, function: Size) -> Size {
+  claim result < @buckets
+
+  salt = splitmix.mix(@seed) +% (u64(function) + 1) *% splitmix.increment
+  Int(splitmix.mix(page +% salt).mul_high(u64(@buckets)))
+}
