@@ -56,6 +56,16 @@ pub fn Layout.frame_of(self, page: Page, choice: Size) -> Size {
   @candidate_start(page, past_main / @overflow_frames) + past_main % @overflow_frames
 }
 
+// The choice number for a slot of one of a page's overflow buckets.
+pub fn Layout.overflow_choice(self, candidate: Size, slot: Size) -> Size {
+  require candidate < @candidates, slot < @overflow_frames
+  claim @main_frames <= result < @choice_count()
+  claim (result - @main_frames) / @overflow_frames == candidate
+  claim (result - @main_frames) % @overflow_frames == slot
+
+  @main_frames + candidate * @overflow_frames + slot
+}
+
 // Applies one of a family of hash functions. The seed is mixed first, or neighboring seeds would
 // give the same buckets to neighboring pages.
 fn Layout.bucket(self, page: Page, function: Size) -> Size {
