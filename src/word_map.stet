@@ -1,0 +1,66 @@
+// A sparse array of 64-bit words, all of which start as zero.
+//
+// It's a hash table with linear probing, which stores only the words that aren't zero. Unlike the
+// standard Map, it finds a word in one cache line, and can be asked to fetch that line early.
+import splitmix
+
+// A slot is empty if its word is zero.
+data Slot { key: u64 = 0, word: u64 = 0 }
+
+// The number of slots is a power of two, and at most half are used.
+pub type WordMap { slots: List<Slot>, used: Size }
+
+pub fn WordMap.new() -> WordMap { WordMap { slots: List.filled(4, Slot {}), used: 0 } }
+
+pub fn WordMap.prefetch(self, key: u64) { @slots.prefetch(@home(key)) }
+
+pub fn WordMap.get(self, key: u64) -> u64 { @slots[@position(key)].word }
+
+pub fn WordMap.set(edit self, key: u64, word: u64) {
+  at = @position(key)
+  is_stored = @slots[at].word != 0
+  if word == 0 {
+    if is_stored { @remove_at(at) }
+    return
+  }
+
+  @slots[at] = Slot { key, word }
+  if not is_stored { @used += 1 }
+  if @used > @slots.size / 2 { @grow() }
+}
+
+fn WordMap.home(self, key: u64) -> Int { Int(splitmix.mix(key).mul_high(u64(@slots.size))) }
+
+// Positions go round in a ring.
+fn WordMap.wrapped(self, at: Int) -> Int { at & (@slots.size - 1) }
+
+// Finds the key's slot, or else the empty one where it would go.
+fn WordMap.position(self, key: u64) -> Int {
+  var at = @home(key)
+  while @slots[at].key != key and @slots[at].word != 0 { at = @wrapped(at + 1) }
+  at
+}
+
+// Moves later slots back into the gap, so that no search stops short of its key.
+fn WordMap.remove_at(edit self, removed: Int) {
+  var gap = removed, at = @wrapped(removed + 1)
+  while @slots[at].word != 0 {
+    if @wrapped(at - @home(@slots[at].key)) >= @wrapped(at - gap) {
+      @slots[gap] = @slots[at]
+      gap = at
+    }
+
+    at = @wrapped(at + 1)
+  }
+
+  @slots[gap] = Slot {}
+  @used -= 1
+}
+
+fn WordMap.grow(edit self) {
+  larger = List.filled(2 * @slots.size, Slot {})
+  smaller = replace(edit @slots, larger)
+  for slot in smaller {
+    if slot.word != 0 { @slots[@position(slot.key)] = slot }
+  }
+}
