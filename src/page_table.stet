@@ -1,0 +1,62 @@
+// The choice number of each page that's in memory.
+//
+// An entry covers an aligned run of virtual pages, and holds their choice numbers packed side by
+// side. One that's wider than 64 bits takes several words. No frame number is stored.
+import ./layout { Page }
+import ./packing { Field, Width }
+import ./word_map { WordMap }
+
+pub type PagesPerEntry = Int
+  where 1 <= it <= 4096 and u64(it).is_power_of_two(), "must be a power of two, from 1 to 4096"
+
+// The logarithm of a number of pages.
+type Shift = Int where 0 <= it < 64
+
+pub type PageTable {
+  pub readonly width: Width,
+  entry_shift: Shift,
+  word_shift: Shift,
+  words: WordMap,
+}
+
+pub fn PageTable.new(choice_count: Size, pages_per_entry: PagesPerEntry) -> PageTable {
+  width = packing.width_for(choice_count)
+  pages_per_word = min(pages_per_entry, 64 / width)
+  PageTable {
+    width,
+    entry_shift: floor_log2(pages_per_entry),
+    word_shift: floor_log2(pages_per_word),
+    words: WordMap(),
+  }
+}
+
+// The number of the entry that covers a page.
+pub fn PageTable.entry_of(self, page: Page) -> u64 { page >> @entry_shift }
+
+pub fn PageTable.prefetch(self, page: Page) { @words.prefetch(page >> @word_shift) }
+
+pub fn PageTable.get(self, page: Page) -> Size? {
+  @field(page).get(@words.get(page >> @word_shift))
+}
+
+pub fn PageTable.set(edit self, page: Page, choice: Size?) {
+  key = page >> @word_shift
+  @words.set(key, @field(page).set(@words.get(key), choice))
+}
+
+// Whether none of an entry's pages is in memory.
+pub fn PageTable.is_blank(self, entry: u64) -> Bool {
+  words_per_entry = u64(1) << (@entry_shift - @word_shift)
+  for offset in 0..words_per_entry {
+    if @words.get(entry * words_per_entry + offset) != 0 { return false }
+  }
+
+  true
+}
+
+fn PageTable.field(self, page: Page) -> Field {
+  position = page & ((u64(1) << @word_shift) - 1)
+  Field { start: Int(position) * @width, width: @width }
+}
+
+fn floor_log2(n: Size) -> Shift { u64(n).bit_width() - 1 }

@@ -1,0 +1,26 @@
+test "an entry's choice numbers share a word" {
+  var pages = PageTable(104, 4)
+  pages.set(8, 0)
+  pages.set(11, 103)
+  expect pages.words.get(2) == 0b1101000_0000000_0000000_0000001
+  expect pages.entry_of(8) == 2 and pages.entry_of(11) == 2 and pages.entry_of(12) == 3
+}
+
+test "it agrees with a plain map" (changes: List<(u8, u32?)>) {
+  choice_count = each(1, 104, 300, 1 << 32)
+  pages_per_entry = each(1, 8, 64)
+  first = each(u64(0), u64.max_value() - 255)
+  var pages = PageTable(choice_count, pages_per_entry), plain = Map<Page, Size>()
+  for (offset, number) in changes {
+    page = first + offset
+    choice: Size? = if number is some(n) { Int(n) % choice_count } else { none }
+    pages.set(page, choice)
+    if choice is some(present) { plain[page] = present } else { _ = plain.swap_remove(page) }
+  }
+
+  entries = Set.of(plain.keys().map(page => page / u64(pages_per_entry)))
+  for page in first..=first + 255 {
+    expect pages.get(page) == plain.get(page)
+    expect pages.is_blank(pages.entry_of(page)) != entries.has(page / u64(pages_per_entry))
+  }
+}
