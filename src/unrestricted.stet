@@ -3,7 +3,7 @@
 // Once it's full, it evicts the least recently used page of all. A linked list would cost every
 // access three cache misses, so it sorts the frames by age now and then instead. A sort lasts until
 // each frame has been touched or replaced, which takes at least one access per frame.
-import ./frames { Admission, Frame, Time }
+import ./frames { Admission, Frame, Memory, Time }
 import ./layout { Page }
 
 // A frame's last use, as of the latest sort.
@@ -15,23 +15,25 @@ pub type Unrestricted {
   ages: List<Age>,  // with the oldest last
 }
 
+pub Unrestricted is Memory {
+  fn choice_count(self) -> Size { @frames.size }
+
+  // Brings in a page that isn't in memory.
+  fn admit(edit self, page: Page, now: Time) -> Admission {
+    choice = if @used < @frames.size { @used } else { @least_recent() }
+    before = replace(edit @frames[choice], Frame { page, last_used: now })
+    if before.is_free() { @used += 1 }
+    Admission { choice, evicted: before.occupant() }
+  }
+
+  // Records an access to a page that's in memory.
+  fn touch(edit self, page: Page, choice: Size, now: Time) { @frames[choice].touch(page, now) }
+}
+
 pub fn Unrestricted.new(frame_count: Size) -> Unrestricted {
   require frame_count > 0
 
   Unrestricted { frames: List.filled(frame_count, Frame {}), used: 0, ages: [] }
-}
-
-// Brings in a page that isn't in memory.
-pub fn Unrestricted.admit(edit self, page: Page, now: Time) -> Admission {
-  choice = if @used < @frames.size { @used } else { @least_recent() }
-  before = replace(edit @frames[choice], Frame { page, last_used: now })
-  if before.is_free() { @used += 1 }
-  Admission { choice, evicted: before.occupant() }
-}
-
-// Records an access to a page that's in memory.
-pub fn Unrestricted.touch(edit self, page: Page, choice: Size, now: Time) {
-  @frames[choice].touch(page, now)
 }
 
 // A frame that was used after the sort is newer than all that weren't, so it's passed over.

@@ -1,0 +1,141 @@
+import random
+import ./iceberg { Iceberg }
+import ./layout { Layout }
+import ./unrestricted { Unrestricted }
+
+test "a short trace, worked by hand" {
+  layout = Layout { buckets: 1, main_frames: 2, overflow_frames: 1, candidates: 1 }
+  var machine = Machine(Iceberg(layout), Buffer(1, 1), 2)
+  expect machine.access(0) == Event { outcome: :fault, choice: 0 }
+  expect machine.access(1) == Event { outcome: :fault, choice: 1 }
+  expect machine.access(0) == Event { outcome: :hit, choice: 0 }
+  expect machine.access(2) == Event { outcome: :fault, choice: 2 }
+
+  // One miss loads the choice numbers of both pages.
+  expect machine.access(0) == Event { outcome: :miss, choice: 0 }
+  expect machine.access(1) == Event { outcome: :hit, choice: 1 }
+
+  expect machine.access(4) == Event { outcome: :fault, choice: 2, evicted: 2 }
+  expect machine.access(2) == Event { outcome: :fault, choice: 0, evicted: 0 }
+  first_eviction = FirstEviction { access: 7, resident: 3 }
+  expect machine.counts
+    == Counts { accesses: 8, misses: 6, faults: 5, evictions: 2, first_eviction }
+}
+
+// A slow, plain machine. It packs nothing, and each buffered entry has its own copy of which pages
+// it maps. It's told each page's buckets, and shares no other code with the real one.
+type Model {
+  frames: List<Page?>,
+  sets: List<List<List<Page>>>,  // each set's entries, with the oldest first
+  ways: Size,
+  pages_per_entry: u64,
+  history: List<Page> = [],
+}
+
+fn Model.new(frame_count: Size, shape: BufferShape, pages_per_entry: Size) -> Model {
+  Model {
+    frames: List.filled(frame_count, none),
+    sets: List.filled(shape.sets, []),
+    ways: shape.ways,
+    pages_per_entry: u64(pages_per_entry),
+  }
+}
+
+// `buckets` lists the frames of the page's main bucket, and then of each candidate.
+fn Model.access(edit self, page: Page, buckets: [List<Int>]) -> Event {
+  @history.push(page)
+  outcome: Outcome = if @sets.flatten().flatten().has(page) {
+    :hit
+  } else if @frames.has(page) {
+    :miss
+  } else {
+    :fault
+  }
+
+  frame = @frames.find(page) else @frame_for_newcomer(buckets)
+  evicted = if outcome is :fault { replace(edit @frames[frame], page) } else { none }
+  for edit set in @sets {
+    for edit entry in set { entry.retain(mapped => evicted != mapped) }
+    set.retain(entry => not entry.is_empty())
+  }
+
+  @load_entry(page / @pages_per_entry)
+  choice = buckets.flatten().find(frame) else panic("the frame is a permitted one")
+  Event { outcome, choice, evicted }
+}
+
+fn Model.frame_for_newcomer(self, buckets: [List<Int>]) -> Int {
+  free = buckets.map(bucket => bucket.filter(frame => @frames[frame] is none))
+  if free[0].first() is some(frame) { return frame }
+  if free[1..].sorted_by(frames => -frames.size).flatten().first() is some(frame) { return frame }
+  buckets.flatten().sorted_by(frame => @last_use(frame))[0]
+}
+
+fn Model.last_use(self, frame: Int) -> Int {
+  @history.find_last_where(page => @frames[frame] == page) else panic("the frame is occupied")
+}
+
+fn Model.load_entry(edit self, number: u64) {
+  covered = @frames.filter_map(page => page).filter(page => page / @pages_per_entry == number)
+  edit set = @sets[number % u64(@sets.size)]
+  set.retain(entry => entry[0] / @pages_per_entry != number)
+  set.push(covered)
+  if set.size > @ways { _ = set.remove(0) }
+}
+
+type Few = Int where 1 <= it <= 4
+data BufferShape { sets: Few, ways: Few }
+
+// A trace over a few more pages than fit, some of which are at the very top of the address space.
+fn crowded_trace(frame_count: Size, seed: u64) -> List<Page> {
+  var rng = random.new(seed)
+  page_count = rng.between(frame_count, 2 * frame_count + 2)
+  List.filled_by(150, _ => u64(rng.below(page_count)) -% 3)
+}
+
+fn frames_from(start: Size, count: Size) -> List<Int> { List.filled_by(count, i => start + i) }
+
+fn buckets_of(layout: Layout, page: Page) -> List<List<Int>> {
+  var buckets: List<List<Int>> = [frames_from(layout.main_start(page), layout.main_frames)]
+  for candidate in 0..layout.candidates {
+    buckets.push(frames_from(layout.candidate_start(page, candidate), layout.overflow_frames))
+  }
+
+  buckets
+}
+
+test "the hashed machine agrees with the model at every access" (
+  sizes: (Few, Few, Few, Few),
+  shape: BufferShape,
+  packing: Few,
+  seed: u64,
+) {
+  (buckets, main_frames, overflow, candidates) = sizes
+  layout = Layout { buckets, main_frames, overflow_frames: overflow - 1, candidates, seed }
+  pages_per_entry = [1, 2, 4, 32][packing - 1]
+  var machine =
+    Machine(Iceberg(layout), Buffer(shape.sets * shape.ways, shape.ways), pages_per_entry)
+  var model = Model(layout.frame_count(), shape, pages_per_entry)
+  for page in crowded_trace(layout.frame_count(), seed) {
+    event = machine.access(page)
+    expect event == model.access(page, buckets_of(layout, page))
+    resident = model.frames.count(frame => frame is not none)
+    expect machine.counts.resident() == resident
+    if event.evicted is not none and machine.counts.evictions == 1 {
+      expect machine.counts.first_eviction == FirstEviction { access: model.history.size, resident }
+    }
+  }
+}
+
+test "the conventional machine agrees with the model at every access" (
+  sizes: (Few, Few),
+  shape: BufferShape,
+  seed: u64,
+) {
+  frame_count = sizes.0 * sizes.1
+  var machine = Machine(Unrestricted(frame_count), Buffer(shape.sets * shape.ways, shape.ways), 1)
+  var model = Model(frame_count, shape, 1)
+  for page in crowded_trace(frame_count, seed) {
+    expect machine.access(page) == model.access(page, [frames_from(0, frame_count)])
+  }
+}
