@@ -1,0 +1,93 @@
+// The two formats of a trace.
+//
+// Text has one access on each line, as `[KIND] ADDRESS[,SIZE]`, with the address in hexadecimal.
+// That covers what Valgrind's Lackey writes. Binary has 8 little-endian bytes for each address.
+
+// No trace can crash the decoder.
+must not panic
+
+pub type Format = text | binary
+
+// A trace is decoded in blocks of this size, so no line can be longer.
+pub const block_bytes = 1 << 20
+
+pub type Damage = bad_line(Size) | long_line(Size) | partial_address
+
+const blanks = ascii_set(" \t\r")
+const digits = ascii_set("0123456789")
+
+// An instruction fetch, load, store, modify, read or write. They're all translated alike.
+const kinds = ascii_set("ILSMRW")
+
+// How much of a block was decoded. The rest has to begin the next one.
+pub data Progress { bytes: Size, lines: Size = 0 }
+
+// Adds a block's addresses to the list. Only the last block of a trace is shorter than
+// `block_bytes`. A failure gives the index of its line within the block.
+pub fn decode(format: Format, block: [u8], edit addresses: List<u64>) -> Progress {
+  require block.size <= block_bytes
+  claim if succeeds { result.bytes <= block.size }
+
+  // The reader never gets stuck, and never leaves out the end of the trace.
+  claim if succeeds {
+    if block.size < block_bytes { result.bytes == block.size } else { result.bytes > 0 }
+  }
+
+  match format {
+    :text => decode_text(whole_lines(block), edit addresses)
+    :binary => decode_binary(block, edit addresses)
+  }
+}
+
+fn decode_binary(block: [u8], edit addresses: List<u64>) -> Progress {
+  if block.size % 8 != 0 { fail Damage.partial_address }
+  for i in 0..block.size / 8 { addresses.push(block.load_le64(8 * i)) }
+  Progress { bytes: block.size }
+}
+
+fn whole_lines(block: [u8]) -> [u8] {
+  if block.size < block_bytes { return block }
+  last_newline = block.find_last('\n') else fail Damage.long_line(0)
+  block[..last_newline + 1]
+}
+
+fn decode_text(text: [u8], edit addresses: List<u64>) -> Progress {
+  var at: Size = 0, lines: Size = 0
+  while at < text.size {
+    end = at + text[at..].find_or_end('\n')
+    line = text[at..end].trim()
+    if not is_comment(line) {
+      addresses.push(address_on(line) else fail Damage.bad_line(lines))
+    }
+
+    at = end + 1
+    lines += 1
+  }
+
+  Progress { bytes: text.size, lines }
+}
+
+// Valgrind begins its own messages with == or --.
+fn is_comment(line: [u8]) -> Bool { line is [] | ['#', ..] | ['=', '=', ..] | ['-', '-', ..] }
+
+fn address_on(line: [u8]) -> u64? {
+  has_kind = line is [kind, gap, ..] and kinds.has(kind) and blanks.has(gap)
+  (address, size) = line[if has_kind { line.skip(1, blanks) } else { 0 }..].cut(',')
+  if size is some(number) and (number.is_empty() or number.skip(0, digits) < number.size) {
+    return none
+  }
+
+  parse_hex(if address is ['0', 'x' | 'X', ..] { address[2..] } else { address })
+}
+
+// The standard `parse_digits` stops at 2^63, which is below a kernel's addresses.
+fn parse_hex(text: [u8]) -> u64? {
+  if text.is_empty() { return none }
+  var number = u64(0)
+  for byte in text {
+    if number >> 60 != 0 { return none }
+    number = (number << 4) | u64(try byte.to_digit(16))
+  }
+
+  number
+}
