@@ -1,0 +1,99 @@
+// What an experiment measured.
+import unicode
+import ./byte_size { ByteSize }
+import ./experiment { Experiment }
+import ./frames { Memory }
+import ./layout { Layout }
+import ./machine { Counts, Machine }
+
+pub data Report {
+  page_bytes: Int,
+  frames: Size,
+  layout: Layout,
+  entries: Size,
+  ways: Size,
+  hashed: Column,
+  conventional: Column,
+}
+
+// One machine's results.
+pub data Column { bits_per_page: Size, pages_per_entry: Size, counts: Counts }
+
+pub fn Report.of(experiment: Experiment) -> Report {
+  (setup, layout) = (experiment.setup, experiment.hashed.memory.layout)
+  Report {
+    page_bytes: setup.page_size.bytes,
+    frames: layout.frame_count(),
+    layout,
+    entries: setup.entries,
+    ways: setup.ways,
+    hashed: Column.of(experiment.hashed),
+    conventional: Column.of(experiment.conventional),
+  }
+}
+
+fn Column.of<M: Memory>(machine: Machine<M>) -> Column {
+  Column {
+    bits_per_page: machine.pages.width,
+    pages_per_entry: machine.pages.pages_per_entry(),
+    counts: machine.counts,
+  }
+}
+
+pub fn Report.text(self) -> Text { "{@settings_table()}\n{@results_table()}" }
+
+fn Report.settings_table(self) -> Text {
+  Layout { buckets, main_frames, overflow_frames, candidates, seed } = @layout
+  rows: List<List<Text>> = [
+    ["Frames", "{@frames.with_commas()} of size {ByteSize { bytes: @page_bytes }}"],
+    [
+      "Buckets",
+      "{buckets.with_commas()} x ({main_frames} main + {overflow_frames} overflow), seed {seed}",
+    ],
+    ["Choices", "{@layout.choice_count()} = {main_frames} + {candidates} x {overflow_frames}"],
+    ["Buffer", "{@entries.with_noun("entry", "entries")}, {@ways}-way"],
+    ["Accesses", @hashed.counts.accesses.with_commas()],
+  ]
+
+  unicode.format_table(rows, [])
+}
+
+fn Report.results_table(self) -> Text {
+  rows: List<List<Text>> = [
+    ["", "hashed", "conventional"],
+    @count_row("Bits per page", column => column.bits_per_page),
+    @count_row("Pages per entry", column => column.pages_per_entry),
+    @count_row("Bits per entry", column => column.bits_per_page * column.pages_per_entry),
+    @count_row("Buffer reach in pages", column => @entries * column.pages_per_entry),
+    @count_row("Buffer misses", column => column.counts.misses),
+    @row("Miss rate", counts => percent(counts.misses, counts.accesses)),
+    @count_row("Page faults", column => column.counts.faults),
+    @count_row("Evictions", column => column.counts.evictions),
+    @row("First eviction at access", counts => (try counts.first_eviction).access.with_commas()),
+    @row(
+      "Full at first eviction",
+      counts => percent((try counts.first_eviction).resident, @frames),
+    ),
+    @row("Full at the end", counts => percent(counts.resident(), @frames)),
+  ]
+
+  unicode.format_table(rows, [:left, :right, :right])
+}
+
+fn Report.count_row(self, title: Str, count: fn(Column) -> Int) -> List<Text> {
+  [title, count(@hashed).with_commas(), count(@conventional).with_commas()]
+}
+
+// A dash stands for a figure that doesn't exist in this run.
+fn Report.row(self, title: Str, cell: fn(Counts) -> Text?) -> List<Text> {
+  [title, cell(@hashed.counts) else "-", cell(@conventional.counts) else "-"]
+}
+
+// Rounds down, so that memory is never called 100% full while it has a free frame.
+fn percent(part: Size, whole: Size) -> Text? {
+  thousandths = try part.mul_div(100_000, whole, :floor)
+  "{thousandths / 1000}.{(thousandths % 1000).zero_pad(3)}%"
+}
+
+expect percent(1, 2000) == "0.050%" and percent(7, 7) == "100.000%" and percent(0, 0) is none
+expect percent(9_999_999, 10_000_000) == "99.999%"
