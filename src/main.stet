@@ -6,10 +6,12 @@ import ./experiment { Experiment, Setup }
 import ./report { Report }
 import ./trace_reader { BadTrace }
 import ./traces { Format }
+import ./workload { Workload }
 
 // Simulates iceberg hashing of pages to frames, and measures what the restriction costs.
 type Command =
   | replay(trace_file: cli.FileOrDash?, ReplayOptions, Setup)  // replay a trace, and report on it
+  | generate(Workload)  // write a synthetic trace to standard output
 
 Command is cli.Cli
 
@@ -28,6 +30,7 @@ fn replay(take input: io.Reader, options: ReplayOptions, setup: Setup) {
 fn run(command: Command) {
   match command {
     :replay(file, options, setup) => replay(io.reader_or_stdin(file?.path()), options, setup)
+    :generate(workload) => io.with_stdout(write => workload.generate(write))
   }
 }
 

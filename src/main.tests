@@ -78,3 +78,14 @@ test "an impossible machine is refused, by the option's name" with scenarios {
     expect refusal.stderr.lines()[0].contains(option)
   })
 }
+
+test "generate writes a trace in either format" with scenarios {
+  with_tool(() => {
+    scan = "generate --pattern scan --pages 3 --accesses 4"
+    text = run_command(scan)
+    expect text == CommandResult { stdout: "0\n1000\n2000\n0\n" }
+    binary = run_command("{scan} --format binary")
+    expect run_command("replay --format binary {tiny}", input: binary.stdout)
+      == run_command("replay {tiny}", input: text.stdout)
+  })
+}

@@ -19,6 +19,13 @@ const digits = ascii_set("0123456789")
 // An instruction fetch, load, store, modify, read or write. They're all translated alike.
 const kinds = ascii_set("ILSMRW")
 
+pub fn encode(format: Format, address: u64, edit out: List<u8>) {
+  match format {
+    :text => out.extend("{address.hex(1)}\n")
+    :binary => out.put_le64(address)
+  }
+}
+
 // How much of a block was decoded. The rest has to begin the next one.
 pub data Progress { bytes: Size, lines: Size = 0 }
 

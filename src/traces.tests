@@ -46,3 +46,9 @@ test "a line that's cut by the end of a block is left for the next one" {
   expect decode(:text, block, edit addresses) == Progress { bytes: 3, lines: 1 }
   expect addresses == [0x11]
 }
+
+test "decoding undoes encoding" (format: Format, addresses: List<u64>) {
+  var bytes = List<u8>()
+  for address in addresses { encode(format, address, edit bytes) }
+  expect decoded(format, bytes) == addresses
+}
