@@ -31,4 +31,7 @@ pub trait Memory {
   choice_count(self) -> Size
   admit(edit self, page: Page, now: Time) -> Admission
   touch(edit self, page: Page, choice: Size, now: Time)
+
+  // Starts to fetch what an access will read into the host's cache. A fault has no choice number.
+  prefetch(self, page: Page, choice: Size?)
 }

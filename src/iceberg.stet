@@ -43,6 +43,12 @@ pub Iceberg is Memory {
   fn touch(edit self, page: Page, choice: Size, now: Time) {
     @frames[@layout.frame_of(page, choice)].touch(page, now)
   }
+
+  fn prefetch(self, page: Page, choice: Size?) {
+    if choice is some(known) { return @frames.prefetch(@layout.frame_of(page, known)) }
+    prefetch_all(@main_bucket(page))
+    for candidate in 0..@layout.candidates { prefetch_all(@candidate_bucket(page, candidate)) }
+  }
 }
 
 pub fn Iceberg.new(layout: Layout) -> Iceberg {
@@ -87,6 +93,11 @@ fn Iceberg.candidate_bucket(self, page: Page, candidate: Size) -> [Frame] {
 
   start = @layout.candidate_start(page, candidate)
   @frames[start..start + @layout.overflow_frames]
+}
+
+// Four frames share a cache line.
+fn prefetch_all(bucket: [Frame]) {
+  for slot in 0..bucket.size by 4 { bucket.prefetch(slot) }
 }
 
 fn first_free(bucket: [Frame]) -> Size? { try bucket.find_where(frame => frame.is_free()) }

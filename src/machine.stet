@@ -4,8 +4,9 @@ import ./frames { Memory }
 import ./layout { Page }
 import ./page_table { PageTable, PagesPerEntry }
 
-// How many accesses ahead a page's entry is fetched into the host's cache.
-const lookahead = 16
+// How many accesses ahead a page's frame is fetched into the host's cache. Finding the frame takes
+// the page's entry, so that's fetched twice as far ahead.
+const lookahead = 8
 
 // Only a miss or a fault needs the page table. A fault's page wasn't in memory.
 pub type Outcome = hit | miss | fault
@@ -54,7 +55,8 @@ pub fn Machine.new<M: Memory>(
 
 pub fn Machine.replay(edit self, pages: [Page]) {
   for at, page in pages {
-    if pages.get(at + lookahead) is some(later) { @pages.prefetch(later) }
+    if pages.get(at + 2 * lookahead) is some(later) { @pages.prefetch(later) }
+    if pages.get(at + lookahead) is some(soon) { @memory.prefetch(soon, @pages.get(soon)) }
     _ = @access(page)
   }
 }

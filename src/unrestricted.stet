@@ -6,6 +6,9 @@
 import ./frames { Admission, Frame, Memory, Time }
 import ./layout { Page }
 
+// How many places before its turn a frame is fetched into the host's cache.
+const lookahead = 8
+
 // A frame's last use, as of the latest sort.
 data Age { frame: Size, last_used: Int }
 
@@ -28,6 +31,10 @@ pub Unrestricted is Memory {
 
   // Records an access to a page that's in memory.
   fn touch(edit self, page: Page, choice: Size, now: Time) { @frames[choice].touch(page, now) }
+
+  fn prefetch(self, _page: Page, choice: Size?) {
+    if choice is some(frame) { @frames.prefetch(frame) }
+  }
 }
 
 pub fn Unrestricted.new(frame_count: Size) -> Unrestricted {
@@ -40,6 +47,7 @@ pub fn Unrestricted.new(frame_count: Size) -> Unrestricted {
 fn Unrestricted.least_recent(edit self) -> Size {
   loop {
     while @ages.pop() is some(age) {
+      if @ages.get(@ages.size - lookahead) is some(later) { @frames.prefetch(later.frame) }
       if @frames[age.frame].last_used == age.last_used { return age.frame }
     }
 

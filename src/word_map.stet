@@ -29,7 +29,12 @@ pub fn WordMap.set(edit self, key: u64, word: u64) {
   if @used > @slots.size / 2 { @grow() }
 }
 
-fn WordMap.home(self, key: u64) -> Int { Int(splitmix.mix(key).mul_high(u64(@slots.size))) }
+// Multiplying by the golden ratio spreads neighboring keys with almost no collisions. By itself it
+// would pile up keys at certain long strides, so each distant region gets a random offset.
+fn WordMap.home(self, key: u64) -> Int {
+  hash = key *% splitmix.increment +% splitmix.mix(key >> 20)
+  Int(hash.mul_high(u64(@slots.size)))
+}
 
 // Positions go round in a ring.
 fn WordMap.wrapped(self, at: Int) -> Int { at & (@slots.size - 1) }
