@@ -1,5 +1,6 @@
 // Replays one trace on two machines, which differ only in how they place and map pages.
 import cli
+import parallel
 import ./buffer { Buffer, EntryCount }
 import ./byte_size { ByteSize }
 import ./iceberg { Iceberg }
@@ -58,6 +59,7 @@ pub fn Experiment.new(setup: Setup) -> Experiment {
 
 pub fn Experiment.replay(edit self, addresses: [u64]) {
   pages = addresses.map(address => @setup.page_of(address))
-  @hashed.replay(pages)
-  @conventional.replay(pages)
+  edit hashed = @hashed
+  edit conventional = @conventional
+  _ = parallel.both_complete(() => hashed.replay(pages), () => conventional.replay(pages))
 }

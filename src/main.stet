@@ -23,7 +23,7 @@ ReplayOptions is cli.Cli { format as "--format" }
 
 fn replay(take input: io.Reader, options: ReplayOptions, setup: Setup) {
   var experiment = Experiment(setup)
-  trace_reader.each_batch(input, options.format, addresses => experiment.replay(addresses))
+  trace_reader.feed(input, options.format, edit experiment)
   Console.print(Report.of(experiment).text().trim_end())
 }
 

@@ -1,5 +1,7 @@
 // Reads a trace of any length, a block at a time.
 import io
+import parallel
+import ./experiment { Experiment }
 import ./traces { Damage, Format, block_bytes }
 
 // `lines_before` counts the lines in the blocks before the damaged one.
@@ -17,18 +19,23 @@ BadTrace is Shown {
   }
 }
 
-// Passes the trace's addresses to `visit`, in order.
-pub fn each_batch<E>(take input: io.Reader, format: Format, visit: fn([u64]) fails E) {
-  var addresses = List<u64>(), lines_before: Size = 0
+// Replays a whole trace. Each block is decoded while other cores replay the one before it.
+pub fn feed(take input: io.Reader, format: Format, edit experiment: Experiment) {
+  var ready = List<u64>(), next = List<u64>(), lines_before: Size = 0
   while input.fill(block_bytes) > 0 {
-    addresses.clear()
     block = input.buffered().first_items(block_bytes)
-    progress = traces.decode(format, block, edit addresses) catch damage {
+    (progress, _) = parallel.both_complete(
+      () => traces.decode(format, block, edit next),
+      () => experiment.replay(ready),
+    ) catch damage {
       fail BadTrace { damage, lines_before }
     }
 
     input.skip(progress.bytes)
     lines_before += progress.lines
-    visit(addresses)
+    swap(edit ready, edit next)
+    next.clear()
   }
+
+  experiment.replay(ready)
 }
