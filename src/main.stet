@@ -2,6 +2,7 @@
 // that can't be read.
 import cli
 import io
+import json
 import ./experiment { Experiment, Setup }
 import ./report { Report }
 import ./trace_reader { BadTrace }
@@ -17,6 +18,7 @@ Command is cli.Cli
 
 data ReplayOptions {
   format: Format = :text,  // the trace's format
+  json: Bool,              // report on one line of JSON
 }
 
 ReplayOptions is cli.Cli { format as "--format" }
@@ -24,7 +26,8 @@ ReplayOptions is cli.Cli { format as "--format" }
 fn replay(take input: io.Reader, options: ReplayOptions, setup: Setup) {
   var experiment = Experiment(setup)
   trace_reader.feed(input, options.format, edit experiment)
-  Console.print(Report.of(experiment).text().trim_end())
+  report = Report.of(experiment)
+  Console.print(if options.json { json.encode(report) } else { report.text() })
 }
 
 fn run(command: Command) {

@@ -1,5 +1,6 @@
 // These tests run the real main on a simulated machine.
 import server/scenarios { CommandResult, run_command }
+import ./layout { Layout }
 
 // Pages 0, 1, 0, 2, 0, 1, 4 and 2, which machine.tests works through by hand.
 const short_trace = "0\n1000\nfff\n2000\n0\n1008\n4000\n2000\n"
@@ -87,5 +88,27 @@ test "generate writes a trace in either format" with scenarios {
     binary = run_command("{scan} --format binary")
     expect run_command("replay --format binary {tiny}", input: binary.stdout)
       == run_command("replay {tiny}", input: text.stdout)
+  })
+}
+
+// With one permitted frame each, the first two pages that hash alike force an eviction.
+test "a report in JSON, in which hashing evicts while there are free frames" with scenarios {
+  layout = Layout { buckets: 4, main_frames: 1, overflow_frames: 0, candidates: 6, seed: 9 }
+  var rival = u64(1)
+  while layout.main_start(rival) != layout.main_start(0) { rival += 1 }
+  input = "0\n{rival.hex(1)}\n0\n"
+  command = "replay --memory 4 --page-size 1 --main-frames 1 --overflow-frames 0 --seed 9"
+  stdout = `{"page_bytes":1,"frames":4,`
+    + `"layout":{"buckets":4,"main_frames":1,"overflow_frames":0,"candidates":6,"seed":9},`
+    + `"entries":1024,"ways":8,`
+    + `"hashed":{"bits_per_page":1,"pages_per_entry":8,"counts":`
+    + `{"accesses":3,"misses":3,"faults":3,"evictions":2,`
+    + `"first_eviction":{"access":2,"resident":1}}},`
+    + `"conventional":{"bits_per_page":3,"pages_per_entry":1,"counts":`
+    + `{"accesses":3,"misses":2,"faults":2,"evictions":0}}}`
+    + "\n"
+  with_tool(() => {
+    expect run_command("{command} --json", input) == CommandResult { stdout }
+    expect run_command(command, input).stdout.contains("first eviction     25.000%             -\n")
   })
 }

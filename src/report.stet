@@ -1,4 +1,5 @@
 // What an experiment measured.
+import json { Json }
 import unicode
 import ./byte_size { ByteSize }
 import ./experiment { Experiment }
@@ -15,6 +16,8 @@ pub data Report {
   hashed: Column,
   conventional: Column,
 }
+
+pub Report is Json
 
 // One machine's results.
 pub data Column { bits_per_page: Size, pages_per_entry: Size, counts: Counts }
@@ -40,7 +43,7 @@ fn Column.of<M: Memory>(machine: Machine<M>) -> Column {
   }
 }
 
-pub fn Report.text(self) -> Text { "{@settings_table()}\n{@results_table()}" }
+pub fn Report.text(self) -> Text { "{@settings_table()}\n{@results_table().trim_end()}" }
 
 fn Report.settings_table(self) -> Text {
   Layout { buckets, main_frames, overflow_frames, candidates, seed } = @layout
