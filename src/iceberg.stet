@@ -21,16 +21,25 @@ pub Iceberg is Memory {
       }
     }
 
-    // No page is overwritten without being reported.
+    // No page is lost: unless it's reported as evicted, its choice number still finds it.
+    claim every other: Page {
+      every choice in 0..@layout.choice_count() {
+        if (old self).permitted(other, choice).occupant() == other and result.evicted != other {
+          @permitted(other, choice).occupant() == other
+        }
+      }
+    }
+
+    // The page that's reported is the one that was overwritten.
     claim result.evicted == (old self).permitted(page, result.choice).occupant()
 
     // Overflow is used only when the main bucket is full, and goes to the emptiest candidate.
-    tested claim if result.choice >= @layout.main_frames {
+    claim if result.choice >= @layout.main_frames {
       (old self).is_main_full(page) and (old self).is_in_emptiest(page, result.choice)
     }
 
     // A page is evicted only when every permitted frame is occupied.
-    tested claim if result.evicted is not none {
+    claim if result.evicted is not none {
       every choice in 0..@layout.choice_count() { not (old self).permitted(page, choice).is_free() }
     }
 
@@ -55,12 +64,30 @@ pub fn Iceberg.new(layout: Layout) -> Iceberg {
   Iceberg { layout, frames: List.filled(layout.frame_count(), Frame {}) }
 }
 
-fn Iceberg.free_in_main(self, page: Page) -> Size? { first_free(@main_bucket(page)) }
+fn Iceberg.free_in_main(self, page: Page) -> Size? {
+  claim match result {
+    some(choice) => choice < @layout.main_frames and @permitted(page, choice).is_free()
+    none => @is_main_full(page)
+  }
+
+  first_free(@main_bucket(page))
+}
 
 // Of several candidates that are equally empty, this takes the first.
 fn Iceberg.free_in_overflow(self, page: Page) -> Size? {
+  claim if result is some(choice) {
+    @layout.main_frames <= choice < @layout.choice_count()
+      and @permitted(page, choice).is_free()
+      and @is_in_emptiest(page, choice)
+  } else {
+    every candidate in 0..@layout.candidates { @room(page, candidate) == 0 }
+  }
+
   var emptiest: Size = 0, most_free = 0
   for candidate in 0..@layout.candidates {
+    invariant emptiest < @layout.candidates and most_free <= @room(page, emptiest)
+    invariant every earlier in 0..candidate { @room(page, earlier) <= most_free }
+
     free = free_count(@candidate_bucket(page, candidate))
     if free > most_free { (emptiest, most_free) = (candidate, free) }
   }
@@ -69,6 +96,8 @@ fn Iceberg.free_in_overflow(self, page: Page) -> Size? {
 }
 
 fn Iceberg.least_recent(self, page: Page) -> Size {
+  claim result < @layout.choice_count()
+
   main = @main_bucket(page)
   var choice = oldest_slot(main)
   var oldest = main[choice].last_used
