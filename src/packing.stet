@@ -50,14 +50,8 @@ pub proof fn neighbors_are_kept(word: u64, field: Field, choice: Size?, neighbor
   require if choice is some(number) { number < field.max_code() }
   claim neighbor.get(field.set(word, choice)) == neighbor.get(word)
 
-  masks_are_apart(field, neighbor)
   code_is_within_mask(field, code_for(choice))
   other_bits_are_kept(word, field.mask(), code_for(choice) << field.start, neighbor.mask())
-}
-
-proof fn masks_are_apart(a: Field, b: Field) {
-  require are_apart(a, b)
-  claim a.mask() & b.mask() == 0 by bits
 }
 
 proof fn code_is_within_mask(field: Field, code: u64) {
