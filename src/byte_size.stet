@@ -15,7 +15,7 @@ ByteSize is Shown {
 }
 
 pub ByteSize is FromText {
-  misfit = "expected a positive size, such as 4096, 64K or 2G"
+  misfit = "must be a positive size, such as 4096, 64K or 2G"
 
   fn read(text: Str) -> ByteSize? {
     bytes = try settings.SizeBase.binary.parse_size(text)
