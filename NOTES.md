@@ -11,3 +11,14 @@
 3. A page is evicted only when every permitted frame for the newcomer is occupied.
 4. Changing one page's choice number never changes those that are packed beside it.
 5. The report counts every access of the trace once, and the same trace and options always give the same report. A damaged trace gets an error and no report.
+
+## Other rules
+- A page takes the first free frame of its bucket. Of several equally empty candidates, it takes the first.
+- A page's candidates are hashed independently, so two may be the same bucket. Two of its choice numbers then name one frame.
+- "Bits per page" includes one code for a page that isn't in memory, on both machines. So 128 choices take 8 bits. "Bits per entry" leaves out the tag and any permissions.
+- An entry covers an aligned run of virtual pages, and a miss loads all of their choice numbers. Its set is its number modulo the number of sets, and a full set replaces its least recently used entry.
+- Memory and the buffer start empty. A page's first access is a fault, and every fault is also a miss, even if the page's entry is buffered for its neighbors.
+- An eviction clears only its own page's part of an entry. An entry that then maps no page leaves the buffer.
+- "Full at first eviction" is the share of frames that were occupied just before it. Percentages are rounded down. A figure that doesn't exist in a run is a dash, and JSON leaves it out.
+- An access counts once, for the page of its first byte, whatever its kind and size.
+- A line of a trace has to be shorter than 1 MiB, and memory is at most 2^32 frames. A simulation that doesn't fit in the host's memory exits with 102.
