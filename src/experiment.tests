@@ -1,3 +1,6 @@
+import random { Rng }
+import ./plain { BufferShape }
+
 const small = Setup { memory: ByteSize { bytes: 16 << 20 } }
 
 fn scanned(setup: Setup, page_count: Size, passes: Size) -> Experiment {
@@ -35,4 +38,58 @@ test "with one bucket and no packing, the machines count the same" (addresses: L
   experiment.replay(addresses.repeat(3).map(address => u64(address)))
   expect experiment.hashed.counts == experiment.conventional.counts
   expect experiment.hashed.counts.accesses == 3 * addresses.size
+}
+
+fn pick(edit rng: Rng, options: [Int]) -> Int { options[rng.below(options.size)] }
+
+fn any_setup(edit rng: Rng) -> Setup {
+  (main_frames, overflow_frames) =
+    (pick(edit rng, [1, 3, 8, 13, 56]), pick(edit rng, [0, 1, 8, 8, 11]))
+  ways = pick(edit rng, [1, 2, 4, 8, 8, 16, 24, 200])
+  Setup {
+    memory: ByteSize { bytes: pick(edit rng, [1, 3, 20]) * (main_frames + overflow_frames) },
+    page_size: ByteSize { bytes: 1 },
+    main_frames,
+    overflow_frames,
+    candidates: pick(edit rng, [1, 2, 6, 9]),
+    pages_per_entry: pick(edit rng, [1, 2, 8, 8, 64]),
+    entries: ways * pick(edit rng, [1, 1, 2, 3, 16]),
+    ways,
+    seed: rng.next(),
+  }
+}
+
+// Stretches of scanning, of random pages and of loops over a few pages. The pages may be packed
+// together or far apart, and may wrap round the top of the address space.
+fn any_trace(edit rng: Rng, frame_count: Size) -> List<Page> {
+  page_count = 1 + frame_count * pick(edit rng, [1, 2, 3, 8]) / 2
+  stride = u64(pick(edit rng, [1, 1, 1, 5, 1 << 20, 0x1234_5678_9abc_def]))
+  first = u64(0) -% u64(pick(edit rng, [0, 3, 1 << 40]))
+  var numbers = List<Int>()
+  while numbers.size < 500 + 3 * frame_count {
+    (start, pattern, few) = (rng.below(page_count), rng.below(4), rng.between(1, 12))
+    for step in 0..rng.below(400) {
+      numbers.push(match pattern {
+        0 => (start + step) % page_count
+        1 => rng.below(page_count)
+        2 => rng.below(1 + rng.below(page_count))
+        else => if rng.below(16) == 0 { rng.below(page_count) } else { start + rng.below(few) }
+      })
+    }
+  }
+
+  numbers.map(number => first +% u64(number) *% stride)
+}
+
+test "both machines count as the plain version does, however the trace is cut" (seed: u64) {
+  var rng = random.new(seed)
+  setup = any_setup(edit rng)
+  layout = setup.layout()
+  pages = any_trace(edit rng, layout.frame_count())
+  var experiment = Experiment(setup)
+  for piece in pages.chunks(pick(edit rng, [1, 37, 700, 10_000])) { experiment.replay(piece) }
+
+  buffer = BufferShape { sets: setup.entries / setup.ways, ways: setup.ways }
+  expect experiment.hashed.counts == plain.hashed(layout, buffer, setup.pages_per_entry, pages)
+  expect experiment.conventional.counts == plain.conventional(layout.frame_count(), buffer, pages)
 }

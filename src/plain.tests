@@ -1,0 +1,98 @@
+// A plain version of the whole simulation, which takes one access at a time and packs nothing. It
+// shares only the hash functions with the real one, and is quick enough for thousands of accesses.
+import ./layout { Layout, Page }
+import ./machine { Counts, FirstEviction }
+
+pub data BufferShape { sets: Size, ways: Size }
+
+// A frame is free if it was never used.
+data Frame { page: Page = 0, last_used: Size = 0 }
+
+type Machine {
+  frames: List<Frame>,
+  sets: List<List<u64>>,  // each set's entries, with the oldest first
+  ways: Size,
+  pages_per_entry: u64,
+  frame_of: Map<Page, Int> = Map(),
+  mapped_by_entry: Map<u64, Int> = Map(),
+  counts: Counts = Counts {},
+}
+
+pub fn hashed(layout: Layout, buffer: BufferShape, pages_per_entry: Size, pages: [Page]) -> Counts {
+  var machine = Machine(layout.frame_count(), buffer, pages_per_entry)
+  for page in pages {
+    machine.access(page, frames => hashed_frame(layout, frames, page))
+  }
+
+  machine.counts
+}
+
+pub fn conventional(frame_count: Size, buffer: BufferShape, pages: [Page]) -> Counts {
+  var machine = Machine(frame_count, buffer, 1)
+  for page in pages {
+    machine.access(page, frames => frames.find_min_by(frame => frame.last_used) else panic("empty"))
+  }
+
+  machine.counts
+}
+
+fn hashed_frame(layout: Layout, frames: [Frame], page: Page) -> Int {
+  permitted = List.filled_by(layout.choice_count(), choice => layout.frame_of(page, choice))
+  main = permitted[..layout.main_frames]
+  if main.first_where(at => frames[at].last_used == 0) is some(free) { return free }
+
+  var emptiest = List<Int>()
+  for candidate in 0..layout.candidates {
+    bucket = permitted[layout.main_frames..].chunk(candidate, layout.overflow_frames)
+    free = bucket.filter(at => frames[at].last_used == 0)
+    if free.size > emptiest.size { emptiest = free }
+  }
+
+  emptiest.first() else permitted.min_by(at => frames[at].last_used) else panic("empty")
+}
+
+fn Machine.new(frame_count: Size, buffer: BufferShape, pages_per_entry: Size) -> Machine {
+  Machine {
+    frames: List.filled(frame_count, Frame {}),
+    sets: List.filled(buffer.sets, []),
+    ways: buffer.ways,
+    pages_per_entry: u64(pages_per_entry),
+  }
+}
+
+fn Machine.access(edit self, page: Page, frame_for_newcomer: fn([Frame]) -> Int) {
+  @counts.accesses += 1
+  entry = page / @pages_per_entry
+  is_fault = not @frame_of.has(page)
+  if is_fault {
+    frame = frame_for_newcomer(@frames)
+    if @frames[frame].last_used != 0 { @evict(@frames[frame].page) }
+    @frame_of[page] = frame
+    @mapped_by_entry.increment(entry)
+    @counts.faults += 1
+  }
+
+  frame = @frame_of.get(page) else panic("the page is in memory")
+  @frames[frame] = Frame { page, last_used: @counts.accesses }
+
+  edit set = @sets[entry % u64(@sets.size)]
+  if is_fault or not set.has(entry) { @counts.misses += 1 }
+  set.retain(other => other != entry)
+  set.push(entry)
+  if set.size > @ways { _ = set.remove(0) }
+}
+
+fn Machine.evict(edit self, page: Page) {
+  @counts.evictions += 1
+  if @counts.evictions == 1 {
+    @counts.first_eviction = FirstEviction { access: @counts.accesses, resident: @frame_of.size }
+  }
+
+  _ = @frame_of.swap_remove(page)
+  entry = page / @pages_per_entry
+  edit mapped = @mapped_by_entry.get(entry) else panic("the page was counted")
+  mapped -= 1
+  if mapped == 0 {
+    @sets[entry % u64(@sets.size)].retain(other => other != entry)
+  }
+}
