@@ -29,6 +29,7 @@ pub data Admission { choice: Size, evicted: Page? }
 pub trait Memory {
   // How many choice numbers a page has.
   choice_count(self) -> Size
+  frame_count(self) -> Size
   admit(edit self, page: Page, now: Time) -> Admission
   touch(edit self, page: Page, choice: Size, now: Time)
 

@@ -8,6 +8,8 @@ pub type Iceberg { pub readonly layout: Layout, frames: List<Frame> }
 pub Iceberg is Memory {
   fn choice_count(self) -> Size { @layout.choice_count() }
 
+  fn frame_count(self) -> Size { @frames.size }
+
   // Brings in a page that isn't in memory.
   fn admit(edit self, page: Page, now: Time) -> Admission {
     claim @layout == old @layout and result.choice < @layout.choice_count()

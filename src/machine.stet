@@ -49,7 +49,7 @@ pub fn Machine.new<M: Memory>(
   take buffer: Buffer,
   pages_per_entry: PagesPerEntry,
 ) -> Machine<M> {
-  pages = PageTable(memory.choice_count(), pages_per_entry)
+  pages = PageTable(memory.choice_count(), pages_per_entry, memory.frame_count())
   Machine { memory, pages, counts: Counts {}, buffer }
 }
 

@@ -4,7 +4,7 @@
 // side. One that's wider than 64 bits takes several words. No frame number is stored.
 import ./layout { Page }
 import ./packing { Field, Width }
-import ./word_map { WordMap }
+import ./sparse_array { SparseArray }
 
 pub type PagesPerEntry = Int
   where 1 <= it <= 4096 and u64(it).is_power_of_two(), "must be a power of two, from 1 to 4096"
@@ -16,17 +16,22 @@ pub type PageTable {
   pub readonly width: Width,
   entry_shift: Shift,
   word_shift: Shift,
-  words: WordMap,
+  words: SparseArray<u64>,
 }
 
-pub fn PageTable.new(choice_count: Size, pages_per_entry: PagesPerEntry) -> PageTable {
+// It's quickest if the pages lie within runs that add up to about twice `frame_count`.
+pub fn PageTable.new(
+  choice_count: Size,
+  pages_per_entry: PagesPerEntry,
+  frame_count: Size,
+) -> PageTable {
   width = packing.width_for(choice_count)
-  pages_per_word = min(pages_per_entry, 64 / width)
+  word_shift = floor_log2(min(pages_per_entry, 64 / width))
   PageTable {
     width,
     entry_shift: floor_log2(pages_per_entry),
-    word_shift: floor_log2(pages_per_word),
-    words: WordMap(),
+    word_shift,
+    words: SparseArray((2 * frame_count) >> word_shift),
   }
 }
 
@@ -43,7 +48,7 @@ pub fn PageTable.get(self, page: Page) -> Size? {
 
 pub fn PageTable.set(edit self, page: Page, choice: Size?) {
   key = page >> @word_shift
-  @words.set(key, @field(page).set(@words.get(key), choice))
+  _ = @words.replace(key, @field(page).set(@words.get(key), choice))
 }
 
 // Whether none of an entry's pages is in memory.

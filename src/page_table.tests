@@ -1,5 +1,5 @@
 test "an entry's choice numbers share a word" {
-  var pages = PageTable(104, 4)
+  var pages = PageTable(104, 4, 64)
   pages.set(8, 0)
   pages.set(11, 103)
   expect pages.words.get(2) == 0b1101000_0000000_0000000_0000001
@@ -10,7 +10,7 @@ test "it agrees with a plain map" (changes: List<(u8, u32?)>) {
   choice_count = each(1, 104, 300, 1 << 32)
   pages_per_entry = each(1, 8, 64)
   first = each(u64(0), u64.max_value() - 255)
-  var pages = PageTable(choice_count, pages_per_entry), plain = Map<Page, Size>()
+  var pages = PageTable(choice_count, pages_per_entry, 64), plain = Map<Page, Size>()
   for (offset, number) in changes {
     page = first + offset
     choice: Size? = if number is some(n) { Int(n) % choice_count } else { none }

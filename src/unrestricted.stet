@@ -21,6 +21,8 @@ pub type Unrestricted {
 pub Unrestricted is Memory {
   fn choice_count(self) -> Size { @frames.size }
 
+  fn frame_count(self) -> Size { @frames.size }
+
   // Brings in a page that isn't in memory.
   fn admit(edit self, page: Page, now: Time) -> Admission {
     choice = if @used < @frames.size { @used } else { @least_recent() }

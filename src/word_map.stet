@@ -1,32 +1,36 @@
-// A sparse array of 64-bit words, all of which start as zero.
+// A word for every 64-bit key, all of which start as zero.
 //
 // It's a hash table with linear probing, which stores only the words that aren't zero. Unlike the
 // standard Map, it finds a word in one cache line, and can be asked to fetch that line early.
 import splitmix
 
 // A slot is empty if its word is zero.
-data Slot { key: u64 = 0, word: u64 = 0 }
+data Slot<T: Addable> { key: u64 = 0, word: T = 0 }
 
 // The number of slots is a power of two, and at most half are used.
-pub type WordMap { slots: List<Slot>, used: Size }
+pub type WordMap<T: Addable> { slots: List<Slot<T>>, used: Size }
 
-pub fn WordMap.new() -> WordMap { WordMap { slots: List.filled(4, Slot {}), used: 0 } }
+pub fn WordMap.new<T: Addable>() -> WordMap<T> {
+  WordMap { slots: List.filled(4, Slot<T> {}), used: 0 }
+}
 
 pub fn WordMap.prefetch(self, key: u64) { @slots.prefetch(@home(key)) }
 
-pub fn WordMap.get(self, key: u64) -> u64 { @slots[@position(key)].word }
+pub fn WordMap.get(self, key: u64) -> T { @slots[@position(key)].word }
 
-pub fn WordMap.set(edit self, key: u64, word: u64) {
+// Returns the key's old word.
+pub fn WordMap.replace(edit self, key: u64, word: T) -> T {
   at = @position(key)
-  is_stored = @slots[at].word != 0
+  before = @slots[at].word
   if word == 0 {
-    if is_stored { @remove_at(at) }
-    return
+    if before != 0 { @remove_at(at) }
+    return before
   }
 
   @slots[at] = Slot { key, word }
-  if not is_stored { @used += 1 }
+  if before == 0 { @used += 1 }
   if @used > @slots.size / 2 { @grow() }
+  before
 }
 
 // Multiplying by the golden ratio spreads neighboring keys with almost no collisions. By itself it
@@ -63,7 +67,7 @@ fn WordMap.remove_at(edit self, removed: Int) {
 }
 
 fn WordMap.grow(edit self) {
-  larger = List.filled(2 * @slots.size, Slot {})
+  larger = List.filled(2 * @slots.size, Slot<T> {})
   smaller = replace(edit @slots, larger)
   for slot in smaller {
     if slot.word != 0 { @slots[@position(slot.key)] = slot }
