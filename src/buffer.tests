@@ -2,25 +2,25 @@
 fn Buffer.hits(edit self, entries: [u64]) -> Text {
   var marks = ""
   for entry in entries {
-    marks.add(if @touch(entry) { "h" } else { "." })
+    marks.add(if @touch_all([entry], [false]) == 0 { "h" } else { "." })
   }
 
   marks
 }
 
 test "a full set replaces its least recently used entry" {
-  var buffer = Buffer(2, 2)
+  var buffer = Buffer(2, 2, 1)
   expect buffer.hits([0, 1, 0, 2, 0, 1]) == "..h.h."
 }
 
 test "entries compete only within their set" {
   sets = each(3, 4)
-  var buffer = Buffer(sets, 1)
+  var buffer = Buffer(sets, 1, 1)
   expect buffer.hits([0, 1, 2, u64(sets), 1, 2, 0]) == "....hh."
 }
 
 test "invalidating an entry frees its way, and keeps the others in order" {
-  var buffer = Buffer(3, 3)
+  var buffer = Buffer(3, 3, 1)
   expect buffer.hits([1, 2, 3]) == "..."
   buffer.invalidate(3)
   buffer.invalidate(9)

@@ -1,11 +1,12 @@
 // Replays one trace on two machines, which differ only in how they place and map pages.
 import cli
 import parallel
-import ./buffer { Buffer, EntryCount }
+import ./buffer { EntryCount }
 import ./byte_size { ByteSize }
 import ./iceberg { Iceberg }
 import ./layout { CandidateCount, Layout, MainFrames, OverflowFrames, Page, max_frames }
 import ./machine { Machine }
+import ./mapped { Mapped }
 import ./page_table { PagesPerEntry }
 import ./unrestricted { Unrestricted }
 
@@ -44,16 +45,16 @@ pub fn Setup.page_of(self, address: u64) -> Page {
 
 pub type Experiment {
   pub readonly setup: Setup,
-  pub readonly hashed: Machine<Iceberg>,
-  pub readonly conventional: Machine<Unrestricted>,
+  pub readonly hashed: Machine<Mapped<Iceberg>>,
+  pub readonly conventional: Machine<Mapped<Unrestricted>>,
 }
 
 pub fn Experiment.new(setup: Setup) -> Experiment {
-  (layout, buffer) = (setup.layout(), Buffer(setup.entries, setup.ways))
+  layout = setup.layout()
   Experiment {
     setup,
-    hashed: Machine(Iceberg(layout), buffer, setup.pages_per_entry),
-    conventional: Machine(Unrestricted(layout.frame_count()), buffer, 1),
+    hashed: Machine(Mapped(Iceberg(layout), setup.pages_per_entry), setup.entries, setup.ways),
+    conventional: Machine(Mapped(Unrestricted(layout.frame_count()), 1), setup.entries, setup.ways),
   }
 }
 

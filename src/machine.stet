@@ -1,17 +1,7 @@
-// A translation buffer, a page table and a memory, which count what each access costs.
-import ./buffer { Buffer }
-import ./frames { Memory }
+// A memory and a translation buffer, which count what each access costs.
+import ./buffer { Buffer, EntryCount }
 import ./layout { Page }
-import ./page_table { PageTable, PagesPerEntry }
-
-// How many accesses ahead a page's frame is fetched into the host's cache. Finding the frame takes
-// the page's entry, so that's fetched twice as far ahead.
-const lookahead = 8
-
-// Only a miss or a fault needs the page table. A fault's page wasn't in memory.
-pub type Outcome = hit | miss | fault
-
-pub data Event { outcome: Outcome, choice: Size, evicted: Page? = none }
+import ./paging { Pager, Paging }
 
 // `resident` is how many pages were in memory.
 pub data FirstEviction { access: Size, resident: Size }
@@ -26,64 +16,34 @@ pub data Counts {
 
 pub fn Counts.resident(self) -> Size { @faults - @evictions }
 
-fn Counts.record(edit self, event: Event) {
-  @accesses += 1
-  if event.outcome is not :hit { @misses += 1 }
-  if event.outcome is :fault { @faults += 1 }
-  if event.evicted is none { return }
-  @evictions += 1
-  if @evictions == 1 {
-    @first_eviction = FirstEviction { access: @accesses, resident: @resident() }
+fn Counts.record(edit self, paging: Paging, misses: Size) {
+  if @evictions == 0 and paging.first_eviction is some(at) {
+    resident = @faults + count_true(paging.is_fault[..at])
+    @first_eviction = FirstEviction { access: @accesses + at + 1, resident }
   }
+
+  @accesses += paging.is_fault.size
+  @misses += misses
+  @faults += count_true(paging.is_fault)
+  @evictions += paging.evictions
 }
 
-pub type Machine<M: Memory> {
+simd fn count_true(flags: [Bool]) -> Size { flags.count(flag => flag) }
+
+pub type Machine<M: Pager> {
   pub readonly memory: M,
-  pub readonly pages: PageTable,
   pub readonly counts: Counts,
   buffer: Buffer,
+  paging: Paging,
 }
 
-pub fn Machine.new<M: Memory>(
-  take memory: M,
-  take buffer: Buffer,
-  pages_per_entry: PagesPerEntry,
-) -> Machine<M> {
-  pages = PageTable(memory.choice_count(), pages_per_entry, memory.frame_count())
-  Machine { memory, pages, counts: Counts {}, buffer }
+pub fn Machine.new<M: Pager>(take memory: M, entries: EntryCount, ways: EntryCount) -> Machine<M> {
+  buffer = Buffer(entries, ways, memory.pages_per_entry())
+  Machine { memory, counts: Counts {}, buffer, paging: Paging {} }
 }
 
 pub fn Machine.replay(edit self, pages: [Page]) {
-  for at, page in pages {
-    if pages.get(at + 2 * lookahead) is some(later) { @pages.prefetch(later) }
-    if pages.get(at + lookahead) is some(soon) { @memory.prefetch(soon, @pages.get(soon)) }
-    _ = @access(page)
-  }
-}
-
-pub fn Machine.access(edit self, page: Page) -> Event {
-  event = if @pages.get(page) is some(choice) { @translate(page, choice) } else { @fault(page) }
-  @counts.record(event)
-  event
-}
-
-fn Machine.translate(edit self, page: Page, choice: Size) -> Event {
-  @memory.touch(page, choice, @counts.accesses + 1)
-  was_buffered = @buffer.touch(@pages.entry_of(page))
-  Event { outcome: if was_buffered { :hit } else { :miss }, choice }
-}
-
-fn Machine.fault(edit self, page: Page) -> Event {
-  admission = @memory.admit(page, @counts.accesses + 1)
-  if admission.evicted is some(victim) { @unmap(victim) }
-  @pages.set(page, admission.choice)
-  _ = @buffer.touch(@pages.entry_of(page))
-  Event { outcome: :fault, choice: admission.choice, evicted: admission.evicted }
-}
-
-// An entry stays in the buffer for as long as it maps some other page.
-fn Machine.unmap(edit self, page: Page) {
-  @pages.set(page, none)
-  entry = @pages.entry_of(page)
-  if @pages.is_blank(entry) { @buffer.invalidate(entry) }
+  @memory.replay(pages, edit @paging)
+  misses = @buffer.replay(pages, @paging)
+  @counts.record(@paging, misses)
 }

@@ -1,22 +1,46 @@
 import random
+import ./frames { Memory }
 import ./iceberg { Iceberg }
 import ./layout { Layout }
+import ./mapped { Mapped }
 import ./unrestricted { Unrestricted }
+
+type Outcome = hit | miss | fault
+data Event { outcome: Outcome, choice: Size, evicted: Page? = none }
+
+// Replays one access, and works out what happened from the counts and the page table. These tests
+// only use the pages from -3 to 70.
+fn access<M: Memory>(edit machine: Machine<Mapped<M>>, page: Page) -> Event {
+  before = machine.counts
+  known = List.filled_by(74, i => u64(i) -% 3)
+  resident = known.filter(other => machine.memory.pages.get(other) is not none)
+  machine.replay([page])
+  Event {
+    outcome: outcome_between(before, machine.counts),
+    choice: machine.memory.pages.get(page) else panic("the page has just been used"),
+    evicted: resident.first_where(other => machine.memory.pages.get(other) is none),
+  }
+}
+
+fn outcome_between(before: Counts, after: Counts) -> Outcome {
+  if after.faults > before.faults { return :fault }
+  if after.misses > before.misses { :miss } else { :hit }
+}
 
 test "a short trace, worked by hand" {
   layout = Layout { buckets: 1, main_frames: 2, overflow_frames: 1, candidates: 1 }
-  var machine = Machine(Iceberg(layout), Buffer(1, 1), 2)
-  expect machine.access(0) == Event { outcome: :fault, choice: 0 }
-  expect machine.access(1) == Event { outcome: :fault, choice: 1 }
-  expect machine.access(0) == Event { outcome: :hit, choice: 0 }
-  expect machine.access(2) == Event { outcome: :fault, choice: 2 }
+  var machine = Machine(Mapped(Iceberg(layout), 2), 1, 1)
+  expect access(edit machine, 0) == Event { outcome: :fault, choice: 0 }
+  expect access(edit machine, 1) == Event { outcome: :fault, choice: 1 }
+  expect access(edit machine, 0) == Event { outcome: :hit, choice: 0 }
+  expect access(edit machine, 2) == Event { outcome: :fault, choice: 2 }
 
   // One miss loads the choice numbers of both pages.
-  expect machine.access(0) == Event { outcome: :miss, choice: 0 }
-  expect machine.access(1) == Event { outcome: :hit, choice: 1 }
+  expect access(edit machine, 0) == Event { outcome: :miss, choice: 0 }
+  expect access(edit machine, 1) == Event { outcome: :hit, choice: 1 }
 
-  expect machine.access(4) == Event { outcome: :fault, choice: 2, evicted: 2 }
-  expect machine.access(2) == Event { outcome: :fault, choice: 0, evicted: 0 }
+  expect access(edit machine, 4) == Event { outcome: :fault, choice: 2, evicted: 2 }
+  expect access(edit machine, 2) == Event { outcome: :fault, choice: 0, evicted: 0 }
   first_eviction = FirstEviction { access: 7, resident: 3 }
   expect machine.counts
     == Counts { accesses: 8, misses: 6, faults: 5, evictions: 2, first_eviction }
@@ -114,10 +138,10 @@ test "the hashed machine agrees with the model at every access" (
   layout = Layout { buckets, main_frames, overflow_frames: overflow - 1, candidates, seed }
   pages_per_entry = [1, 2, 4, 32][packing - 1]
   var machine =
-    Machine(Iceberg(layout), Buffer(shape.sets * shape.ways, shape.ways), pages_per_entry)
+    Machine(Mapped(Iceberg(layout), pages_per_entry), shape.sets * shape.ways, shape.ways)
   var model = Model(layout.frame_count(), shape, pages_per_entry)
   for page in crowded_trace(layout.frame_count(), seed) {
-    event = machine.access(page)
+    event = access(edit machine, page)
     expect event == model.access(page, buckets_of(layout, page))
     resident = model.frames.count(frame => frame is not none)
     expect machine.counts.resident() == resident
@@ -133,9 +157,9 @@ test "the conventional machine agrees with the model at every access" (
   seed: u64,
 ) {
   frame_count = sizes.0 * sizes.1
-  var machine = Machine(Unrestricted(frame_count), Buffer(shape.sets * shape.ways, shape.ways), 1)
+  var machine = Machine(Mapped(Unrestricted(frame_count), 1), shape.sets * shape.ways, shape.ways)
   var model = Model(frame_count, shape, 1)
   for page in crowded_trace(frame_count, seed) {
-    expect machine.access(page) == model.access(page, [frames_from(0, frame_count)])
+    expect access(edit machine, page) == model.access(page, [frames_from(0, frame_count)])
   }
 }

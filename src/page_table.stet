@@ -10,7 +10,7 @@ pub type PagesPerEntry = Int
   where 1 <= it <= 4096 and u64(it).is_power_of_two(), "must be a power of two, from 1 to 4096"
 
 // The logarithm of a number of pages.
-type Shift = Int where 0 <= it < 64
+pub type Shift = Int where 0 <= it < 64
 
 pub type PageTable {
   pub readonly width: Width,

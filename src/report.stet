@@ -3,9 +3,9 @@ import json { Json }
 import unicode
 import ./byte_size { ByteSize }
 import ./experiment { Experiment }
-import ./frames { Memory }
 import ./layout { Layout }
 import ./machine { Counts, Machine }
+import ./paging { Pager }
 
 pub data Report {
   page_bytes: Int,
@@ -23,7 +23,7 @@ pub Report is Json
 pub data Column { bits_per_page: Size, pages_per_entry: Size, counts: Counts }
 
 pub fn Report.of(experiment: Experiment) -> Report {
-  (setup, layout) = (experiment.setup, experiment.hashed.memory.layout)
+  (setup, layout) = (experiment.setup, experiment.setup.layout())
   Report {
     page_bytes: setup.page_size.bytes,
     frames: layout.frame_count(),
@@ -35,10 +35,10 @@ pub fn Report.of(experiment: Experiment) -> Report {
   }
 }
 
-fn Column.of<M: Memory>(machine: Machine<M>) -> Column {
+fn Column.of<M: Pager>(machine: Machine<M>) -> Column {
   Column {
-    bits_per_page: machine.pages.width,
-    pages_per_entry: machine.pages.pages_per_entry(),
+    bits_per_page: machine.memory.width(),
+    pages_per_entry: machine.memory.pages_per_entry(),
     counts: machine.counts,
   }
 }

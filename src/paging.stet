@@ -1,0 +1,36 @@
+// What memory did with a batch of accesses.
+//
+// Memory never depends on the translation buffer. So it takes a whole batch first, and the buffer
+// follows with this record.
+import ./layout { Page }
+
+// The access at `at` evicted the last page that `entry` mapped.
+pub data Blanked { at: Size, entry: u64 }
+
+pub data Paging {
+  is_fault: List<Bool> = [],  // for each access
+  evictions: Size = 0,
+  first_eviction: Size? = none,  // its place in the batch
+  blanked: List<Blanked> = [],
+}
+
+// Starts a new batch, in which no access has faulted yet.
+pub fn Paging.reset(edit self, access_count: Size) {
+  @is_fault.clear()
+  @is_fault.grow_to(access_count, false)
+  (@evictions, @first_eviction) = (0, none)
+  @blanked.clear()
+}
+
+pub fn Paging.record_eviction(edit self, at: Size) {
+  if @evictions == 0 { @first_eviction = at }
+  @evictions += 1
+}
+
+// A memory with its page table.
+pub trait Pager {
+  // The bits that a mapping takes.
+  width(self) -> Size
+  pages_per_entry(self) -> Size
+  replay(edit self, pages: [Page], edit paging: Paging)
+}
