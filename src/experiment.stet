@@ -3,11 +3,11 @@ import cli
 import parallel
 import ./buffer { EntryCount }
 import ./byte_size { ByteSize }
-import ./iceberg { Iceberg }
+import ./hashed { Hashed }
 import ./layout { CandidateCount, Layout, MainFrames, OverflowFrames, Page, max_frames }
 import ./machine { Machine }
-import ./mapped { Mapped }
 import ./page_table { PagesPerEntry }
+import ./stamps { Stamp }
 import ./unrestricted { Unrestricted }
 
 pub data Setup {
@@ -43,18 +43,18 @@ pub fn Setup.page_of(self, address: u64) -> Page {
   address >> u64(@page_size.bytes).trailing_zeros()
 }
 
-pub type Experiment {
+pub type Experiment<S: Stamp> {
   pub readonly setup: Setup,
-  pub readonly hashed: Machine<Mapped<Iceberg>>,
-  pub readonly conventional: Machine<Mapped<Unrestricted>>,
+  pub readonly hashed: Machine<Hashed>,
+  pub readonly conventional: Machine<Unrestricted<S>>,
 }
 
-pub fn Experiment.new(setup: Setup) -> Experiment {
+pub fn Experiment.new<S: Stamp>(setup: Setup) -> Experiment<S> {
   layout = setup.layout()
   Experiment {
     setup,
-    hashed: Machine(Mapped(Iceberg(layout), setup.pages_per_entry), setup.entries, setup.ways),
-    conventional: Machine(Mapped(Unrestricted(layout.frame_count()), 1), setup.entries, setup.ways),
+    hashed: Machine(Hashed(layout, setup.pages_per_entry), setup.entries, setup.ways),
+    conventional: Machine(Unrestricted(layout.frame_count()), setup.entries, setup.ways),
   }
 }
 

@@ -3,8 +3,8 @@ import ./plain { BufferShape }
 
 const small = Setup { memory: ByteSize { bytes: 16 << 20 } }
 
-fn scanned(setup: Setup, page_count: Size, passes: Size) -> Experiment {
-  var experiment = Experiment(setup)
+fn scanned(setup: Setup, page_count: Size, passes: Size) -> Experiment<u32> {
+  var experiment = Experiment<u32>.new(setup)
   for _ in 0..passes {
     experiment.replay(List.filled_by(page_count, page => u64(page * 4096)))
   }
@@ -25,7 +25,7 @@ test "packed entries cover a scan that's too long for conventional ones" {
 }
 
 test "with one bucket and no packing, the machines count the same" (addresses: List<u8>) {
-  var experiment = Experiment(Setup {
+  var experiment = Experiment<u32>.new(Setup {
     memory: ByteSize { bytes: 10 },
     page_size: ByteSize { bytes: 2 },
     main_frames: 3,
@@ -86,7 +86,7 @@ test "both machines count as the plain version does, however the trace is cut" (
   setup = any_setup(edit rng)
   layout = setup.layout()
   pages = any_trace(edit rng, layout.frame_count())
-  var experiment = Experiment(setup)
+  var experiment = Experiment<u32>.new(setup)
   for piece in pages.chunks(pick(edit rng, [1, 37, 700, 10_000])) { experiment.replay(piece) }
 
   buffer = BufferShape { sets: setup.entries / setup.ways, ways: setup.ways }

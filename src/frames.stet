@@ -24,15 +24,3 @@ pub fn Frame.touch(edit self, page: Page, now: Time) {
 
 // Where a newcomer went, and which page had to leave for it.
 pub data Admission { choice: Size, evicted: Page? }
-
-// A way of placing pages in frames.
-pub trait Memory {
-  // How many choice numbers a page has.
-  choice_count(self) -> Size
-  frame_count(self) -> Size
-  admit(edit self, page: Page, now: Time) -> Admission
-  touch(edit self, page: Page, choice: Size, now: Time)
-
-  // Starts to fetch what an access will read into the host's cache. A fault has no choice number.
-  prefetch(self, page: Page, choice: Size?)
-}

@@ -1,65 +1,59 @@
 // Memory in which each page may only live in the frames that its hashes permit.
-import ./frames { Admission, Frame, Memory, Time }
+import ./frames { Admission, Frame, Time }
 import ./layout { Layout, Page }
 
 pub type Iceberg { pub readonly layout: Layout, frames: List<Frame> }
   claim @frames.size == @layout.frame_count()
 
-pub Iceberg is Memory {
-  fn choice_count(self) -> Size { @layout.choice_count() }
+// Brings in a page that isn't in memory.
+pub fn Iceberg.admit(edit self, page: Page, now: Time) -> Admission {
+  claim @layout == old @layout and result.choice < @layout.choice_count()
 
-  fn frame_count(self) -> Size { @frames.size }
+  // The page is in the frame that its choice number names, and no other frame changes.
+  claim every at in 0..@frames.size {
+    if at == @layout.frame_of(page, result.choice) {
+      @frames[at] == Frame { page, last_used: now }
+    } else {
+      @frames[at] == (old @frames)[at]
+    }
+  }
 
-  // Brings in a page that isn't in memory.
-  fn admit(edit self, page: Page, now: Time) -> Admission {
-    claim @layout == old @layout and result.choice < @layout.choice_count()
-
-    // The page is in the frame that its choice number names, and no other frame changes.
-    claim every at in 0..@frames.size {
-      if at == @layout.frame_of(page, result.choice) {
-        @frames[at] == Frame { page, last_used: now }
-      } else {
-        @frames[at] == (old @frames)[at]
+  // No page is lost: unless it's reported as evicted, its choice number still finds it.
+  claim every other: Page {
+    every choice in 0..@layout.choice_count() {
+      if (old self).permitted(other, choice).occupant() == other and result.evicted != other {
+        @permitted(other, choice).occupant() == other
       }
     }
-
-    // No page is lost: unless it's reported as evicted, its choice number still finds it.
-    claim every other: Page {
-      every choice in 0..@layout.choice_count() {
-        if (old self).permitted(other, choice).occupant() == other and result.evicted != other {
-          @permitted(other, choice).occupant() == other
-        }
-      }
-    }
-
-    // The page that's reported is the one that was overwritten.
-    claim result.evicted == (old self).permitted(page, result.choice).occupant()
-
-    // Overflow is used only when the main bucket is full, and goes to the emptiest candidate.
-    claim if result.choice >= @layout.main_frames {
-      (old self).is_main_full(page) and (old self).is_in_emptiest(page, result.choice)
-    }
-
-    // A page is evicted only when every permitted frame is occupied.
-    claim if result.evicted is not none {
-      every choice in 0..@layout.choice_count() { not (old self).permitted(page, choice).is_free() }
-    }
-
-    choice = @free_in_main(page) else @free_in_overflow(page) else @least_recent(page)
-    before = replace(edit @frames[@layout.frame_of(page, choice)], Frame { page, last_used: now })
-    Admission { choice, evicted: before.occupant() }
   }
 
-  // Records an access to a page that's in memory.
-  fn touch(edit self, page: Page, choice: Size, now: Time) {
-    @frames[@layout.frame_of(page, choice)].touch(page, now)
+  // The page that's reported is the one that was overwritten.
+  claim result.evicted == (old self).permitted(page, result.choice).occupant()
+
+  // Overflow is used only when the main bucket is full, and goes to the emptiest candidate.
+  claim if result.choice >= @layout.main_frames {
+    (old self).is_main_full(page) and (old self).is_in_emptiest(page, result.choice)
   }
 
-  fn prefetch(self, page: Page, choice: Size?) {
-    if choice is some(known) { return @frames.prefetch(@layout.frame_of(page, known)) }
-    prefetch_all(@main_bucket(page))
-    for candidate in 0..@layout.candidates { prefetch_all(@candidate_bucket(page, candidate)) }
+  // A page is evicted only when every permitted frame is occupied.
+  claim if result.evicted is not none {
+    every choice in 0..@layout.choice_count() { not (old self).permitted(page, choice).is_free() }
   }
+
+  choice = @free_in_main(page) else @free_in_overflow(page) else @least_recent(page)
+  before = replace(edit @frames[@layout.frame_of(page, choice)], Frame { page, last_used: now })
+  Admission { choice, evicted: before.occupant() }
+}
+
+// Records an access to a page that's in memory.
+pub fn Iceberg.touch(edit self, page: Page, choice: Size, now: Time) {
+  @frames[@layout.frame_of(page, choice)].touch(page, now)
+}
+
+pub fn Iceberg.prefetch(self, page: Page, choice: Size?) {
+  if choice is some(known) { return @frames.prefetch(@layout.frame_of(page, known)) }
+  prefetch_all(@main_bucket(page))
+  for candidate in 0..@layout.candidates { prefetch_all(@candidate_bucket(page, candidate)) }
 }
 
 pub fn Iceberg.new(layout: Layout) -> Iceberg {

@@ -18,17 +18,15 @@ pub fn Counts.resident(self) -> Size { @faults - @evictions }
 
 fn Counts.record(edit self, paging: Paging, misses: Size) {
   if @evictions == 0 and paging.first_eviction is some(at) {
-    resident = @faults + count_true(paging.is_fault[..at])
+    resident = @faults + paging.faults_before(at)
     @first_eviction = FirstEviction { access: @accesses + at + 1, resident }
   }
 
   @accesses += paging.is_fault.size
   @misses += misses
-  @faults += count_true(paging.is_fault)
+  @faults += paging.fault_count()
   @evictions += paging.evictions
 }
-
-simd fn count_true(flags: [Bool]) -> Size { flags.count(flag => flag) }
 
 pub type Machine<M: Pager> {
   pub readonly memory: M,

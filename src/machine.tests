@@ -1,8 +1,6 @@
 import random
-import ./frames { Memory }
-import ./iceberg { Iceberg }
+import ./hashed { Hashed }
 import ./layout { Layout }
-import ./mapped { Mapped }
 import ./unrestricted { Unrestricted }
 
 type Outcome = hit | miss | fault
@@ -10,7 +8,7 @@ data Event { outcome: Outcome, choice: Size, evicted: Page? = none }
 
 // Replays one access, and works out what happened from the counts and the page table. These tests
 // only use the pages from -3 to 70.
-fn access<M: Memory>(edit machine: Machine<Mapped<M>>, page: Page) -> Event {
+fn access(edit machine: Machine<Hashed>, page: Page) -> Event {
   before = machine.counts
   known = List.filled_by(74, i => u64(i) -% 3)
   resident = known.filter(other => machine.memory.pages.get(other) is not none)
@@ -29,7 +27,7 @@ fn outcome_between(before: Counts, after: Counts) -> Outcome {
 
 test "a short trace, worked by hand" {
   layout = Layout { buckets: 1, main_frames: 2, overflow_frames: 1, candidates: 1 }
-  var machine = Machine(Mapped(Iceberg(layout), 2), 1, 1)
+  var machine = Machine(Hashed(layout, 2), 1, 1)
   expect access(edit machine, 0) == Event { outcome: :fault, choice: 0 }
   expect access(edit machine, 1) == Event { outcome: :fault, choice: 1 }
   expect access(edit machine, 0) == Event { outcome: :hit, choice: 0 }
@@ -137,8 +135,7 @@ test "the hashed machine agrees with the model at every access" (
   (buckets, main_frames, overflow, candidates) = sizes
   layout = Layout { buckets, main_frames, overflow_frames: overflow - 1, candidates, seed }
   pages_per_entry = [1, 2, 4, 32][packing - 1]
-  var machine =
-    Machine(Mapped(Iceberg(layout), pages_per_entry), shape.sets * shape.ways, shape.ways)
+  var machine = Machine(Hashed(layout, pages_per_entry), shape.sets * shape.ways, shape.ways)
   var model = Model(layout.frame_count(), shape, pages_per_entry)
   for page in crowded_trace(layout.frame_count(), seed) {
     event = access(edit machine, page)
@@ -157,9 +154,13 @@ test "the conventional machine agrees with the model at every access" (
   seed: u64,
 ) {
   frame_count = sizes.0 * sizes.1
-  var machine = Machine(Mapped(Unrestricted(frame_count), 1), shape.sets * shape.ways, shape.ways)
+  var machine = Machine(Unrestricted<u32>.new(frame_count), shape.sets * shape.ways, shape.ways)
   var model = Model(frame_count, shape, 1)
   for page in crowded_trace(frame_count, seed) {
-    expect access(edit machine, page) == model.access(page, [frames_from(0, frame_count)])
+    before = machine.counts
+    machine.replay([page])
+    event = model.access(page, [frames_from(0, frame_count)])
+    expect outcome_between(before, machine.counts) == event.outcome
+    expect machine.counts.evictions - before.evictions == Int(event.evicted is not none)
   }
 }

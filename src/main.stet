@@ -5,6 +5,7 @@ import io
 import json
 import ./experiment { Experiment, Setup }
 import ./report { Report }
+import ./stamps { Stamp, max_narrow_frames }
 import ./trace_reader { BadTrace }
 import ./traces { Format }
 import ./workload { Workload }
@@ -23,10 +24,19 @@ data ReplayOptions {
 
 ReplayOptions is cli.Cli { format as "--format" }
 
+fn measure<S: Stamp>(take input: io.Reader, format: Format, setup: Setup) -> Report {
+  var experiment = Experiment<S>.new(setup)
+  trace_reader.feed(input, format, edit experiment)
+  Report.of(experiment)
+}
+
 fn replay(take input: io.Reader, options: ReplayOptions, setup: Setup) {
-  var experiment = Experiment(setup)
-  trace_reader.feed(input, options.format, edit experiment)
-  report = Report.of(experiment)
+  report = if setup.layout().frame_count() <= max_narrow_frames {
+    measure<u32>(input, options.format, setup)
+  } else {
+    measure<u64>(input, options.format, setup)
+  }
+
   Console.print(if options.json { json.encode(report) } else { report.text() })
 }
 

@@ -27,6 +27,23 @@ pub fn Paging.record_eviction(edit self, at: Size) {
   @evictions += 1
 }
 
+pub fn Paging.fault_count(self) -> Size { count_true(@is_fault) }
+
+pub fn Paging.faults_before(self, at: Size) -> Size { count_true(@is_fault[..at]) }
+
+// Finds the fault that has so many before it.
+pub fn Paging.place_of_fault(self, earlier: Size) -> Size? {
+  var seen = 0
+  for at, is_fault in @is_fault {
+    seen += Int(is_fault)
+    if seen > earlier { return at }
+  }
+
+  none
+}
+
+simd fn count_true(flags: [Bool]) -> Size { flags.count(flag => flag) }
+
 // A memory with its page table.
 pub trait Pager {
   // The bits that a mapping takes.

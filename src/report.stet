@@ -6,6 +6,7 @@ import ./experiment { Experiment }
 import ./layout { Layout }
 import ./machine { Counts, Machine }
 import ./paging { Pager }
+import ./stamps { Stamp }
 
 pub data Report {
   page_bytes: Int,
@@ -22,7 +23,7 @@ pub Report is Json
 // One machine's results.
 pub data Column { bits_per_page: Size, pages_per_entry: Size, counts: Counts }
 
-pub fn Report.of(experiment: Experiment) -> Report {
+pub fn Report.of<S: Stamp>(experiment: Experiment<S>) -> Report {
   (setup, layout) = (experiment.setup, experiment.setup.layout())
   Report {
     page_bytes: setup.page_size.bytes,

@@ -3,6 +3,7 @@
 // Programs use long runs of neighboring pages, so most keys need no hashing. A key's low bits pick
 // its cell in a dense list. That list is divided into leaves, each of which belongs to the first
 // run of keys that's written to it. Keys whose leaf was taken by another run go in a hash table.
+import ./page_table { Shift }
 import ./word_map { WordMap }
 
 const leaf_bits = 10
@@ -10,6 +11,9 @@ const leaf_size = 1 << leaf_bits
 
 // So that the regions of a small trace seldom compete for a leaf.
 const min_cells = 16 * leaf_size
+
+// How many keys ahead a slot of the hash table is fetched into the host's cache.
+const lookahead = 16
 
 pub type SparseArray<T: Addable> {
   cells: List<T>,     // a power of two of them
@@ -40,6 +44,39 @@ pub inline fn SparseArray.get(self, key: u64) -> T {
 pub inline fn SparseArray.replace(edit self, key: u64, value: T) -> T {
   if not @is_dense(key) { return @replace_elsewhere(key, value) }
   replace(edit @cells[@cell_of(key)], value)
+}
+
+// Swaps each value with that of `keys[i] >> shift`, in order.
+pub inline fn SparseArray.exchange_all(edit self, keys: [u64], shift: Shift, edit values: [T]) {
+  require values.size == keys.size
+
+  for at, key in keys {
+    if not @is_dense(key >> shift) and keys.get(at + lookahead) is some(later) {
+      @spilled.prefetch(later >> shift)
+    }
+
+    values[at] = @replace(key >> shift, values[at])
+  }
+}
+
+pub fn SparseArray.cell_count(self) -> Size { @cells.size }
+
+pub fn SparseArray.spilled_count(self) -> Size { @spilled.used }
+
+// Sets the spilled values that fail the test to zero, which frees their slots.
+pub fn SparseArray.retain_spilled(edit self, keep: fn(T) -> Bool) { @spilled.retain(keep) }
+
+// Changes each value that isn't zero.
+pub fn SparseArray.update_all(edit self, change: fn(T) -> T) {
+  for leaf, owner in @owners {
+    if owner == 0 { continue }
+    for edit cell in @cells.chunk(leaf, leaf_size) {
+      if cell != 0 { cell = change(cell) }
+    }
+  }
+
+  @spilled.retain(value => change(value) != 0)
+  @spilled.update_all(change)
 }
 
 fn SparseArray.replace_elsewhere(edit self, key: u64, value: T) -> T {

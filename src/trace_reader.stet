@@ -2,6 +2,7 @@
 import io
 import parallel
 import ./experiment { Experiment }
+import ./stamps { Stamp }
 import ./traces { Damage, Format, block_bytes }
 
 // `lines_before` counts the lines in the blocks before the damaged one.
@@ -20,7 +21,7 @@ BadTrace is Shown {
 }
 
 // Replays a whole trace. Each block is decoded while other cores replay the one before it.
-pub fn feed(take input: io.Reader, format: Format, edit experiment: Experiment) {
+pub fn feed<S: Stamp>(take input: io.Reader, format: Format, edit experiment: Experiment<S>) {
   var ready = List<u64>(), next = List<u64>(), lines_before: Size = 0
   while input.fill(block_bytes) > 0 {
     block = input.buffered().first_items(block_bytes)

@@ -1,14 +1,10 @@
 test "it fills every frame, and then evicts the least recently used page" {
-  var memory = Unrestricted(3)
-  for at in 0..3 {
-    expect memory.admit(u64(at), at + 1) == Admission { choice: at, evicted: none }
-  }
+  var memory = Unrestricted<u32>.new(3), paging = Paging {}
+  memory.replay([0, 1, 2, 0], edit paging)
+  expect paging == Paging { is_fault: [true, true, true, false] }
 
-  memory.touch(0, 0, 4)
-  expect memory.admit(3, 5) == Admission { choice: 1, evicted: 1 }
-
-  // Page 2 was next to go when the frames were sorted.
-  memory.touch(2, 2, 6)
-  expect memory.admit(4, 7) == Admission { choice: 0, evicted: 0 }
-  expect memory.admit(5, 8) == Admission { choice: 1, evicted: 3 }
+  // Pages 1, 0 and 3 are evicted in turn.
+  memory.replay([0, 3, 2, 1, 0, 2, 1], edit paging)
+  is_fault: List<Bool> = [false, true, false, true, true, false, false]
+  expect paging == Paging { is_fault, evictions: 3, first_eviction: 1 }
 }

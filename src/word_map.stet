@@ -8,7 +8,7 @@ import splitmix
 data Slot<T: Addable> { key: u64 = 0, word: T = 0 }
 
 // The number of slots is a power of two, and at most half are used.
-pub type WordMap<T: Addable> { slots: List<Slot<T>>, used: Size }
+pub type WordMap<T: Addable> { slots: List<Slot<T>>, pub readonly used: Size }
 
 pub fn WordMap.new<T: Addable>() -> WordMap<T> {
   WordMap { slots: List.filled(4, Slot<T> {}), used: 0 }
@@ -31,6 +31,20 @@ pub fn WordMap.replace(edit self, key: u64, word: T) -> T {
   if before == 0 { @used += 1 }
   if @used > @slots.size / 2 { @grow() }
   before
+}
+
+// Sets the words that fail the test to zero.
+pub fn WordMap.retain(edit self, keep: fn(T) -> Bool) {
+  for at in 0..@slots.size {
+    while @slots[at].word != 0 and not keep(@slots[at].word) { @remove_at(at) }
+  }
+}
+
+// Changes each word that isn't zero, to another that isn't.
+pub fn WordMap.update_all(edit self, change: fn(T) -> T) {
+  for edit slot in @slots {
+    if slot.word != 0 { slot.word = change(slot.word) }
+  }
 }
 
 // Multiplying by the golden ratio spreads neighboring keys with almost no collisions. By itself it

@@ -22,4 +22,8 @@ test "it agrees with a plain array, and stores no zeros" (seed: u64, last_key: u
 
   for key, word in plain { expect words.get(u64(key)) == word }
   expect words.used == plain.count(word => word != 0)
+
+  words.retain(word => word == 2)
+  for key, word in plain { expect words.get(u64(key)) == (word & 2) }
+  expect words.used == plain.count(word => word == 2)
 }

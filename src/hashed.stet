@@ -1,6 +1,6 @@
-// A memory whose pages are found through a page table of packed choice numbers.
-import ./frames { Memory }
-import ./layout { Page }
+// Iceberg memory, whose pages are found through a page table of packed choice numbers.
+import ./iceberg { Iceberg }
+import ./layout { Layout, Page }
 import ./page_table { PageTable, PagesPerEntry }
 import ./paging { Blanked, Pager, Paging }
 
@@ -8,14 +8,14 @@ import ./paging { Blanked, Pager, Paging }
 // the page's entry, so that's fetched twice as far ahead.
 const lookahead = 8
 
-pub type Mapped<M: Memory> { pub readonly memory: M, pub readonly pages: PageTable, now: Size }
+pub type Hashed { memory: Iceberg, pub readonly pages: PageTable, now: Size }
 
-pub fn Mapped.new<M: Memory>(take memory: M, pages_per_entry: PagesPerEntry) -> Mapped<M> {
-  pages = PageTable(memory.choice_count(), pages_per_entry, memory.frame_count())
-  Mapped { memory, pages, now: 0 }
+pub fn Hashed.new(layout: Layout, pages_per_entry: PagesPerEntry) -> Hashed {
+  pages = PageTable(layout.choice_count(), pages_per_entry, layout.frame_count())
+  Hashed { memory: Iceberg(layout), pages, now: 0 }
 }
 
-pub Mapped<M> is Pager {
+pub Hashed is Pager {
   fn width(self) -> Size { @pages.width }
 
   fn pages_per_entry(self) -> Size { @pages.pages_per_entry() }
@@ -35,7 +35,7 @@ pub Mapped<M> is Pager {
   }
 }
 
-fn Mapped.fault(edit self, page: Page, at: Size, edit paging: Paging) {
+fn Hashed.fault(edit self, page: Page, at: Size, edit paging: Paging) {
   paging.is_fault[at] = true
   admission = @memory.admit(page, @now)
   if admission.evicted is some(victim) {

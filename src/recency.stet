@@ -1,0 +1,186 @@
+// A set of the keys that were used most recently, which drops the oldest when it's full.
+//
+// No list of the keys is kept. Each key has the time of its last use, and a bitmap marks the times
+// that are still some key's last. A key is in the set if fewer than `capacity` marks follow its
+// own. Counting them is seldom needed, because the bitmap is divided in three:
+//
+//     dropped | doubtful | safe
+//
+// The boundaries move once for each *step* of up to 64 uses, which adds a word to the bitmap. They
+// keep the doubtful part so small that nearly every use is decided by comparing two numbers.
+import hint
+import masks
+import ./page_table { Shift }
+import ./sparse_array { SparseArray }
+import ./stamps { Stamp }
+
+// The stamps of this many uses are exchanged together, so that the host overlaps their reads.
+const run_size = 1024
+
+pub type Recency<S: Stamp> {
+  capacity: Size,
+  stamps: SparseArray<S>,
+  marks: List<u64> = [],
+  first_time: Size = 1,  // the time of the first bit of `marks`
+
+  // The words of `marks` at which each part begins, and how many marks it has.
+  doubtful_from: Size = 0,
+  safe_from: Size = 0,
+  doubtful_count: Size = 0,
+  safe_count: Size = 0,
+}
+
+// It's quickest if the keys lie within runs that add up to `key_span`.
+pub fn Recency.new<S: Stamp>(capacity: Size, key_span: Size) -> Recency<S> {
+  require 1 <= capacity <= S.last - 2 * run_size
+
+  Recency { capacity, stamps: SparseArray(max(key_span, capacity)) }
+}
+
+pub fn Recency.size(self) -> Size { min(@doubtful_count + @safe_count, @capacity) }
+
+// Uses each `page >> shift` in turn, and notes whether it had to be added.
+pub simd fn Recency.touch_all(edit self, pages: [u64], shift: Shift, edit was_absent: [Bool]) {
+  require was_absent.size == pages.size
+
+  var previous: [S; run_size] = [0; run_size]
+  for from in 0..pages.size by run_size {
+    @make_room()
+    count = min(run_size, pages.size - from)
+    now = @time_of(@marks.size)
+    for at, edit stamp in previous[..count] { stamp = S.of_time(now + at) }
+    @stamps.exchange_all(pages[from..from + count], shift, edit previous[..count])
+    for at in 0..count by 64 {
+      @step(previous[at..at + 64], edit was_absent[from + at..from + min(at + 64, count)])
+    }
+  }
+}
+
+// `previous` has the stamp that each use replaced, followed by padding.
+inline fn Recency.step(edit self, previous: [S], edit was_absent: [Bool]) {
+  require previous.size == 64, 1 <= was_absent.size <= 64
+
+  count = was_absent.size
+  uses = u64.max_value() >> (64 - count)
+  @add_marks(uses)
+
+  oldest = S.of_time(@time_of(@doubtful_from))
+  for at, edit flag in was_absent { flag = previous[at] < oldest }
+
+  (first_time, safe_bit) = (@first_time, 64 * @safe_from)
+  var candidates = masks.bitmask_x64(at => previous[at] >= oldest) & uses
+  var safe_count = @safe_count
+  while candidates != 0 {
+    at = candidates.trailing_zeros()
+    candidates &= candidates -% 1
+    bit = previous[at].time() - first_time
+    if bit >= safe_bit {
+      @marks[bit >> 6] &= ~(u64(1) << (bit & 63))
+      safe_count -= 1
+    } else {
+      hint.cold_path()
+
+      // The marks of this use and the later ones have been added early.
+      was_absent[at] = not @unmark_doubtful(bit, safe_count - (count - at))
+    }
+  }
+
+  @safe_count = safe_count
+}
+
+// Adds a step's word, and moves the boundaries so that they hold throughout the step.
+inline fn Recency.add_marks(edit self, uses: u64) {
+  while @doubtful_from < @safe_from {
+    oldest = @marks[@doubtful_from].count_ones()
+    if @doubtful_count - oldest + @safe_count < @capacity { break }
+    @doubtful_count -= oldest
+    @doubtful_from += 1
+  }
+
+  @marks.push(uses)
+  @safe_count += uses.count_ones()
+  while @safe_count > @capacity {
+    oldest = @marks[@safe_from].count_ones()
+    @safe_count -= oldest
+    @doubtful_count += oldest
+    @safe_from += 1
+  }
+}
+
+// Returns whether the mark's key was still in the set.
+inline fn Recency.unmark_doubtful(edit self, bit: Size, safe_count: Int) -> Bool {
+  if not @is_marked(bit) { return false }
+  @marks[bit >> 6] &= ~(u64(1) << (bit & 63))
+  @doubtful_count -= 1
+
+  var newer = safe_count + (@marks[bit >> 6] >> (bit & 63)).count_ones()
+  for word in @marks[(bit >> 6) + 1..@safe_from] { newer += word.count_ones() }
+  newer < @capacity
+}
+
+// Takes a key out, if it's in the set. That doesn't bring back one that was dropped.
+pub fn Recency.remove(edit self, key: u64) {
+  bit = @stamps.get(key).time() - @first_time
+  if bit < 64 * @doubtful_from { return }
+  @unmark_dropped()
+  _ = @stamps.replace(key, 0)
+  if not @is_marked(bit) { return }
+  @marks[bit >> 6] &= ~(u64(1) << (bit & 63))
+  if bit < 64 * @safe_from { @doubtful_count -= 1 } else { @safe_count -= 1 }
+}
+
+// Afterward, a key whose time isn't in the dropped part is in the set exactly if it's marked.
+fn Recency.unmark_dropped(edit self) {
+  while @doubtful_count + @safe_count > @capacity {
+    edit word = @marks[@doubtful_from]
+    if word == 0 {
+      @doubtful_from += 1
+    } else {
+      word &= word - 1
+      @doubtful_count -= 1
+    }
+  }
+}
+
+// Keeps the host's memory in proportion to the capacity, however long the trace is. Each chore
+// waits until enough uses have gone by to pay for it.
+fn Recency.make_room(edit self) {
+  if @doubtful_from > 256 + @marks.size / 4 {
+    @marks.remove_range(0, @doubtful_from)
+    @first_time = @time_of(@doubtful_from)
+    (@doubtful_from, @safe_from) = (0, @safe_from - @doubtful_from)
+  }
+
+  if @stamps.spilled_count() > run_size + @capacity + @capacity / 2 {
+    oldest = S.of_time(@time_of(@doubtful_from))
+    @stamps.retain_spilled(stamp => stamp >= oldest)
+  }
+
+  is_sparse = @marks.size > @stamps.cell_count() / 4
+  if is_sparse or @time_of(@marks.size) + run_size > S.last { @renumber() }
+}
+
+// Closes up the gaps between the marks, and starts the clock again.
+fn Recency.renumber(edit self) {
+  @unmark_dropped()
+  @marks[..@doubtful_from].fill(0)
+  var ranks = List<S>(), size: Size = 0
+  for word in @marks {
+    ranks.push(S.of_time(size))
+    size += word.count_ones()
+  }
+
+  (marks, first_time) = (replace(edit @marks, List.filled(size / 64, u64.max_value())), @first_time)
+  @stamps.update_all(stamp => {
+    bit = stamp.time() - first_time
+    if bit < 0 or (marks[bit >> 6] >> (bit & 63)) & 1 == 0 { return 0 }
+    S.of_time(ranks[bit >> 6].time() + (marks[bit >> 6] <<% (63 - (bit & 63))).count_ones())
+  })
+
+  @marks.push((u64(1) << (size % 64)) - 1)
+  (@first_time, @doubtful_from, @safe_from, @doubtful_count, @safe_count) = (1, 0, 0, 0, size)
+}
+
+inline fn Recency.time_of(self, word: Size) -> Size { @first_time + 64 * word }
+
+inline fn Recency.is_marked(self, bit: Size) -> Bool { (@marks[bit >> 6] >> (bit & 63)) & 1 != 0 }
