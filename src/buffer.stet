@@ -5,25 +5,32 @@
 import ./layout { Page }
 import ./page_table { Shift }
 import ./paging { Paging }
+import ./recency { Recency }
+import ./sets { Sets }
 
 // The limit is far above any processor's, and keeps a mistyped size from filling the host's memory.
 pub type EntryCount = Int where 1 <= it <= 1 << 24
 
-pub type Buffer {
-  ways: EntryCount,
-  entry_shift: Shift,
-  entries: List<u64>,  // set after set, each with its most recently used entry first
-  loads: List<Size>,   // how many of each set's ways are in use
-}
+pub type Buffer { entry_shift: Shift, entries: Entries }
 
-pub fn Buffer.new(entries: EntryCount, ways: EntryCount, pages_per_entry: Size) -> Buffer {
+// A fully associative buffer is too large to search. Its list is scratch space.
+type Entries = in_sets(Sets) | fully_associative(Recency<u32>, List<Bool>)
+
+pub fn Buffer.new(
+  entries: EntryCount,
+  ways: EntryCount,
+  pages_per_entry: Size,
+  frame_count: Size,
+) -> Buffer {
   require entries % ways == 0
 
   Buffer {
-    ways,
     entry_shift: u64(pages_per_entry).trailing_zeros(),
-    entries: List.filled(entries, u64(0)),
-    loads: List.filled(entries / ways, 0),
+    entries: if ways < entries {
+      :in_sets(Sets(entries / ways, ways))
+    } else {
+      :fully_associative(Recency(entries, 2 * frame_count / pages_per_entry), [])
+    },
   }
 }
 
@@ -40,47 +47,28 @@ pub fn Buffer.replay(edit self, pages: [Page], paging: Paging) -> Size {
 }
 
 fn Buffer.touch_all(edit self, pages: [Page], is_fault: [Bool]) -> Size {
-  var misses = 0
-  for at, page in pages {
-    misses += Int((not @touch(page >> @entry_shift)) | is_fault[at])
+  match edit @entries {
+    :in_sets(sets) => sets.touch_all(pages, @entry_shift, is_fault)
+    :fully_associative(recent, was_absent) => {
+      was_absent.grow_to(pages.size, false)
+      recent.touch_all(pages, @entry_shift, edit was_absent[..pages.size])
+      count_either(was_absent[..pages.size], is_fault)
+    }
   }
-
-  misses
-}
-
-// Makes the entry the most recent of its set, and returns whether it was already there.
-fn Buffer.touch(edit self, entry: u64) -> Bool {
-  set = @set_of(entry)
-  edit ways = @entries.chunk(set, @ways)
-  edit load = @loads[set]
-
-  // One pass both searches the set, and moves the more recent entries back by a place.
-  var displaced = entry
-  for edit way in ways[..load] {
-    swap(edit way, edit displaced)
-    if displaced == entry { return true }
-  }
-
-  if load < ways.size {
-    ways[load] = displaced
-    load += 1
-  }
-
-  false
 }
 
 // Frees the entry's way, if it has one.
 fn Buffer.invalidate(edit self, entry: u64) {
-  set = @set_of(entry)
-  edit used = @entries.chunk(set, @ways)[..@loads[set]]
-  at = used.find(entry) else return
-  used.copy_items(at + 1, at, used.size - at - 1)
-  @loads[set] -= 1
+  match edit @entries {
+    :in_sets(sets) => sets.remove(entry)
+    :fully_associative(recent, _) => recent.remove(entry)
+  }
 }
 
-fn Buffer.set_of(self, entry: u64) -> Int {
-  sets = u64(@loads.size)
+simd fn count_either(first: [Bool], second: [Bool]) -> Size {
+  require first.size == second.size
 
-  // The mask saves a division in the usual case.
-  Int(if sets.is_power_of_two() { entry & (sets - 1) } else { entry % sets })
+  var count = 0
+  for at in 0..first.size { count += Int(first[at] | second[at]) }
+  count
 }

@@ -9,20 +9,29 @@ fn Buffer.hits(edit self, entries: [u64]) -> Text {
 }
 
 test "a full set replaces its least recently used entry" {
-  var buffer = Buffer(2, 2, 1)
+  var buffer = Buffer(2, 2, 1, 64)
   expect buffer.hits([0, 1, 0, 2, 0, 1]) == "..h.h."
 }
 
 test "entries compete only within their set" {
   sets = each(3, 4)
-  var buffer = Buffer(sets, 1, 1)
+  var buffer = Buffer(sets, 1, 1, 64)
   expect buffer.hits([0, 1, 2, u64(sets), 1, 2, 0]) == "....hh."
 }
 
 test "invalidating an entry frees its way, and keeps the others in order" {
-  var buffer = Buffer(3, 3, 1)
+  var buffer = Buffer(3, 3, 1, 64)
   expect buffer.hits([1, 2, 3]) == "..."
   buffer.invalidate(3)
   buffer.invalidate(9)
   expect buffer.hits([3, 4, 2, 1]) == "..h."
+}
+
+test "a free way matches no entry" {
+  (sets, ways) = (each(1, 2, 3), each(1, 4, 8, 16))
+  entry = each(u64(0), 1, u64.max_value())
+  var buffer = Buffer(sets * ways, ways, 1, 64)
+  expect buffer.hits([entry, entry]) == ".h"
+  buffer.invalidate(entry)
+  expect buffer.hits([entry, entry]) == ".h"
 }

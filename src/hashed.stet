@@ -16,6 +16,8 @@ pub fn Hashed.new(layout: Layout, pages_per_entry: PagesPerEntry) -> Hashed {
 }
 
 pub Hashed is Pager {
+  fn frame_count(self) -> Size { @memory.layout.frame_count() }
+
   fn width(self) -> Size { @pages.width }
 
   fn pages_per_entry(self) -> Size { @pages.pages_per_entry() }

@@ -36,7 +36,7 @@ pub type Machine<M: Pager> {
 }
 
 pub fn Machine.new<M: Pager>(take memory: M, entries: EntryCount, ways: EntryCount) -> Machine<M> {
-  buffer = Buffer(entries, ways, memory.pages_per_entry())
+  buffer = Buffer(entries, ways, memory.pages_per_entry(), memory.frame_count())
   Machine { memory, counts: Counts {}, buffer, paging: Paging {} }
 }
 

@@ -46,6 +46,8 @@ simd fn count_true(flags: [Bool]) -> Size { flags.count(flag => flag) }
 
 // A memory with its page table.
 pub trait Pager {
+  frame_count(self) -> Size
+
   // The bits that a mapping takes.
   width(self) -> Size
   pages_per_entry(self) -> Size

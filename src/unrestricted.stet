@@ -10,19 +10,21 @@ import ./paging { Pager, Paging }
 import ./recency { Recency }
 import ./stamps { Stamp }
 
-pub type Unrestricted<S: Stamp> { frame_count: Size, resident: Recency<S> }
+pub type Unrestricted<S: Stamp> { frames: Size, resident: Recency<S> }
 
 pub fn Unrestricted.new<S: Stamp>(frame_count: Size) -> Unrestricted<S> {
-  Unrestricted { frame_count, resident: Recency(frame_count, 2 * frame_count) }
+  Unrestricted { frames: frame_count, resident: Recency(frame_count, 2 * frame_count) }
 }
 
 pub Unrestricted<S> is Pager {
-  fn width(self) -> Size { packing.width_for(@frame_count) }
+  fn frame_count(self) -> Size { @frames }
+
+  fn width(self) -> Size { packing.width_for(@frames) }
 
   fn pages_per_entry(self) -> Size { 1 }
 
   fn replay(edit self, pages: [Page], edit paging: Paging) {
-    free = @frame_count - @resident.size()
+    free = @frames - @resident.size()
     paging.reset(pages.size)
     @resident.touch_all(pages, 0, edit paging.is_fault)
     paging.evictions = max(paging.fault_count() - free, 0)
