@@ -45,7 +45,7 @@ pub fn Setup.page_of(self, address: u64) -> Page {
 
 pub type Experiment<S: Stamp> {
   pub readonly setup: Setup,
-  pub readonly hashed: Machine<Hashed>,
+  pub readonly hashed: Machine<Hashed<S>>,
   pub readonly conventional: Machine<Unrestricted<S>>,
 }
 

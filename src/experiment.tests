@@ -81,15 +81,41 @@ fn any_trace(edit rng: Rng, frame_count: Size) -> List<Page> {
   numbers.map(number => first +% u64(number) *% stride)
 }
 
-test "both machines count as the plain version does, however the trace is cut" (seed: u64) {
-  var rng = random.new(seed)
-  setup = any_setup(edit rng)
+fn compare_with_plain<S: Stamp>(setup: Setup, pages: [Page], batch_size: Size) {
   layout = setup.layout()
-  pages = any_trace(edit rng, layout.frame_count())
-  var experiment = Experiment<u32>.new(setup)
-  for piece in pages.chunks(pick(edit rng, [1, 37, 700, 10_000])) { experiment.replay(piece) }
+  var experiment = Experiment<S>.new(setup)
+  for batch in pages.chunks(batch_size) { experiment.replay(batch) }
+
+  // Each page's choice number names the frame that holds it, and no page is lost.
+  hashed = experiment.hashed.memory
+  var mapped = 0
+  for page in Set.of(pages) {
+    choice = hashed.pages.get(page) else continue
+    expect hashed.memory.occupant(layout.frame_of(page, choice)) == page
+    mapped += 1
+  }
+
+  expect mapped == experiment.hashed.counts.resident()
 
   buffer = BufferShape { sets: setup.entries / setup.ways, ways: setup.ways }
   expect experiment.hashed.counts == plain.hashed(layout, buffer, setup.pages_per_entry, pages)
   expect experiment.conventional.counts == plain.conventional(layout.frame_count(), buffer, pages)
+}
+
+test "both machines count as the plain version does, however the trace is cut" (seed: u64) {
+  var rng = random.new(seed)
+  setup = any_setup(edit rng)
+  pages = any_trace(edit rng, setup.layout().frame_count())
+  batch_size = pick(edit rng, [1, 37, 700, 10_000])
+  if rng.below(4) == 0 {
+    compare_with_plain<u64>(setup, pages, batch_size)
+  } else {
+    compare_with_plain<u32>(setup, pages, batch_size)
+  }
+}
+
+test "so do they with the default buckets, in a trace that outlasts their clocks" {
+  var rng = random.new(1)
+  setup = Setup { memory: ByteSize { bytes: 1024 }, page_size: ByteSize { bytes: 1 }, entries: 64 }
+  compare_with_plain<u16>(setup, List.filled_by(140_000, _ => u64(rng.below(1060))), 5000)
 }

@@ -1,146 +1,193 @@
 // Memory in which each page may only live in the frames that its hashes permit.
-import ./frames { Admission, Frame, Time }
-import ./layout { Layout, Page }
+import ./layout { Layout, Page, row_size }
+import ./occupants { Occupants }
+import ./stamps { Stamp }
 
-pub type Iceberg { pub readonly layout: Layout, frames: List<Frame> }
-  claim @frames.size == @layout.frame_count()
+// A frame is free until it's first used. A row of padding follows the stamps, since a bucket's are
+// read in whole rows.
+pub type Iceberg<S: Stamp> {
+  pub readonly layout: Layout,
+  pages: Occupants,
+  last_used: List<S>,
+  starts: List<Int>,  // scratch space
+}
+  claim @pages.size() == @layout.frame_count()
+  claim @last_used.size == @layout.frame_count() + row_size
+  claim @starts.size == @layout.start_count()
+
+pub type Time = Int where it >= 1
+
+// Where a newcomer is to go.
+pub data Place { choice: Size, frame: Size, is_free: Bool }
+
+// Where a newcomer went, and which page had to leave for it.
+pub data Admission { choice: Size, evicted: Page? }
+
+pub fn Iceberg.new<S: Stamp>(layout: Layout) -> Iceberg<S> {
+  last_used = List<S>.filled(layout.frame_count() + row_size, 0)
+  Iceberg {
+    layout,
+    pages: Occupants(layout.frame_count()),
+    last_used,
+    starts: List.filled(layout.start_count(), 0),
+  }
+}
 
 // Brings in a page that isn't in memory.
-pub fn Iceberg.admit(edit self, page: Page, now: Time) -> Admission {
-  claim @layout == old @layout and result.choice < @layout.choice_count()
+pub simd fn Iceberg.admit(edit self, page: Page, now: Time) -> Admission {
+  require now <= S.last
+  tested claim @layout == old @layout and result.choice < @layout.choice_count()
 
   // The page is in the frame that its choice number names, and no other frame changes.
-  claim every at in 0..@frames.size {
+  tested claim every at in 0..@layout.frame_count() {
     if at == @layout.frame_of(page, result.choice) {
-      @frames[at] == Frame { page, last_used: now }
+      @occupant(at) == page and @last_used[at].time() == now
     } else {
-      @frames[at] == (old @frames)[at]
+      @occupant(at) == (old self).occupant(at) and @last_used[at] == (old @last_used)[at]
     }
   }
 
   // No page is lost: unless it's reported as evicted, its choice number still finds it.
-  claim every other: Page {
-    every choice in 0..@layout.choice_count() {
-      if (old self).permitted(other, choice).occupant() == other and result.evicted != other {
-        @permitted(other, choice).occupant() == other
-      }
-    }
+  tested claim every at in 0..@layout.frame_count() {
+    if (old self).occupant(at) is some(other) and result.evicted != other { @occupant(at) == other }
   }
 
   // The page that's reported is the one that was overwritten.
-  claim result.evicted == (old self).permitted(page, result.choice).occupant()
+  tested claim result.evicted == (old self).permitted(page, result.choice)
 
   // Overflow is used only when the main bucket is full, and goes to the emptiest candidate.
-  claim if result.choice >= @layout.main_frames {
+  tested claim if result.choice >= @layout.main_frames {
     (old self).is_main_full(page) and (old self).is_in_emptiest(page, result.choice)
   }
 
   // A page is evicted only when every permitted frame is occupied.
-  claim if result.evicted is not none {
-    every choice in 0..@layout.choice_count() { not (old self).permitted(page, choice).is_free() }
+  tested claim if result.evicted is not none {
+    every choice in 0..@layout.choice_count() { (old self).permitted(page, choice) is not none }
   }
 
-  choice = @free_in_main(page) else @free_in_overflow(page) else @least_recent(page)
-  before = replace(edit @frames[@layout.frame_of(page, choice)], Frame { page, last_used: now })
-  Admission { choice, evicted: before.occupant() }
+  @layout.hashes().find_starts(page, edit @starts)
+  place = @choose(@layout, @starts)
+  before = @replace_page(place.frame, page)
+  @touch(place.frame, now)
+  Admission { choice: place.choice, evicted: if place.is_free { none } else { before } }
 }
 
-// Records an access to a page that's in memory.
-pub fn Iceberg.touch(edit self, page: Page, choice: Size, now: Time) {
-  @frames[@layout.frame_of(page, choice)].touch(page, now)
-}
-
-pub fn Iceberg.prefetch(self, page: Page, choice: Size?) {
-  if choice is some(known) { return @frames.prefetch(@layout.frame_of(page, known)) }
-  prefetch_all(@main_bucket(page))
-  for candidate in 0..@layout.candidates { prefetch_all(@candidate_bucket(page, candidate)) }
-}
-
-pub fn Iceberg.new(layout: Layout) -> Iceberg {
-  Iceberg { layout, frames: List.filled(layout.frame_count(), Frame {}) }
-}
-
-fn Iceberg.free_in_main(self, page: Page) -> Size? {
-  claim match result {
-    some(choice) => choice < @layout.main_frames and @permitted(page, choice).is_free()
-    none => @is_main_full(page)
+// `starts` has the first frame of each of the newcomer's buckets. It takes a copy of the layout, so
+// that a caller that knows its sizes gets code for just those.
+pub inline fn Iceberg.choose(self, layout: Layout, starts: [Int]) -> Place {
+  var lanes = [u64.max_value(); row_size]
+  keep_oldest(edit lanes, @last_used, starts[0], layout.main_frames, 0)
+  for candidate in 0..layout.candidates {
+    bucket = 1 + candidate
+    keep_oldest(edit lanes, @last_used, starts[bucket], layout.overflow_frames, bucket)
   }
 
-  first_free(@main_bucket(page))
+  var oldest = u64.max_value()
+  for k in 0..row_size { oldest = min(oldest, lanes[k]) }
+  (bucket, slot) = (Int((oldest >> slot_bits) & max_bucket), Int(oldest & max_slot))
+  is_free = oldest >> place_bits == 0
+  if is_free & (bucket != 0) { return @free_in_overflow(starts) }
+
+  first_choice = Int(bucket != 0) * (layout.main_frames + (bucket - 1) * layout.overflow_frames)
+  Place { choice: first_choice + slot, frame: starts[bucket] + slot, is_free }
+}
+
+// A frame's *key* is its stamp, bucket and slot in one word. So the least key is that of the first
+// free frame, or else of the least recently used.
+const slot_bits = 16
+const place_bits = slot_bits + 9
+const max_slot: u64 = (1 << slot_bits) - 1
+const max_bucket: u64 = (1 << 9) - 1
+
+// Lowers each lane to the least of the bucket's keys that fall in it.
+inline fn keep_oldest<S: Stamp>(
+  edit lanes: [u64; row_size],
+  stamps: [S],
+  start: Int,
+  size: Size,
+  bucket: Size,
+) {
+  rows = stamps[start..start + size.round_up(row_size)]
+  for row in 0..size.ceil_div(row_size) {
+    for k in 0..row_size {
+      slot = row_size * row + k
+      key = (u64(rows[slot].time()) <<% place_bits) | u64((bucket << slot_bits) + slot)
+      lanes[k] = if slot < size { min(lanes[k], key) } else { lanes[k] }
+    }
+  }
 }
 
 // Of several candidates that are equally empty, this takes the first.
-fn Iceberg.free_in_overflow(self, page: Page) -> Size? {
-  claim if result is some(choice) {
-    @layout.main_frames <= choice < @layout.choice_count()
-      and @permitted(page, choice).is_free()
-      and @is_in_emptiest(page, choice)
-  } else {
-    every candidate in 0..@layout.candidates { @room(page, candidate) == 0 }
-  }
-
+simd fn Iceberg.free_in_overflow(self, starts: [Int]) -> Place {
   var emptiest: Size = 0, most_free = 0
   for candidate in 0..@layout.candidates {
-    invariant emptiest < @layout.candidates and most_free <= @room(page, emptiest)
-    invariant every earlier in 0..candidate { @room(page, earlier) <= most_free }
-
-    free = free_count(@candidate_bucket(page, candidate))
+    free = @overflow_bucket(starts[1 + candidate]).count(stamp => stamp == 0)
     if free > most_free { (emptiest, most_free) = (candidate, free) }
   }
 
-  @layout.overflow_choice(emptiest, try first_free(@candidate_bucket(page, emptiest)))
+  slot = @overflow_bucket(starts[1 + emptiest]).find_where(stamp => stamp == 0)
+    else panic("a candidate has a free frame")
+  frame = starts[1 + emptiest] + slot
+  Place { choice: @layout.overflow_choice(emptiest, slot), frame, is_free: true }
 }
 
-fn Iceberg.least_recent(self, page: Page) -> Size {
-  claim result < @layout.choice_count()
+inline fn Iceberg.overflow_bucket(self, start: Int) -> [S] {
+  @last_used[start..start + @layout.overflow_frames]
+}
 
-  main = @main_bucket(page)
-  var choice = oldest_slot(main)
-  var oldest = main[choice].last_used
-  for candidate in 0..@layout.candidates {
-    for slot, frame in @candidate_bucket(page, candidate) {
-      if frame.last_used < oldest {
-        (choice, oldest) = (@layout.overflow_choice(candidate, slot), frame.last_used)
-      }
-    }
+pub fn Iceberg.occupant(self, frame: Size) -> Page? {
+  if @last_used[frame] == 0 { none } else { @pages.get(frame) }
+}
+
+// Returns the page that the frame held, which means nothing if it was free.
+pub inline fn Iceberg.replace_page(edit self, frame: Size, page: Page) -> Page {
+  before = @pages.get(frame)
+  @pages.set(frame, page)
+  before
+}
+
+pub inline fn Iceberg.touch(edit self, frame: Size, now: Size) {
+  @last_used[frame] = S.of_time(now)
+}
+
+// Records a use of each frame in turn, the first of them at `now`.
+pub fn Iceberg.touch_all(edit self, frames: [u32], now: Size) {
+  require now + frames.size <= S.last
+
+  for at, frame in frames { @last_used[frame] = S.of_time(now + at) }
+}
+
+// Gives the occupied frames the times from 1 on, in the same order, and returns how many they are.
+pub fn Iceberg.renumber(edit self) -> Size {
+  var occupied = List<u32>()
+  for frame, stamp in @last_used {
+    if stamp != 0 { occupied.push(u32(frame)) }
   }
 
-  choice
+  occupied.sort_by_int(frame => @last_used[frame].time())
+  for rank, frame in occupied { @last_used[frame] = S.of_time(rank + 1) }
+  occupied.size
 }
 
-fn Iceberg.main_bucket(self, page: Page) -> [Frame] {
-  start = @layout.main_start(page)
-  @frames[start..start + @layout.main_frames]
+// These start to fetch what a later call will read into the host's cache.
+pub inline fn Iceberg.prefetch_touch(self, frame: Size) { @last_used.prefetch(frame) }
+
+pub inline fn Iceberg.prefetch_replace(self, frame: Size) { @pages.prefetch(frame) }
+
+pub inline fn Iceberg.prefetch_choose(self, layout: Layout, starts: [Int]) {
+  // Sixteen narrow stamps share a cache line.
+  for line in 0..layout.main_frames.ceil_div(16) { @last_used.prefetch(starts[0] +% 16 * line) }
+  for candidate in 0..layout.candidates { @last_used.prefetch(starts[1 + candidate]) }
 }
 
-fn Iceberg.candidate_bucket(self, page: Page, candidate: Size) -> [Frame] {
-  require candidate < @layout.candidates
-
-  start = @layout.candidate_start(page, candidate)
-  @frames[start..start + @layout.overflow_frames]
-}
-
-// Four frames share a cache line.
-fn prefetch_all(bucket: [Frame]) {
-  for slot in 0..bucket.size by 4 { bucket.prefetch(slot) }
-}
-
-fn first_free(bucket: [Frame]) -> Size? { try bucket.find_where(frame => frame.is_free()) }
-
-fn free_count(bucket: [Frame]) -> Size { bucket.count(frame => frame.is_free()) }
-
-fn oldest_slot(bucket: [Frame]) -> Size {
-  bucket.find_min_by(frame => frame.last_used) else panic("a main bucket has at least one frame")
-}
-
-spec fn Iceberg.permitted(self, page: Page, choice: Size) -> Frame {
+spec fn Iceberg.permitted(self, page: Page, choice: Size) -> Page? {
   require choice < @layout.choice_count()
 
-  @frames[@layout.frame_of(page, choice)]
+  @occupant(@layout.frame_of(page, choice))
 }
 
 spec fn Iceberg.is_main_full(self, page: Page) -> Bool {
-  every choice in 0..@layout.main_frames { not @permitted(page, choice).is_free() }
+  every choice in 0..@layout.main_frames { @permitted(page, choice) is not none }
 }
 
 spec fn Iceberg.is_in_emptiest(self, page: Page, choice: Size) -> Bool {
@@ -154,5 +201,5 @@ spec fn Iceberg.room(self, page: Page, candidate: Size) -> Int {
   require candidate < @layout.candidates
 
   start = @layout.candidate_start(page, candidate)
-  @frames[start..start + @layout.overflow_frames].count(frame => frame.is_free())
+  @last_used[start..start + @layout.overflow_frames].count(stamp => stamp == 0)
 }

@@ -74,3 +74,56 @@ fn Layout.bucket(self, page: Page, function: Size) -> Size {
   salt = splitmix.mix(@seed) +% (u64(function) + 1) *% splitmix.increment
   Int(splitmix.mix(page +% salt).mul_high(u64(@buckets)))
 }
+
+// Buckets and their stamps are worked on in rows of this many, which fit in a vector.
+pub const row_size = 8
+
+// A page's main bucket and candidates, padded to whole rows.
+pub inline fn Layout.start_count(self) -> Size { (1 + @candidates).round_up(row_size) }
+
+// The same functions again for vector code, which can't branch, divide or multiply past 64 bits.
+pub type Hashes {
+  salt: u64,
+  buckets: u64,
+  main_frames: u64,
+  overflow_frames: u64,
+  overflow_area: u64,
+  reciprocal: u64,  // 2^40 / overflow_frames, which is exact enough for any choice number
+}
+
+pub inline fn Layout.hashes(self) -> Hashes {
+  Hashes {
+    salt: splitmix.mix(@seed) +% splitmix.increment,
+    buckets: u64(@buckets),
+    main_frames: u64(@main_frames),
+    overflow_frames: u64(@overflow_frames),
+    overflow_area: u64(@overflow_area()),
+    reciprocal: u64((1 << 40).ceil_div(max(@overflow_frames, 1))),
+  }
+}
+
+// The result means nothing if the choice number is out of range.
+pub inline fn Hashes.frame_of(self, page: Page, choice: u64) -> u64 {
+  past_main = choice -% @main_frames
+  candidate = (past_main *% @reciprocal) >> 40
+  is_main = choice < @main_frames
+  slot = if is_main { choice } else { past_main -% candidate *% @overflow_frames }
+  @start(page, if is_main { 0 } else { candidate +% 1 }) +% slot
+}
+
+// Finds the first frame of the page's main bucket, and then of each candidate.
+pub inline fn Hashes.find_starts(self, page: Page, edit starts: [Int]) {
+  for row in 0..starts.size / row_size {
+    for k in 0..row_size {
+      function = row_size * row + k
+      starts[function] = Int.wrap(@start(page, u64(function)))
+    }
+  }
+}
+
+inline fn Hashes.start(self, page: Page, function: u64) -> u64 {
+  hash = splitmix.mix(page +% @salt +% function *% splitmix.increment)
+  bucket = ((hash >> 32) *% @buckets +% (((hash & 0xffff_ffff) *% @buckets) >> 32)) >> 32
+  size = if function == 0 { @main_frames } else { @overflow_frames }
+  bucket *% size +% if function == 0 { 0 } else { @overflow_area }
+}

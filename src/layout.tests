@@ -34,3 +34,19 @@ test "hash functions and seeds agree only by chance" {
   expect 50 <= pages.count(page => usual.bucket(page, 0) == reseeded.bucket(page, 0)) <= 150
   expect 50 <= pages.count(page => usual.bucket(page + 1, 0) == reseeded.bucket(page, 0)) <= 150
 }
+
+test "the vector code's hashes agree with the plain ones" (any: Layout, page: Page, choice: u32) {
+  largest = Layout { buckets: 1, main_frames: 1, overflow_frames: 65_535, candidates: 256 }
+  widest = Layout { buckets: max_frames, main_frames: 1, overflow_frames: 0, candidates: 1 }
+  layout = each(any, usual, largest, widest)
+  for number in [Int(choice) % layout.choice_count(), layout.choice_count() - 1] {
+    expect layout.hashes().frame_of(page, u64(number)) == layout.frame_of(page, number)
+  }
+
+  var starts = List.filled(layout.start_count(), 0)
+  layout.hashes().find_starts(page, edit starts)
+  expect starts[0] == layout.main_start(page)
+  for candidate in 0..layout.candidates {
+    expect starts[1 + candidate] == layout.candidate_start(page, candidate)
+  }
+}

@@ -8,7 +8,7 @@ data Event { outcome: Outcome, choice: Size, evicted: Page? = none }
 
 // Replays one access, and works out what happened from the counts and the page table. These tests
 // only use the pages from -3 to 70.
-fn access(edit machine: Machine<Hashed>, page: Page) -> Event {
+fn access(edit machine: Machine<Hashed<u32>>, page: Page) -> Event {
   before = machine.counts
   known = List.filled_by(74, i => u64(i) -% 3)
   resident = known.filter(other => machine.memory.pages.get(other) is not none)
@@ -27,7 +27,7 @@ fn outcome_between(before: Counts, after: Counts) -> Outcome {
 
 test "a short trace, worked by hand" {
   layout = Layout { buckets: 1, main_frames: 2, overflow_frames: 1, candidates: 1 }
-  var machine = Machine(Hashed(layout, 2), 1, 1)
+  var machine = Machine(Hashed<u32>.new(layout, 2), 1, 1)
   expect access(edit machine, 0) == Event { outcome: :fault, choice: 0 }
   expect access(edit machine, 1) == Event { outcome: :fault, choice: 1 }
   expect access(edit machine, 0) == Event { outcome: :hit, choice: 0 }
@@ -135,7 +135,8 @@ test "the hashed machine agrees with the model at every access" (
   (buckets, main_frames, overflow, candidates) = sizes
   layout = Layout { buckets, main_frames, overflow_frames: overflow - 1, candidates, seed }
   pages_per_entry = [1, 2, 4, 32][packing - 1]
-  var machine = Machine(Hashed(layout, pages_per_entry), shape.sets * shape.ways, shape.ways)
+  var machine =
+    Machine(Hashed<u32>.new(layout, pages_per_entry), shape.sets * shape.ways, shape.ways)
   var model = Model(layout.frame_count(), shape, pages_per_entry)
   for page in crowded_trace(layout.frame_count(), seed) {
     event = access(edit machine, page)

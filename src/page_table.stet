@@ -40,15 +40,26 @@ pub fn PageTable.pages_per_entry(self) -> Size { 1 << @entry_shift }
 // The number of the entry that covers a page.
 pub fn PageTable.entry_of(self, page: Page) -> u64 { page >> @entry_shift }
 
-pub fn PageTable.prefetch(self, page: Page) { @words.prefetch(page >> @word_shift) }
+pub inline fn PageTable.prefetch(self, page: Page) { @words.prefetch(page >> @word_shift) }
 
-pub fn PageTable.get(self, page: Page) -> Size? {
+pub inline fn PageTable.get(self, page: Page) -> Size? {
   @field(page).get(@words.get(page >> @word_shift))
 }
 
-pub fn PageTable.set(edit self, page: Page, choice: Size?) {
+pub inline fn PageTable.set(edit self, page: Page, choice: Size?) {
   key = page >> @word_shift
   _ = @words.replace(key, @field(page).set(@words.get(key), choice))
+}
+
+// Reads each page's choice number plus one, or zero if it isn't in memory.
+pub inline fn PageTable.get_codes(self, pages: [Page], edit codes: [u64]) {
+  require codes.size == pages.size
+
+  @words.get_all(pages, @word_shift, edit codes)
+  (positions, width) = ((u64(1) << @word_shift) - 1, u64(@width))
+  for at, page in pages {
+    codes[at] = (codes[at] >> Int(((page & positions) *% width) & 63)) & ((u64(1) << @width) - 1)
+  }
 }
 
 // Whether none of an entry's pages is in memory.

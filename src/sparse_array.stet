@@ -46,8 +46,8 @@ pub inline fn SparseArray.replace(edit self, key: u64, value: T) -> T {
   replace(edit @cells[@cell_of(key)], value)
 }
 
-// Swaps each value with that of `keys[i] >> shift`, in order.
-pub inline fn SparseArray.exchange_all(edit self, keys: [u64], shift: Shift, edit values: [T]) {
+// Reads the value of each `keys[i] >> shift`.
+pub inline fn SparseArray.get_all(self, keys: [u64], shift: Shift, edit values: [T]) {
   require values.size == keys.size
 
   for at, key in keys {
@@ -55,6 +55,16 @@ pub inline fn SparseArray.exchange_all(edit self, keys: [u64], shift: Shift, edi
       @spilled.prefetch(later >> shift)
     }
 
+    values[at] = @get(key >> shift)
+  }
+}
+
+// Swaps each value with that of `keys[i] >> shift`, in order.
+pub inline fn SparseArray.exchange_all(edit self, keys: [u64], shift: Shift, edit values: [T]) {
+  require values.size == keys.size
+
+  for at, key in keys {
+    if keys.get(at + 64) is some(later) { @cells.prefetch(@cell_of(later >> shift)) }
     values[at] = @replace(key >> shift, values[at])
   }
 }
