@@ -1,13 +1,14 @@
 // Replays one trace on two machines, which differ only in how they place and map pages.
 import cli
-import parallel
-import ./buffer { EntryCount }
+import ./buffer { Buffer, EntryCount }
 import ./byte_size { ByteSize }
 import ./hashed { Hashed }
 import ./layout { CandidateCount, Layout, MainFrames, OverflowFrames, Page, max_frames }
-import ./machine { Machine }
+import ./machine { Counts, Meter }
 import ./page_table { PagesPerEntry }
+import ./paging { Paging }
 import ./stamps { Stamp }
+import ./traces { Damage }
 import ./unrestricted { Unrestricted }
 
 pub data Setup {
@@ -43,24 +44,65 @@ pub fn Setup.page_of(self, address: u64) -> Page {
   address >> u64(@page_size.bytes).trailing_zeros()
 }
 
-pub type Experiment<S: Stamp> {
-  pub readonly setup: Setup,
-  pub readonly hashed: Machine<Hashed<S>>,
-  pub readonly conventional: Machine<Unrestricted<S>>,
+// A stretch of the trace, on its way through the stages.
+pub data Batch {
+  pages: List<Page> = [],
+  lines: Size = 0,  // of text, up to any damage
+  damage: Damage? = none,
+  is_last: Bool = false,
+  paging: Paging = Paging {},  // from the latest memory that it has been through
 }
 
-pub fn Experiment.new<S: Stamp>(setup: Setup) -> Experiment<S> {
+// Empties the batch, and keeps its lists for the next one.
+pub fn Batch.reset(edit self) {
+  @pages.clear()
+  (@lines, @damage, @is_last) = (0, none, false)
+}
+
+pub simd fn Batch.add(edit self, setup: Setup, addresses: [u64]) {
+  for address in addresses { @pages.push(setup.page_of(address)) }
+}
+
+pub data Results { hashed: Counts = Counts {}, conventional: Counts = Counts {} }
+
+// Every batch goes through the conventional memory and its meter, and then the hashed ones.
+pub const stage_count = 4
+
+pub type Stage<S: Stamp> { pub readonly number: Size, part: Part<S> }
+
+type Part<S: Stamp> = conventional(Unrestricted<S>) | hashed(Hashed<S>) | meter(Meter)
+
+pub fn Stage.new<S: Stamp>(setup: Setup, number: Size) -> Stage<S> {
+  require number < stage_count
+
   layout = setup.layout()
-  Experiment {
-    setup,
-    hashed: Machine(Hashed(layout, setup.pages_per_entry), setup.entries, setup.ways),
-    conventional: Machine(Unrestricted(layout.frame_count()), setup.entries, setup.ways),
+  part: Part<S> = match number {
+    0 => :conventional(Unrestricted(layout.frame_count()))
+    1 => :meter(setup.meter(1))
+    2 => :hashed(Hashed(layout, setup.pages_per_entry))
+    else => :meter(setup.meter(setup.pages_per_entry))
+  }
+
+  Stage { number, part }
+}
+
+fn Setup.meter(self, pages_per_entry: PagesPerEntry) -> Meter {
+  Meter(Buffer(@entries, @ways, pages_per_entry, @layout().frame_count()))
+}
+
+pub fn Stage.replay(edit self, edit batch: Batch) {
+  match edit @part {
+    :conventional(memory) => memory.replay(batch.pages, edit batch.paging)
+    :hashed(memory) => memory.replay(batch.pages, edit batch.paging)
+    :meter(meter) => meter.replay(batch.pages, batch.paging)
   }
 }
 
-pub fn Experiment.replay(edit self, addresses: [u64]) {
-  pages = addresses.map(address => @setup.page_of(address))
-  edit hashed = @hashed
-  edit conventional = @conventional
-  _ = parallel.both_complete(() => hashed.replay(pages), () => conventional.replay(pages))
+// Only a meter has counts.
+pub fn Stage.counts(self) -> Counts? {
+  if @part is :meter(meter) { meter.counts } else { none }
+}
+
+pub fn Results.add(edit self, stage: Size, counts: Counts) {
+  if stage == 1 { @conventional = counts } else { @hashed = counts }
 }

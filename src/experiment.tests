@@ -3,6 +3,23 @@ import ./plain { BufferShape }
 
 const small = Setup { memory: ByteSize { bytes: 16 << 20 } }
 
+// All of the stages, on one core.
+type Experiment<S: Stamp> { setup: Setup, stages: List<Stage<S>>, results: Results }
+
+fn Experiment.new<S: Stamp>(setup: Setup) -> Experiment<S> {
+  stages = List.filled_by(stage_count, number => Stage<S>.new(setup, number))
+  Experiment { setup, stages, results: Results {} }
+}
+
+fn Experiment.replay(edit self, addresses: [u64]) {
+  var batch = Batch {}
+  batch.add(@setup, addresses)
+  for edit stage in @stages {
+    stage.replay(edit batch)
+    if stage.counts() is some(counts) { @results.add(stage.number, counts) }
+  }
+}
+
 fn scanned(setup: Setup, page_count: Size, passes: Size) -> Experiment<u32> {
   var experiment = Experiment<u32>.new(setup)
   for _ in 0..passes {
@@ -14,14 +31,14 @@ fn scanned(setup: Setup, page_count: Size, passes: Size) -> Experiment<u32> {
 
 test "memory is rounded down to whole buckets, for both machines" {
   experiment = scanned(Setup { memory: ByteSize { bytes: 191 * 4096 } }, 1000, 1)
-  expect experiment.hashed.counts.resident() == 128
-  expect experiment.conventional.counts.resident() == 128
+  expect experiment.results.hashed.resident() == 128
+  expect experiment.results.conventional.resident() == 128
 }
 
 test "packed entries cover a scan that's too long for conventional ones" {
   experiment = scanned(small, 2048, 3)
-  expect experiment.hashed.counts.misses == 2048
-  expect experiment.conventional.counts.misses == 3 * 2048
+  expect experiment.results.hashed.misses == 2048
+  expect experiment.results.conventional.misses == 3 * 2048
 }
 
 test "with one bucket and no packing, the machines count the same" (addresses: List<u8>) {
@@ -36,8 +53,8 @@ test "with one bucket and no packing, the machines count the same" (addresses: L
   })
 
   experiment.replay(addresses.repeat(3).map(address => u64(address)))
-  expect experiment.hashed.counts == experiment.conventional.counts
-  expect experiment.hashed.counts.accesses == 3 * addresses.size
+  expect experiment.results.hashed == experiment.results.conventional
+  expect experiment.results.hashed.accesses == 3 * addresses.size
 }
 
 fn pick(edit rng: Rng, options: [Int]) -> Int { options[rng.below(options.size)] }
@@ -87,7 +104,7 @@ fn compare_with_plain<S: Stamp>(setup: Setup, pages: [Page], batch_size: Size) {
   for batch in pages.chunks(batch_size) { experiment.replay(batch) }
 
   // Each page's choice number names the frame that holds it, and no page is lost.
-  hashed = experiment.hashed.memory
+  :hashed(hashed) = experiment.stages[2].part else panic("the third stage is the hashed memory")
   var mapped = 0
   for page in Set.of(pages) {
     choice = hashed.pages.get(page) else continue
@@ -95,11 +112,11 @@ fn compare_with_plain<S: Stamp>(setup: Setup, pages: [Page], batch_size: Size) {
     mapped += 1
   }
 
-  expect mapped == experiment.hashed.counts.resident()
+  expect mapped == experiment.results.hashed.resident()
 
   buffer = BufferShape { sets: setup.entries / setup.ways, ways: setup.ways }
-  expect experiment.hashed.counts == plain.hashed(layout, buffer, setup.pages_per_entry, pages)
-  expect experiment.conventional.counts == plain.conventional(layout.frame_count(), buffer, pages)
+  expect experiment.results.hashed == plain.hashed(layout, buffer, setup.pages_per_entry, pages)
+  expect experiment.results.conventional == plain.conventional(layout.frame_count(), buffer, pages)
 }
 
 test "both machines count as the plain version does, however the trace is cut" (seed: u64) {

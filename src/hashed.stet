@@ -10,7 +10,7 @@ import splitmix
 import ./iceberg { Iceberg }
 import ./layout { Layout, Page }
 import ./page_table { PageTable, PagesPerEntry }
-import ./paging { Blanked, Pager, Paging }
+import ./paging { Blanked, Paging }
 import ./stamps { Stamp }
 
 const run_size = 256
@@ -47,24 +47,16 @@ pub fn Hashed.new<S: Stamp>(layout: Layout, pages_per_entry: PagesPerEntry) -> H
   }
 }
 
-pub Hashed<S> is Pager {
-  fn frame_count(self) -> Size { @memory.layout.frame_count() }
-
-  fn width(self) -> Size { @pages.width }
-
-  fn pages_per_entry(self) -> Size { @pages.pages_per_entry() }
-
-  fn replay(edit self, pages: [Page], edit paging: Paging) {
-    paging.reset(pages.size)
-    for first in 0..pages.size by run_size {
-      if @now + run_size > S.last { @now = @memory.renumber() + 1 }
-      run = pages[first..].first_items(run_size)
-      (done, fault_count) = @place_run(run)
-      @memory.touch_all(@scratch.frames[..done], @now)
-      @move_pages(run, fault_count, first, edit paging)
-      for at in done..run.size { @replay_one(run[at], @now + at, first + at, edit paging) }
-      @now += run.size
-    }
+pub fn Hashed.replay(edit self, pages: [Page], edit paging: Paging) {
+  paging.reset(pages.size)
+  for first in 0..pages.size by run_size {
+    if @now + run_size > S.last { @now = @memory.renumber() + 1 }
+    run = pages[first..].first_items(run_size)
+    (done, fault_count) = @place_run(run)
+    @memory.touch_all(@scratch.frames[..done], @now)
+    @move_pages(run, fault_count, first, edit paging)
+    for at in done..run.size { @replay_one(run[at], @now + at, first + at, edit paging) }
+    @now += run.size
   }
 }
 

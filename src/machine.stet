@@ -1,7 +1,7 @@
-// A memory and a translation buffer, which count what each access costs.
-import ./buffer { Buffer, EntryCount }
+// Counts what each access costs a machine, once it has been through memory.
+import ./buffer { Buffer }
 import ./layout { Page }
-import ./paging { Pager, Paging }
+import ./paging { Paging }
 
 // `resident` is how many pages were in memory.
 pub data FirstEviction { access: Size, resident: Size }
@@ -28,20 +28,11 @@ fn Counts.record(edit self, paging: Paging, misses: Size) {
   @evictions += paging.evictions
 }
 
-pub type Machine<M: Pager> {
-  pub readonly memory: M,
-  pub readonly counts: Counts,
-  buffer: Buffer,
-  paging: Paging,
-}
+pub type Meter { buffer: Buffer, pub readonly counts: Counts }
 
-pub fn Machine.new<M: Pager>(take memory: M, entries: EntryCount, ways: EntryCount) -> Machine<M> {
-  buffer = Buffer(entries, ways, memory.pages_per_entry(), memory.frame_count())
-  Machine { memory, counts: Counts {}, buffer, paging: Paging {} }
-}
+pub fn Meter.new(take buffer: Buffer) -> Meter { Meter { buffer, counts: Counts {} } }
 
-pub fn Machine.replay(edit self, pages: [Page]) {
-  @memory.replay(pages, edit @paging)
-  misses = @buffer.replay(pages, @paging)
-  @counts.record(@paging, misses)
+pub fn Meter.replay(edit self, pages: [Page], paging: Paging) {
+  misses = @buffer.replay(pages, paging)
+  @counts.record(paging, misses)
 }

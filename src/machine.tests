@@ -3,18 +3,35 @@ import ./hashed { Hashed }
 import ./layout { Layout }
 import ./unrestricted { Unrestricted }
 
+// A memory with its meter.
+type Machine<M> { memory: M, meter: Meter }
+
+fn meter_for(shape: BufferShape, pages_per_entry: Size) -> Meter {
+  Meter(Buffer(shape.sets * shape.ways, shape.ways, pages_per_entry, 64))
+}
+
+fn hashed_machine(
+  layout: Layout,
+  shape: BufferShape,
+  pages_per_entry: Size,
+) -> Machine<Hashed<u32>> {
+  Machine { memory: Hashed(layout, pages_per_entry), meter: meter_for(shape, pages_per_entry) }
+}
+
 type Outcome = hit | miss | fault
 data Event { outcome: Outcome, choice: Size, evicted: Page? = none }
 
 // Replays one access, and works out what happened from the counts and the page table. These tests
 // only use the pages from -3 to 70.
 fn access(edit machine: Machine<Hashed<u32>>, page: Page) -> Event {
-  before = machine.counts
+  before = machine.meter.counts
   known = List.filled_by(74, i => u64(i) -% 3)
   resident = known.filter(other => machine.memory.pages.get(other) is not none)
-  machine.replay([page])
+  var paging = Paging {}
+  machine.memory.replay([page], edit paging)
+  machine.meter.replay([page], paging)
   Event {
-    outcome: outcome_between(before, machine.counts),
+    outcome: outcome_between(before, machine.meter.counts),
     choice: machine.memory.pages.get(page) else panic("the page has just been used"),
     evicted: resident.first_where(other => machine.memory.pages.get(other) is none),
   }
@@ -27,7 +44,7 @@ fn outcome_between(before: Counts, after: Counts) -> Outcome {
 
 test "a short trace, worked by hand" {
   layout = Layout { buckets: 1, main_frames: 2, overflow_frames: 1, candidates: 1 }
-  var machine = Machine(Hashed<u32>.new(layout, 2), 1, 1)
+  var machine = hashed_machine(layout, BufferShape { sets: 1, ways: 1 }, 2)
   expect access(edit machine, 0) == Event { outcome: :fault, choice: 0 }
   expect access(edit machine, 1) == Event { outcome: :fault, choice: 1 }
   expect access(edit machine, 0) == Event { outcome: :hit, choice: 0 }
@@ -40,7 +57,7 @@ test "a short trace, worked by hand" {
   expect access(edit machine, 4) == Event { outcome: :fault, choice: 2, evicted: 2 }
   expect access(edit machine, 2) == Event { outcome: :fault, choice: 0, evicted: 0 }
   first_eviction = FirstEviction { access: 7, resident: 3 }
-  expect machine.counts
+  expect machine.meter.counts
     == Counts { accesses: 8, misses: 6, faults: 5, evictions: 2, first_eviction }
 }
 
@@ -135,16 +152,16 @@ test "the hashed machine agrees with the model at every access" (
   (buckets, main_frames, overflow, candidates) = sizes
   layout = Layout { buckets, main_frames, overflow_frames: overflow - 1, candidates, seed }
   pages_per_entry = [1, 2, 4, 32][packing - 1]
-  var machine =
-    Machine(Hashed<u32>.new(layout, pages_per_entry), shape.sets * shape.ways, shape.ways)
+  var machine = hashed_machine(layout, shape, pages_per_entry)
   var model = Model(layout.frame_count(), shape, pages_per_entry)
   for page in crowded_trace(layout.frame_count(), seed) {
     event = access(edit machine, page)
     expect event == model.access(page, buckets_of(layout, page))
     resident = model.frames.count(frame => frame is not none)
-    expect machine.counts.resident() == resident
-    if event.evicted is not none and machine.counts.evictions == 1 {
-      expect machine.counts.first_eviction == FirstEviction { access: model.history.size, resident }
+    expect machine.meter.counts.resident() == resident
+    if event.evicted is not none and machine.meter.counts.evictions == 1 {
+      expect machine.meter.counts.first_eviction
+        == FirstEviction { access: model.history.size, resident }
     }
   }
 }
@@ -155,13 +172,15 @@ test "the conventional machine agrees with the model at every access" (
   seed: u64,
 ) {
   frame_count = sizes.0 * sizes.1
-  var machine = Machine(Unrestricted<u32>.new(frame_count), shape.sets * shape.ways, shape.ways)
+  var machine = Machine { memory: Unrestricted<u32>.new(frame_count), meter: meter_for(shape, 1) }
   var model = Model(frame_count, shape, 1)
   for page in crowded_trace(frame_count, seed) {
-    before = machine.counts
-    machine.replay([page])
+    before = machine.meter.counts
+    var paging = Paging {}
+    machine.memory.replay([page], edit paging)
+    machine.meter.replay([page], paging)
     event = model.access(page, [frames_from(0, frame_count)])
-    expect outcome_between(before, machine.counts) == event.outcome
-    expect machine.counts.evictions - before.evictions == Int(event.evicted is not none)
+    expect outcome_between(before, machine.meter.counts) == event.outcome
+    expect machine.meter.counts.evictions - before.evictions == Int(event.evicted is not none)
   }
 }

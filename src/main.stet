@@ -3,7 +3,8 @@
 import cli
 import io
 import json
-import ./experiment { Experiment, Setup }
+import ./experiment { Setup }
+import ./pipeline
 import ./report { Report }
 import ./stamps { Stamp, max_narrow_frames }
 import ./trace_reader { BadTrace }
@@ -24,25 +25,20 @@ data ReplayOptions {
 
 ReplayOptions is cli.Cli { format as "--format" }
 
-fn measure<S: Stamp>(take input: io.Reader, format: Format, setup: Setup) -> Report {
-  var experiment = Experiment<S>.new(setup)
-  trace_reader.feed(input, format, edit experiment)
-  Report.of(experiment)
-}
-
-fn replay(take input: io.Reader, options: ReplayOptions, setup: Setup) {
-  report = if setup.layout().frame_count() <= max_narrow_frames {
-    measure<u32>(input, options.format, setup)
+fn replay(path: Path?, options: ReplayOptions, setup: Setup) {
+  results = if setup.layout().frame_count() <= max_narrow_frames {
+    pipeline.replay<u32>(path, options.format, setup)
   } else {
-    measure<u64>(input, options.format, setup)
+    pipeline.replay<u64>(path, options.format, setup)
   }
 
+  report = Report.of(setup, results)
   Console.print(if options.json { json.encode(report) } else { report.text() })
 }
 
 fn run(command: Command) {
   match command {
-    :replay(file, options, setup) => replay(io.reader_or_stdin(file?.path()), options, setup)
+    :replay(file, options, setup) => replay(file?.path(), options, setup)
     :generate(workload) => io.with_stdout(write => workload.generate(write))
   }
 }

@@ -2,7 +2,6 @@
 //
 // Memory never depends on the translation buffer. So it takes a whole batch first, and the buffer
 // follows with this record.
-import ./layout { Page }
 
 // The access at `at` evicted the last page that `entry` mapped.
 pub data Blanked { at: Size, entry: u64 }
@@ -43,13 +42,3 @@ pub fn Paging.place_of_fault(self, earlier: Size) -> Size? {
 }
 
 simd fn count_true(flags: [Bool]) -> Size { flags.count(flag => flag) }
-
-// A memory with its page table.
-pub trait Pager {
-  frame_count(self) -> Size
-
-  // The bits that a mapping takes.
-  width(self) -> Size
-  pages_per_entry(self) -> Size
-  replay(edit self, pages: [Page], edit paging: Paging)
-}

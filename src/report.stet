@@ -2,11 +2,10 @@
 import json { Json }
 import unicode
 import ./byte_size { ByteSize }
-import ./experiment { Experiment }
+import ./experiment { Results, Setup }
 import ./layout { Layout }
-import ./machine { Counts, Machine }
-import ./paging { Pager }
-import ./stamps { Stamp }
+import ./machine { Counts }
+import ./packing
 
 pub data Report {
   page_bytes: Int,
@@ -23,25 +22,21 @@ pub Report is Json
 // One machine's results.
 pub data Column { bits_per_page: Size, pages_per_entry: Size, counts: Counts }
 
-pub fn Report.of<S: Stamp>(experiment: Experiment<S>) -> Report {
-  (setup, layout) = (experiment.setup, experiment.setup.layout())
+pub fn Report.of(setup: Setup, results: Results) -> Report {
+  layout = setup.layout()
   Report {
     page_bytes: setup.page_size.bytes,
     frames: layout.frame_count(),
     layout,
     entries: setup.entries,
     ways: setup.ways,
-    hashed: Column.of(experiment.hashed),
-    conventional: Column.of(experiment.conventional),
+    hashed: Column.of(layout.choice_count(), setup.pages_per_entry, results.hashed),
+    conventional: Column.of(layout.frame_count(), 1, results.conventional),
   }
 }
 
-fn Column.of<M: Pager>(machine: Machine<M>) -> Column {
-  Column {
-    bits_per_page: machine.memory.width(),
-    pages_per_entry: machine.memory.pages_per_entry(),
-    counts: machine.counts,
-  }
+fn Column.of(choice_count: Size, pages_per_entry: Size, counts: Counts) -> Column {
+  Column { bits_per_page: packing.width_for(choice_count), pages_per_entry, counts }
 }
 
 pub fn Report.text(self) -> Text { "{@settings_table()}\n{@results_table().trim_end()}" }

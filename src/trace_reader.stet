@@ -1,12 +1,10 @@
-// Reads a trace of any length, a block at a time.
+// Reads a trace of any length, a batch at a time.
 import io
-import parallel
-import ./experiment { Experiment }
-import ./stamps { Stamp }
+import ./experiment { Batch, Setup }
 import ./traces { Damage, Format, block_bytes }
 
-// `lines_before` counts the lines in the blocks before the damaged one.
-pub type BadTrace { damage: Damage, lines_before: Size }
+// `lines_before` counts the lines in the batches before the damaged one.
+pub data BadTrace { damage: Damage, lines_before: Size }
 
 BadTrace is Shown {
   fn text(self) -> LogLine {
@@ -20,23 +18,107 @@ BadTrace is Shown {
   }
 }
 
-// Replays a whole trace. Each block is decoded while other cores replay the one before it.
-pub fn feed<S: Stamp>(take input: io.Reader, format: Format, edit experiment: Experiment<S>) {
-  var ready = List<u64>(), next = List<u64>(), lines_before: Size = 0
-  while input.fill(block_bytes) > 0 {
-    block = input.buffered().first_items(block_bytes)
-    (progress, _) = parallel.both_complete(
-      () => traces.decode(format, block, edit next),
-      () => experiment.replay(ready),
-    ) catch damage {
-      fail BadTrace { damage, lines_before }
-    }
+// One core's buffers.
+pub data Scratch { bytes: List<u8> = [], addresses: List<u64> = [] }
 
-    input.skip(progress.bytes)
-    lines_before += progress.lines
-    swap(edit ready, edit next)
-    next.clear()
+// Reads the next batch of a stream.
+pub fn read_next(
+  edit input: io.Reader,
+  format: Format,
+  setup: Setup,
+  edit scratch: Scratch,
+  edit batch: Batch,
+) {
+  batch.reset()
+  batch.is_last = input.fill(block_bytes) < block_bytes
+  scratch.addresses.clear()
+  progress = traces.decode(
+    format,
+    input.buffered().first_items(block_bytes),
+    edit scratch.addresses,
+  ) catch damage {
+    (batch.damage, batch.is_last) = (damage, true)
+    return
   }
 
-  experiment.replay(ready)
+  input.skip(progress.bytes)
+  batch.lines = progress.lines
+  batch.add(setup, scratch.addresses)
+}
+
+// A regular file, whose batches can be read in any order. It's read in pieces that fit in the
+// host's cache. A line belongs to the piece that it begins in.
+pub type TraceFile { file: io.File, size: Size, format: Format, piece_bytes: Size }
+
+// Most lines end within this many bytes of their piece.
+const usual_overhang = 256
+
+pub const usual_piece_bytes = 1 << 17
+
+// Returns none for a stream, or for a path that can't be looked at. Reading it will then say why.
+pub fn open_regular(path: Path?) -> io.File? {
+  name = path else return io.open_stdin()
+  stat = try (io.stat(name) catch _ { none })
+  if stat.kind is :file { io.open(name) } else { none }
+}
+
+pub fn TraceFile.new(take file: io.File, format: Format, piece_bytes: Size) -> TraceFile {
+  require piece_bytes > 0, piece_bytes % 8 == 0
+
+  size = file.size()
+  TraceFile { file, size, format, piece_bytes }
+}
+
+// Text takes more bytes for each access, and tends to repeat its pages.
+fn TraceFile.batch_bytes(self) -> Size {
+  @piece_bytes * if @format is :text { 8 } else { 2 }
+}
+
+pub fn TraceFile.batch_count(self) -> Size { @size.ceil_div(@batch_bytes()) }
+
+pub fn TraceFile.read(self, number: Size, setup: Setup, edit scratch: Scratch, edit batch: Batch) {
+  batch.reset()
+  start = number * @batch_bytes()
+  for from in start..min(start + @batch_bytes(), @size) by @piece_bytes {
+    (begin, end) = @read_piece(from, min(from + @piece_bytes, @size), edit scratch.bytes)
+    scratch.addresses.clear()
+    lines = traces.decode_all(
+      @format,
+      scratch.bytes[begin..end],
+      edit scratch.addresses,
+    ) catch damage {
+      batch.damage = damage.after(batch.lines)
+      return
+    }
+
+    batch.lines += lines
+    batch.add(setup, scratch.addresses)
+  }
+}
+
+// Reads the accesses that begin in `from..to`, and returns where they are in `bytes`.
+fn TraceFile.read_piece(self, from: Size, to: Size, edit bytes: List<u8>) -> (Size, Size) {
+  if @format is :binary {
+    @read_range(from, to, edit bytes)
+    return (0, bytes.size)
+  }
+
+  // The byte before the piece says whether a line begins with it.
+  start = max(from - 1, 0)
+  last = to - 1 - start
+  @read_range(start, to + usual_overhang, edit bytes)
+  begin = if from == 0 { 0 } else { bytes.find_or_end('\n') + 1 }
+  if begin > last { return (0, 0) }
+
+  // If the last line doesn't end within this either, it's too long.
+  if not bytes[last..].has('\n') { @read_range(start, to + block_bytes, edit bytes) }
+  (begin, min(last + bytes[last..].find_or_end('\n') + 1, bytes.size))
+}
+
+// It stops at the size that the file had when it was opened, and fails if that has shrunk.
+fn TraceFile.read_range(self, from: Size, to: Size, edit bytes: List<u8>) {
+  size = min(to, @size) - from
+  bytes.truncate(size)
+  bytes.grow_to(size, 0)
+  if @file.read_at(from, edit bytes) < size { fail @file.error(:busy) }
 }

@@ -13,6 +13,15 @@ pub const block_bytes = 1 << 20
 
 pub type Damage = bad_line(Size) | long_line(Size) | partial_address
 
+// The same damage, counted from so many lines earlier.
+pub fn Damage.after(self, lines: Size) -> Damage {
+  match self {
+    :bad_line(index) => :bad_line(lines + index)
+    :long_line(index) => :long_line(lines + index)
+    :partial_address => :partial_address
+  }
+}
+
 const blanks = ascii_set(" \t\r")
 const digits = ascii_set("0123456789")
 
@@ -40,16 +49,20 @@ pub fn decode(format: Format, block: [u8], edit addresses: List<u64>) -> Progres
     if block.size < block_bytes { result.bytes == block.size } else { result.bytes > 0 }
   }
 
-  match format {
-    :text => decode_text(whole_lines(block), edit addresses)
-    :binary => decode_binary(block, edit addresses)
-  }
+  whole = if format is :text { whole_lines(block) } else { block }
+  Progress { bytes: whole.size, lines: decode_all(format, whole, edit addresses) }
 }
 
-fn decode_binary(block: [u8], edit addresses: List<u64>) -> Progress {
+// Adds the addresses of bytes that end with a whole access, and returns their number of lines.
+pub fn decode_all(format: Format, bytes: [u8], edit addresses: List<u64>) -> Size {
+  if format is :text { return decode_text(bytes, edit addresses) }
+  decode_binary(bytes, edit addresses)
+  0
+}
+
+simd fn decode_binary(block: [u8], edit addresses: List<u64>) {
   if block.size % 8 != 0 { fail Damage.partial_address }
   for i in 0..block.size / 8 { addresses.push(block.load_le64(8 * i)) }
-  Progress { bytes: block.size }
 }
 
 fn whole_lines(block: [u8]) -> [u8] {
@@ -58,10 +71,11 @@ fn whole_lines(block: [u8]) -> [u8] {
   block[..last_newline + 1]
 }
 
-fn decode_text(text: [u8], edit addresses: List<u64>) -> Progress {
+fn decode_text(text: [u8], edit addresses: List<u64>) -> Size {
   var at: Size = 0, lines: Size = 0
   while at < text.size {
     end = at + text[at..].find_or_end('\n')
+    if end - at >= block_bytes { fail Damage.long_line(lines) }
     line = text[at..end].trim()
     if not is_comment(line) {
       addresses.push(address_on(line) else fail Damage.bad_line(lines))
@@ -71,7 +85,7 @@ fn decode_text(text: [u8], edit addresses: List<u64>) -> Progress {
     lines += 1
   }
 
-  Progress { bytes: text.size, lines }
+  lines
 }
 
 // Valgrind begins its own messages with == or --.

@@ -5,29 +5,20 @@
 // does it tell the buffer of an eviction. The victim's entry is older than any other in its set, so
 // it's replaced first, just as if its way were free.
 import ./layout { Page }
-import ./packing
-import ./paging { Pager, Paging }
+import ./paging { Paging }
 import ./recency { Recency }
 import ./stamps { Stamp }
 
-pub type Unrestricted<S: Stamp> { frames: Size, resident: Recency<S> }
+pub type Unrestricted<S: Stamp> { frame_count: Size, resident: Recency<S> }
 
 pub fn Unrestricted.new<S: Stamp>(frame_count: Size) -> Unrestricted<S> {
-  Unrestricted { frames: frame_count, resident: Recency(frame_count, 2 * frame_count) }
+  Unrestricted { frame_count, resident: Recency(frame_count, 2 * frame_count) }
 }
 
-pub Unrestricted<S> is Pager {
-  fn frame_count(self) -> Size { @frames }
-
-  fn width(self) -> Size { packing.width_for(@frames) }
-
-  fn pages_per_entry(self) -> Size { 1 }
-
-  fn replay(edit self, pages: [Page], edit paging: Paging) {
-    free = @frames - @resident.size()
-    paging.reset(pages.size)
-    @resident.touch_all(pages, 0, edit paging.is_fault)
-    paging.evictions = max(paging.fault_count() - free, 0)
-    if paging.evictions > 0 { paging.first_eviction = paging.place_of_fault(free) }
-  }
+pub fn Unrestricted.replay(edit self, pages: [Page], edit paging: Paging) {
+  free = @frame_count - @resident.size()
+  paging.reset(pages.size)
+  @resident.touch_all(pages, 0, edit paging.is_fault)
+  paging.evictions = max(paging.fault_count() - free, 0)
+  if paging.evictions > 0 { paging.first_eviction = paging.place_of_fault(free) }
 }

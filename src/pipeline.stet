@@ -1,0 +1,172 @@
+// Passes a trace's batches through the stages of an experiment, on several cores.
+//
+// Each stage stays on one core, whose cache holds its tables. A core whose stage has nothing to do
+// decodes another batch, so the cores with the lighter stages do most of the decoding.
+import cores
+import io
+import tasks
+import ./experiment { Batch, Results, Setup, Stage, stage_count }
+import ./machine { Counts }
+import ./stamps { Stamp }
+import ./trace_reader { BadTrace, TraceFile, usual_piece_bytes }
+import ./traces { Format }
+
+// Decoding gets this far ahead of the last stage, to ride out a core that's held up.
+const max_batches = 32
+const max_pages = 300_000
+
+// Further cores would only decode, and would wait for the stages.
+const max_cores = 8
+
+const changed = tasks.Notify.new()
+
+type Job = decode(Size, Batch) | replay(Size, Batch) | stop
+
+// The batches that no core is working on.
+port type Queues {
+  batch_count: Size?,  // it isn't known for a stream
+  begun: Size = 0,     // batches are numbered from 0
+  ended: Size = 0,
+  page_count: Size = 0,             // in the batches that are under way
+  waiting: List<Map<Size, Batch>>,  // for each stage
+  spare: List<Batch> = [],
+  results: Results = Results {},
+}
+
+locked port Board = Queues
+
+fn Queues.new(batch_count: Size?) -> Queues {
+  Queues { batch_count, waiting: List.filled(stage_count, Map()) }
+}
+
+// Returns none if the core has to wait. `next` is the number of the batch that its stage needs.
+internal fn Queues.take_job(edit self, stage: Size?, next: Size, can_decode: Bool) -> Job? {
+  if stage is some(own) and @waiting[own].swap_remove(next) is some(batch) {
+    return :replay(next, batch)
+  }
+
+  if @batch_count == if stage is none { @begun } else { next } { return :stop }
+  has_room = @begun - @ended < max_batches and @page_count < max_pages
+  if not can_decode or not has_room or @batch_count == @begun { return none }
+  @begun += 1
+  :decode(@begun - 1, @spare.pop() else Batch {})
+}
+
+// Hands a batch to a stage, or puts it aside once it has been through them all.
+internal fn Queues.pass_on(edit self, number: Size, take batch: Batch, stage: Size) uses tasks {
+  if stage == 0 {
+    @page_count += batch.pages.size
+    if batch.is_last { @batch_count = number + 1 }
+  }
+
+  if stage < stage_count {
+    @waiting[stage][number] = batch
+  } else {
+    @ended += 1
+    @page_count -= batch.pages.size
+    @spare.push(batch)
+  }
+
+  changed.wake_all()
+}
+
+internal fn Queues.report(edit self, stage: Size, counts: Counts) { @results.add(stage, counts) }
+
+internal fn Queues.final_results(self) -> Results { @results }
+
+// Replays a file, or standard input.
+pub fn replay<S: Stamp>(
+  path: Path?,
+  format: Format,
+  setup: Setup,
+  piece_bytes: Size = usual_piece_bytes,
+) -> Results {
+  file = trace_reader.open_regular(path)
+    else return replay_stream<S>(() => io.reader_or_stdin(path), format, setup)
+
+  // Files in /proc and /sys don't give their true size, but always a small one.
+  if file.size() <= piece_bytes { return replay_stream<S>(() => file.reader(), format, setup) }
+  replay_file<S>(TraceFile(file, format, piece_bytes), setup)
+}
+
+// Every core can read its own part of a file.
+fn replay_file<S: Stamp>(file: TraceFile, setup: Setup) -> Results {
+  with Board = Queues(file.batch_count()) {
+    cores.each(cores.count().clamp(stage_count, max_cores), core => {
+      var scratch = trace_reader.Scratch {}
+      stage = if core < stage_count { core } else { none }
+      work<S>(
+        setup,
+        stage,
+        true,
+        (number, edit batch) => file.read(number, setup, edit scratch, edit batch),
+      )
+    })
+
+    Board.final_results()
+  }
+}
+
+// A stream gets a core of its own, so that no stage is held up while it waits for input.
+fn replay_stream<S: Stamp>(
+  open: concurrent fn() -> io.Reader fails io.Error,
+  format: Format,
+  setup: Setup,
+) -> Results {
+  with Board = Queues(none) {
+    cores.each(1 + stage_count, core => {
+      if core > 0 {
+        return work<S>(setup, core - 1, false, (_, edit _batch) => {})
+      }
+
+      var input = open(), scratch = trace_reader.Scratch {}
+      work<S>(
+        setup,
+        none,
+        true,
+        (_, edit batch) => trace_reader.read_next(
+          edit input,
+          format,
+          setup,
+          edit scratch,
+          edit batch,
+        ),
+      )
+    })
+
+    Board.final_results()
+  }
+}
+
+fn work<S: Stamp>(
+  setup: Setup,
+  own: Size?,
+  can_decode: Bool,
+  decode: fn(Size, edit Batch) fails io.Error,
+) {
+  var stage = own.map(number => Stage<S>.new(setup, number))
+  var next: Size = 0, lines_before: Size = 0
+  while changed.wait_for_item(() => Board.take_job(own, next, can_decode)) is :ok(job) {
+    match take job {
+      :decode(number, spare) => {
+        var batch = spare
+        decode(number, edit batch)
+        Board.pass_on(number, batch, 0)
+      }
+      :replay(number, ready) => {
+        var batch = ready
+
+        // Batches are decoded in any order, so only a stage can tell which damage comes first.
+        if batch.damage is some(damage) { fail BadTrace { damage, lines_before } }
+        lines_before += batch.lines
+        edit running = stage else panic("only a core with a stage replays")
+        running.replay(edit batch)
+        Board.pass_on(number, batch, running.number + 1)
+        next += 1
+      }
+      :stop => break
+    }
+  }
+
+  if stage is some(ended) and ended.counts() is some(counts) { Board.report(ended.number, counts) }
+}

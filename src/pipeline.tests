@@ -1,0 +1,80 @@
+import random
+import system { FakeDisk }
+import ./byte_size { ByteSize }
+import ./plain { BufferShape }
+
+with Fs, Disk, FileInfo, FileControl = FakeDisk.new()
+
+const setup = Setup { memory: ByteSize { bytes: 64 * 4096 }, entries: 16, ways: 4 }
+
+// Pieces of a few bytes make many batches, and cut the lines everywhere.
+fn replayed(trace: [u8], format: Format, piece_bytes: Size) -> Results {
+  Fs.files["trace"] = trace
+  replay<u32>("trace", format, setup, piece_bytes)
+}
+
+fn expected(pages: [u64]) -> Results {
+  buffer = BufferShape { sets: 4, ways: 4 }
+  Results {
+    hashed: plain.hashed(setup.layout(), buffer, 8, pages),
+    conventional: plain.conventional(64, buffer, pages),
+  }
+}
+
+fn any_pages(count: Size, seed: u64) -> List<u64> {
+  var rng = random.new(seed)
+  List.filled_by(count, _ => u64(rng.below(1 + rng.below(200))))
+}
+
+fn encoded(format: Format, pages: [u64]) -> List<u8> {
+  var trace = List<u8>()
+  for at, page in pages {
+    if format is :text and at % 100 == 50 { trace.extend("\n#{"-".repeat(at)}\r\n") }
+    traces.encode(format, page * 4096, edit trace)
+  }
+
+  trace
+}
+
+test "a file counts the same however it's cut into pieces" (count: u8, seed: u64) {
+  pages = any_pages(2 * Int(count), seed)
+  format = each(Format.all)
+  var trace = encoded(format, pages)
+  if format is :text and seed % 2 == 0 { _ = trace.pop() }
+  expect replayed(trace, format, each(8, 40, 1 << 20)) == expected(pages)
+}
+
+test "cores that run in any order give the same counts, or else a disk's error" {
+  pages = any_pages(300, 1)
+  trace = encoded(:text, pages)
+  simulate(() => {
+    results = replayed(trace, :text, 16) catch io.Error(_) { return }
+    expect results == expected(pages)
+  })
+}
+
+test "the first damage is the one that's reported" {
+  good = each(0, 1, 7, 100)
+  trace = "{"1000\n".repeat(good)}oops\n{"1\nworse\n".repeat(50)}"
+  problem = replayed(trace, :text, each(8, 1 << 20)) catch BadTrace(found) {
+    expect "{found}".starts_with("line {good + 1}: expected")
+    return
+  }
+
+  panic("it gave {problem}")
+}
+
+test "a file's line has to be shorter than 1 MiB" {
+  longest = "1\n#{"-".repeat(traces.block_bytes - 2)}"
+  ending = each("", "\n2\n")
+  piece_bytes = each(usual_piece_bytes, 1 << 22)
+  expect replayed("{longest}{ending}", :text, piece_bytes).hashed.accesses == 1 + ending.size / 3
+  expect replayed("{longest}-{ending}", :text, piece_bytes) fails BadTrace {
+    damage: :long_line(_),
+    ..,
+  }
+}
+
+test "a binary file has to end with a whole address" {
+  expect replayed([u8(0); 100], :binary, 8) fails BadTrace { damage: :partial_address, .. }
+}
