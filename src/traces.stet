@@ -6,6 +6,8 @@
 // No trace can crash the decoder.
 must not panic
 
+import ./lackey
+
 pub type Format = text | binary
 
 // A trace is decoded in blocks of this size, so no line can be longer.
@@ -21,6 +23,9 @@ pub fn Damage.after(self, lines: Size) -> Damage {
     :partial_address => :partial_address
   }
 }
+
+// How many bytes are decoded line by line, before the fast decoder is tried again.
+const plain_stretch = 2048
 
 const blanks = ascii_set(" \t\r")
 const digits = ascii_set("0123456789")
@@ -72,20 +77,38 @@ fn whole_lines(block: [u8]) -> [u8] {
 }
 
 fn decode_text(text: [u8], edit addresses: List<u64>) -> Size {
-  var at: Size = 0, lines: Size = 0
+  var fast = lackey.Decoder(), at: Size = 0, lines: Size = 0
   while at < text.size {
-    end = at + text[at..].find_or_end('\n')
-    if end - at >= block_bytes { fail Damage.long_line(lines) }
-    line = text[at..end].trim()
-    if not is_comment(line) {
-      addresses.push(address_on(line) else fail Damage.bad_line(lines))
+    known = addresses.size
+    end = fast.decode(text, at, edit addresses)
+    if end > at {
+      (at, lines) = (end, lines + addresses.size - known)
+      continue
     }
 
-    at = end + 1
-    lines += 1
+    // The fast decoder needs a few lines before its first. Once it declines, it's likely to again.
+    plain_end = min(at + if at == 0 { lackey.lead } else { plain_stretch }, text.size)
+    while at < plain_end {
+      at = decode_line(text, at, lines, edit addresses)
+      lines += 1
+    }
   }
 
   lines
+}
+
+// Returns where the next line begins.
+inline fn decode_line(text: [u8], at: Size, index: Size, edit addresses: List<u64>) -> Size {
+  require at < text.size
+
+  end = at + text[at..].find_or_end('\n')
+  if end - at >= block_bytes { fail Damage.long_line(index) }
+  line = text[at..end].trim()
+  if not is_comment(line) {
+    addresses.push(address_on(line) else fail Damage.bad_line(index))
+  }
+
+  end + 1
 }
 
 // Valgrind begins its own messages with == or --.

@@ -1,3 +1,7 @@
+import random { Rng }
+
+const lackey_sample: [u8] = embed "lackey_sample.txt"
+
 fn decoded(format: Format, block: [u8]) -> List<u64> {
   var addresses = List<u64>()
   _ = decode(format, block, edit addresses)
@@ -51,4 +55,75 @@ test "decoding undoes encoding" (format: Format, addresses: List<u64>) {
   var bytes = List<u8>()
   for address in addresses { encode(format, address, edit bytes) }
   expect decoded(format, bytes) == addresses
+}
+
+// The addresses and the number of lines, or else the damage.
+type Decoding = whole(List<u64>, Size) | damaged(Damage)
+
+fn quick_decoding(text: [u8]) -> Decoding {
+  var addresses = List<u64>()
+  lines = decode_text(text, edit addresses) catch damage { return :damaged(damage) }
+  :whole(addresses, lines)
+}
+
+fn plain_decoding(text: [u8]) -> Decoding {
+  var addresses = List<u64>(), at = 0, lines = 0
+  while at < text.size {
+    at = decode_line(text, at, lines, edit addresses) catch damage { return :damaged(damage) }
+    lines += 1
+  }
+
+  :whole(addresses, lines)
+}
+
+fn lackey_lines(count: Size, edit rng: Rng) -> List<u8> {
+  var text = ""
+  for _ in 0..count {
+    digits = if rng.below(2) == 0 { 8 } else { rng.between(8, 15) }
+    address = (rng.next() >> (64 - 4 * digits)).hex(digits)
+    text.add("{["I  ", " L ", " S ", " M "][rng.below(4)]}{address},{rng.below(20)}\n")
+  }
+
+  text.into_bytes()
+}
+
+test "a real log is decoded as it is line by line" {
+  expect quick_decoding(lackey_sample) == plain_decoding(lackey_sample)
+  expect decoded(:text, lackey_sample).size == 542
+}
+
+test "the fast decoder takes ordinary lines itself" (seed: u64) {
+  var rng = random.new(seed), fast = lackey.Decoder(), addresses = List<u64>()
+  text = lackey_lines(100, edit rng)
+  start = 51 + text[50..].find_or_end('\n')
+  end = fast.decode(text, start, edit addresses)
+  expect end > text.size - 100
+  expect addresses == decoded(:text, text[start..end])
+}
+
+test "no change of one byte gets past the fast decoder" {
+  var rng = random.new(0)
+  text = lackey_lines(14, edit rng)
+  for at in 30..150 {
+    for byte in u8(0)..=255 {
+      var changed = copy text
+      changed[at] = byte
+      expect quick_decoding(changed) == plain_decoding(changed)
+    }
+  }
+}
+
+test "nor do bytes that are added or lost" (seed: u64) {
+  var rng = random.new(seed)
+  text = lackey_lines(rng.between(1, if rng.below(4) == 0 { 700 } else { 20 }), edit rng)
+  for _ in 0..20 {
+    var changed = copy text
+    at = rng.below(changed.size)
+    changed.remove_range(at, min(at + rng.below(2) * rng.below(16), changed.size))
+    for _ in 0..rng.below(4) {
+      changed.insert(at, rng.choice("\n\n ,0009afAFILx#\r".bytes) else 0)
+    }
+
+    expect quick_decoding(changed) == plain_decoding(changed)
+  }
 }
