@@ -2,8 +2,9 @@
 import cli
 import ./buffer { Buffer, EntryCount }
 import ./byte_size { ByteSize }
+import ./excerpt { Excerpt }
 import ./hashed { Hashed }
-import ./layout { CandidateCount, Layout, MainFrames, OverflowFrames, Page, max_frames }
+import ./layout { CandidateCount, Layout, MainFrames, OverflowFrames, max_frames }
 import ./machine { Counts, Meter }
 import ./page_table { PagesPerEntry }
 import ./paging { Paging }
@@ -40,13 +41,9 @@ pub fn Setup.layout(self) -> Layout {
   }
 }
 
-pub fn Setup.page_of(self, address: u64) -> Page {
-  address >> u64(@page_size.bytes).trailing_zeros()
-}
-
 // A stretch of the trace, on its way through the stages.
 pub data Batch {
-  pages: List<Page> = [],
+  excerpt: Excerpt = Excerpt(),
   lines: Size = 0,  // of text, up to any damage
   damage: Damage? = none,
   is_last: Bool = false,
@@ -55,12 +52,13 @@ pub data Batch {
 
 // Empties the batch, and keeps its lists for the next one.
 pub fn Batch.reset(edit self) {
-  @pages.clear()
+  @excerpt.clear()
   (@lines, @damage, @is_last) = (0, none, false)
 }
 
-pub simd fn Batch.add(edit self, setup: Setup, addresses: [u64]) {
-  for address in addresses { @pages.push(setup.page_of(address)) }
+pub fn Batch.add(edit self, setup: Setup, addresses: [u64]) {
+  page_shift = u64(setup.page_size.bytes).trailing_zeros()
+  @excerpt.add(addresses, page_shift, min(setup.ways, setup.main_frames))
 }
 
 pub data Results { hashed: Counts = Counts {}, conventional: Counts = Counts {} }
@@ -92,9 +90,9 @@ fn Setup.meter(self, pages_per_entry: PagesPerEntry) -> Meter {
 
 pub fn Stage.replay(edit self, edit batch: Batch) {
   match edit @part {
-    :conventional(memory) => memory.replay(batch.pages, edit batch.paging)
-    :hashed(memory) => memory.replay(batch.pages, edit batch.paging)
-    :meter(meter) => meter.replay(batch.pages, batch.paging)
+    :conventional(memory) => memory.replay(batch.excerpt.pages, edit batch.paging)
+    :hashed(memory) => memory.replay(batch.excerpt.pages, edit batch.paging)
+    :meter(meter) => meter.replay(batch.excerpt, batch.paging)
   }
 }
 

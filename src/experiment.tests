@@ -1,4 +1,5 @@
 import random { Rng }
+import ./layout { Page }
 import ./plain { BufferShape }
 
 const small = Setup { memory: ByteSize { bytes: 16 << 20 } }

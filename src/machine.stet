@@ -1,6 +1,6 @@
 // Counts what each access costs a machine, once it has been through memory.
 import ./buffer { Buffer }
-import ./layout { Page }
+import ./excerpt { Excerpt }
 import ./paging { Paging }
 
 // `resident` is how many pages were in memory.
@@ -16,13 +16,13 @@ pub data Counts {
 
 pub fn Counts.resident(self) -> Size { @faults - @evictions }
 
-fn Counts.record(edit self, paging: Paging, misses: Size) {
+fn Counts.record(edit self, excerpt: Excerpt, paging: Paging, misses: Size) {
   if @evictions == 0 and paging.first_eviction is some(at) {
     resident = @faults + paging.faults_before(at)
-    @first_eviction = FirstEviction { access: @accesses + at + 1, resident }
+    @first_eviction = FirstEviction { access: @accesses + excerpt.access_of(at) + 1, resident }
   }
 
-  @accesses += paging.is_fault.size
+  @accesses += excerpt.access_count
   @misses += misses
   @faults += paging.fault_count()
   @evictions += paging.evictions
@@ -32,7 +32,7 @@ pub type Meter { buffer: Buffer, pub readonly counts: Counts }
 
 pub fn Meter.new(take buffer: Buffer) -> Meter { Meter { buffer, counts: Counts {} } }
 
-pub fn Meter.replay(edit self, pages: [Page], paging: Paging) {
-  misses = @buffer.replay(pages, paging)
-  @counts.record(paging, misses)
+pub fn Meter.replay(edit self, excerpt: Excerpt, paging: Paging) {
+  misses = @buffer.replay(excerpt.pages, paging)
+  @counts.record(excerpt, paging, misses)
 }

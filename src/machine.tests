@@ -1,6 +1,6 @@
 import random
 import ./hashed { Hashed }
-import ./layout { Layout }
+import ./layout { Layout, Page }
 import ./unrestricted { Unrestricted }
 
 // A memory with its meter.
@@ -18,6 +18,12 @@ fn hashed_machine(
   Machine { memory: Hashed(layout, pages_per_entry), meter: meter_for(shape, pages_per_entry) }
 }
 
+fn lone(page: Page) -> Excerpt {
+  var excerpt = Excerpt()
+  excerpt.add([page], 0, 1)
+  excerpt
+}
+
 type Outcome = hit | miss | fault
 data Event { outcome: Outcome, choice: Size, evicted: Page? = none }
 
@@ -29,7 +35,7 @@ fn access(edit machine: Machine<Hashed<u32>>, page: Page) -> Event {
   resident = known.filter(other => machine.memory.pages.get(other) is not none)
   var paging = Paging {}
   machine.memory.replay([page], edit paging)
-  machine.meter.replay([page], paging)
+  machine.meter.replay(lone(page), paging)
   Event {
     outcome: outcome_between(before, machine.meter.counts),
     choice: machine.memory.pages.get(page) else panic("the page has just been used"),
@@ -178,7 +184,7 @@ test "the conventional machine agrees with the model at every access" (
     before = machine.meter.counts
     var paging = Paging {}
     machine.memory.replay([page], edit paging)
-    machine.meter.replay([page], paging)
+    machine.meter.replay(lone(page), paging)
     event = model.access(page, [frames_from(0, frame_count)])
     expect outcome_between(before, machine.meter.counts) == event.outcome
     expect machine.meter.counts.evictions - before.evictions == Int(event.evicted is not none)

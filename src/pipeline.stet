@@ -55,7 +55,7 @@ internal fn Queues.take_job(edit self, stage: Size?, next: Size, can_decode: Boo
 // Hands a batch to a stage, or puts it aside once it has been through them all.
 internal fn Queues.pass_on(edit self, number: Size, take batch: Batch, stage: Size) uses tasks {
   if stage == 0 {
-    @page_count += batch.pages.size
+    @page_count += batch.excerpt.pages.size
     if batch.is_last { @batch_count = number + 1 }
   }
 
@@ -63,7 +63,7 @@ internal fn Queues.pass_on(edit self, number: Size, take batch: Batch, stage: Si
     @waiting[stage][number] = batch
   } else {
     @ended += 1
-    @page_count -= batch.pages.size
+    @page_count -= batch.excerpt.pages.size
     @spare.push(batch)
   }
 

@@ -1,0 +1,107 @@
+// A stretch of a trace, without the accesses that can't change any count.
+//
+// A real program makes *bursts* of accesses to a few pages. If a burst has no more pages than a set
+// has ways, or a main bucket has frames, then whatever is replaced during it is something that it
+// hasn't used yet. So each access to a page but the first is a hit, and only the last matters to
+// which is oldest afterward. The ones in between are left out.
+import masks
+import ./layout { Page }
+import ./page_table { Shift }
+
+const burst_size = 64
+
+// Looking for more pages than this costs more than it saves.
+const max_burst_pages = 8
+
+// After a burst that's shorter than this, the accesses are kept untested for a while.
+const min_useful_size = 16
+const max_untested = 4096
+
+// `pages[at]` is access number `access` of the stretch. Those up to the next origin follow it.
+data Origin { at: u32, access: u32 }
+
+pub type Excerpt {
+  pub readonly pages: List<Page> = [],
+  pub readonly access_count: Size = 0,
+  origins: List<Origin> = [],
+}
+
+pub fn Excerpt.new() -> Excerpt { Excerpt {} }
+
+pub fn Excerpt.clear(edit self) {
+  @pages.clear()
+  @origins.clear()
+  @access_count = 0
+}
+
+// The place in the stretch of `pages[at]`.
+pub fn Excerpt.access_of(self, at: Size) -> Size {
+  origin = @origins.last_where(origin => origin.at <= at) else panic("the first page has an origin")
+  Int(origin.access) + at - Int(origin.at)
+}
+
+// Adds the pages of some addresses. A burst may have up to `page_limit` pages.
+pub simd fn Excerpt.add(edit self, addresses: [u64], shift: Shift, page_limit: Size) {
+  require page_limit >= 1
+
+  var at: Size = 0, untested: Size = min_useful_size
+  while at + burst_size <= addresses.size {
+    size = @add_burst(addresses[at..at + burst_size], shift, min(page_limit, max_burst_pages))
+    at += size
+    if size >= min_useful_size {
+      untested = min_useful_size
+    } else {
+      kept = addresses[at..].first_items(untested)
+      @add_all(kept, shift)
+      (at, untested) = (at + kept.size, min(2 * untested, max_untested))
+    }
+  }
+
+  @add_all(addresses[at..], shift)
+}
+
+inline fn Excerpt.add_all(edit self, addresses: [u64], shift: Shift) {
+  known = @pages.size
+  @origins.push(Origin { at: u32(known), access: u32(@access_count) })
+  @pages.extend(addresses)
+  for edit page in @pages[known..] { page >>= shift }
+  @access_count += addresses.size
+}
+
+// Adds the longest burst that the addresses begin with, and returns its size.
+inline fn Excerpt.add_burst(edit self, addresses: [u64], shift: Shift, page_limit: Size) -> Size {
+  require addresses.size == burst_size, 1 <= page_limit <= max_burst_pages
+
+  var pages = [u64(0); burst_size]
+  for at in 0..burst_size { pages[at] = addresses[at] >> shift }
+
+  // Each mask has a bit for each access.
+  var uses = [u64(0); max_burst_pages], others = u64.max_value(), kept: u64 = 0
+  for number in 0..page_limit {
+    page = addresses[others.trailing_zeros()] >> shift
+    uses[number] = masks.bitmask_x64(at => pages[at] == page)
+    others &= ~uses[number]
+    kept |= first_and_last(uses[number])
+    if others == 0 { break }
+  }
+
+  if others != 0 {
+    kept = 0
+    for all in uses { kept |= first_and_last(all & (others - 1) & ~others) }
+  }
+
+  while kept != 0 {
+    at = masks.first_set_bit(kept)
+    kept = masks.clear_first_set_bit(kept)
+    @origins.push(Origin { at: u32(@pages.size), access: u32(@access_count + at) })
+    @pages.push(addresses[at] >> shift)
+  }
+
+  size = others.trailing_zeros()
+  @access_count += size
+  size
+}
+
+inline fn first_and_last(mask: u64) -> u64 {
+  (mask & (0 -% mask)) | (mask & ((u64(1) << 63) >> (mask | 1).leading_zeros()))
+}
