@@ -11,10 +11,14 @@ import ./sets { Sets }
 // The limit is far above any processor's, and keeps a mistyped size from filling the host's memory.
 pub type EntryCount = Int where 1 <= it <= 1 << 24
 
-pub type Buffer { entry_shift: Shift, entries: Entries }
+pub type Buffer {
+  entry_shift: Shift,
+  entries: Entries,
+  was_absent: List<Bool> = [],  // scratch space
+}
 
-// A fully associative buffer is too large to search. Its list is scratch space.
-type Entries = in_sets(Sets) | fully_associative(Recency<u32>, List<Bool>)
+// A fully associative buffer is too large to search.
+type Entries = in_sets(Sets) | fully_associative(Recency<u32>)
 
 pub fn Buffer.new(
   entries: EntryCount,
@@ -29,7 +33,7 @@ pub fn Buffer.new(
     entries: if ways < entries {
       :in_sets(Sets(entries / ways, ways))
     } else {
-      :fully_associative(Recency(entries, 2 * frame_count / pages_per_entry), [])
+      :fully_associative(Recency(entries, 2 * frame_count / pages_per_entry))
     },
   }
 }
@@ -47,21 +51,21 @@ pub fn Buffer.replay(edit self, pages: [Page], paging: Paging) -> Size {
 }
 
 fn Buffer.touch_all(edit self, pages: [Page], is_fault: [Bool]) -> Size {
+  @was_absent.grow_to(pages.size, false)
+  edit was_absent = @was_absent[..pages.size]
   match edit @entries {
-    :in_sets(sets) => sets.touch_all(pages, @entry_shift, is_fault)
-    :fully_associative(recent, was_absent) => {
-      was_absent.grow_to(pages.size, false)
-      recent.touch_all(pages, @entry_shift, edit was_absent[..pages.size])
-      count_either(was_absent[..pages.size], is_fault)
-    }
+    :in_sets(sets) => sets.touch_all(pages, @entry_shift, edit was_absent)
+    :fully_associative(recent) => recent.touch_all(pages, @entry_shift, edit was_absent)
   }
+
+  count_either(was_absent, is_fault)
 }
 
 // Frees the entry's way, if it has one.
 fn Buffer.invalidate(edit self, entry: u64) {
   match edit @entries {
     :in_sets(sets) => sets.remove(entry)
-    :fully_associative(recent, _) => recent.remove(entry)
+    :fully_associative(recent) => recent.remove(entry)
   }
 }
 

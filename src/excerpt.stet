@@ -17,8 +17,9 @@ const max_burst_pages = 8
 const min_useful_size = 16
 const max_untested = 4096
 
-// `pages[at]` is access number `access` of the stretch. Those up to the next origin follow it.
-data Origin { at: u32, access: u32 }
+// The pages from `at` on come from the accesses from `access` on. `dropped` has a bit for each of
+// those that was left out.
+data Origin { at: u32, access: u32, dropped: u64 = 0 }
 
 pub type Excerpt {
   pub readonly pages: List<Page> = [],
@@ -37,7 +38,12 @@ pub fn Excerpt.clear(edit self) {
 // The place in the stretch of `pages[at]`.
 pub fn Excerpt.access_of(self, at: Size) -> Size {
   origin = @origins.last_where(origin => origin.at <= at) else panic("the first page has an origin")
-  Int(origin.access) + at - Int(origin.at)
+  var access = at - Int(origin.at)
+  for place in 0..burst_size {
+    if place <= access and (origin.dropped >> place) & 1 != 0 { access += 1 }
+  }
+
+  Int(origin.access) + access
 }
 
 // Adds the pages of some addresses. A burst may have up to `page_limit` pages.
@@ -79,7 +85,7 @@ inline fn Excerpt.add_burst(edit self, addresses: [u64], shift: Shift, page_limi
   var uses = [u64(0); max_burst_pages], others = u64.max_value(), kept: u64 = 0
   for number in 0..page_limit {
     page = addresses[others.trailing_zeros()] >> shift
-    uses[number] = masks.bitmask_x64(at => pages[at] == page)
+    uses[number] = places_of(pages, page)
     others &= ~uses[number]
     kept |= first_and_last(uses[number])
     if others == 0 { break }
@@ -90,16 +96,25 @@ inline fn Excerpt.add_burst(edit self, addresses: [u64], shift: Shift, page_limi
     for all in uses { kept |= first_and_last(all & (others - 1) & ~others) }
   }
 
+  @origins.push(Origin { at: u32(@pages.size), access: u32(@access_count), dropped: ~kept })
   while kept != 0 {
     at = masks.first_set_bit(kept)
     kept = masks.clear_first_set_bit(kept)
-    @origins.push(Origin { at: u32(@pages.size), access: u32(@access_count + at) })
     @pages.push(addresses[at] >> shift)
   }
 
   size = others.trailing_zeros()
   @access_count += size
   size
+}
+
+inline fn places_of(pages: [Page; burst_size], page: Page) -> u64 {
+  var places: u64 = 0
+  for row in 0..burst_size / 16 {
+    places |= u64(masks.bitmask_x16(k => pages[16 * row + k] == page)) << (16 * row)
+  }
+
+  places
 }
 
 inline fn first_and_last(mask: u64) -> u64 {

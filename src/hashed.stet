@@ -7,7 +7,7 @@
 // From a fault that would break that condition, the rest of the run does go one by one.
 import masks
 import splitmix
-import ./iceberg { Iceberg }
+import ./iceberg { Iceberg, Key }
 import ./layout { Layout, Page }
 import ./page_table { PageTable, PagesPerEntry }
 import ./paging { Blanked, Paging }
@@ -26,7 +26,10 @@ type Scratch {
   codes: [u64; run_size] = [0; run_size],
   frames: [u32; run_size] = [0; run_size],
   faults: [Fault; run_size] = [Fault {}; run_size],
-  starts: List<Int>,  // those of each fault's buckets
+
+  // For each page that's absent.
+  starts: List<Int>,
+  least_keys: [Key; run_size] = [0; run_size],
 }
 
 pub type Hashed<S: Stamp> {
@@ -126,6 +129,16 @@ inline fn Hashed.choose_frames(
   run: [Page],
   absent_count: Size,
 ) -> (Size, Size) {
+  // Sixteen bits of each frame's number make a quicker search for a victim that's in use.
+  var digests = [u16(0); run_size]
+  for at in 0..run_size { digests[at] = u16.wrap(@scratch.frames[at]) }
+
+  // No pass of this loop waits for the one before, as those of the next one do.
+  for number in 0..absent_count {
+    @scratch.least_keys[number] =
+      @memory.least_key(layout, @scratch.starts.chunk(number, layout.start_count()))
+  }
+
   var may_repeat = [false; 1 << 11], fault_count: Size = 0
   for number in 0..absent_count {
     at = @scratch.faults[number].at
@@ -139,14 +152,16 @@ inline fn Hashed.choose_frames(
       }
     }
 
-    place = @memory.choose(layout, @scratch.starts.chunk(number, layout.start_count()))
-    if not place.is_free and has(@scratch.frames, u32(place.frame)) { return (at, fault_count) }
+    starts = @scratch.starts.chunk(number, layout.start_count())
+    place = @memory.choose(layout, starts, @scratch.least_keys[number])
+    may_be_used = place.last_used >= @now or has(digests, u16.wrap(place.frame))
+    if may_be_used and @scratch.frames.has(u32(place.frame)) { return (at, fault_count) }
     @memory.prefetch_replace(place.frame)
     @memory.touch(place.frame, @now + at)
     @scratch.frames[at] = u32(place.frame)
     @scratch.faults[fault_count] = Fault {
       at,
-      evicts: not place.is_free,
+      evicts: place.last_used != 0,
       choice: u32(place.choice),
     }
 
@@ -156,13 +171,13 @@ inline fn Hashed.choose_frames(
   (run.size, fault_count)
 }
 
-inline fn has(frames: [u32; run_size], frame: u32) -> Bool {
-  var nearest = [u32.max_value(); 16]
-  for row in 0..run_size / 16 {
-    for k in 0..16 { nearest[k] = min(nearest[k], frames[16 * row + k] ^ frame) }
+inline fn has(digests: [u16; run_size], digest: u16) -> Bool {
+  var nearest = [u16.max_value(); 32]
+  for row in 0..run_size / 32 {
+    for k in 0..32 { nearest[k] = min(nearest[k], digests[32 * row + k] ^ digest) }
   }
 
-  masks.bitmask_x16(k => nearest[k] == 0) != 0
+  masks.bitmask_x32(k => nearest[k] == 0) != 0
 }
 
 // Puts the newcomers in their frames and in the page table. The run begins at `first` in its batch.
@@ -208,7 +223,7 @@ fn Hashed.replay_one(edit self, page: Page, now: Size, at: Size, edit paging: Pa
 // An entry stays in the buffer for as long as it maps some other page.
 inline fn unmap(edit pages: PageTable, victim: Page, at: Size, edit paging: Paging) {
   paging.record_eviction(at)
-  pages.set(victim, none)
-  entry = pages.entry_of(victim)
-  if pages.is_blank(entry) { paging.blanked.push(Blanked { at, entry }) }
+  if pages.remove(victim) {
+    paging.blanked.push(Blanked { at, entry: pages.entry_of(victim) })
+  }
 }

@@ -17,8 +17,8 @@ pub type Iceberg<S: Stamp> {
 
 pub type Time = Int where it >= 1
 
-// Where a newcomer is to go.
-pub data Place { choice: Size, frame: Size, is_free: Bool }
+// Where a newcomer is to go, and the time of that frame's last use.
+pub data Place { choice: Size, frame: Size, last_used: Size }
 
 // Where a newcomer went, and which page had to leave for it.
 pub data Admission { choice: Size, evicted: Page? }
@@ -66,41 +66,58 @@ pub simd fn Iceberg.admit(edit self, page: Page, now: Time) -> Admission {
   }
 
   @layout.hashes().find_starts(page, edit @starts)
-  place = @choose(@layout, @starts)
+  place = @place_for(@layout, @starts, @least_key(@layout, @starts))
   before = @replace_page(place.frame, page)
   @touch(place.frame, now)
-  Admission { choice: place.choice, evicted: if place.is_free { none } else { before } }
+  Admission { choice: place.choice, evicted: if place.last_used == 0 { none } else { before } }
 }
 
-// `starts` has the first frame of each of the newcomer's buckets. It takes a copy of the layout, so
-// that a caller that knows its sizes gets code for just those.
-pub inline fn Iceberg.choose(self, layout: Layout, starts: [Int]) -> Place {
-  var lanes = [u64.max_value(); row_size]
-  keep_oldest(edit lanes, @last_used, starts[0], layout.main_frames, 0)
-  for candidate in 0..layout.candidates {
-    bucket = 1 + candidate
-    keep_oldest(edit lanes, @last_used, starts[bucket], layout.overflow_frames, bucket)
-  }
+// A frame's *key* is its stamp, bucket and slot in one word. So the least key of a page's frames is
+// that of the first free one, or else of the least recently used.
+pub type Key = u64
 
-  var oldest = u64.max_value()
-  for k in 0..row_size { oldest = min(oldest, lanes[k]) }
-  (bucket, slot) = (Int((oldest >> slot_bits) & max_bucket), Int(oldest & max_slot))
-  is_free = oldest >> place_bits == 0
-  if is_free & (bucket != 0) { return @free_in_overflow(starts) }
-
-  first_choice = Int(bucket != 0) * (layout.main_frames + (bucket - 1) * layout.overflow_frames)
-  Place { choice: first_choice + slot, frame: starts[bucket] + slot, is_free }
-}
-
-// A frame's *key* is its stamp, bucket and slot in one word. So the least key is that of the first
-// free frame, or else of the least recently used.
 const slot_bits = 16
 const place_bits = slot_bits + 9
-const max_slot: u64 = (1 << slot_bits) - 1
-const max_bucket: u64 = (1 << 9) - 1
+
+inline fn stamp_in(key: Key) -> Size { Int(key >> place_bits) }
+
+inline fn bucket_in(key: Key) -> Size { Int(key >> slot_bits) % (1 << 9) }
+
+inline fn slot_in(key: Key) -> Size { Int(key % (1 << slot_bits)) }
+
+// `starts` has the first frame of each of a page's buckets. This and the functions like it take a
+// copy of the layout, so that a caller that knows its sizes gets code for just those.
+pub inline fn Iceberg.least_key(self, layout: Layout, starts: [Int]) -> Key {
+  var lanes = [u64.max_value(); row_size]
+  keep_least(edit lanes, @last_used, starts[0], layout.main_frames, 0)
+  for candidate in 0..layout.candidates {
+    bucket = 1 + candidate
+    keep_least(edit lanes, @last_used, starts[bucket], layout.overflow_frames, bucket)
+  }
+
+  var least = u64.max_value()
+  for k in 0..row_size { least = min(least, lanes[k]) }
+  least
+}
+
+// Chooses a newcomer's frame, given what its least key was a little earlier. Keys only grow, so
+// that one is still the least unless its own frame has been used.
+pub inline fn Iceberg.choose(self, layout: Layout, starts: [Int], earlier: Key) -> Place {
+  frame = starts[bucket_in(earlier)] + slot_in(earlier)
+  is_current = @last_used[frame].time() == stamp_in(earlier)
+  @place_for(layout, starts, if is_current { earlier } else { @least_key(layout, starts) })
+}
+
+inline fn Iceberg.place_for(self, layout: Layout, starts: [Int], least: Key) -> Place {
+  (last_used, bucket, slot) = (stamp_in(least), bucket_in(least), slot_in(least))
+  if (last_used == 0) & (bucket != 0) { return @free_in_overflow(starts) }
+
+  first_choice = Int(bucket != 0) * (layout.main_frames + (bucket - 1) * layout.overflow_frames)
+  Place { choice: first_choice + slot, frame: starts[bucket] + slot, last_used }
+}
 
 // Lowers each lane to the least of the bucket's keys that fall in it.
-inline fn keep_oldest<S: Stamp>(
+inline fn keep_least<S: Stamp>(
   edit lanes: [u64; row_size],
   stamps: [S],
   start: Int,
@@ -128,7 +145,7 @@ simd fn Iceberg.free_in_overflow(self, starts: [Int]) -> Place {
   slot = @overflow_bucket(starts[1 + emptiest]).find_where(stamp => stamp == 0)
     else panic("a candidate has a free frame")
   frame = starts[1 + emptiest] + slot
-  Place { choice: @layout.overflow_choice(emptiest, slot), frame, is_free: true }
+  Place { choice: @layout.overflow_choice(emptiest, slot), frame, last_used: 0 }
 }
 
 inline fn Iceberg.overflow_bucket(self, start: Int) -> [S] {

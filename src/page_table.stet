@@ -2,6 +2,7 @@
 //
 // An entry covers an aligned run of virtual pages, and holds their choice numbers packed side by
 // side. One that's wider than 64 bits takes several words. No frame number is stored.
+import hint
 import ./layout { Page }
 import ./packing { Field, Width }
 import ./sparse_array { SparseArray }
@@ -46,9 +47,17 @@ pub inline fn PageTable.get(self, page: Page) -> Size? {
   @field(page).get(@words.get(page >> @word_shift))
 }
 
-pub inline fn PageTable.set(edit self, page: Page, choice: Size?) {
-  key = page >> @word_shift
-  _ = @words.replace(key, @field(page).set(@words.get(key), choice))
+pub inline fn PageTable.set(edit self, page: Page, choice: Size) { _ = @change(page, choice) }
+
+// Returns whether that leaves its entry blank.
+pub inline fn PageTable.remove(edit self, page: Page) -> Bool {
+  @change(page, none) == 0 and @is_blank(@entry_of(page))
+}
+
+// Returns the page's new word.
+inline fn PageTable.change(edit self, page: Page, choice: Size?) -> u64 {
+  field = @field(page)
+  @words.update(page >> @word_shift, word => field.set(word, choice))
 }
 
 // Reads each page's choice number plus one, or zero if it isn't in memory.
@@ -63,7 +72,9 @@ pub inline fn PageTable.get_codes(self, pages: [Page], edit codes: [u64]) {
 }
 
 // Whether none of an entry's pages is in memory.
-pub fn PageTable.is_blank(self, entry: u64) -> Bool {
+fn PageTable.is_blank(self, entry: u64) -> Bool {
+  hint.no_inline()
+
   words_per_entry = u64(1) << (@entry_shift - @word_shift)
   for offset in 0..words_per_entry {
     if @words.get(entry * words_per_entry + offset) != 0 { return false }

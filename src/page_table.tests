@@ -14,8 +14,14 @@ test "it agrees with a plain map" (changes: List<(u8, u32?)>) {
   for (offset, number) in changes {
     page = first + offset
     choice: Size? = if number is some(n) { Int(n) % choice_count } else { none }
-    pages.set(page, choice)
-    if choice is some(present) { plain[page] = present } else { _ = plain.swap_remove(page) }
+    if choice is some(present) {
+      pages.set(page, present)
+      plain[page] = present
+    } else {
+      _ = plain.swap_remove(page)
+      is_blank = plain.all((other, _) => pages.entry_of(other) != pages.entry_of(page))
+      expect pages.remove(page) == is_blank
+    }
   }
 
   entries = Set.of(plain.keys().map(page => page / u64(pages_per_entry)))

@@ -13,12 +13,15 @@ import ./traces { Format }
 
 // Decoding gets this far ahead of the last stage, to ride out a core that's held up.
 const max_batches = 32
-const max_pages = 300_000
+const max_pages = 600_000
 
 // Further cores would only decode, and would wait for the stages.
 const max_cores = 8
 
 const changed = tasks.Notify.new()
+
+// What a stage's core waits on. The cores that have no stage share the number after the last.
+fn work_for(stage: Size) -> tasks.Notify { changed.derive(stage) }
 
 type Job = decode(Size, Batch) | replay(Size, Batch) | stop
 
@@ -61,13 +64,13 @@ internal fn Queues.pass_on(edit self, number: Size, take batch: Batch, stage: Si
 
   if stage < stage_count {
     @waiting[stage][number] = batch
-  } else {
-    @ended += 1
-    @page_count -= batch.excerpt.pages.size
-    @spare.push(batch)
+    return work_for(stage).wake_all()
   }
 
-  changed.wake_all()
+  @ended += 1
+  @page_count -= batch.excerpt.pages.size
+  @spare.push(batch)
+  for any in 0..=stage_count { work_for(any).wake_all() }
 }
 
 internal fn Queues.report(edit self, stage: Size, counts: Counts) { @results.add(stage, counts) }
@@ -146,7 +149,8 @@ fn work<S: Stamp>(
 ) {
   var stage = own.map(number => Stage<S>.new(setup, number))
   var next: Size = 0, lines_before: Size = 0
-  while changed.wait_for_item(() => Board.take_job(own, next, can_decode)) is :ok(job) {
+  while work_for(own else stage_count).wait_for_item(() => Board.take_job(own, next, can_decode))
+      is :ok(job) {
     match take job {
       :decode(number, spare) => {
         var batch = spare

@@ -8,7 +8,6 @@
 //
 // The boundaries move once for each *step* of up to 64 uses, which adds a word to the bitmap. They
 // keep the doubtful part so small that nearly every use is decided by comparing two numbers.
-import hint
 import masks
 import ./page_table { Shift }
 import ./sparse_array { SparseArray }
@@ -17,10 +16,13 @@ import ./stamps { Stamp }
 // The stamps of this many uses are exchanged together, so that the host overlaps their reads.
 const run_size = 1024
 
+// The bitmap always has this many words, for a step to spread its idle writes over.
+const min_words = 8
+
 pub type Recency<S: Stamp> {
   capacity: Size,
   stamps: SparseArray<S>,
-  marks: List<u64> = [],
+  marks: List<u64> = List.filled(min_words, 0),
   first_time: Size = 1,  // the time of the first bit of `marks`
 
   // The words of `marks` at which each part begins, and how many marks it has.
@@ -49,7 +51,7 @@ pub simd fn Recency.touch_all(edit self, pages: [u64], shift: Shift, edit was_ab
     count = min(run_size, pages.size - from)
     now = @time_of(@marks.size)
     for at, edit stamp in previous[..count] { stamp = S.of_time(now + at) }
-    @stamps.exchange_all(pages[from..from + count], shift, edit previous[..count])
+    @stamps.exchange_all(pages[from..], shift, edit previous[..count])
     for at in 0..count by 64 {
       @step(previous[at..at + 64], edit was_absent[from + at..from + min(at + 64, count)])
     }
@@ -64,28 +66,31 @@ inline fn Recency.step(edit self, previous: [S], edit was_absent: [Bool]) {
   uses = u64.max_value() >> (64 - count)
   @add_marks(uses)
 
-  oldest = S.of_time(@time_of(@doubtful_from))
+  (oldest, first_safe) = (S.of_time(@time_of(@doubtful_from)), S.of_time(@time_of(@safe_from)))
   for at, edit flag in was_absent { flag = previous[at] < oldest }
+  safe = masks.bitmask_x64(at => previous[at] >= first_safe) & uses
+  var doubtful = masks.bitmask_x64(at => previous[at] >= oldest) & uses & ~safe
+  while doubtful != 0 {
+    at = masks.first_set_bit(doubtful)
+    doubtful = masks.clear_first_set_bit(doubtful)
 
-  (first_time, safe_bit) = (@first_time, 64 * @safe_from)
-  var candidates = masks.bitmask_x64(at => previous[at] >= oldest) & uses
-  var safe_count = @safe_count
-  while candidates != 0 {
-    at = candidates.trailing_zeros()
-    candidates &= candidates -% 1
-    bit = previous[at].time() - first_time
-    if bit >= safe_bit {
-      @marks[bit >> 6] &= ~(u64(1) << (bit & 63))
-      safe_count -= 1
-    } else {
-      hint.cold_path()
-
-      // The marks of this use and the later ones have been added early.
-      was_absent[at] = not @unmark_doubtful(bit, safe_count - (count - at))
-    }
+    // The marks of this use and the later ones were added early, and no safe one is cleared yet.
+    safe_count = @safe_count - (count - at) - (safe & ((u64(1) << at) - 1)).count_ones()
+    was_absent[at] = not @unmark_doubtful(previous[at].time() - @first_time, safe_count)
   }
 
-  @safe_count = safe_count
+  // So that this needs no branch, the other uses write to a word without changing it.
+  var words = [u64(0); 64], kept = [u64(0); 64]
+  for at in 0..64 {
+    bit = u64(previous[at].time()) -% u64(@first_time)
+    is_safe = (safe >> at) & 1 != 0
+    words[at] = if is_safe { bit >> 6 } else { u64(at % min_words) }
+    kept[at] = if is_safe { ~(u64(1) << Int(bit & 63)) } else { u64.max_value() }
+  }
+
+  edit marks = @marks[..]
+  for at in 0..64 { marks[words[at]] &= kept[at] }
+  @safe_count -= safe.count_ones()
 }
 
 // Adds a step's word, and moves the boundaries so that they hold throughout the step.
@@ -146,9 +151,10 @@ fn Recency.unmark_dropped(edit self) {
 // waits until enough uses have gone by to pay for it.
 fn Recency.make_room(edit self) {
   if @doubtful_from > 256 + @marks.size / 4 {
-    @marks.remove_range(0, @doubtful_from)
-    @first_time = @time_of(@doubtful_from)
-    (@doubtful_from, @safe_from) = (0, @safe_from - @doubtful_from)
+    removed = @doubtful_from - min_words
+    @marks.remove_range(0, removed)
+    @first_time = @time_of(removed)
+    (@doubtful_from, @safe_from) = (min_words, @safe_from - removed)
   }
 
   if @stamps.spilled_count() > run_size + @capacity + @capacity / 2 {
@@ -178,6 +184,7 @@ fn Recency.renumber(edit self) {
   })
 
   @marks.push((u64(1) << (size % 64)) - 1)
+  @marks.grow_to(min_words, 0)
   (@first_time, @doubtful_from, @safe_from, @doubtful_count, @safe_count) = (1, 0, 0, 0, size)
 }
 

@@ -16,17 +16,23 @@ pub fn Sets.new(set_count: Size, ways: Size) -> Sets {
 // What a free way holds, which is the number of an entry that belongs to another set.
 fn vacancy(set: Size) -> u64 { u64(Int(set == 0)) }
 
-// Uses the entry of each page in turn, and returns how many accesses missed or faulted.
-pub fn Sets.touch_all(edit self, pages: [Page], shift: Shift, is_fault: [Bool]) -> Size {
+// Uses the entry of each page in turn, and notes whether it had to be added.
+pub fn Sets.touch_all(edit self, pages: [Page], shift: Shift, edit was_absent: [Bool]) {
   if u64(@entries.size).is_power_of_two() {
-    if @ways == 4 { return touch_rows<4>(edit @entries, pages, shift, is_fault) }
-    if @ways == 8 { return touch_rows<8>(edit @entries, pages, shift, is_fault) }
-    if @ways == 16 { return touch_rows<16>(edit @entries, pages, shift, is_fault) }
+    if @ways == 4 {
+      return touch_rows<4>(edit @entries, pages, shift, edit was_absent)
+    }
+
+    if @ways == 8 {
+      return touch_rows<8>(edit @entries, pages, shift, edit was_absent)
+    }
+
+    if @ways == 16 {
+      return touch_rows<16>(edit @entries, pages, shift, edit was_absent)
+    }
   }
 
-  var misses = 0
-  for at, page in pages { misses += Int((not @touch(page >> shift)) | is_fault[at]) }
-  misses
+  for at, page in pages { was_absent[at] = not @touch(page >> shift) }
 }
 
 // The usual sizes of set fit in a vector or two, and need no branch.
@@ -34,12 +40,11 @@ simd fn touch_rows<ways>(
   edit entries: [u64],
   pages: [Page],
   shift: Shift,
-  is_fault: [Bool],
-) -> Size {
-  require is_fault.size == pages.size, entries.size >= ways
+  edit was_absent: [Bool],
+) {
+  require was_absent.size == pages.size, entries.size >= ways
 
   last_set = u64(entries.size / ways - 1)
-  var hits: u64 = 0
   for at, page in pages {
     entry = page >> shift
     edit set = entries.chunk(Int(entry & last_set), ways)
@@ -49,8 +54,9 @@ simd fn touch_rows<ways>(
       found |= if row[way] == entry { u32(1) << way } else { 0 }
     }
 
+    for way in 0..ways { moved[way] = row[(way + ways - 1) % ways] }
     for way in 0..ways {
-      moved[way] = if way == 0 { entry } else { row[way - 1] }
+      moved[way] = if way == 0 { entry } else { moved[way] }
     }
 
     // The ways up to the entry's own move back by a place, or all of them if it missed.
@@ -59,10 +65,8 @@ simd fn touch_rows<ways>(
       set[way] = if (moving >> way) & 1 != 0 { moved[way] } else { row[way] }
     }
 
-    hits +%= u64(Int((found != 0) & (not is_fault[at])))
+    was_absent[at] = found == 0
   }
-
-  pages.size - Int(hits)
 }
 
 // Makes the entry the most recent of its set, and returns whether it was already there.

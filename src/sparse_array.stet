@@ -3,6 +3,7 @@
 // Programs use long runs of neighboring pages, so most keys need no hashing. A key's low bits pick
 // its cell in a dense list. That list is divided into leaves, each of which belongs to the first
 // run of keys that's written to it. Keys whose leaf was taken by another run go in a hash table.
+import hint
 import ./page_table { Shift }
 import ./word_map { WordMap }
 
@@ -12,13 +13,19 @@ const leaf_size = 1 << leaf_bits
 // So that the regions of a small trace seldom compete for a leaf.
 const min_cells = 16 * leaf_size
 
-// How many keys ahead a slot of the hash table is fetched into the host's cache.
-const lookahead = 16
+// How far ahead things are fetched into the host's cache. The keys come from another core's.
+const slots_ahead = 32
+const cells_ahead = 96
+const keys_ahead = 768
 
 pub type SparseArray<T: Addable> {
   cells: List<T>,     // a power of two of them
   owners: List<u64>,  // for each leaf, or zero if it has none yet
   spilled: WordMap<T>,
+
+  // The longest stretch of keys that all have cells.
+  stretch_start: u64 = 0,
+  stretch_size: u64 = 0,
 }
 
 // It has room for `cell_count` neighboring keys before it spills. The host provides no memory for
@@ -46,26 +53,92 @@ pub inline fn SparseArray.replace(edit self, key: u64, value: T) -> T {
   replace(edit @cells[@cell_of(key)], value)
 }
 
+// Returns the key's new value.
+pub inline fn SparseArray.update(edit self, key: u64, change: fn(T) -> T) -> T {
+  if @is_dense(key) {
+    edit cell = @cells[@cell_of(key)]
+    cell = change(cell)
+    return cell
+  }
+
+  value = change(@get_elsewhere(key))
+  _ = @replace_elsewhere(key, value)
+  value
+}
+
+fn SparseArray.get_elsewhere(self, key: u64) -> T {
+  hint.no_inline()
+
+  @spilled.get(key)
+}
+
 // Reads the value of each `keys[i] >> shift`.
 pub inline fn SparseArray.get_all(self, keys: [u64], shift: Shift, edit values: [T]) {
   require values.size == keys.size
 
+  if @are_in_stretch(keys, shift) { return gather(@cells, keys, shift, edit values) }
   for at, key in keys {
-    if not @is_dense(key >> shift) and keys.get(at + lookahead) is some(later) {
-      @spilled.prefetch(later >> shift)
-    }
-
+    if keys.get(at + slots_ahead) is some(later) { @prefetch(later >> shift) }
     values[at] = @get(key >> shift)
   }
 }
 
-// Swaps each value with that of `keys[i] >> shift`, in order.
+// Swaps each value with that of `keys[i] >> shift`, in order. Any further keys are those to come.
 pub inline fn SparseArray.exchange_all(edit self, keys: [u64], shift: Shift, edit values: [T]) {
-  require values.size == keys.size
+  require values.size <= keys.size
 
-  for at, key in keys {
-    if keys.get(at + 64) is some(later) { @cells.prefetch(@cell_of(later >> shift)) }
+  if @are_in_stretch(keys[..values.size], shift) {
+    return exchange(edit @cells, keys, shift, edit values)
+  }
+
+  for at, key in keys[..values.size] {
+    if keys.get(at + slots_ahead) is some(later) { @prefetch(later >> shift) }
     values[at] = @replace(key >> shift, values[at])
+  }
+}
+
+// One test for many keys, in place of one for each.
+inline fn SparseArray.are_in_stretch(self, keys: [u64], shift: Shift) -> Bool {
+  var farthest: u64 = 0
+  for key in keys { farthest = max(farthest, (key >> shift) -% @stretch_start) }
+  farthest < @stretch_size
+}
+
+// These two are kept out of their callers, so that their loops have the registers to themselves.
+simd fn gather<T: Addable>(cells: [T], keys: [u64], shift: Shift, edit values: [T]) {
+  require values.size == keys.size, cells.size > 0
+
+  hint.no_inline()
+
+  last = u64(cells.size - 1)
+  whole = keys.size.round_down(8)
+  for row in 0..whole by 8 {
+    keys.prefetch(row + keys_ahead)
+    for k in 0..8 { values[row + k] = cells[(keys[row + k] >> shift) & last] }
+  }
+
+  for at in whole..keys.size { values[at] = cells[(keys[at] >> shift) & last] }
+}
+
+simd fn exchange<T: Addable>(edit cells: [T], keys: [u64], shift: Shift, edit values: [T]) {
+  require values.size <= keys.size, cells.size > 0
+
+  hint.no_inline()
+
+  last = u64(cells.size - 1)
+  var row: Size = 0
+  while row + 8 <= values.size and row + 8 + cells_ahead <= keys.size {
+    keys.prefetch(row + 2 * keys_ahead)
+    for k in 0..8 {
+      cells.prefetch(Int((keys[row + k + cells_ahead] >> shift) & last))
+      swap(edit values[row + k], edit cells[(keys[row + k] >> shift) & last])
+    }
+
+    row += 8
+  }
+
+  for at in row..values.size {
+    swap(edit values[at], edit cells[(keys[at] >> shift) & last])
   }
 }
 
@@ -90,17 +163,39 @@ pub fn SparseArray.update_all(edit self, change: fn(T) -> T) {
 }
 
 fn SparseArray.replace_elsewhere(edit self, key: u64, value: T) -> T {
+  hint.no_inline()
+
   cell = @cell_of(key)
   edit owner = @owners[cell >> leaf_bits]
   if owner != 0 { return @spilled.replace(key, value) }
   owner = run_of(key)
+  @measure_stretch(key & ~u64(leaf_size - 1))
   replace(edit @cells[cell], value)
+}
+
+// Measures the stretch that a new leaf is in, and skips over the longest so far if it meets that.
+// A stretch may wrap round the largest key.
+fn SparseArray.measure_stretch(edit self, leaf_start: u64) {
+  var start = leaf_start, end = leaf_start
+  while @is_dense(start -% 1) {
+    start -%= if start == @stretch_start +% @stretch_size {
+      max(@stretch_size, leaf_size)
+    } else {
+      leaf_size
+    }
+  }
+
+  while @is_dense(end) {
+    end +%= if end == @stretch_start { max(@stretch_size, leaf_size) } else { leaf_size }
+  }
+
+  if end -% start > @stretch_size { (@stretch_start, @stretch_size) = (start, end -% start) }
 }
 
 inline fn SparseArray.cell_of(self, key: u64) -> Int { Int(key & u64(@cells.size - 1)) }
 
 inline fn SparseArray.is_dense(self, key: u64) -> Bool {
-  @owners[@cell_of(key) >> leaf_bits] == run_of(key)
+  key -% @stretch_start < @stretch_size or @owners[@cell_of(key) >> leaf_bits] == run_of(key)
 }
 
 inline fn run_of(key: u64) -> u64 { (key >> leaf_bits) + 1 }

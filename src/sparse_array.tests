@@ -19,3 +19,31 @@ test "it agrees with a plain map" (seed: u64) {
     plain[key] = value
   }
 }
+
+test "stretches join up, in whatever order their leaves are claimed" (seed: u64) {
+  var rng = random.new(seed), array = SparseArray<u32>.new(0)
+  first = u64(0) -% u64(rng.below(20) * leaf_size)
+  var leaves = List.filled_by(16, leaf => u64(leaf))
+  rng.shuffle(edit leaves)
+  for leaf in leaves { _ = array.replace(first +% leaf * leaf_size +% 7, 1) }
+  expect array.stretch_start == first and array.stretch_size == min_cells
+}
+
+test "many keys at once act as they do one by one" (seed: u64) {
+  var rng = random.new(seed), array = SparseArray<u32>.new(0), plain = Map<u64, u32>()
+  for _ in 0..20 {
+    span = [10, 3 * leaf_size, 2 * min_cells + 5][rng.below(3)]
+    keys = List.filled_by(rng.below(200), _ => u64(rng.below(span)))
+    count = rng.below(keys.size + 1)
+    written = List.filled_by(count, _ => u32(rng.below(4)))
+    var values = copy written
+    array.exchange_all(keys, 1, edit values)
+    for at in 0..count {
+      expect values[at] == (plain.get(keys[at] / 2) else 0)
+      plain[keys[at] / 2] = written[at]
+    }
+
+    array.get_all(keys[..count], 1, edit values)
+    expect values == keys[..count].map(key => plain.get(key / 2) else 0)
+  }
+}
