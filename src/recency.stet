@@ -36,7 +36,7 @@ pub type Recency<S: Stamp> {
 pub fn Recency.new<S: Stamp>(capacity: Size, key_span: Size) -> Recency<S> {
   require 1 <= capacity <= S.last - 2 * run_size
 
-  Recency { capacity, stamps: SparseArray(max(key_span, capacity)) }
+  Recency { capacity, stamps: SparseArray(key_span) }
 }
 
 pub fn Recency.size(self) -> Size { min(@doubtful_count + @safe_count, @capacity) }
@@ -162,7 +162,7 @@ fn Recency.make_room(edit self) {
     @stamps.retain_spilled(stamp => stamp >= oldest)
   }
 
-  is_sparse = @marks.size > @stamps.cell_count() / 4
+  is_sparse = @marks.size > max(@stamps.cell_count(), @capacity) / 4
   if is_sparse or @time_of(@marks.size) + run_size > S.last { @renumber() }
 }
 

@@ -13,6 +13,10 @@ const leaf_size = 1 << leaf_bits
 // So that the regions of a small trace seldom compete for a leaf.
 const min_cells = 16 * leaf_size
 
+// Scattered keys each take a whole leaf. With no more cells than this, that can't cost the host
+// much.
+const max_cells = 1 << 26
+
 // How far ahead things are fetched into the host's cache. The keys come from another core's.
 const slots_ahead = 32
 const cells_ahead = 96
@@ -31,7 +35,7 @@ pub type SparseArray<T: Addable> {
 // It has room for `cell_count` neighboring keys before it spills. The host provides no memory for
 // cells until they're used.
 pub fn SparseArray.new<T: Addable>(cell_count: Size) -> SparseArray<T> {
-  size = 1 << u64(max(cell_count, min_cells) - 1).bit_width()
+  size = 1 << u64(cell_count.clamp(min_cells, max_cells) - 1).bit_width()
   SparseArray {
     cells: List<T>.filled(size, 0),
     owners: List.filled(size / leaf_size, u64(0)),
