@@ -36,7 +36,8 @@ pub fn Iceberg.new<S: Stamp>(layout: Layout) -> Iceberg<S> {
 // Brings in a page that isn't in memory.
 pub simd fn Iceberg.admit(edit self, page: Page, now: Time) -> Admission {
   require now <= S.last
-  tested claim @layout == old @layout and result.choice < @layout.choice_count()
+  claim @layout == old @layout
+  tested claim result.choice < @layout.choice_count()
 
   // The page is in the frame that its choice number names, and no other frame changes.
   tested claim every at in 0..@layout.frame_count() {
@@ -103,6 +104,9 @@ pub inline fn Iceberg.least_key(self, layout: Layout, starts: [Int]) -> Key {
 // Chooses a newcomer's frame, given what its least key was a little earlier. Keys only grow, so
 // that one is still the least unless its own frame has been used.
 pub inline fn Iceberg.choose(self, layout: Layout, starts: [Int], earlier: Key) -> Place {
+  // So it's the frame that `admit` would take.
+  tested claim result == @place_for(layout, starts, @least_key(layout, starts))
+
   frame = starts[bucket_in(earlier)] + slot_in(earlier)
   is_current = @last_used[frame].time() == stamp_in(earlier)
   @place_for(layout, starts, if is_current { earlier } else { @least_key(layout, starts) })
@@ -136,8 +140,19 @@ inline fn keep_least<S: Stamp>(
 
 // Of several candidates that are equally empty, this takes the first.
 simd fn Iceberg.free_in_overflow(self, starts: [Int]) -> Place {
+  require starts.size > @layout.candidates
+  claim @layout.main_frames <= result.choice < @layout.choice_count()
+  claim @last_used[result.frame] == 0
+  claim every other in 0..@layout.candidates {
+    chosen = (result.choice - @layout.main_frames) / @layout.overflow_frames
+    @room_at(starts[1 + other]) <= @room_at(starts[1 + chosen])
+  }
+
   var emptiest: Size = 0, most_free = 0
   for candidate in 0..@layout.candidates {
+    invariant emptiest < @layout.candidates and most_free <= @room_at(starts[1 + emptiest])
+    invariant every earlier in 0..candidate { @room_at(starts[1 + earlier]) <= most_free }
+
     free = @overflow_bucket(starts[1 + candidate]).count(stamp => stamp == 0)
     if free > most_free { (emptiest, most_free) = (candidate, free) }
   }
@@ -217,6 +232,10 @@ spec fn Iceberg.is_in_emptiest(self, page: Page, choice: Size) -> Bool {
 spec fn Iceberg.room(self, page: Page, candidate: Size) -> Int {
   require candidate < @layout.candidates
 
-  start = @layout.candidate_start(page, candidate)
+  @room_at(@layout.candidate_start(page, candidate))
+}
+
+spec fn Iceberg.room_at(self, start: Int) -> Int {
+  if not (0 <= start <= @last_used.size - @layout.overflow_frames) { return 0 }
   @last_used[start..start + @layout.overflow_frames].count(stamp => stamp == 0)
 }

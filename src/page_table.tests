@@ -25,8 +25,11 @@ test "it agrees with a plain map" (changes: List<(u8, u32?)>) {
   }
 
   entries = Set.of(plain.keys().map(page => page / u64(pages_per_entry)))
+  var codes = [u64(0); 256]
+  pages.get_codes(List.filled_by(256, offset => first + u64(offset)), edit codes)
   for page in first..=first + 255 {
     expect pages.get(page) == plain.get(page)
+    expect codes[page - first] == (plain.get(page) else -1) + 1
     expect pages.is_blank(pages.entry_of(page)) != entries.has(page / u64(pages_per_entry))
   }
 }

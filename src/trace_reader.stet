@@ -87,12 +87,21 @@ pub fn TraceFile.read(self, number: Size, setup: Setup, edit scratch: Scratch, e
       scratch.bytes[begin..end],
       edit scratch.addresses,
     ) catch damage {
-      batch.damage = damage.after(batch.lines)
+      batch.damage = after_lines(damage, batch.lines)
       return
     }
 
     batch.lines += lines
     batch.add(setup, scratch.addresses)
+  }
+}
+
+// The same damage, counted from so many lines earlier.
+fn after_lines(damage: Damage, lines: Size) -> Damage {
+  match damage {
+    :bad_line(index) => :bad_line(lines + index)
+    :long_line(index) => :long_line(lines + index)
+    :partial_address => :partial_address
   }
 }
 

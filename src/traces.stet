@@ -15,15 +15,6 @@ pub const block_bytes = 1 << 20
 
 pub type Damage = bad_line(Size) | long_line(Size) | partial_address
 
-// The same damage, counted from so many lines earlier.
-pub fn Damage.after(self, lines: Size) -> Damage {
-  match self {
-    :bad_line(index) => :bad_line(lines + index)
-    :long_line(index) => :long_line(lines + index)
-    :partial_address => :partial_address
-  }
-}
-
 // How many bytes are decoded line by line, before the fast decoder is tried again.
 const plain_stretch = 2048
 

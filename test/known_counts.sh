@@ -35,3 +35,16 @@ replay uniform 4503599627370496 500000 text \
   --memory 256M --main-frames 13 --overflow-frames 3 --candidates 2
 expect_counts hashed 500000 500000 500000 434464 53579 53578
 expect_counts conventional 500000 500000 500000 434464 65537 65536
+
+# Stands for a program that updates a 2 MB array at random. Each number is exact in awk's floats.
+awk 'BEGIN {
+  for (i = 0; i < 100000; i++) {
+    x = (x * 1664525 + 1013904223) % 4294967296
+    for (k = 0; k < 6; k++) printf "I  %08x,3\n L 1fff000%03x,16\n", 1085880 + 4 * k, 8 * k
+    printf " M %08x,8\n", 78000000 + int(x / 2048)
+  }
+}' > trace
+"$PROGRAM" replay trace --memory 1M --entries 64 --json > report
+cat trace | "$PROGRAM" replay --memory 1M --entries 64 --json | cmp - report
+expect_counts hashed 1300000 52195 50754 50498 4251 255
+expect_counts conventional 1300000 87934 50761 50505 4303 256
