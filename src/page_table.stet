@@ -36,8 +36,6 @@ pub fn PageTable.new(
   }
 }
 
-pub fn PageTable.pages_per_entry(self) -> Size { 1 << @entry_shift }
-
 // The number of the entry that covers a page.
 pub fn PageTable.entry_of(self, page: Page) -> u64 { page >> @entry_shift }
 
