@@ -143,6 +143,9 @@ simd fn Iceberg.free_in_overflow(self, starts: [Int]) -> Place {
   require starts.size > @layout.candidates
   claim @layout.main_frames <= result.choice < @layout.choice_count()
   claim @last_used[result.frame] == 0
+  claim result.frame
+    == starts[1 + (result.choice - @layout.main_frames) / @layout.overflow_frames]
+      + (result.choice - @layout.main_frames) % @layout.overflow_frames
   claim every other in 0..@layout.candidates {
     chosen = (result.choice - @layout.main_frames) / @layout.overflow_frames
     @room_at(starts[1 + other]) <= @room_at(starts[1 + chosen])

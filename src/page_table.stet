@@ -2,7 +2,6 @@
 //
 // An entry covers an aligned run of virtual pages, and holds their choice numbers packed side by
 // side. One that's wider than 64 bits takes several words. No frame number is stored.
-import hint
 import ./layout { Page }
 import ./packing { Field, Width }
 import ./sparse_array { SparseArray }
@@ -71,8 +70,6 @@ pub inline fn PageTable.get_codes(self, pages: [Page], edit codes: [u64]) {
 
 // Whether none of an entry's pages is in memory.
 fn PageTable.is_blank(self, entry: u64) -> Bool {
-  hint.no_inline()
-
   words_per_entry = u64(1) << (@entry_shift - @word_shift)
   for offset in 0..words_per_entry {
     if @words.get(entry * words_per_entry + offset) != 0 { return false }

@@ -3,7 +3,6 @@
 // Programs use long runs of neighboring pages, so most keys need no hashing. A key's low bits pick
 // its cell in a dense list. That list is divided into leaves, each of which belongs to the first
 // run of keys that's written to it. Keys whose leaf was taken by another run go in a hash table.
-import hint
 import ./page_table { Shift }
 import ./word_map { WordMap }
 
@@ -65,15 +64,9 @@ pub inline fn SparseArray.update(edit self, key: u64, change: fn(T) -> T) -> T {
     return cell
   }
 
-  value = change(@get_elsewhere(key))
+  value = change(@spilled.get(key))
   _ = @replace_elsewhere(key, value)
   value
-}
-
-fn SparseArray.get_elsewhere(self, key: u64) -> T {
-  hint.no_inline()
-
-  @spilled.get(key)
 }
 
 // Reads the value of each `keys[i] >> shift`.
@@ -108,11 +101,8 @@ inline fn SparseArray.are_in_stretch(self, keys: [u64], shift: Shift) -> Bool {
   farthest < @stretch_size
 }
 
-// These two are kept out of their callers, so that their loops have the registers to themselves.
 simd fn gather<T: Addable>(cells: [T], keys: [u64], shift: Shift, edit values: [T]) {
   require values.size == keys.size, cells.size > 0
-
-  hint.no_inline()
 
   last = u64(cells.size - 1)
   whole = keys.size.round_down(8)
@@ -126,8 +116,6 @@ simd fn gather<T: Addable>(cells: [T], keys: [u64], shift: Shift, edit values: [
 
 simd fn exchange<T: Addable>(edit cells: [T], keys: [u64], shift: Shift, edit values: [T]) {
   require values.size <= keys.size, cells.size > 0
-
-  hint.no_inline()
 
   last = u64(cells.size - 1)
   var row: Size = 0
@@ -167,8 +155,6 @@ pub fn SparseArray.update_all(edit self, change: fn(T) -> T) {
 }
 
 fn SparseArray.replace_elsewhere(edit self, key: u64, value: T) -> T {
-  hint.no_inline()
-
   cell = @cell_of(key)
   edit owner = @owners[cell >> leaf_bits]
   if owner != 0 { return @spilled.replace(key, value) }
