@@ -52,17 +52,33 @@ A text trace has a hexadecimal address on each line, with or without `0x`. A kin
 
 The exit code is 1 for a damaged trace, and 2 for a wrong option or a trace that can't be read.
 
-Traces are streamed, so they can be of any length. On four cores, a billion random binary accesses over 200,000 pages took 47 s and 33 MB. Text ran at 8 to 27 million accesses a second, and a trace in which half the accesses evict at about 3 million. Each simulated frame takes about 100 bytes once memory is full, so `--memory 64G` took 1.5 GB. A set is searched way by way, so `--ways 1024` is about 15 times slower.
+Traces are streamed, so they can be of any length. Name a file if you can, since all cores read one together, and a pipe is read by only one. These times are from four shared cores with AVX-512, and rose by half or more when the host was busy. With only AVX2 they were about 1.6 times as long.
+
+| Trace | Options | Time | Memory |
+|-|-|-|-|
+| A Lackey log of 69 million lines (1 GB) | | 0.08 s | 11 MB |
+| 50 million binary accesses, uniform over 1,200,000 pages | `--memory 4G` | 0.30 s | 27 MB |
+| The same, but zipf | `--memory 4G` | 0.15 s | 30 MB |
+| The same zipf trace | `--memory 4G --ways 1024` | 0.16 s | 37 MB |
+
+Text in other forms than Lackey's runs at about 80 million accesses a second. Pages that are scattered over the address space, or a scan that's far longer than memory, run at 8 to 40 million. Buffers of 4, 8 or 16 ways are quickest, along with large fully associative ones, and other sets are searched way by way. Each simulated frame takes about 14 bytes if the pages lie in long runs, so `--memory 64G` took 230 MB, and up to about 200 if they're scattered.
+
+## How it works
+
+`src/pipeline.stet` passes batches of the trace through four stages, each on its own core: the conventional memory, its buffer, the hashed memory and its buffer. The decoder first leaves out accesses that can't change any count (`src/excerpt.stet`). The hashed memory finds every frame from a packed choice number (`src/hashed.stet`). The conventional one only tracks which pages were used most recently (`src/recency.stet`), as does a fully associative buffer.
 
 ## What's checked
 
-Proved, for every layout and state of memory:
-- A newcomer goes into exactly the frame that its address and choice number name. Every other page stays where its choice number finds it, unless it's reported as evicted.
-- Overflow is used only when the main bucket is full, and goes to a candidate with the most free frames.
+Proved:
+- A choice number that's packed into a word reads back the same, and leaves the others in that word alone. The vector code that reads many at once is only tested.
+- When a page is sent to overflow, it gets a free frame, and its choice number is in a candidate with the most free frames. Finding its candidates, and deciding to send it there, are only tested.
+- No bytes can crash the trace decoder. Cutting a file into pieces for it is only tested.
+
+Only tested, though they were proved before the program was tuned, and are still stated as claims in `src/iceberg.stet`:
+- A newcomer goes into exactly the frame that its address and choice number name. Every other page stays where it is, unless it's reported as evicted.
+- Overflow is used only when the main bucket is full.
 - A page is evicted only when every permitted frame for the newcomer is occupied.
-- A choice number that's packed into a word reads back the same, and leaves the others in that word alone.
-- No bytes can crash the trace decoder.
 
-Checked at run time: on every access to a page in memory, the frame that's worked out from its packed choice number holds that page.
+Also only tested: the page table, the buffer, which page is evicted, and the conventional machine, against a slow, plain model at every access. Whole runs are compared with a plain version, which covers the batches, the accesses that are left out and the work on several cores. Long runs are compared with the counts from before tuning, and `slow/long_clock.sh` does that for 4.5 billion accesses. The report, the addresses that the decoder reads, the synthetic traces, and how evenly the hashes spread are tested too.
 
-Only tested: the page table that stores the words, the buffer, which page is evicted, and the conventional machine, all against a slow, plain model at every access. So are the counts and the report, the addresses that the decoder reads, the synthetic traces, and how evenly the hashes spread.
+Most translations aren't checked against their frames as the program runs.
