@@ -5,6 +5,8 @@
 // number counts through the main bucket's frames, and then through each candidate's in turn.
 import splitmix
 
+part proofs/layout
+
 pub const max_frames = 1 << 32
 
 // A virtual address divided by the page size.
@@ -43,6 +45,18 @@ pub fn Layout.candidate_start(self, page: Page, candidate: Size) -> Size {
   claim @overflow_area() <= result and result + @overflow_frames <= @frame_count()
 
   @overflow_area() + @bucket(page, 1 + candidate) * @overflow_frames
+}
+
+// A page's buckets are numbered from its main one, and its candidates follow.
+pub spec fn Layout.bucket_start(self, page: Page, bucket: Size) -> Size {
+  require bucket <= @candidates
+
+  if bucket == 0 { @main_start(page) } else { @candidate_start(page, bucket - 1) }
+}
+
+pub spec fn Layout.are_starts(self, page: Page, starts: [Int]) -> Bool {
+  starts.size > @candidates
+    and every bucket in 0..@candidates + 1 { starts[bucket] == @bucket_start(page, bucket) }
 }
 
 // Translates as the hardware would, from nothing but the page and its choice number.
@@ -89,9 +103,20 @@ pub type Hashes {
   overflow_frames: u64,
   overflow_area: u64,
   reciprocal: u64,  // 2^40 / overflow_frames, which is exact enough for any choice number
+  pub readonly layout: ProofOnly<Layout>,
+}
+  claim @salt == splitmix.mix(@layout.seed) +% splitmix.increment
+  claim @buckets == @layout.buckets and @overflow_area == @layout.overflow_area()
+  claim @main_frames == @layout.main_frames and @overflow_frames == @layout.overflow_frames
+  claim is_reciprocal(@reciprocal, max(@layout.overflow_frames, 1))
+
+spec fn is_reciprocal(reciprocal: Int, divisor: Int) -> Bool {
+  (reciprocal - 1) * divisor < 1 << 40 <= reciprocal * divisor
 }
 
 pub inline fn Layout.hashes(self) -> Hashes {
+  claim result.layout == self
+
   Hashes {
     salt: splitmix.mix(@seed) +% splitmix.increment,
     buckets: u64(@buckets),
@@ -99,13 +124,20 @@ pub inline fn Layout.hashes(self) -> Hashes {
     overflow_frames: u64(@overflow_frames),
     overflow_area: u64(@overflow_area()),
     reciprocal: u64((1 << 40).ceil_div(max(@overflow_frames, 1))),
+    layout: proof_only(self),
   }
 }
 
 // The result means nothing if the choice number is out of range.
 pub inline fn Hashes.frame_of(self, page: Page, choice: u64) -> u64 {
+  claim if choice < @layout.choice_count() { result == @layout.frame_of(page, Int(choice)) }
+
   past_main = choice -% @main_frames
   candidate = (past_main *% @reciprocal) >> 40
+  proof if @main_frames <= choice < @layout.choice_count() {
+    reciprocal_divides(past_main, @overflow_frames, @reciprocal)
+  }
+
   is_main = choice < @main_frames
   slot = if is_main { choice } else { past_main -% candidate *% @overflow_frames }
   @start(page, if is_main { 0 } else { candidate +% 1 }) +% slot
@@ -113,8 +145,19 @@ pub inline fn Hashes.frame_of(self, page: Page, choice: u64) -> u64 {
 
 // Finds the first frame of the page's main bucket, and then of each candidate.
 pub inline fn Hashes.find_starts(self, page: Page, edit starts: [Int]) {
+  proved require starts.size == @layout.start_count()
+  claim @layout.are_starts(page, starts)
+
   for row in 0..starts.size / row_size {
+    invariant every bucket in 0..min(row_size * row, @layout.candidates + 1) {
+      starts[bucket] == @layout.bucket_start(page, bucket)
+    }
+
     for k in 0..row_size {
+      invariant every bucket in 0..min(row_size * row + k, @layout.candidates + 1) {
+        starts[bucket] == @layout.bucket_start(page, bucket)
+      }
+
       function = row_size * row + k
       starts[function] = Int.wrap(@start(page, u64(function)))
     }
@@ -122,8 +165,12 @@ pub inline fn Hashes.find_starts(self, page: Page, edit starts: [Int]) {
 }
 
 inline fn Hashes.start(self, page: Page, function: u64) -> u64 {
+  claim if function <= @layout.candidates { result == @layout.bucket_start(page, Int(function)) }
+
   hash = splitmix.mix(page +% @salt +% function *% splitmix.increment)
   bucket = ((hash >> 32) *% @buckets +% (((hash & 0xffff_ffff) *% @buckets) >> 32)) >> 32
+  proof halves_multiply(hash, @buckets)
+  prove if function <= @layout.candidates { bucket == @layout.bucket(page, Int(function)) }
   size = if function == 0 { @main_frames } else { @overflow_frames }
   bucket *% size +% if function == 0 { 0 } else { @overflow_area }
 }
