@@ -6,6 +6,8 @@
 import ./page_table { Shift }
 import ./word_map { WordMap }
 
+part proofs/sparse_array
+
 const leaf_bits = 10
 const leaf_size = 1 << leaf_bits
 
@@ -30,10 +32,22 @@ pub type SparseArray<T: Addable> {
   stretch_start: u64 = 0,
   stretch_size: u64 = 0,
 }
+  claim have_right_sizes(@cells.size, @owners.size)
+  claim is_stretch(@owners, @stretch_start, @stretch_size)
+
+  // Nothing has been written to a leaf that has no owner, or has spilled from it.
+  claim are_unused(@cells, @owners)
+  claim every key: u64 { owner_at(@owners, key) != 0 or @spilled.word_of(key) == 0 }
+
+pub spec fn SparseArray.value_of(self, key: u64) -> T {
+  if is_owned(@owners, key) { @cells[key % @cells.size] } else { @spilled.word_of(key) }
+}
 
 // It has room for `cell_count` neighboring keys before it spills. The host provides no memory for
 // cells until they're used.
 pub fn SparseArray.new<T: Addable>(cell_count: Size) -> SparseArray<T> {
+  claim every key: u64 { result.value_of(key) == 0 }
+
   size = 1 << u64(cell_count.clamp(min_cells, max_cells) - 1).bit_width()
   SparseArray {
     cells: List<T>.filled(size, 0),
@@ -47,18 +61,26 @@ pub inline fn SparseArray.prefetch(self, key: u64) {
 }
 
 pub inline fn SparseArray.get(self, key: u64) -> T {
+  claim result == @value_of(key)
+
   if @is_dense(key) { @cells[@cell_of(key)] } else { @spilled.get(key) }
 }
 
 // Returns the key's old value.
 pub inline fn SparseArray.replace(edit self, key: u64, value: T) -> T {
+  claim result == (old self).value_of(key) and @is_same_but_for(old self, key, value)
+
   if not @is_dense(key) { return @replace_elsewhere(key, value) }
+  proof owned_keys_have_their_own_cells(@owners, @cells.size, key)
   replace(edit @cells[@cell_of(key)], value)
 }
 
 // Returns the key's new value.
 pub inline fn SparseArray.update(edit self, key: u64, change: fn(T) -> T) -> T {
+  claim result == change((old self).value_of(key)) and @is_same_but_for(old self, key, result)
+
   if @is_dense(key) {
+    proof owned_keys_have_their_own_cells(@owners, @cells.size, key)
     edit cell = @cells[@cell_of(key)]
     cell = change(cell)
     return cell
@@ -72,9 +94,12 @@ pub inline fn SparseArray.update(edit self, key: u64, change: fn(T) -> T) -> T {
 // Reads the value of each `keys[i] >> shift`.
 pub inline fn SparseArray.get_all(self, keys: [u64], shift: Shift, edit values: [T]) {
   require values.size == keys.size
+  claim every at in 0..keys.size { values[at] == @value_of(keys[at] >> shift) }
 
   if @are_in_stretch(keys, shift) { return gather(@cells, keys, shift, edit values) }
   for at, key in keys {
+    invariant every i in 0..at { values[i] == @value_of(keys[i] >> shift) }
+
     if keys.get(at + slots_ahead) is some(later) { @prefetch(later >> shift) }
     values[at] = @get(key >> shift)
   }
@@ -85,7 +110,7 @@ pub inline fn SparseArray.exchange_all(edit self, keys: [u64], shift: Shift, edi
   require values.size <= keys.size
 
   if @are_in_stretch(keys[..values.size], shift) {
-    return exchange(edit @cells, keys, shift, edit values)
+    return exchange(edit @cells, proof_only(@owners), keys, shift, edit values)
   }
 
   for at, key in keys[..values.size] {
@@ -96,17 +121,30 @@ pub inline fn SparseArray.exchange_all(edit self, keys: [u64], shift: Shift, edi
 
 // One test for many keys, in place of one for each.
 inline fn SparseArray.are_in_stretch(self, keys: [u64], shift: Shift) -> Bool {
+  claim if result {
+    every key in keys { is_owned(@owners, key >> shift) }
+  }
+
   var farthest: u64 = 0
-  for key in keys { farthest = max(farthest, (key >> shift) -% @stretch_start) }
+  for at, key in keys {
+    invariant every i in 0..at { (keys[i] >> shift) -% @stretch_start <= farthest }
+
+    farthest = max(farthest, (key >> shift) -% @stretch_start)
+  }
+
   farthest < @stretch_size
 }
 
 simd fn gather<T: Addable>(cells: [T], keys: [u64], shift: Shift, edit values: [T]) {
   require values.size == keys.size, cells.size > 0
+  proved require u64(cells.size).is_power_of_two()
+  claim every at in 0..keys.size { values[at] == cells[(keys[at] >> shift) % cells.size] }
 
   last = u64(cells.size - 1)
   whole = keys.size.round_down(8)
   for row in 0..whole by 8 {
+    invariant every at in 0..min(row, whole) { values[at] == cells[(keys[at] >> shift) & last] }
+
     keys.prefetch(row + keys_ahead)
     for k in 0..8 { values[row + k] = cells[(keys[row + k] >> shift) & last] }
   }
@@ -114,14 +152,28 @@ simd fn gather<T: Addable>(cells: [T], keys: [u64], shift: Shift, edit values: [
   for at in whole..keys.size { values[at] = cells[(keys[at] >> shift) & last] }
 }
 
-simd fn exchange<T: Addable>(edit cells: [T], keys: [u64], shift: Shift, edit values: [T]) {
+simd fn exchange<T: Addable>(
+  edit cells: [T],
+  owners: ProofOnly<List<u64>>,
+  keys: [u64],
+  shift: Shift,
+  edit values: [T],
+) {
   require values.size <= keys.size, cells.size > 0
+  proved require have_right_sizes(cells.size, owners.size) and are_unused(cells, owners)
+  proved require every at in 0..values.size { is_owned(owners, keys[at] >> shift) }
+  claim are_unused(cells, owners)
 
   last = u64(cells.size - 1)
   var row: Size = 0
   while row + 8 <= values.size and row + 8 + cells_ahead <= keys.size {
+    invariant are_unused(cells, owners)
+
     keys.prefetch(row + 2 * keys_ahead)
     for k in 0..8 {
+      invariant are_unused(cells, owners)
+
+      proof leaf_has_the_cell(owners, cells.size, keys[row + k] >> shift)
       cells.prefetch(Int((keys[row + k + cells_ahead] >> shift) & last))
       swap(edit values[row + k], edit cells[(keys[row + k] >> shift) & last])
     }
@@ -130,6 +182,9 @@ simd fn exchange<T: Addable>(edit cells: [T], keys: [u64], shift: Shift, edit va
   }
 
   for at in row..values.size {
+    invariant are_unused(cells, owners)
+
+    proof leaf_has_the_cell(owners, cells.size, keys[at] >> shift)
     swap(edit values[at], edit cells[(keys[at] >> shift) & last])
   }
 }
@@ -144,6 +199,8 @@ pub fn SparseArray.retain_spilled(edit self, keep: fn(T) -> Bool) { @spilled.ret
 // Changes each value that isn't zero.
 pub fn SparseArray.update_all(edit self, change: fn(T) -> T) {
   for leaf, owner in @owners {
+    invariant @cells.size == old @cells.size and are_unused(@cells, @owners)
+
     if owner == 0 { continue }
     for edit cell in @cells.chunk(leaf, leaf_size) {
       if cell != 0 { cell = change(cell) }
@@ -155,19 +212,40 @@ pub fn SparseArray.update_all(edit self, change: fn(T) -> T) {
 }
 
 fn SparseArray.replace_elsewhere(edit self, key: u64, value: T) -> T {
+  proved require not is_owned(@owners, key)
+  claim result == (old self).value_of(key) and @is_same_but_for(old self, key, value)
+
   cell = @cell_of(key)
+  proof leaf_has_the_cell(@owners, @cells.size, key)
   edit owner = @owners[cell >> leaf_bits]
   if owner != 0 { return @spilled.replace(key, value) }
   owner = run_of(key)
+  proof owning_a_leaf_changes_no_value(old self, key)
   @measure_stretch(key & ~u64(leaf_size - 1))
+  prove every other: u64 { @value_of(other) == (old self).value_of(other) }
+  proof owned_keys_have_their_own_cells(@owners, @cells.size, key)
   replace(edit @cells[cell], value)
 }
 
 // Measures the stretch that a new leaf is in, and skips over the longest so far if it meets that.
 // A stretch may wrap round the largest key.
 fn SparseArray.measure_stretch(edit self, leaf_start: u64) {
+  proved require leaf_start % leaf_size == 0
+  claim @cells == old @cells and @owners == old @owners and identical(@spilled, old @spilled)
+
   var start = leaf_start, end = leaf_start
   while @is_dense(start -% 1) {
+    invariant is_stretch(@owners, start, end -% start)
+
+    proof {
+      leaf_is_a_stretch(@owners, start -% 1)
+      if start == @stretch_start +% @stretch_size {
+        stretches_join(@owners, @stretch_start, start, end)
+      }
+
+      stretches_join(@owners, start -% leaf_size, start, end)
+    }
+
     start -%= if start == @stretch_start +% @stretch_size {
       max(@stretch_size, leaf_size)
     } else {
@@ -176,16 +254,38 @@ fn SparseArray.measure_stretch(edit self, leaf_start: u64) {
   }
 
   while @is_dense(end) {
+    invariant is_stretch(@owners, start, end -% start)
+
+    proof {
+      leaf_is_a_stretch(@owners, end)
+      if end == @stretch_start { stretches_join(@owners, start, end, end +% @stretch_size) }
+      stretches_join(@owners, start, end, end +% leaf_size)
+    }
+
     end +%= if end == @stretch_start { max(@stretch_size, leaf_size) } else { leaf_size }
   }
 
   if end -% start > @stretch_size { (@stretch_start, @stretch_size) = (start, end -% start) }
 }
 
-inline fn SparseArray.cell_of(self, key: u64) -> Int { Int(key & u64(@cells.size - 1)) }
+inline fn SparseArray.cell_of(self, key: u64) -> Int {
+  claim result == key % @cells.size
+
+  Int(key & u64(@cells.size - 1))
+}
 
 inline fn SparseArray.is_dense(self, key: u64) -> Bool {
+  claim result == is_owned(@owners, key)
+
+  proof leaf_has_the_cell(@owners, @cells.size, key)
   key -% @stretch_start < @stretch_size or @owners[@cell_of(key) >> leaf_bits] == run_of(key)
 }
 
 inline fn run_of(key: u64) -> u64 { (key >> leaf_bits) + 1 }
+
+// The key has this value, and every other has the one that it had.
+pub spec fn SparseArray.is_same_but_for(self, before: SparseArray<T>, key: u64, value: T) -> Bool {
+  every other: u64 {
+    @value_of(other) == if other == key { value } else { before.value_of(other) }
+  }
+}
