@@ -54,6 +54,13 @@ pub proof fn neighbors_are_kept(word: u64, field: Field, choice: Size?, neighbor
   other_bits_are_kept(word, field.mask(), code_for(choice) << field.start, neighbor.mask())
 }
 
+// This is how vector code reads a field.
+pub proof fn shifting_first_reads_the_same(word: u64, field: Field) {
+  claim (word >> field.start) & ((u64(1) << field.width) - 1) == (field.get(word) else -1) + 1
+
+  prove (word >> field.start) & field.max_code() == field.code(word) by bits
+}
+
 proof fn code_is_within_mask(field: Field, code: u64) {
   require code <= field.max_code()
   claim (code << field.start) & ~field.mask() == 0 by bits

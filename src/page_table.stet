@@ -18,6 +18,19 @@ pub type PageTable {
   word_shift: Shift,
   words: SparseArray<u64>,
 }
+  claim @word_shift <= 6 and @width << @word_shift <= 64
+
+// A page's choice number, if it's in memory.
+pub spec fn PageTable.choice_of(self, page: Page) -> Size? {
+  @field(page).get(@words.value_of(page >> @word_shift))
+}
+
+// The page has this choice number, and every other has the one that it had.
+pub spec fn PageTable.is_same_but_for(self, before: PageTable, page: Page, choice: Size?) -> Bool {
+  @width == before.width and every other: Page {
+    @choice_of(other) == if other == page { choice } else { before.choice_of(other) }
+  }
+}
 
 // It's quickest if the pages lie within runs that add up to about twice `frame_count`.
 pub fn PageTable.new(
@@ -25,6 +38,9 @@ pub fn PageTable.new(
   pages_per_entry: PagesPerEntry,
   frame_count: Size,
 ) -> PageTable {
+  claim every page: Page { result.choice_of(page) is none }
+  claim choice_count < 1 << result.width
+
   width = packing.width_for(choice_count)
   word_shift = floor_log2(min(pages_per_entry, 64 / width))
   PageTable {
@@ -41,29 +57,46 @@ pub fn PageTable.entry_of(self, page: Page) -> u64 { page >> @entry_shift }
 pub inline fn PageTable.prefetch(self, page: Page) { @words.prefetch(page >> @word_shift) }
 
 pub inline fn PageTable.get(self, page: Page) -> Size? {
+  claim result == @choice_of(page)
+
   @field(page).get(@words.get(page >> @word_shift))
 }
 
-pub inline fn PageTable.set(edit self, page: Page, choice: Size) { _ = @change(page, choice) }
+pub inline fn PageTable.set(edit self, page: Page, choice: Size) {
+  claim @is_same_but_for(old self, page, choice)
+
+  _ = @change(page, choice)
+}
 
 // Returns whether that leaves its entry blank.
 pub inline fn PageTable.remove(edit self, page: Page) -> Bool {
+  claim @is_same_but_for(old self, page, none)
+
   @change(page, none) == 0 and @is_blank(@entry_of(page))
 }
 
 // Returns the page's new word.
 inline fn PageTable.change(edit self, page: Page, choice: Size?) -> u64 {
+  claim @is_same_but_for(old self, page, choice)
+
   field = @field(page)
+  proof if (choice else 0) + 1 < 1 << @width { neighbors_are_apart(self, page, choice) }
   @words.update(page >> @word_shift, word => field.set(word, choice))
 }
 
 // Reads each page's choice number plus one, or zero if it isn't in memory.
 pub inline fn PageTable.get_codes(self, pages: [Page], edit codes: [u64]) {
   require codes.size == pages.size
+  claim every at in 0..pages.size { codes[at] == (@choice_of(pages[at]) else -1) + 1 }
 
   @words.get_all(pages, @word_shift, edit codes)
   (positions, width) = ((u64(1) << @word_shift) - 1, u64(@width))
   for at, page in pages {
+    invariant every i in 0..at { codes[i] == (@choice_of(pages[i]) else -1) + 1 }
+    invariant every i in at..pages.size { codes[i] == @words.value_of(pages[i] >> @word_shift) }
+
+    prove ((page & positions) *% width) & 63 == @field(page).start
+    proof packing.shifting_first_reads_the_same(codes[at], @field(page))
     codes[at] = (codes[at] >> Int(((page & positions) *% width) & 63)) & ((u64(1) << @width) - 1)
   }
 }
@@ -79,8 +112,24 @@ fn PageTable.is_blank(self, entry: u64) -> Bool {
 }
 
 fn PageTable.field(self, page: Page) -> Field {
+  claim result.width == @width and result.start == page % (1 << @word_shift) * @width
+
   position = page & ((u64(1) << @word_shift) - 1)
   Field { start: Int(position) * @width, width: @width }
 }
 
 fn floor_log2(n: Size) -> Shift { u64(n).bit_width() - 1 }
+
+proof fn neighbors_are_apart(table: PageTable, page: Page, choice: Size?) {
+  require (choice else 0) + 1 < 1 << table.width
+
+  spec word = table.words.value_of(page >> table.word_shift)
+  claim every other: Page {
+    if other != page and other >> table.word_shift == page >> table.word_shift {
+      table.field(other).get(table.field(page).set(word, choice)) == table.field(other).get(word)
+    }
+  } by {
+    prove other % (1 << table.word_shift) != page % (1 << table.word_shift)
+    packing.neighbors_are_kept(word, table.field(page), choice, table.field(other))
+  }
+}
