@@ -65,7 +65,7 @@ Text in other forms than Lackey's runs at about 80 million accesses a second. Pa
 
 ## How it works
 
-`src/pipeline.stet` passes batches of the trace through four stages, each on its own core: the conventional memory, its buffer, the hashed memory and its buffer. The decoder first leaves out accesses that can't change any count (`src/excerpt.stet`). The hashed memory finds every frame from a packed choice number (`src/hashed.stet`). The conventional one only tracks which pages were used most recently (`src/recency.stet`), as does a fully associative buffer.
+`src/pipeline.stet` passes batches of the trace through four stages, each on its own core: the conventional memory, its buffer, the hashed memory and its buffer. The decoder first leaves out accesses that can't change any count (`src/excerpt.stet`). The hashed memory finds every frame from a packed choice number (`src/hashed.stet`), for a run of accesses at a time (`src/runs.stet`). The conventional one only tracks which pages were used most recently (`src/recency.stet`), as does a fully associative buffer.
 
 ## What's checked
 
