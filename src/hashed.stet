@@ -1,7 +1,7 @@
 // Iceberg memory, whose pages are found through a page table of packed choice numbers.
 //
 // Accesses are taken a run at a time. If a run stops early, the rest of it goes one by one.
-import ./iceberg { Iceberg }
+import ./iceberg { Iceberg, Time }
 import ./layout { Layout, Page }
 import ./page_table { PageTable, PagesPerEntry }
 import ./paging { Paging }
@@ -11,9 +11,12 @@ import ./stamps { Stamp }
 pub type Hashed<S: Stamp> {
   pub readonly memory: Iceberg<S>,
   pub readonly pages: PageTable,
-  now: Size,  // the time of the run's first access
+  now: Time,  // of the next access
   scratch: Scratch,
 }
+  claim @memory.layout.frame_count() + run_size < S.last
+  claim @scratch.fits(@memory.layout)
+  claim @memory.is_before(@now)
 
 pub fn Hashed.new<S: Stamp>(layout: Layout, pages_per_entry: PagesPerEntry) -> Hashed<S> {
   require layout.frame_count() + run_size < S.last
@@ -32,13 +35,21 @@ pub fn Hashed.replay(edit self, pages: [Page], edit paging: Paging) {
     if @now + run_size > S.last { @now = @memory.renumber() + 1 }
     run = pages[first..].first_items(run_size)
     done = @scratch.replay(edit @memory, edit @pages, run, @now, first, edit paging)
-    for at in done..run.size { @replay_one(run[at], @now + at, first + at, edit paging) }
-    @now += run.size
+    @now += done
+    for at in done..run.size {
+      invariant @now + run.size - at <= S.last
+
+      @replay_one(run[at], first + at, edit paging)
+    }
   }
 }
 
-fn Hashed.replay_one(edit self, page: Page, now: Size, at: Size, edit paging: Paging) {
-  layout = @memory.layout
+fn Hashed.replay_one(edit self, page: Page, at: Size, edit paging: Paging) {
+  proved require @now <= S.last
+  claim @now == old @now + 1
+
+  (layout, now) = (@memory.layout, @now)
+  @now += 1
   if @pages.get(page) is some(choice) {
     frame = layout.frame_of(page, choice)
     if @memory.occupant(frame) != page {

@@ -3,6 +3,8 @@ import ./layout { Layout, Page, row_size }
 import ./occupants { Occupants }
 import ./stamps { Stamp }
 
+part proofs/iceberg
+
 // A frame is free until it's first used. A row of padding follows the stamps, since a bucket's are
 // read in whole rows.
 pub type Iceberg<S: Stamp> {
@@ -14,6 +16,7 @@ pub type Iceberg<S: Stamp> {
   claim @pages.size() == @layout.frame_count()
   claim @last_used.size == @layout.frame_count() + row_size
   claim @starts.size == @layout.start_count()
+  claim every stamp in @last_used { stamp.time() <= S.last }
 
 pub type Time = Int where it >= 1
 
@@ -24,6 +27,8 @@ pub data Place { choice: Size, frame: Size, last_used: Size }
 pub data Admission { choice: Size, evicted: Page? }
 
 pub fn Iceberg.new<S: Stamp>(layout: Layout) -> Iceberg<S> {
+  claim result.layout == layout and result.is_before(1)
+
   last_used = List<S>.filled(layout.frame_count() + row_size, 0)
   Iceberg {
     layout,
@@ -37,10 +42,11 @@ pub fn Iceberg.new<S: Stamp>(layout: Layout) -> Iceberg<S> {
 pub simd fn Iceberg.admit(edit self, page: Page, now: Time) -> Admission {
   require now <= S.last
   claim @layout == old @layout
-  tested claim result.choice < @layout.choice_count()
+  claim result.choice < @layout.choice_count()
+  claim if (old self).is_before(now) { @is_before(now + 1) }
 
   // The page is in the frame that its choice number names, and no other frame changes.
-  tested claim every at in 0..@layout.frame_count() {
+  claim every at in 0..@layout.frame_count() {
     if at == @layout.frame_of(page, result.choice) {
       @occupant(at) == page and @last_used[at].time() == now
     } else {
@@ -49,25 +55,26 @@ pub simd fn Iceberg.admit(edit self, page: Page, now: Time) -> Admission {
   }
 
   // No page is lost: unless it's reported as evicted, its choice number still finds it.
-  tested claim every at in 0..@layout.frame_count() {
+  claim every at in 0..@layout.frame_count() {
     if (old self).occupant(at) is some(other) and result.evicted != other { @occupant(at) == other }
   }
 
   // The page that's reported is the one that was overwritten.
-  tested claim result.evicted == (old self).permitted(page, result.choice)
+  claim result.evicted == (old self).permitted(page, result.choice)
 
   // Overflow is used only when the main bucket is full, and goes to the emptiest candidate.
-  tested claim if result.choice >= @layout.main_frames {
+  claim if result.choice >= @layout.main_frames {
     (old self).is_main_full(page) and (old self).is_in_emptiest(page, result.choice)
   }
 
   // A page is evicted only when every permitted frame is occupied.
-  tested claim if result.evicted is not none {
+  claim if result.evicted is not none {
     every choice in 0..@layout.choice_count() { (old self).permitted(page, choice) is not none }
   }
 
   @layout.hashes().find_starts(page, edit @starts)
-  place = @place_for(@layout, @starts, @least_key(@layout, @starts))
+  least = @least_key(@layout, proof_only(page), @starts)
+  place = @place_for(@layout, proof_only(page), @starts, least)
   before = @replace_page(place.frame, page)
   @touch(place.frame, now)
   Admission { choice: place.choice, evicted: if place.last_used == 0 { none } else { before } }
@@ -88,33 +95,72 @@ inline fn slot_in(key: Key) -> Size { Int(key % (1 << slot_bits)) }
 
 // `starts` has the first frame of each of a page's buckets. This and the functions like it take a
 // copy of the layout, so that a caller that knows its sizes gets code for just those.
-pub inline fn Iceberg.least_key(self, layout: Layout, starts: [Int]) -> Key {
+pub inline fn Iceberg.least_key(self, layout: Layout, page: ProofOnly<Page>, starts: [Int]) -> Key {
+  proved require layout == @layout and layout.are_starts(page, starts)
+  claim @is_floor(page, result) and @is_current(page, result)
+
   var lanes = [u64.max_value(); row_size]
   keep_least(edit lanes, @last_used, starts[0], layout.main_frames, 0)
   for candidate in 0..layout.candidates {
+    invariant every k in 0..row_size { lanes[k] == u64.max_value() or @is_current(page, lanes[k]) }
+    invariant every bucket in 0..candidate + 1 {
+      every slot in 0..layout.bucket_size(bucket) { least_of(lanes) <= @key(page, bucket, slot) }
+    }
+
     bucket = 1 + candidate
     keep_least(edit lanes, @last_used, starts[bucket], layout.overflow_frames, bucket)
   }
 
   var least = u64.max_value()
   for k in 0..row_size { least = min(least, lanes[k]) }
+  prove least == least_of(lanes)
+  prove least <= @key(page, 0, 0) < u64.max_value()
   least
 }
 
 // Chooses a newcomer's frame, given what its least key was a little earlier. Keys only grow, so
 // that one is still the least unless its own frame has been used.
-pub inline fn Iceberg.choose(self, layout: Layout, starts: [Int], earlier: Key) -> Place {
+pub inline fn Iceberg.choose(
+  self,
+  layout: Layout,
+  page: ProofOnly<Page>,
+  starts: [Int],
+  earlier: Key,
+) -> Place {
+  proved require layout == @layout and layout.are_starts(page, starts)
+  proved require @is_floor(page, earlier)
+  claim @is_right_place(page, result)
+
   // So it's the frame that `admit` would take.
-  tested claim result == @place_for(layout, starts, @least_key(layout, starts))
+  claim result == @place_for(layout, page, starts, @least_key(layout, page, starts))
 
   frame = starts[bucket_in(earlier)] + slot_in(earlier)
   is_current = @last_used[frame].time() == stamp_in(earlier)
-  @place_for(layout, starts, if is_current { earlier } else { @least_key(layout, starts) })
+  prove if is_current { earlier == @least_key(layout, page, starts) }
+  least = if is_current { earlier } else { @least_key(layout, page, starts) }
+  @place_for(layout, page, starts, least)
 }
 
-inline fn Iceberg.place_for(self, layout: Layout, starts: [Int], least: Key) -> Place {
+inline fn Iceberg.place_for(
+  self,
+  layout: Layout,
+  page: ProofOnly<Page>,
+  starts: [Int],
+  least: Key,
+) -> Place {
+  proved require layout == @layout and layout.are_starts(page, starts)
+  proved require @is_floor(page, least) and @is_current(page, least)
+  claim @is_right_place(page, result)
+
   (last_used, bucket, slot) = (stamp_in(least), bucket_in(least), slot_in(least))
-  if (last_used == 0) & (bucket != 0) { return @free_in_overflow(starts) }
+  proof least_is_oldest(self, page, least)
+  if (last_used == 0) & (bucket != 0) {
+    prove @room_at(starts[1 + (bucket - 1)]) > 0
+    return @free_in_overflow(starts)
+  }
+
+  proof if last_used != 0 { full_means_no_room(self, page) }
+  proof choice_names_slot(layout, page, bucket, slot)
 
   first_choice = Int(bucket != 0) * (layout.main_frames + (bucket - 1) * layout.overflow_frames)
   Place { choice: first_choice + slot, frame: starts[bucket] + slot, last_used }
@@ -128,11 +174,43 @@ inline fn keep_least<S: Stamp>(
   size: Size,
   bucket: Size,
 ) {
+  proved require 0 <= start and start + size + row_size <= stamps.size
+  proved require size <= 1 << slot_bits and bucket <= 256
+  proved require every stamp in stamps { stamp.time() <= S.last }
+  claim least_of(lanes) <= least_of(old lanes)
+  claim every slot in 0..size {
+    least_of(lanes) <= key_of(stamps[start + slot].time(), bucket, slot)
+  }
+
+  claim every k in 0..row_size {
+    lanes[k] == (old lanes)[k] or is_key_in(stamps, start, size, bucket, lanes[k])
+  }
+
   rows = stamps[start..start + size.round_up(row_size)]
   for row in 0..size.ceil_div(row_size) {
+    invariant least_of(lanes) <= least_of(old lanes)
+    invariant every slot in 0..min(row_size * row, size) {
+      least_of(lanes) <= key_of(stamps[start + slot].time(), bucket, slot)
+    }
+
+    invariant every j in 0..row_size {
+      lanes[j] == (old lanes)[j] or is_key_in(stamps, start, size, bucket, lanes[j])
+    }
+
     for k in 0..row_size {
+      invariant least_of(lanes) <= least_of(old lanes)
+      invariant every slot in 0..min(row_size * row + k, size) {
+        least_of(lanes) <= key_of(stamps[start + slot].time(), bucket, slot)
+      }
+
+      invariant every j in 0..row_size {
+        lanes[j] == (old lanes)[j] or is_key_in(stamps, start, size, bucket, lanes[j])
+      }
+
       slot = row_size * row + k
       key = (u64(rows[slot].time()) <<% place_bits) | u64((bucket << slot_bits) + slot)
+      proof if slot < size { key_has_its_parts(rows[slot].time(), bucket, slot) }
+      prove if slot < size { is_key_in(stamps, start, size, bucket, key) }
       lanes[k] = if slot < size { min(lanes[k], key) } else { lanes[k] }
     }
   }
@@ -141,8 +219,14 @@ inline fn keep_least<S: Stamp>(
 // Of several candidates that are equally empty, this takes the first.
 simd fn Iceberg.free_in_overflow(self, starts: [Int]) -> Place {
   require starts.size > @layout.candidates
+  proved require every candidate in 0..@layout.candidates {
+    0 <= starts[1 + candidate] <= @layout.frame_count() - @layout.overflow_frames
+  }
+
+  proved require any candidate in 0..@layout.candidates { @room_at(starts[1 + candidate]) > 0 }
+  claim never panics
   claim @layout.main_frames <= result.choice < @layout.choice_count()
-  claim @last_used[result.frame] == 0
+  claim @last_used[result.frame] == 0 and result.last_used == 0
   claim result.frame
     == starts[1 + (result.choice - @layout.main_frames) / @layout.overflow_frames]
       + (result.choice - @layout.main_frames) % @layout.overflow_frames
@@ -176,31 +260,65 @@ pub fn Iceberg.occupant(self, frame: Size) -> Page? {
 
 // Returns the page that the frame held, which means nothing if it was free.
 pub inline fn Iceberg.replace_page(edit self, frame: Size, page: Page) -> Page {
+  claim @layout == old @layout and @last_used == old @last_used
+
   before = @pages.get(frame)
   @pages.set(frame, page)
   before
 }
 
 pub inline fn Iceberg.touch(edit self, frame: Size, now: Size) {
+  proved require now <= S.last
+  claim @layout == old @layout
+  claim every at in 0..@layout.frame_count() {
+    @time_at(at) == if at == frame { now } else { (old self).time_at(at) }
+  }
+
   @last_used[frame] = S.of_time(now)
 }
 
 // Records a use of each frame in turn, the first of them at `now`.
 pub fn Iceberg.touch_all(edit self, frames: [u32], now: Size) {
   require now + frames.size <= S.last
+  claim @layout == old @layout
+  claim if (old self).is_before(now + frames.size) { @is_before(now + frames.size) }
 
-  for at, frame in frames { @last_used[frame] = S.of_time(now + at) }
+  for at, frame in frames {
+    invariant @last_used.size == old @last_used.size
+    invariant every stamp in @last_used { stamp.time() <= S.last }
+    invariant if (old self).is_before(now + frames.size) { @is_before(now + frames.size) }
+
+    @last_used[frame] = S.of_time(now + at)
+  }
 }
 
 // Gives the occupied frames the times from 1 on, in the same order, and returns how many they are.
 pub fn Iceberg.renumber(edit self) -> Size {
+  proved require @layout.frame_count() <= S.last
+  claim @layout == old @layout
+  claim result <= @layout.frame_count() and @is_before(result + 1)
+
   var occupied = List<u32>()
-  for frame, stamp in @last_used {
+  for frame, stamp in @last_used[..@layout.frame_count()] {
+    invariant occupied.size <= frame
+    invariant every other in 0..frame {
+      @time_at(other) == 0 or occupied.has(u32.wrap(other)) and other < 1 << 32
+    }
+
     if stamp != 0 { occupied.push(u32(frame)) }
   }
 
   occupied.sort_by_int(frame => @last_used[frame].time())
-  for rank, frame in occupied { @last_used[frame] = S.of_time(rank + 1) }
+  for rank, frame in occupied {
+    invariant @last_used.size == old @last_used.size
+    invariant every stamp in @last_used { stamp.time() <= S.last }
+    invariant every other in 0..@layout.frame_count() {
+      @time_at(other) <= rank or any later in rank..occupied.size { occupied[later] == other }
+    }
+
+    @last_used[frame] = S.of_time(rank + 1)
+  }
+
   occupied.size
 }
 
@@ -213,6 +331,81 @@ pub inline fn Iceberg.prefetch_choose(self, layout: Layout, starts: [Int]) {
   // Sixteen narrow stamps share a cache line.
   for line in 0..layout.main_frames.ceil_div(16) { @last_used.prefetch(starts[0] +% 16 * line) }
   for candidate in 0..layout.candidates { @last_used.prefetch(starts[1 + candidate]) }
+}
+
+// What the rules ask of a newcomer's place. A free frame's last use is at time 0.
+pub spec fn Iceberg.is_right_place(self, page: Page, place: Place) -> Bool {
+  place.choice < @layout.choice_count()
+    and place.frame == @layout.frame_of(page, place.choice)
+    and place.last_used == @time_at(place.frame)
+    // So it's free if any permitted frame is, and otherwise the least recently used.
+    and (every choice in 0..@layout.choice_count() {
+      place.last_used <= @time_at(@layout.frame_of(page, choice))
+    })
+    and (place.choice < @layout.main_frames
+      or @is_main_full(page) and @is_in_emptiest(page, place.choice))
+}
+
+pub spec fn Iceberg.time_at(self, frame: Int) -> Int {
+  if 0 <= frame < @last_used.size { @last_used[frame].time() } else { 0 }
+}
+
+// No frame has been used at this time or later.
+pub spec fn Iceberg.is_before(self, time: Int) -> Bool {
+  every frame in 0..@layout.frame_count() { @time_at(frame) < time }
+}
+
+// While no frame's time goes back, a page's least key stays a floor for its others.
+pub proof fn keys_only_grow<S: Stamp>(before: Iceberg<S>, after: Iceberg<S>) {
+  require after.layout == before.layout
+  require every frame in 0..before.layout.frame_count() {
+    before.time_at(frame) <= after.time_at(frame)
+  }
+
+  claim every page: Page {
+    every key: Key {
+      if before.is_floor(page, key) { after.is_floor(page, key) }
+    }
+  }
+}
+
+// The key names one of the page's frames, and none of them has a lower key.
+pub spec fn Iceberg.is_floor(self, page: Page, key: Key) -> Bool {
+  bucket_in(key) <= @layout.candidates
+    and slot_in(key) < @layout.bucket_size(bucket_in(key))
+    and every bucket in 0..@layout.candidates + 1 {
+      every slot in 0..@layout.bucket_size(bucket) { key <= @key(page, bucket, slot) }
+    }
+}
+
+// It's the key that one of the page's frames has now.
+pub spec fn Iceberg.is_current(self, page: Page, key: Key) -> Bool {
+  bucket = bucket_in(key)
+  bucket <= @layout.candidates
+    and is_key_in(
+      @last_used,
+      @layout.bucket_start(page, bucket),
+      @layout.bucket_size(bucket),
+      bucket,
+      key,
+    )
+}
+
+spec fn is_key_in<S: Stamp>(stamps: [S], start: Int, size: Int, bucket: Int, key: Key) -> Bool {
+  bucket_in(key) == bucket
+    and slot_in(key) < size
+    and 0 <= start <= stamps.size - size
+    and stamp_in(key) == stamps[start + slot_in(key)].time()
+}
+
+spec fn Iceberg.key(self, page: Page, bucket: Size, slot: Int) -> Int {
+  require bucket <= @layout.candidates
+
+  key_of(@time_at(@layout.bucket_start(page, bucket) + slot), bucket, slot)
+}
+
+spec fn key_of(time: Int, bucket: Int, slot: Int) -> Int {
+  time * (1 << place_bits) + bucket * (1 << slot_bits) + slot
 }
 
 spec fn Iceberg.permitted(self, page: Page, choice: Size) -> Page? {

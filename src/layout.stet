@@ -50,8 +50,13 @@ pub fn Layout.candidate_start(self, page: Page, candidate: Size) -> Size {
 // A page's buckets are numbered from its main one, and its candidates follow.
 pub spec fn Layout.bucket_start(self, page: Page, bucket: Size) -> Size {
   require bucket <= @candidates
+  claim result + @bucket_size(bucket) <= @frame_count()
 
   if bucket == 0 { @main_start(page) } else { @candidate_start(page, bucket - 1) }
+}
+
+pub spec fn Layout.bucket_size(self, bucket: Size) -> Size {
+  if bucket == 0 { @main_frames } else { @overflow_frames }
 }
 
 pub spec fn Layout.are_starts(self, page: Page, starts: [Int]) -> Bool {
