@@ -1,6 +1,7 @@
 // Memory in which each page may only live in the frames that its hashes permit.
 import ./layout { Layout, Page, row_size }
 import ./occupants { Occupants }
+import ./rules { Access, Memory }
 import ./stamps { Stamp }
 
 part proofs/iceberg
@@ -43,6 +44,7 @@ pub simd fn Iceberg.admit(edit self, page: Page, now: Time) -> Admission {
   require now <= S.last
   claim @layout == old @layout
   claim result.choice < @layout.choice_count()
+  claim (old self).is_right_choice(page, result.choice)
   claim if (old self).is_before(now) { @is_before(now + 1) }
 
   // The page is in the frame that its choice number names, and no other frame changes.
@@ -333,17 +335,59 @@ pub inline fn Iceberg.prefetch_choose(self, layout: Layout, starts: [Int]) {
   for candidate in 0..layout.candidates { @last_used.prefetch(starts[1 + candidate]) }
 }
 
-// What the rules ask of a newcomer's place. A free frame's last use is at time 0.
+// What the rules ask of a newcomer's choice number. A free frame's last use is at time 0.
+pub spec fn Iceberg.is_right_choice(self, page: Page, choice: Size) -> Bool {
+  if choice >= @layout.choice_count() { return false }
+
+  // So the frame is free if any permitted one is, and otherwise the least recently used.
+  is_oldest = every other in 0..@layout.choice_count() {
+    @time_at(@layout.frame_of(page, choice)) <= @time_at(@layout.frame_of(page, other))
+  }
+
+  is_oldest
+    and (choice < @layout.main_frames or @is_main_full(page) and @is_in_emptiest(page, choice))
+}
+
 pub spec fn Iceberg.is_right_place(self, page: Page, place: Place) -> Bool {
-  place.choice < @layout.choice_count()
+  @is_right_choice(page, place.choice)
     and place.frame == @layout.frame_of(page, place.choice)
     and place.last_used == @time_at(place.frame)
-    // So it's free if any permitted frame is, and otherwise the least recently used.
-    and (every choice in 0..@layout.choice_count() {
-      place.last_used <= @time_at(@layout.frame_of(page, choice))
-    })
-    and (place.choice < @layout.main_frames
-      or @is_main_full(page) and @is_in_emptiest(page, place.choice))
+}
+
+// The same frames are free here as in the plain memory.
+pub spec fn Iceberg.is_as_full_as(self, plain: Memory) -> Bool {
+  plain.layout == @layout and every frame in 0..plain.pages.size {
+    (plain.pages[frame] is none) == (@time_at(frame) == 0)
+  }
+}
+
+// A fault that takes such a choice keeps the spec's rules.
+pub proof fn right_choice_is_allowed<S: Stamp>(
+  memory: Iceberg<S>,
+  plain: Memory,
+  page: Page,
+  choice: Size,
+) {
+  require memory.is_as_full_as(plain),
+    not plain.pages.has(page),
+    memory.is_right_choice(page, choice)
+
+  spec frame = memory.layout.frame_of(page, choice)
+  claim plain.allows(Access {
+    page,
+    frame,
+    is_fault: true,
+    choice,
+    evicts: memory.time_at(frame) != 0,
+  })
+
+  prove every candidate in 0..memory.layout.candidates {
+    plain.room(page, candidate) == memory.room(page, candidate)
+  } by {
+    start = memory.layout.candidate_start(page, candidate)
+    end = start + memory.layout.overflow_frames
+    same_frames_are_free(memory.last_used[start..end], plain.pages[start..end])
+  }
 }
 
 pub spec fn Iceberg.time_at(self, frame: Int) -> Int {

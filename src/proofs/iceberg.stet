@@ -75,3 +75,13 @@ proof fn full_means_no_room<S: Stamp>(memory: Iceberg<S>, page: Page) {
     }
   }
 }
+
+proof fn same_frames_are_free<S: Stamp>(stamps: [S], pages: [Page?]) {
+  require stamps.size == pages.size
+  require every at in 0..pages.size { (stamps[at] == 0) == (pages[at] is none) }
+  claim stamps.count(stamp => stamp == 0) == pages.count(page => page is none)
+
+  if pages.size > 0 {
+    same_frames_are_free(stamps[..pages.size - 1], pages[..pages.size - 1])
+  }
+}
