@@ -263,6 +263,10 @@ pub fn Iceberg.occupant(self, frame: Size) -> Page? {
 // Returns the page that the frame held, which means nothing if it was free.
 pub inline fn Iceberg.replace_page(edit self, frame: Size, page: Page) -> Page {
   claim @layout == old @layout and @last_used == old @last_used
+  claim frame < @layout.frame_count() and result == (old self).page_at(frame)
+  claim every at in 0..@layout.frame_count() {
+    @page_at(at) == if at == frame { page } else { (old self).page_at(at) }
+  }
 
   before = @pages.get(frame)
   @pages.set(frame, page)
@@ -271,7 +275,7 @@ pub inline fn Iceberg.replace_page(edit self, frame: Size, page: Page) -> Page {
 
 pub inline fn Iceberg.touch(edit self, frame: Size, now: Size) {
   proved require now <= S.last
-  claim @layout == old @layout
+  claim @has_same_pages(old self)
   claim every at in 0..@layout.frame_count() {
     @time_at(at) == if at == frame { now } else { (old self).time_at(at) }
   }
@@ -282,12 +286,17 @@ pub inline fn Iceberg.touch(edit self, frame: Size, now: Size) {
 // Records a use of each frame in turn, the first of them at `now`.
 pub fn Iceberg.touch_all(edit self, frames: [u32], now: Size) {
   require now + frames.size <= S.last
-  claim @layout == old @layout
+  proved require now >= 1 and every frame in frames { @time_at(Int(frame)) != 0 }
+  claim @has_same_pages(old self) and @has_same_free_frames(old self)
   claim if (old self).is_before(now + frames.size) { @is_before(now + frames.size) }
 
   for at, frame in frames {
     invariant @last_used.size == old @last_used.size
     invariant every stamp in @last_used { stamp.time() <= S.last }
+    invariant every other in 0..@last_used.size {
+      (@last_used[other] == 0) == ((old @last_used)[other] == 0)
+    }
+
     invariant if (old self).is_before(now + frames.size) { @is_before(now + frames.size) }
 
     @last_used[frame] = S.of_time(now + at)
@@ -297,12 +306,13 @@ pub fn Iceberg.touch_all(edit self, frames: [u32], now: Size) {
 // Gives the occupied frames the times from 1 on, in the same order, and returns how many they are.
 pub fn Iceberg.renumber(edit self) -> Size {
   proved require @layout.frame_count() <= S.last
-  claim @layout == old @layout
+  claim @has_same_pages(old self) and @has_same_free_frames(old self)
   claim result <= @layout.frame_count() and @is_before(result + 1)
 
   var occupied = List<u32>()
   for frame, stamp in @last_used[..@layout.frame_count()] {
     invariant occupied.size <= frame
+    invariant every other in occupied { @time_at(Int(other)) != 0 }
     invariant every other in 0..frame {
       @time_at(other) == 0 or occupied.has(u32.wrap(other)) and other < 1 << 32
     }
@@ -314,6 +324,10 @@ pub fn Iceberg.renumber(edit self) -> Size {
   for rank, frame in occupied {
     invariant @last_used.size == old @last_used.size
     invariant every stamp in @last_used { stamp.time() <= S.last }
+    invariant every other in 0..@last_used.size {
+      (@last_used[other] == 0) == ((old @last_used)[other] == 0)
+    }
+
     invariant every other in 0..@layout.frame_count() {
       @time_at(other) <= rank or any later in rank..occupied.size { occupied[later] == other }
     }
@@ -354,6 +368,17 @@ pub spec fn Iceberg.is_right_place(self, page: Page, place: Place) -> Bool {
     and place.last_used == @time_at(place.frame)
 }
 
+// Each frame holds the same page here as in the plain memory, or is free in both.
+pub spec fn Iceberg.matches(self, plain: Memory) -> Bool {
+  @is_as_full_as(plain) and @has_pages_of(plain)
+}
+
+pub spec fn Iceberg.has_pages_of(self, plain: Memory) -> Bool {
+  plain.layout == @layout and every frame, occupant in plain.pages {
+    if occupant is some(page) { @page_at(frame) == page }
+  }
+}
+
 // The same frames are free here as in the plain memory.
 pub spec fn Iceberg.is_as_full_as(self, plain: Memory) -> Bool {
   plain.layout == @layout and every frame in 0..plain.pages.size {
@@ -388,6 +413,19 @@ pub proof fn right_choice_is_allowed<S: Stamp>(
     end = start + memory.layout.overflow_frames
     same_frames_are_free(memory.last_used[start..end], plain.pages[start..end])
   }
+}
+
+pub spec fn Iceberg.has_same_pages(self, other: Iceberg<S>) -> Bool {
+  @layout == other.layout and @pages == other.pages
+}
+
+pub spec fn Iceberg.has_same_free_frames(self, other: Iceberg<S>) -> Bool {
+  every frame in 0..@layout.frame_count() { (@time_at(frame) == 0) == (other.time_at(frame) == 0) }
+}
+
+// It means nothing if the frame is free.
+pub spec fn Iceberg.page_at(self, frame: Int) -> Page {
+  if 0 <= frame < @pages.size() { @pages.get(frame) } else { 0 }
 }
 
 pub spec fn Iceberg.time_at(self, frame: Int) -> Int {

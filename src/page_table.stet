@@ -2,8 +2,9 @@
 //
 // An entry covers an aligned run of virtual pages, and holds their choice numbers packed side by
 // side. One that's wider than 64 bits takes several words. No frame number is stored.
-import ./layout { Page }
+import ./layout { Layout, Page }
 import ./packing { Field, Width }
+import ./rules { Access, Memory }
 import ./sparse_array { SparseArray }
 
 pub type PagesPerEntry = Int
@@ -30,6 +31,25 @@ pub spec fn PageTable.is_same_but_for(self, before: PageTable, page: Page, choic
   @width == before.width and every other: Page {
     @choice_of(other) == if other == page { choice } else { before.choice_of(other) }
   }
+}
+
+// A page's address and choice number identify its exact frame, and every page in memory has one.
+pub spec fn PageTable.is_table_of(self, plain: Memory) -> Bool {
+  (every page: Page {
+    if @frame_of(plain.layout, page) is some(frame) {
+      plain.holds(frame, page)
+    } else {
+      @choice_of(page) is none
+    }
+  })
+    and every frame, occupant in plain.pages {
+      if occupant is some(page) { @frame_of(plain.layout, page) == frame }
+    }
+}
+
+spec fn PageTable.frame_of(self, layout: Layout, page: Page) -> Size? {
+  choice = try @choice_of(page)
+  if choice < layout.choice_count() { layout.frame_of(page, choice) } else { none }
 }
 
 // It's quickest if the pages lie within runs that add up to about twice `frame_count`.
@@ -119,6 +139,19 @@ fn PageTable.field(self, page: Page) -> Field {
 }
 
 fn floor_log2(n: Size) -> Shift { u64(n).bit_width() - 1 }
+
+// A fault has to remove its victim from the table, and add its own page.
+pub proof fn fault_is_mapped(before: PageTable, after: PageTable, plain: Memory, fault: Access) {
+  require before.is_table_of(plain), fault.is_fault, plain.allows(fault)
+  require after.choice_of(fault.page) == fault.choice
+  require every page: Page {
+    page == fault.page
+      or after.choice_of(page)
+        == if plain.holds(fault.frame, page) { none } else { before.choice_of(page) }
+  }
+
+  claim after.is_table_of(plain.after(fault))
+}
 
 proof fn neighbors_are_apart(table: PageTable, page: Page, choice: Size?) {
   require (choice else 0) + 1 < 1 << table.width

@@ -2,6 +2,7 @@
 //
 // Memory never depends on the translation buffer. So it takes a whole batch first, and the buffer
 // follows with this record.
+import ./rules { Access }
 
 // The access at `at` evicted the last page that `entry` mapped.
 pub data Blanked { at: Size, entry: u64 }
@@ -13,8 +14,42 @@ pub data Paging {
   blanked: List<Blanked> = [],
 }
 
+// It has the faults and evictions of these accesses, with which the batch begins, and no others.
+pub spec fn Paging.records(self, accesses: [Access]) -> Bool {
+  accesses.size <= @is_fault.size
+    and (every at, is_fault in @is_fault {
+      is_fault == (at < accesses.size and accesses[at].is_fault)
+    })
+    and @evictions == accesses.count(access => access.evicts)
+    and @first_eviction == accesses.find_where(access => access.evicts)
+}
+
+pub spec fn Paging.adds(self, before: Paging, at: Int, fault: Access) -> Bool {
+  0 <= at < before.is_fault.size
+    and @is_fault == before.is_fault.with_item_at(at, true)
+    and @evictions == before.evictions + Int(fault.evicts)
+    and if fault.evicts and before.evictions == 0 {
+      @first_eviction == at
+    } else {
+      @first_eviction == before.first_eviction
+    }
+}
+
+pub proof fn fault_is_recorded(before: Paging, after: Paging, accesses: [Access], fault: Access) {
+  require before.records(accesses), fault.is_fault, after.adds(before, accesses.size, fault)
+  claim after.records(accesses + [fault])
+}
+
+pub proof fn hits_need_no_record(paging: Paging, accesses: [Access], hits: [Access]) {
+  require paging.records(accesses), accesses.size + hits.size <= paging.is_fault.size
+  require every hit in hits { not hit.is_fault and not hit.evicts }
+  claim paging.records(accesses + hits)
+}
+
 // Starts a new batch, in which no access has faulted yet.
 pub fn Paging.reset(edit self, access_count: Size) {
+  claim @is_fault.size == access_count and @records([])
+
   @is_fault.clear()
   @is_fault.grow_to(access_count, false)
   (@evictions, @first_eviction) = (0, none)

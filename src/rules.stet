@@ -3,6 +3,8 @@
 // Only proofs use this. It has no page table, packing, stamps or runs.
 import ./layout { Layout, Page }
 
+part proofs/rules
+
 // `choice` is the number that a fault gives its page, and means nothing for other accesses.
 pub spec data Access {
   page: Page,
@@ -114,9 +116,4 @@ pub proof fn no_page_is_lost(layout: Layout, accesses: [Access]) {
     prefix_is_allowed(empty(layout), accesses, accesses.size - 1)
     no_page_is_lost(layout, accesses[..accesses.size - 1])
   }
-}
-
-pub proof fn prefix_is_allowed(memory: Memory, accesses: [Access], count: Int) {
-  require memory.allows_all(accesses), 0 <= count <= accesses.size
-  claim memory.allows_all(accesses[..count])
 }

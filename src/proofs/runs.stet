@@ -60,3 +60,188 @@ proof fn one_more_has_starts(
 
   prove every number in 0..count { number * size + size <= count * size }
 }
+
+// Each access's code is zero if its page isn't in memory, and otherwise leads to its frame.
+spec fn are_codes(plain: Memory, run: [Page], codes: [u64; run_size]) -> Bool {
+  run.size <= run_size and every at, page in run {
+    if codes[at] == 0 {
+      not plain.pages.has(page)
+    } else {
+      codes[at] <= plain.layout.choice_count()
+        and plain.holds(plain.layout.frame_of(page, Int(codes[at]) - 1), page)
+    }
+  }
+}
+
+proof fn table_gives_codes(table: PageTable, plain: Memory, run: [Page], codes: [u64; run_size]) {
+  require table.is_table_of(plain), run.size <= run_size
+  require every at, page in run { codes[at] == (table.choice_of(page) else -1) + 1 }
+  claim are_codes(plain, run, codes)
+}
+
+spec fn are_translated(
+  layout: Layout,
+  run: [Page],
+  codes: [u64; run_size],
+  frames: [u32; run_size],
+) -> Bool {
+  run.size <= run_size and every at, page in run {
+    if 1 <= codes[at] <= layout.choice_count() {
+      frames[at] == layout.frame_of(page, Int(codes[at]) - 1)
+    }
+  }
+}
+
+// The stamps show which frames the plan fills, but its pages haven't moved into them yet.
+spec fn Scratch.has_placed<S: Stamp>(
+  self,
+  memory: Iceberg<S>,
+  plain: Memory,
+  run: [Page],
+  now: Size,
+  counts: (Size, Size),
+) -> Bool {
+  (done, fault_count) = counts
+  done == @placed.size
+    and is_plan(plain, @placed, run, @frames, @faults, fault_count)
+    and memory.has_pages_of(plain)
+    and memory.is_as_full_as(plain.after_all(@placed))
+    and memory.is_before(now + done)
+    and (every at in 0..done { memory.time_at(Int(@frames[at])) != 0 })
+    and @fits(memory.layout)
+}
+
+// `placed` is a way to begin the run that keeps the rules, and has these frames and faults.
+spec fn is_plan(
+  plain: Memory,
+  placed: [Access],
+  run: [Page],
+  frames: [u32; run_size],
+  faults: [Fault; run_size],
+  fault_count: Int,
+) -> Bool {
+  plain.allows_all(placed)
+    and placed.size <= run.size <= run_size
+    and (every at, access in placed { access.page == run[at] and access.frame == frames[at] })
+    and lists_faults(placed, faults, fault_count)
+}
+
+spec fn lists_faults(placed: [Access], faults: [Fault; run_size], count: Int) -> Bool {
+  0 <= count <= after_faults(faults, count) <= placed.size <= run_size
+    and (every number in 0..count {
+      Fault { at, evicts, choice, .. } = faults[number]
+      after_faults(faults, number) <= at < placed.size
+        and placed[at].is_fault
+        and placed[at].choice == choice
+        and placed[at].evicts == evicts
+        and every hit in after_faults(faults, number)..Int(at) { not placed[hit].is_fault }
+    })
+    and every hit in after_faults(faults, count)..placed.size { not placed[hit].is_fault }
+}
+
+// The accesses up to `end`, if none of the new ones faults.
+spec fn with_hits(placed: [Access], run: [Page], frames: [u32; run_size], end: Int) -> [Access] {
+  require placed.size <= end <= run.size <= run_size
+  decreases end
+  claim result.size == end
+  claim every at in 0..end {
+    result[at]
+      == if at < placed.size {
+        placed[at]
+      } else {
+        Access { page: run[at], frame: Int(frames[at]) }
+      }
+  }
+
+  if end == placed.size { return placed }
+  with_hits(placed, run, frames, end - 1)
+    + [Access { page: run[end - 1], frame: Int(frames[end - 1]) }]
+}
+
+proof fn hits_extend_plan(
+  plain: Memory,
+  placed: [Access],
+  run: [Page],
+  frames: [u32; run_size],
+  faults: [Fault; run_size],
+  fault_count: Int,
+  end: Int,
+) {
+  require is_plan(plain, placed, run, frames, faults, fault_count), placed.size <= end <= run.size
+  require every at in placed.size..end { plain.after_all(placed).holds(Int(frames[at]), run[at]) }
+  decreases end
+
+  spec longer = with_hits(placed, run, frames, end)
+  claim is_plan(plain, longer, run, frames, faults, fault_count)
+  claim plain.after_all(longer).pages == plain.after_all(placed).pages
+
+  if end > placed.size {
+    hits_extend_plan(plain, placed, run, frames, faults, fault_count, end - 1)
+    rules.one_more_is_allowed(plain, with_hits(placed, run, frames, end - 1), longer[end - 1])
+  }
+}
+
+proof fn fault_extends_plan(
+  plain: Memory,
+  placed: [Access],
+  run: [Page],
+  frames: [u32; run_size],
+  faults: [Fault; run_size],
+  fault_count: Int,
+  fault: Access,
+) {
+  require is_plan(plain, placed, run, frames, faults, fault_count), placed.size < run.size
+  require fault.is_fault, fault.page == run[placed.size], plain.after_all(placed).allows(fault)
+  require plain.layout.frame_count() <= max_frames
+
+  spec listed = Fault { at: u8(placed.size), evicts: fault.evicts, choice: u32(fault.choice) }
+  claim is_plan(
+    plain,
+    placed + [fault],
+    run,
+    frames.with_item_at(placed.size, u32(fault.frame)),
+    faults.with_item_at(fault_count, listed),
+    fault_count + 1,
+  )
+  claim plain.after_all(placed + [fault]) == plain.after_all(placed).after(fault)
+
+  rules.one_more_is_allowed(plain, placed, fault)
+}
+
+proof fn plan_has_fault(
+  plain: Memory,
+  placed: [Access],
+  faults: [Fault; run_size],
+  fault_count: Int,
+  number: Int,
+) {
+  require plain.allows_all(placed),
+    lists_faults(placed, faults, fault_count),
+    0 <= number < fault_count
+
+  spec at = Int(faults[number].at)
+  spec before = plain.after_all(placed[..at])
+  claim before.pages == plain.after_all(placed[..after_faults(faults, number)]).pages
+  claim before.allows(placed[at]) and plain.after_all(placed[..at + 1]) == before.after(placed[at])
+
+  rules.hits_move_nothing(plain, placed, after_faults(faults, number), at)
+}
+
+proof fn hits_are_recorded(
+  plain: Memory,
+  placed: [Access],
+  paging: Paging,
+  earlier: [Access],
+  from: Int,
+  to: Int,
+) {
+  require plain.allows_all(placed), 0 <= from <= to <= placed.size
+  require every at in from..to { not placed[at].is_fault }
+  require paging.records(earlier + placed[..from]), earlier.size + to <= paging.is_fault.size
+  claim paging.records(earlier + placed[..to])
+
+  prove every at in from..to { not placed[at].evicts }
+
+  hits_need_no_record(paging, earlier + placed[..from], placed[from..to])
+  prove earlier + placed[..to] == earlier + placed[..from] + placed[from..to]
+}
