@@ -17,7 +17,7 @@ pub type Iceberg<S: Stamp> {
   claim @pages.size() == @layout.frame_count()
   claim @last_used.size == @layout.frame_count() + row_size
   claim @starts.size == @layout.start_count()
-  claim every stamp in @last_used { stamp.time() <= S.last }
+  claim every stamp in @last_used { stamp <= S.of_time(S.last) }
 
 pub type Time = Int where it >= 1
 
@@ -178,7 +178,7 @@ inline fn keep_least<S: Stamp>(
 ) {
   proved require 0 <= start and start + size + row_size <= stamps.size
   proved require size <= 1 << slot_bits and bucket <= 256
-  proved require every stamp in stamps { stamp.time() <= S.last }
+  proved require every stamp in stamps { stamp <= S.of_time(S.last) }
   claim least_of(lanes) <= least_of(old lanes)
   claim every slot in 0..size {
     least_of(lanes) <= key_of(stamps[start + slot].time(), bucket, slot)
@@ -257,6 +257,8 @@ inline fn Iceberg.overflow_bucket(self, start: Int) -> [S] {
 }
 
 pub fn Iceberg.occupant(self, frame: Size) -> Page? {
+  require frame < @layout.frame_count()
+
   if @last_used[frame] == 0 { none } else { @pages.get(frame) }
 }
 
@@ -288,16 +290,16 @@ pub fn Iceberg.touch_all(edit self, frames: [u32], now: Size) {
   require now + frames.size <= S.last
   proved require now >= 1 and every frame in frames { @time_at(Int(frame)) != 0 }
   claim @has_same_pages(old self) and @has_same_free_frames(old self)
-  claim if (old self).is_before(now + frames.size) { @is_before(now + frames.size) }
+  claim @has_touched(old self, frames, now)
 
   for at, frame in frames {
     invariant @last_used.size == old @last_used.size
-    invariant every stamp in @last_used { stamp.time() <= S.last }
+    invariant every stamp in @last_used { stamp <= S.of_time(S.last) }
     invariant every other in 0..@last_used.size {
       (@last_used[other] == 0) == ((old @last_used)[other] == 0)
     }
 
-    invariant if (old self).is_before(now + frames.size) { @is_before(now + frames.size) }
+    invariant @has_touched(old self, frames[..at], now)
 
     @last_used[frame] = S.of_time(now + at)
   }
@@ -308,6 +310,11 @@ pub fn Iceberg.renumber(edit self) -> Size {
   proved require @layout.frame_count() <= S.last
   claim @has_same_pages(old self) and @has_same_free_frames(old self)
   claim result <= @layout.frame_count() and @is_before(result + 1)
+  claim every a in 0..@layout.frame_count() {
+    every b in 0..@layout.frame_count() {
+      if @time_at(a) <= @time_at(b) { (old self).time_at(a) <= (old self).time_at(b) }
+    }
+  }
 
   var occupied = List<u32>()
   for frame, stamp in @last_used[..@layout.frame_count()] {
@@ -321,15 +328,21 @@ pub fn Iceberg.renumber(edit self) -> Size {
   }
 
   occupied.sort_by_int(frame => @last_used[frame].time())
+  prove every b in 0..occupied.size {
+    every a in 0..b + 1 { @time_at(Int(occupied[a])) <= @time_at(Int(occupied[b])) }
+  }
+
   for rank, frame in occupied {
     invariant @last_used.size == old @last_used.size
-    invariant every stamp in @last_used { stamp.time() <= S.last }
+    invariant every stamp in @last_used { stamp <= S.of_time(S.last) }
     invariant every other in 0..@last_used.size {
       (@last_used[other] == 0) == ((old @last_used)[other] == 0)
     }
 
     invariant every other in 0..@layout.frame_count() {
-      @time_at(other) <= rank or any later in rank..occupied.size { occupied[later] == other }
+      @time_at(other) == 0
+        or @time_at(other) <= rank and occupied[@time_at(other) - 1] == other
+        or any later in rank..occupied.size { occupied[later] == other }
     }
 
     @last_used[frame] = S.of_time(rank + 1)
@@ -368,9 +381,18 @@ pub spec fn Iceberg.is_right_place(self, page: Page, place: Place) -> Bool {
     and place.last_used == @time_at(place.frame)
 }
 
-// Each frame holds the same page here as in the plain memory, or is free in both.
+// Each frame holds the same page here as in the plain memory, or is free in both, and the frames
+// were last used in the same order.
 pub spec fn Iceberg.matches(self, plain: Memory) -> Bool {
-  @is_as_full_as(plain) and @has_pages_of(plain)
+  @is_as_full_as(plain) and @has_pages_of(plain) and @is_ordered_as(plain)
+}
+
+pub spec fn Iceberg.is_ordered_as(self, plain: Memory) -> Bool {
+  every a, a_time in plain.last_uses {
+    every b, b_time in plain.last_uses {
+      if @time_at(a) <= @time_at(b) { a_time <= b_time }
+    }
+  }
 }
 
 pub spec fn Iceberg.has_pages_of(self, plain: Memory) -> Bool {
@@ -398,6 +420,9 @@ pub proof fn right_choice_is_allowed<S: Stamp>(
     memory.is_right_choice(page, choice)
 
   spec frame = memory.layout.frame_of(page, choice)
+
+  require plain.is_least_recent(page, frame)
+
   claim plain.allows(Access {
     page,
     frame,
@@ -421,6 +446,15 @@ pub spec fn Iceberg.has_same_pages(self, other: Iceberg<S>) -> Bool {
 
 pub spec fn Iceberg.has_same_free_frames(self, other: Iceberg<S>) -> Bool {
   every frame in 0..@layout.frame_count() { (@time_at(frame) == 0) == (other.time_at(frame) == 0) }
+}
+
+// Each of these frames has the time of its last place among them, and the others keep theirs.
+pub spec fn Iceberg.has_touched(self, before: Iceberg<S>, frames: [u32], now: Int) -> Bool {
+  (every at, frame in frames { @time_at(Int(frame)) >= now + at })
+    and every frame in 0..@layout.frame_count() {
+      @time_at(frame) == before.time_at(frame)
+        or 0 <= @time_at(frame) - now < frames.size and frames[@time_at(frame) - now] == frame
+    }
 }
 
 // It means nothing if the frame is free.

@@ -14,13 +14,18 @@ pub spec data Access {
   evicts: Bool = false,
 }
 
-// The page that each frame holds.
-pub spec data Memory { layout: Layout, pages: List<Page?> } where pages.size == layout.frame_count()
+// The page that each frame holds, and when it was last used. The clock counts the accesses.
+pub spec data Memory { layout: Layout, pages: List<Page?>, last_uses: List<Int>, clock: Int }
+  where pages.size == layout.frame_count(),
+    last_uses.size == pages.size,
+    every time in last_uses { time <= clock }
 
 pub spec fn empty(layout: Layout) -> Memory {
   claim result.layout == layout and every page in result.pages { page is none }
+  claim every time in result.last_uses { time == 0 }
 
-  Memory { layout, pages: range_list(0, layout.frame_count()).map(_ => none) }
+  frames = range_list(0, layout.frame_count())
+  Memory { layout, pages: frames.map(_ => none), last_uses: frames.map(_ => 0), clock: 0 }
 }
 
 pub spec fn Memory.allows(self, access: Access) -> Bool {
@@ -37,6 +42,8 @@ pub spec fn Memory.allows(self, access: Access) -> Bool {
     and (choice < @layout.main_frames or @is_main_full(page) and @is_in_emptiest(page, choice))
     // A page is evicted only when every permitted frame for the newcomer is occupied.
     and (not evicts or @are_all_occupied(page))
+    // NOTES.md adds which page that is.
+    and (not evicts or @is_least_recent(page, frame))
 }
 
 // Each of the accesses is allowed in the memory that those before it leave.
@@ -47,7 +54,12 @@ pub spec fn Memory.allows_all(self, accesses: [Access]) -> Bool {
 // The access's page is in its frame, and no other frame changes.
 pub spec fn Memory.after(self, access: Access) -> Memory {
   if not (0 <= access.frame < @pages.size) { return self }
-  Memory { ..self, pages: @pages.with_item_at(access.frame, access.page) }
+  Memory {
+    layout: @layout,
+    pages: @pages.with_item_at(access.frame, access.page),
+    last_uses: @last_uses.with_item_at(access.frame, @clock + 1),
+    clock: @clock + 1,
+  }
 }
 
 pub spec fn Memory.after_all(self, accesses: [Access]) -> Memory {
@@ -67,6 +79,14 @@ pub spec fn Memory.is_main_full(self, page: Page) -> Bool {
 
 pub spec fn Memory.are_all_occupied(self, page: Page) -> Bool {
   every choice in 0..@layout.choice_count() { @pages[@layout.frame_of(page, choice)] is not none }
+}
+
+pub spec fn Memory.is_least_recent(self, page: Page, frame: Int) -> Bool {
+  require 0 <= frame < @pages.size
+
+  every choice in 0..@layout.choice_count() {
+    @last_uses[frame] <= @last_uses[@layout.frame_of(page, choice)]
+  }
 }
 
 pub spec fn Memory.is_in_emptiest(self, page: Page, choice: Size) -> Bool {

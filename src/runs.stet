@@ -74,6 +74,8 @@ pub inline fn Scratch.replay<S: Stamp>(
 
   (done, fault_count) = @place_run(edit memory, table, run, now, plain)
   memory.touch_all(@frames[..done], now)
+  prove is_stamped_by(memory, old memory, @placed, now)
+  proof stamps_are_in_order(memory, old memory, plain, @placed, now)
   @move_pages(edit memory, edit table, run, fault_count, first, edit paging, plain, earlier)
   done
 }
@@ -104,7 +106,7 @@ simd fn Scratch.place_run<S: Stamp>(
 ) -> (Size, Size) {
   require run.size <= run_size
   proved require @can_start(memory, plain, run, now) and table.is_table_of(plain)
-  claim @has_placed(memory, plain, run, now, result)
+  claim @has_placed(memory, old memory, plain, run, now, result)
 
   table.get_codes(run, edit @codes[..run.size])
   proof table_gives_codes(table, plain, run, @codes)
@@ -130,7 +132,7 @@ inline fn Scratch.place_with<S: Stamp>(
   require run.size <= run_size
   proved require layout == memory.layout and @can_start(memory, plain, run, now)
   proved require are_codes(plain, run, @codes)
-  claim @has_placed(memory, plain, run, now, result)
+  claim @has_placed(memory, old memory, plain, run, now, result)
 
   translate(layout, run, @codes, edit @frames)
   absent_count = @list_absent(memory, layout, run)
@@ -223,7 +225,7 @@ inline fn Scratch.choose_frames<S: Stamp>(
   proved require are_codes(plain, run, @codes) and are_translated(layout, run, @codes, @frames)
   proved require lists_absent(@faults, absent_count, @codes, run.size)
   proved require has_starts(layout, run, @faults, absent_count, @starts)
-  claim @has_placed(memory, plain, run, now, result)
+  claim @has_placed(memory, old memory, plain, run, now, result)
 
   spec absent = @faults
   @placed = proof_only([])
@@ -255,6 +257,7 @@ inline fn Scratch.choose_frames<S: Stamp>(
     invariant @placed.size == after_faults(absent, number) and memory.is_before(now + @placed.size)
     invariant is_plan(plain, @placed, run, @frames, @faults, fault_count)
     invariant memory.is_as_full_as(current) and memory.has_same_pages(old memory)
+    invariant is_stamped_by(memory, old memory, @placed, now)
 
     // An access that has a frame keeps it for the whole run, and the digests or the stamps show it.
     invariant every i in 0..run.size {
@@ -300,6 +303,7 @@ inline fn Scratch.choose_frames<S: Stamp>(
       if i < at or @codes[i] != 0 { @frames[i] != place.frame }
     }
 
+    proof unused_victim_is_least_recent(memory, old memory, plain, @placed, now, page, place.choice)
     proof iceberg.right_choice_is_allowed(memory, reached, page, place.choice)
     memory.prefetch_replace(place.frame)
     spec untouched = memory

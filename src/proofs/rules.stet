@@ -37,3 +37,24 @@ pub proof fn hits_move_nothing(memory: Memory, accesses: [Access], from: Int, to
       == memory.after_all(accesses[..to - 1]).after(accesses[to - 1])
   }
 }
+
+// A frame's last use is the last of the accesses that went to it, if any did.
+pub proof fn last_uses_follow(memory: Memory, accesses: [Access]) {
+  require memory.allows_all(accesses)
+
+  spec times = memory.after_all(accesses).last_uses
+  claim memory.after_all(accesses).clock == memory.clock + accesses.size
+  claim every at, access in accesses {
+    0 <= access.frame < times.size and times[access.frame] > memory.clock + at
+  }
+
+  claim every frame, time in times {
+    time == memory.last_uses[frame]
+      or time > memory.clock and accesses[time - memory.clock - 1].frame == frame
+  }
+
+  if accesses.size > 0 {
+    prefix_is_allowed(memory, accesses, accesses.size - 1)
+    last_uses_follow(memory, accesses[..accesses.size - 1])
+  }
+}

@@ -96,6 +96,7 @@ spec fn are_translated(
 spec fn Scratch.has_placed<S: Stamp>(
   self,
   memory: Iceberg<S>,
+  before: Iceberg<S>,
   plain: Memory,
   run: [Page],
   now: Size,
@@ -107,6 +108,7 @@ spec fn Scratch.has_placed<S: Stamp>(
     and memory.has_pages_of(plain)
     and memory.is_as_full_as(plain.after_all(@placed))
     and memory.is_before(now + done)
+    and is_stamped_by(memory, before, @placed, now)
     and (every at in 0..done { memory.time_at(Int(@frames[at])) != 0 })
     and @fits(memory.layout)
 }
@@ -244,4 +246,70 @@ proof fn hits_are_recorded(
 
   hits_need_no_record(paging, earlier + placed[..from], placed[from..to])
   prove earlier + placed[..to] == earlier + placed[..from] + placed[from..to]
+}
+
+// Each stamp that has changed is the time of one of the accesses to its frame.
+spec fn is_stamped_by<S: Stamp>(
+  memory: Iceberg<S>,
+  before: Iceberg<S>,
+  placed: [Access],
+  now: Int,
+) -> Bool {
+  memory.layout == before.layout and every frame in 0..memory.layout.frame_count() {
+    time = memory.time_at(frame)
+    time == before.time_at(frame)
+      or 0 <= time - now < placed.size and placed[time - now].frame == frame
+  }
+}
+
+// A use only makes a frame newer, so it doesn't matter that the hits haven't been recorded yet.
+proof fn unused_victim_is_least_recent<S: Stamp>(
+  memory: Iceberg<S>,
+  before: Iceberg<S>,
+  plain: Memory,
+  placed: [Access],
+  now: Int,
+  page: Page,
+  choice: Size,
+) {
+  require before.matches(plain),
+    plain.allows_all(placed),
+    is_stamped_by(memory, before, placed, now)
+  require memory.is_right_choice(page, choice)
+
+  spec victim = plain.layout.frame_of(page, choice)
+
+  require every access in placed { access.frame != victim }
+
+  claim plain.after_all(placed).is_least_recent(page, victim)
+
+  rules.last_uses_follow(plain, placed)
+  times = plain.after_all(placed).last_uses
+  prove times[victim] == plain.last_uses[victim]
+    and memory.time_at(victim) == before.time_at(victim)
+  prove every frame, time in times {
+    if memory.time_at(victim) <= memory.time_at(frame) { times[victim] <= time }
+  }
+}
+
+proof fn stamps_are_in_order<S: Stamp>(
+  memory: Iceberg<S>,
+  before: Iceberg<S>,
+  plain: Memory,
+  placed: [Access],
+  now: Int,
+) {
+  require before.matches(plain), before.is_before(now), plain.allows_all(placed)
+  require is_stamped_by(memory, before, placed, now)
+  require every at, access in placed { memory.time_at(access.frame) >= now + at }
+  claim memory.is_ordered_as(plain.after_all(placed))
+
+  rules.last_uses_follow(plain, placed)
+  prove every frame, time in plain.after_all(placed).last_uses {
+    if time > plain.clock {
+      memory.time_at(frame) - now == time - plain.clock - 1
+    } else {
+      time == plain.last_uses[frame] and memory.time_at(frame) == before.time_at(frame)
+    }
+  }
 }
