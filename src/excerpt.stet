@@ -50,8 +50,13 @@ pub fn Excerpt.access_of(self, at: Size) -> Size {
 pub simd fn Excerpt.add(edit self, addresses: [u64], shift: Shift, page_limit: Size) {
   require page_limit >= 1
 
+  // Each access is counted once, whether or not it's left out.
+  claim @access_count == old @access_count + addresses.size
+
   var at: Size = 0, untested: Size = min_useful_size
   while at + burst_size <= addresses.size {
+    invariant at <= addresses.size and @access_count == old @access_count + at
+
     size = @add_burst(addresses[at..at + burst_size], shift, min(page_limit, max_burst_pages))
     at += size
     if size >= min_useful_size {
@@ -77,6 +82,7 @@ inline fn Excerpt.add_all(edit self, addresses: [u64], shift: Shift) {
 // Adds the longest burst that the addresses begin with, and returns its size.
 inline fn Excerpt.add_burst(edit self, addresses: [u64], shift: Shift, page_limit: Size) -> Size {
   require addresses.size == burst_size, 1 <= page_limit <= max_burst_pages
+  claim result <= burst_size and @access_count == old @access_count + result
 
   var pages = [u64(0); burst_size]
   for at in 0..burst_size { pages[at] = addresses[at] >> shift }

@@ -57,6 +57,9 @@ pub fn Batch.reset(edit self) {
 }
 
 pub fn Batch.add(edit self, setup: Setup, addresses: [u64]) {
+  claim @excerpt.access_count == old @excerpt.access_count + addresses.size
+  claim @damage == old @damage
+
   page_shift = u64(setup.page_size.bytes).trailing_zeros()
   @excerpt.add(addresses, page_shift, min(setup.ways, setup.main_frames))
 }
@@ -89,6 +92,12 @@ fn Setup.meter(self, pages_per_entry: PagesPerEntry) -> Meter {
 }
 
 pub fn Stage.replay(edit self, edit batch: Batch) {
+  // Every stage gets the same accesses, and a meter counts each of them once.
+  claim batch.excerpt == old batch.excerpt
+  claim if (old self).counts() is some(before) {
+    @counts() is some(after) and after.accesses == before.accesses + batch.excerpt.access_count
+  }
+
   match edit @part {
     :conventional(memory) => memory.replay(batch.excerpt.pages, edit batch.paging)
     :hashed(memory) => memory.replay(batch.excerpt.pages, edit batch.paging)

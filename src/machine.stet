@@ -33,6 +33,10 @@ pub type Meter { buffer: Buffer, pub readonly counts: Counts }
 pub fn Meter.new(take buffer: Buffer) -> Meter { Meter { buffer, counts: Counts {} } }
 
 pub fn Meter.replay(edit self, excerpt: Excerpt, paging: Paging) {
+  claim @counts.accesses == old @counts.accesses + excerpt.access_count
+  claim @counts.faults == old @counts.faults + paging.is_fault.count(is_fault => is_fault)
+  claim @counts.evictions == old @counts.evictions + paging.evictions
+
   misses = @buffer.replay(excerpt.pages, paging)
   @counts.record(excerpt, paging, misses)
 }

@@ -31,6 +31,7 @@ port type Queues {
   begun: Size = 0,     // batches are numbered from 0
   ended: Size = 0,
   page_count: Size = 0,             // in the batches that are under way
+  access_count: Size = 0,           // in all that have been decoded
   waiting: List<Map<Size, Batch>>,  // for each stage
   spare: List<Batch> = [],
   results: Results = Results {},
@@ -58,6 +59,7 @@ internal fn Queues.take_job(edit self, stage: Size?, next: Size, can_decode: Boo
 // Hands a batch to a stage, or puts it aside once it has been through them all.
 internal fn Queues.pass_on(edit self, number: Size, take batch: Batch, stage: Size) uses tasks {
   if stage == 0 {
+    @access_count += batch.excerpt.access_count
     @page_count += batch.excerpt.pages.size
     if batch.is_last { @batch_count = number + 1 }
   }
@@ -75,7 +77,17 @@ internal fn Queues.pass_on(edit self, number: Size, take batch: Batch, stage: Si
 
 internal fn Queues.report(edit self, stage: Size, counts: Counts) { @results.add(stage, counts) }
 
-internal fn Queues.final_results(self) -> Results { @results }
+// No proof follows the batches from core to core, so every run checks this.
+fn Queues.is_all_counted(self) -> Bool {
+  @batch_count == @ended
+    and @results.hashed.accesses == @access_count
+    and @results.conventional.accesses == @access_count
+}
+
+internal fn Queues.final_results(self) -> Results {
+  if not @is_all_counted() { panic("a batch was lost, or was counted twice") }
+  @results
+}
 
 // Replays a file, or standard input.
 pub fn replay<S: Stamp>(

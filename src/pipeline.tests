@@ -78,3 +78,17 @@ test "a file's line has to be shorter than 1 MiB" {
 test "a binary file has to end with a whole address" {
   expect replayed([u8(0); 100], :binary, 8) fails BadTrace { damage: :partial_address, .. }
 }
+
+test "there's no report unless both machines have counted every batch" {
+  var queues = Queues(1), batch = Batch {}
+  batch.add(setup, [0, 0, 4096])
+  for stage in 0..stage_count { queues.pass_on(0, batch, stage) }
+  queues.report(1, Counts { accesses: 3 })
+  queues.report(3, Counts { accesses: 3 })
+  expect not queues.is_all_counted()
+
+  queues.pass_on(0, batch, stage_count)
+  expect queues.final_results().hashed.accesses == 3
+  queues.report(each(1, 3), Counts { accesses: each(2, 4) })
+  expect not queues.is_all_counted()
+}
