@@ -7,6 +7,8 @@ must not panic
 
 import masks
 
+part proofs/lackey
+
 // Text is tested in overlapping *windows* of 64 bytes. Each answers for the 56 in its middle, which
 // hold the commas of at most four lines.
 const stride = 56
@@ -19,6 +21,27 @@ const before_window = 16
 
 // How far before the first line the decoder reads. That line's newline is the first that's tested.
 pub const lead = before_window + 5
+
+pub spec fn begins_line(text: [u8], at: Int) -> Bool { at == 0 or byte_at(text, at - 1) == '\n' }
+
+pub spec fn lines_in(text: [u8], from: Int, to: Int) -> Int {
+  decreases max(to - from, 0)
+
+  if from >= to {
+    0
+  } else {
+    lines_in(text, from, to - 1) + Int(begins_line(text, to - 1))
+  }
+}
+
+// The line at `at` begins with `I  `, ` L `, ` M ` or ` S `.
+pub spec fn has_kind(text: [u8], at: Int) -> Bool {
+  (first, second) = (byte_at(text, at), byte_at(text, at + 1))
+  (first == 'I' and second == ' ' or first == ' ' and second is 'L' | 'M' | 'S')
+    and byte_at(text, at + 2) == ' '
+}
+
+pub spec fn byte_at(text: [u8], at: Int) -> u8 { text.get(at) else 0 }
 
 // A bit for each byte of each window, for each class of byte.
 type Classes {
@@ -44,29 +67,55 @@ pub simd fn Decoder.decode(edit self, text: [u8], at: Size, edit addresses: List
   require at <= text.size
   claim at <= result <= text.size
 
+  // It takes whole lines, each of which is an access, and adds an address for each.
+  claim result == at or text[result - 1] == '\n'
+  claim every start in at..result { not begins_line(text, start) or has_kind(text, start) }
+  claim addresses.size == old addresses.size + lines_in(text, at, result)
+
   if at < lead or text[at - 1] != '\n' { return at }
   span = text[at - lead..]
   window_count = min((span.size - before_window - 8) / stride, max_windows)
   if window_count <= 0 { return at }
 
-  line_count = @classify(span, window_count) else return at
-  if not @classes.are_well_formed(window_count) or not @convert(line_count) { return at }
+  line_count = @classify(span, window_count, proof_only(text), proof_only(at - 1)) else return at
+  if not @classes.are_well_formed(window_count) { return at }
+  proof windows_are_checked(@classes, text, at - 1, window_count)
+  if not @convert(line_count) { return at }
 
   last_comma = text[..at - 1 + window_count * stride].find_last(',') else return at
   end = last_comma + 1 + (text[last_comma..].find('\n') else return at)
   if end < at { return at }
+  proof each_line_has_a_comma(text, at, at - 1 + window_count * stride, last_comma, end)
   addresses.extend(@low[..line_count])
   end
 }
 
-// Also copies out the bytes before each comma, and returns the number of commas.
-inline fn Decoder.classify(edit self, span: [u8], window_count: Size) -> Size? {
+// Also copies out the bytes before each comma, and returns the number of commas. The first window
+// answers for the text from `from` on.
+inline fn Decoder.classify(
+  edit self,
+  span: [u8],
+  window_count: Size,
+  text: ProofOnly<List<u8>>,
+  from: ProofOnly<Int>,
+) -> Size? {
   require window_count <= max_windows, before_window + window_count * stride + 8 <= span.size
+  proved require lead - 1 <= from <= text.size and span == text[from + 1 - lead..]
   claim if result is some(count) { count <= max_lines }
+  claim if result is some(count) {
+    count == commas_in(text, from, from + window_count * stride)
+      and every number in 0..window_count {
+        @classes.describe(number, text, from + number * stride - 4)
+      }
+  }
 
   var count: Size = 0
   for number in 0..window_count {
     invariant count <= 4 * number
+    invariant count == commas_in(text, from, from + number * stride)
+    invariant every earlier in 0..number {
+      @classes.describe(earlier, text, from + earlier * stride - 4)
+    }
 
     bytes = span[number * stride..number * stride + before_window + 64]
     window = bytes[before_window..]
@@ -78,6 +127,10 @@ inline fn Decoder.classify(edit self, span: [u8], window_count: Size) -> Size? {
     @classes.letter[number] = masks.bitmask_x64(k => window[k] -% 'a' < 6)
     @classes.fetch[number] = masks.bitmask_x64(k => window[k] == 'I')
     @classes.access[number] = masks.bitmask_x64(k => ((window[k] | 1) == 'M') | (window[k] == 'S'))
+
+    prove every k in 0..64 { window[k] == byte_at(text, from + number * stride - 4 + k) }
+    prove @classes.describe(number, text, from + number * stride - 4)
+    proof mask_counts_commas(comma, text, from, from + number * stride - 4, 60)
 
     var commas = comma & middle
     found = commas.count_ones()
@@ -97,24 +150,37 @@ inline fn Decoder.classify(edit self, span: [u8], window_count: Size) -> Size? {
   count
 }
 
-// Tests everything but the lengths of the addresses. `mask >> n` tells about the byte n places
-// later.
+// Tests everything but the lengths of the addresses.
 inline fn Classes.are_well_formed(self, window_count: Size) -> Bool {
   require window_count <= max_windows
+  claim if result {
+    every at in 0..window_count { @wrong_bytes(at) & middle == 0 }
+  }
 
   var wrong: u64 = 0
   for at in 0..window_count {
-    (newline, comma, space, digit) = (@newline[at], @comma[at], @space[at], @digit[at])
-    kind = ((@fetch[at] >> 1) & (space >> 2)) | ((space >> 1) & (@access[at] >> 2))
-    ends_size = (comma <<% 2) | (comma <<% 3)
-    wrong |= newline & ~(ends_size & kind & (space >> 3))
+    invariant if wrong & middle == 0 {
+      every earlier in 0..at { @wrong_bytes(earlier) & middle == 0 }
+    }
 
-    begins_size = (digit >> 1) & ((newline >> 2) | ((digit >> 2) & (newline >> 3)))
-    in_kind = (newline <<% 1) | (newline <<% 2) | (newline <<% 3)
-    wrong |= ~(newline | in_kind | digit | @letter[at] | (comma & begins_size))
+    wrong |= @wrong_bytes(at)
   }
 
   wrong & middle == 0
+}
+
+// `mask >> n` tells about the byte n places later.
+inline fn Classes.wrong_bytes(self, at: Size) -> u64 {
+  require at < max_windows
+
+  (newline, comma, space, digit) = (@newline[at], @comma[at], @space[at], @digit[at])
+  kind = ((@fetch[at] >> 1) & (space >> 2)) | ((space >> 1) & (@access[at] >> 2))
+  ends_size = (comma <<% 2) | (comma <<% 3)
+  wrong_newlines = newline & ~(ends_size & kind & (space >> 3))
+
+  begins_size = (digit >> 1) & ((newline >> 2) | ((digit >> 2) & (newline >> 3)))
+  in_kind = (newline <<% 1) | (newline <<% 2) | (newline <<% 3)
+  wrong_newlines | ~(newline | in_kind | digit | @letter[at] | (comma & begins_size))
 }
 
 // Leaves the addresses in `low`, and returns whether each had from 8 to 15 digits.
