@@ -1,7 +1,9 @@
 // Reads a trace of any length, a batch at a time.
 import io
 import ./experiment { Batch, Setup }
-import ./traces { Damage, Format, block_bytes }
+import ./traces { Damage, Format, accesses_in, block_bytes, ends_in_long_line, is_boundary }
+
+part proofs/trace_reader
 
 // `lines_before` counts the lines in the batches before the damaged one.
 pub data BadTrace { damage: Damage, lines_before: Size }
@@ -29,6 +31,25 @@ pub fn read_next(
   edit scratch: Scratch,
   edit batch: Batch,
 ) {
+  claim never uses files except [files.read]
+
+  // The batch counts the accesses that it has passed over, and the next one begins where it ends.
+  spec from = (old input).position()
+  claim every trace: List<u8> {
+    if succeeds
+        and batch.damage is none
+        and io.holds(input.name, trace)
+        and trace.size <= input.end
+        and is_boundary(format, trace, from) {
+      batch.excerpt.access_count == accesses_in(format, trace, from, input.position())
+        and if batch.is_last {
+          input.position() == trace.size
+        } else {
+          is_boundary(format, trace, input.position())
+        }
+    }
+  }
+
   batch.reset()
   batch.is_last = input.fill(block_bytes) < block_bytes
   scratch.addresses.clear()
@@ -41,6 +62,18 @@ pub fn read_next(
     return
   }
 
+  prove every trace: List<u8> {
+    if io.holds(input.name, trace)
+        and trace.size <= input.end
+        and is_boundary(format, trace, from) {
+      scratch.addresses.size == accesses_in(format, trace, from, from + progress.bytes)
+    }
+  } by {
+    prove input.buffered().first_items(block_bytes)[..progress.bytes]
+      == trace[from..from + progress.bytes]
+    traces.piece_counts_the_same(format, trace, from, from + progress.bytes)
+  }
+
   input.skip(progress.bytes)
   batch.lines = progress.lines
   batch.add(setup, scratch.addresses)
@@ -49,6 +82,7 @@ pub fn read_next(
 // A regular file, whose batches can be read in any order. It's read in pieces that fit in the
 // host's cache. A line belongs to the piece that it begins in.
 pub type TraceFile { file: io.File, size: Size, format: Format, piece_bytes: Size }
+  claim 0 < @piece_bytes <= 1 << 48 and @piece_bytes % 8 == 0
 
 // Most lines end within this many bytes of their piece.
 const usual_overhang = 256
@@ -63,7 +97,7 @@ pub fn open_regular(path: Path?) -> io.File? {
 }
 
 pub fn TraceFile.new(take file: io.File, format: Format, piece_bytes: Size) -> TraceFile {
-  require piece_bytes > 0, piece_bytes % 8 == 0
+  require 0 < piece_bytes <= 1 << 48, piece_bytes % 8 == 0
 
   size = file.size()
   TraceFile { file, size, format, piece_bytes }
@@ -77,9 +111,28 @@ fn TraceFile.batch_bytes(self) -> Size {
 pub fn TraceFile.batch_count(self) -> Size { @size.ceil_div(@batch_bytes()) }
 
 pub fn TraceFile.read(self, number: Size, setup: Setup, edit scratch: Scratch, edit batch: Batch) {
+  claim never uses files except [files.read]
+
+  // The batch counts just the accesses that begin in its own part of the file.
+  claim every trace: List<u8> {
+    if succeeds and batch.damage is none and @holds(trace) {
+      batch.excerpt.access_count == @accesses_of_batch(trace, number)
+    }
+  }
+
   batch.reset()
   start = number * @batch_bytes()
+  spec var reached = min(start, @size)
+  prove @start_of(number + 1) == min(start + @batch_bytes(), @size)
   for from in start..min(start + @batch_bytes(), @size) by @piece_bytes {
+    invariant reached == min(from, @size) and from % 8 == 0
+    invariant reached <= @start_of(number + 1)
+    invariant every trace: List<u8> {
+      if @holds(trace) {
+        batch.excerpt.access_count == accesses_in(@format, trace, min(start, @size), reached)
+      }
+    }
+
     (begin, end) = @read_piece(from, min(from + @piece_bytes, @size), edit scratch.bytes)
     scratch.addresses.clear()
     lines = traces.decode_all(
@@ -93,7 +146,39 @@ pub fn TraceFile.read(self, number: Size, setup: Setup, edit scratch: Scratch, e
 
     batch.lines += lines
     batch.add(setup, scratch.addresses)
+    spec next = min(from + @piece_bytes, @size)
+    prove (from - start) % @piece_bytes == 0
+    prove from + @piece_bytes <= start + @batch_bytes()
+    prove every trace: List<u8> {
+      if @holds(trace) {
+        batch.excerpt.access_count == accesses_in(@format, trace, start, next)
+      }
+    } by {
+      traces.counts_add_up(@format, trace, start, from, next)
+    }
+
+    spec reached = next
   }
+}
+
+// Every read has found this trace, which is as long as the file was when it was opened.
+spec fn TraceFile.holds(self, trace: [u8]) -> Bool {
+  io.holds(@file.name, trace) and trace.size == @size
+}
+
+spec fn TraceFile.accesses_of_batch(self, trace: [u8], number: Int) -> Int {
+  accesses_in(@format, trace, @start_of(number), @start_of(number + 1))
+}
+
+spec fn TraceFile.start_of(self, number: Int) -> Int { min(number * @batch_bytes(), @size) }
+
+// Between them, the batches count every access of the file once.
+pub proof fn batches_cover_the_file(file: TraceFile, trace: [u8]) {
+  require trace.size == file.size
+  claim range_list(0, file.batch_count()).sum(number => file.accesses_of_batch(trace, number))
+    == accesses_in(file.format, trace, 0, trace.size)
+
+  first_batches_add_up(file, trace, file.batch_count())
 }
 
 // The same damage, counted from so many lines earlier.
@@ -107,8 +192,24 @@ fn after_lines(damage: Damage, lines: Size) -> Damage {
 
 // Reads the accesses that begin in `from..to`, and returns where they are in `bytes`.
 fn TraceFile.read_piece(self, from: Size, to: Size, edit bytes: List<u8>) -> (Size, Size) {
+  proved require from < to <= @size and from % 8 == 0
+  claim if succeeds { result.0 <= result.1 <= bytes.size }
+
+  // The decoder refuses a piece whose last line was too long to read.
+  claim every trace: List<u8> {
+    if succeeds and @holds(trace) {
+      is_piece(@format, trace, from, to, bytes[result.0..result.1])
+    }
+  }
+
   if @format is :binary {
     @read_range(from, to, edit bytes)
+    prove every trace: List<u8> {
+      if @holds(trace) { is_piece(:binary, trace, from, to, bytes) }
+    } by {
+      traces.piece_counts_the_same(:binary, trace, from, to)
+    }
+
     return (0, bytes.size)
   }
 
@@ -117,15 +218,45 @@ fn TraceFile.read_piece(self, from: Size, to: Size, edit bytes: List<u8>) -> (Si
   last = to - 1 - start
   @read_range(start, to + usual_overhang, edit bytes)
   begin = if from == 0 { 0 } else { bytes.find_or_end('\n') + 1 }
-  if begin > last { return (0, 0) }
+  prove every trace: List<u8> {
+    if @holds(trace) { is_first_line(trace, from, to, start + begin) }
+  }
+
+  if begin > last {
+    prove every trace: List<u8> {
+      if @holds(trace) { is_piece(:text, trace, from, to, []) }
+    } by {
+      traces.no_line_means_no_access(trace, from, to)
+    }
+
+    return (0, 0)
+  }
 
   // If the last line doesn't end within this either, it's too long.
   if not bytes[last..].has('\n') { @read_range(start, to + block_bytes, edit bytes) }
-  (begin, min(last + bytes[last..].find_or_end('\n') + 1, bytes.size))
+  end = min(last + bytes[last..].find_or_end('\n') + 1, bytes.size)
+  prove every trace: List<u8> {
+    if @holds(trace) { is_piece(:text, trace, from, to, bytes[begin..end]) }
+  } by {
+    prove bytes == trace[start..start + bytes.size]
+    prove bytes[begin..end] == trace[start + begin..start + end]
+    prove every at in to - 1..start + end - 1 {
+      trace[at] == bytes[last..][at - to + 1] and trace[at] != '\n'
+    }
+
+    lines_make_a_piece(trace, from, to, start + begin, start + end)
+  }
+
+  (begin, end)
 }
 
 // It stops at the size that the file had when it was opened, and fails if that has shrunk.
 fn TraceFile.read_range(self, from: Size, to: Size, edit bytes: List<u8>) {
+  claim if succeeds { bytes.size == min(to, @size) - from }
+  claim every trace: List<u8> {
+    if succeeds and @holds(trace) { bytes == trace[from..from + bytes.size] }
+  }
+
   size = min(to, @size) - from
   bytes.truncate(size)
   bytes.grow_to(size, 0)

@@ -8,6 +8,8 @@ must not panic
 
 import ./lackey
 
+part proofs/traces
+
 pub type Format = text | binary
 
 // A trace is decoded in blocks of this size, so no line can be longer.
@@ -23,6 +25,44 @@ const digits = ascii_set("0123456789")
 
 // An instruction fetch, load, store, modify, read or write. They're all translated alike.
 const kinds = ascii_set("ILSMRW")
+
+// How many of a trace's accesses begin in `from..to`.
+pub spec fn accesses_in(format: Format, trace: [u8], from: Int, to: Int) -> Int {
+  decreases max(to - from, 0)
+
+  if from >= to { return 0 }
+  accesses_in(format, trace, from, to - 1) + Int(begins_access(format, trace, to - 1))
+}
+
+pub spec fn begins_access(format: Format, trace: [u8], at: Int) -> Bool {
+  0 <= at < trace.size
+    and is_boundary(format, trace, at)
+    and (format is :binary or is_access(line_at(trace, at)))
+}
+
+// A line or a binary address may begin here.
+pub spec fn is_boundary(format: Format, trace: [u8], at: Int) -> Bool {
+  0 <= at <= trace.size
+    and if format is :text { at == 0 or trace[at - 1] == '\n' } else { at % 8 == 0 }
+}
+
+spec fn line_at(text: [u8], at: Int) -> [u8] {
+  require 0 <= at <= text.size
+
+  text[at..at + text[at..].find_or_end('\n')]
+}
+
+// Every line counts, unless it's blank or a comment.
+spec fn is_access(line: [u8]) -> Bool {
+  rest = line.trim()
+  rest.size > 0
+    and rest[0] != '#'
+    and not (rest.size > 1 and rest[0] == rest[1] and rest[0] is '=' | '-')
+}
+
+pub spec fn ends_in_long_line(text: [u8]) -> Bool {
+  text.size >= block_bytes and every at in text.size - block_bytes..text.size { text[at] != '\n' }
+}
 
 pub fn encode(format: Format, address: u64, edit out: List<u8>) {
   match format {
@@ -45,18 +85,37 @@ pub fn decode(format: Format, block: [u8], edit addresses: List<u64>) -> Progres
     if block.size < block_bytes { result.bytes == block.size } else { result.bytes > 0 }
   }
 
+  // It takes whole accesses, and adds an address for each.
+  claim if succeeds {
+    block.size < block_bytes or is_boundary(format, block, result.bytes)
+  }
+
+  claim if succeeds {
+    addresses.size
+      == old addresses.size + accesses_in(format, block[..result.bytes], 0, result.bytes)
+  }
+
   whole = if format is :text { whole_lines(block) } else { block }
   Progress { bytes: whole.size, lines: decode_all(format, whole, edit addresses) }
 }
 
 // Adds the addresses of bytes that end with a whole access, and returns their number of lines.
 pub fn decode_all(format: Format, bytes: [u8], edit addresses: List<u64>) -> Size {
+  claim if succeeds {
+    addresses.size == old addresses.size + accesses_in(format, bytes, 0, bytes.size)
+  }
+
+  claim if succeeds and format is :text { not ends_in_long_line(bytes) }
+
   if format is :text { return decode_text(bytes, edit addresses) }
   decode_binary(bytes, edit addresses)
+  proof binary_accesses(bytes, bytes.size)
   0
 }
 
 simd fn decode_binary(block: [u8], edit addresses: List<u64>) {
+  claim if succeeds { block.size == 8 * (addresses.size - old addresses.size) }
+
   if block.size % 8 != 0 { fail Damage.partial_address }
   for i in 0..block.size / 8 { addresses.push(block.load_le64(8 * i)) }
 }
@@ -68,11 +127,20 @@ fn whole_lines(block: [u8]) -> [u8] {
 }
 
 fn decode_text(text: [u8], edit addresses: List<u64>) -> Size {
+  claim if succeeds {
+    addresses.size == old addresses.size + accesses_in(:text, text, 0, text.size)
+  }
+
+  claim if succeeds { not ends_in_long_line(text) }
+
   var fast = lackey.Decoder(), at: Size = 0, lines: Size = 0
   while at < text.size {
+    invariant has_decoded(text, at, addresses.size - old addresses.size)
+
     known = addresses.size
     end = fast.decode(text, at, edit addresses)
     if end > at {
+      proof lackey_lines_are_accesses(text, at, end)
       (at, lines) = (end, lines + addresses.size - known)
       continue
     }
@@ -80,6 +148,9 @@ fn decode_text(text: [u8], edit addresses: List<u64>) -> Size {
     // The fast decoder needs a few lines before its first. Once it declines, it's likely to again.
     plain_end = min(at + if at == 0 { lackey.lead } else { plain_stretch }, text.size)
     while at < plain_end {
+      invariant has_decoded(text, at, addresses.size - old addresses.size)
+
+      proof line_has_one_access(text, at)
       at = decode_line(text, at, lines, edit addresses)
       lines += 1
     }
@@ -91,6 +162,11 @@ fn decode_text(text: [u8], edit addresses: List<u64>) -> Size {
 // Returns where the next line begins.
 inline fn decode_line(text: [u8], at: Size, index: Size, edit addresses: List<u64>) -> Size {
   require at < text.size
+  claim if succeeds {
+    result == at + line_at(text, at).size + 1
+      and result - at <= block_bytes
+      and addresses.size == old addresses.size + Int(is_access(line_at(text, at)))
+  }
 
   end = at + text[at..].find_or_end('\n')
   if end - at >= block_bytes { fail Damage.long_line(index) }

@@ -1,0 +1,90 @@
+// How the counts of a trace's parts add up.
+part of traces
+
+pub proof fn counts_add_up(format: Format, trace: [u8], from: Int, middle: Int, to: Int) {
+  require from <= middle <= to
+  decreases to - middle
+  claim accesses_in(format, trace, from, to)
+    == accesses_in(format, trace, from, middle) + accesses_in(format, trace, middle, to)
+
+  if middle < to { counts_add_up(format, trace, from, middle, to - 1) }
+}
+
+pub proof fn no_line_means_no_access(text: [u8], from: Int, to: Int) {
+  require every at in from..to { not is_boundary(:text, text, at) }
+  decreases max(to - from, 0)
+  claim accesses_in(:text, text, from, to) == 0
+
+  if from < to { no_line_means_no_access(text, from, to - 1) }
+}
+
+// A piece that's cut out between lines has the same accesses as it had in the trace.
+pub proof fn piece_counts_the_same(format: Format, trace: [u8], from: Int, to: Int) {
+  require from <= to <= trace.size, is_boundary(format, trace, from)
+  require format is :binary or to == trace.size or is_boundary(format, trace, to)
+
+  spec piece = trace[from..to]
+  claim accesses_in(format, piece, 0, piece.size) == accesses_in(format, trace, from, to)
+
+  prove every at in 0..piece.size {
+    begins_access(format, piece, at) == begins_access(format, trace, from + at)
+  } by {
+    if format is :text { line_is_the_same(trace, from, to, at) }
+  }
+
+  prove every at in 0..piece.size + 1 {
+    accesses_in(format, piece, 0, at) == accesses_in(format, trace, from, from + at)
+  }
+}
+
+proof fn line_is_the_same(text: [u8], from: Int, to: Int, at: Int) {
+  require 0 <= from <= from + at < to <= text.size, to == text.size or text[to - 1] == '\n'
+  claim line_at(text[from..to], at) == line_at(text, from + at)
+
+  prove text[from..to][at..].find_or_end('\n') == text[from + at..].find_or_end('\n')
+}
+
+proof fn binary_accesses(trace: [u8], to: Int) {
+  require 0 <= to <= trace.size
+  claim accesses_in(:binary, trace, 0, to) == (to + 7) / 8
+
+  if to > 0 { binary_accesses(trace, to - 1) }
+}
+
+// The lines before `at` have so many accesses. It's just past the end if the last has no newline.
+spec fn has_decoded(text: [u8], at: Int, count: Int) -> Bool {
+  (is_boundary(:text, text, at) or at == text.size + 1 and not ends_in_long_line(text))
+    and count == accesses_in(:text, text, 0, min(at, text.size))
+}
+
+proof fn line_has_one_access(text: [u8], at: Int) {
+  require at < text.size, is_boundary(:text, text, at)
+
+  spec next = min(at + line_at(text, at).size + 1, text.size)
+  claim accesses_in(:text, text, 0, next)
+    == accesses_in(:text, text, 0, at) + Int(is_access(line_at(text, at)))
+
+  no_line_means_no_access(text, at + 1, next)
+  counts_add_up(:text, text, 0, at + 1, next)
+}
+
+proof fn lackey_lines_are_accesses(text: [u8], from: Int, to: Int) {
+  require 0 <= from <= to <= text.size
+  require every at in from..to {
+    not lackey.begins_line(text, at) or lackey.has_kind(text, at)
+  }
+
+  decreases to
+  claim accesses_in(:text, text, 0, to)
+    == accesses_in(:text, text, 0, from) + lackey.lines_in(text, from, to)
+
+  if from < to {
+    lackey_lines_are_accesses(text, from, to - 1)
+    if lackey.begins_line(text, to - 1) { kind_is_no_comment(line_at(text, to - 1)) }
+  }
+}
+
+proof fn kind_is_no_comment(line: [u8]) {
+  require line.size >= 2, line[0] == 'I' or line[0] == ' ' and line[1] is 'L' | 'M' | 'S'
+  claim is_access(line)
+}
