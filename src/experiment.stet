@@ -92,6 +92,8 @@ fn Setup.meter(self, pages_per_entry: PagesPerEntry) -> Meter {
 }
 
 pub fn Stage.replay(edit self, edit batch: Batch) {
+  proved require batch.damage is none
+
   // Every stage gets the same accesses, and a meter counts each of them once.
   claim batch.excerpt == old batch.excerpt
   claim if (old self).counts() is some(before) {

@@ -79,6 +79,24 @@ test "a binary file has to end with a whole address" {
   expect replayed([u8(0); 100], :binary, 8) fails BadTrace { damage: :partial_address, .. }
 }
 
+test "a file is read up to the size that it had when it was opened" {
+  (format, pages) = (each(Format.all), any_pages(40, 1))
+  trace = encoded(format, pages)
+  Fs.files["trace"] = trace
+  file = TraceFile(io.open("trace"), format, 16)
+  io.open_to_write("trace").add(trace)
+  expect replay_file<u32>(file, setup) == expected(pages)
+}
+
+test "a file that shrinks while it's read gets an error" {
+  format = each(Format.all)
+  trace = encoded(format, any_pages(40, 1))
+  Fs.files["trace"] = trace
+  file = TraceFile(io.open("trace"), format, 16)
+  io.open_to_write("trace").resize(each(0, 16, trace.size - 8, trace.size - 1))
+  expect replay_file<u32>(file, setup) fails io.Error { reason: :busy, .. }
+}
+
 test "there's no report unless both machines have counted every batch" {
   var queues = Queues(1), batch = Batch {}
   batch.add(setup, [0, 0, 4096])

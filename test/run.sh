@@ -9,6 +9,17 @@ grep -E '^Accesses +1,000,000$' report
 grep -E '^Page faults +1,000,000 +1,000,000$' report
 cat trace | "$PROGRAM" replay --page-size 1 --memory 2M | cmp - report
 
+# Cores beyond the four stages only decode.
+for cores in 1 8; do
+  STET_CORES=$cores "$PROGRAM" replay trace --page-size 1 --memory 2M | cmp - report
+done
+
+# A named pipe has a path, but no size.
+mkfifo pipe
+timeout 60 sh -c 'cat trace > pipe' &
+"$PROGRAM" replay pipe --page-size 1 --memory 2M | cmp - report
+wait
+
 # Takes a damaged trace on standard input, and the message that it should get.
 expect_refusal() {
   code=0
