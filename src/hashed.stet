@@ -76,8 +76,6 @@ pub fn Hashed.replay(edit self, pages: [Page], edit paging: Paging) {
       spec batch = batch + @latest(1)
     }
   }
-
-  prove batch == @latest(pages.size)
 }
 
 // Returns how many of the accesses it took. The `earlier` ones of the batch come before `first`.
@@ -108,7 +106,6 @@ inline fn Hashed.replay_run(
   proof rules.joined_are_allowed(rules.empty(@memory.layout), @history, @scratch.placed)
   @history = proof_only(@history + @scratch.placed)
   @now += done
-  prove @latest(done) == @scratch.placed
   done
 }
 

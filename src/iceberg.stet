@@ -138,7 +138,6 @@ pub inline fn Iceberg.choose(
 
   frame = starts[bucket_in(earlier)] + slot_in(earlier)
   is_current = @last_used[frame].time() == stamp_in(earlier)
-  prove if is_current { earlier == @least_key(layout, page, starts) }
   least = if is_current { earlier } else { @least_key(layout, page, starts) }
   @place_for(layout, page, starts, least)
 }
@@ -195,24 +194,14 @@ inline fn keep_least<S: Stamp>(
       least_of(lanes) <= key_of(stamps[start + slot].time(), bucket, slot)
     }
 
-    invariant every j in 0..row_size {
-      lanes[j] == (old lanes)[j] or is_key_in(stamps, start, size, bucket, lanes[j])
-    }
-
     for k in 0..row_size {
-      invariant least_of(lanes) <= least_of(old lanes)
       invariant every slot in 0..min(row_size * row + k, size) {
         least_of(lanes) <= key_of(stamps[start + slot].time(), bucket, slot)
-      }
-
-      invariant every j in 0..row_size {
-        lanes[j] == (old lanes)[j] or is_key_in(stamps, start, size, bucket, lanes[j])
       }
 
       slot = row_size * row + k
       key = (u64(rows[slot].time()) <<% place_bits) | u64((bucket << slot_bits) + slot)
       proof if slot < size { key_has_its_parts(rows[slot].time(), bucket, slot) }
-      prove if slot < size { is_key_in(stamps, start, size, bucket, key) }
       lanes[k] = if slot < size { min(lanes[k], key) } else { lanes[k] }
     }
   }
@@ -292,17 +281,7 @@ pub fn Iceberg.touch_all(edit self, frames: [u32], now: Size) {
   claim @has_same_pages(old self) and @has_same_free_frames(old self)
   claim @has_touched(old self, frames, now)
 
-  for at, frame in frames {
-    invariant @last_used.size == old @last_used.size
-    invariant every stamp in @last_used { stamp <= S.of_time(S.last) }
-    invariant every other in 0..@last_used.size {
-      (@last_used[other] == 0) == ((old @last_used)[other] == 0)
-    }
-
-    invariant @has_touched(old self, frames[..at], now)
-
-    @last_used[frame] = S.of_time(now + at)
-  }
+  for at, frame in frames { @last_used[frame] = S.of_time(now + at) }
 }
 
 // Gives the occupied frames the times from 1 on, in the same order, and returns how many they are.
@@ -318,7 +297,6 @@ pub fn Iceberg.renumber(edit self) -> Size {
 
   var occupied = List<u32>()
   for frame, stamp in @last_used[..@layout.frame_count()] {
-    invariant occupied.size <= frame
     invariant every other in occupied { @time_at(Int(other)) != 0 }
     invariant every other in 0..frame {
       @time_at(other) == 0 or occupied.has(u32.wrap(other)) and other < 1 << 32
@@ -333,8 +311,6 @@ pub fn Iceberg.renumber(edit self) -> Size {
   }
 
   for rank, frame in occupied {
-    invariant @last_used.size == old @last_used.size
-    invariant every stamp in @last_used { stamp <= S.of_time(S.last) }
     invariant every other in 0..@last_used.size {
       (@last_used[other] == 0) == ((old @last_used)[other] == 0)
     }
@@ -433,10 +409,6 @@ pub proof fn right_choice_is_allowed<S: Stamp>(
 
   prove every candidate in 0..memory.layout.candidates {
     plain.room(page, candidate) == memory.room(page, candidate)
-  } by {
-    start = memory.layout.candidate_start(page, candidate)
-    end = start + memory.layout.overflow_frames
-    same_frames_are_free(memory.last_used[start..end], plain.pages[start..end])
   }
 }
 

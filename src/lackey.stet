@@ -112,6 +112,8 @@ inline fn Decoder.classify(
   var count: Size = 0
   for number in 0..window_count {
     invariant count <= 4 * number
+
+    // The windows' middles meet without overlapping, so each comma is counted once.
     invariant count == commas_in(text, from, from + number * stride)
     invariant every earlier in 0..number {
       @classes.describe(earlier, text, from + earlier * stride - 4)
@@ -128,7 +130,6 @@ inline fn Decoder.classify(
     @classes.fetch[number] = masks.bitmask_x64(k => window[k] == 'I')
     @classes.access[number] = masks.bitmask_x64(k => ((window[k] | 1) == 'M') | (window[k] == 'S'))
 
-    prove every k in 0..64 { window[k] == byte_at(text, from + number * stride - 4 + k) }
     prove @classes.describe(number, text, from + number * stride - 4)
     proof mask_counts_commas(comma, text, from, from + number * stride - 4, 60)
 

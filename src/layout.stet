@@ -154,15 +154,7 @@ pub inline fn Hashes.find_starts(self, page: Page, edit starts: [Int]) {
   claim @layout.are_starts(page, starts)
 
   for row in 0..starts.size / row_size {
-    invariant every bucket in 0..min(row_size * row, @layout.candidates + 1) {
-      starts[bucket] == @layout.bucket_start(page, bucket)
-    }
-
     for k in 0..row_size {
-      invariant every bucket in 0..min(row_size * row + k, @layout.candidates + 1) {
-        starts[bucket] == @layout.bucket_start(page, bucket)
-      }
-
       function = row_size * row + k
       starts[function] = Int.wrap(@start(page, u64(function)))
     }

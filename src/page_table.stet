@@ -112,10 +112,6 @@ pub inline fn PageTable.get_codes(self, pages: [Page], edit codes: [u64]) {
   @words.get_all(pages, @word_shift, edit codes)
   (positions, width) = ((u64(1) << @word_shift) - 1, u64(@width))
   for at, page in pages {
-    invariant every i in 0..at { codes[i] == (@choice_of(pages[i]) else -1) + 1 }
-    invariant every i in at..pages.size { codes[i] == @words.value_of(pages[i] >> @word_shift) }
-
-    prove ((page & positions) *% width) & 63 == @field(page).start
     proof packing.shifting_first_reads_the_same(codes[at], @field(page))
     codes[at] = (codes[at] >> Int(((page & positions) *% width) & 63)) & ((u64(1) << @width) - 1)
   }

@@ -120,10 +120,7 @@ pub proof fn no_page_is_misplaced(layout: Layout, accesses: [Access]) {
     }
   }
 
-  if accesses.size > 0 {
-    prefix_is_allowed(empty(layout), accesses, accesses.size - 1)
-    no_page_is_misplaced(layout, accesses[..accesses.size - 1])
-  }
+  if accesses.size > 0 { no_page_is_misplaced(layout, accesses[..accesses.size - 1]) }
 }
 
 // No page is lost without being counted, so the report's "full" is how full memory really is.
@@ -132,8 +129,5 @@ pub proof fn no_page_is_lost(layout: Layout, accesses: [Access]) {
   claim empty(layout).after_all(accesses).pages.count(page => page is not none)
     == accesses.count(access => access.is_fault) - accesses.count(access => access.evicts)
 
-  if accesses.size > 0 {
-    prefix_is_allowed(empty(layout), accesses, accesses.size - 1)
-    no_page_is_lost(layout, accesses[..accesses.size - 1])
-  }
+  if accesses.size > 0 { no_page_is_lost(layout, accesses[..accesses.size - 1]) }
 }

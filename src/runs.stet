@@ -74,7 +74,6 @@ pub inline fn Scratch.replay<S: Stamp>(
 
   (done, fault_count) = @place_run(edit memory, table, run, now, plain)
   memory.touch_all(@frames[..done], now)
-  prove is_stamped_by(memory, old memory, @placed, now)
   proof stamps_are_in_order(memory, old memory, plain, @placed, now)
   @move_pages(edit memory, edit table, run, fault_count, first, edit paging, plain, earlier)
   done
@@ -109,7 +108,6 @@ simd fn Scratch.place_run<S: Stamp>(
   claim @has_placed(memory, old memory, plain, run, now, result)
 
   table.get_codes(run, edit @codes[..run.size])
-  proof table_gives_codes(table, plain, run, @codes)
 
   // The loops over a bucket are unrolled for the default sizes.
   layout = memory.layout
@@ -152,8 +150,6 @@ inline fn translate(
 
   hashes = layout.hashes()
   for at, page in run {
-    invariant are_translated(layout, run[..at], codes, frames)
-
     frame = u32.wrap(hashes.frame_of(page, codes[at] -% 1))
     frames[at] = if codes[at] == 0 { unknown } else { frame }
   }
@@ -177,9 +173,6 @@ inline fn Scratch.list_absent<S: Stamp>(
   hashes = layout.hashes()
   var count: Size = 0
   for first in 0..run.size by 64 {
-    invariant @fits(layout) and lists_absent(@faults, count, @codes, min(first, run.size))
-    invariant has_starts(layout, run, @faults, count, @starts)
-
     var absent = masks.bitmask_x64(k => @codes[first + k] == 0)
     spec var from = first
     while absent != 0 {
@@ -189,23 +182,17 @@ inline fn Scratch.list_absent<S: Stamp>(
       }
 
       invariant @fits(layout) and lists_absent(@faults, count, @codes, from)
-      invariant has_starts(layout, run, @faults, count, @starts)
 
       at = first + masks.first_set_bit(absent)
-      prove from <= at < run.size and @codes[at] == 0
       prove every i in from..at { not has_bit(absent, i - first) and @codes[i] != 0 }
-      spec before = self
       absent = masks.clear_first_set_bit(absent)
       edit starts = @starts.chunk(count, layout.start_count())
       hashes.find_starts(run[at], edit starts)
       memory.prefetch_choose(layout, starts)
       @faults[count].at = u8(at)
-      proof one_more_has_starts(layout, run, before, self, count)
       count += 1
       spec from = at + 1
     }
-
-    prove every i in from..first + 64 { not has_bit(absent, i - first) and @codes[i] != 0 }
   }
 
   count
@@ -338,11 +325,7 @@ inline fn has(digests: [u16; run_size], digest: u16) -> Bool {
   for row in 0..run_size / 32 {
     invariant every at in 0..32 * row { digests[at] != digest or nearest[at % 32] == 0 }
 
-    for k in 0..32 {
-      invariant every at in 0..32 * row + k { digests[at] != digest or nearest[at % 32] == 0 }
-
-      nearest[k] = min(nearest[k], digests[32 * row + k] ^ digest)
-    }
+    for k in 0..32 { nearest[k] = min(nearest[k], digests[32 * row + k] ^ digest) }
   }
 
   masks.bitmask_x32(k => nearest[k] == 0) != 0
@@ -397,7 +380,6 @@ simd fn Scratch.move_pages<S: Stamp>(
     spec moved = @placed[..after_faults(faults, number)]
 
     invariant table.is_table_of(plain.after_all(moved))
-    invariant paging.records(earlier + moved) and paging.is_fault.size == old paging.is_fault.size
 
     spec (table_before, paging_before, access) = (table, paging, @placed[fault.at])
     proof plan_has_fault(plain, @placed, faults, fault_count, number)
@@ -411,7 +393,6 @@ simd fn Scratch.move_pages<S: Stamp>(
     proof {
       page_table.fault_is_mapped(table_before, table, plain.after_all(@placed[..fault.at]), access)
       fault_is_recorded(paging_before, paging, earlier + @placed[..fault.at], access)
-      prove earlier + @placed[..fault.at] + [access] == earlier + @placed[..fault.at + 1]
     }
   }
 

@@ -98,8 +98,6 @@ pub inline fn SparseArray.get_all(self, keys: [u64], shift: Shift, edit values: 
 
   if @are_in_stretch(keys, shift) { return gather(@cells, keys, shift, edit values) }
   for at, key in keys {
-    invariant every i in 0..at { values[i] == @value_of(keys[i] >> shift) }
-
     if keys.get(at + slots_ahead) is some(later) { @prefetch(later >> shift) }
     values[at] = @get(key >> shift)
   }
@@ -126,11 +124,7 @@ inline fn SparseArray.are_in_stretch(self, keys: [u64], shift: Shift) -> Bool {
   }
 
   var farthest: u64 = 0
-  for at, key in keys {
-    invariant every i in 0..at { (keys[i] >> shift) -% @stretch_start <= farthest }
-
-    farthest = max(farthest, (key >> shift) -% @stretch_start)
-  }
+  for key in keys { farthest = max(farthest, (key >> shift) -% @stretch_start) }
 
   farthest < @stretch_size
 }
@@ -167,12 +161,8 @@ simd fn exchange<T: Addable>(
   last = u64(cells.size - 1)
   var row: Size = 0
   while row + 8 <= values.size and row + 8 + cells_ahead <= keys.size {
-    invariant are_unused(cells, owners)
-
     keys.prefetch(row + 2 * keys_ahead)
     for k in 0..8 {
-      invariant are_unused(cells, owners)
-
       proof leaf_has_the_cell(owners, cells.size, keys[row + k] >> shift)
       cells.prefetch(Int((keys[row + k + cells_ahead] >> shift) & last))
       swap(edit values[row + k], edit cells[(keys[row + k] >> shift) & last])
@@ -182,8 +172,6 @@ simd fn exchange<T: Addable>(
   }
 
   for at in row..values.size {
-    invariant are_unused(cells, owners)
-
     proof leaf_has_the_cell(owners, cells.size, keys[at] >> shift)
     swap(edit values[at], edit cells[(keys[at] >> shift) & last])
   }
@@ -199,8 +187,6 @@ pub fn SparseArray.retain_spilled(edit self, keep: fn(T) -> Bool) { @spilled.ret
 // Changes each value that isn't zero.
 pub fn SparseArray.update_all(edit self, change: fn(T) -> T) {
   for leaf, owner in @owners {
-    invariant @cells.size == old @cells.size and are_unused(@cells, @owners)
-
     if owner == 0 { continue }
     for edit cell in @cells.chunk(leaf, leaf_size) {
       if cell != 0 { cell = change(cell) }
@@ -222,8 +208,6 @@ fn SparseArray.replace_elsewhere(edit self, key: u64, value: T) -> T {
   owner = run_of(key)
   proof owning_a_leaf_changes_no_value(old self, key)
   @measure_stretch(key & ~u64(leaf_size - 1))
-  prove every other: u64 { @value_of(other) == (old self).value_of(other) }
-  proof owned_keys_have_their_own_cells(@owners, @cells.size, key)
   replace(edit @cells[cell], value)
 }
 
@@ -238,12 +222,9 @@ fn SparseArray.measure_stretch(edit self, leaf_start: u64) {
     invariant is_stretch(@owners, start, end -% start)
 
     proof {
-      leaf_is_a_stretch(@owners, start -% 1)
       if start == @stretch_start +% @stretch_size {
         stretches_join(@owners, @stretch_start, start, end)
       }
-
-      stretches_join(@owners, start -% leaf_size, start, end)
     }
 
     start -%= if start == @stretch_start +% @stretch_size {
@@ -277,7 +258,6 @@ inline fn SparseArray.cell_of(self, key: u64) -> Int {
 inline fn SparseArray.is_dense(self, key: u64) -> Bool {
   claim result == is_owned(@owners, key)
 
-  proof leaf_has_the_cell(@owners, @cells.size, key)
   key -% @stretch_start < @stretch_size or @owners[@cell_of(key) >> leaf_bits] == run_of(key)
 }
 

@@ -82,6 +82,7 @@ pub fn read_next(
 // A regular file, whose batches can be read in any order. It's read in pieces that fit in the
 // host's cache. A line belongs to the piece that it begins in.
 pub type TraceFile { file: io.File, size: Size, format: Format, piece_bytes: Size }
+  // No piece is larger than a list can be, or splits a binary address.
   claim 0 < @piece_bytes <= 1 << 48 and @piece_bytes % 8 == 0
 
 // Most lines end within this many bytes of their piece.
@@ -123,15 +124,9 @@ pub fn TraceFile.read(self, number: Size, setup: Setup, edit scratch: Scratch, e
   batch.reset()
   start = number * @batch_bytes()
   spec var reached = min(start, @size)
-  prove @start_of(number + 1) == min(start + @batch_bytes(), @size)
   for from in start..min(start + @batch_bytes(), @size) by @piece_bytes {
     invariant reached == min(from, @size) and from % 8 == 0
     invariant reached <= @start_of(number + 1)
-    invariant every trace: List<u8> {
-      if @holds(trace) {
-        batch.excerpt.access_count == accesses_in(@format, trace, min(start, @size), reached)
-      }
-    }
 
     (begin, end) = @read_piece(from, min(from + @piece_bytes, @size), edit scratch.bytes)
     scratch.addresses.clear()
@@ -204,12 +199,6 @@ fn TraceFile.read_piece(self, from: Size, to: Size, edit bytes: List<u8>) -> (Si
 
   if @format is :binary {
     @read_range(from, to, edit bytes)
-    prove every trace: List<u8> {
-      if @holds(trace) { is_piece(:binary, trace, from, to, bytes) }
-    } by {
-      traces.piece_counts_the_same(:binary, trace, from, to)
-    }
-
     return (0, bytes.size)
   }
 
@@ -218,19 +207,13 @@ fn TraceFile.read_piece(self, from: Size, to: Size, edit bytes: List<u8>) -> (Si
   last = to - 1 - start
   @read_range(start, to + usual_overhang, edit bytes)
   begin = if from == 0 { 0 } else { bytes.find_or_end('\n') + 1 }
+
+  // The piece before this one has read on to the end of the line that's skipped.
   prove every trace: List<u8> {
     if @holds(trace) { is_first_line(trace, from, to, start + begin) }
   }
 
-  if begin > last {
-    prove every trace: List<u8> {
-      if @holds(trace) { is_piece(:text, trace, from, to, []) }
-    } by {
-      traces.no_line_means_no_access(trace, from, to)
-    }
-
-    return (0, 0)
-  }
+  if begin > last { return (0, 0) }
 
   // If the last line doesn't end within this either, it's too long.
   if not bytes[last..].has('\n') { @read_range(start, to + block_bytes, edit bytes) }
@@ -238,12 +221,6 @@ fn TraceFile.read_piece(self, from: Size, to: Size, edit bytes: List<u8>) -> (Si
   prove every trace: List<u8> {
     if @holds(trace) { is_piece(:text, trace, from, to, bytes[begin..end]) }
   } by {
-    prove bytes == trace[start..start + bytes.size]
-    prove bytes[begin..end] == trace[start + begin..start + end]
-    prove every at in to - 1..start + end - 1 {
-      trace[at] == bytes[last..][at - to + 1] and trace[at] != '\n'
-    }
-
     lines_make_a_piece(trace, from, to, start + begin, start + end)
   }
 

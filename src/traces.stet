@@ -148,8 +148,6 @@ fn decode_text(text: [u8], edit addresses: List<u64>) -> Size {
     // The fast decoder needs a few lines before its first. Once it declines, it's likely to again.
     plain_end = min(at + if at == 0 { lackey.lead } else { plain_stretch }, text.size)
     while at < plain_end {
-      invariant has_decoded(text, at, addresses.size - old addresses.size)
-
       proof line_has_one_access(text, at)
       at = decode_line(text, at, lines, edit addresses)
       lines += 1

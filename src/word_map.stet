@@ -50,7 +50,6 @@ pub fn WordMap.replace(edit self, key: u64, word: T) -> T {
     return before
   }
 
-  proof storing_keeps_the_rest(@slots, at, Slot { key, word })
   @slots[at] = Slot { key, word }
   if before == 0 { @used += 1 }
   if @used > @slots.size / 2 { @grow() }
@@ -68,13 +67,7 @@ pub fn WordMap.retain(edit self, keep: fn(T) -> Bool) {
       @word_of(key) == (old self).word_of(key) or @word_of(key) == 0
     }
 
-    while @slots[at].word != 0 and not keep(@slots[at].word) {
-      invariant every key: u64 {
-        @word_of(key) == (old self).word_of(key) or @word_of(key) == 0
-      }
-
-      @remove_at(at)
-    }
+    while @slots[at].word != 0 and not keep(@slots[at].word) { @remove_at(at) }
   }
 }
 
@@ -83,15 +76,11 @@ pub fn WordMap.update_all(edit self, change: fn(T) -> T) {
   claim every key: u64 { (@word_of(key) == 0) == ((old self).word_of(key) == 0) }
 
   for at in 0..@slots.size {
-    invariant have_same_keys(@slots, old @slots)
-
     if @slots[at].word == 0 { continue }
     word = change(@slots[at].word)
     if word == 0 { panic("an emptied slot would hide the keys after it") }
     @slots[at].word = word
   }
-
-  proof only_keys_matter(old @slots, @slots)
 }
 
 // Multiplying by the golden ratio spreads neighboring keys with almost no collisions. By itself it
@@ -118,14 +107,10 @@ fn WordMap.position(self, key: u64) -> Int {
   var at = home(key, @slots.size)
   while @slots[at].key != key and @slots[at].word != 0 {
     invariant 0 <= at < @slots.size
-    invariant every i in 0..@slots.size {
-      if is_between(home(key, @slots.size), i, at) { @slots[i].word != 0 and @slots[i].key != key }
-    }
 
     at = wrapped(at + 1, @slots.size)
   }
 
-  proof search_is_complete(@slots, key, at)
   at
 }
 
@@ -141,7 +126,6 @@ fn WordMap.remove_at(edit self, removed: Int) {
   var gap = removed, at = wrapped(removed + 1, size)
   proof emptying_removes_one_key(@slots, removed)
   while @slots[at].word != 0 {
-    invariant @slots.size == size and 0 <= gap < size and 0 <= at < size
     invariant is_closing(@slots, gap, at)
     invariant has_unique_keys(emptied(@slots, gap))
     invariant every key: u64 {
@@ -158,7 +142,6 @@ fn WordMap.remove_at(edit self, removed: Int) {
     at = wrapped(at + 1, size)
   }
 
-  proof closed_gap_hides_nothing(@slots, gap, at)
   @slots[gap] = Slot {}
   @used -= 1
 }
@@ -169,15 +152,10 @@ fn WordMap.grow(edit self) {
   larger = List.filled(2 * @slots.size, Slot<T> {})
   smaller = replace(edit @slots, larger)
   for done, slot in smaller {
-    invariant u64(@slots.size).is_power_of_two()
-      and has_unique_keys(@slots)
-      and are_reachable(@slots)
     invariant every key: u64 { word_in(@slots, key) == word_in(smaller[..done], key) }
 
-    proof one_more_slot(smaller, done)
     if slot.word == 0 { continue }
     at = @position(slot.key)
-    proof storing_keeps_the_rest(@slots, at, slot)
     @slots[at] = slot
   }
 }

@@ -16,10 +16,6 @@ proof fn key_has_its_parts(time: Size, bucket: Size, slot: Size) {
   claim stamp_in(key) == time and bucket_in(key) == bucket and slot_in(key) == slot
 }
 
-proof fn key_is_its_parts(key: Key) {
-  claim key == key_of(stamp_in(key), bucket_in(key), slot_in(key))
-}
-
 proof fn choice_names_slot(layout: Layout, page: Page, bucket: Size, slot: Size) {
   require bucket <= layout.candidates, slot < layout.bucket_size(bucket)
 
@@ -27,8 +23,6 @@ proof fn choice_names_slot(layout: Layout, page: Page, bucket: Size, slot: Size)
     Int(bucket != 0) * (layout.main_frames + (bucket - 1) * layout.overflow_frames) + slot
   claim 0 <= choice < layout.choice_count() and (choice < layout.main_frames) == (bucket == 0)
   claim layout.frame_of(page, choice) == layout.bucket_start(page, bucket) + slot
-
-  if bucket != 0 { prove choice == layout.overflow_choice(bucket - 1, slot) }
 }
 
 proof fn least_is_oldest<S: Stamp>(memory: Iceberg<S>, page: Page, least: Key) {
@@ -38,25 +32,11 @@ proof fn least_is_oldest<S: Stamp>(memory: Iceberg<S>, page: Page, least: Key) {
   claim every choice in 0..layout.choice_count() {
     stamp_in(least) <= memory.time_at(layout.frame_of(page, choice))
   } by {
-    key_is_its_parts(least)
-    if choice < layout.main_frames {
-      prove least <= memory.key(page, 0, choice)
-    } else {
-      past_main = choice - layout.main_frames
-      prove past_main / layout.overflow_frames < layout.candidates
-      prove least <= memory.key(
-        page,
-        1 + past_main / layout.overflow_frames,
-        past_main % layout.overflow_frames,
-      )
-    }
+    if choice < layout.main_frames { prove least <= memory.key(page, 0, choice) }
   }
 
   claim if bucket_in(least) != 0 {
     every choice in 0..layout.main_frames { memory.permitted(page, choice) is not none }
-  } by {
-    key_is_its_parts(least)
-    prove every choice in 0..layout.main_frames { least <= memory.key(page, 0, choice) }
   }
 }
 
@@ -73,15 +53,5 @@ proof fn full_means_no_room<S: Stamp>(memory: Iceberg<S>, page: Page) {
     } by {
       choice_names_slot(layout, page, 1 + candidate, slot)
     }
-  }
-}
-
-proof fn same_frames_are_free<S: Stamp>(stamps: [S], pages: [Page?]) {
-  require stamps.size == pages.size
-  require every at in 0..pages.size { (stamps[at] == 0) == (pages[at] is none) }
-  claim stamps.count(stamp => stamp == 0) == pages.count(page => page is none)
-
-  if pages.size > 0 {
-    same_frames_are_free(stamps[..pages.size - 1], pages[..pages.size - 1])
   }
 }

@@ -55,16 +55,13 @@ proof fn mask_counts_commas(mask: u64, text: [u8], from: Int, start: Int, end: I
   if end > 4 {
     mask_counts_commas(mask, text, from, start, end - 1)
     one_more_bit(mask & middle, end - 1)
-    prove has_bit(mask & middle, end - 1) == has_bit(mask, end - 1) by bits
   }
 }
 
 proof fn one_more_bit(mask: u64, k: Int) {
   require 0 <= k < 63
   claim (mask & ((u64(1) << (k + 1)) - 1)).count_ones()
-      == (mask & ((u64(1) << k) - 1)).count_ones() + Int(has_bit(mask, k)) by {
-    cases k
-  }
+    == (mask & ((u64(1) << k) - 1)).count_ones() + Int(has_bit(mask, k))
 }
 
 proof fn byte_is_checked(classes: Classes, number: Size, k: Int) {
@@ -98,7 +95,6 @@ proof fn windows_are_checked(classes: Classes, text: [u8], from: Int, window_cou
   require every number in 0..window_count { classes.wrong_bytes(number) & middle == 0 }
   claim every at in from..from + window_count * stride { is_in_place(text, at) } by {
     number = (at - from) / stride
-    prove classes.describe(number, text, from + number * stride - 4)
     byte_is_checked(classes, number, (at - from) % stride + 4)
   }
 }
@@ -113,14 +109,7 @@ proof fn commas_follow_lines(text: [u8], from: Int, to: Int) {
   spec is_between_lines = to == from or is_after_comma(text, from, to)
   claim lines_in(text, from, to) == commas_in(text, from - 1, to) + Int(not is_between_lines)
 
-  if to > from {
-    commas_follow_lines(text, from, to - 1)
-    prove is_in_place(text, from - 1) and is_in_place(text, to - 1)
-    prove if to - 2 >= from - 1 { is_in_place(text, to - 2) }
-    prove if to - 3 >= from - 1 { is_in_place(text, to - 3) }
-    prove if to - 4 >= from - 1 { is_in_place(text, to - 4) }
-    prove if to - 5 >= from - 1 { is_in_place(text, to - 5) }
-  }
+  if to > from { commas_follow_lines(text, from, to - 1) }
 }
 
 spec fn is_after_comma(text: [u8], from: Int, to: Int) -> Bool {
@@ -144,14 +133,6 @@ proof fn each_line_has_a_comma(text: [u8], from: Int, to: Int, last_comma: Int, 
     every at in last_comma..end - 1 { text[at] != '\n' }
   claim lines_in(text, from, end) == commas_in(text, from - 1, to)
   claim every start in from..end { not begins_line(text, start) or has_kind(text, start) }
-
-  prove every at in max(last_comma + 1, from - 1)..to + 1 {
-    commas_in(text, from - 1, at) == commas_in(text, from - 1, last_comma + 1)
-  }
-
-  prove every at in last_comma + 1..end + 1 {
-    lines_in(text, from, at) == lines_in(text, from, last_comma + 1)
-  }
 
   if last_comma >= from { commas_follow_lines(text, from, last_comma + 1) }
 }

@@ -19,10 +19,7 @@ pub proof fn joined_are_allowed(memory: Memory, first: [Access], second: [Access
 
   if second.last() is some(last) {
     others = second[..second.size - 1]
-    prefix_is_allowed(memory.after_all(first), second, others.size)
     joined_are_allowed(memory, first, others)
-    one_more_is_allowed(memory, first + others, last)
-    prove first + second == first + others + [last]
   }
 }
 
@@ -31,11 +28,7 @@ pub proof fn hits_move_nothing(memory: Memory, accesses: [Access], from: Int, to
   require every at in from..to { not accesses[at].is_fault }
   claim memory.after_all(accesses[..to]).pages == memory.after_all(accesses[..from]).pages
 
-  if from < to {
-    hits_move_nothing(memory, accesses, from, to - 1)
-    prove memory.after_all(accesses[..to])
-      == memory.after_all(accesses[..to - 1]).after(accesses[to - 1])
-  }
+  if from < to { hits_move_nothing(memory, accesses, from, to - 1) }
 }
 
 // A frame's last use is the last of the accesses that went to it, if any did.
@@ -53,8 +46,5 @@ pub proof fn last_uses_follow(memory: Memory, accesses: [Access]) {
       or time > memory.clock and accesses[time - memory.clock - 1].frame == frame
   }
 
-  if accesses.size > 0 {
-    prefix_is_allowed(memory, accesses, accesses.size - 1)
-    last_uses_follow(memory, accesses[..accesses.size - 1])
-  }
+  if accesses.size > 0 { last_uses_follow(memory, accesses[..accesses.size - 1]) }
 }

@@ -37,30 +37,6 @@ spec fn has_starts(
   }
 }
 
-proof fn one_more_has_starts(
-  layout: Layout,
-  run: [Page],
-  before: Scratch,
-  after: Scratch,
-  count: Size,
-) {
-  spec size = layout.start_count()
-
-  require count < run_size, before.fits(layout), after.fits(layout)
-  require has_starts(layout, run, before.faults, count, before.starts)
-  require every number in 0..count { after.faults[number] == before.faults[number] }
-  require every i in 0..count * size { after.starts[i] == before.starts[i] }
-  require after.faults[count].at < run.size
-  require layout.are_starts(
-    run[after.faults[count].at],
-    after.starts[count * size..count * size + size],
-  )
-
-  claim has_starts(layout, run, after.faults, count + 1, after.starts)
-
-  prove every number in 0..count { number * size + size <= count * size }
-}
-
 // Each access's code is zero if its page isn't in memory, and otherwise leads to its frame.
 spec fn are_codes(plain: Memory, run: [Page], codes: [u64; run_size]) -> Bool {
   run.size <= run_size and every at, page in run {
@@ -71,12 +47,6 @@ spec fn are_codes(plain: Memory, run: [Page], codes: [u64; run_size]) -> Bool {
         and plain.holds(plain.layout.frame_of(page, Int(codes[at]) - 1), page)
     }
   }
-}
-
-proof fn table_gives_codes(table: PageTable, plain: Memory, run: [Page], codes: [u64; run_size]) {
-  require table.is_table_of(plain), run.size <= run_size
-  require every at, page in run { codes[at] == (table.choice_of(page) else -1) + 1 }
-  claim are_codes(plain, run, codes)
 }
 
 spec fn are_translated(
@@ -206,8 +176,6 @@ proof fn fault_extends_plan(
     fault_count + 1,
   )
   claim plain.after_all(placed + [fault]) == plain.after_all(placed).after(fault)
-
-  rules.one_more_is_allowed(plain, placed, fault)
 }
 
 proof fn plan_has_fault(
@@ -241,11 +209,6 @@ proof fn hits_are_recorded(
   require every at in from..to { not placed[at].is_fault }
   require paging.records(earlier + placed[..from]), earlier.size + to <= paging.is_fault.size
   claim paging.records(earlier + placed[..to])
-
-  prove every at in from..to { not placed[at].evicts }
-
-  hits_need_no_record(paging, earlier + placed[..from], placed[from..to])
-  prove earlier + placed[..to] == earlier + placed[..from] + placed[from..to]
 }
 
 // Each stamp that has changed is the time of one of the accesses to its frame.
@@ -284,12 +247,10 @@ proof fn unused_victim_is_least_recent<S: Stamp>(
   claim plain.after_all(placed).is_least_recent(page, victim)
 
   rules.last_uses_follow(plain, placed)
-  times = plain.after_all(placed).last_uses
-  prove times[victim] == plain.last_uses[victim]
+
+  // The victim's time is the one that it had as the run began, in both memories.
+  prove plain.after_all(placed).last_uses[victim] == plain.last_uses[victim]
     and memory.time_at(victim) == before.time_at(victim)
-  prove every frame, time in times {
-    if memory.time_at(victim) <= memory.time_at(frame) { times[victim] <= time }
-  }
 }
 
 proof fn stamps_are_in_order<S: Stamp>(
@@ -305,11 +266,4 @@ proof fn stamps_are_in_order<S: Stamp>(
   claim memory.is_ordered_as(plain.after_all(placed))
 
   rules.last_uses_follow(plain, placed)
-  prove every frame, time in plain.after_all(placed).last_uses {
-    if time > plain.clock {
-      memory.time_at(frame) - now == time - plain.clock - 1
-    } else {
-      time == plain.last_uses[frame] and memory.time_at(frame) == before.time_at(frame)
-    }
-  }
 }

@@ -28,9 +28,6 @@ proof fn leaf_has_the_cell(owners: [u64], cell_count: Size, key: u64) {
   claim key & u64(cell_count - 1) == key % cell_count
   claim key % cell_count == key / leaf_size % owners.size * leaf_size + key % leaf_size
   claim owners[key % cell_count / leaf_size] == owner_at(owners, key)
-
-  run = key / leaf_size
-  prove key == run / owners.size * cell_count + (run % owners.size * leaf_size + key % leaf_size)
 }
 
 proof fn owned_keys_have_their_own_cells(owners: [u64], cell_count: Size, key: u64) {
@@ -38,9 +35,6 @@ proof fn owned_keys_have_their_own_cells(owners: [u64], cell_count: Size, key: u
   claim owners[key % cell_count / leaf_size] != 0 by { leaf_has_the_cell(owners, cell_count, key) }
   claim every other: u64 {
     if is_owned(owners, other) and other % cell_count == key % cell_count { other == key }
-  } by {
-    leaf_has_the_cell(owners, cell_count, key)
-    leaf_has_the_cell(owners, cell_count, other)
   }
 }
 
@@ -56,8 +50,6 @@ proof fn owning_a_leaf_changes_no_value<T: Addable>(array: SparseArray<T>, key: 
 
   claim every other: u64 {
     if owner_at(array.owners, other) == 0 { array.cells[other % array.cells.size] == 0 }
-  } by {
-    leaf_has_the_cell(array.owners, array.cells.size, other)
   }
 
   claim is_owned(owners, key) and is_stretch(owners, array.stretch_start, array.stretch_size)

@@ -22,10 +22,6 @@ proof fn lines_make_a_piece(text: [u8], from: Int, to: Int, begin: Int, end: Int
 
   if end == text.size or text[end - 1] == '\n' {
     traces.piece_counts_the_same(:text, text, begin, end)
-    traces.no_line_means_no_access(text, from, begin)
-    traces.no_line_means_no_access(text, to, end)
-    traces.counts_add_up(:text, text, from, begin, to)
-    traces.counts_add_up(:text, text, begin, to, end)
   }
 }
 
@@ -35,10 +31,6 @@ proof fn first_batches_add_up(file: TraceFile, trace: [u8], count: Size) {
 
   if count > 0 {
     first_batches_add_up(file, trace, count - 1)
-    prove range_list(0, count) == range_list(0, count - 1) + [count - 1]
-    prove range_list(0, count).sum(number => file.accesses_of_batch(trace, number))
-      == range_list(0, count - 1).sum(number => file.accesses_of_batch(trace, number))
-        + file.accesses_of_batch(trace, count - 1)
     traces.counts_add_up(file.format, trace, 0, file.start_of(count - 1), file.start_of(count))
   }
 }

@@ -25,23 +25,6 @@ pub proof fn piece_counts_the_same(format: Format, trace: [u8], from: Int, to: I
 
   spec piece = trace[from..to]
   claim accesses_in(format, piece, 0, piece.size) == accesses_in(format, trace, from, to)
-
-  prove every at in 0..piece.size {
-    begins_access(format, piece, at) == begins_access(format, trace, from + at)
-  } by {
-    if format is :text { line_is_the_same(trace, from, to, at) }
-  }
-
-  prove every at in 0..piece.size + 1 {
-    accesses_in(format, piece, 0, at) == accesses_in(format, trace, from, from + at)
-  }
-}
-
-proof fn line_is_the_same(text: [u8], from: Int, to: Int, at: Int) {
-  require 0 <= from <= from + at < to <= text.size, to == text.size or text[to - 1] == '\n'
-  claim line_at(text[from..to], at) == line_at(text, from + at)
-
-  prove text[from..to][at..].find_or_end('\n') == text[from + at..].find_or_end('\n')
 }
 
 proof fn binary_accesses(trace: [u8], to: Int) {
@@ -65,7 +48,6 @@ proof fn line_has_one_access(text: [u8], at: Int) {
     == accesses_in(:text, text, 0, at) + Int(is_access(line_at(text, at)))
 
   no_line_means_no_access(text, at + 1, next)
-  counts_add_up(:text, text, 0, at + 1, next)
 }
 
 proof fn lackey_lines_are_accesses(text: [u8], from: Int, to: Int) {
@@ -78,13 +60,5 @@ proof fn lackey_lines_are_accesses(text: [u8], from: Int, to: Int) {
   claim accesses_in(:text, text, 0, to)
     == accesses_in(:text, text, 0, from) + lackey.lines_in(text, from, to)
 
-  if from < to {
-    lackey_lines_are_accesses(text, from, to - 1)
-    if lackey.begins_line(text, to - 1) { kind_is_no_comment(line_at(text, to - 1)) }
-  }
-}
-
-proof fn kind_is_no_comment(line: [u8]) {
-  require line.size >= 2, line[0] == 'I' or line[0] == ' ' and line[1] is 'L' | 'M' | 'S'
-  claim is_access(line)
+  if from < to { lackey_lines_are_accesses(text, from, to - 1) }
 }

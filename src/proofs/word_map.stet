@@ -33,53 +33,6 @@ spec fn is_place_for<T: Addable>(slots: [Slot<T>], key: u64, at: Int) -> Bool {
     }
 }
 
-proof fn search_is_complete<T: Addable>(slots: [Slot<T>], key: u64, at: Int) {
-  require has_unique_keys(slots), are_reachable(slots), is_place_for(slots, key, at)
-  claim slots[at].word == word_in(slots, key)
-  claim every i in 0..slots.size {
-    if slots[i].word != 0 and slots[i].key == key { i == at }
-  }
-}
-
-proof fn storing_keeps_the_rest<T: Addable>(slots: [Slot<T>], at: Int, slot: Slot<T>) {
-  require has_unique_keys(slots),
-    are_reachable(slots),
-    is_place_for(slots, slot.key, at),
-    slot.word != 0
-
-  spec after = slots.with_item_at(at, slot)
-  claim has_unique_keys(after) and are_reachable(after)
-  claim every key: u64 {
-    word_in(after, key) == if key == slot.key { slot.word } else { word_in(slots, key) }
-  }
-
-  search_is_complete(slots, slot.key, at)
-}
-
-proof fn one_more_slot<T: Addable>(slots: [Slot<T>], done: Int) {
-  require has_unique_keys(slots), 0 <= done < slots.size
-  claim every key: u64 {
-    word_in(slots[..done + 1], key)
-      == if slots[done].word != 0 and key == slots[done].key {
-        slots[done].word
-      } else {
-        word_in(slots[..done], key)
-      }
-  }
-}
-
-spec fn have_same_keys<T: Addable>(a: [Slot<T>], b: [Slot<T>]) -> Bool {
-  a.size == b.size and every i in 0..a.size {
-    a[i].key == b[i].key and (a[i].word == 0) == (b[i].word == 0)
-  }
-}
-
-proof fn only_keys_matter<T: Addable>(before: [Slot<T>], after: [Slot<T>]) {
-  require has_unique_keys(before), are_reachable(before), have_same_keys(after, before)
-  claim has_unique_keys(after) and are_reachable(after)
-  claim every key: u64 { (word_in(after, key) == 0) == (word_in(before, key) == 0) }
-}
-
 spec fn emptied<T: Addable>(slots: [Slot<T>], gap: Int) -> [Slot<T>] {
   require 0 <= gap < slots.size
 
@@ -111,10 +64,6 @@ proof fn moving_keeps_words<T: Addable>(slots: [Slot<T>], gap: Int, at: Int) {
   spec after = emptied(slots.with_item_at(gap, slots[at]), at)
   claim has_unique_keys(after)
   claim every key: u64 { word_in(after, key) == word_in(emptied(slots, gap), key) }
-
-  prove every i in 0..slots.size {
-    after[i] == emptied(slots, gap)[if i == gap { at } else if i == at { gap } else { i }]
-  }
 }
 
 proof fn moving_keeps_closing<T: Addable>(slots: [Slot<T>], gap: Int, at: Int) {
@@ -128,12 +77,4 @@ proof fn moving_keeps_closing<T: Addable>(slots: [Slot<T>], gap: Int, at: Int) {
     at,
     if at + 1 == slots.size { 0 } else { at + 1 },
   )
-}
-
-proof fn closed_gap_hides_nothing<T: Addable>(slots: [Slot<T>], gap: Int, at: Int) {
-  require 0 <= gap < slots.size,
-    0 <= at < slots.size,
-    is_closing(slots, gap, at),
-    slots[at].word == 0
-  claim are_reachable(emptied(slots, gap))
 }
