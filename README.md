@@ -69,16 +69,35 @@ Text in other forms than Lackey's runs at about 80 million accesses a second. Pa
 
 ## What's checked
 
-Proved:
-- A choice number that's packed into a word reads back the same, and leaves the others in that word alone. The vector code that reads many at once is only tested.
-- When a page is sent to overflow, it gets a free frame, and its choice number is in a candidate with the most free frames. Finding its candidates, and deciding to send it there, are only tested.
-- No bytes can crash the trace decoder. Cutting a file into pieces for it is only tested.
+The claims are about calls that return. Apart from the decoder, it's only tested that the program doesn't crash or hang.
 
-Only tested, though they were proved before the program was tuned, and are still stated as claims in `src/iceberg.stet`:
-- A newcomer goes into exactly the frame that its address and choice number name. Every other page stays where it is, unless it's reported as evicted.
-- Overflow is used only when the main bucket is full.
-- A page is evicted only when every permitted frame for the newcomer is occupied.
+### Proved
 
-Also only tested: the page table, the buffer, which page is evicted, and the conventional machine, against a slow, plain model at every access. Whole runs are compared with a plain version, which covers the batches, the accesses that are left out and the work on several cores. Long runs are compared with the counts from before tuning, and `slow/long_clock.sh` does that for 4.5 billion accesses. The report, the addresses that the decoder reads, the synthetic traces, and how evenly the hashes spread are tested too.
+These hold for every access that the hashed memory is given, whether it goes in a run or by itself, for any layout and trace. `src/rules.stet` states them for a plain memory, and the claims on `Hashed` say that the real one follows it.
+- A page's address and choice number identify its exact frame. The page table has a choice number for just the pages that are in memory, and each translation leads to the frame that holds its page.
+- An access faults exactly when its page isn't in memory. No page is ever in two frames, or leaves memory without being counted as evicted.
+- Overflow is used only when the main bucket is full, and it goes to an emptiest candidate.
+- A page is evicted only when every permitted frame for the newcomer is occupied, and it's the least recently used page in those frames.
+- Setting or removing one page's choice number changes no other's, and the page table gives back what was set, to the vector code too.
 
-Most translations aren't checked against their frames as the program runs.
+The permitted frames are those that `Layout.frame_of` names, and the vector hashes are proved to name the same ones. How evenly they spread is only tested, as is which frame wins a tie.
+
+Of reading a trace:
+- A batch counts each access in its part of the trace once, including those that it leaves out of a burst. An access is 8 bytes, or a line that isn't blank or a comment.
+- A file's batches cover all of it without overlapping, wherever its lines are cut, if it doesn't change meanwhile. Each batch of a stream ends between two accesses, and the last ends with the stream.
+- Each machine adds up the accesses of the batches that it's given, and the faults and evictions that its memory recorded for them. It's never given a batch that was found to be damaged.
+- No bytes can crash the trace decoder. The code that reads the pieces for it isn't covered.
+
+### Checked on every run
+
+No proof follows the batches from core to core. Before it reports, the program checks that every batch has been through all of the stages, and that both machines have counted as many accesses as were decoded. If not, it panics, with exit code 101.
+
+### Only tested
+
+- That the accesses which are left out of a burst would all have hit, and would have changed no count. The rules above are proved of the accesses that are kept.
+- That the batches reach each stage in order, so that a trace always gives the same report, and that the first damage is found and reported. A simulation runs the cores in many orders, with a failing disk.
+- The translation buffer, and so the misses, and when an entry leaves it.
+- The conventional memory.
+- The addresses that the decoder reads, the access at which the first eviction is reported, the report's text and the synthetic traces.
+
+Both machines are compared with a slow, plain model at every access, and whole runs with a plain version. Long runs are compared with the counts from before tuning, and `slow/long_clock.sh` does that for 4.5 billion accesses. Memories of more than 2^31 frames are too large to test, so their 64-bit stamps are only run on small ones. `stet prove` lists one assumption, that reading such a stamp (`u64.time`) returns. It does for any stamp below 2^56, and they're proved to stay below 2^38.
