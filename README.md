@@ -69,7 +69,7 @@ Text in other forms than Lackey's runs at about 80 million accesses a second. Pa
 
 ## What's checked
 
-The claims are about calls that return. Apart from the decoder, it's only tested that the program doesn't crash or hang.
+The claims are about calls that return. That the program doesn't hang is only tested, and so is that it doesn't crash outside the decoder.
 
 ### Proved
 

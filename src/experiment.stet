@@ -97,7 +97,19 @@ pub fn Stage.replay(edit self, edit batch: Batch) {
   // Every stage gets the same accesses, and a meter counts each of them once.
   claim batch.excerpt == old batch.excerpt
   claim if (old self).counts() is some(before) {
-    @counts() is some(after) and after.accesses == before.accesses + batch.excerpt.access_count
+    @counts() is some(after)
+      and after.accesses == before.accesses + batch.excerpt.access_count
+      and after.faults == before.faults + (old batch).paging.is_fault.count(is_fault => is_fault)
+      and after.evictions == before.evictions + (old batch).paging.evictions
+  }
+
+  // The hashed memory takes each page of the batch, and leaves its record for the meter.
+  claim if old @part is :hashed(before) {
+    pages = batch.excerpt.pages
+    @part is :hashed(after)
+      and after.history.size == before.history.size + pages.size
+      and (every at, access in after.latest(pages.size) { access.page == pages[at] })
+      and batch.paging.records(after.latest(pages.size))
   }
 
   match edit @part {
