@@ -1,5 +1,7 @@
 // These tests run the real main on a simulated machine.
-import server/scenarios { CommandResult, run_command }
+import sim
+import tasks
+import server/scenarios { CommandResult, run_command, write_file }
 import ./layout { Layout }
 
 // Pages 0, 1, 0, 2, 0, 1, 4 and 2, which machine.tests works through by hand.
@@ -110,5 +112,35 @@ test "a report in JSON, in which hashing evicts while there are free frames" wit
   with_tool(() => {
     expect run_command("{command} --json", input) == CommandResult { stdout }
     expect run_command(command, input).stdout.contains("first eviction     25.000%             -\n")
+  })
+}
+
+// A binary trace that stays on one page.
+fn accesses_to(page: u64, count: Size) -> List<u8> { (page * 4096).le_bytes().repeat(count) }
+
+const replay_binary = "replay trace --format binary --json --memory 1M"
+
+// Replays a file that's rewritten just before one of the program's file operations. Returns none if
+// there aren't that many.
+fn replay_changing(before: [u8], after: [u8], operation: Size) -> CommandResult? {
+  write_file("trace", before)
+  (outcome, change) = sim.pause_at_file_operation(
+    operation,
+    1m,
+    () => run_command(replay_binary),
+    _ => {
+      _ = tasks.sleep(1s)
+      write_file("trace", after)
+    },
+  )
+
+  if change is none { none } else { outcome }
+}
+
+test "a trace that's overwritten isn't mixed with the new one" with scenarios {
+  operation = each(1..=20)
+  with_tool(() => {
+    outcome = replay_changing(accesses_to(1, 40_000), accesses_to(2, 40_000), operation) else return
+    expect not outcome.stdout.contains(`"faults":2`)
   })
 }
