@@ -144,3 +144,29 @@ test "a trace that's overwritten isn't mixed with the new one" with scenarios {
     expect not outcome.stdout.contains(`"faults":2`)
   })
 }
+
+fn replay_unchanged(trace: [u8]) -> CommandResult {
+  write_file("trace", trace)
+  run_command(replay_binary)
+}
+
+// The shorter trace is read as a stream, and the longer one in pieces.
+test "however and whenever a file changes, a report is of one version of it" with scenarios {
+  count = each(2000, 20_000)
+  (kept, added) = (each(0, count / 2, count), each(0, count / 2, 2 * count))
+  before = accesses_to(1, count)
+  after = accesses_to(1, kept) + accesses_to(2, added)
+  with_tool(() => {
+    // A file is only read up to the size that it had when it was opened.
+    reports =
+      [before[..], after[..], after.first_items(before.size)].map(trace => replay_unchanged(trace))
+    var operation = 1
+    while replay_changing(before, after, operation) is some(outcome) {
+      is_refused = outcome.exit_code == 2 and outcome.stdout == ""
+      expect reports.has(outcome) or kept < count and is_refused
+      operation += 1
+    }
+
+    expect operation > 5
+  })
+}
