@@ -98,14 +98,24 @@ pub fn replay<S: Stamp>(
 ) -> Results {
   file = trace_reader.open_regular(path)
     else return replay_stream<S>(() => io.reader_or_stdin(path), format, setup)
-
-  // Files in /proc and /sys don't give their true size, but always a small one.
-  if file.size() <= piece_bytes { return replay_stream<S>(() => file.reader(), format, setup) }
   replay_file<S>(TraceFile(file, format, piece_bytes), setup)
 }
 
-// Every core can read its own part of a file.
+// A file that was written to meanwhile may have been read as a mixture of two traces, or may only
+// have grown. Replaying it again tells which, at no cost to a file that's left alone.
 fn replay_file<S: Stamp>(file: TraceFile, setup: Setup) -> Results {
+  results = replay_once<S>(file, setup)
+  if file.has_changed() and replay_once<S>(file, setup) != results { fail file.error(:changed) }
+  results
+}
+
+// Every core can read its own part of a file.
+fn replay_once<S: Stamp>(file: TraceFile, setup: Setup) -> Results {
+  // Files in /proc and /sys don't give their true size, but always a small one.
+  if file.is_one_piece() {
+    return replay_stream<S>(() => file.reader(), file.format, setup)
+  }
+
   with Board = Queues(file.batch_count()) {
     cores.each(cores.count().clamp(stage_count, max_cores), core => {
       var scratch = trace_reader.Scratch {}

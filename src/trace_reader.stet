@@ -1,5 +1,6 @@
 // Reads a trace of any length, a batch at a time.
 import io
+import system { FsError }
 import ./experiment { Batch, Setup }
 import ./traces { Damage, Format, accesses_in, block_bytes, ends_in_long_line, is_boundary }
 
@@ -81,7 +82,13 @@ pub fn read_next(
 
 // A regular file, whose batches can be read in any order. It's read in pieces that fit in the
 // host's cache. A line belongs to the piece that it begins in.
-pub type TraceFile { file: io.File, size: Size, format: Format, piece_bytes: Size }
+pub type TraceFile {
+  file: io.File,
+  opened: io.Stat,
+  size: Size,
+  pub readonly format: Format,
+  piece_bytes: Size,
+}
   // No piece is larger than a list can be, or splits a binary address.
   claim 0 < @piece_bytes <= 1 << 48 and @piece_bytes % 8 == 0
 
@@ -100,8 +107,20 @@ pub fn open_regular(path: Path?) -> io.File? {
 pub fn TraceFile.new(take file: io.File, format: Format, piece_bytes: Size) -> TraceFile {
   require 0 < piece_bytes <= 1 << 48, piece_bytes % 8 == 0
 
-  size = file.size()
-  TraceFile { file, size, format, piece_bytes }
+  opened = file.stat()
+  TraceFile { file, opened, size: opened.size, format, piece_bytes }
+}
+
+// Whether it has been written to since it was opened, to judge by its size and time.
+pub fn TraceFile.has_changed(self) -> Bool { @file.stat() != @opened }
+
+pub fn TraceFile.error(self, reason: FsError) -> io.Error { @file.error(reason) }
+
+pub fn TraceFile.is_one_piece(self) -> Bool { @size <= @piece_bytes }
+
+// Reads it in order, up to the size that it had when it was opened. One in /proc gives that as 0.
+pub fn TraceFile.reader(self) -> io.Reader {
+  if @size == 0 { @file.reader() } else { @file.reader(max_bytes: @size) }
 }
 
 // Text takes more bytes for each access, and tends to repeat its pages.
