@@ -15,7 +15,15 @@ expect_quick() {
   [ "$taken" -le $((8 * usual)) ]
 }
 
-"$PROGRAM" generate --pages 4503599627370496 --accesses 400000 --format binary > trace
-usual=$(cost)
-expect_quick --pages-per-entry 4096
-expect_quick --entries 8192 --ways 4096
+# Nearly every access misses and evicts. In the second trace, each eviction also blanks an entry.
+for pages in 10000000 4503599627370496; do
+  "$PROGRAM" generate --pages $pages --accesses 400000 --format binary > trace
+  usual=$(cost)
+  for size in 1 4 16 64 256 1024 4096; do
+    expect_quick --pages-per-entry $size
+    for sets in 1 2 3; do
+      expect_quick --ways $size --entries $((sets * size))
+    done
+  done
+  expect_quick --pages-per-entry 4096 --ways 65536 --entries 16777216
+done
