@@ -18,6 +18,7 @@ pub type PageTable {
   entry_shift: Shift,
   word_shift: Shift,
   words: SparseArray<u64>,
+  page_counts: SparseArray<u16>,  // how many pages each entry maps, if it takes several words
 }
   claim @word_shift <= 6 and @width << @word_shift <= 64
 
@@ -68,13 +69,17 @@ pub fn PageTable.new(
     entry_shift: floor_log2(pages_per_entry),
     word_shift,
     words: SparseArray((2 * frame_count) >> word_shift),
+    page_counts: SparseArray(2 * frame_count / pages_per_entry),
   }
 }
 
 // The number of the entry that covers a page.
 pub fn PageTable.entry_of(self, page: Page) -> u64 { page >> @entry_shift }
 
-pub inline fn PageTable.prefetch(self, page: Page) { @words.prefetch(page >> @word_shift) }
+pub inline fn PageTable.prefetch(self, page: Page) {
+  @words.prefetch(page >> @word_shift)
+  if @has_wide_entries() { @page_counts.prefetch(@entry_of(page)) }
+}
 
 pub inline fn PageTable.get(self, page: Page) -> Size? {
   claim result == @choice_of(page)
@@ -99,9 +104,18 @@ pub inline fn PageTable.remove(edit self, page: Page) -> Bool {
 inline fn PageTable.change(edit self, page: Page, choice: Size?) -> u64 {
   claim @is_same_but_for(old self, page, choice)
 
+  if @has_wide_entries() {
+    added = Int(choice is not none) - Int(@get(page) is not none)
+    add_pages(edit @page_counts, @entry_of(page), added)
+  }
+
   field = @field(page)
   proof if (choice else 0) + 1 < 1 << @width { neighbors_are_apart(self, page, choice) }
   @words.update(page >> @word_shift, word => field.set(word, choice))
+}
+
+fn add_pages(edit page_counts: SparseArray<u16>, entry: u64, added: Int) {
+  _ = page_counts.update(entry, count => u16(Int(count) + added))
 }
 
 // Reads each page's choice number plus one, or zero if it isn't in memory.
@@ -119,13 +133,10 @@ pub inline fn PageTable.get_codes(self, pages: [Page], edit codes: [u64]) {
 
 // Whether none of an entry's pages is in memory.
 fn PageTable.is_blank(self, entry: u64) -> Bool {
-  words_per_entry = u64(1) << (@entry_shift - @word_shift)
-  for offset in 0..words_per_entry {
-    if @words.get(entry * words_per_entry + offset) != 0 { return false }
-  }
-
-  true
+  if @has_wide_entries() { @page_counts.get(entry) == 0 } else { @words.get(entry) == 0 }
 }
+
+inline fn PageTable.has_wide_entries(self) -> Bool { @entry_shift > @word_shift }
 
 fn PageTable.field(self, page: Page) -> Field {
   claim result.width == @width and result.start == page % (1 << @word_shift) * @width

@@ -33,3 +33,9 @@ test "it agrees with a plain map" (changes: List<(u8, u32?)>) {
     expect pages.is_blank(pages.entry_of(page)) != entries.has(page / u64(pages_per_entry))
   }
 }
+
+test "the widest entry is blank only once its last page has gone" {
+  var pages = PageTable(104, 4096, 64)
+  for page in u64(0)..=4096 { pages.set(page, 0) }
+  for page in u64(0)..4096 { expect pages.remove(page) == (page == 4095) }
+}
