@@ -61,7 +61,7 @@ Traces are streamed, so they can be of any length. Name a file if you can, since
 | The same, but zipf | `--memory 4G` | 0.15 s | 30 MB |
 | The same zipf trace | `--memory 4G --ways 1024` | 0.16 s | 37 MB |
 
-Text in other forms than Lackey's runs at about 80 million accesses a second. Pages that are scattered over the address space, or a scan that's far longer than memory, run at 8 to 40 million. Buffers of 4, 8 or 16 ways are quickest, along with large fully associative ones, and other sets are searched way by way. Each simulated frame takes about 14 bytes if the pages lie in long runs, so `--memory 64G` took 230 MB, and up to about 200 if they're scattered.
+Text in other forms than Lackey's runs at about 80 million accesses a second. Pages that are scattered over the address space, or a scan that's far longer than memory, run at 8 to 40 million. Buffers of 4, 8 or 16 ways are quickest, along with large fully associative ones, and others take up to a few times as long. A fault takes time in proportion to the number of choices. Each simulated frame takes about 14 bytes if the pages lie in long runs, so `--memory 64G` took 230 MB, and up to about 250 if they're scattered.
 
 ## How it works
 

@@ -7,6 +7,7 @@ import ./page_table { Shift }
 import ./paging { Paging }
 import ./recency { Recency }
 import ./sets { Sets }
+import ./wide_sets { WideSets }
 
 // The limit is far above any processor's, and keeps a mistyped size from filling the host's memory.
 pub type EntryCount = Int where 1 <= it <= 1 << 24
@@ -17,8 +18,11 @@ pub type Buffer {
   was_absent: List<Bool> = [],  // scratch space
 }
 
+// Searching a set that's wider than this takes longer than hashing.
+const max_searched_ways = 64
+
 // A fully associative buffer is too large to search.
-type Entries = in_sets(Sets) | fully_associative(Recency<u32>)
+type Entries = in_sets(Sets) | in_wide_sets(WideSets) | fully_associative(Recency<u32>)
 
 pub fn Buffer.new(
   entries: EntryCount,
@@ -30,10 +34,12 @@ pub fn Buffer.new(
 
   Buffer {
     entry_shift: u64(pages_per_entry).trailing_zeros(),
-    entries: if ways < entries {
+    entries: if ways == entries {
+      :fully_associative(Recency(entries, 2 * frame_count / pages_per_entry))
+    } else if ways <= max_searched_ways {
       :in_sets(Sets(entries / ways, ways))
     } else {
-      :fully_associative(Recency(entries, 2 * frame_count / pages_per_entry))
+      :in_wide_sets(WideSets(entries / ways, ways))
     },
   }
 }
@@ -55,6 +61,7 @@ fn Buffer.touch_all(edit self, pages: [Page], is_fault: [Bool]) -> Size {
   edit was_absent = @was_absent[..pages.size]
   match edit @entries {
     :in_sets(sets) => sets.touch_all(pages, @entry_shift, edit was_absent)
+    :in_wide_sets(sets) => sets.touch_all(pages, @entry_shift, edit was_absent)
     :fully_associative(recent) => recent.touch_all(pages, @entry_shift, edit was_absent)
   }
 
@@ -65,6 +72,7 @@ fn Buffer.touch_all(edit self, pages: [Page], is_fault: [Bool]) -> Size {
 fn Buffer.invalidate(edit self, entry: u64) {
   match edit @entries {
     :in_sets(sets) => sets.remove(entry)
+    :in_wide_sets(sets) => sets.remove(entry)
     :fully_associative(recent) => recent.remove(entry)
   }
 }

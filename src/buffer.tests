@@ -1,3 +1,5 @@
+import random
+
 // Returns an h for each hit, and a dot for each miss.
 fn Buffer.hits(edit self, entries: [u64]) -> Text {
   var marks = ""
@@ -34,4 +36,24 @@ test "a free way matches no entry" {
   expect buffer.hits([entry, entry]) == ".h"
   buffer.invalidate(entry)
   expect buffer.hits([entry, entry]) == ".h"
+}
+
+test "sets agree with plain lists, on either side of the widest that's searched" (seed: u64) {
+  (set_count, ways) = (each(2, 3), each(max_searched_ways, max_searched_ways + 1))
+  var rng = random.new(seed), buffer = Buffer(set_count * ways, ways, 1, 64)
+  var plain = List.filled(set_count, List<u64>())
+  for _ in 0..2000 {
+    entry = u64(rng.below(2 * set_count * ways)) -% 3
+    edit set = plain[entry % u64(set_count)]
+    mark = if set.has(entry) { "h" } else { "." }
+    set.retain(other => other != entry)
+    if rng.below(8) == 0 {
+      buffer.invalidate(entry)
+      continue
+    }
+
+    expect buffer.hits([entry]) == mark
+    set.push(entry)
+    if set.size > ways { _ = set.remove(0) }
+  }
 }
