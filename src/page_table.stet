@@ -18,7 +18,7 @@ pub type PageTable {
   entry_shift: Shift,
   word_shift: Shift,
   words: SparseArray<u64>,
-  page_counts: SparseArray<u16>,  // how many pages each entry maps, if it takes several words
+  page_counts: SparseArray<u16>,  // how many pages each entry maps, if entries are wide
 }
   claim @word_shift <= 6 and @width << @word_shift <= 64
 
@@ -133,10 +133,17 @@ pub inline fn PageTable.get_codes(self, pages: [Page], edit codes: [u64]) {
 
 // Whether none of an entry's pages is in memory.
 fn PageTable.is_blank(self, entry: u64) -> Bool {
-  if @has_wide_entries() { @page_counts.get(entry) == 0 } else { @words.get(entry) == 0 }
+  if @has_wide_entries() { return @page_counts.get(entry) == 0 }
+  words_per_entry = u64(1) << (@entry_shift - @word_shift)
+  for offset in 0..words_per_entry {
+    if @words.get(entry * words_per_entry + offset) != 0 { return false }
+  }
+
+  true
 }
 
-inline fn PageTable.has_wide_entries(self) -> Bool { @entry_shift > @word_shift }
+// Reading up to four words at an eviction is quicker than keeping a count.
+inline fn PageTable.has_wide_entries(self) -> Bool { @entry_shift > @word_shift + 2 }
 
 fn PageTable.field(self, page: Page) -> Field {
   claim result.width == @width and result.start == page % (1 << @word_shift) * @width
