@@ -50,7 +50,7 @@ done
 
 A text trace has a hexadecimal address on each line, with or without `0x`. A kind (`I`, `L`, `S`, `M`, `R` or `W`) may come before it, and `,SIZE` after it. Blank lines, and those that begin with `#`, `==` or `--`, are skipped. With `--format binary`, each address is 8 little-endian bytes.
 
-The exit code is 1 for a damaged trace, and 2 for a wrong option or a trace that can't be read.
+The exit code is 1 for a damaged trace, and 2 for a wrong option, or a trace that can't be read or is overwritten during its replay. If the output can't be written, `replay` exits with 101 and `generate` with 2.
 
 Traces are streamed, so they can be of any length. Name a file if you can, since all cores read one together, and a pipe is read by only one. These times are from four shared cores with AVX-512, and rose by half or more when the host was busy. With only AVX2 they were about 1.6 times as long.
 
@@ -61,11 +61,11 @@ Traces are streamed, so they can be of any length. Name a file if you can, since
 | The same, but zipf | `--memory 4G` | 0.15 s | 30 MB |
 | The same zipf trace | `--memory 4G --ways 1024` | 0.16 s | 37 MB |
 
-Text in other forms than Lackey's runs at about 80 million accesses a second. Pages that are scattered over the address space, or a scan that's far longer than memory, run at 8 to 40 million. Buffers of 4, 8 or 16 ways are quickest, along with large fully associative ones, and others take up to a few times as long. A fault takes time in proportion to the number of choices. Each simulated frame takes about 14 bytes if the pages lie in long runs, so `--memory 64G` took 230 MB, and up to about 250 if they're scattered.
+Text in other forms than Lackey's runs at about 80 million accesses a second. Pages that are scattered over the address space, or a scan that's far longer than memory, run at 8 to 40 million. Buffers of 4, 8 or 16 ways are quickest, along with large fully associative ones, and others take up to a few times as long. A fault takes time in proportion to the number of choices. Each simulated frame takes about 14 bytes if the pages lie in long runs, so `--memory 64G` took 230 MB, and up to about 250 if they're scattered. In sets of more than 64 ways, each entry that's in use takes about 90 bytes on each machine.
 
 ## How it works
 
-`src/pipeline.stet` passes batches of the trace through four stages, each on its own core: the conventional memory, its buffer, the hashed memory and its buffer. The decoder first leaves out accesses that can't change any count (`src/excerpt.stet`). The hashed memory finds every frame from a packed choice number (`src/hashed.stet`), for a run of accesses at a time (`src/runs.stet`). The conventional one only tracks which pages were used most recently (`src/recency.stet`), as does a fully associative buffer.
+`src/pipeline.stet` passes batches of the trace through four stages, each on its own core: the conventional memory, its buffer, the hashed memory and its buffer. Accesses that can't change any count are left out first (`src/excerpt.stet`): in a *burst* of accesses to a few pages, only the first and last to each are kept. The hashed memory finds every frame from a packed choice number (`src/hashed.stet`), for a run of accesses at a time (`src/runs.stet`). The conventional one only tracks which pages were used most recently (`src/recency.stet`), as does a fully associative buffer.
 
 ## What's checked
 
@@ -82,11 +82,12 @@ These hold for every access that the hashed memory is given, whether it goes in 
 
 The permitted frames are those that `Layout.frame_of` names, and the vector hashes are proved to name the same ones. How evenly they spread is only tested, as is which frame wins a tie.
 
-Of reading a trace:
+These hold of reading a trace, if it's accepted and doesn't change meanwhile:
 - A batch counts each access in its part of the trace once, including those that it leaves out of a burst. An access is 8 bytes, or a line that isn't blank or a comment.
-- A file's batches cover all of it without overlapping, wherever its lines are cut, if it doesn't change meanwhile. Each batch of a stream ends between two accesses, and the last ends with the stream.
+- A file's batches cover all of it without overlapping, wherever its lines are cut. Each batch of a stream ends between two accesses, and the last ends with the stream.
 - Each machine adds up the accesses of the batches that it's given, and the faults and evictions that its memory recorded for them. It's never given a batch that was found to be damaged.
-- No bytes can crash the trace decoder. The code that reads the pieces for it isn't covered.
+
+No bytes can crash the decoder, which turns them into addresses. That doesn't cover reading the file, or leaving out accesses.
 
 ### Checked on every run
 
@@ -94,10 +95,13 @@ No proof follows the batches from core to core. Before it reports, the program c
 
 ### Only tested
 
+- That the hashed memory is given the trace's own pages, in the trace's order, and the layout that the options ask for. Only the number of accesses is proved to be right.
+- That a good trace is accepted, and that one which is damaged or overwritten is refused.
 - That the accesses which are left out of a burst would all have hit, and would have changed no count. The rules above are proved of the accesses that are kept.
-- That the batches reach each stage in order, so that a trace always gives the same report, and that the first damage is found and reported. A simulation runs the cores in many orders, with a failing disk.
+- That the batches reach each stage in order, so that a trace always gives the same report, and that the damage that's reported is the first. A simulation runs the cores in many orders, with a failing disk.
 - The translation buffer, and so the misses, and when an entry leaves it.
 - The conventional memory.
-- The addresses that the decoder reads, the access at which the first eviction is reported, the report's text and the synthetic traces.
+- Both figures for the first eviction: its access, and how full memory was.
+- The report's text and the synthetic traces.
 
-Both machines are compared with a slow, plain model at every access, and whole runs with a plain version. Long runs are compared with the counts from before tuning, and `slow/long_clock.sh` does that for 4.5 billion accesses. Memories of more than 2^31 frames are too large to test, so their 64-bit stamps are only run on small ones. `stet prove` lists one assumption, that reading such a stamp (`u64.time`) returns. It does for any stamp below 2^56, and they're proved to stay below 2^38.
+Both machines are compared with a slow, plain model at every access, and whole runs with a plain version. Long runs are compared with the counts from before tuning, and `slow/long_clock.sh` does that for 4.5 billion accesses. `test/buffer_speed.sh` checks that the buffer's shape doesn't multiply a replay's time. A memory of more than 2^31 frames records each use in a 64-bit stamp. It's too large to fill in a test, so `slow/wide_stamps.sh` gives it a short trace, and evictions with such stamps are tested on small memories. `stet prove` lists one assumption, that reading such a stamp (`u64.time`) returns. It does for any stamp below 2^56, and they're proved to stay below 2^38.

@@ -10,7 +10,7 @@
 - `--memory 8193G`, which takes the 64-bit stamps, on a Lackey log. `--memory 16384G` doesn't fit in 24 GB, and exits with 102.
 
 ### Bugs
-Each uses one of these traces, made by `generate --accesses 10000000 --format binary`: `few` with `--pages 1000`, `many` with `--pages 100000000`, and `scattered` with `--pages 4503599627370496`.
+All three are now fixed. Each uses one of these traces, made by `generate --accesses 10000000 --format binary`: `few` with `--pages 1000`, `many` with `--pages 100000000`, and `scattered` with `--pages 4503599627370496`.
 
 1. **A trace that's overwritten during a replay gets a report on a mixture of the two.** Replay `many`, and meanwhile write `few` over it, with `cp`, `dd` or `generate >`. The right answer is an error, or one trace's counts, which have 9,974,114 or 1,000 faults (rule 5 in NOTES.md). It exited with 0, and reported 981,817, 1,504,673 or 2,092,943 faults, depending on the timing.
 2. **Wide entries take minutes.** `replay scattered --pages-per-entry 4096` should take about the 3 s that it does with 8, since the same pages come and go. It took 186 s, and 31 s with 512.
@@ -18,5 +18,6 @@ Each uses one of these traces, made by `generate --accesses 10000000 --format bi
 
 ### For the owner to decide
 - **A text trace that's cut in the middle of its last line usually gets a report.** A Lackey log that ends in ` L 040`, cut from ` L 04031db0,1`, counts a fault for address 0x40. Requiring a final newline would catch that, but would refuse hand-written traces that have none. A pipe whose writer dies between two accesses can't be told from a whole trace either way.
+- **A file that's still being written gets a report on its beginning, with no warning.** That's the rule in NOTES.md, and it lets a running program's log be replayed. Refusing any file that changes would be safer, and simpler.
 - **A fault reads all of the newcomer's permitted frames.** A million faults took 0.3 s with the default 104 choices, 2.7 s with `--candidates 256` and 28 s with `--main-frames 65536`. The spec speaks of a few places for each page. If buckets of thousands matter, each needs its own order of use.
 - **The README's times weren't reached on this host.** Its rows for 0.30 s and 0.15 s took 0.9 s and 0.66 s at best, and scattered pages ran at 3 to 4 million accesses a second, not 8.
