@@ -1,24 +1,27 @@
 # Notes
 
 ## Open questions
-- SPEC.md doesn't say which page is evicted. It's the least recently used one in the newcomer's permitted frames. Should there be other policies?
-- SPEC.md doesn't say what the cost is measured against. It's a conventional machine with as many frames and buffer entries, where any page may use any frame and an entry maps one page.
-- A trace is one address space that never frees a page, so memory only gets fuller. Frees could move the first eviction. Should a trace be able to say them?
+None.
 
 ## Rules that must always hold
 1. A page's address and choice number always identify its exact frame.
 2. Overflow is used only when the page's main bucket is full, and it goes to the emptiest candidate.
-3. A page is evicted only when every permitted frame for the newcomer is occupied.
+3. A page is evicted only when every permitted frame for the newcomer is occupied. For this rule and the last, a freed frame is as free as one that was never used.
 4. Changing one page's choice number never changes those that are packed beside it.
 5. The report counts every access of the trace once, and the same trace and options always give the same report. A damaged trace gets an error and no report.
+6. A free takes out exactly the pages that it names. Every other page keeps its frame and its choice number, even one in overflow whose main bucket gains room.
+7. On each machine, the pages in memory always number the faults, less the evictions and the pages freed.
 
 ## Other rules
+- The page that's evicted is the least recently used one in the newcomer's permitted frames. A trace is one address space.
 - A page takes the first free frame of its bucket. Of several equally empty candidates, it takes the first.
 - A page's candidates are hashed independently, so two may be the same bucket. Two of its choice numbers then name one frame.
 - "Bits per page" includes one code for a page that isn't in memory, on both machines. So 128 choices take 8 bits. "Bits per entry" leaves out the tag and any permissions.
 - An entry covers an aligned run of virtual pages, and a miss loads all of their choice numbers. Its set is its number modulo the number of sets, and a full set replaces its least recently used entry.
-- Memory and the buffer start empty. A page's first access is a fault, and every fault is also a miss, even if the page's entry is buffered for its neighbors.
-- An eviction clears only its own page's part of an entry. An entry that then maps no page leaves the buffer.
+- Memory and the buffer start empty. A page's first access is a fault, as is its first after it's freed, and every fault is also a miss, even if the page's entry is buffered for its neighbors.
+- An eviction or a free clears only its own pages' parts of entries. An entry that then maps no page leaves the buffer, and its way is free.
+- A free is neither an access nor an eviction, and makes no page or entry more recent. One of size 0 frees nothing, and isn't damage. Its `F` is a capital, as the kinds of access are.
+- Churn accesses a new page each time, and only 2^52 pages have an address. So with that pattern, a larger `--accesses` is a wrong option.
 - "Full at first eviction" is the share of frames that were occupied just before it. Percentages are rounded down. A figure that doesn't exist in a run is a dash, and JSON leaves it out.
 - An access counts once, for the page of its first byte, whatever its kind and size.
 - A trace file is read up to the size that it had when it was opened, and one that shrinks while it's read gets an error. If its size or time has changed by the end, it's replayed again, and gets an error unless the counts are the same. So a file that only grows gets a report, in twice the time.
