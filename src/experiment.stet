@@ -79,16 +79,16 @@ pub fn Stage.new<S: Stamp>(setup: Setup, number: Size) -> Stage<S> {
   layout = setup.layout()
   part: Part<S> = match number {
     0 => :conventional(Unrestricted(layout.frame_count()))
-    1 => :meter(setup.meter(1))
+    1 => :meter(setup.meter(1, has_overflow: false))
     2 => :hashed(Hashed(layout, setup.pages_per_entry))
-    else => :meter(setup.meter(setup.pages_per_entry))
+    else => :meter(setup.meter(setup.pages_per_entry, has_overflow: layout.overflow_frames > 0))
   }
 
   Stage { number, part }
 }
 
-fn Setup.meter(self, pages_per_entry: PagesPerEntry) -> Meter {
-  Meter(Buffer(@entries, @ways, pages_per_entry, @layout().frame_count()))
+fn Setup.meter(self, pages_per_entry: PagesPerEntry, has_overflow: Bool) -> Meter {
+  Meter(Buffer(@entries, @ways, pages_per_entry, @layout().frame_count()), has_overflow)
 }
 
 pub fn Stage.replay(edit self, edit batch: Batch) {

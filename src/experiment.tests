@@ -54,7 +54,8 @@ test "with one bucket and no packing, the machines count the same" (addresses: L
   })
 
   experiment.replay(addresses.repeat(3).map(address => u64(address)))
-  expect experiment.results.hashed == experiment.results.conventional
+  expect Counts { ..experiment.results.hashed, peak_overflow: none }
+    == experiment.results.conventional
   expect experiment.results.hashed.accesses == 3 * addresses.size
 }
 

@@ -140,7 +140,12 @@ fn Hashed.replay_one(
   }
 
   admission = @memory.admit(page, now)
-  if admission.evicted is some(victim) { unmap(edit @pages, victim, at, edit paging) }
+  if admission.evicted is some(victim) {
+    unmap(edit @pages, victim, at, edit paging)
+  } else {
+    paging.record_filling(admission.choice >= layout.main_frames)
+  }
+
   @pages.set(page, admission.choice)
   paging.is_fault[at] = true
 

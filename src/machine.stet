@@ -11,6 +11,8 @@ pub data Counts {
   misses: Size = 0,  // including faults
   faults: Size = 0,
   evictions: Size = 0,
+  peak_resident: Size = 0,
+  peak_overflow: Size? = none,  // if the machine has overflow frames
   first_eviction: FirstEviction? = none,
 }
 
@@ -22,15 +24,18 @@ fn Counts.record(edit self, excerpt: Excerpt, paging: Paging, misses: Size) {
     @first_eviction = FirstEviction { access: @accesses + excerpt.access_of(at) + 1, resident }
   }
 
+  @peak_resident = max(@peak_resident, @resident() + paging.resident.peak)
   @accesses += excerpt.access_count
   @misses += misses
   @faults += paging.fault_count()
   @evictions += paging.evictions
 }
 
-pub type Meter { buffer: Buffer, pub readonly counts: Counts }
+pub type Meter { buffer: Buffer, in_overflow: Size = 0, pub readonly counts: Counts }
 
-pub fn Meter.new(take buffer: Buffer) -> Meter { Meter { buffer, counts: Counts {} } }
+pub fn Meter.new(take buffer: Buffer, has_overflow: Bool) -> Meter {
+  Meter { buffer, counts: Counts { peak_overflow: if has_overflow { 0 } else { none } } }
+}
 
 pub fn Meter.replay(edit self, excerpt: Excerpt, paging: Paging) {
   claim @counts.accesses == old @counts.accesses + excerpt.access_count
@@ -39,4 +44,9 @@ pub fn Meter.replay(edit self, excerpt: Excerpt, paging: Paging) {
 
   misses = @buffer.replay(excerpt.pages, paging)
   @counts.record(excerpt, paging, misses)
+  if edit @counts.peak_overflow is some(peak) {
+    peak = max(peak, @in_overflow + paging.overflow.peak)
+  }
+
+  @in_overflow += paging.overflow.change
 }

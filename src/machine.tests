@@ -6,8 +6,8 @@ import ./unrestricted { Unrestricted }
 // A memory with its meter.
 type Machine<M> { memory: M, meter: Meter }
 
-fn meter_for(shape: BufferShape, pages_per_entry: Size) -> Meter {
-  Meter(Buffer(shape.sets * shape.ways, shape.ways, pages_per_entry, 64))
+fn meter_for(shape: BufferShape, pages_per_entry: Size, has_overflow: Bool = false) -> Meter {
+  Meter(Buffer(shape.sets * shape.ways, shape.ways, pages_per_entry, 64), has_overflow)
 }
 
 fn hashed_machine(
@@ -15,7 +15,10 @@ fn hashed_machine(
   shape: BufferShape,
   pages_per_entry: Size,
 ) -> Machine<Hashed<u32>> {
-  Machine { memory: Hashed(layout, pages_per_entry), meter: meter_for(shape, pages_per_entry) }
+  Machine {
+    memory: Hashed(layout, pages_per_entry),
+    meter: meter_for(shape, pages_per_entry, layout.overflow_frames > 0),
+  }
 }
 
 fn lone(page: Page) -> Excerpt {
@@ -63,8 +66,15 @@ test "a short trace, worked by hand" {
   expect access(edit machine, 4) == Event { outcome: :fault, choice: 2, evicted: 2 }
   expect access(edit machine, 2) == Event { outcome: :fault, choice: 0, evicted: 0 }
   first_eviction = FirstEviction { access: 7, resident: 3 }
-  expect machine.meter.counts
-    == Counts { accesses: 8, misses: 6, faults: 5, evictions: 2, first_eviction }
+  expect machine.meter.counts == Counts {
+    accesses: 8,
+    misses: 6,
+    faults: 5,
+    evictions: 2,
+    peak_resident: 3,
+    peak_overflow: 1,
+    first_eviction,
+  }
 }
 
 // A slow, plain machine. It packs nothing, and each buffered entry has its own copy of which pages

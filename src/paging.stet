@@ -7,11 +7,22 @@ import ./rules { Access }
 // The access at `at` evicted the last page that `entry` mapped.
 pub data Blanked { at: Size, entry: u64 }
 
+// How a number of occupied frames has changed since the batch began, and the most that it has
+// risen.
+pub data Level { change: Int = 0, peak: Size = 0 }
+
+pub inline fn Level.add(edit self, frames: Int) {
+  @change += frames
+  @peak = max(@peak, @change)
+}
+
 pub data Paging {
   is_fault: List<Bool> = [],  // for each access
   evictions: Size = 0,
   first_eviction: Size? = none,  // its place in the batch
   blanked: List<Blanked> = [],
+  resident: Level = Level {},
+  overflow: Level = Level {},
 }
 
 // It has the faults and evictions of these accesses, with which the batch begins, and no others.
@@ -54,6 +65,13 @@ pub fn Paging.reset(edit self, access_count: Size) {
   @is_fault.grow_to(access_count, false)
   (@evictions, @first_eviction) = (0, none)
   @blanked.clear()
+  (@resident, @overflow) = (Level {}, Level {})
+}
+
+// A fault has taken a free frame.
+pub inline fn Paging.record_filling(edit self, is_overflow: Bool) {
+  @resident.add(1)
+  @overflow.add(Int(is_overflow))
 }
 
 pub fn Paging.record_eviction(edit self, at: Size) {

@@ -20,8 +20,13 @@ type Machine {
 
 pub fn hashed(layout: Layout, buffer: BufferShape, pages_per_entry: Size, pages: [Page]) -> Counts {
   var machine = Machine(layout.frame_count(), buffer, pages_per_entry)
+  if layout.overflow_frames > 0 { machine.counts.peak_overflow = 0 }
   for page in pages {
     machine.access(page, frames => hashed_frame(layout, frames, page))
+    if edit machine.counts.peak_overflow is some(peak) {
+      overflow = machine.frames[layout.buckets * layout.main_frames..]
+      peak = max(peak, overflow.count(frame => frame.last_used != 0))
+    }
   }
 
   machine.counts
@@ -70,6 +75,7 @@ fn Machine.access(edit self, page: Page, frame_for_newcomer: fn([Frame]) -> Int)
     @frame_of[page] = frame
     @mapped_by_entry.increment(entry)
     @counts.faults += 1
+    @counts.peak_resident = max(@counts.peak_resident, @frame_of.size)
   }
 
   frame = @frame_of.get(page) else panic("the page is in memory")

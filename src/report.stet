@@ -58,6 +58,7 @@ fn Report.settings_table(self) -> Text {
 }
 
 fn Report.results_table(self) -> Text {
+  overflow_frames = @layout.buckets * @layout.overflow_frames
   rows: List<List<Text>> = [
     ["", "hashed", "conventional"],
     @count_row("Bits per page", column => column.bits_per_page),
@@ -73,7 +74,9 @@ fn Report.results_table(self) -> Text {
       "Full at first eviction",
       counts => percent((try counts.first_eviction).resident, @frames),
     ),
+    @row("Full at the peak", counts => percent(counts.peak_resident, @frames)),
     @row("Full at the end", counts => percent(counts.resident(), @frames)),
+    @row("Overflow at its peak", counts => percent(try counts.peak_overflow, overflow_frames)),
   ]
 
   unicode.format_table(rows, [:left, :right, :right])

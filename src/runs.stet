@@ -386,6 +386,8 @@ simd fn Scratch.move_pages<S: Stamp>(
     proof hits_are_recorded(plain, @placed, paging, earlier, after_faults(faults, number), fault.at)
     if fault.evicts {
       unmap(edit table, fault.victim, first + fault.at, edit paging)
+    } else {
+      paging.record_filling(fault.choice >= memory.layout.main_frames)
     }
 
     table.set(run[fault.at], Int(fault.choice))

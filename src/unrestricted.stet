@@ -19,6 +19,8 @@ pub fn Unrestricted.replay(edit self, pages: [Page], edit paging: Paging) {
   free = @frame_count - @resident.size()
   paging.reset(pages.size)
   @resident.touch_all(pages, 0, edit paging.is_fault)
-  paging.evictions = max(paging.fault_count() - free, 0)
+  faults = paging.fault_count()
+  paging.resident.add(min(faults, free))
+  paging.evictions = max(faults - free, 0)
   if paging.evictions > 0 { paging.first_eviction = paging.place_of_fault(free) }
 }

@@ -12,10 +12,13 @@ replay() {
   cat trace | "$PROGRAM" replay --format "$format" --json "$@" | cmp - report
 }
 
+# With no frees, memory is at its fullest at the end.
 expect_counts() {
   counts="\"accesses\":$2,\"misses\":$3,\"faults\":$4,\"evictions\":$5"
+  peaks="\"peak_resident\":$(($4 - $5))"
+  [ "$1" = conventional ] || peaks="$peaks,\"peak_overflow\":[0-9]*"
   first="\"first_eviction\":{\"access\":$6,\"resident\":$7}"
-  grep "\"$1\":{[^{]*{$counts,$first" report
+  grep "\"$1\":{[^{]*{$counts,$peaks,$first" report
 }
 
 replay uniform 300000 3000000 binary
