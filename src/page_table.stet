@@ -5,6 +5,7 @@
 import ./layout { Layout, Page }
 import ./packing { Field, Width }
 import ./rules { Access, Memory }
+import ./span { Span }
 import ./sparse_array { SparseArray }
 
 pub type PagesPerEntry = Int
@@ -129,6 +130,24 @@ pub inline fn PageTable.get_codes(self, pages: [Page], edit codes: [u64]) {
     proof packing.shifting_first_reads_the_same(codes[at], @field(page))
     codes[at] = (codes[at] >> Int(((page & positions) *% width) & 63)) & ((u64(1) << @width) - 1)
   }
+}
+
+// Lists the span's pages that are in memory.
+pub fn PageTable.pages_in(self, span: Span) -> List<Page> {
+  claim every page: Page {
+    result.has(page) == (span.has(page) and @choice_of(page) is not none)
+  }
+
+  var pages = List<Page>()
+  words = Span { first: span.first >> @word_shift, last: span.last >> @word_shift }
+  for word in @words.keys_in(words) {
+    start = word << @word_shift
+    for page in max(span.first, start)..=min(span.last, start + ((u64(1) << @word_shift) - 1)) {
+      if @get(page) is not none { pages.push(page) }
+    }
+  }
+
+  pages
 }
 
 // Whether none of an entry's pages is in memory.

@@ -39,3 +39,15 @@ test "the widest entry is blank only once its last page has gone" {
   for page in u64(0)..=4096 { pages.set(page, 0) }
   for page in u64(0)..4096 { expect pages.remove(page) == (page == 4095) }
 }
+
+test "a span has just its own pages, wherever it cuts a word" (offsets: List<u8>, a: u8, b: u8) {
+  base = each(u64(0), u64.max_value() - 255)
+  var pages = PageTable(each(1, 104), each(1, 8, 4096), 64)
+  mapped = Set.of(offsets.map(offset => base + offset)).keys().sorted()
+  for page in mapped { pages.set(page, 0) }
+
+  (first, last) = (base + min(a, b), base + max(a, b))
+  expect pages.pages_in(Span { first, last }).sorted()
+    == mapped.filter(page => first <= page <= last)
+  expect pages.pages_in(Span { first: 0, last: u64.max_value() }).sorted() == mapped
+}

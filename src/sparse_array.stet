@@ -4,6 +4,7 @@
 // its cell in a dense list. That list is divided into leaves, each of which belongs to the first
 // run of keys that's written to it. Keys whose leaf was taken by another run go in a hash table.
 import ./page_table { Shift }
+import ./span { Span }
 import ./word_map { WordMap }
 
 part proofs/sparse_array
@@ -22,6 +23,9 @@ const max_cells = 1 << 26
 const slots_ahead = 32
 const cells_ahead = 96
 const keys_ahead = 768
+
+// About this many leaves' owners or hashed slots can be searched in the time of one lookup.
+const lookup_cost = 16
 
 pub type SparseArray<T: Addable> {
   cells: List<T>,     // a power of two of them
@@ -180,6 +184,37 @@ simd fn exchange<T: Addable>(
 pub fn SparseArray.cell_count(self) -> Size { @cells.size }
 
 pub fn SparseArray.spilled_count(self) -> Size { @spilled.used }
+
+// Lists the span's keys whose values aren't zero. However wide the span is, that takes no longer
+// than reading the whole array.
+pub fn SparseArray.keys_in(self, span: Span) -> List<u64> {
+  claim every key: u64 { result.has(key) == (span.has(key) and @value_of(key) != 0) }
+
+  if span.last - span.first <= (@owners.size + @spilled.slot_count()) / lookup_cost {
+    return @look_up_each(span)
+  }
+
+  var keys = @spilled.keys_in(span)
+  for owner in @owners {
+    if not (run_of(span.first) <= owner <= run_of(span.last)) { continue }
+    start = (owner - 1) * leaf_size
+    overlap = Span { first: max(span.first, start), last: min(span.last, start + (leaf_size - 1)) }
+    keys.append(@look_up_each(overlap))
+  }
+
+  keys
+}
+
+fn SparseArray.look_up_each(self, span: Span) -> List<u64> {
+  claim every key: u64 { result.has(key) == (span.has(key) and @value_of(key) != 0) }
+
+  var keys = List<u64>()
+  for key in span.first..=span.last {
+    if @get(key) != 0 { keys.push(key) }
+  }
+
+  keys
+}
 
 // Sets the spilled values that fail the test to zero, which frees their slots.
 pub fn SparseArray.retain_spilled(edit self, keep: fn(T) -> Bool) { @spilled.retain(keep) }

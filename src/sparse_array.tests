@@ -47,3 +47,21 @@ test "many keys at once act as they do one by one" (seed: u64) {
     expect values == keys[..count].map(key => plain.get(key / 2) else 0)
   }
 }
+
+test "a span of any width has the keys that it has in a plain map" (seed: u64) {
+  var rng = random.new(seed), array = SparseArray<u32>.new(0), plain = Map<u64, u32>()
+  keys = List.filled_by(60, _ => {
+    u64(rng.below(3) * min_cells + rng.below(3) * leaf_size + rng.below(8)) -% 4
+  })
+
+  for key in keys {
+    value = u32(rng.below(3))
+    _ = array.replace(key, value)
+    plain[key] = value
+
+    other = [key, key +% 5, keys[rng.below(keys.size)], 0, u64.max_value()][rng.below(5)]
+    (first, last) = (min(key, other), max(key, other))
+    expected = plain.keys().filter(known => first <= known <= last and plain.get(known) != 0)
+    expect array.keys_in(Span { first, last }).sorted() == expected.sorted()
+  }
+}

@@ -3,6 +3,7 @@
 // It's a hash table with linear probing, which stores only the words that aren't zero. Unlike the
 // standard Map, it finds a word in one cache line, and can be asked to fetch that line early.
 import splitmix
+import ./span { Span }
 
 part proofs/word_map
 
@@ -54,6 +55,20 @@ pub fn WordMap.replace(edit self, key: u64, word: T) -> T {
   if before == 0 { @used += 1 }
   if @used > @slots.size / 2 { @grow() }
   before
+}
+
+pub fn WordMap.slot_count(self) -> Size { @slots.size }
+
+// Lists the span's keys whose words aren't zero. It reads every slot.
+pub fn WordMap.keys_in(self, span: Span) -> List<u64> {
+  claim every key: u64 { result.has(key) == (span.has(key) and @word_of(key) != 0) }
+
+  var keys = List<u64>()
+  for slot in @slots {
+    if span.has(slot.key) & (slot.word != 0) { keys.push(slot.key) }
+  }
+
+  keys
 }
 
 // Sets the words that fail the test to zero.
