@@ -73,7 +73,7 @@ fn Buffer.invalidate(edit self, entry: u64) {
   match edit @entries {
     :in_sets(sets) => sets.remove(entry)
     :in_wide_sets(sets) => sets.remove(entry)
-    :fully_associative(recent) => recent.remove(entry)
+    :fully_associative(recent) => _ = recent.remove(entry)
   }
 }
 

@@ -3,10 +3,11 @@
 // A real program makes *bursts* of accesses to a few pages. If a burst has no more pages than a set
 // has ways, or a main bucket has frames, then whatever is replaced during it is something that it
 // hasn't used yet. So each access to a page but the first is a hit, and only the last matters to
-// which is oldest afterward. The ones in between are left out.
+// which is oldest afterward. The ones in between are left out. No burst reaches across a free.
 import masks
 import ./layout { Page }
 import ./page_table { Shift }
+import ./span { Span }
 
 const burst_size = 64
 
@@ -21,8 +22,12 @@ const max_untested = 4096
 // those that was left out.
 data Origin { at: u32, access: u32, dropped: u64 = 0 }
 
+// It comes after `at` of the excerpt's pages.
+pub data Free { at: Size, pages: Span }
+
 pub type Excerpt {
   pub readonly pages: List<Page> = [],
+  pub readonly frees: List<Free> = [],
   pub readonly access_count: Size = 0,
   origins: List<Origin> = [],
 }
@@ -31,6 +36,7 @@ pub fn Excerpt.new() -> Excerpt { Excerpt {} }
 
 pub fn Excerpt.clear(edit self) {
   @pages.clear()
+  @frees.clear()
   @origins.clear()
   @access_count = 0
 }
@@ -45,6 +51,8 @@ pub fn Excerpt.access_of(self, at: Size) -> Size {
 
   Int(origin.access) + access
 }
+
+pub fn Excerpt.add_free(edit self, pages: Span) { @frees.push(Free { at: @pages.size, pages }) }
 
 // Adds the pages of some addresses. A burst may have up to `page_limit` pages.
 pub simd fn Excerpt.add(edit self, addresses: [u64], shift: Shift, page_limit: Size) {

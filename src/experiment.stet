@@ -101,6 +101,7 @@ pub fn Stage.replay(edit self, edit batch: Batch) {
       and after.accesses == before.accesses + batch.excerpt.access_count
       and after.faults == before.faults + (old batch).paging.is_fault.count(is_fault => is_fault)
       and after.evictions == before.evictions + (old batch).paging.evictions
+      and after.freed == before.freed + (old batch).paging.freed
   }
 
   // The hashed memory takes each page of the batch, and leaves its record for the meter.
@@ -113,8 +114,9 @@ pub fn Stage.replay(edit self, edit batch: Batch) {
   }
 
   match edit @part {
-    :conventional(memory) => memory.replay(batch.excerpt.pages, edit batch.paging)
-    :hashed(memory) => memory.replay(batch.excerpt.pages, edit batch.paging)
+    :conventional(memory) =>
+      memory.replay(batch.excerpt.pages, batch.excerpt.frees, edit batch.paging)
+    :hashed(memory) => memory.replay(batch.excerpt.pages, batch.excerpt.frees, edit batch.paging)
     :meter(meter) => meter.replay(batch.excerpt, batch.paging)
   }
 }

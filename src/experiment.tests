@@ -1,6 +1,7 @@
 import random { Rng }
 import ./layout { Page }
-import ./plain { BufferShape }
+import ./plain { BufferShape, Step }
+import ./span { Span }
 
 const small = Setup { memory: ByteSize { bytes: 16 << 20 } }
 
@@ -12,8 +13,20 @@ fn Experiment.new<S: Stamp>(setup: Setup) -> Experiment<S> {
   Experiment { setup, stages, results: Results {} }
 }
 
-fn Experiment.replay(edit self, addresses: [u64]) {
-  var batch = Batch {}
+fn Experiment.replay(edit self, addresses: [u64]) { @run(plain.accesses(addresses)) }
+
+fn Experiment.run(edit self, steps: [Step]) {
+  var batch = Batch {}, addresses = List<u64>()
+  for step in steps {
+    match step {
+      :access(address) => addresses.push(address)
+      :free(first, last) => {
+        batch.add(@setup, replace(edit addresses, []))
+        batch.excerpt.add_free(Span { first, last })
+      }
+    }
+  }
+
   batch.add(@setup, addresses)
   for edit stage in @stages {
     stage.replay(edit batch)
@@ -100,15 +113,35 @@ fn any_trace(edit rng: Rng, frame_count: Size) -> List<Page> {
   numbers.map(number => first +% u64(number) *% stride)
 }
 
-fn compare_with_plain<S: Stamp>(setup: Setup, pages: [Page], batch_size: Size) {
+// Frees of a page, of its neighbors and of vast spans. It's often a page that has just been used.
+fn with_frees(edit rng: Rng, pages: [Page], rarity: Size) -> List<Step> {
+  var steps = List<Step>()
+  for at, page in pages {
+    steps.push(:access(page))
+    while rng.below(rarity) == 0 {
+      one = pages[at - rng.below(pick(edit rng, [min(at, 4), at]) + 1)]
+      other = match rng.below(100) {
+        0 => pages[rng.below(pages.size)]
+        1..=20 => one +% u64(rng.below(20))
+        else => one
+      }
+
+      steps.push(:free(min(one, other), max(one, other)))
+    }
+  }
+
+  steps
+}
+
+fn compare_with_plain<S: Stamp>(setup: Setup, steps: [Step], batch_size: Size) {
   layout = setup.layout()
   var experiment = Experiment<S>.new(setup)
-  for batch in pages.chunks(batch_size) { experiment.replay(batch) }
+  for batch in steps.chunks(batch_size) { experiment.run(batch) }
 
   // Each page's choice number names the frame that holds it, and no page is lost.
   :hashed(hashed) = experiment.stages[2].part else panic("the third stage is the hashed memory")
   var mapped = 0
-  for page in Set.of(pages) {
+  for page in Set.of(steps.filter_map(step => if step is :access(used) { used } else { none })) {
     choice = hashed.pages.get(page) else continue
     expect hashed.memory.occupant(layout.frame_of(page, choice)) == page
     mapped += 1
@@ -117,24 +150,30 @@ fn compare_with_plain<S: Stamp>(setup: Setup, pages: [Page], batch_size: Size) {
   expect mapped == experiment.results.hashed.resident()
 
   buffer = BufferShape { sets: setup.entries / setup.ways, ways: setup.ways }
-  expect experiment.results.hashed == plain.hashed(layout, buffer, setup.pages_per_entry, pages)
-  expect experiment.results.conventional == plain.conventional(layout.frame_count(), buffer, pages)
+  expect experiment.results.hashed == plain.hashed(layout, buffer, setup.pages_per_entry, steps)
+  expect experiment.results.conventional == plain.conventional(layout.frame_count(), buffer, steps)
 }
 
 test "both machines count as the plain version does, however the trace is cut" (seed: u64) {
   var rng = random.new(seed)
   setup = any_setup(edit rng)
   pages = any_trace(edit rng, setup.layout().frame_count())
+  steps = each(plain.accesses(pages), with_frees(edit rng, pages, pick(edit rng, [2, 10, 300])))
   batch_size = pick(edit rng, [1, 37, 700, 10_000])
   if rng.below(4) == 0 {
-    compare_with_plain<u64>(setup, pages, batch_size)
+    compare_with_plain<u64>(setup, steps, batch_size)
   } else {
-    compare_with_plain<u32>(setup, pages, batch_size)
+    compare_with_plain<u32>(setup, steps, batch_size)
   }
 }
 
 test "so do they with the default buckets, in a trace that outlasts their clocks" {
   var rng = random.new(1)
   setup = Setup { memory: ByteSize { bytes: 1024 }, page_size: ByteSize { bytes: 1 }, entries: 64 }
-  compare_with_plain<u16>(setup, List.filled_by(140_000, _ => u64(rng.below(1060))), 5000)
+  pages = List.filled_by(140_000, _ => u64(rng.below(1060)))
+  compare_with_plain<u16>(
+    setup,
+    each(plain.accesses(pages), with_frees(edit rng, pages, 100)),
+    5000,
+  )
 }

@@ -1,10 +1,11 @@
 // Iceberg memory, whose pages are found through a page table of packed choice numbers.
 //
 // Accesses are taken a run at a time. If a run stops early, the rest of it goes one by one.
+import ./excerpt { Free }
 import ./iceberg { Iceberg, Time }
 import ./layout { Layout, Page, max_frames }
 import ./page_table { PageTable, PagesPerEntry }
-import ./paging { Paging, fault_is_recorded, hits_need_no_record }
+import ./paging { Blanked, Paging, fault_is_recorded, hits_need_no_record }
 import ./rules { Access, Memory }
 import ./runs { Scratch, run_size, unmap }
 import ./stamps { Stamp }
@@ -45,7 +46,7 @@ pub fn Hashed.new<S: Stamp>(layout: Layout, pages_per_entry: PagesPerEntry) -> H
   }
 }
 
-pub fn Hashed.replay(edit self, pages: [Page], edit paging: Paging) {
+pub fn Hashed.replay(edit self, pages: [Page], frees: [Free], edit paging: Paging) {
   claim @memory.layout == old @memory.layout
 
   // Each page is accessed once, in order, and `paging` has just the faults and evictions of that.
@@ -55,9 +56,39 @@ pub fn Hashed.replay(edit self, pages: [Page], edit paging: Paging) {
   claim paging.is_fault.size == pages.size and paging.records(@latest(pages.size))
 
   paging.reset(pages.size)
-  spec var batch: [Access] = []
-  for first in 0..pages.size by run_size {
-    invariant @memory.layout == old @memory.layout and @history == old @history + batch
+  var from: Size = 0
+  for free in frees {
+    @access_all(pages[..free.at], from, edit paging, proof_only(@latest(from)))
+    @free(free, edit paging)
+    from = free.at
+  }
+
+  @access_all(pages, from, edit paging, proof_only(@latest(from)))
+}
+
+fn Hashed.free(edit self, free: Free, edit paging: Paging) {
+  layout = @memory.layout
+  for page in @pages.pages_in(free.pages) {
+    choice = @pages.get(page) else panic("a page was listed twice")
+    @memory.vacate(layout.frame_of(page, choice))
+    paging.record_freeing(is_overflow: choice >= layout.main_frames)
+    if @pages.remove(page) {
+      paging.blanked.push(Blanked { at: free.at, entry: @pages.entry_of(page) })
+    }
+  }
+}
+
+// Accesses the pages from `from` on. The `earlier` accesses of the batch come before them.
+fn Hashed.access_all(
+  edit self,
+  pages: [Page],
+  from: Size,
+  edit paging: Paging,
+  earlier: ProofOnly<List<Access>>,
+) {
+  spec var batch: [Access] = earlier
+  for first in from..pages.size by run_size {
+    invariant @memory.layout == old @memory.layout and @history == old @history + batch[from..]
     invariant batch.size == min(first, pages.size)
       and every at, access in batch { access.page == pages[at] }
     invariant paging.is_fault.size == pages.size and paging.records(batch)
@@ -67,7 +98,7 @@ pub fn Hashed.replay(edit self, pages: [Page], edit paging: Paging) {
     done = @replay_run(run, first, edit paging, proof_only(batch))
     spec batch = batch + @latest(done)
     for at in done..run.size {
-      invariant @memory.layout == old @memory.layout and @history == old @history + batch
+      invariant @memory.layout == old @memory.layout and @history == old @history + batch[from..]
       invariant batch.size == first + at and every i, access in batch { access.page == pages[i] }
       invariant paging.is_fault.size == pages.size and paging.records(batch)
       invariant @now + run.size - at <= S.last

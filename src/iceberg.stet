@@ -6,7 +6,7 @@ import ./stamps { Stamp }
 
 part proofs/iceberg
 
-// A frame is free until it's first used. A row of padding follows the stamps, since a bucket's are
+// A frame is free if its stamp is zero. A row of padding follows the stamps, since a bucket's are
 // read in whole rows.
 pub type Iceberg<S: Stamp> {
   pub readonly layout: Layout,
@@ -273,6 +273,8 @@ pub inline fn Iceberg.touch(edit self, frame: Size, now: Size) {
 
   @last_used[frame] = S.of_time(now)
 }
+
+pub inline fn Iceberg.vacate(edit self, frame: Size) { @touch(frame, 0) }
 
 // Records a use of each frame in turn, the first of them at `now`.
 pub fn Iceberg.touch_all(edit self, frames: [u32], now: Size) {

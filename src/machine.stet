@@ -11,16 +11,17 @@ pub data Counts {
   misses: Size = 0,  // including faults
   faults: Size = 0,
   evictions: Size = 0,
+  freed: Size = 0,
   peak_resident: Size = 0,
   peak_overflow: Size? = none,  // if the machine has overflow frames
   first_eviction: FirstEviction? = none,
 }
 
-pub fn Counts.resident(self) -> Size { @faults - @evictions }
+pub fn Counts.resident(self) -> Size { @faults - @evictions - @freed }
 
 fn Counts.record(edit self, excerpt: Excerpt, paging: Paging, misses: Size) {
   if @evictions == 0 and paging.first_eviction is some(at) {
-    resident = @faults + paging.faults_before(at)
+    resident = @resident() + paging.faults_in(0, at) - paging.freed_before_eviction
     @first_eviction = FirstEviction { access: @accesses + excerpt.access_of(at) + 1, resident }
   }
 
@@ -29,6 +30,7 @@ fn Counts.record(edit self, excerpt: Excerpt, paging: Paging, misses: Size) {
   @misses += misses
   @faults += paging.fault_count()
   @evictions += paging.evictions
+  @freed += paging.freed
 }
 
 pub type Meter { buffer: Buffer, in_overflow: Size = 0, pub readonly counts: Counts }
@@ -41,6 +43,7 @@ pub fn Meter.replay(edit self, excerpt: Excerpt, paging: Paging) {
   claim @counts.accesses == old @counts.accesses + excerpt.access_count
   claim @counts.faults == old @counts.faults + paging.is_fault.count(is_fault => is_fault)
   claim @counts.evictions == old @counts.evictions + paging.evictions
+  claim @counts.freed == old @counts.freed + paging.freed
 
   misses = @buffer.replay(excerpt.pages, paging)
   @counts.record(excerpt, paging, misses)

@@ -1,6 +1,7 @@
 import random
 import ./hashed { Hashed }
 import ./layout { Layout, Page }
+import ./span { Span }
 import ./unrestricted { Unrestricted }
 
 // A memory with its meter.
@@ -37,7 +38,7 @@ fn access(edit machine: Machine<Hashed<u32>>, page: Page) -> Event {
   known = List.filled_by(74, i => u64(i) -% 3)
   resident = known.filter(other => machine.memory.pages.get(other) is not none)
   var paging = Paging {}
-  machine.memory.replay([page], edit paging)
+  machine.memory.replay([page], [], edit paging)
   machine.meter.replay(lone(page), paging)
   Event {
     outcome: outcome_between(before, machine.meter.counts),
@@ -109,14 +110,30 @@ fn Model.access(edit self, page: Page, buckets: [List<Int>]) -> Event {
 
   frame = @frames.find(page) else @frame_for_newcomer(buckets)
   evicted = if outcome is :fault { replace(edit @frames[frame], page) } else { none }
-  for edit set in @sets {
-    for edit entry in set { entry.retain(mapped => evicted != mapped) }
-    set.retain(entry => not entry.is_empty())
-  }
-
+  @unmap_absent()
   @load_entry(page / @pages_per_entry)
   choice = buckets.flatten().find(frame) else panic("the frame is a permitted one")
   Event { outcome, choice, evicted }
+}
+
+// Returns how many pages it took out.
+fn Model.free(edit self, span: Span) -> Size {
+  var freed = 0
+  for edit frame in @frames {
+    if frame is some(page) and span.first <= page <= span.last {
+      (frame, freed) = (none, freed + 1)
+    }
+  }
+
+  @unmap_absent()
+  freed
+}
+
+fn Model.unmap_absent(edit self) {
+  for edit set in @sets {
+    for edit entry in set { entry.retain(mapped => @frames.has(mapped)) }
+    set.retain(entry => not entry.is_empty())
+  }
 }
 
 fn Model.frame_for_newcomer(self, buckets: [List<Int>]) -> Int {
@@ -148,6 +165,24 @@ fn crowded_trace(frame_count: Size, seed: u64) -> List<Page> {
   List.filled_by(150, _ => u64(rng.below(page_count)) -% 3)
 }
 
+// Now and then, frees a few pages on both a machine and its model.
+fn maybe_free(
+  edit rng: random.Rng,
+  edit meter: Meter,
+  edit model: Model,
+  replay: fn(Excerpt, edit Paging),
+) {
+  if rng.below(8) != 0 { return }
+  first = u64(rng.below(2 * model.frames.size)) -% 3
+  span = Span { first, last: max(first, first +% u64(rng.below(4))) }
+  var excerpt = Excerpt(), paging = Paging {}
+  excerpt.add_free(span)
+  before = meter.counts
+  replay(excerpt, edit paging)
+  meter.replay(excerpt, paging)
+  expect meter.counts == Counts { ..before, freed: before.freed + model.free(span) }
+}
+
 fn frames_from(start: Size, count: Size) -> List<Int> { List.filled_by(count, i => start + i) }
 
 fn buckets_of(layout: Layout, page: Page) -> List<List<Int>> {
@@ -170,7 +205,15 @@ test "the hashed machine agrees with the model at every access" (
   pages_per_entry = [1, 2, 4, 32][packing - 1]
   var machine = hashed_machine(layout, shape, pages_per_entry)
   var model = Model(layout.frame_count(), shape, pages_per_entry)
+  var rng = random.new(~seed)
+  has_frees = each(false, true)
   for page in crowded_trace(layout.frame_count(), seed) {
+    if has_frees {
+      maybe_free(edit rng, edit machine.meter, edit model, (excerpt, edit paging) => {
+        machine.memory.replay([], excerpt.frees, edit paging)
+      })
+    }
+
     event = access(edit machine, page)
     expect event == model.access(page, buckets_of(layout, page))
     resident = model.frames.count(frame => frame is not none)
@@ -190,10 +233,18 @@ test "the conventional machine agrees with the model at every access" (
   frame_count = sizes.0 * sizes.1
   var machine = Machine { memory: Unrestricted<u32>.new(frame_count), meter: meter_for(shape, 1) }
   var model = Model(frame_count, shape, 1)
+  var rng = random.new(~seed)
+  has_frees = each(false, true)
   for page in crowded_trace(frame_count, seed) {
+    if has_frees {
+      maybe_free(edit rng, edit machine.meter, edit model, (excerpt, edit paging) => {
+        machine.memory.replay([], excerpt.frees, edit paging)
+      })
+    }
+
     before = machine.meter.counts
     var paging = Paging {}
-    machine.memory.replay([page], edit paging)
+    machine.memory.replay([page], [], edit paging)
     machine.meter.replay(lone(page), paging)
     event = model.access(page, [frames_from(0, frame_count)])
     expect outcome_between(before, machine.meter.counts) == event.outcome

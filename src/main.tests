@@ -33,6 +33,7 @@ test "a report, from a file or standard input" with scenarios {
     Miss rate                  75.000%      100.000%
     Page faults                      5             5
     Evictions                        2             2
+    Pages freed                      0             0
     First eviction at access         7             7
     Full at first eviction    100.000%      100.000%
     Full at the peak          100.000%      100.000%
@@ -107,10 +108,10 @@ test "a report in JSON, in which hashing evicts while there are free frames" wit
     + `"layout":{"buckets":4,"main_frames":1,"overflow_frames":0,"candidates":6,"seed":9},`
     + `"entries":1024,"ways":8,`
     + `"hashed":{"bits_per_page":1,"pages_per_entry":8,"counts":`
-    + `{"accesses":3,"misses":3,"faults":3,"evictions":2,"peak_resident":1,`
+    + `{"accesses":3,"misses":3,"faults":3,"evictions":2,"freed":0,"peak_resident":1,`
     + `"first_eviction":{"access":2,"resident":1}}},`
     + `"conventional":{"bits_per_page":3,"pages_per_entry":1,"counts":`
-    + `{"accesses":3,"misses":2,"faults":2,"evictions":0,"peak_resident":2}}}`
+    + `{"accesses":3,"misses":2,"faults":2,"evictions":0,"freed":0,"peak_resident":2}}}`
     + "\n"
   with_tool(() => {
     expect run_command("{command} --json", input) == CommandResult { stdout }

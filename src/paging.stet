@@ -1,10 +1,10 @@
-// What memory did with a batch of accesses.
+// What memory did with a batch of accesses and frees.
 //
 // Memory never depends on the translation buffer. So it takes a whole batch first, and the buffer
 // follows with this record.
 import ./rules { Access }
 
-// The access at `at` evicted the last page that `entry` mapped.
+// The last page that `entry` mapped was evicted by the access at `at`, or freed just before it.
 pub data Blanked { at: Size, entry: u64 }
 
 // How a number of occupied frames has changed since the batch began, and the most that it has
@@ -20,6 +20,8 @@ pub data Paging {
   is_fault: List<Bool> = [],  // for each access
   evictions: Size = 0,
   first_eviction: Size? = none,  // its place in the batch
+  freed: Size = 0,
+  freed_before_eviction: Size = 0,  // the batch's first
   blanked: List<Blanked> = [],
   resident: Level = Level {},
   overflow: Level = Level {},
@@ -64,6 +66,7 @@ pub fn Paging.reset(edit self, access_count: Size) {
   @is_fault.clear()
   @is_fault.grow_to(access_count, false)
   (@evictions, @first_eviction) = (0, none)
+  (@freed, @freed_before_eviction) = (0, 0)
   @blanked.clear()
   (@resident, @overflow) = (Level {}, Level {})
 }
@@ -79,15 +82,23 @@ pub fn Paging.record_eviction(edit self, at: Size) {
   @evictions += 1
 }
 
+// A free has taken a page out of its frame.
+pub fn Paging.record_freeing(edit self, is_overflow: Bool) {
+  @freed += 1
+  @freed_before_eviction += Int(@evictions == 0)
+  @resident.add(-1)
+  @overflow.add(-Int(is_overflow))
+}
+
 pub fn Paging.fault_count(self) -> Size { count_true(@is_fault) }
 
-pub fn Paging.faults_before(self, at: Size) -> Size { count_true(@is_fault[..at]) }
+pub fn Paging.faults_in(self, from: Size, to: Size) -> Size { count_true(@is_fault[from..to]) }
 
-// Finds the fault that has so many before it.
-pub fn Paging.place_of_fault(self, earlier: Size) -> Size? {
+// Finds the fault that has so many between `from` and itself.
+pub fn Paging.place_of_fault(self, from: Size, earlier: Size) -> Size? {
   var seen = 0
-  for at, is_fault in @is_fault {
-    seen += Int(is_fault)
+  for at in from..@is_fault.size {
+    seen += Int(@is_fault[at])
     if seen > earlier { return at }
   }
 

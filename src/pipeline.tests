@@ -16,8 +16,8 @@ fn replayed(trace: [u8], format: Format, piece_bytes: Size) -> Results {
 fn expected(pages: [u64]) -> Results {
   buffer = BufferShape { sets: 4, ways: 4 }
   Results {
-    hashed: plain.hashed(setup.layout(), buffer, 8, pages),
-    conventional: plain.conventional(64, buffer, pages),
+    hashed: plain.hashed(setup.layout(), buffer, 8, plain.accesses(pages)),
+    conventional: plain.conventional(64, buffer, plain.accesses(pages)),
   }
 }
 

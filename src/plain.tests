@@ -5,7 +5,11 @@ import ./machine { Counts, FirstEviction }
 
 pub data BufferShape { sets: Size, ways: Size }
 
-// A frame is free if it was never used.
+pub type Step = access(Page) | free(first: Page, last: Page)
+
+pub fn accesses(pages: [Page]) -> List<Step> { pages.map(page => Step.access(page)) }
+
+// A frame is free if it has no last use.
 data Frame { page: Page = 0, last_used: Size = 0 }
 
 type Machine {
@@ -18,11 +22,11 @@ type Machine {
   counts: Counts = Counts {},
 }
 
-pub fn hashed(layout: Layout, buffer: BufferShape, pages_per_entry: Size, pages: [Page]) -> Counts {
+pub fn hashed(layout: Layout, buffer: BufferShape, pages_per_entry: Size, steps: [Step]) -> Counts {
   var machine = Machine(layout.frame_count(), buffer, pages_per_entry)
   if layout.overflow_frames > 0 { machine.counts.peak_overflow = 0 }
-  for page in pages {
-    machine.access(page, frames => hashed_frame(layout, frames, page))
+  for step in steps {
+    machine.run(step, (frames, page) => hashed_frame(layout, frames, page))
     if edit machine.counts.peak_overflow is some(peak) {
       overflow = machine.frames[layout.buckets * layout.main_frames..]
       peak = max(peak, overflow.count(frame => frame.last_used != 0))
@@ -32,10 +36,13 @@ pub fn hashed(layout: Layout, buffer: BufferShape, pages_per_entry: Size, pages:
   machine.counts
 }
 
-pub fn conventional(frame_count: Size, buffer: BufferShape, pages: [Page]) -> Counts {
+pub fn conventional(frame_count: Size, buffer: BufferShape, steps: [Step]) -> Counts {
   var machine = Machine(frame_count, buffer, 1)
-  for page in pages {
-    machine.access(page, frames => frames.find_min_by(frame => frame.last_used) else panic("empty"))
+  for step in steps {
+    machine.run(
+      step,
+      (frames, _) => frames.find_min_by(frame => frame.last_used) else panic("empty"),
+    )
   }
 
   machine.counts
@@ -62,6 +69,16 @@ fn Machine.new(frame_count: Size, buffer: BufferShape, pages_per_entry: Size) ->
     sets: List.filled(buffer.sets, []),
     ways: buffer.ways,
     pages_per_entry: u64(pages_per_entry),
+  }
+}
+
+fn Machine.run(edit self, step: Step, frame_for_newcomer: fn([Frame], Page) -> Int) {
+  match step {
+    :access(page) => @access(page, frames => frame_for_newcomer(frames, page))
+    :free(first, last) => for page in @frame_of.keys().filter(page => first <= page <= last) {
+      @counts.freed += 1
+      @take_out(page)
+    }
   }
 }
 
@@ -94,7 +111,12 @@ fn Machine.evict(edit self, page: Page) {
     @counts.first_eviction = FirstEviction { access: @counts.accesses, resident: @frame_of.size }
   }
 
-  _ = @frame_of.swap_remove(page)
+  @take_out(page)
+}
+
+fn Machine.take_out(edit self, page: Page) {
+  frame = @frame_of.swap_remove(page) else panic("the page is in memory")
+  @frames[frame] = Frame {}
   entry = page / @pages_per_entry
   edit mapped = @mapped_by_entry.get(entry) else panic("the page was counted")
   mapped -= 1

@@ -10,6 +10,7 @@
 // keep the doubtful part so small that nearly every use is decided by comparing two numbers.
 import masks
 import ./page_table { Shift }
+import ./span { Span }
 import ./sparse_array { SparseArray }
 import ./stamps { Stamp }
 
@@ -123,15 +124,27 @@ inline fn Recency.unmark_doubtful(edit self, bit: Size, safe_count: Int) -> Bool
   newer < @capacity
 }
 
-// Takes a key out, if it's in the set. That doesn't bring back one that was dropped.
-pub fn Recency.remove(edit self, key: u64) {
-  bit = @stamps.get(key).time() - @first_time
-  if bit < 64 * @doubtful_from { return }
+// Takes a key out, and returns whether it was in the set. That brings back none that was dropped.
+pub fn Recency.remove(edit self, key: u64) -> Bool {
+  @stamps.get(key) != 0 and @unmark(@stamps.replace(key, 0))
+}
+
+// Takes out the span's keys, and passes on each that was in the set.
+pub fn Recency.remove_all(edit self, span: Span, on_removal: fn(u64)) {
+  for key in @stamps.keys_in(span) {
+    if @remove(key) { on_removal(key) }
+  }
+}
+
+// Clears the mark of a stamp that has been replaced, and returns whether its key was in the set.
+fn Recency.unmark(edit self, stamp: S) -> Bool {
+  bit = stamp.time() - @first_time
+  if bit < 64 * @doubtful_from { return false }
   @unmark_dropped()
-  _ = @stamps.replace(key, 0)
-  if not @is_marked(bit) { return }
+  if not @is_marked(bit) { return false }
   @marks[bit >> 6] &= ~(u64(1) << (bit & 63))
   if bit < 64 * @safe_from { @doubtful_count -= 1 } else { @safe_count -= 1 }
+  true
 }
 
 // Afterward, a key whose time isn't in the dropped part is in the set exactly if it's marked.

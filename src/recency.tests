@@ -9,7 +9,7 @@ fn Recency.absences(edit self, keys: [u64]) -> List<Bool> {
 test "removing a key makes room, but brings no other back" {
   var recent = Recency<u32>.new(2, 0)
   expect recent.absences([1, 2, 3]) == [true, true, true]
-  recent.remove(3)
+  expect recent.remove(3) and not recent.remove(1)
   expect recent.size() == 1
   expect recent.absences([1, 2, 3]) == [true, false, true]
 }
@@ -33,7 +33,7 @@ test "it agrees with a plain list, as its clock runs out again and again" (seed:
 
     if rng.below(4) == 0 {
       removed = u64(rng.below(key_count)) * stride
-      recent.remove(removed)
+      expect recent.remove(removed) == plain.has(removed)
       if plain.find(removed) is some(place) { _ = plain.remove(place) }
     }
 

@@ -69,6 +69,7 @@ fn Report.results_table(self) -> Text {
     @row("Miss rate", counts => percent(counts.misses, counts.accesses)),
     @count_row("Page faults", column => column.counts.faults),
     @count_row("Evictions", column => column.counts.evictions),
+    @count_row("Pages freed", column => column.counts.freed),
     @row("First eviction at access", counts => (try counts.first_eviction).access.with_commas()),
     @row(
       "Full at first eviction",

@@ -14,7 +14,7 @@ replay() {
 
 # With no frees, memory is at its fullest at the end.
 expect_counts() {
-  counts="\"accesses\":$2,\"misses\":$3,\"faults\":$4,\"evictions\":$5"
+  counts="\"accesses\":$2,\"misses\":$3,\"faults\":$4,\"evictions\":$5,\"freed\":0"
   peaks="\"peak_resident\":$(($4 - $5))"
   [ "$1" = conventional ] || peaks="$peaks,\"peak_overflow\":[0-9]*"
   first="\"first_eviction\":{\"access\":$6,\"resident\":$7}"
