@@ -41,6 +41,9 @@ pub fn Excerpt.clear(edit self) {
   @access_count = 0
 }
 
+// How many accesses and frees it has kept.
+pub fn Excerpt.step_count(self) -> Size { @pages.size + @frees.size }
+
 // The place in the stretch of `pages[at]`.
 pub fn Excerpt.access_of(self, at: Size) -> Size {
   origin = @origins.last_where(origin => origin.at <= at) else panic("the first page has an origin")

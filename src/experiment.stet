@@ -3,6 +3,7 @@ import cli
 import ./buffer { Buffer, EntryCount }
 import ./byte_size { ByteSize }
 import ./excerpt { Excerpt }
+import ./free_line { FreeLine }
 import ./hashed { Hashed }
 import ./layout { CandidateCount, Layout, MainFrames, OverflowFrames, max_frames }
 import ./machine { Counts, Meter }
@@ -56,12 +57,20 @@ pub fn Batch.reset(edit self) {
   (@lines, @damage, @is_last) = (0, none, false)
 }
 
-pub fn Batch.add(edit self, setup: Setup, addresses: [u64]) {
+pub fn Batch.add(edit self, setup: Setup, addresses: [u64], frees: [FreeLine]) {
   claim @excerpt.access_count == old @excerpt.access_count + addresses.size
   claim @damage == old @damage
 
   page_shift = u64(setup.page_size.bytes).trailing_zeros()
-  @excerpt.add(addresses, page_shift, min(setup.ways, setup.main_frames))
+  page_limit = min(setup.ways, setup.main_frames)
+  var from: Size = 0
+  for free in frees {
+    @excerpt.add(addresses[from..free.at], page_shift, page_limit)
+    if free.pages(page_shift) is some(pages) { @excerpt.add_free(pages) }
+    from = free.at
+  }
+
+  @excerpt.add(addresses[from..], page_shift, page_limit)
 }
 
 pub data Results { hashed: Counts = Counts {}, conventional: Counts = Counts {} }

@@ -21,13 +21,13 @@ fn Experiment.run(edit self, steps: [Step]) {
     match step {
       :access(address) => addresses.push(address)
       :free(first, last) => {
-        batch.add(@setup, replace(edit addresses, []))
+        batch.add(@setup, replace(edit addresses, []), [])
         batch.excerpt.add_free(Span { first, last })
       }
     }
   }
 
-  batch.add(@setup, addresses)
+  batch.add(@setup, addresses, [])
   for edit stage in @stages {
     stage.replay(edit batch)
     if stage.counts() is some(counts) { @results.add(stage.number, counts) }

@@ -174,3 +174,99 @@ test "however and whenever a file changes, a report is of one version of it" wit
     expect operation > 5
   })
 }
+
+test "a report on a trace with frees" with scenarios {
+  input = "0\n1000\n2000\n3000\nF 1000,4096\n4000\n0\n1000\nF 2000,8192\n"
+  stdout = """
+    Frames    4 of size 4K
+    Buckets   1 x (2 main + 2 overflow), seed 0
+    Choices   4 = 2 + 1 x 2
+    Buffer    1,024 entries, 8-way
+    Accesses  7
+
+                                hashed  conventional
+    Bits per page                    3             3
+    Pages per entry                  8             1
+    Bits per entry                  24             3
+    Buffer reach in pages        8,192         1,024
+    Buffer misses                    6             6
+    Miss rate                  85.714%       85.714%
+    Page faults                      6             6
+    Evictions                        1             1
+    Pages freed                      2             2
+    First eviction at access         7             7
+    Full at first eviction    100.000%      100.000%
+    Full at the peak          100.000%      100.000%
+    Full at the end            75.000%       75.000%
+    Overflow at its peak      100.000%             -
+
+    """
+  command = "replay --memory 16384 --main-frames 2 --overflow-frames 2 --candidates 1"
+  with_tool(() => {
+    expect run_command(command, input) == CommandResult { stdout }
+  })
+}
+
+// Takes what the JSON has between the braces of each machine's counts.
+fn expect_counts(options: Str, trace: Str, hashed: Str, conventional: Str) {
+  write_file("trace", trace)
+  outcome = run_command("replay trace --json {options}")
+  expect outcome.exit_code == 0 and run_command("replay --json {options}", input: trace) == outcome
+  counts = outcome.stdout.split_text(`"counts":{`).map(part => copy part.cut('}').0)
+  expect counts[1..] == [hashed, conventional]
+}
+
+test "a free takes only whole pages that are in memory" with scenarios {
+  with_tool(
+    () => expect_counts(
+      "",
+      "0\n1000\n2000\n3000\nF 1,12286\nF 2000,4095\nF 0,0\n F\t0x3abc\nF 9000\nF\nF,8\n2000\n1000\n3000\n",
+      hashed: `"accesses":9,"misses":6,"faults":6,"evictions":0,"freed":2,`
+        + `"peak_resident":4,"peak_overflow":0`,
+      conventional: `"accesses":9,"misses":6,"faults":6,"evictions":0,"freed":2,"peak_resident":4`,
+    )
+  )
+}
+
+test "a page stays in overflow when its main bucket gains room" with scenarios {
+  with_tool(
+    () => expect_counts(
+      "--memory 24576 --main-frames 1 --overflow-frames 2 --candidates 1",
+      "3000\n4000\nF 3000\n0\n1000\n4000\n",
+      hashed: `"accesses":5,"misses":4,"faults":4,"evictions":0,"freed":1,`
+        + `"peak_resident":3,"peak_overflow":2`,
+      conventional: `"accesses":5,"misses":4,"faults":4,"evictions":0,"freed":1,"peak_resident":3`,
+    )
+  )
+}
+
+test "a free gives up an entry's way only once the entry maps no page" with scenarios {
+  with_tool(
+    () => expect_counts(
+      "--entries 2 --ways 2 --pages-per-entry 2 --overflow-frames 0",
+      "0\n2000\nF 2000\n4000\n0\n1000\nF 1000\n0\n4000\n",
+      hashed: `"accesses":7,"misses":4,"faults":4,"evictions":0,"freed":2,"peak_resident":3`,
+      conventional: `"accesses":7,"misses":5,"faults":4,"evictions":0,"freed":2,"peak_resident":3`,
+    )
+  )
+}
+
+test "a free of nearly every address takes effect in the middle of a burst" with scenarios {
+  burst = " L 04001000,8\n S 04002008,8\n".repeat(20)
+  with_tool(
+    () => expect_counts(
+      "",
+      "ffffffffffffffff\n{burst}F 0,18446744073709551615\n{burst}fffffffffffff000\nF fffffffffffff000,4096\n",
+      hashed: `"accesses":82,"misses":5,"faults":5,"evictions":0,"freed":3,`
+        + `"peak_resident":3,"peak_overflow":0`,
+      conventional: `"accesses":82,"misses":5,"faults":5,"evictions":0,"freed":3,"peak_resident":3`,
+    )
+  )
+}
+
+test "a free that runs past the last address is damage" with scenarios {
+  with_tool(() => {
+    expect run_command("replay", input: "1000\nF fffffffffffff000,4097\n")
+      == failure(1, "line 2: the size is 2^64 or more, or runs past the last address")
+  })
+}

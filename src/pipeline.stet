@@ -13,7 +13,7 @@ import ./traces { Format }
 
 // Decoding gets this far ahead of the last stage, to ride out a core that's held up.
 const max_batches = 32
-const max_pages = 600_000
+const max_steps = 600_000
 
 // Further cores would only decode, and would wait for the stages.
 const max_cores = 8
@@ -30,7 +30,7 @@ port type Queues {
   batch_count: Size?,  // it isn't known for a stream
   begun: Size = 0,     // batches are numbered from 0
   ended: Size = 0,
-  page_count: Size = 0,             // in the batches that are under way
+  step_count: Size = 0,             // in the batches that are under way
   access_count: Size = 0,           // in all that have been decoded
   waiting: List<Map<Size, Batch>>,  // for each stage
   spare: List<Batch> = [],
@@ -50,7 +50,7 @@ internal fn Queues.take_job(edit self, stage: Size?, next: Size, can_decode: Boo
   }
 
   if @batch_count == if stage is none { @begun } else { next } { return :stop }
-  has_room = @begun - @ended < max_batches and @page_count < max_pages
+  has_room = @begun - @ended < max_batches and @step_count < max_steps
   if not can_decode or not has_room or @batch_count == @begun { return none }
   @begun += 1
   :decode(@begun - 1, @spare.pop() else Batch {})
@@ -60,7 +60,7 @@ internal fn Queues.take_job(edit self, stage: Size?, next: Size, can_decode: Boo
 internal fn Queues.pass_on(edit self, number: Size, take batch: Batch, stage: Size) uses tasks {
   if stage == 0 {
     @access_count += batch.excerpt.access_count
-    @page_count += batch.excerpt.pages.size
+    @step_count += batch.excerpt.step_count()
     if batch.is_last { @batch_count = number + 1 }
   }
 
@@ -70,7 +70,7 @@ internal fn Queues.pass_on(edit self, number: Size, take batch: Batch, stage: Si
   }
 
   @ended += 1
-  @page_count -= batch.excerpt.pages.size
+  @step_count -= batch.excerpt.step_count()
   @spare.push(batch)
   for any in 0..=stage_count { work_for(any).wake_all() }
 }

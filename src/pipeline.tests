@@ -1,7 +1,7 @@
 import random
 import system { FakeDisk }
 import ./byte_size { ByteSize }
-import ./plain { BufferShape }
+import ./plain { BufferShape, Step }
 
 with Fs, Disk, FileInfo, FileControl = FakeDisk.new()
 
@@ -13,11 +13,13 @@ fn replayed(trace: [u8], format: Format, piece_bytes: Size) -> Results {
   replay<u32>("trace", format, setup, piece_bytes)
 }
 
-fn expected(pages: [u64]) -> Results {
+fn expected(pages: [u64]) -> Results { expected_of_steps(plain.accesses(pages)) }
+
+fn expected_of_steps(steps: [Step]) -> Results {
   buffer = BufferShape { sets: 4, ways: 4 }
   Results {
-    hashed: plain.hashed(setup.layout(), buffer, 8, plain.accesses(pages)),
-    conventional: plain.conventional(64, buffer, plain.accesses(pages)),
+    hashed: plain.hashed(setup.layout(), buffer, 8, steps),
+    conventional: plain.conventional(64, buffer, steps),
   }
 }
 
@@ -42,6 +44,32 @@ test "a file counts the same however it's cut into pieces" (count: u8, seed: u64
   var trace = encoded(format, pages)
   if format is :text and seed % 2 == 0 { _ = trace.pop() }
   expect replayed(trace, format, each(8, 40, 1 << 20)) == expected(pages)
+}
+
+test "so does one with frees" (count: u8, seed: u64) {
+  var rng = random.new(~seed), trace = "", steps = List<Step>()
+  for page in any_pages(2 * Int(count), seed) {
+    if rng.below(5) == 0 {
+      more = u64(rng.below(3))
+      trace.add("F {(page * 4096).hex(1)},{(more + 1) * 4096 + u64(rng.below(4096))}\n")
+      steps.push(:free(page, page + more))
+    } else {
+      trace.add("{(page * 4096).hex(1)}\n")
+      steps.push(:access(page))
+    }
+  }
+
+  expect replayed(trace, :text, each(8, 40, 1 << 20)) == expected_of_steps(steps)
+}
+
+test "a range that's too long is reported by its line" {
+  trace = "{"1000\nF 1000\n".repeat(50)}F 2,18446744073709551615\n"
+  problem = replayed(trace, :text, each(8, 1 << 20)) catch BadTrace(found) {
+    expect "{found}" == "line 101: the size is 2^64 or more, or runs past the last address"
+    return
+  }
+
+  panic("it gave {problem}")
 }
 
 test "cores that run in any order give the same counts, or else a disk's error" {
@@ -99,7 +127,7 @@ test "a file that shrinks while it's read gets an error" {
 
 test "there's no report unless both machines have counted every batch" {
   var queues = Queues(1), batch = Batch {}
-  batch.add(setup, [0, 0, 4096])
+  batch.add(setup, [0, 0, 4096], [])
   for stage in 0..stage_count { queues.pass_on(0, batch, stage) }
   queues.report(1, Counts { accesses: 3 })
   queues.report(3, Counts { accesses: 3 })

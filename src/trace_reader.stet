@@ -2,6 +2,7 @@
 import io
 import system { FsError }
 import ./experiment { Batch, Setup }
+import ./free_line { FreeLine }
 import ./traces { Damage, Format, accesses_in, block_bytes, ends_in_long_line, is_boundary }
 
 part proofs/trace_reader
@@ -16,13 +17,15 @@ BadTrace is Shown {
       :bad_line(index) =>
         "line {first_line + index}: expected [KIND] ADDRESS[,SIZE], with a hexadecimal address"
       :long_line(index) => "line {first_line + index}: longer than 1 MiB"
+      :long_range(index) =>
+        "line {first_line + index}: the size is 2^64 or more, or runs past the last address"
       :partial_address => "the trace ends in the middle of an 8-byte address"
     }
   }
 }
 
 // One core's buffers.
-pub data Scratch { bytes: List<u8> = [], addresses: List<u64> = [] }
+pub data Scratch { bytes: List<u8> = [], addresses: List<u64> = [], frees: List<FreeLine> = [] }
 
 // Reads the next batch of a stream.
 pub fn read_next(
@@ -54,10 +57,12 @@ pub fn read_next(
   batch.reset()
   batch.is_last = input.fill(block_bytes) < block_bytes
   scratch.addresses.clear()
+  scratch.frees.clear()
   progress = traces.decode(
     format,
     input.buffered().first_items(block_bytes),
     edit scratch.addresses,
+    edit scratch.frees,
   ) catch damage {
     (batch.damage, batch.is_last) = (damage, true)
     return
@@ -77,7 +82,7 @@ pub fn read_next(
 
   input.skip(progress.bytes)
   batch.lines = progress.lines
-  batch.add(setup, scratch.addresses)
+  batch.add(setup, scratch.addresses, scratch.frees)
 }
 
 // A regular file, whose batches can be read in any order. It's read in pieces that fit in the
@@ -149,17 +154,19 @@ pub fn TraceFile.read(self, number: Size, setup: Setup, edit scratch: Scratch, e
 
     (begin, end) = @read_piece(from, min(from + @piece_bytes, @size), edit scratch.bytes)
     scratch.addresses.clear()
+    scratch.frees.clear()
     lines = traces.decode_all(
       @format,
       scratch.bytes[begin..end],
       edit scratch.addresses,
+      edit scratch.frees,
     ) catch damage {
       batch.damage = after_lines(damage, batch.lines)
       return
     }
 
     batch.lines += lines
-    batch.add(setup, scratch.addresses)
+    batch.add(setup, scratch.addresses, scratch.frees)
     spec next = min(from + @piece_bytes, @size)
     prove (from - start) % @piece_bytes == 0
     prove from + @piece_bytes <= start + @batch_bytes()
@@ -200,6 +207,7 @@ fn after_lines(damage: Damage, lines: Size) -> Damage {
   match damage {
     :bad_line(index) => :bad_line(lines + index)
     :long_line(index) => :long_line(lines + index)
+    :long_range(index) => :long_range(lines + index)
     :partial_address => :partial_address
   }
 }

@@ -1,11 +1,13 @@
 // The two formats of a trace.
 //
 // Text has one access on each line, as `[KIND] ADDRESS[,SIZE]`, with the address in hexadecimal.
-// That covers what Valgrind's Lackey writes. Binary has 8 little-endian bytes for each address.
+// That covers what Valgrind's Lackey writes. A line with `F` in place of a kind is a free. Binary
+// has 8 little-endian bytes for each address, and no frees.
 
 // No trace can crash the decoder.
 must not panic
 
+import ./free_line { FreeLine }
 import ./lackey
 
 part proofs/traces
@@ -15,7 +17,7 @@ pub type Format = text | binary
 // A trace is decoded in blocks of this size, so no line can be longer.
 pub const block_bytes = 1 << 20
 
-pub type Damage = bad_line(Size) | long_line(Size) | partial_address
+pub type Damage = bad_line(Size) | long_line(Size) | long_range(Size) | partial_address
 
 // How many bytes are decoded line by line, before the fast decoder is tried again.
 const plain_stretch = 2048
@@ -52,12 +54,13 @@ spec fn line_at(text: [u8], at: Int) -> [u8] {
   text[at..at + text[at..].find_or_end('\n')]
 }
 
-// Every line counts, unless it's blank or a comment.
+// Every line counts, unless it's blank, a comment or a free.
 spec fn is_access(line: [u8]) -> Bool {
   rest = line.trim()
   rest.size > 0
     and rest[0] != '#'
     and not (rest.size > 1 and rest[0] == rest[1] and rest[0] is '=' | '-')
+    and not (rest.size > 1 and rest[0] == 'F' and rest[1] is ' ' | '\t' | '\r')
 }
 
 pub spec fn ends_in_long_line(text: [u8]) -> Bool {
@@ -74,9 +77,14 @@ pub fn encode(format: Format, address: u64, edit out: List<u8>) {
 // How much of a block was decoded. The rest has to begin the next one.
 pub data Progress { bytes: Size, lines: Size = 0 }
 
-// Adds a block's addresses to the list. Only the last block of a trace is shorter than
+// Adds a block's addresses and frees to the lists. Only the last block of a trace is shorter than
 // `block_bytes`. A failure gives the index of its line within the block.
-pub fn decode(format: Format, block: [u8], edit addresses: List<u64>) -> Progress {
+pub fn decode(
+  format: Format,
+  block: [u8],
+  edit addresses: List<u64>,
+  edit frees: List<FreeLine>,
+) -> Progress {
   require block.size <= block_bytes
   claim if succeeds { result.bytes <= block.size }
 
@@ -96,18 +104,23 @@ pub fn decode(format: Format, block: [u8], edit addresses: List<u64>) -> Progres
   }
 
   whole = if format is :text { whole_lines(block) } else { block }
-  Progress { bytes: whole.size, lines: decode_all(format, whole, edit addresses) }
+  Progress { bytes: whole.size, lines: decode_all(format, whole, edit addresses, edit frees) }
 }
 
-// Adds the addresses of bytes that end with a whole access, and returns their number of lines.
-pub fn decode_all(format: Format, bytes: [u8], edit addresses: List<u64>) -> Size {
+// Decodes bytes that end with a whole line or address, and returns their number of lines.
+pub fn decode_all(
+  format: Format,
+  bytes: [u8],
+  edit addresses: List<u64>,
+  edit frees: List<FreeLine>,
+) -> Size {
   claim if succeeds {
     addresses.size == old addresses.size + accesses_in(format, bytes, 0, bytes.size)
   }
 
   claim if succeeds and format is :text { not ends_in_long_line(bytes) }
 
-  if format is :text { return decode_text(bytes, edit addresses) }
+  if format is :text { return decode_text(bytes, edit addresses, edit frees) }
   decode_binary(bytes, edit addresses)
   proof binary_accesses(bytes, bytes.size)
   0
@@ -126,7 +139,7 @@ fn whole_lines(block: [u8]) -> [u8] {
   block[..last_newline + 1]
 }
 
-fn decode_text(text: [u8], edit addresses: List<u64>) -> Size {
+fn decode_text(text: [u8], edit addresses: List<u64>, edit frees: List<FreeLine>) -> Size {
   claim if succeeds {
     addresses.size == old addresses.size + accesses_in(:text, text, 0, text.size)
   }
@@ -149,7 +162,7 @@ fn decode_text(text: [u8], edit addresses: List<u64>) -> Size {
     plain_end = min(at + if at == 0 { lackey.lead } else { plain_stretch }, text.size)
     while at < plain_end {
       proof line_has_one_access(text, at)
-      at = decode_line(text, at, lines, edit addresses)
+      at = decode_line(text, at, lines, edit addresses, edit frees)
       lines += 1
     }
   }
@@ -158,7 +171,13 @@ fn decode_text(text: [u8], edit addresses: List<u64>) -> Size {
 }
 
 // Returns where the next line begins.
-inline fn decode_line(text: [u8], at: Size, index: Size, edit addresses: List<u64>) -> Size {
+inline fn decode_line(
+  text: [u8],
+  at: Size,
+  index: Size,
+  edit addresses: List<u64>,
+  edit frees: List<FreeLine>,
+) -> Size {
   require at < text.size
   claim if succeeds {
     result == at + line_at(text, at).size + 1
@@ -169,7 +188,9 @@ inline fn decode_line(text: [u8], at: Size, index: Size, edit addresses: List<u6
   end = at + text[at..].find_or_end('\n')
   if end - at >= block_bytes { fail Damage.long_line(index) }
   line = text[at..end].trim()
-  if not is_comment(line) {
+  if line is ['F', gap, ..] and blanks.has(gap) {
+    frees.push(free_on(line, index, addresses.size))
+  } else if not is_comment(line) {
     addresses.push(address_on(line) else fail Damage.bad_line(index))
   }
 
@@ -181,12 +202,33 @@ fn is_comment(line: [u8]) -> Bool { line is [] | ['#', ..] | ['=', '=', ..] | ['
 
 fn address_on(line: [u8]) -> u64? {
   has_kind = line is [kind, gap, ..] and kinds.has(kind) and blanks.has(gap)
-  (address, size) = line[if has_kind { line.skip(1, blanks) } else { 0 }..].cut(',')
+  (try parse_operands(line[if has_kind { line.skip(1, blanks) } else { 0 }..])).0
+}
+
+fn free_on(line: [u8], index: Size, at: Size) -> FreeLine {
+  require line.size >= 1
+
+  (address, size_digits) =
+    parse_operands(line[line.skip(1, blanks)..]) else fail Damage.bad_line(index)
+  size: u64? = if size_digits is some(number) {
+    number.to_u64() else fail Damage.long_range(index)
+  } else {
+    none
+  }
+
+  free = FreeLine { at, address, size }
+  if free.runs_past_last_address() { fail Damage.long_range(index) }
+  free
+}
+
+// Reads `ADDRESS[,SIZE]`, and leaves the size as its digits.
+inline fn parse_operands(text: [u8]) -> (u64, [u8]?)? {
+  (address, size) = text.cut(',')
   if size is some(number) and (number.is_empty() or number.skip(0, digits) < number.size) {
     return none
   }
 
-  parse_hex(if address is ['0', 'x' | 'X', ..] { address[2..] } else { address })
+  (try parse_hex(if address is ['0', 'x' | 'X', ..] { address[2..] } else { address }), size)
 }
 
 // The standard `parse_digits` stops at 2^63, which is below a kernel's addresses.

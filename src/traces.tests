@@ -3,8 +3,9 @@ import random { Rng }
 const lackey_sample: [u8] = embed "lackey_sample.txt"
 
 fn decoded(format: Format, block: [u8]) -> List<u64> {
-  var addresses = List<u64>()
-  _ = decode(format, block, edit addresses)
+  var addresses = List<u64>(), frees = List<FreeLine>()
+  _ = decode(format, block, edit addresses, edit frees)
+  expect frees == []
   addresses
 }
 
@@ -44,10 +45,10 @@ test "binary addresses are little-endian, and have to be whole" {
 }
 
 test "a line that's cut by the end of a block is left for the next one" {
-  var block = List.filled(block_bytes, u8('1')), addresses = List<u64>()
-  expect decode(:text, block, edit addresses) fails :long_line(0)
+  var block = List.filled(block_bytes, u8('1')), addresses = List<u64>(), frees = List<FreeLine>()
+  expect decode(:text, block, edit addresses, edit frees) fails :long_line(0)
   block[2] = '\n'
-  expect decode(:text, block, edit addresses) == Progress { bytes: 3, lines: 1 }
+  expect decode(:text, block, edit addresses, edit frees) == Progress { bytes: 3, lines: 1 }
   expect addresses == [0x11]
 }
 
@@ -57,23 +58,61 @@ test "decoding undoes encoding" (format: Format, addresses: List<u64>) {
   expect decoded(format, bytes) == addresses
 }
 
-// The addresses and the number of lines, or else the damage.
-type Decoding = whole(List<u64>, Size) | damaged(Damage)
+// The addresses, the frees and the number of lines, or else the damage.
+type Decoding = whole(List<u64>, List<FreeLine>, Size) | damaged(Damage)
 
 fn quick_decoding(text: [u8]) -> Decoding {
-  var addresses = List<u64>()
-  lines = decode_text(text, edit addresses) catch damage { return :damaged(damage) }
-  :whole(addresses, lines)
+  var addresses = List<u64>(), frees = List<FreeLine>()
+  lines = decode_text(text, edit addresses, edit frees) catch damage { return :damaged(damage) }
+  :whole(addresses, frees, lines)
 }
 
 fn plain_decoding(text: [u8]) -> Decoding {
-  var addresses = List<u64>(), at = 0, lines = 0
+  var addresses = List<u64>(), frees = List<FreeLine>(), at = 0, lines = 0
   while at < text.size {
-    at = decode_line(text, at, lines, edit addresses) catch damage { return :damaged(damage) }
+    at = decode_line(text, at, lines, edit addresses, edit frees) catch damage {
+      return :damaged(damage)
+    }
+
     lines += 1
   }
 
-  :whole(addresses, lines)
+  :whole(addresses, frees, lines)
+}
+
+test "a free is spelled as an access is, and F without a blank is still an address" {
+  frees: List<FreeLine> = [
+    FreeLine { at: 0, address: 0x3abc, size: none },
+    FreeLine { at: 3, address: 1, size: u64.max_value() },
+    FreeLine { at: 3, address: u64.max_value(), size: 0 },
+    FreeLine { at: 4, address: 15, size: 8 },
+  ]
+
+  text = " F\t0x3abc\r\nF\nF,8\nF0\nF 1,18446744073709551615\nF  ffffffffffffffff,0\nF \n"
+  expect quick_decoding("{text}F F,{"0".repeat(30)}8") == :whole([15, 15, 0xf0, 15], frees, 8)
+}
+
+test "a free that's misspelled is refused" {
+  line = each(
+    "F g",
+    "F 0x",
+    "F ,8",
+    "F 1,",
+    "F 1,+8",
+    "F 1,0x8",
+    "F 1, 8",
+    "F 1 2",
+    "F L 1",
+    "L F 1",
+    "f 1",
+  )
+  expect quick_decoding("1\n{line}\n") == :damaged(:bad_line(1))
+}
+
+test "so is one whose size or range is too large" {
+  line = each("F 0,18446744073709551616", "F 2,18446744073709551615", "F ffffffffffffffff,2")
+  expect quick_decoding("1\n{line}\n") == :damaged(:long_range(1))
+  expect decoded(:text, line.replace("F", "L")).size == 1
 }
 
 fn lackey_lines(count: Size, edit rng: Rng) -> List<u8> {
