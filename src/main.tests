@@ -270,3 +270,16 @@ test "a free that runs past the last address is damage" with scenarios {
       == failure(1, "line 2: the size is 2^64 or more, or runs past the last address")
   })
 }
+
+test "churn is only written as text, and only of pages that have addresses" with scenarios {
+  churn = "generate --pattern churn"
+  with_tool(() => {
+    expect run_command("{churn} --pages 1 --accesses 3")
+      == CommandResult { stdout: "0\nF 0,4096\n1000\nF 1000,4096\n2000\n" }
+
+    (options, word) = each(("2 --format binary", "binary"), ("4503599627370497", "--accesses"))
+    refusal = run_command("{churn} --pages 4 --accesses {options}")
+    expect refusal.exit_code == 2 and refusal.stdout == ""
+    expect refusal.stderr.lines()[0].contains(word)
+  })
+}

@@ -74,6 +74,11 @@ pub fn encode(format: Format, address: u64, edit out: List<u8>) {
   }
 }
 
+// Only text has frees.
+pub fn encode_free(address: u64, size: u64, edit out: List<u8>) {
+  out.extend("F {address.hex(1)},{size}\n")
+}
+
 // How much of a block was decoded. The rest has to begin the next one.
 pub data Progress { bytes: Size, lines: Size = 0 }
 
