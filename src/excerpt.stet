@@ -18,12 +18,23 @@ const max_burst_pages = 8
 const min_useful_size = 16
 const max_untested = 4096
 
+// How far ahead pages are fetched into the host's cache.
+const frees_ahead = 8
+
 // The pages from `at` on come from the accesses from `access` on. `dropped` has a bit for each of
 // those that was left out.
 data Origin { at: u32, access: u32, dropped: u64 = 0 }
 
 // It comes after `at` of the excerpt's pages.
 pub data Free { at: Size, pages: Span }
+
+// Frees that are close together leave no run to fetch ahead in. So this passes on the pages that
+// will be needed a few frees after `frees[number]`.
+pub inline fn look_ahead(pages: [Page], frees: [Free], number: Size, prefetch: fn(Page)) {
+  later = frees.get(number + frees_ahead) else return
+  prefetch(later.pages.first)
+  if pages.get(later.at) is some(page) { prefetch(page) }
+}
 
 pub type Excerpt {
   pub readonly pages: List<Page> = [],

@@ -1,7 +1,7 @@
 // Iceberg memory, whose pages are found through a page table of packed choice numbers.
 //
 // Accesses are taken a run at a time. If a run stops early, the rest of it goes one by one.
-import ./excerpt { Free }
+import ./excerpt { Free, look_ahead }
 import ./iceberg { Iceberg, Time }
 import ./layout { Layout, Page, max_frames }
 import ./page_table { PageTable, PagesPerEntry }
@@ -9,6 +9,9 @@ import ./paging { Blanked, Paging, fault_is_recorded, hits_need_no_record }
 import ./rules { Access, Memory }
 import ./runs { Scratch, run_size, unmap }
 import ./stamps { Stamp }
+
+// Fewer accesses than this, as between two frees, are quicker one by one than in a run.
+const min_run_size = 6
 
 pub type Hashed<S: Stamp> {
   pub readonly memory: Iceberg<S>,
@@ -57,7 +60,8 @@ pub fn Hashed.replay(edit self, pages: [Page], frees: [Free], edit paging: Pagin
 
   paging.reset(pages.size)
   var from: Size = 0
-  for free in frees {
+  for number, free in frees {
+    look_ahead(pages, frees, number, page => @pages.prefetch(page))
     @access_all(pages[..free.at], from, edit paging, proof_only(@latest(from)))
     @free(free, edit paging)
     from = free.at
@@ -95,7 +99,12 @@ fn Hashed.access_all(
 
     if @now + run_size > S.last { @now = @memory.renumber() + 1 }
     run = pages[first..].first_items(run_size)
-    done = @replay_run(run, first, edit paging, proof_only(batch))
+    done = if run.size < min_run_size {
+      0
+    } else {
+      @replay_run(run, first, edit paging, proof_only(batch))
+    }
+
     spec batch = batch + @latest(done)
     for at in done..run.size {
       invariant @memory.layout == old @memory.layout and @history == old @history + batch[from..]

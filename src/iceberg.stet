@@ -77,9 +77,12 @@ pub simd fn Iceberg.admit(edit self, page: Page, now: Time) -> Admission {
   @layout.hashes().find_starts(page, edit @starts)
   least = @least_key(@layout, proof_only(page), @starts)
   place = @place_for(@layout, proof_only(page), @starts, least)
-  before = @replace_page(place.frame, page)
+
+  // Reading a free frame's old page would only wait for the host's memory.
+  evicted: Page? = if place.last_used == 0 { none } else { @pages.get(place.frame) }
+  @pages.set(place.frame, page)
   @touch(place.frame, now)
-  Admission { choice: place.choice, evicted: if place.last_used == 0 { none } else { before } }
+  Admission { choice: place.choice, evicted }
 }
 
 // A frame's *key* is its stamp, bucket and slot in one word. So the least key of a page's frames is

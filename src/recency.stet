@@ -17,6 +17,9 @@ import ./stamps { Stamp }
 // The stamps of this many uses are exchanged together, so that the host overlaps their reads.
 const run_size = 1024
 
+// Fewer uses than this, as between two frees, are quicker one by one than in a step.
+const min_step_size = 6
+
 // The bitmap always has this many words, for a step to spread its idle writes over.
 const min_words = 8
 
@@ -42,8 +45,32 @@ pub fn Recency.new<S: Stamp>(capacity: Size, key_span: Size) -> Recency<S> {
 
 pub fn Recency.size(self) -> Size { min(@doubtful_count + @safe_count, @capacity) }
 
+pub inline fn Recency.prefetch(self, key: u64) { @stamps.prefetch(key) }
+
 // Uses each `page >> shift` in turn, and notes whether it had to be added.
-pub simd fn Recency.touch_all(edit self, pages: [u64], shift: Shift, edit was_absent: [Bool]) {
+pub fn Recency.touch_all(edit self, pages: [u64], shift: Shift, edit was_absent: [Bool]) {
+  require was_absent.size == pages.size
+
+  if pages.size >= min_step_size { return @touch_in_steps(pages, shift, edit was_absent) }
+  for at, page in pages { was_absent[at] = not @touch(page >> shift) }
+}
+
+// Returns whether the key was already in the set.
+fn Recency.touch(edit self, key: u64) -> Bool {
+  @make_room()
+
+  // The times after the last mark are nobody's if their word is safe, so it can be filled up.
+  has_room = @safe_from < @marks.size and @marks[@marks.size - 1].bit_width() < 64
+  word = @marks.size - Int(has_room)
+  bit = if has_room { @marks[word].bit_width() } else { 0 }
+  was_present = @unmark(@stamps.replace(key, S.of_time(@time_of(word) + bit)))
+  earlier = if has_room { @marks.remove(word) } else { 0 }
+  @safe_count -= earlier.count_ones()
+  @add_marks(earlier | (u64(1) << bit))
+  was_present
+}
+
+simd fn Recency.touch_in_steps(edit self, pages: [u64], shift: Shift, edit was_absent: [Bool]) {
   require was_absent.size == pages.size
 
   var previous: [S; run_size] = [0; run_size]

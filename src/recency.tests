@@ -22,7 +22,7 @@ test "it agrees with a plain list, as its clock runs out again and again" (seed:
   stride = [u64(1), 1 << 20][rng.below(2)]
   var recent = Recency<u16>.new(capacity, 0), plain = List<u64>()
   for _ in 0..1500 {
-    size = rng.below(if rng.below(200) == 0 { 2500 } else { 5 })
+    size = rng.below(if rng.below(200) == 0 { 2500 } else { 2 * min_step_size })
     keys = List.filled_by(size, _ => u64(rng.below(key_count)) * stride)
     for at, was_absent in recent.absences(keys) {
       place = plain.find(keys[at])

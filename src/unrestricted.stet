@@ -4,7 +4,7 @@
 // No count depends on which frame a page has, so it only records which pages are in memory. Nor
 // does it tell the buffer of an eviction. The victim's entry is older than any other in its set, so
 // it's replaced first, just as if its way were free. A freed page's entry may be of any age.
-import ./excerpt { Free }
+import ./excerpt { Free, look_ahead }
 import ./layout { Page }
 import ./paging { Blanked, Paging }
 import ./recency { Recency }
@@ -19,7 +19,8 @@ pub fn Unrestricted.new<S: Stamp>(frame_count: Size) -> Unrestricted<S> {
 pub fn Unrestricted.replay(edit self, pages: [Page], frees: [Free], edit paging: Paging) {
   paging.reset(pages.size)
   var from: Size = 0
-  for free in frees {
+  for number, free in frees {
+    look_ahead(pages, frees, number, page => @resident.prefetch(page))
     @access_all(pages[..free.at], from, edit paging)
     @free(free, edit paging)
     from = free.at
