@@ -133,10 +133,12 @@ pub inline fn PageTable.get_codes(self, pages: [Page], edit codes: [u64]) {
 }
 
 // Lists the span's pages that are in memory.
-pub fn PageTable.pages_in(self, span: Span) -> List<Page> {
+pub fn PageTable.pages_in(edit self, span: Span) -> List<Page> {
   claim every page: Page {
     result.has(page) == (span.has(page) and @choice_of(page) is not none)
   }
+
+  claim every page: Page { @choice_of(page) == (old self).choice_of(page) }
 
   var pages = List<Page>()
   words = Span { first: span.first >> @word_shift, last: span.last >> @word_shift }

@@ -3,6 +3,7 @@
 // Programs use long runs of neighboring pages, so most keys need no hashing. A key's low bits pick
 // its cell in a dense list. That list is divided into leaves, each of which belongs to the first
 // run of keys that's written to it. Keys whose leaf was taken by another run go in a hash table.
+import ./key_order { KeyOrder }
 import ./page_table { Shift }
 import ./span { Span }
 import ./word_map { WordMap }
@@ -24,13 +25,16 @@ const slots_ahead = 32
 const cells_ahead = 96
 const keys_ahead = 768
 
-// About this many leaves' owners or hashed slots can be searched in the time of one lookup.
-const lookup_cost = 16
+// A span of up to this many keys is searched by looking up each.
+const max_lookups = 256
 
 pub type SparseArray<T: Addable> {
   cells: List<T>,     // a power of two of them
   owners: List<u64>,  // for each leaf, or zero if it has none yet
   spilled: WordMap<T>,
+
+  // The spilled keys, and some that have since become zero. Only a search of a wide span makes it.
+  order: KeyOrder? = none,
 
   // The longest stretch of keys that all have cells.
   stretch_start: u64 = 0,
@@ -42,6 +46,8 @@ pub type SparseArray<T: Addable> {
   // Nothing has been written to a leaf that has no owner, or has spilled from it.
   claim are_unused(@cells, @owners)
   claim every key: u64 { owner_at(@owners, key) != 0 or @spilled.word_of(key) == 0 }
+
+  claim every key: u64 { @spilled.word_of(key) == 0 or (@order?.has(key) else true) }
 
 pub spec fn SparseArray.value_of(self, key: u64) -> T {
   if is_owned(@owners, key) { @cells[key % @cells.size] } else { @spilled.word_of(key) }
@@ -185,16 +191,16 @@ pub fn SparseArray.cell_count(self) -> Size { @cells.size }
 
 pub fn SparseArray.spilled_count(self) -> Size { @spilled.used }
 
-// Lists the span's keys whose values aren't zero. However wide the span is, that takes no longer
-// than reading the whole array.
-pub fn SparseArray.keys_in(self, span: Span) -> List<u64> {
+// Lists the span's keys whose values aren't zero, without visiting each key of a wide one.
+pub fn SparseArray.keys_in(edit self, span: Span) -> List<u64> {
   claim every key: u64 { result.has(key) == (span.has(key) and @value_of(key) != 0) }
+  claim every key: u64 { @value_of(key) == (old self).value_of(key) }
 
-  if span.last - span.first <= (@owners.size + @spilled.slot_count()) / lookup_cost {
-    return @look_up_each(span)
-  }
+  if span.last - span.first < max_lookups { return @look_up_each(span) }
 
-  var keys = @spilled.keys_in(span)
+  var order = @order.take() else KeyOrder(@spilled.keys())
+  var keys = order.retain_in(span, key => @spilled.get(key) != 0)
+  @order = order
   for owner in @owners {
     if not (run_of(span.first) <= owner <= run_of(span.last)) { continue }
     start = (owner - 1) * leaf_size
@@ -239,11 +245,27 @@ fn SparseArray.replace_elsewhere(edit self, key: u64, value: T) -> T {
   cell = @cell_of(key)
   proof leaf_has_the_cell(@owners, @cells.size, key)
   edit owner = @owners[cell >> leaf_bits]
-  if owner != 0 { return @spilled.replace(key, value) }
+  if owner != 0 {
+    if @order is not none and value != 0 { keep_in_order(edit @order, key, @spilled.slot_count()) }
+    return @spilled.replace(key, value)
+  }
+
   owner = run_of(key)
   proof owning_a_leaf_changes_no_value(old self, key)
   @measure_stretch(key & ~u64(leaf_size - 1))
   replace(edit @cells[cell], value)
+}
+
+// Once the order has more keys than the table has slots, most of them are stale. It's then dropped,
+// which limits its memory, and its cost to a trace that has no more wide spans.
+fn keep_in_order(edit order: KeyOrder?, key: u64, slot_count: Size) {
+  claim every other: u64 {
+    if other == key or ((old order)?.has(other) else true) { order?.has(other) else true }
+  }
+
+  edit keys = order else return
+  keys.add(key)
+  if keys.size() > slot_count { order = none }
 }
 
 // Measures the stretch that a new leaf is in, and skips over the longest so far if it meets that.

@@ -65,3 +65,13 @@ test "a span of any width has the keys that it has in a plain map" (seed: u64) {
     expect array.keys_in(Span { first, last }).sorted() == expected.sorted()
   }
 }
+
+test "the order of the spilled keys doesn't grow as they come and go" {
+  var array = SparseArray<u32>.new(0)
+  for round in u64(1)..1000 {
+    _ = array.replace(round << 20, 1)
+    if round % 3 == 0 { expect array.keys_in(Span { first: 0, last: 1 << 19 }) == [] }
+    _ = array.replace(round << 20, 0)
+    expect (array.order?.size() else 0) <= 4
+  }
+}

@@ -3,7 +3,6 @@
 // It's a hash table with linear probing, which stores only the words that aren't zero. Unlike the
 // standard Map, it finds a word in one cache line, and can be asked to fetch that line early.
 import splitmix
-import ./span { Span }
 
 part proofs/word_map
 
@@ -59,13 +58,13 @@ pub fn WordMap.replace(edit self, key: u64, word: T) -> T {
 
 pub fn WordMap.slot_count(self) -> Size { @slots.size }
 
-// Lists the span's keys whose words aren't zero. It reads every slot.
-pub fn WordMap.keys_in(self, span: Span) -> List<u64> {
-  claim every key: u64 { result.has(key) == (span.has(key) and @word_of(key) != 0) }
+// Lists the keys whose words aren't zero.
+pub fn WordMap.keys(self) -> List<u64> {
+  claim every key: u64 { @word_of(key) == 0 or result.has(key) }
 
   var keys = List<u64>()
   for slot in @slots {
-    if span.has(slot.key) & (slot.word != 0) { keys.push(slot.key) }
+    if slot.word != 0 { keys.push(slot.key) }
   }
 
   keys
