@@ -113,13 +113,15 @@ pub fn Stage.replay(edit self, edit batch: Batch) {
       and after.freed == before.freed + (old batch).paging.freed
   }
 
-  // The hashed memory takes each page of the batch, and leaves its record for the meter.
+  // The hashed memory takes each page and free of the batch, and leaves its record for the meter.
   claim if old @part is :hashed(before) {
     pages = batch.excerpt.pages
     @part is :hashed(after)
       and after.history.size == before.history.size + pages.size
       and (every at, access in after.latest(pages.size) { access.page == pages[at] })
       and batch.paging.records(after.latest(pages.size))
+      and after.has_freed(before, batch.excerpt.frees)
+      and batch.paging.freed == after.freed() - before.freed()
   }
 
   match edit @part {

@@ -1,6 +1,4 @@
 // A free as a trace spells it, in bytes, and the pages that it names.
-import ./layout { Page }
-import ./page_table { Shift }
 import ./span { Span }
 
 // It comes after `at` of the addresses that were decoded with it.
@@ -13,9 +11,11 @@ pub fn FreeLine.runs_past_last_address(self) -> Bool {
 }
 
 // Returns none if it names no page. A page has `1 << page_shift` bytes.
-pub fn FreeLine.pages(self, page_shift: Shift) -> Span? {
+pub fn FreeLine.pages(self, page_shift: Size) -> Span? {
+  require page_shift < 64, not @runs_past_last_address()
+
   // They're the pages that lie wholly inside the range, or else the one that holds the address.
-  claim every page: Page {
+  claim every page: u64 {
     (start, end) = (page * (1 << page_shift), (page + 1) * (1 << page_shift))
     (result is some(span) and span.has(page))
       == if @size is some(size) {

@@ -6,8 +6,9 @@ import ./iceberg { Iceberg, Time }
 import ./layout { Layout, Page, max_frames }
 import ./page_table { PageTable, PagesPerEntry }
 import ./paging { Blanked, Paging, fault_is_recorded, hits_need_no_record }
-import ./rules { Access, Memory }
+import ./rules { Access, Freeing, Memory }
 import ./runs { Scratch, run_size, unmap }
+import ./span { Span }
 import ./stamps { Stamp }
 
 // Fewer accesses than this, as between two frees, are quicker one by one than in a run.
@@ -19,9 +20,10 @@ pub type Hashed<S: Stamp> {
   now: Time,  // of the next access
   scratch: Scratch,
   pub readonly history: ProofOnly<List<Access>> = proof_only([]),
+  pub readonly frees: ProofOnly<List<Freeing>> = proof_only([]),
 }
-  // Every access so far has kept the spec's rules.
-  claim rules.empty(@memory.layout).allows_all(@history)
+  // Every access so far has kept the spec's rules, whatever was freed in between.
+  claim rules.empty(@memory.layout).allows_trace(@history, @frees)
 
   // The frames hold what those accesses left, and the page table says where each page is.
   claim @memory.matches(@plain()) and @pages.is_table_of(@plain())
@@ -29,7 +31,10 @@ pub type Hashed<S: Stamp> {
   claim @memory.layout.frame_count() <= min(max_frames, S.last - run_size - 1)
   claim @scratch.fits(@memory.layout) and @memory.is_before(@now)
 
-spec fn Hashed.plain(self) -> Memory { rules.empty(@memory.layout).after_all(@history) }
+spec fn Hashed.plain(self) -> Memory { rules.empty(@memory.layout).after_trace(@history, @frees) }
+
+// How many pages all of the frees have taken out.
+pub spec fn Hashed.freed(self) -> Int { rules.empty(@memory.layout).freed_by(@history, @frees) }
 
 pub spec fn Hashed.latest(self, count: Int) -> [Access] {
   require 0 <= count <= @history.size
@@ -58,9 +63,18 @@ pub fn Hashed.replay(edit self, pages: [Page], frees: [Free], edit paging: Pagin
   claim every at, access in @latest(pages.size) { access.page == pages[at] }
   claim paging.is_fault.size == pages.size and paging.records(@latest(pages.size))
 
+  // So is each free made once, in its place among them, and `paging` counts the pages that it
+  // finds.
+  claim @has_freed(old self, frees) and paging.freed == @freed() - (old self).freed()
+
   paging.reset(pages.size)
   var from: Size = 0
   for number, free in frees {
+    invariant from <= pages.size and @has_accessed(old self, pages[..from])
+    invariant paging.is_fault.size == pages.size and paging.records(@latest(from))
+    invariant @has_freed(old self, frees[..number])
+      and paging.freed == @freed() - (old self).freed()
+
     look_ahead(pages, frees, number, page => @pages.prefetch(page))
     @access_all(pages[..free.at], from, edit paging, proof_only(@latest(from)))
     @free(free, edit paging)
@@ -71,14 +85,70 @@ pub fn Hashed.replay(edit self, pages: [Page], frees: [Free], edit paging: Pagin
 }
 
 fn Hashed.free(edit self, free: Free, edit paging: Paging) {
-  layout = @memory.layout
-  for page in @pages.pages_in(free.pages) {
-    choice = @pages.get(page) else panic("a page was listed twice")
-    @memory.vacate(layout.frame_of(page, choice))
-    paging.record_freeing(is_overflow: choice >= layout.main_frames)
-    if @pages.remove(page) {
-      paging.blanked.push(Blanked { at: free.at, entry: @pages.entry_of(page) })
+  claim @memory.layout == old @memory.layout and @history == old @history
+  claim @frees == old @frees + [Freeing { at: @history.size, pages: free.pages }]
+  claim paging.has_same_accesses(old paging)
+  claim paging.freed == old paging.freed + @freed() - (old self).freed()
+
+  // It takes out exactly the pages that it names. The others keep their choice numbers and frames.
+  claim every page: Page {
+    @pages.choice_of(page) == if free.pages.has(page) { none } else { (old @pages).choice_of(page) }
+  }
+
+  spec plain = @plain()
+  spec var current = plain
+  found = @pages.pages_in(free.pages)
+  for done, page in found {
+    invariant @memory.matches(current) and @pages.is_table_of(current) and @memory.is_before(@now)
+    invariant paging.has_same_accesses(old paging)
+    invariant paging.freed == old paging.freed + plain.resident() - current.resident()
+    invariant current.without(free.pages) == plain.without(free.pages)
+    invariant every other: Page {
+      @pages.choice_of(other)
+        == if found[..done].has(other) { none } else { (old @pages).choice_of(other) }
     }
+
+    free_page(edit @memory, edit @pages, page, free.at, edit paging, proof_only(current))
+    prove free.pages.has(page)
+    proof rules.freeing_a_part_first_changes_nothing(current, free.pages, page)
+    spec current = current.without(Span { first: page, last: page })
+  }
+
+  spec freeing = Freeing { at: @history.size, pages: free.pages }
+  prove every occupant in current.pages { not rules.is_in(free.pages, occupant) }
+  prove current.without(free.pages).pages == current.pages
+  prove @memory.matches(current.without(free.pages))
+    and @pages.is_table_of(current.without(free.pages))
+  proof rules.free_loses_no_page(plain, free.pages)
+  proof rules.free_extends_trace(rules.empty(@memory.layout), @history, @frees, freeing)
+  @frees = proof_only(@frees + [freeing])
+}
+
+inline fn free_page<S: Stamp>(
+  edit memory: Iceberg<S>,
+  edit table: PageTable,
+  page: Page,
+  at: Size,
+  edit paging: Paging,
+  plain: ProofOnly<Memory>,
+) {
+  proved require memory.matches(plain) and table.is_table_of(plain)
+
+  spec after = plain.without(Span { first: page, last: page })
+  claim memory.matches(after)
+    and table.is_table_of(after)
+    and after.resident() == plain.resident() - 1
+  claim every frame in 0..plain.pages.size { memory.time_at(frame) <= (old memory).time_at(frame) }
+  claim table.is_same_but_for(old table, page, none)
+  claim paging.has_same_accesses(old paging) and paging.freed == old paging.freed + 1
+
+  choice = table.get(page) else panic("a page was listed twice")
+  frame = memory.layout.frame_of(page, choice)
+  prove after.pages == plain.pages.with_item_at(frame, none)
+  memory.vacate(frame)
+  paging.record_freeing(is_overflow: choice >= memory.layout.main_frames)
+  if table.remove(page) {
+    paging.blanked.push(Blanked { at, entry: table.entry_of(page) })
   }
 }
 
@@ -90,29 +160,44 @@ fn Hashed.access_all(
   edit paging: Paging,
   earlier: ProofOnly<List<Access>>,
 ) {
-  spec var batch: [Access] = earlier
+  proved require paging.records(earlier) and earlier.size == from
+  proved require pages.size <= paging.is_fault.size
+  require from <= pages.size
+  claim @has_accessed(old self, pages[from..])
+  claim @frees == old @frees and @freed() == (old self).freed() and paging.freed == old paging.freed
+  claim paging.records(earlier + @latest(pages.size - from))
+    and paging.is_fault.size == old paging.is_fault.size
+
+  spec var batch: [Access] = []
   for first in from..pages.size by run_size {
-    invariant @memory.layout == old @memory.layout and @history == old @history + batch[from..]
-    invariant batch.size == min(first, pages.size)
-      and every at, access in batch { access.page == pages[at] }
-    invariant paging.is_fault.size == pages.size and paging.records(batch)
+    invariant @memory.layout == old @memory.layout and @history == old @history + batch
+    invariant from + batch.size == min(first, pages.size)
+      and every at, access in batch { access.page == pages[from + at] }
+    invariant paging.is_fault.size == old paging.is_fault.size and paging.records(earlier + batch)
+    invariant @frees == old @frees
+      and @freed() == (old self).freed()
+      and paging.freed == old paging.freed
 
     if @now + run_size > S.last { @now = @memory.renumber() + 1 }
     run = pages[first..].first_items(run_size)
     done = if run.size < min_run_size {
       0
     } else {
-      @replay_run(run, first, edit paging, proof_only(batch))
+      @replay_run(run, first, edit paging, proof_only(earlier + batch))
     }
 
     spec batch = batch + @latest(done)
     for at in done..run.size {
-      invariant @memory.layout == old @memory.layout and @history == old @history + batch[from..]
-      invariant batch.size == first + at and every i, access in batch { access.page == pages[i] }
-      invariant paging.is_fault.size == pages.size and paging.records(batch)
+      invariant @memory.layout == old @memory.layout and @history == old @history + batch
+      invariant from + batch.size == first + at
+        and every i, access in batch { access.page == pages[from + i] }
+      invariant paging.is_fault.size == old paging.is_fault.size and paging.records(earlier + batch)
+      invariant @frees == old @frees
+        and @freed() == (old self).freed()
+        and paging.freed == old paging.freed
       invariant @now + run.size - at <= S.last
 
-      @replay_one(run[at], first + at, edit paging, proof_only(batch))
+      @replay_one(run[at], first + at, edit paging, proof_only(earlier + batch))
       spec batch = batch + @latest(1)
     }
   }
@@ -143,7 +228,7 @@ inline fn Hashed.replay_run(
     proof_only(@plain()),
     earlier,
   )
-  proof rules.joined_are_allowed(rules.empty(@memory.layout), @history, @scratch.placed)
+  proof rules.accesses_extend_trace(rules.empty(@memory.layout), @history, @frees, @scratch.placed)
   @history = proof_only(@history + @scratch.placed)
   @now += done
   done
@@ -172,7 +257,7 @@ fn Hashed.replay_one(
 
     @memory.touch(frame, now)
     spec hit = Access { page, frame }
-    proof rules.one_more_is_allowed(rules.empty(layout), @history, hit)
+    proof rules.access_extends_trace(rules.empty(layout), @history, @frees, hit)
     proof hits_need_no_record(paging, earlier, [hit])
     @history = proof_only(@history + [hit])
     prove @latest(1) == [hit]
@@ -199,7 +284,7 @@ fn Hashed.replay_one(
 
   proof {
     iceberg.right_choice_is_allowed(old @memory, plain, page, admission.choice)
-    rules.one_more_is_allowed(rules.empty(layout), @history, fault)
+    rules.access_extends_trace(rules.empty(layout), @history, @frees, fault)
     page_table.fault_is_mapped(old @pages, @pages, plain, fault)
     fault_is_recorded(old paging, paging, earlier, fault)
   }
@@ -209,10 +294,24 @@ fn Hashed.replay_one(
 }
 
 // These pages have been accessed since `before`.
-spec fn Hashed.has_taken(self, before: Hashed<S>, pages: [Page]) -> Bool {
+spec fn Hashed.has_accessed(self, before: Hashed<S>, pages: [Page]) -> Bool {
   @memory.layout == before.memory.layout
-    and @now == before.now + pages.size
     and @history.size == before.history.size + pages.size
     and @history == before.history + @latest(pages.size)
     and every at, access in @latest(pages.size) { access.page == pages[at] }
+}
+
+// That's all that has happened, and the clock has counted them.
+spec fn Hashed.has_taken(self, before: Hashed<S>, pages: [Page]) -> Bool {
+  @has_accessed(before, pages)
+    and @now == before.now + pages.size
+    and @frees == before.frees
+    and @freed() == before.freed()
+}
+
+// These frees have been made since `before`, which is where their places are counted from.
+pub spec fn Hashed.has_freed(self, before: Hashed<S>, frees: [Free]) -> Bool {
+  @frees
+    == before.frees
+      + frees.map(free => Freeing { at: before.history.size + free.at, pages: free.pages })
 }

@@ -23,25 +23,13 @@ pub fn KeyOrder.add(edit self, key: u64) {
   _ = @keys.put(key, ())
 }
 
-// Lists the span's keys that pass the test, and removes those that fail it.
-pub fn KeyOrder.retain_in(edit self, span: Span, keep: fn(u64) -> Bool) -> List<u64> {
-  claim every key: u64 {
-    result.has(key) == ((old self).has(key) and span.has(key) and keep(key))
-  }
+pub fn KeyOrder.remove(edit self, key: u64) {
+  claim every other: u64 { @has(other) == (other != key and (old self).has(other)) }
 
-  claim every key: u64 {
-    if (old self).has(key) and keep(key) { @has(key) }
-  }
-
-  var kept = List<u64>()
-  for key in @keys_in(span) {
-    if keep(key) { kept.push(key) } else { _ = @keys.remove(key) }
-  }
-
-  kept
+  _ = @keys.remove(key)
 }
 
-fn KeyOrder.keys_in(self, span: Span) -> List<u64> {
+pub fn KeyOrder.keys_in(self, span: Span) -> List<u64> {
   claim every key: u64 { result.has(key) == (@has(key) and span.has(key)) }
 
   @keys.iter().at_least(span.first).at_most(span.last).map((key, _) => key)

@@ -142,9 +142,25 @@ pub fn PageTable.pages_in(edit self, span: Span) -> List<Page> {
 
   var pages = List<Page>()
   words = Span { first: span.first >> @word_shift, last: span.last >> @word_shift }
-  for word in @words.keys_in(words) {
+  used = @words.keys_in(words)
+  for done, word in used {
+    invariant every page: Page {
+      pages.has(page)
+        == (span.has(page)
+          and @choice_of(page) is not none
+          and used[..done].has(page >> @word_shift))
+    }
+
+    spec earlier = pages
+    proof word_has_a_run_of_pages(word, @word_shift)
     start = word << @word_shift
-    for page in max(span.first, start)..=min(span.last, start + ((u64(1) << @word_shift) - 1)) {
+    first = max(span.first, start)
+    for page in first..=min(span.last, start + ((u64(1) << @word_shift) - 1)) {
+      invariant every other: Page {
+        pages.has(other)
+          == (earlier.has(other) or first <= other < page and @choice_of(other) is not none)
+      }
+
       if @get(page) is not none { pages.push(page) }
     }
   }
@@ -199,5 +215,14 @@ proof fn neighbors_are_apart(table: PageTable, page: Page, choice: Size?) {
   } by {
     prove other % (1 << table.word_shift) != page % (1 << table.word_shift)
     packing.neighbors_are_kept(word, table.field(page), choice, table.field(other))
+  }
+}
+
+proof fn word_has_a_run_of_pages(word: u64, shift: Shift) {
+  require shift <= 6
+  claim every page: Page {
+    (page >> shift == word) == (word << shift <= page < (word << shift) + (1 << shift))
+  } by {
+    cases shift
   }
 }

@@ -37,6 +37,12 @@ pub spec fn Paging.records(self, accesses: [Access]) -> Bool {
     and @first_eviction == accesses.find_where(access => access.evicts)
 }
 
+pub spec fn Paging.has_same_accesses(self, other: Paging) -> Bool {
+  @is_fault == other.is_fault
+    and @evictions == other.evictions
+    and @first_eviction == other.first_eviction
+}
+
 pub spec fn Paging.adds(self, before: Paging, at: Int, fault: Access) -> Bool {
   0 <= at < before.is_fault.size
     and @is_fault == before.is_fault.with_item_at(at, true)
@@ -61,7 +67,7 @@ pub proof fn hits_need_no_record(paging: Paging, accesses: [Access], hits: [Acce
 
 // Starts a new batch, in which no access has faulted yet.
 pub fn Paging.reset(edit self, access_count: Size) {
-  claim @is_fault.size == access_count and @records([])
+  claim @is_fault.size == access_count and @records([]) and @freed == 0
 
   @is_fault.clear()
   @is_fault.grow_to(access_count, false)

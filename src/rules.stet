@@ -1,7 +1,8 @@
-// The spec's rules, as what one access may do to a plain memory.
+// The spec's rules, as what one access or free may do to a plain memory.
 //
 // Only proofs use this. It has no page table, packing, stamps or runs.
 import ./layout { Layout, Page }
+import ./span { Span }
 
 part proofs/rules
 
@@ -14,11 +15,14 @@ pub spec data Access {
   evicts: Bool = false,
 }
 
+// A free of some pages, which comes after `at` of the trace's accesses.
+pub spec data Freeing { at: Int, pages: Span }
+
 // The page that each frame holds, and when it was last used. The clock counts the accesses.
 pub spec data Memory { layout: Layout, pages: List<Page?>, last_uses: List<Int>, clock: Int }
   where pages.size == layout.frame_count(),
     last_uses.size == pages.size,
-    every time in last_uses { time <= clock }
+    every time in last_uses { 0 <= time <= clock }
 
 pub spec fn empty(layout: Layout) -> Memory {
   claim result.layout == layout and every page in result.pages { page is none }
@@ -69,6 +73,65 @@ pub spec fn Memory.after_all(self, accesses: [Access]) -> Memory {
   @after_all(accesses[..accesses.size - 1]).after(last)
 }
 
+// A free empties the frames of the pages that it names, and no other page moves or gets more
+// recent.
+pub spec fn Memory.without(self, span: Span) -> Memory {
+  claim result.layout == @layout and result.clock == @clock
+  claim every frame in 0..@pages.size {
+    result.pages[frame] == if is_in(span, @pages[frame]) { none } else { @pages[frame] }
+  }
+
+  claim every frame in 0..@pages.size {
+    result.last_uses[frame] == if result.pages[frame] is none { 0 } else { @last_uses[frame] }
+  }
+
+  pages = @pages.map(occupant => if is_in(span, occupant) { none } else { occupant })
+  last_uses =
+    range_list(0, pages.size).map(frame => if pages[frame] is none { 0 } else { @last_uses[frame] })
+  Memory { layout: @layout, pages, last_uses, clock: @clock }
+}
+
+pub spec fn is_in(span: Span, occupant: Page?) -> Bool {
+  occupant is some(page) and span.first <= page <= span.last
+}
+
+// What a mix of accesses and frees leaves.
+pub spec fn Memory.after_trace(self, accesses: [Access], frees: [Freeing]) -> Memory {
+  decreases frees.size
+  claim result.layout == @layout
+
+  last = frees.last() else return @after_all(accesses)
+  if not (0 <= last.at <= accesses.size) { return self }
+  @after_trace(accesses[..last.at], frees[..frees.size - 1])
+    .without(last.pages)
+    .after_all(accesses[last.at..])
+}
+
+// Each of the accesses is allowed in the memory that the accesses and frees before it leave.
+pub spec fn Memory.allows_trace(self, accesses: [Access], frees: [Freeing]) -> Bool {
+  decreases frees.size
+
+  last = frees.last() else return @allows_all(accesses)
+  if not (0 <= last.at <= accesses.size) { return false }
+  (before, others) = (accesses[..last.at], frees[..frees.size - 1])
+  @allows_trace(before, others)
+    and @after_trace(before, others).without(last.pages).allows_all(accesses[last.at..])
+}
+
+// How many pages the frees have found in memory.
+pub spec fn Memory.freed_by(self, accesses: [Access], frees: [Freeing]) -> Int {
+  decreases frees.size
+
+  last = frees.last() else return 0
+  if not (0 <= last.at <= accesses.size) { return 0 }
+  (before, others) = (accesses[..last.at], frees[..frees.size - 1])
+  @freed_by(before, others) + @after_trace(before, others).count_in(last.pages)
+}
+
+pub spec fn Memory.count_in(self, span: Span) -> Int { @pages.count(page => is_in(span, page)) }
+
+pub spec fn Memory.resident(self) -> Int { @pages.count(page => page is not none) }
+
 pub spec fn Memory.holds(self, frame: Int, page: Page) -> Bool {
   0 <= frame < @pages.size and @pages[frame] == page
 }
@@ -106,28 +169,50 @@ pub spec fn Memory.room(self, page: Page, candidate: Size) -> Int {
 // What follows is the harm that the rules are there to prevent, in case they're misworded.
 
 // No page is ever in two frames, or in one that none of its choice numbers names.
-pub proof fn no_page_is_misplaced(layout: Layout, accesses: [Access]) {
-  require empty(layout).allows_all(accesses)
+pub proof fn no_page_is_misplaced(layout: Layout, accesses: [Access], frees: [Freeing]) {
+  require empty(layout).allows_trace(accesses, frees)
+  decreases frees.size
+  claim empty(layout).after_trace(accesses, frees).is_well_placed()
 
-  spec pages = empty(layout).after_all(accesses).pages
-  claim every a in 0..pages.size {
-    every b in 0..a { pages[a] is none or pages[a] != pages[b] }
+  if frees.last() is some(last) {
+    (before, others) = (accesses[..last.at], frees[..frees.size - 1])
+    no_page_is_misplaced(layout, before, others)
+    accesses_misplace_no_page(
+      empty(layout).after_trace(before, others).without(last.pages),
+      accesses[last.at..],
+    )
+  } else {
+    accesses_misplace_no_page(empty(layout), accesses)
   }
+}
 
-  claim every frame in 0..pages.size {
-    if pages[frame] is some(page) {
-      any choice in 0..layout.choice_count() { layout.frame_of(page, choice) == frame }
+spec fn Memory.is_well_placed(self) -> Bool {
+  (every a in 0..@pages.size {
+    every b in 0..a { @pages[a] is none or @pages[a] != @pages[b] }
+  })
+    and every frame in 0..@pages.size {
+      if @pages[frame] is some(page) {
+        any choice in 0..@layout.choice_count() { @layout.frame_of(page, choice) == frame }
+      }
     }
-  }
-
-  if accesses.size > 0 { no_page_is_misplaced(layout, accesses[..accesses.size - 1]) }
 }
 
 // No page is lost without being counted, so the report's "full" is how full memory really is.
-pub proof fn no_page_is_lost(layout: Layout, accesses: [Access]) {
-  require empty(layout).allows_all(accesses)
-  claim empty(layout).after_all(accesses).pages.count(page => page is not none)
-    == accesses.count(access => access.is_fault) - accesses.count(access => access.evicts)
+pub proof fn no_page_is_lost(layout: Layout, accesses: [Access], frees: [Freeing]) {
+  require empty(layout).allows_trace(accesses, frees)
+  decreases frees.size
+  claim empty(layout).after_trace(accesses, frees).resident()
+    == accesses.count(access => access.is_fault)
+      - accesses.count(access => access.evicts)
+      - empty(layout).freed_by(accesses, frees)
 
-  if accesses.size > 0 { no_page_is_lost(layout, accesses[..accesses.size - 1]) }
+  if frees.last() is some(last) {
+    (before, others) = (accesses[..last.at], frees[..frees.size - 1])
+    reached = empty(layout).after_trace(before, others)
+    no_page_is_lost(layout, before, others)
+    free_loses_no_page(reached, last.pages)
+    accesses_lose_no_page(reached.without(last.pages), accesses[last.at..])
+  } else {
+    accesses_lose_no_page(empty(layout), accesses)
+  }
 }

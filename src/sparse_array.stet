@@ -47,6 +47,8 @@ pub type SparseArray<T: Addable> {
   claim are_unused(@cells, @owners)
   claim every key: u64 { owner_at(@owners, key) != 0 or @spilled.word_of(key) == 0 }
 
+  // A spilled key has no cell, and any order has it.
+  claim every key: u64 { @spilled.word_of(key) == 0 or not is_owned(@owners, key) }
   claim every key: u64 { @spilled.word_of(key) == 0 or (@order?.has(key) else true) }
 
 pub spec fn SparseArray.value_of(self, key: u64) -> T {
@@ -198,16 +200,46 @@ pub fn SparseArray.keys_in(edit self, span: Span) -> List<u64> {
 
   if span.last - span.first < max_lookups { return @look_up_each(span) }
 
-  var order = @order.take() else KeyOrder(@spilled.keys())
-  var keys = order.retain_in(span, key => @spilled.get(key) != 0)
-  @order = order
-  for owner in @owners {
+  var keys = @spilled_keys_in(span)
+  for leaf, owner in @owners {
+    invariant every key: u64 {
+      if keys.has(key) { span.has(key) and @value_of(key) != 0 }
+    }
+
+    invariant every key: u64 {
+      if span.has(key) and @value_of(key) != 0 {
+        keys.has(key) or is_owned(@owners, key) and key / leaf_size % @owners.size >= leaf
+      }
+    }
+
     if not (run_of(span.first) <= owner <= run_of(span.last)) { continue }
     start = (owner - 1) * leaf_size
     overlap = Span { first: max(span.first, start), last: min(span.last, start + (leaf_size - 1)) }
     keys.append(@look_up_each(overlap))
   }
 
+  keys
+}
+
+fn SparseArray.spilled_keys_in(edit self, span: Span) -> List<u64> {
+  claim every key: u64 { @value_of(key) == (old self).value_of(key) }
+  claim every key in result { span.has(key) and @value_of(key) != 0 }
+  claim every key: u64 {
+    if span.has(key) and @value_of(key) != 0 { result.has(key) or is_owned(@owners, key) }
+  }
+
+  var order = @order.take() else KeyOrder(@spilled.keys())
+  var keys = List<u64>()
+  listed = order.keys_in(span)
+  for done, key in listed {
+    invariant every other: u64 { @spilled.word_of(other) == 0 or order.has(other) }
+    invariant every other in keys { span.has(other) and @value_of(other) != 0 }
+    invariant every other in listed[..done] { @spilled.word_of(other) == 0 or keys.has(other) }
+
+    if @spilled.get(key) == 0 { order.remove(key) } else { keys.push(key) }
+  }
+
+  @order = order
   keys
 }
 

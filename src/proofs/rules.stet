@@ -48,3 +48,84 @@ pub proof fn last_uses_follow(memory: Memory, accesses: [Access]) {
 
   if accesses.size > 0 { last_uses_follow(memory, accesses[..accesses.size - 1]) }
 }
+
+pub proof fn accesses_extend_trace(
+  memory: Memory,
+  accesses: [Access],
+  frees: [Freeing],
+  more: [Access],
+) {
+  require memory.allows_trace(accesses, frees), memory.after_trace(accesses, frees).allows_all(more)
+  claim memory.allows_trace(accesses + more, frees)
+  claim memory.after_trace(accesses + more, frees)
+    == memory.after_trace(accesses, frees).after_all(more)
+  claim memory.freed_by(accesses + more, frees) == memory.freed_by(accesses, frees)
+
+  if frees.last() is some(last) {
+    reached = memory.after_trace(accesses[..last.at], frees[..frees.size - 1])
+    prove (accesses + more)[..last.at] == accesses[..last.at]
+    prove (accesses + more)[last.at..] == accesses[last.at..] + more
+    joined_are_allowed(reached.without(last.pages), accesses[last.at..], more)
+  } else {
+    joined_are_allowed(memory, accesses, more)
+  }
+}
+
+pub proof fn access_extends_trace(
+  memory: Memory,
+  accesses: [Access],
+  frees: [Freeing],
+  access: Access,
+) {
+  require memory.allows_trace(accesses, frees), memory.after_trace(accesses, frees).allows(access)
+  claim memory.allows_trace(accesses + [access], frees)
+  claim memory.after_trace(accesses + [access], frees)
+    == memory.after_trace(accesses, frees).after(access)
+  claim memory.freed_by(accesses + [access], frees) == memory.freed_by(accesses, frees)
+
+  one_more_is_allowed(memory.after_trace(accesses, frees), [], access)
+  accesses_extend_trace(memory, accesses, frees, [access])
+}
+
+pub proof fn free_extends_trace(
+  memory: Memory,
+  accesses: [Access],
+  frees: [Freeing],
+  free: Freeing,
+) {
+  require memory.allows_trace(accesses, frees), free.at == accesses.size
+
+  spec reached = memory.after_trace(accesses, frees)
+  claim memory.allows_trace(accesses, frees + [free])
+  claim memory.after_trace(accesses, frees + [free]) == reached.without(free.pages)
+  claim memory.freed_by(accesses, frees + [free])
+    == memory.freed_by(accesses, frees) + reached.count_in(free.pages)
+}
+
+proof fn accesses_misplace_no_page(memory: Memory, accesses: [Access]) {
+  require memory.is_well_placed(), memory.allows_all(accesses)
+  claim memory.after_all(accesses).is_well_placed()
+
+  if accesses.size > 0 {
+    accesses_misplace_no_page(memory, accesses[..accesses.size - 1])
+  }
+}
+
+proof fn accesses_lose_no_page(memory: Memory, accesses: [Access]) {
+  require memory.allows_all(accesses)
+  claim memory.after_all(accesses).resident()
+    == memory.resident()
+      + accesses.count(access => access.is_fault)
+      - accesses.count(access => access.evicts)
+
+  if accesses.size > 0 { accesses_lose_no_page(memory, accesses[..accesses.size - 1]) }
+}
+
+pub proof fn free_loses_no_page(memory: Memory, span: Span) {
+  claim memory.without(span).resident() == memory.resident() - memory.count_in(span)
+}
+
+pub proof fn freeing_a_part_first_changes_nothing(memory: Memory, span: Span, page: Page) {
+  require span.first <= page <= span.last
+  claim memory.without(Span { first: page, last: page }).without(span) == memory.without(span)
+}
