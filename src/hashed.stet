@@ -5,7 +5,7 @@ import ./excerpt { Free, look_ahead }
 import ./iceberg { Iceberg, Time }
 import ./layout { Layout, Page, max_frames }
 import ./page_table { PageTable, PagesPerEntry }
-import ./paging { Blanked, Paging, fault_is_recorded, hits_need_no_record }
+import ./paging { Blanked, Paging, fault_is_recorded }
 import ./rules { Access, Freeing, Memory }
 import ./runs { Scratch, run_size, unmap }
 import ./span { Span }
@@ -25,7 +25,7 @@ pub type Hashed<S: Stamp> {
   // Every access so far has kept the spec's rules, whatever was freed in between.
   claim rules.empty(@memory.layout).allows_trace(@history, @frees)
 
-  // The frames hold what those accesses left, and the page table says where each page is.
+  // The frames hold what the trace has left, and the page table says where each page is.
   claim @memory.matches(@plain()) and @pages.is_table_of(@plain())
 
   claim @memory.layout.frame_count() <= min(max_frames, S.last - run_size - 1)
@@ -44,7 +44,7 @@ pub spec fn Hashed.latest(self, count: Int) -> [Access] {
 
 pub fn Hashed.new<S: Stamp>(layout: Layout, pages_per_entry: PagesPerEntry) -> Hashed<S> {
   require layout.frame_count() <= max_frames, layout.frame_count() + run_size < S.last
-  claim result.memory.layout == layout and result.history == []
+  claim result.memory.layout == layout and result.history == [] and result.frees == []
 
   Hashed {
     memory: Iceberg(layout),
@@ -63,8 +63,7 @@ pub fn Hashed.replay(edit self, pages: [Page], frees: [Free], edit paging: Pagin
   claim every at, access in @latest(pages.size) { access.page == pages[at] }
   claim paging.is_fault.size == pages.size and paging.records(@latest(pages.size))
 
-  // So is each free made once, in its place among them, and `paging` counts the pages that it
-  // finds.
+  // Each free is made once, in its place among them, and `paging` counts the pages that it takes.
   claim @has_freed(old self, frees) and paging.freed == @freed() - (old self).freed()
 
   paging.reset(pages.size)
@@ -72,6 +71,8 @@ pub fn Hashed.replay(edit self, pages: [Page], frees: [Free], edit paging: Pagin
   for number, free in frees {
     invariant from <= pages.size and @has_accessed(old self, pages[..from])
     invariant paging.is_fault.size == pages.size and paging.records(@latest(from))
+
+    // The frees so far are in the history, and their pages are counted.
     invariant @has_freed(old self, frees[..number])
       and paging.freed == @freed() - (old self).freed()
 
@@ -100,7 +101,6 @@ fn Hashed.free(edit self, free: Free, edit paging: Paging) {
   found = @pages.pages_in(free.pages)
   for done, page in found {
     invariant @memory.matches(current) and @pages.is_table_of(current) and @memory.is_before(@now)
-    invariant paging.has_same_accesses(old paging)
     invariant paging.freed == old paging.freed + plain.resident() - current.resident()
     invariant current.without(free.pages) == plain.without(free.pages)
     invariant every other: Page {
@@ -109,7 +109,6 @@ fn Hashed.free(edit self, free: Free, edit paging: Paging) {
     }
 
     free_page(edit @memory, edit @pages, page, free.at, edit paging, proof_only(current))
-    prove free.pages.has(page)
     proof rules.freeing_a_part_first_changes_nothing(current, free.pages, page)
     spec current = current.without(Span { first: page, last: page })
   }
@@ -119,6 +118,8 @@ fn Hashed.free(edit self, free: Free, edit paging: Paging) {
   prove current.without(free.pages).pages == current.pages
   prove @memory.matches(current.without(free.pages))
     and @pages.is_table_of(current.without(free.pages))
+
+  // Memory has shrunk by just the named pages that it had.
   proof rules.free_loses_no_page(plain, free.pages)
   proof rules.free_extends_trace(rules.empty(@memory.layout), @history, @frees, freeing)
   @frees = proof_only(@frees + [freeing])
@@ -174,9 +175,6 @@ fn Hashed.access_all(
     invariant from + batch.size == min(first, pages.size)
       and every at, access in batch { access.page == pages[from + at] }
     invariant paging.is_fault.size == old paging.is_fault.size and paging.records(earlier + batch)
-    invariant @frees == old @frees
-      and @freed() == (old self).freed()
-      and paging.freed == old paging.freed
 
     if @now + run_size > S.last { @now = @memory.renumber() + 1 }
     run = pages[first..].first_items(run_size)
@@ -191,7 +189,6 @@ fn Hashed.access_all(
       invariant @memory.layout == old @memory.layout and @history == old @history + batch
       invariant from + batch.size == first + at
         and every i, access in batch { access.page == pages[from + i] }
-      invariant paging.is_fault.size == old paging.is_fault.size and paging.records(earlier + batch)
       invariant @frees == old @frees
         and @freed() == (old self).freed()
         and paging.freed == old paging.freed
@@ -258,9 +255,7 @@ fn Hashed.replay_one(
     @memory.touch(frame, now)
     spec hit = Access { page, frame }
     proof rules.access_extends_trace(rules.empty(layout), @history, @frees, hit)
-    proof hits_need_no_record(paging, earlier, [hit])
     @history = proof_only(@history + [hit])
-    prove @latest(1) == [hit]
     return
   }
 
@@ -290,7 +285,6 @@ fn Hashed.replay_one(
   }
 
   @history = proof_only(@history + [fault])
-  prove @latest(1) == [fault]
 }
 
 // These pages have been accessed since `before`.

@@ -222,7 +222,5 @@ proof fn word_has_a_run_of_pages(word: u64, shift: Shift) {
   require shift <= 6
   claim every page: Page {
     (page >> shift == word) == (word << shift <= page < (word << shift) + (1 << shift))
-  } by {
-    cases shift
   }
 }

@@ -232,8 +232,6 @@ fn SparseArray.spilled_keys_in(edit self, span: Span) -> List<u64> {
   var keys = List<u64>()
   listed = order.keys_in(span)
   for done, key in listed {
-    invariant every other: u64 { @spilled.word_of(other) == 0 or order.has(other) }
-    invariant every other in keys { span.has(other) and @value_of(other) != 0 }
     invariant every other in listed[..done] { @spilled.word_of(other) == 0 or keys.has(other) }
 
     if @spilled.get(key) == 0 { order.remove(key) } else { keys.push(key) }

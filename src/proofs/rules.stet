@@ -83,7 +83,6 @@ pub proof fn access_extends_trace(
     == memory.after_trace(accesses, frees).after(access)
   claim memory.freed_by(accesses + [access], frees) == memory.freed_by(accesses, frees)
 
-  one_more_is_allowed(memory.after_trace(accesses, frees), [], access)
   accesses_extend_trace(memory, accesses, frees, [access])
 }
 
