@@ -69,11 +69,12 @@ pub proof fn hits_need_no_record(paging: Paging, accesses: [Access], hits: [Acce
 pub fn Paging.reset(edit self, access_count: Size) {
   claim @is_fault.size == access_count and @records([]) and @freed == 0
 
+  // One free can blank as many entries as memory has frames, which is too many to keep room for.
+  if @blanked.size > @is_fault.size { @blanked = [] } else { @blanked.clear() }
   @is_fault.clear()
   @is_fault.grow_to(access_count, false)
   (@evictions, @first_eviction) = (0, none)
   (@freed, @freed_before_eviction) = (0, 0)
-  @blanked.clear()
   (@resident, @overflow) = (Level {}, Level {})
 }
 
