@@ -34,11 +34,12 @@ cat churn | "$PROGRAM" replay --ways 1024 | cmp - report
 # terabytes has one page used, and is freed. The first has all of the pages that are close together.
 for pages in 1000000 4503599627370496; do
   "$PROGRAM" generate --pages $pages --accesses 1000000 > trace
+  usual=$(cost trace)
   for ((start = 999 << 40; start >= 0; start -= 1 << 40)); do
     printf '%x\nF %x,%d\n' $start $start $((1 << 40))
   done >> trace
   printf 'F 0,18446744073709551615\n' >> trace
-  expect_within 5000 trace
+  expect_within $((8 * usual)) trace
   grep -E '^Full at the peak +(99\.9[0-9]{2}|100\.000)% +100\.000%$' report
   grep -E '^Full at the end +0\.000% +0\.000%$' report
 done
