@@ -25,12 +25,46 @@ Buffer misses             4,119,055     5,932,880
 Miss rate                   41.190%       59.328%
 Page faults                 832,424       831,181
 Evictions                   570,280       569,037
+Pages freed                       0             0
 First eviction at access  1,830,860     1,919,042
 Full at first eviction      97.632%      100.000%
+Full at the peak           100.000%      100.000%
 Full at the end            100.000%      100.000%
+Overflow at its peak       100.000%             -
 ```
 
 Here packing saves 31% of the misses. The restriction costs 0.15% more faults, and forces an eviction while 2.4% of memory is still free.
+
+A memory that only fills flatters the scheme. *Churn* accesses a new page each time, and keeps `--pages` of them live by freeing one at random:
+
+```text
+$ out/tinyframes generate --pattern churn --pages 241000 --accesses 5000000 | out/tinyframes replay
+Frames    262,144 of size 4K
+Buckets   4,096 x (56 main + 8 overflow), seed 0
+Choices   104 = 56 + 6 x 8
+Buffer    1,024 entries, 8-way
+Accesses  5,000,000
+
+                             hashed  conventional
+Bits per page                     7            19
+Pages per entry                   8             1
+Bits per entry                   56            19
+Buffer reach in pages         8,192         1,024
+Buffer misses             5,000,000     5,000,000
+Miss rate                  100.000%      100.000%
+Page faults               5,000,000     5,000,000
+Evictions                     9,731             0
+Pages freed               4,749,704     4,759,000
+First eviction at access    397,714             -
+Full at first eviction      91.933%             -
+Full at the peak            91.934%       91.934%
+Full at the end             91.768%       91.934%
+Overflow at its peak        93.447%             -
+```
+
+Now it evicts at 92% full, because a page stays in overflow when its main bucket gains room. Churn holds memory at the level that `--pages` sets, so sweep that to find where evictions begin. At this length, 238,000 pages (90.8%) had 102 evictions, and 236,000 (90.0%) had none.
+
+"Full at the peak" is the most frames that were ever occupied at once, and "Overflow at its peak" is the same for just the overflow frames. JSON gives them as numbers of frames, in `peak_resident` and `peak_overflow`.
 
 To replay a real program, or to sweep a setting:
 
@@ -50,9 +84,15 @@ done
 
 A text trace has a hexadecimal address on each line, with or without `0x`. A kind (`I`, `L`, `S`, `M`, `R` or `W`) may come before it, and `,SIZE` after it. Blank lines, and those that begin with `#`, `==` or `--`, are skipped. With `--format binary`, each address is 8 little-endian bytes.
 
+A text trace may also have frees, as `F ADDRESS[,SIZE]`. With a size, in decimal bytes, one frees each page that lies wholly inside the range, and without one, the page that holds the address. Each machine ignores the pages that it doesn't have in memory. A size of 2^64 or more, or a range that runs past the last address, is damage. `F` alone and `F,8` are accesses to address 15. Binary traces have no frees, so churn is only written as text.
+
+Two kinds of incomplete trace get a report, with no warning:
+- A last line needs no newline. So one that's cut short is read as it stands, if it still has an address, and may give a false address or size.
+- A file that's still being written gets a report on its beginning, up to the size that it had when it was opened.
+
 The exit code is 1 for a damaged trace, and 2 for a wrong option, or a trace that can't be read or is overwritten during its replay. If the output can't be written, `replay` exits with 101 and `generate` with 2.
 
-Traces are streamed, so they can be of any length. Name a file if you can, since all cores read one together, and a pipe is read by only one. These times are from four shared cores with AVX-512, and rose by half or more when the host was busy. With only AVX2 they were about 1.6 times as long.
+Traces are streamed, so they can be of any length. Name a file if you can, since all cores read one together, and a pipe is read by only one. These times are from four shared cores with AVX-512. A shared host can take four times as long. With only AVX2 they were about 1.6 times as long.
 
 | Trace | Options | Time | Memory |
 |-|-|-|-|
@@ -61,11 +101,13 @@ Traces are streamed, so they can be of any length. Name a file if you can, since
 | The same, but zipf | `--memory 4G` | 0.15 s | 30 MB |
 | The same zipf trace | `--memory 4G --ways 1024` | 0.16 s | 37 MB |
 
-Text in other forms than Lackey's runs at about 80 million accesses a second. Pages that are scattered over the address space, or a scan that's far longer than memory, run at 8 to 40 million. Buffers of 4, 8 or 16 ways are quickest, along with large fully associative ones, and others take up to a few times as long. A fault takes time in proportion to the number of choices. Each simulated frame takes about 14 bytes if the pages lie in long runs, so `--memory 64G` took 230 MB, and up to about 250 if they're scattered. In sets of more than 64 ways, each entry that's in use takes about 90 bytes on each machine.
+Text in other forms than Lackey's runs at about 80 million accesses a second. Pages that are scattered over the address space, or a scan that's far longer than memory, run at 8 to 40 million. Buffers of 4, 8 or 16 ways are quickest, along with large fully associative ones, and others take up to a few times as long. A fault takes time in proportion to the number of choices, so buckets of thousands of frames are slow. Each simulated frame takes about 14 bytes if the pages lie in long runs, so `--memory 64G` took 230 MB, and up to about 250 if they're scattered. In sets of more than 64 ways, each entry that's in use takes about 90 bytes on each machine.
+
+Freeing a page costs about what a fault does, so churn takes two to three times as long as a scan of as many pages. The untouched parts of a wide range are skipped: a thousand frees of a terabyte each took under a second, with the default memory full. One free needs about 25 bytes for each page that it takes out. The few hundred lines around a free in a Lackey log are read at the speed of other text.
 
 ## How it works
 
-`src/pipeline.stet` passes batches of the trace through four stages, each on its own core: the conventional memory, its buffer, the hashed memory and its buffer. Accesses that can't change any count are left out first (`src/excerpt.stet`): in a *burst* of accesses to a few pages, only the first and last to each are kept. The hashed memory finds every frame from a packed choice number (`src/hashed.stet`), for a run of accesses at a time (`src/runs.stet`). The conventional one only tracks which pages were used most recently (`src/recency.stet`), as does a fully associative buffer.
+`src/pipeline.stet` passes batches of the trace through four stages, each on its own core: the conventional memory, its buffer, the hashed memory and its buffer. Accesses that can't change any count are left out first (`src/excerpt.stet`): in a *burst* of accesses to a few pages, only the first and last to each are kept. The hashed memory finds every frame from a packed choice number (`src/hashed.stet`), for a run of accesses at a time (`src/runs.stet`). The conventional one only tracks which pages were used most recently (`src/recency.stet`), as does a fully associative buffer. A free ends a burst and a run. Each memory finds a wide range's pages by keeping its scattered ones in order, which it only starts to do at the first such range (`src/sparse_array.stet`).
 
 ## What's checked
 
@@ -73,9 +115,10 @@ The claims are about calls that return. That the program doesn't hang is only te
 
 ### Proved
 
-These hold for every access that the hashed memory is given, whether it goes in a run or by itself, for any layout and trace. `src/rules.stet` states them for a plain memory, and the claims on `Hashed` say that the real one follows it.
+These hold for every access and free that the hashed memory is given, in any mix and for any layout, whether an access goes in a run or by itself. `src/rules.stet` states them for a plain memory, and the claims on `Hashed` say that the real one follows it.
 - A page's address and choice number identify its exact frame. The page table has a choice number for just the pages that are in memory, and each translation leads to the frame that holds its page.
-- An access faults exactly when its page isn't in memory. No page is ever in two frames, or leaves memory without being counted as evicted.
+- An access faults exactly when its page isn't in memory. No page is ever in two frames, and the pages in memory always number the faults, less the evictions and the pages freed.
+- A free takes out exactly the pages that it names, and their frames are then free like any other. Every other page keeps its frame, its choice number and its place in the order of use.
 - Overflow is used only when the main bucket is full, and it goes to an emptiest candidate.
 - A page is evicted only when every permitted frame for the newcomer is occupied, and it's the least recently used page in those frames.
 - Setting or removing one page's choice number changes no other's, and the page table gives back what was set, to the vector code too.
@@ -83,11 +126,12 @@ These hold for every access that the hashed memory is given, whether it goes in 
 The permitted frames are those that `Layout.frame_of` names, and the vector hashes are proved to name the same ones. How evenly they spread is only tested, as is which frame wins a tie.
 
 These hold of reading a trace, if it's accepted and doesn't change meanwhile:
-- A batch counts each access in its part of the trace once, including those that it leaves out of a burst. An access is 8 bytes, or a line that isn't blank or a comment.
+- A batch counts each access in its part of the trace once, including those that it leaves out of a burst. An access is 8 bytes, or a line that isn't blank, a comment or a free.
+- A free's address and size name just the pages that lie wholly inside the range, or with no size, the one that holds the address.
 - A file's batches cover all of it without overlapping, wherever its lines are cut. Each batch of a stream ends between two accesses, and the last ends with the stream.
-- Each machine adds up the accesses of the batches that it's given, and the faults and evictions that its memory recorded for them. It's never given a batch that was found to be damaged.
+- Each machine adds up the accesses of the batches that it's given, and the faults, evictions and freed pages that its memory recorded for them. It's never given a batch that was found to be damaged.
 
-No bytes can crash the decoder, which turns them into addresses. That doesn't cover reading the file, or leaving out accesses.
+No bytes can crash the decoder, which turns them into addresses and frees. That doesn't cover reading the file, or leaving out accesses.
 
 ### Checked on every run
 
@@ -95,13 +139,14 @@ No proof follows the batches from core to core. Before it reports, the program c
 
 ### Only tested
 
-- That the hashed memory is given the trace's own pages, in the trace's order, and the layout that the options ask for. Only the number of accesses is proved to be right.
+- That the hashed memory is given the trace's own pages and frees, in the trace's order, and the layout that the options ask for. Only the number of accesses is proved to be right.
 - That a good trace is accepted, and that one which is damaged or overwritten is refused.
 - That the accesses which are left out of a burst would all have hit, and would have changed no count. The rules above are proved of the accesses that are kept.
 - That the batches reach each stage in order, so that a trace always gives the same report, and that the damage that's reported is the first. A simulation runs the cores in many orders, with a failing disk.
 - The translation buffer, and so the misses, and when an entry leaves it.
-- The conventional memory.
+- The conventional memory, including which pages it frees and how many it holds.
 - Both figures for the first eviction: its access, and how full memory was.
+- Both peaks.
 - The report's text and the synthetic traces.
 
-Both machines are compared with a slow, plain model at every access, and whole runs with a plain version. Long runs are compared with the counts from before tuning, and `slow/long_clock.sh` does that for 4.5 billion accesses. `test/buffer_speed.sh` checks that the buffer's shape doesn't multiply a replay's time. A memory of more than 2^31 frames records each use in a 64-bit stamp. It's too large to fill in a test, so `slow/wide_stamps.sh` gives it a short trace, and evictions with such stamps are tested on small memories. `stet prove` lists one assumption, that reading such a stamp (`u64.time`) returns. It does for any stamp below 2^56, and they're proved to stay below 2^38.
+Both machines are compared with a slow, plain model at every access, and whole runs with a plain version. Long runs are compared with the counts from before tuning, and `slow/long_clock.sh` does that for 4.5 billion accesses. `test/buffer_speed.sh` checks that the buffer's shape doesn't multiply a replay's time, and `test/frees.sh` that frees don't. A memory of more than 2^31 frames records each use in a 64-bit stamp. It's too large to fill in a test, so `slow/wide_stamps.sh` gives it a short trace, and evictions with such stamps are tested on small memories. `stet prove` lists one assumption, that reading such a stamp (`u64.time`) returns. It does for any stamp below 2^56, and they're proved to stay below 2^38.

@@ -17,6 +17,8 @@ All three are now fixed. Each uses one of these traces, made by `generate --acce
 3. **So do wide sets.** `replay many --entries 8192 --ways 4096` took 61 s, where an 8-way or a fully associative buffer takes 2.5 s. README.md named this gap, but any sweep of `--ways` meets it.
 
 ### For the owner to decide
+The owner has since settled all four, with no change in behavior. README.md gives them as limits.
+
 - **A text trace that's cut in the middle of its last line usually gets a report.** A Lackey log that ends in ` L 040`, cut from ` L 04031db0,1`, counts a fault for address 0x40. Requiring a final newline would catch that, but would refuse hand-written traces that have none. A pipe whose writer dies between two accesses can't be told from a whole trace either way.
 - **A file that's still being written gets a report on its beginning, with no warning.** That's the rule in NOTES.md, and it lets a running program's log be replayed. Refusing any file that changes would be safer, and simpler.
 - **A fault reads all of the newcomer's permitted frames.** A million faults took 0.3 s with the default 104 choices, 2.7 s with `--candidates 256` and 28 s with `--main-frames 65536`. The spec speaks of a few places for each page. If buckets of thousands matter, each needs its own order of use.
