@@ -172,7 +172,17 @@ pub spec fn Memory.room(self, page: Page, candidate: Size) -> Int {
 pub proof fn no_page_is_misplaced(layout: Layout, accesses: [Access], frees: [Freeing]) {
   require empty(layout).allows_trace(accesses, frees)
   decreases frees.size
-  claim empty(layout).after_trace(accesses, frees).is_well_placed()
+
+  spec pages = empty(layout).after_trace(accesses, frees).pages
+  claim every a in 0..pages.size {
+    every b in 0..a { pages[a] is none or pages[a] != pages[b] }
+  }
+
+  claim every frame in 0..pages.size {
+    if pages[frame] is some(page) {
+      any choice in 0..layout.choice_count() { layout.frame_of(page, choice) == frame }
+    }
+  }
 
   if frees.last() is some(last) {
     (before, others) = (accesses[..last.at], frees[..frees.size - 1])
@@ -184,17 +194,6 @@ pub proof fn no_page_is_misplaced(layout: Layout, accesses: [Access], frees: [Fr
   } else {
     accesses_misplace_no_page(empty(layout), accesses)
   }
-}
-
-spec fn Memory.is_well_placed(self) -> Bool {
-  (every a in 0..@pages.size {
-    every b in 0..a { @pages[a] is none or @pages[a] != @pages[b] }
-  })
-    and every frame in 0..@pages.size {
-      if @pages[frame] is some(page) {
-        any choice in 0..@layout.choice_count() { @layout.frame_of(page, choice) == frame }
-      }
-    }
 }
 
 // No page is lost without being counted, so the report's "full" is how full memory really is.

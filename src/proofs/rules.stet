@@ -101,6 +101,17 @@ pub proof fn free_extends_trace(
     == memory.freed_by(accesses, frees) + reached.count_in(free.pages)
 }
 
+spec fn Memory.is_well_placed(self) -> Bool {
+  (every a in 0..@pages.size {
+    every b in 0..a { @pages[a] is none or @pages[a] != @pages[b] }
+  })
+    and every frame in 0..@pages.size {
+      if @pages[frame] is some(page) {
+        any choice in 0..@layout.choice_count() { @layout.frame_of(page, choice) == frame }
+      }
+    }
+}
+
 proof fn accesses_misplace_no_page(memory: Memory, accesses: [Access]) {
   require memory.is_well_placed(), memory.allows_all(accesses)
   claim memory.after_all(accesses).is_well_placed()
