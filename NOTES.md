@@ -1,7 +1,7 @@
 # Notes
 
 ## Open questions
-None.
+- **Should a remap be able to evict a page on the hashed machine?** The ticket has the operating system just edit the page table. But a page's permitted frames come from its address, so its old frame is seldom one of the new address's, and staying there would break rule 1 or 2. So the page gives up its frame, and is then placed as any newcomer is. If every permitted frame is occupied, that evicts a page, since dropping the remapped one would break rule 8. It counts in "Evictions", though there's no fault. The report has no figure for the copying.
 
 ## Rules that must always hold
 1. A page's address and choice number always identify its exact frame.
@@ -11,6 +11,7 @@ None.
 5. The report counts every access of the trace once, and the same trace and options always give the same report. A damaged trace gets an error and no report.
 6. A free takes out exactly the pages that it names. Every other page keeps its frame and its choice number, even one in overflow whose main bucket gains room.
 7. On each machine, the pages in memory always number the faults, less the evictions and the pages freed.
+8. A page that's in memory when it's given a new address is then in memory at that address, and no longer at its old one. For rules 2 and 3 it's a newcomer, and its old frame is free.
 
 ## Other rules
 - The page that's evicted is the least recently used one in the newcomer's permitted frames. A trace is one address space.
@@ -18,9 +19,12 @@ None.
 - A page's candidates are hashed independently, so two may be the same bucket. Two of its choice numbers then name one frame.
 - "Bits per page" includes one code for a page that isn't in memory, on both machines. So 128 choices take 8 bits. "Bits per entry" leaves out the tag and any permissions.
 - An entry covers an aligned run of virtual pages, and a miss loads all of their choice numbers. Its set is its number modulo the number of sets, and a full set replaces its least recently used entry.
-- Memory and the buffer start empty. A page's first access is a fault, as is its first after it's freed, and every fault is also a miss, even if the page's entry is buffered for its neighbors.
+- Memory and the buffer start empty. An access to a page that isn't in memory is a fault, and every fault is also a miss, even if the page's entry is buffered for its neighbors.
 - An eviction or a free clears only its own pages' parts of entries. An entry that then maps no page leaves the buffer, and its way is free.
 - A free is neither an access nor an eviction, and makes no page or entry more recent. One of size 0 frees nothing, and isn't damage. Its `F` is a capital, as the kinds of access are.
+- If a remap makes the first eviction, "First eviction at access" is the number of accesses before it, and "Full at first eviction" counts the page that's moving. No figure counts that page in two frames at once.
+- If a remap evicts the only page that NEW's entry mapped, the entry stays in the buffer, since it maps NEW's page at once.
+- A remap's `N` is a capital. A damaged remap has its own error message.
 - Churn accesses a new page each time, and only 2^52 pages have an address. So with that pattern, a larger `--accesses` is a wrong option.
 - "Full at first eviction" is the share of frames that were occupied just before it. Percentages are rounded down. A figure that doesn't exist in a run is a dash, and JSON leaves it out.
 - An access counts once, for the page of its first byte, whatever its kind and size.
