@@ -3,11 +3,11 @@
 // A real program makes *bursts* of accesses to a few pages. If a burst has no more pages than a set
 // has ways, or a main bucket has frames, then whatever is replaced during it is something that it
 // hasn't used yet. So each access to a page but the first is a hit, and only the last matters to
-// which is oldest afterward. The ones in between are left out. No burst reaches across a free.
+// which is oldest afterward. The ones in between are left out. No burst reaches across a change.
 import masks
+import ./change { Change, Timed }
 import ./layout { Page }
 import ./page_table { Shift }
-import ./span { Span }
 
 const burst_size = 64
 
@@ -19,26 +19,35 @@ const min_useful_size = 16
 const max_untested = 4096
 
 // How far ahead pages are fetched into the host's cache.
-const frees_ahead = 8
+const changes_ahead = 8
 
 // The pages from `at` on come from the accesses from `access` on. `dropped` has a bit for each of
 // those that was left out.
 data Origin { at: u32, access: u32, dropped: u64 = 0 }
 
-// It comes after `at` of the excerpt's pages.
-pub data Free { at: Size, pages: Span }
+// Changes that are close together leave no run to fetch ahead in. So this passes on the pages that
+// will be needed a few changes after `changes[number]`.
+pub inline fn look_ahead(
+  pages: [Page],
+  changes: [Timed<Change>],
+  number: Size,
+  prefetch: fn(Page),
+) {
+  later = changes.get(number + changes_ahead) else return
+  match later.change {
+    :free(span) => prefetch(span.first)
+    :remap(remap) => {
+      prefetch(remap.from)
+      prefetch(remap.to)
+    }
+  }
 
-// Frees that are close together leave no run to fetch ahead in. So this passes on the pages that
-// will be needed a few frees after `frees[number]`.
-pub inline fn look_ahead(pages: [Page], frees: [Free], number: Size, prefetch: fn(Page)) {
-  later = frees.get(number + frees_ahead) else return
-  prefetch(later.pages.first)
   if pages.get(later.at) is some(page) { prefetch(page) }
 }
 
 pub type Excerpt {
   pub readonly pages: List<Page> = [],
-  pub readonly frees: List<Free> = [],
+  pub readonly changes: List<Timed<Change>> = [],
   pub readonly access_count: Size = 0,
   origins: List<Origin> = [],
 }
@@ -47,16 +56,17 @@ pub fn Excerpt.new() -> Excerpt { Excerpt {} }
 
 pub fn Excerpt.clear(edit self) {
   @pages.clear()
-  @frees.clear()
+  @changes.clear()
   @origins.clear()
   @access_count = 0
 }
 
-// How many accesses and frees it has kept.
-pub fn Excerpt.step_count(self) -> Size { @pages.size + @frees.size }
+// How many accesses and changes it has kept.
+pub fn Excerpt.step_count(self) -> Size { @pages.size + @changes.size }
 
-// The place in the stretch of `pages[at]`.
+// The place in the stretch of `pages[at]`, or of the end of the pages.
 pub fn Excerpt.access_of(self, at: Size) -> Size {
+  if at == @pages.size { return @access_count }
   origin = @origins.last_where(origin => origin.at <= at) else panic("the first page has an origin")
   var access = at - Int(origin.at)
   for place in 0..burst_size {
@@ -66,7 +76,9 @@ pub fn Excerpt.access_of(self, at: Size) -> Size {
   Int(origin.access) + access
 }
 
-pub fn Excerpt.add_free(edit self, pages: Span) { @frees.push(Free { at: @pages.size, pages }) }
+pub fn Excerpt.add_change(edit self, change: Change) {
+  @changes.push(Timed { at: @pages.size, change })
+}
 
 // Adds the pages of some addresses. A burst may have up to `page_limit` pages.
 pub simd fn Excerpt.add(edit self, addresses: [u64], shift: Shift, page_limit: Size) {

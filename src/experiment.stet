@@ -66,7 +66,7 @@ pub fn Batch.add(edit self, setup: Setup, addresses: [u64], frees: [FreeLine]) {
   var from: Size = 0
   for free in frees {
     @excerpt.add(addresses[from..free.at], page_shift, page_limit)
-    if free.pages(page_shift) is some(pages) { @excerpt.add_free(pages) }
+    if free.pages(page_shift) is some(pages) { @excerpt.add_change(:free(pages)) }
     from = free.at
   }
 
@@ -113,21 +113,21 @@ pub fn Stage.replay(edit self, edit batch: Batch) {
       and after.freed == before.freed + (old batch).paging.freed
   }
 
-  // The hashed memory takes each page and free of the batch, and leaves its record for the meter.
+  // The hashed memory takes each page and change of the batch, and leaves its record for the meter.
   claim if old @part is :hashed(before) {
     pages = batch.excerpt.pages
     @part is :hashed(after)
       and after.history.size == before.history.size + pages.size
       and (every at, access in after.latest(pages.size) { access.page == pages[at] })
       and batch.paging.records(after.latest(pages.size))
-      and after.has_freed(before, batch.excerpt.frees)
+      and after.has_made(before, batch.excerpt.changes)
       and batch.paging.freed == after.freed() - before.freed()
   }
 
   match edit @part {
     :conventional(memory) =>
-      memory.replay(batch.excerpt.pages, batch.excerpt.frees, edit batch.paging)
-    :hashed(memory) => memory.replay(batch.excerpt.pages, batch.excerpt.frees, edit batch.paging)
+      memory.replay(batch.excerpt.pages, batch.excerpt.changes, edit batch.paging)
+    :hashed(memory) => memory.replay(batch.excerpt.pages, batch.excerpt.changes, edit batch.paging)
     :meter(meter) => meter.replay(batch.excerpt, batch.paging)
   }
 }

@@ -1,4 +1,5 @@
 import random { Rng }
+import ./change { Remap }
 import ./layout { Page }
 import ./plain { BufferShape, Step }
 import ./span { Span }
@@ -22,7 +23,11 @@ fn Experiment.run(edit self, steps: [Step]) {
       :access(address) => addresses.push(address)
       :free(first, last) => {
         batch.add(@setup, replace(edit addresses, []), [])
-        batch.excerpt.add_free(Span { first, last })
+        batch.excerpt.add_change(:free(Span { first, last }))
+      }
+      :remap(from, to) => if from != to {
+        batch.add(@setup, replace(edit addresses, []), [])
+        batch.excerpt.add_change(:remap(Remap { from, to }))
       }
     }
   }
@@ -133,6 +138,35 @@ fn with_frees(edit rng: Rng, pages: [Page], rarity: Size) -> List<Step> {
   steps
 }
 
+// Remaps between pages that have just been used, that were used long ago, and their neighbors.
+fn with_remaps(edit rng: Rng, others: [Step], rarity: Size) -> List<Step> {
+  var steps = List<Step>(), named: List<Page> = [0]
+  for step in others {
+    steps.push(step)
+    if step is :access(page) { named.push(page) }
+    while rng.below(rarity) == 0 {
+      (from, to) = (any_of(edit rng, named), any_of(edit rng, named) +% u64(rng.below(2)))
+      steps.push(:remap(from, to))
+      named.push(to)
+      if rng.below(2) == 0 { steps.push(:access(to)) }
+    }
+  }
+
+  steps
+}
+
+fn any_of(edit rng: Rng, pages: [Page]) -> Page {
+  latest = pages.last_items(pick(edit rng, [4, pages.size]))
+  latest[rng.below(latest.size)]
+}
+
+fn page_brought_by(step: Step) -> Page? {
+  match step {
+    :access(page) | :remap(_, page) => page
+    :free(_, _) => none
+  }
+}
+
 fn compare_with_plain<S: Stamp>(setup: Setup, steps: [Step], batch_size: Size) {
   layout = setup.layout()
   var experiment = Experiment<S>.new(setup)
@@ -141,7 +175,7 @@ fn compare_with_plain<S: Stamp>(setup: Setup, steps: [Step], batch_size: Size) {
   // Each page's choice number names the frame that holds it, and no page is lost.
   :hashed(hashed) = experiment.stages[2].part else panic("the third stage is the hashed memory")
   var mapped = 0
-  for page in Set.of(steps.filter_map(step => if step is :access(used) { used } else { none })) {
+  for page in Set.of(steps.filter_map(step => page_brought_by(step))) {
     choice = hashed.pages.get(page) else continue
     expect hashed.memory.occupant(layout.frame_of(page, choice)) == page
     mapped += 1
@@ -176,4 +210,34 @@ test "so do they with the default buckets, in a trace that outlasts their clocks
     each(plain.accesses(pages), with_frees(edit rng, pages, 100)),
     5000,
   )
+}
+
+test "so do they with remaps among the accesses and frees" (seed: u64) {
+  var rng = random.new(seed)
+  setup = any_setup(edit rng)
+  pages = any_trace(edit rng, setup.layout().frame_count())
+  others = with_frees(edit rng, pages, pick(edit rng, [3, 300]))
+  steps = with_remaps(edit rng, others, pick(edit rng, [2, 10, 300]))
+  batch_size = pick(edit rng, [1, 37, 700, 10_000])
+  if rng.below(4) == 0 {
+    compare_with_plain<u64>(setup, steps, batch_size)
+  } else {
+    compare_with_plain<u32>(setup, steps, batch_size)
+  }
+}
+
+test "so do they when remaps alone outlast their clocks" {
+  var rng = random.new(1)
+  setup = Setup { memory: ByteSize { bytes: 256 }, page_size: ByteSize { bytes: 1 }, entries: 64 }
+  var live = List.filled_by(220, page => u64(page))
+  var steps = plain.accesses(live)
+  for _ in 0..140_000 {
+    edit page = live[rng.below(live.size)]
+    steps.push(:remap(page, page + 220))
+    page += 220
+  }
+
+  // Which pages survive some newcomers shows their order of use.
+  steps.append(plain.accesses(List.filled_by(100, page => ~u64(page)) + live))
+  compare_with_plain<u16>(setup, steps, 5000)
 }

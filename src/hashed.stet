@@ -1,7 +1,8 @@
 // Iceberg memory, whose pages are found through a page table of packed choice numbers.
 //
 // Accesses are taken a run at a time. If a run stops early, the rest of it goes one by one.
-import ./excerpt { Free, look_ahead }
+import ./change { Change, Remap, Timed }
+import ./excerpt { look_ahead }
 import ./iceberg { Iceberg, Time }
 import ./layout { Layout, Page, max_frames }
 import ./page_table { PageTable, PagesPerEntry }
@@ -11,7 +12,7 @@ import ./runs { Scratch, run_size, unmap }
 import ./span { Span }
 import ./stamps { Stamp }
 
-// Fewer accesses than this, as between two frees, are quicker one by one than in a run.
+// Fewer accesses than this, as between two changes, are quicker one by one than in a run.
 const min_run_size = 6
 
 pub type Hashed<S: Stamp> {
@@ -54,7 +55,7 @@ pub fn Hashed.new<S: Stamp>(layout: Layout, pages_per_entry: PagesPerEntry) -> H
   }
 }
 
-pub fn Hashed.replay(edit self, pages: [Page], frees: [Free], edit paging: Paging) {
+pub fn Hashed.replay(edit self, pages: [Page], changes: [Timed<Change>], edit paging: Paging) {
   claim @memory.layout == old @memory.layout
 
   // Each page is accessed once, in order, and `paging` has just the faults and evictions of that.
@@ -64,75 +65,105 @@ pub fn Hashed.replay(edit self, pages: [Page], frees: [Free], edit paging: Pagin
   claim paging.is_fault.size == pages.size and paging.records(@latest(pages.size))
 
   // Each free is made once, in its place among them, and `paging` counts the pages that it takes.
-  claim @has_freed(old self, frees) and paging.freed == @freed() - (old self).freed()
+  claim @has_made(old self, changes) and paging.freed == @freed() - (old self).freed()
 
   paging.reset(pages.size)
   var from: Size = 0
-  for number, free in frees {
+  for number, timed in changes {
     invariant from <= pages.size and @has_accessed(old self, pages[..from])
     invariant paging.is_fault.size == pages.size and paging.records(@latest(from))
 
     // The frees so far are in the history, and their pages are counted.
-    invariant @has_freed(old self, frees[..number])
+    invariant @has_made(old self, changes[..number])
       and paging.freed == @freed() - (old self).freed()
 
-    look_ahead(pages, frees, number, page => @pages.prefetch(page))
-    @access_all(pages[..free.at], from, edit paging, proof_only(@latest(from)))
-    @free(free, edit paging)
-    from = free.at
+    look_ahead(pages, changes, number, page => @pages.prefetch(page))
+    @access_all(pages[..timed.at], from, edit paging, proof_only(@latest(from)))
+    match timed.change {
+      :free(span) => @free(span, timed.at, edit paging)
+      :remap(remap) => @remap(remap, timed.at, edit paging)
+    }
+
+    from = timed.at
   }
 
   @access_all(pages, from, edit paging, proof_only(@latest(from)))
 }
 
-fn Hashed.free(edit self, free: Free, edit paging: Paging) {
+fn Hashed.free(edit self, span: Span, at: Size, edit paging: Paging) {
   claim @memory.layout == old @memory.layout and @history == old @history
-  claim @frees == old @frees + [Freeing { at: @history.size, pages: free.pages }]
+  claim @frees == old @frees + [Freeing { at: @history.size, pages: span }]
   claim paging.has_same_accesses(old paging)
   claim paging.freed == old paging.freed + @freed() - (old self).freed()
 
   // It takes out exactly the pages that it names. The others keep their choice numbers and frames.
   claim every page: Page {
-    @pages.choice_of(page) == if free.pages.has(page) { none } else { (old @pages).choice_of(page) }
+    @pages.choice_of(page) == if span.has(page) { none } else { (old @pages).choice_of(page) }
   }
 
   spec plain = @plain()
   spec var current = plain
-  found = @pages.pages_in(free.pages)
+  found = @pages.pages_in(span)
   for done, page in found {
     invariant @memory.matches(current) and @pages.is_table_of(current) and @memory.is_before(@now)
     invariant paging.freed == old paging.freed + plain.resident() - current.resident()
-    invariant current.without(free.pages) == plain.without(free.pages)
+    invariant current.without(span) == plain.without(span)
     invariant every other: Page {
       @pages.choice_of(other)
         == if found[..done].has(other) { none } else { (old @pages).choice_of(other) }
     }
 
-    free_page(edit @memory, edit @pages, page, free.at, edit paging, proof_only(current))
-    proof rules.freeing_a_part_first_changes_nothing(current, free.pages, page)
+    was_overflow = take_out(edit @memory, edit @pages, page, at, edit paging, proof_only(current))
+    paging.record_freeing(was_overflow)
+    proof rules.freeing_a_part_first_changes_nothing(current, span, page)
     spec current = current.without(Span { first: page, last: page })
   }
 
-  spec freeing = Freeing { at: @history.size, pages: free.pages }
-  prove every occupant in current.pages { not rules.is_in(free.pages, occupant) }
-  prove current.without(free.pages).pages == current.pages
-  prove @memory.matches(current.without(free.pages))
-    and @pages.is_table_of(current.without(free.pages))
+  spec freeing = Freeing { at: @history.size, pages: span }
+  prove every occupant in current.pages { not rules.is_in(span, occupant) }
+  prove current.without(span).pages == current.pages
+  prove @memory.matches(current.without(span)) and @pages.is_table_of(current.without(span))
 
   // Memory has shrunk by just the named pages that it had.
-  proof rules.free_loses_no_page(plain, free.pages)
+  proof rules.free_loses_no_page(plain, span)
   proof rules.free_extends_trace(rules.empty(@memory.layout), @history, @frees, freeing)
   @frees = proof_only(@frees + [freeing])
 }
 
-inline fn free_page<S: Stamp>(
+// A page's permitted frames depend on its address, so it leaves its frame and is placed afresh.
+fn Hashed.remap(edit self, remap: Remap, at: Size, edit paging: Paging) {
+  Remap { from, to } = remap
+  if @pages.get(to) is not none {
+    was_overflow = take_out(edit @memory, edit @pages, to, at, edit paging, proof_only(@plain()))
+    paging.record_freeing(was_overflow)
+  }
+
+  if @pages.get(from) is none { return }
+  was_overflow = take_out(edit @memory, edit @pages, from, at, edit paging, proof_only(@plain()))
+  paging.record_vacating(was_overflow)
+
+  if @now > S.last { @now = @memory.renumber() + 1 }
+  admission = @memory.admit(to, @now)
+  @now += 1
+
+  // The page is mapped first, so that its entry stays buffered if it only mapped the victim.
+  @pages.set(to, admission.choice)
+  if admission.evicted is some(victim) {
+    unmap(edit @pages, victim, at, edit paging, is_by_remap: true)
+  } else {
+    paging.record_filling(admission.choice >= @memory.layout.main_frames)
+  }
+}
+
+// Returns whether the page was in overflow.
+inline fn take_out<S: Stamp>(
   edit memory: Iceberg<S>,
   edit table: PageTable,
   page: Page,
   at: Size,
   edit paging: Paging,
   plain: ProofOnly<Memory>,
-) {
+) -> Bool {
   proved require memory.matches(plain) and table.is_table_of(plain)
 
   spec after = plain.without(Span { first: page, last: page })
@@ -141,16 +172,17 @@ inline fn free_page<S: Stamp>(
     and after.resident() == plain.resident() - 1
   claim every frame in 0..plain.pages.size { memory.time_at(frame) <= (old memory).time_at(frame) }
   claim table.is_same_but_for(old table, page, none)
-  claim paging.has_same_accesses(old paging) and paging.freed == old paging.freed + 1
+  claim paging.has_same_accesses(old paging) and paging.freed == old paging.freed
 
   choice = table.get(page) else panic("a page was listed twice")
   frame = memory.layout.frame_of(page, choice)
   prove after.pages == plain.pages.with_item_at(frame, none)
   memory.vacate(frame)
-  paging.record_freeing(is_overflow: choice >= memory.layout.main_frames)
   if table.remove(page) {
     paging.blanked.push(Blanked { at, entry: table.entry_of(page) })
   }
+
+  choice >= memory.layout.main_frames
 }
 
 // Accesses the pages from `from` on. The `earlier` accesses of the batch come before them.
@@ -304,8 +336,11 @@ spec fn Hashed.has_taken(self, before: Hashed<S>, pages: [Page]) -> Bool {
 }
 
 // These frees have been made since `before`, which is where their places are counted from.
-pub spec fn Hashed.has_freed(self, before: Hashed<S>, frees: [Free]) -> Bool {
+pub spec fn Hashed.has_made(self, before: Hashed<S>, changes: [Timed<Change>]) -> Bool {
   @frees
-    == before.frees
-      + frees.map(free => Freeing { at: before.history.size + free.at, pages: free.pages })
+    == before.frees + changes.filter_map(timed => if timed.change is :free(pages) {
+      Freeing { at: before.history.size + timed.at, pages }
+    } else {
+      none
+    })
 }

@@ -3,7 +3,7 @@ import ./buffer { Buffer }
 import ./excerpt { Excerpt }
 import ./paging { Paging }
 
-// `resident` is how many pages were in memory.
+// `access` is how many accesses had begun, and `resident` how many pages were in memory.
 pub data FirstEviction { access: Size, resident: Size }
 
 pub data Counts {
@@ -22,7 +22,8 @@ pub fn Counts.resident(self) -> Size { @faults - @evictions - @freed }
 fn Counts.record(edit self, excerpt: Excerpt, paging: Paging, misses: Size) {
   if @evictions == 0 and paging.first_eviction is some(at) {
     resident = @resident() + paging.faults_in(0, at) - paging.freed_before_eviction
-    @first_eviction = FirstEviction { access: @accesses + excerpt.access_of(at) + 1, resident }
+    access = @accesses + excerpt.access_of(at) + Int(not paging.is_first_by_remap)
+    @first_eviction = FirstEviction { access, resident }
   }
 
   @peak_resident = max(@peak_resident, @resident() + paging.resident.peak)

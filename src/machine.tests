@@ -1,4 +1,5 @@
 import random
+import ./change { Remap }
 import ./hashed { Hashed }
 import ./layout { Layout, Page }
 import ./span { Span }
@@ -85,7 +86,8 @@ type Model {
   sets: List<List<List<Page>>>,  // each set's entries, with the oldest first
   ways: Size,
   pages_per_entry: u64,
-  history: List<Page> = [],
+  history: List<Page> = [],  // of uses, by an access or a remap
+  accesses: Size = 0,
 }
 
 fn Model.new(frame_count: Size, shape: BufferShape, pages_per_entry: Size) -> Model {
@@ -100,6 +102,7 @@ fn Model.new(frame_count: Size, shape: BufferShape, pages_per_entry: Size) -> Mo
 // `buckets` lists the frames of the page's main bucket, and then of each candidate.
 fn Model.access(edit self, page: Page, buckets: [List<Int>]) -> Event {
   @history.push(page)
+  @accesses += 1
   outcome: Outcome = if @sets.flatten().flatten().has(page) {
     :hit
   } else if @frames.has(page) {
@@ -127,6 +130,23 @@ fn Model.free(edit self, span: Span) -> Size {
 
   @unmap_absent()
   freed
+}
+
+// Returns how many pages it freed, and how many it evicted. The buckets are those of `to`.
+fn Model.remap(edit self, from: Page, to: Page, buckets: [List<Int>]) -> (Size, Size) {
+  freed = @free(Span { first: to, last: to })
+  if @free(Span { first: from, last: from }) == 0 { return (freed, 0) }
+  for edit set in @sets {
+    for edit entry in set {
+      if entry[0] / @pages_per_entry == to / @pages_per_entry { entry.push(to) }
+    }
+  }
+
+  frame = @frame_for_newcomer(buckets)
+  evicted = replace(edit @frames[frame], to)
+  @history.push(to)
+  @unmap_absent()
+  (freed, Int(evicted is not none))
 }
 
 fn Model.unmap_absent(edit self) {
@@ -176,11 +196,47 @@ fn maybe_free(
   first = u64(rng.below(2 * model.frames.size)) -% 3
   span = Span { first, last: max(first, first +% u64(rng.below(4))) }
   var excerpt = Excerpt(), paging = Paging {}
-  excerpt.add_free(span)
+  excerpt.add_change(:free(span))
   before = meter.counts
   replay(excerpt, edit paging)
   meter.replay(excerpt, paging)
   expect meter.counts == Counts { ..before, freed: before.freed + model.free(span) }
+}
+
+// Now and then, gives a page a new address on both a machine and its model.
+fn maybe_remap(
+  edit rng: random.Rng,
+  edit meter: Meter,
+  edit model: Model,
+  buckets: fn(Page) -> List<List<Int>>,
+  replay: fn(Excerpt, edit Paging),
+) {
+  page_count = 2 * model.frames.size
+  (from, to) = (u64(rng.below(page_count)) -% 3, u64(rng.below(page_count)) -% 3)
+  if from == to or rng.below(3) != 0 { return }
+  var excerpt = Excerpt(), paging = Paging {}
+  excerpt.add_change(:remap(Remap { from, to }))
+  before = meter.counts
+  replay(excerpt, edit paging)
+  meter.replay(excerpt, paging)
+
+  first = FirstEviction {
+    access: model.accesses,
+    resident: model.frames.count(frame => frame is not none),
+  }
+
+  (freed, evicted) = model.remap(from, to, buckets(to))
+  expect meter.counts == Counts {
+    ..before,
+    freed: before.freed + freed,
+    evictions: before.evictions + evicted,
+    first_eviction: if before.evictions == 0 and evicted == 1 {
+      first
+    } else {
+      before.first_eviction
+    },
+    peak_overflow: meter.counts.peak_overflow,  // which only the plain version counts
+  }
 }
 
 fn frames_from(start: Size, count: Size) -> List<Int> { List.filled_by(count, i => start + i) }
@@ -206,12 +262,22 @@ test "the hashed machine agrees with the model at every access" (
   var machine = hashed_machine(layout, shape, pages_per_entry)
   var model = Model(layout.frame_count(), shape, pages_per_entry)
   var rng = random.new(~seed)
-  has_frees = each(false, true)
+  (has_frees, has_remaps) = (each(false, true), each(false, true))
   for page in crowded_trace(layout.frame_count(), seed) {
     if has_frees {
       maybe_free(edit rng, edit machine.meter, edit model, (excerpt, edit paging) => {
-        machine.memory.replay([], excerpt.frees, edit paging)
+        machine.memory.replay([], excerpt.changes, edit paging)
       })
+    }
+
+    if has_remaps {
+      maybe_remap(
+        edit rng,
+        edit machine.meter,
+        edit model,
+        to => buckets_of(layout, to),
+        (excerpt, edit paging) => machine.memory.replay([], excerpt.changes, edit paging),
+      )
     }
 
     event = access(edit machine, page)
@@ -220,7 +286,7 @@ test "the hashed machine agrees with the model at every access" (
     expect machine.meter.counts.resident() == resident
     if event.evicted is not none and machine.meter.counts.evictions == 1 {
       expect machine.meter.counts.first_eviction
-        == FirstEviction { access: model.history.size, resident }
+        == FirstEviction { access: model.accesses, resident }
     }
   }
 }
@@ -234,12 +300,22 @@ test "the conventional machine agrees with the model at every access" (
   var machine = Machine { memory: Unrestricted<u32>.new(frame_count), meter: meter_for(shape, 1) }
   var model = Model(frame_count, shape, 1)
   var rng = random.new(~seed)
-  has_frees = each(false, true)
+  (has_frees, has_remaps) = (each(false, true), each(false, true))
   for page in crowded_trace(frame_count, seed) {
     if has_frees {
       maybe_free(edit rng, edit machine.meter, edit model, (excerpt, edit paging) => {
-        machine.memory.replay([], excerpt.frees, edit paging)
+        machine.memory.replay([], excerpt.changes, edit paging)
       })
+    }
+
+    if has_remaps {
+      maybe_remap(
+        edit rng,
+        edit machine.meter,
+        edit model,
+        _ => [frames_from(0, frame_count)],
+        (excerpt, edit paging) => machine.memory.replay([], excerpt.changes, edit paging),
+      )
     }
 
     before = machine.meter.counts

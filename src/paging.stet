@@ -1,10 +1,10 @@
-// What memory did with a batch of accesses and frees.
+// What memory did with a batch of accesses and changes.
 //
 // Memory never depends on the translation buffer. So it takes a whole batch first, and the buffer
 // follows with this record.
 import ./rules { Access }
 
-// The last page that `entry` mapped was evicted by the access at `at`, or freed just before it.
+// The last page that `entry` mapped left at the access at `at`, or at a change just before it.
 pub data Blanked { at: Size, entry: u64 }
 
 // How a number of occupied frames has changed since the batch began, and the most that it has
@@ -19,7 +19,8 @@ pub inline fn Level.add(edit self, frames: Int) {
 pub data Paging {
   is_fault: List<Bool> = [],  // for each access
   evictions: Size = 0,
-  first_eviction: Size? = none,  // its place in the batch
+  first_eviction: Size? = none,     // its place in the batch
+  is_first_by_remap: Bool = false,  // if so, it came just before that place
   freed: Size = 0,
   freed_before_eviction: Size = 0,  // the batch's first
   blanked: List<Blanked> = [],
@@ -78,14 +79,14 @@ pub fn Paging.reset(edit self, access_count: Size) {
   (@resident, @overflow) = (Level {}, Level {})
 }
 
-// A fault has taken a free frame.
+// A fault or a remap has taken a free frame.
 pub inline fn Paging.record_filling(edit self, is_overflow: Bool) {
   @resident.add(1)
   @overflow.add(Int(is_overflow))
 }
 
-pub fn Paging.record_eviction(edit self, at: Size) {
-  if @evictions == 0 { @first_eviction = at }
+pub fn Paging.record_eviction(edit self, at: Size, is_by_remap: Bool) {
+  if @evictions == 0 { (@first_eviction, @is_first_by_remap) = (at, is_by_remap) }
   @evictions += 1
 }
 
@@ -93,6 +94,10 @@ pub fn Paging.record_eviction(edit self, at: Size) {
 pub fn Paging.record_freeing(edit self, is_overflow: Bool) {
   @freed += 1
   @freed_before_eviction += Int(@evictions == 0)
+  @record_vacating(is_overflow)
+}
+
+pub inline fn Paging.record_vacating(edit self, is_overflow: Bool) {
   @resident.add(-1)
   @overflow.add(-Int(is_overflow))
 }

@@ -5,7 +5,7 @@ import ./machine { Counts, FirstEviction }
 
 pub data BufferShape { sets: Size, ways: Size }
 
-pub type Step = access(Page) | free(first: Page, last: Page)
+pub type Step = access(Page) | free(first: Page, last: Page) | remap(from: Page, to: Page)
 
 pub fn accesses(pages: [Page]) -> List<Step> { pages.map(page => Step.access(page)) }
 
@@ -19,6 +19,7 @@ type Machine {
   pages_per_entry: u64,
   frame_of: Map<Page, Int> = Map(),
   mapped_by_entry: Map<u64, Int> = Map(),
+  clock: Size = 0,
   counts: Counts = Counts {},
 }
 
@@ -79,7 +80,37 @@ fn Machine.run(edit self, step: Step, frame_for_newcomer: fn([Frame], Page) -> I
       @counts.freed += 1
       @take_out(page)
     }
+    :remap(from, to) => @remap(from, to, frames => frame_for_newcomer(frames, to))
   }
+}
+
+fn Machine.remap(edit self, from: Page, to: Page, frame_for_newcomer: fn([Frame]) -> Int) {
+  if from == to { return }
+  if @frame_of.has(to) {
+    @counts.freed += 1
+    @take_out(to)
+  }
+
+  if @frame_of.has(from) {
+    resident = @frame_of.size
+    @take_out(from)
+    @bring_in(to, frame_for_newcomer(@frames), resident)
+    @use(to)
+  }
+}
+
+// `resident` is how many pages were in memory before this one began to move.
+fn Machine.bring_in(edit self, page: Page, frame: Int, resident: Size) {
+  @mapped_by_entry.increment(page / @pages_per_entry)
+  if @frames[frame].last_used != 0 { @evict(@frames[frame].page, resident) }
+  @frame_of[page] = frame
+  @counts.peak_resident = max(@counts.peak_resident, @frame_of.size)
+}
+
+fn Machine.use(edit self, page: Page) {
+  frame = @frame_of.get(page) else panic("the page is in memory")
+  @clock += 1
+  @frames[frame] = Frame { page, last_used: @clock }
 }
 
 fn Machine.access(edit self, page: Page, frame_for_newcomer: fn([Frame]) -> Int) {
@@ -87,16 +118,11 @@ fn Machine.access(edit self, page: Page, frame_for_newcomer: fn([Frame]) -> Int)
   entry = page / @pages_per_entry
   is_fault = not @frame_of.has(page)
   if is_fault {
-    frame = frame_for_newcomer(@frames)
-    if @frames[frame].last_used != 0 { @evict(@frames[frame].page) }
-    @frame_of[page] = frame
-    @mapped_by_entry.increment(entry)
+    @bring_in(page, frame_for_newcomer(@frames), @frame_of.size)
     @counts.faults += 1
-    @counts.peak_resident = max(@counts.peak_resident, @frame_of.size)
   }
 
-  frame = @frame_of.get(page) else panic("the page is in memory")
-  @frames[frame] = Frame { page, last_used: @counts.accesses }
+  @use(page)
 
   edit set = @sets[entry % u64(@sets.size)]
   if is_fault or not set.has(entry) { @counts.misses += 1 }
@@ -105,10 +131,10 @@ fn Machine.access(edit self, page: Page, frame_for_newcomer: fn([Frame]) -> Int)
   if set.size > @ways { _ = set.remove(0) }
 }
 
-fn Machine.evict(edit self, page: Page) {
+fn Machine.evict(edit self, page: Page, resident: Size) {
   @counts.evictions += 1
   if @counts.evictions == 1 {
-    @counts.first_eviction = FirstEviction { access: @counts.accesses, resident: @frame_of.size }
+    @counts.first_eviction = FirstEviction { access: @counts.accesses, resident }
   }
 
   @take_out(page)

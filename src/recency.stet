@@ -56,7 +56,7 @@ pub fn Recency.touch_all(edit self, pages: [u64], shift: Shift, edit was_absent:
 }
 
 // Returns whether the key was already in the set.
-fn Recency.touch(edit self, key: u64) -> Bool {
+pub fn Recency.touch(edit self, key: u64) -> Bool {
   @make_room()
 
   // The times after the last mark are nobody's if their word is safe, so it can be filled up.

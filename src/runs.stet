@@ -412,8 +412,14 @@ simd fn Scratch.move_pages<S: Stamp>(
 }
 
 // An entry stays in the buffer for as long as it maps some other page.
-pub inline fn unmap(edit table: PageTable, victim: Page, at: Size, edit paging: Paging) {
-  paging.record_eviction(at)
+pub inline fn unmap(
+  edit table: PageTable,
+  victim: Page,
+  at: Size,
+  edit paging: Paging,
+  is_by_remap: Bool = false,
+) {
+  paging.record_eviction(at, is_by_remap)
   if table.remove(victim) {
     paging.blanked.push(Blanked { at, entry: table.entry_of(victim) })
   }

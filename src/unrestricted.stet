@@ -4,10 +4,12 @@
 // No count depends on which frame a page has, so it only records which pages are in memory. Nor
 // does it tell the buffer of an eviction. The victim's entry is older than any other in its set, so
 // it's replaced first, just as if its way were free. A freed page's entry may be of any age.
-import ./excerpt { Free, look_ahead }
+import ./change { Change, Remap, Timed }
+import ./excerpt { look_ahead }
 import ./layout { Page }
 import ./paging { Blanked, Paging }
 import ./recency { Recency }
+import ./span { Span }
 import ./stamps { Stamp }
 
 pub type Unrestricted<S: Stamp> { frame_count: Size, resident: Recency<S> }
@@ -16,14 +18,23 @@ pub fn Unrestricted.new<S: Stamp>(frame_count: Size) -> Unrestricted<S> {
   Unrestricted { frame_count, resident: Recency(frame_count, 2 * frame_count) }
 }
 
-pub fn Unrestricted.replay(edit self, pages: [Page], frees: [Free], edit paging: Paging) {
+pub fn Unrestricted.replay(
+  edit self,
+  pages: [Page],
+  changes: [Timed<Change>],
+  edit paging: Paging,
+) {
   paging.reset(pages.size)
   var from: Size = 0
-  for number, free in frees {
-    look_ahead(pages, frees, number, page => @resident.prefetch(page))
-    @access_all(pages[..free.at], from, edit paging)
-    @free(free, edit paging)
-    from = free.at
+  for number, timed in changes {
+    look_ahead(pages, changes, number, page => @resident.prefetch(page))
+    @access_all(pages[..timed.at], from, edit paging)
+    match timed.change {
+      :free(span) => @free(span, timed.at, edit paging)
+      :remap(remap) => @remap(remap, timed.at, edit paging)
+    }
+
+    from = timed.at
   }
 
   @access_all(pages, from, edit paging)
@@ -40,9 +51,20 @@ fn Unrestricted.access_all(edit self, pages: [Page], from: Size, edit paging: Pa
   paging.evictions += faults - room
 }
 
-fn Unrestricted.free(edit self, free: Free, edit paging: Paging) {
-  @resident.remove_all(free.pages, page => {
+fn Unrestricted.free(edit self, span: Span, at: Size, edit paging: Paging) {
+  @resident.remove_all(span, page => {
     paging.record_freeing(is_overflow: false)
-    paging.blanked.push(Blanked { at: free.at, entry: page })
+    paging.blanked.push(Blanked { at, entry: page })
   })
+}
+
+// The page keeps its frame, so this never evicts.
+fn Unrestricted.remap(edit self, remap: Remap, at: Size, edit paging: Paging) {
+  if @resident.remove(remap.to) { paging.record_freeing(is_overflow: false) }
+
+  // An evicted page may have left its entry behind, which mustn't map the page that moves in.
+  paging.blanked.push(Blanked { at, entry: remap.to })
+  if not @resident.remove(remap.from) { return }
+  paging.blanked.push(Blanked { at, entry: remap.from })
+  _ = @resident.touch(remap.to)
 }
