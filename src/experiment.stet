@@ -3,7 +3,8 @@ import cli
 import ./buffer { Buffer, EntryCount }
 import ./byte_size { ByteSize }
 import ./excerpt { Excerpt }
-import ./free_line { FreeLine }
+import ./change { Timed }
+import ./change_line { ChangeLine }
 import ./hashed { Hashed }
 import ./layout { CandidateCount, Layout, MainFrames, OverflowFrames, max_frames }
 import ./machine { Counts, Meter }
@@ -57,17 +58,17 @@ pub fn Batch.reset(edit self) {
   (@lines, @damage, @is_last) = (0, none, false)
 }
 
-pub fn Batch.add(edit self, setup: Setup, addresses: [u64], frees: [FreeLine]) {
+pub fn Batch.add(edit self, setup: Setup, addresses: [u64], changes: [Timed<ChangeLine>]) {
   claim @excerpt.access_count == old @excerpt.access_count + addresses.size
   claim @damage == old @damage
 
   page_shift = u64(setup.page_size.bytes).trailing_zeros()
   page_limit = min(setup.ways, setup.main_frames)
   var from: Size = 0
-  for free in frees {
-    @excerpt.add(addresses[from..free.at], page_shift, page_limit)
-    if free.pages(page_shift) is some(pages) { @excerpt.add_change(:free(pages)) }
-    from = free.at
+  for line in changes {
+    @excerpt.add(addresses[from..line.at], page_shift, page_limit)
+    if line.change.in_pages(page_shift) is some(change) { @excerpt.add_change(change) }
+    from = line.at
   }
 
   @excerpt.add(addresses[from..], page_shift, page_limit)

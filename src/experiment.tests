@@ -1,5 +1,4 @@
 import random { Rng }
-import ./change { Remap }
 import ./layout { Page }
 import ./plain { BufferShape, Step }
 import ./span { Span }
@@ -25,9 +24,9 @@ fn Experiment.run(edit self, steps: [Step]) {
         batch.add(@setup, replace(edit addresses, []), [])
         batch.excerpt.add_change(:free(Span { first, last }))
       }
-      :remap(from, to) => if from != to {
-        batch.add(@setup, replace(edit addresses, []), [])
-        batch.excerpt.add_change(:remap(Remap { from, to }))
+      :remap(from, to) => {
+        line = Timed { at: addresses.size, change: ChangeLine.remap(from, to) }
+        batch.add(@setup, replace(edit addresses, []), [line])
       }
     }
   }

@@ -62,6 +62,39 @@ test "so does one with frees" (count: u8, seed: u64) {
   expect replayed(trace, :text, each(8, 40, 1 << 20)) == expected_of_steps(steps)
 }
 
+// A trace in which every third line or so is a remap, and its steps.
+fn remapping_trace(count: Size, seed: u64) -> (Text, List<Step>) {
+  var rng = random.new(~seed), trace = "", steps = List<Step>()
+  for page in any_pages(count, seed) {
+    address = (page * 4096 + u64(rng.below(4096))).hex(1)
+    if rng.below(3) == 0 {
+      new_address = u64(rng.below(200 * 4096))
+      trace.add("N {address} {new_address.hex(1)}\n")
+      steps.push(:remap(page, new_address / 4096))
+    } else {
+      trace.add("{address}\n")
+      steps.push(:access(page))
+    }
+  }
+
+  (trace, steps)
+}
+
+test "so does one with remaps" (count: u8, seed: u64) {
+  (trace, steps) = remapping_trace(2 * Int(count), seed)
+  expect replayed(trace, :text, each(8, 40, 1 << 20)) == expected_of_steps(steps)
+}
+
+test "a damaged remap is reported by its line" {
+  trace = "{"1000\nN 1000 2000\n".repeat(50)}N 2000\n"
+  problem = replayed(trace, :text, each(8, 1 << 20)) catch BadTrace(found) {
+    expect "{found}" == "line 101: expected N OLD NEW, with two hexadecimal addresses"
+    return
+  }
+
+  panic("it gave {problem}")
+}
+
 test "a range that's too long is reported by its line" {
   trace = "{"1000\nF 1000\n".repeat(50)}F 2,18446744073709551615\n"
   problem = replayed(trace, :text, each(8, 1 << 20)) catch BadTrace(found) {

@@ -2,7 +2,8 @@
 import io
 import system { FsError }
 import ./experiment { Batch, Setup }
-import ./free_line { FreeLine }
+import ./change { Timed }
+import ./change_line { ChangeLine }
 import ./traces { Damage, Format, accesses_in, block_bytes, ends_in_long_line, is_boundary }
 
 part proofs/trace_reader
@@ -16,6 +17,8 @@ BadTrace is Shown {
     match @damage {
       :bad_line(index) =>
         "line {first_line + index}: expected [KIND] ADDRESS[,SIZE], with a hexadecimal address"
+      :bad_remap(index) =>
+        "line {first_line + index}: expected N OLD NEW, with two hexadecimal addresses"
       :long_line(index) => "line {first_line + index}: longer than 1 MiB"
       :long_range(index) =>
         "line {first_line + index}: the size is 2^64 or more, or runs past the last address"
@@ -25,7 +28,11 @@ BadTrace is Shown {
 }
 
 // One core's buffers.
-pub data Scratch { bytes: List<u8> = [], addresses: List<u64> = [], frees: List<FreeLine> = [] }
+pub data Scratch {
+  bytes: List<u8> = [],
+  addresses: List<u64> = [],
+  changes: List<Timed<ChangeLine>> = [],
+}
 
 // Reads the next batch of a stream.
 pub fn read_next(
@@ -57,12 +64,12 @@ pub fn read_next(
   batch.reset()
   batch.is_last = input.fill(block_bytes) < block_bytes
   scratch.addresses.clear()
-  scratch.frees.clear()
+  scratch.changes.clear()
   progress = traces.decode(
     format,
     input.buffered().first_items(block_bytes),
     edit scratch.addresses,
-    edit scratch.frees,
+    edit scratch.changes,
   ) catch damage {
     (batch.damage, batch.is_last) = (damage, true)
     return
@@ -82,7 +89,7 @@ pub fn read_next(
 
   input.skip(progress.bytes)
   batch.lines = progress.lines
-  batch.add(setup, scratch.addresses, scratch.frees)
+  batch.add(setup, scratch.addresses, scratch.changes)
 }
 
 // A regular file, whose batches can be read in any order. It's read in pieces that fit in the
@@ -154,19 +161,19 @@ pub fn TraceFile.read(self, number: Size, setup: Setup, edit scratch: Scratch, e
 
     (begin, end) = @read_piece(from, min(from + @piece_bytes, @size), edit scratch.bytes)
     scratch.addresses.clear()
-    scratch.frees.clear()
+    scratch.changes.clear()
     lines = traces.decode_all(
       @format,
       scratch.bytes[begin..end],
       edit scratch.addresses,
-      edit scratch.frees,
+      edit scratch.changes,
     ) catch damage {
       batch.damage = after_lines(damage, batch.lines)
       return
     }
 
     batch.lines += lines
-    batch.add(setup, scratch.addresses, scratch.frees)
+    batch.add(setup, scratch.addresses, scratch.changes)
     spec next = min(from + @piece_bytes, @size)
     prove (from - start) % @piece_bytes == 0
     prove from + @piece_bytes <= start + @batch_bytes()
@@ -206,6 +213,7 @@ pub proof fn batches_cover_the_file(file: TraceFile, trace: [u8]) {
 fn after_lines(damage: Damage, lines: Size) -> Damage {
   match damage {
     :bad_line(index) => :bad_line(lines + index)
+    :bad_remap(index) => :bad_remap(lines + index)
     :long_line(index) => :long_line(lines + index)
     :long_range(index) => :long_range(lines + index)
     :partial_address => :partial_address

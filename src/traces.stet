@@ -1,13 +1,14 @@
 // The two formats of a trace.
 //
 // Text has one access on each line, as `[KIND] ADDRESS[,SIZE]`, with the address in hexadecimal.
-// That covers what Valgrind's Lackey writes. A line with `F` in place of a kind is a free. Binary
-// has 8 little-endian bytes for each address, and no frees.
+// That covers what Valgrind's Lackey writes. A line with `F` in place of a kind is a free, and
+// `N OLD NEW` is a remap. Binary has 8 little-endian bytes for each address, and only accesses.
 
 // No trace can crash the decoder.
 must not panic
 
-import ./free_line { FreeLine }
+import ./change { Timed }
+import ./change_line { ChangeLine, FreeLine }
 import ./lackey
 
 part proofs/traces
@@ -17,7 +18,12 @@ pub type Format = text | binary
 // A trace is decoded in blocks of this size, so no line can be longer.
 pub const block_bytes = 1 << 20
 
-pub type Damage = bad_line(Size) | long_line(Size) | long_range(Size) | partial_address
+pub type Damage =
+  | bad_line(Size)
+  | bad_remap(Size)
+  | long_line(Size)
+  | long_range(Size)
+  | partial_address
 
 // How many bytes are decoded line by line, before the fast decoder is tried again.
 const plain_stretch = 2048
@@ -54,13 +60,13 @@ spec fn line_at(text: [u8], at: Int) -> [u8] {
   text[at..at + text[at..].find_or_end('\n')]
 }
 
-// Every line counts, unless it's blank, a comment or a free.
+// Every line counts, unless it's blank, a comment, a free or a remap.
 spec fn is_access(line: [u8]) -> Bool {
   rest = line.trim()
   rest.size > 0
     and rest[0] != '#'
     and not (rest.size > 1 and rest[0] == rest[1] and rest[0] is '=' | '-')
-    and not (rest.size > 1 and rest[0] == 'F' and rest[1] is ' ' | '\t' | '\r')
+    and not (rest.size > 1 and rest[0] is 'F' | 'N' and rest[1] is ' ' | '\t' | '\r')
 }
 
 pub spec fn ends_in_long_line(text: [u8]) -> Bool {
@@ -82,13 +88,13 @@ pub fn encode_free(address: u64, size: u64, edit out: List<u8>) {
 // How much of a block was decoded. The rest has to begin the next one.
 pub data Progress { bytes: Size, lines: Size = 0 }
 
-// Adds a block's addresses and frees to the lists. Only the last block of a trace is shorter than
+// Adds a block's addresses and changes to the lists. Only the last block of a trace is shorter than
 // `block_bytes`. A failure gives the index of its line within the block.
 pub fn decode(
   format: Format,
   block: [u8],
   edit addresses: List<u64>,
-  edit frees: List<FreeLine>,
+  edit changes: List<Timed<ChangeLine>>,
 ) -> Progress {
   require block.size <= block_bytes
   claim if succeeds { result.bytes <= block.size }
@@ -109,7 +115,7 @@ pub fn decode(
   }
 
   whole = if format is :text { whole_lines(block) } else { block }
-  Progress { bytes: whole.size, lines: decode_all(format, whole, edit addresses, edit frees) }
+  Progress { bytes: whole.size, lines: decode_all(format, whole, edit addresses, edit changes) }
 }
 
 // Decodes bytes that end with a whole line or address, and returns their number of lines.
@@ -117,7 +123,7 @@ pub fn decode_all(
   format: Format,
   bytes: [u8],
   edit addresses: List<u64>,
-  edit frees: List<FreeLine>,
+  edit changes: List<Timed<ChangeLine>>,
 ) -> Size {
   claim if succeeds {
     addresses.size == old addresses.size + accesses_in(format, bytes, 0, bytes.size)
@@ -125,7 +131,7 @@ pub fn decode_all(
 
   claim if succeeds and format is :text { not ends_in_long_line(bytes) }
 
-  if format is :text { return decode_text(bytes, edit addresses, edit frees) }
+  if format is :text { return decode_text(bytes, edit addresses, edit changes) }
   decode_binary(bytes, edit addresses)
   proof binary_accesses(bytes, bytes.size)
   0
@@ -144,7 +150,11 @@ fn whole_lines(block: [u8]) -> [u8] {
   block[..last_newline + 1]
 }
 
-fn decode_text(text: [u8], edit addresses: List<u64>, edit frees: List<FreeLine>) -> Size {
+fn decode_text(
+  text: [u8],
+  edit addresses: List<u64>,
+  edit changes: List<Timed<ChangeLine>>,
+) -> Size {
   claim if succeeds {
     addresses.size == old addresses.size + accesses_in(:text, text, 0, text.size)
   }
@@ -167,7 +177,7 @@ fn decode_text(text: [u8], edit addresses: List<u64>, edit frees: List<FreeLine>
     plain_end = min(at + if at == 0 { lackey.lead } else { plain_stretch }, text.size)
     while at < plain_end {
       proof line_has_one_access(text, at)
-      at = decode_line(text, at, lines, edit addresses, edit frees)
+      at = decode_line(text, at, lines, edit addresses, edit changes)
       lines += 1
     }
   }
@@ -181,7 +191,7 @@ inline fn decode_line(
   at: Size,
   index: Size,
   edit addresses: List<u64>,
-  edit frees: List<FreeLine>,
+  edit changes: List<Timed<ChangeLine>>,
 ) -> Size {
   require at < text.size
   claim if succeeds {
@@ -193,8 +203,8 @@ inline fn decode_line(
   end = at + text[at..].find_or_end('\n')
   if end - at >= block_bytes { fail Damage.long_line(index) }
   line = text[at..end].trim()
-  if line is ['F', gap, ..] and blanks.has(gap) {
-    frees.push(free_on(line, index, addresses.size))
+  if line is ['F' | 'N', gap, ..] and blanks.has(gap) {
+    changes.push(Timed { at: addresses.size, change: change_on(line, index) })
   } else if not is_comment(line) {
     addresses.push(address_on(line) else fail Damage.bad_line(index))
   }
@@ -210,18 +220,29 @@ fn address_on(line: [u8]) -> u64? {
   (try parse_operands(line[if has_kind { line.skip(1, blanks) } else { 0 }..])).0
 }
 
-fn free_on(line: [u8], index: Size, at: Size) -> FreeLine {
+fn change_on(line: [u8], index: Size) -> ChangeLine {
   require line.size >= 1
 
-  (address, size_digits) =
-    parse_operands(line[line.skip(1, blanks)..]) else fail Damage.bad_line(index)
+  operands = line[line.skip(1, blanks)..]
+  if line[0] == 'F' { return :free(parse_free(operands, index)) }
+  parse_remap(operands) else fail Damage.bad_remap(index)
+}
+
+fn parse_remap(operands: [u8]) -> ChangeLine? {
+  gap = try operands.find_in(blanks)
+  from = try parse_address(operands[..gap])
+  :remap(from, try parse_address(operands[operands.skip(gap, blanks)..]))
+}
+
+fn parse_free(operands: [u8], index: Size) -> FreeLine {
+  (address, size_digits) = parse_operands(operands) else fail Damage.bad_line(index)
   size: u64? = if size_digits is some(number) {
     number.to_u64() else fail Damage.long_range(index)
   } else {
     none
   }
 
-  free = FreeLine { at, address, size }
+  free = FreeLine { address, size }
   if free.runs_past_last_address() { fail Damage.long_range(index) }
   free
 }
@@ -233,7 +254,11 @@ inline fn parse_operands(text: [u8]) -> (u64, [u8]?)? {
     return none
   }
 
-  (try parse_hex(if address is ['0', 'x' | 'X', ..] { address[2..] } else { address }), size)
+  (try parse_address(address), size)
+}
+
+inline fn parse_address(text: [u8]) -> u64? {
+  parse_hex(if text is ['0', 'x' | 'X', ..] { text[2..] } else { text })
 }
 
 // The standard `parse_digits` stops at 2^63, which is below a kernel's addresses.

@@ -3,9 +3,9 @@ import random { Rng }
 const lackey_sample: [u8] = embed "lackey_sample.txt"
 
 fn decoded(format: Format, block: [u8]) -> List<u64> {
-  var addresses = List<u64>(), frees = List<FreeLine>()
-  _ = decode(format, block, edit addresses, edit frees)
-  expect frees == []
+  var addresses = List<u64>(), changes = List<Timed<ChangeLine>>()
+  _ = decode(format, block, edit addresses, edit changes)
+  expect changes == []
   addresses
 }
 
@@ -45,10 +45,12 @@ test "binary addresses are little-endian, and have to be whole" {
 }
 
 test "a line that's cut by the end of a block is left for the next one" {
-  var block = List.filled(block_bytes, u8('1')), addresses = List<u64>(), frees = List<FreeLine>()
-  expect decode(:text, block, edit addresses, edit frees) fails :long_line(0)
+  var block = List.filled(block_bytes, u8('1'))
+  var addresses = List<u64>()
+  var changes = List<Timed<ChangeLine>>()
+  expect decode(:text, block, edit addresses, edit changes) fails :long_line(0)
   block[2] = '\n'
-  expect decode(:text, block, edit addresses, edit frees) == Progress { bytes: 3, lines: 1 }
+  expect decode(:text, block, edit addresses, edit changes) == Progress { bytes: 3, lines: 1 }
   expect addresses == [0x11]
 }
 
@@ -58,38 +60,38 @@ test "decoding undoes encoding" (format: Format, addresses: List<u64>) {
   expect decoded(format, bytes) == addresses
 }
 
-// The addresses, the frees and the number of lines, or else the damage.
-type Decoding = whole(List<u64>, List<FreeLine>, Size) | damaged(Damage)
+// The addresses, the changes and the number of lines, or else the damage.
+type Decoding = whole(List<u64>, List<Timed<ChangeLine>>, Size) | damaged(Damage)
 
 fn quick_decoding(text: [u8]) -> Decoding {
-  var addresses = List<u64>(), frees = List<FreeLine>()
-  lines = decode_text(text, edit addresses, edit frees) catch damage { return :damaged(damage) }
-  :whole(addresses, frees, lines)
+  var addresses = List<u64>(), changes = List<Timed<ChangeLine>>()
+  lines = decode_text(text, edit addresses, edit changes) catch damage { return :damaged(damage) }
+  :whole(addresses, changes, lines)
 }
 
 fn plain_decoding(text: [u8]) -> Decoding {
-  var addresses = List<u64>(), frees = List<FreeLine>(), at = 0, lines = 0
+  var addresses = List<u64>(), changes = List<Timed<ChangeLine>>(), at = 0, lines = 0
   while at < text.size {
-    at = decode_line(text, at, lines, edit addresses, edit frees) catch damage {
+    at = decode_line(text, at, lines, edit addresses, edit changes) catch damage {
       return :damaged(damage)
     }
 
     lines += 1
   }
 
-  :whole(addresses, frees, lines)
+  :whole(addresses, changes, lines)
 }
 
 test "a free is spelled as an access is, and F without a blank is still an address" {
-  frees: List<FreeLine> = [
-    FreeLine { at: 0, address: 0x3abc, size: none },
-    FreeLine { at: 3, address: 1, size: u64.max_value() },
-    FreeLine { at: 3, address: u64.max_value(), size: 0 },
-    FreeLine { at: 4, address: 15, size: 8 },
+  changes: List<Timed<ChangeLine>> = [
+    Timed { at: 0, change: :free(FreeLine { address: 0x3abc, size: none }) },
+    Timed { at: 3, change: :free(FreeLine { address: 1, size: u64.max_value() }) },
+    Timed { at: 3, change: :free(FreeLine { address: u64.max_value(), size: 0 }) },
+    Timed { at: 4, change: :free(FreeLine { address: 15, size: 8 }) },
   ]
 
   text = " F\t0x3abc\r\nF\nF,8\nF0\nF 1,18446744073709551615\nF  ffffffffffffffff,0\nF \n"
-  expect quick_decoding("{text}F F,{"0".repeat(30)}8") == :whole([15, 15, 0xf0, 15], frees, 8)
+  expect quick_decoding("{text}F F,{"0".repeat(30)}8") == :whole([15, 15, 0xf0, 15], changes, 8)
 }
 
 test "a free that's misspelled is refused" {
@@ -115,6 +117,40 @@ test "so is one whose size or range is too large" {
   expect decoded(:text, line.replace("F", "L")).size == 1
 }
 
+test "a remap's addresses are spelled and spaced as in an access" {
+  changes: List<Timed<ChangeLine>> = [
+    Timed { at: 0, change: :remap(0x9abc, 0x1fff) },
+    Timed { at: 1, change: :free(FreeLine { address: 15, size: none }) },
+    Timed { at: 1, change: :remap(15, u64.max_value()) },
+    Timed { at: 1, change: :remap(0, 1) },
+  ]
+
+  text = " N\t9abc  0x1FFF\r\n7\nF F\nN F\tffffffffffffffff \nN  0X0 00000000000000001"
+  expect quick_decoding(text) == :whole([7], changes, 5)
+}
+
+test "a remap with anything but two addresses is refused" {
+  operands = each(
+    "1",
+    "1 ",
+    "1 2 3",
+    "1 2,8",
+    "1,8 2",
+    "1,2",
+    "1 2,",
+    "g 2",
+    "1 0x",
+    "L 1 2",
+    "1 10000000000000000",
+  )
+  expect quick_decoding("1\nN {operands}\n") == :damaged(:bad_remap(1))
+}
+
+test "so is one that doesn't begin with a capital N and a blank" {
+  line = each("N", "N ", "N1 2", "n 1 2", "L N 1 2", "F N 1 2")
+  expect quick_decoding("1\n{line}\n") == :damaged(:bad_line(1))
+}
+
 fn lackey_lines(count: Size, edit rng: Rng) -> List<u8> {
   var text = ""
   for _ in 0..count {
@@ -138,6 +174,16 @@ test "the fast decoder takes ordinary lines itself" (seed: u64) {
   end = fast.decode(text, start, edit addresses)
   expect end > text.size - 100
   expect addresses == decoded(:text, text[start..end])
+}
+
+test "the fast decoder passes over no remap" (before: u8, seed: u64) {
+  var rng = random.new(seed)
+  (first, last) = (lackey_lines(before, edit rng), lackey_lines(300, edit rng))
+  expect quick_decoding(concat([first, " N 0401ab70 0402ab70\n", last])) == :whole(
+    decoded(:text, first + last),
+    [Timed { at: before, change: :remap(0x401ab70, 0x402ab70) }],
+    Int(before) + 301,
+  )
 }
 
 test "no change of one byte gets past the fast decoder" {
