@@ -8,7 +8,7 @@ pub data FreeLine { address: u64, size: u64? }
 
 // Returns none if the line can't change anything. A page has `1 << page_shift` bytes.
 pub fn ChangeLine.in_pages(self, page_shift: Size) -> Change? {
-  require page_shift < 64
+  require page_shift < 64, not (self is :free(free) and free.runs_past_last_address())
 
   // A remap names the pages that hold its addresses, and does nothing if they're the same.
   claim if self is :remap(old_address, new_address) {

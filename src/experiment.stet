@@ -123,6 +123,8 @@ pub fn Stage.replay(edit self, edit batch: Batch) {
       and batch.paging.records(after.latest(pages.size))
       and after.has_made(before, batch.excerpt.changes)
       and batch.paging.freed == after.freed() - before.freed()
+      and batch.paging.evictions_by_remaps
+        == after.evictions_by_remaps() - before.evictions_by_remaps()
   }
 
   match edit @part {

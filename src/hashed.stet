@@ -7,7 +7,7 @@ import ./iceberg { Iceberg, Time }
 import ./layout { Layout, Page, max_frames }
 import ./page_table { PageTable, PagesPerEntry }
 import ./paging { Blanked, Paging, fault_is_recorded }
-import ./rules { Access, Freeing, Memory }
+import ./rules { Access, Event, Memory }
 import ./runs { Scratch, run_size, unmap }
 import ./span { Span }
 import ./stamps { Stamp }
@@ -18,13 +18,13 @@ const min_run_size = 6
 pub type Hashed<S: Stamp> {
   pub readonly memory: Iceberg<S>,
   pub readonly pages: PageTable,
-  now: Time,  // of the next access
+  now: Time,  // of the next use
   scratch: Scratch,
   pub readonly history: ProofOnly<List<Access>> = proof_only([]),
-  pub readonly frees: ProofOnly<List<Freeing>> = proof_only([]),
+  pub readonly events: ProofOnly<List<Event>> = proof_only([]),
 }
-  // Every access so far has kept the spec's rules, whatever was freed in between.
-  claim rules.empty(@memory.layout).allows_trace(@history, @frees)
+  // Every access, free and remap so far has kept the spec's rules.
+  claim rules.empty(@memory.layout).allows_trace(@history, @events)
 
   // The frames hold what the trace has left, and the page table says where each page is.
   claim @memory.matches(@plain()) and @pages.is_table_of(@plain())
@@ -32,10 +32,12 @@ pub type Hashed<S: Stamp> {
   claim @memory.layout.frame_count() <= min(max_frames, S.last - run_size - 1)
   claim @scratch.fits(@memory.layout) and @memory.is_before(@now)
 
-spec fn Hashed.plain(self) -> Memory { rules.empty(@memory.layout).after_trace(@history, @frees) }
+spec fn Hashed.plain(self) -> Memory { rules.empty(@memory.layout).after_trace(@history, @events) }
 
-// How many pages all of the frees have taken out.
-pub spec fn Hashed.freed(self) -> Int { rules.empty(@memory.layout).freed_by(@history, @frees) }
+// How many pages all of the changes have freed.
+pub spec fn Hashed.freed(self) -> Int { rules.empty(@memory.layout).freed_by(@history, @events) }
+
+pub spec fn Hashed.evictions_by_remaps(self) -> Int { rules.evictions_in(@events) }
 
 pub spec fn Hashed.latest(self, count: Int) -> [Access] {
   require 0 <= count <= @history.size
@@ -45,7 +47,7 @@ pub spec fn Hashed.latest(self, count: Int) -> [Access] {
 
 pub fn Hashed.new<S: Stamp>(layout: Layout, pages_per_entry: PagesPerEntry) -> Hashed<S> {
   require layout.frame_count() <= max_frames, layout.frame_count() + run_size < S.last
-  claim result.memory.layout == layout and result.history == [] and result.frees == []
+  claim result.memory.layout == layout and result.history == [] and result.events == []
 
   Hashed {
     memory: Iceberg(layout),
@@ -58,14 +60,15 @@ pub fn Hashed.new<S: Stamp>(layout: Layout, pages_per_entry: PagesPerEntry) -> H
 pub fn Hashed.replay(edit self, pages: [Page], changes: [Timed<Change>], edit paging: Paging) {
   claim @memory.layout == old @memory.layout
 
-  // Each page is accessed once, in order, and `paging` has just the faults and evictions of that.
+  // Each page is accessed once, in order, and `paging` has the faults and evictions of that.
   claim @history.size == old @history.size + pages.size
   claim @history == old @history + @latest(pages.size)
   claim every at, access in @latest(pages.size) { access.page == pages[at] }
   claim paging.is_fault.size == pages.size and paging.records(@latest(pages.size))
 
-  // Each free is made once, in its place among them, and `paging` counts the pages that it takes.
+  // Each change is made once, in its place among them, and `paging` counts the pages that it takes.
   claim @has_made(old self, changes) and paging.freed == @freed() - (old self).freed()
+  claim paging.evictions_by_remaps == @evictions_by_remaps() - (old self).evictions_by_remaps()
 
   paging.reset(pages.size)
   var from: Size = 0
@@ -73,15 +76,17 @@ pub fn Hashed.replay(edit self, pages: [Page], changes: [Timed<Change>], edit pa
     invariant from <= pages.size and @has_accessed(old self, pages[..from])
     invariant paging.is_fault.size == pages.size and paging.records(@latest(from))
 
-    // The frees so far are in the history, and their pages are counted.
+    // The changes so far are in the history, and their pages are counted.
     invariant @has_made(old self, changes[..number])
       and paging.freed == @freed() - (old self).freed()
+    invariant paging.evictions_by_remaps
+      == @evictions_by_remaps() - (old self).evictions_by_remaps()
 
     look_ahead(pages, changes, number, page => @pages.prefetch(page))
     @access_all(pages[..timed.at], from, edit paging, proof_only(@latest(from)))
     match timed.change {
       :free(span) => @free(span, timed.at, edit paging)
-      :remap(remap) => @remap(remap, timed.at, edit paging)
+      :remap(remap) => @remap(remap, timed.at, edit paging, proof_only(@latest(timed.at)))
     }
 
     from = timed.at
@@ -92,7 +97,7 @@ pub fn Hashed.replay(edit self, pages: [Page], changes: [Timed<Change>], edit pa
 
 fn Hashed.free(edit self, span: Span, at: Size, edit paging: Paging) {
   claim @memory.layout == old @memory.layout and @history == old @history
-  claim @frees == old @frees + [Freeing { at: @history.size, pages: span }]
+  claim @events == old @events + [Event { at: @history.size, change: :free(span) }]
   claim paging.has_same_accesses(old paging)
   claim paging.freed == old paging.freed + @freed() - (old self).freed()
 
@@ -116,43 +121,118 @@ fn Hashed.free(edit self, span: Span, at: Size, edit paging: Paging) {
     was_overflow = take_out(edit @memory, edit @pages, page, at, edit paging, proof_only(current))
     paging.record_freeing(was_overflow)
     proof rules.freeing_a_part_first_changes_nothing(current, span, page)
-    spec current = current.without(Span { first: page, last: page })
+    spec current = current.without(rules.just(page))
   }
 
-  spec freeing = Freeing { at: @history.size, pages: span }
+  spec freeing = Event { at: @history.size, change: :free(span) }
   prove every occupant in current.pages { not rules.is_in(span, occupant) }
   prove current.without(span).pages == current.pages
   prove @memory.matches(current.without(span)) and @pages.is_table_of(current.without(span))
 
   // Memory has shrunk by just the named pages that it had.
   proof rules.free_loses_no_page(plain, span)
-  proof rules.free_extends_trace(rules.empty(@memory.layout), @history, @frees, freeing)
-  @frees = proof_only(@frees + [freeing])
+  proof rules.event_extends_trace(rules.empty(@memory.layout), @history, @events, freeing)
+  @events = proof_only(@events + [freeing])
 }
 
 // A page's permitted frames depend on its address, so it leaves its frame and is placed afresh.
-fn Hashed.remap(edit self, remap: Remap, at: Size, edit paging: Paging) {
+fn Hashed.remap(
+  edit self,
+  remap: Remap,
+  at: Size,
+  edit paging: Paging,
+  earlier: ProofOnly<List<Access>>,
+) {
+  proved require paging.records(earlier)
+  claim @memory.layout == old @memory.layout and @history == old @history
+  claim @events.last() is some(event)
+    and @events == old @events + [event]
+    and event.at == @history.size
+    and event.change == :remap(remap)
+  claim paging.records(earlier) and paging.is_fault == old paging.is_fault
+  claim paging.freed == old paging.freed + @freed() - (old self).freed()
+  claim paging.evictions_by_remaps
+    == old paging.evictions_by_remaps + @evictions_by_remaps() - (old self).evictions_by_remaps()
+
+  // A page that was in memory is now at its new address, and is no longer at its old one.
+  claim (@pages.choice_of(remap.to) is none) == ((old @pages).choice_of(remap.from) is none)
+  claim @pages.choice_of(remap.from) is none
+
   Remap { from, to } = remap
+  spec plain = @plain()
+  spec freed = plain.without(rules.just(to))
   if @pages.get(to) is not none {
-    was_overflow = take_out(edit @memory, edit @pages, to, at, edit paging, proof_only(@plain()))
+    was_overflow = take_out(edit @memory, edit @pages, to, at, edit paging, proof_only(plain))
     paging.record_freeing(was_overflow)
+  } else {
+    prove freed.pages == plain.pages
   }
 
-  if @pages.get(from) is none { return }
-  was_overflow = take_out(edit @memory, edit @pages, from, at, edit paging, proof_only(@plain()))
-  paging.record_vacating(was_overflow)
+  prove @memory.matches(freed) and @pages.is_table_of(freed)
+  proof rules.free_loses_no_page(plain, rules.just(to))
+  spec vacated = plain.vacated_by(remap)
+  spec var event = Event { at: @history.size, change: :remap(remap) }
+  if @pages.get(from) is not none {
+    was_overflow = take_out(edit @memory, edit @pages, from, at, edit paging, proof_only(freed))
+    paging.record_vacating(was_overflow)
+    if @now > S.last { @now = @memory.renumber() + 1 }
+    move_in(edit @memory, edit @pages, to, @now, at, edit paging, proof_only(vacated), earlier)
+    @now += 1
+    spec event = Event { ..event, arrival: arrival_of(@pages, vacated, to) }
+  } else {
+    prove vacated.pages == freed.pages
+  }
 
-  if @now > S.last { @now = @memory.renumber() + 1 }
-  admission = @memory.admit(to, @now)
-  @now += 1
+  prove @memory.matches(plain.after_event(event)) and @pages.is_table_of(plain.after_event(event))
+  proof rules.event_extends_trace(rules.empty(@memory.layout), @history, @events, event)
+  @events = proof_only(@events + [event])
+}
+
+// Gives a remapped page a frame as a newcomer, though it has made no fault.
+inline fn move_in<S: Stamp>(
+  edit memory: Iceberg<S>,
+  edit table: PageTable,
+  page: Page,
+  now: Time,
+  at: Size,
+  edit paging: Paging,
+  plain: ProofOnly<Memory>,
+  earlier: ProofOnly<List<Access>>,
+) {
+  proved require memory.matches(plain) and table.is_table_of(plain) and not plain.pages.has(page)
+  proved require now <= S.last and memory.is_before(now) and paging.records(earlier)
+  claim memory.is_before(now + 1) and paging.records(earlier)
+  claim paging.is_fault == old paging.is_fault and paging.freed == old paging.freed
+  claim arrival_of(table, plain, page) is some(arrival)
+    and plain.allows(arrival)
+    and memory.matches(plain.after(arrival))
+    and table.is_table_of(plain.after(arrival))
+    and paging.evictions_by_remaps == old paging.evictions_by_remaps + Int(arrival.evicts)
+
+  admission = memory.admit(page, now)
 
   // The page is mapped first, so that its entry stays buffered if it only mapped the victim.
-  @pages.set(to, admission.choice)
+  table.set(page, admission.choice)
   if admission.evicted is some(victim) {
-    unmap(edit @pages, victim, at, edit paging, is_by_remap: true)
+    unmap(edit table, victim, at, edit paging, is_by_remap: true)
   } else {
-    paging.record_filling(admission.choice >= @memory.layout.main_frames)
+    paging.record_filling(admission.choice >= memory.layout.main_frames)
   }
+
+  proof {
+    iceberg.right_choice_is_allowed(old memory, plain, page, admission.choice)
+    if arrival_of(table, plain, page) is some(arrival) {
+      page_table.fault_is_mapped(old table, table, plain, arrival)
+    }
+  }
+}
+
+// How the page came into the plain memory, to have the choice number that it has.
+spec fn arrival_of(table: PageTable, plain: Memory, page: Page) -> Access? {
+  choice = try table.choice_of(page)
+  if choice >= plain.layout.choice_count() { return none }
+  frame = plain.layout.frame_of(page, choice)
+  Access { page, frame, is_fault: true, choice, evicts: plain.pages[frame] is not none }
 }
 
 // Returns whether the page was in overflow.
@@ -166,7 +246,7 @@ inline fn take_out<S: Stamp>(
 ) -> Bool {
   proved require memory.matches(plain) and table.is_table_of(plain)
 
-  spec after = plain.without(Span { first: page, last: page })
+  spec after = plain.without(rules.just(page))
   claim memory.matches(after)
     and table.is_table_of(after)
     and after.resident() == plain.resident() - 1
@@ -174,7 +254,7 @@ inline fn take_out<S: Stamp>(
   claim table.is_same_but_for(old table, page, none)
   claim paging.has_same_accesses(old paging) and paging.freed == old paging.freed
 
-  choice = table.get(page) else panic("a page was listed twice")
+  choice = table.get(page) else panic("the page is in memory")
   frame = memory.layout.frame_of(page, choice)
   prove after.pages == plain.pages.with_item_at(frame, none)
   memory.vacate(frame)
@@ -197,7 +277,10 @@ fn Hashed.access_all(
   proved require pages.size <= paging.is_fault.size
   require from <= pages.size
   claim @has_accessed(old self, pages[from..])
-  claim @frees == old @frees and @freed() == (old self).freed() and paging.freed == old paging.freed
+  claim @events == old @events
+    and @freed() == (old self).freed()
+    and paging.freed == old paging.freed
+  claim paging.evictions_by_remaps == old paging.evictions_by_remaps
   claim paging.records(earlier + @latest(pages.size - from))
     and paging.is_fault.size == old paging.is_fault.size
 
@@ -207,6 +290,7 @@ fn Hashed.access_all(
     invariant from + batch.size == min(first, pages.size)
       and every at, access in batch { access.page == pages[from + at] }
     invariant paging.is_fault.size == old paging.is_fault.size and paging.records(earlier + batch)
+    invariant paging.evictions_by_remaps == old paging.evictions_by_remaps
 
     if @now + run_size > S.last { @now = @memory.renumber() + 1 }
     run = pages[first..].first_items(run_size)
@@ -221,7 +305,7 @@ fn Hashed.access_all(
       invariant @memory.layout == old @memory.layout and @history == old @history + batch
       invariant from + batch.size == first + at
         and every i, access in batch { access.page == pages[from + i] }
-      invariant @frees == old @frees
+      invariant @events == old @events
         and @freed() == (old self).freed()
         and paging.freed == old paging.freed
       invariant @now + run.size - at <= S.last
@@ -246,6 +330,7 @@ inline fn Hashed.replay_run(
   claim result <= run.size and @has_taken(old self, run[..result])
   claim paging.records(earlier + @latest(result))
     and paging.is_fault.size == old paging.is_fault.size
+  claim paging.evictions_by_remaps == old paging.evictions_by_remaps
 
   done = @scratch.replay(
     edit @memory,
@@ -257,7 +342,7 @@ inline fn Hashed.replay_run(
     proof_only(@plain()),
     earlier,
   )
-  proof rules.accesses_extend_trace(rules.empty(@memory.layout), @history, @frees, @scratch.placed)
+  proof rules.accesses_extend_trace(rules.empty(@memory.layout), @history, @events, @scratch.placed)
   @history = proof_only(@history + @scratch.placed)
   @now += done
   done
@@ -274,6 +359,7 @@ fn Hashed.replay_one(
   proved require paging.records(earlier) and earlier.size == at < paging.is_fault.size
   claim @has_taken(old self, [page])
   claim paging.records(earlier + @latest(1)) and paging.is_fault.size == old paging.is_fault.size
+  claim paging.evictions_by_remaps == old paging.evictions_by_remaps
 
   spec plain = @plain()
   (layout, now) = (@memory.layout, @now)
@@ -286,7 +372,7 @@ fn Hashed.replay_one(
 
     @memory.touch(frame, now)
     spec hit = Access { page, frame }
-    proof rules.access_extends_trace(rules.empty(layout), @history, @frees, hit)
+    proof rules.access_extends_trace(rules.empty(layout), @history, @events, hit)
     @history = proof_only(@history + [hit])
     return
   }
@@ -311,7 +397,7 @@ fn Hashed.replay_one(
 
   proof {
     iceberg.right_choice_is_allowed(old @memory, plain, page, admission.choice)
-    rules.access_extends_trace(rules.empty(layout), @history, @frees, fault)
+    rules.access_extends_trace(rules.empty(layout), @history, @events, fault)
     page_table.fault_is_mapped(old @pages, @pages, plain, fault)
     fault_is_recorded(old paging, paging, earlier, fault)
   }
@@ -331,16 +417,17 @@ spec fn Hashed.has_accessed(self, before: Hashed<S>, pages: [Page]) -> Bool {
 spec fn Hashed.has_taken(self, before: Hashed<S>, pages: [Page]) -> Bool {
   @has_accessed(before, pages)
     and @now == before.now + pages.size
-    and @frees == before.frees
+    and @events == before.events
     and @freed() == before.freed()
 }
 
-// These frees have been made since `before`, which is where their places are counted from.
+// These changes have been made since `before`, which is where their places are counted from.
 pub spec fn Hashed.has_made(self, before: Hashed<S>, changes: [Timed<Change>]) -> Bool {
-  @frees
-    == before.frees + changes.filter_map(timed => if timed.change is :free(pages) {
-      Freeing { at: before.history.size + timed.at, pages }
-    } else {
-      none
-    })
+  known = before.events.size
+  @events.size == known + changes.size
+    and @events[..known] == before.events
+    and every number, timed in changes {
+      event = @events[known + number]
+      event.at == before.history.size + timed.at and event.change == timed.change
+    }
 }

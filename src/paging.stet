@@ -19,6 +19,7 @@ pub inline fn Level.add(edit self, frames: Int) {
 pub data Paging {
   is_fault: List<Bool> = [],  // for each access
   evictions: Size = 0,
+  evictions_by_remaps: Size = 0,    // of those
   first_eviction: Size? = none,     // its place in the batch
   is_first_by_remap: Bool = false,  // if so, it came just before that place
   freed: Size = 0,
@@ -28,26 +29,36 @@ pub data Paging {
   overflow: Level = Level {},
 }
 
-// It has the faults and evictions of these accesses, with which the batch begins, and no others.
+// It has the faults and evictions of these accesses, with which the batch begins, and no others
+// but its remaps'.
 pub spec fn Paging.records(self, accesses: [Access]) -> Bool {
   accesses.size <= @is_fault.size
     and (every at, is_fault in @is_fault {
       is_fault == (at < accesses.size and accesses[at].is_fault)
     })
-    and @evictions == accesses.count(access => access.evicts)
-    and @first_eviction == accesses.find_where(access => access.evicts)
+    and @evictions == accesses.count(access => access.evicts) + @evictions_by_remaps
+    and (@first_eviction is none) == (@evictions == 0)
+    and @evictions_by_remaps >= Int(@is_first_by_remap)
+    and (@is_first_by_remap or @first_eviction == accesses.find_where(access => access.evicts))
 }
 
 pub spec fn Paging.has_same_accesses(self, other: Paging) -> Bool {
   @is_fault == other.is_fault
     and @evictions == other.evictions
     and @first_eviction == other.first_eviction
+    and @has_same_remaps(other)
+}
+
+spec fn Paging.has_same_remaps(self, other: Paging) -> Bool {
+  @evictions_by_remaps == other.evictions_by_remaps
+    and @is_first_by_remap == other.is_first_by_remap
 }
 
 pub spec fn Paging.adds(self, before: Paging, at: Int, fault: Access) -> Bool {
   0 <= at < before.is_fault.size
     and @is_fault == before.is_fault.with_item_at(at, true)
     and @evictions == before.evictions + Int(fault.evicts)
+    and @has_same_remaps(before)
     and if fault.evicts and before.evictions == 0 {
       @first_eviction == at
     } else {
@@ -68,13 +79,17 @@ pub proof fn hits_need_no_record(paging: Paging, accesses: [Access], hits: [Acce
 
 // Starts a new batch, in which no access has faulted yet.
 pub fn Paging.reset(edit self, access_count: Size) {
-  claim @is_fault.size == access_count and @records([]) and @freed == 0
+  claim @is_fault.size == access_count
+    and @records([])
+    and @freed == 0
+    and @evictions_by_remaps == 0
 
   // One free can blank as many entries as memory has frames, which is too many to keep room for.
   if @blanked.size > @is_fault.size { @blanked = [] } else { @blanked.clear() }
   @is_fault.clear()
   @is_fault.grow_to(access_count, false)
-  (@evictions, @first_eviction) = (0, none)
+  (@evictions, @evictions_by_remaps) = (0, 0)
+  (@first_eviction, @is_first_by_remap) = (none, false)
   (@freed, @freed_before_eviction) = (0, 0)
   (@resident, @overflow) = (Level {}, Level {})
 }
@@ -88,6 +103,7 @@ pub inline fn Paging.record_filling(edit self, is_overflow: Bool) {
 pub fn Paging.record_eviction(edit self, at: Size, is_by_remap: Bool) {
   if @evictions == 0 { (@first_eviction, @is_first_by_remap) = (at, is_by_remap) }
   @evictions += 1
+  @evictions_by_remaps += Int(is_by_remap)
 }
 
 // A free has taken a page out of its frame.

@@ -1,6 +1,7 @@
-// The spec's rules, as what one access or free may do to a plain memory.
+// The spec's rules, as what one access, free or remap may do to a plain memory.
 //
 // Only proofs use this. It has no page table, packing, stamps or runs.
+import ./change { Change, Remap }
 import ./layout { Layout, Page }
 import ./span { Span }
 
@@ -15,8 +16,23 @@ pub spec data Access {
   evicts: Bool = false,
 }
 
-// A free of some pages, which comes after `at` of the trace's accesses.
-pub spec data Freeing { at: Int, pages: Span }
+// A change that was made after `at` of the trace's accesses. If it moved a page, `arrival` is the
+// fault that would have placed it in the same way. It isn't one of the accesses.
+pub spec data Event { at: Int, change: Change, arrival: Access? = none }
+
+pub spec fn evictions_in(events: [Event]) -> Int { events.count(event => event.evicts()) }
+
+pub spec fn Event.evicts(self) -> Bool { @arrival is some(arrival) and arrival.evicts }
+
+// The pages that count as freed, if they're in memory.
+pub spec fn Event.freed(self) -> Span {
+  match @change {
+    :free(span) => span
+    :remap(remap) => just(remap.to)
+  }
+}
+
+pub spec fn just(page: Page) -> Span { Span { first: page, last: page } }
 
 // The page that each frame holds, and when it was last used. The clock counts the accesses.
 pub spec data Memory { layout: Layout, pages: List<Page?>, last_uses: List<Int>, clock: Int }
@@ -95,37 +111,64 @@ pub spec fn is_in(span: Span, occupant: Page?) -> Bool {
   occupant is some(page) and span.first <= page <= span.last
 }
 
-// What a mix of accesses and frees leaves.
-pub spec fn Memory.after_trace(self, accesses: [Access], frees: [Freeing]) -> Memory {
-  decreases frees.size
+// A remap moves its page exactly if it's in memory. Both addresses give up their frames first, and
+// the page then keeps the rules for a newcomer.
+pub spec fn Memory.allows_event(self, event: Event) -> Bool {
+  :remap(remap) = event.change else return event.arrival is none
+  arrival = event.arrival else return not @pages.has(remap.from)
+  @pages.has(remap.from)
+    and arrival.page == remap.to
+    and arrival.is_fault
+    and @vacated_by(remap).allows(arrival)
+}
+
+pub spec fn Memory.after_event(self, event: Event) -> Memory {
   claim result.layout == @layout
 
-  last = frees.last() else return @after_all(accesses)
+  vacated = match event.change {
+    :free(span) => @without(span)
+    :remap(remap) => @vacated_by(remap)
+  }
+
+  if event.arrival is some(arrival) { vacated.after(arrival) } else { vacated }
+}
+
+pub spec fn Memory.vacated_by(self, remap: Remap) -> Memory {
+  @without(just(remap.to)).without(just(remap.from))
+}
+
+// What a mix of accesses and changes leaves.
+pub spec fn Memory.after_trace(self, accesses: [Access], events: [Event]) -> Memory {
+  decreases events.size
+  claim result.layout == @layout
+
+  last = events.last() else return @after_all(accesses)
   if not (0 <= last.at <= accesses.size) { return self }
-  @after_trace(accesses[..last.at], frees[..frees.size - 1])
-    .without(last.pages)
+  @after_trace(accesses[..last.at], events[..events.size - 1])
+    .after_event(last)
     .after_all(accesses[last.at..])
 }
 
-// Each of the accesses is allowed in the memory that the accesses and frees before it leave.
-pub spec fn Memory.allows_trace(self, accesses: [Access], frees: [Freeing]) -> Bool {
-  decreases frees.size
+// Each access and change is allowed in the memory that those before it leave.
+pub spec fn Memory.allows_trace(self, accesses: [Access], events: [Event]) -> Bool {
+  decreases events.size
 
-  last = frees.last() else return @allows_all(accesses)
+  last = events.last() else return @allows_all(accesses)
   if not (0 <= last.at <= accesses.size) { return false }
-  (before, others) = (accesses[..last.at], frees[..frees.size - 1])
+  (before, others) = (accesses[..last.at], events[..events.size - 1])
   @allows_trace(before, others)
-    and @after_trace(before, others).without(last.pages).allows_all(accesses[last.at..])
+    and @after_trace(before, others).allows_event(last)
+    and @after_trace(before, others).after_event(last).allows_all(accesses[last.at..])
 }
 
-// How many pages the frees have found in memory.
-pub spec fn Memory.freed_by(self, accesses: [Access], frees: [Freeing]) -> Int {
-  decreases frees.size
+// How many pages the changes have freed.
+pub spec fn Memory.freed_by(self, accesses: [Access], events: [Event]) -> Int {
+  decreases events.size
 
-  last = frees.last() else return 0
+  last = events.last() else return 0
   if not (0 <= last.at <= accesses.size) { return 0 }
-  (before, others) = (accesses[..last.at], frees[..frees.size - 1])
-  @freed_by(before, others) + @after_trace(before, others).count_in(last.pages)
+  (before, others) = (accesses[..last.at], events[..events.size - 1])
+  @freed_by(before, others) + @after_trace(before, others).count_in(last.freed())
 }
 
 pub spec fn Memory.count_in(self, span: Span) -> Int { @pages.count(page => is_in(span, page)) }
@@ -169,11 +212,11 @@ pub spec fn Memory.room(self, page: Page, candidate: Size) -> Int {
 // What follows is the harm that the rules are there to prevent, in case they're misworded.
 
 // No page is ever in two frames, or in one that none of its choice numbers names.
-pub proof fn no_page_is_misplaced(layout: Layout, accesses: [Access], frees: [Freeing]) {
-  require empty(layout).allows_trace(accesses, frees)
-  decreases frees.size
+pub proof fn no_page_is_misplaced(layout: Layout, accesses: [Access], events: [Event]) {
+  require empty(layout).allows_trace(accesses, events)
+  decreases events.size
 
-  spec pages = empty(layout).after_trace(accesses, frees).pages
+  spec pages = empty(layout).after_trace(accesses, events).pages
   claim every a in 0..pages.size {
     every b in 0..a { pages[a] is none or pages[a] != pages[b] }
   }
@@ -184,11 +227,12 @@ pub proof fn no_page_is_misplaced(layout: Layout, accesses: [Access], frees: [Fr
     }
   }
 
-  if frees.last() is some(last) {
-    (before, others) = (accesses[..last.at], frees[..frees.size - 1])
+  if events.last() is some(last) {
+    (before, others) = (accesses[..last.at], events[..events.size - 1])
     no_page_is_misplaced(layout, before, others)
+    event_misplaces_no_page(empty(layout).after_trace(before, others), last)
     accesses_misplace_no_page(
-      empty(layout).after_trace(before, others).without(last.pages),
+      empty(layout).after_trace(before, others).after_event(last),
       accesses[last.at..],
     )
   } else {
@@ -197,21 +241,39 @@ pub proof fn no_page_is_misplaced(layout: Layout, accesses: [Access], frees: [Fr
 }
 
 // No page is lost without being counted, so the report's "full" is how full memory really is.
-pub proof fn no_page_is_lost(layout: Layout, accesses: [Access], frees: [Freeing]) {
-  require empty(layout).allows_trace(accesses, frees)
-  decreases frees.size
-  claim empty(layout).after_trace(accesses, frees).resident()
+pub proof fn no_page_is_lost(layout: Layout, accesses: [Access], events: [Event]) {
+  require empty(layout).allows_trace(accesses, events)
+  decreases events.size
+  claim empty(layout).after_trace(accesses, events).resident()
     == accesses.count(access => access.is_fault)
       - accesses.count(access => access.evicts)
-      - empty(layout).freed_by(accesses, frees)
+      - evictions_in(events)
+      - empty(layout).freed_by(accesses, events)
 
-  if frees.last() is some(last) {
-    (before, others) = (accesses[..last.at], frees[..frees.size - 1])
+  if events.last() is some(last) {
+    (before, others) = (accesses[..last.at], events[..events.size - 1])
     reached = empty(layout).after_trace(before, others)
     no_page_is_lost(layout, before, others)
-    free_loses_no_page(reached, last.pages)
-    accesses_lose_no_page(reached.without(last.pages), accesses[last.at..])
+    no_page_is_misplaced(layout, before, others)
+    event_loses_no_page(reached, last)
+    accesses_lose_no_page(reached.after_event(last), accesses[last.at..])
   } else {
     accesses_lose_no_page(empty(layout), accesses)
+  }
+}
+
+// A remap never loses its page, leaves it behind or conjures one up, so no fault is miscounted.
+pub proof fn remapped_page_is_found(memory: Memory, remap: Remap, event: Event) {
+  require event.change == :remap(remap), memory.allows_event(event)
+
+  spec after = memory.after_event(event)
+  claim after.pages.has(remap.to) == memory.pages.has(remap.from)
+  claim not after.pages.has(remap.from)
+
+  // Every other page is less recent.
+  claim every frame, time in after.last_uses {
+    if after.holds(frame, remap.to) {
+      every other, other_time in after.last_uses { other == frame or other_time < time }
+    }
   }
 }

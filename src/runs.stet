@@ -71,6 +71,7 @@ pub inline fn Scratch.replay<S: Stamp>(
   claim every at in 0..result { @placed[at].page == run[at] }
   claim memory.matches(plain.after_all(@placed)) and table.is_table_of(plain.after_all(@placed))
   claim paging.records(earlier + @placed) and paging.is_fault.size == old paging.is_fault.size
+  claim paging.evictions_by_remaps == old paging.evictions_by_remaps
 
   (done, fault_count) = @place_run(edit memory, table, run, now, plain)
   memory.touch_all(@frames[..done], now)
@@ -352,6 +353,7 @@ simd fn Scratch.move_pages<S: Stamp>(
   claim memory.has_pages_of(plain.after_all(@placed))
     and table.is_table_of(plain.after_all(@placed))
   claim paging.records(earlier + @placed) and paging.is_fault.size == old paging.is_fault.size
+  claim paging.evictions_by_remaps == old paging.evictions_by_remaps
 
   spec faults = @faults
   for number, edit fault in @faults[..fault_count] {

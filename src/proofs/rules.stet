@@ -52,20 +52,21 @@ pub proof fn last_uses_follow(memory: Memory, accesses: [Access]) {
 pub proof fn accesses_extend_trace(
   memory: Memory,
   accesses: [Access],
-  frees: [Freeing],
+  events: [Event],
   more: [Access],
 ) {
-  require memory.allows_trace(accesses, frees), memory.after_trace(accesses, frees).allows_all(more)
-  claim memory.allows_trace(accesses + more, frees)
-  claim memory.after_trace(accesses + more, frees)
-    == memory.after_trace(accesses, frees).after_all(more)
-  claim memory.freed_by(accesses + more, frees) == memory.freed_by(accesses, frees)
+  require memory.allows_trace(accesses, events),
+    memory.after_trace(accesses, events).allows_all(more)
+  claim memory.allows_trace(accesses + more, events)
+  claim memory.after_trace(accesses + more, events)
+    == memory.after_trace(accesses, events).after_all(more)
+  claim memory.freed_by(accesses + more, events) == memory.freed_by(accesses, events)
 
-  if frees.last() is some(last) {
-    reached = memory.after_trace(accesses[..last.at], frees[..frees.size - 1])
+  if events.last() is some(last) {
+    reached = memory.after_trace(accesses[..last.at], events[..events.size - 1])
     prove (accesses + more)[..last.at] == accesses[..last.at]
     prove (accesses + more)[last.at..] == accesses[last.at..] + more
-    joined_are_allowed(reached.without(last.pages), accesses[last.at..], more)
+    joined_are_allowed(reached.after_event(last), accesses[last.at..], more)
   } else {
     joined_are_allowed(memory, accesses, more)
   }
@@ -74,31 +75,34 @@ pub proof fn accesses_extend_trace(
 pub proof fn access_extends_trace(
   memory: Memory,
   accesses: [Access],
-  frees: [Freeing],
+  events: [Event],
   access: Access,
 ) {
-  require memory.allows_trace(accesses, frees), memory.after_trace(accesses, frees).allows(access)
-  claim memory.allows_trace(accesses + [access], frees)
-  claim memory.after_trace(accesses + [access], frees)
-    == memory.after_trace(accesses, frees).after(access)
-  claim memory.freed_by(accesses + [access], frees) == memory.freed_by(accesses, frees)
+  require memory.allows_trace(accesses, events), memory.after_trace(accesses, events).allows(access)
+  claim memory.allows_trace(accesses + [access], events)
+  claim memory.after_trace(accesses + [access], events)
+    == memory.after_trace(accesses, events).after(access)
+  claim memory.freed_by(accesses + [access], events) == memory.freed_by(accesses, events)
 
-  accesses_extend_trace(memory, accesses, frees, [access])
+  accesses_extend_trace(memory, accesses, events, [access])
 }
 
-pub proof fn free_extends_trace(
+pub proof fn event_extends_trace(
   memory: Memory,
   accesses: [Access],
-  frees: [Freeing],
-  free: Freeing,
+  events: [Event],
+  event: Event,
 ) {
-  require memory.allows_trace(accesses, frees), free.at == accesses.size
+  spec reached = memory.after_trace(accesses, events)
 
-  spec reached = memory.after_trace(accesses, frees)
-  claim memory.allows_trace(accesses, frees + [free])
-  claim memory.after_trace(accesses, frees + [free]) == reached.without(free.pages)
-  claim memory.freed_by(accesses, frees + [free])
-    == memory.freed_by(accesses, frees) + reached.count_in(free.pages)
+  require memory.allows_trace(accesses, events),
+    event.at == accesses.size,
+    reached.allows_event(event)
+
+  claim memory.allows_trace(accesses, events + [event])
+  claim memory.after_trace(accesses, events + [event]) == reached.after_event(event)
+  claim memory.freed_by(accesses, events + [event])
+    == memory.freed_by(accesses, events) + reached.count_in(event.freed())
 }
 
 spec fn Memory.is_well_placed(self) -> Bool {
@@ -118,6 +122,29 @@ proof fn accesses_misplace_no_page(memory: Memory, accesses: [Access]) {
 
   if accesses.size > 0 {
     accesses_misplace_no_page(memory, accesses[..accesses.size - 1])
+  }
+}
+
+proof fn event_misplaces_no_page(memory: Memory, event: Event) {
+  require memory.is_well_placed(), memory.allows_event(event)
+  claim memory.after_event(event).is_well_placed()
+
+  if event.change is :remap(remap) { prove memory.vacated_by(remap).is_well_placed() }
+}
+
+proof fn event_loses_no_page(memory: Memory, event: Event) {
+  require memory.is_well_placed(), memory.allows_event(event)
+  claim memory.after_event(event).resident()
+    == memory.resident() - memory.count_in(event.freed()) - Int(event.evicts())
+
+  free_loses_no_page(memory, event.freed())
+  if event.change is :remap(remap) {
+    freed = memory.without(just(remap.to))
+    if memory.pages.find(remap.from) is some(frame) {
+      prove memory.vacated_by(remap).pages == freed.pages.with_item_at(frame, none)
+    } else {
+      prove memory.vacated_by(remap).pages == freed.pages
+    }
   }
 }
 
