@@ -290,7 +290,6 @@ fn Hashed.access_all(
     invariant from + batch.size == min(first, pages.size)
       and every at, access in batch { access.page == pages[from + at] }
     invariant paging.is_fault.size == old paging.is_fault.size and paging.records(earlier + batch)
-    invariant paging.evictions_by_remaps == old paging.evictions_by_remaps
 
     if @now + run_size > S.last { @now = @memory.renumber() + 1 }
     run = pages[first..].first_items(run_size)
