@@ -86,6 +86,14 @@ A text trace has a hexadecimal address on each line, with or without `0x`. A kin
 
 A text trace may also have frees, as `F ADDRESS[,SIZE]`. With a size, in decimal bytes, one frees each page that lies wholly inside the range, and without one, the page that holds the address. Each machine ignores the pages that it doesn't have in memory. A size of 2^64 or more, or a range that runs past the last address, is damage. `F` alone and `F,8` are accesses to address 15. Binary traces have no frees, so churn is only written as text.
 
+A line `N OLD NEW` is a *remap*, which gives a page a new address. Both addresses are spelled as in an access, and each names the page that holds it. A missing address, a third one or a size is damage, and binary traces have no remaps. If both name the same page, nothing happens. Otherwise, on each machine:
+1. If NEW's page is in memory, it's freed and counts in "Pages freed", whether or not OLD's page is there.
+2. If OLD's page is in memory, it becomes NEW's page, and the most recently used. That isn't an access, a miss, a fault or a free.
+
+In the buffer, OLD's part of its entry is cleared as by a free. If NEW's entry is still there after that, it maps the page at once. A remap loads no entry, and makes none more recent.
+
+**On the hashed machine, a remap can evict.** A page's permitted frames depend on its address, so it leaves its frame and is placed as any newcomer is. If the new address's frames are all occupied, the least recently used page in them goes, and counts in "Evictions". So moving a block of 250,000 pages around the default memory evicts some of them, though the block fit where it began.
+
 Two kinds of incomplete trace get a report, with no warning:
 - A last line needs no newline. So one that's cut short is read as it stands, if it still has an address, and may give a false address or size.
 - A file that's still being written gets a report on its beginning, up to the size that it had when it was opened.
@@ -103,11 +111,11 @@ Traces are streamed, so they can be of any length. Name a file if you can, since
 
 Text in other forms than Lackey's runs at about 80 million accesses a second. Pages that are scattered over the address space, or a scan that's far longer than memory, run at 8 to 40 million. Buffers of 4, 8 or 16 ways are quickest, along with large fully associative ones, and others take up to a few times as long. A fault takes time in proportion to the number of choices, so buckets of thousands of frames are slow. Each simulated frame takes about 14 bytes if the pages lie in long runs, so `--memory 64G` took 230 MB, and up to about 250 if they're scattered. In sets of more than 64 ways, each entry that's in use takes about 90 bytes on each machine.
 
-Freeing a page costs about what a fault does, so churn takes two to three times as long as a scan of as many pages. The untouched parts of a wide range are skipped: a thousand frees of a terabyte each took under a second, with the default memory full. One free needs about 25 bytes for each page that it takes out. The few hundred lines around a free in a Lackey log are read at the speed of other text.
+Freeing a page costs about what a fault does, so churn takes two to three times as long as a scan of as many pages. The untouched parts of a wide range are skipped: a thousand frees of a terabyte each took under a second, with the default memory full. One free needs about 25 bytes for each page that it takes out. Moving 200,000 pages around ran at about 5 million remaps a second. The few hundred lines around a free or a remap in a Lackey log are read at the speed of other text.
 
 ## How it works
 
-`src/pipeline.stet` passes batches of the trace through four stages, each on its own core: the conventional memory, its buffer, the hashed memory and its buffer. Accesses that can't change any count are left out first (`src/excerpt.stet`): in a *burst* of accesses to a few pages, only the first and last to each are kept. The hashed memory finds every frame from a packed choice number (`src/hashed.stet`), for a run of accesses at a time (`src/runs.stet`). The conventional one only tracks which pages were used most recently (`src/recency.stet`), as does a fully associative buffer. A free ends a burst and a run. Each memory finds a wide range's pages by keeping its scattered ones in order, which it only starts to do at the first such range (`src/sparse_array.stet`).
+`src/pipeline.stet` passes batches of the trace through four stages, each on its own core: the conventional memory, its buffer, the hashed memory and its buffer. Accesses that can't change any count are left out first (`src/excerpt.stet`): in a *burst* of accesses to a few pages, only the first and last to each are kept. The hashed memory finds every frame from a packed choice number (`src/hashed.stet`), for a run of accesses at a time (`src/runs.stet`). The conventional one only tracks which pages were used most recently (`src/recency.stet`), as does a fully associative buffer. A free or a remap (`src/change.stet`) ends a burst and a run. Each memory finds a wide range's pages by keeping its scattered ones in order, which it only starts to do at the first such range (`src/sparse_array.stet`).
 
 ## What's checked
 
@@ -115,10 +123,11 @@ The claims are about calls that return. That the program doesn't hang is only te
 
 ### Proved
 
-These hold for every access and free that the hashed memory is given, in any mix and for any layout, whether an access goes in a run or by itself. `src/rules.stet` states them for a plain memory, and the claims on `Hashed` say that the real one follows it.
+These hold for every access, free and remap that the hashed memory is given, in any mix and for any layout, whether an access goes in a run or by itself. `src/rules.stet` states them for a plain memory, and the claims on `Hashed` say that the real one follows it.
 - A page's address and choice number identify its exact frame. The page table has a choice number for just the pages that are in memory, and each translation leads to the frame that holds its page.
 - An access faults exactly when its page isn't in memory. No page is ever in two frames, and the pages in memory always number the faults, less the evictions and the pages freed.
 - A free takes out exactly the pages that it names, and their frames are then free like any other. Every other page keeps its frame, its choice number and its place in the order of use.
+- A remap frees any page at the new address. A page that was in memory at the old address is then in memory at the new one, as the most recently used, and no longer at the old. The next two rules hold for it as a newcomer, and any eviction is counted. No other page moves.
 - Overflow is used only when the main bucket is full, and it goes to an emptiest candidate.
 - A page is evicted only when every permitted frame for the newcomer is occupied, and it's the least recently used page in those frames.
 - Setting or removing one page's choice number changes no other's, and the page table gives back what was set, to the vector code too.
@@ -126,12 +135,13 @@ These hold for every access and free that the hashed memory is given, in any mix
 The permitted frames are those that `Layout.frame_of` names, and the vector hashes are proved to name the same ones. How evenly they spread is only tested, as is which frame wins a tie.
 
 These hold of reading a trace, if it's accepted and doesn't change meanwhile:
-- A batch counts each access in its part of the trace once, including those that it leaves out of a burst. An access is 8 bytes, or a line that isn't blank, a comment or a free.
+- A batch counts each access in its part of the trace once, including those that it leaves out of a burst. An access is 8 bytes, or a line that isn't blank, a comment, a free or a remap.
 - A free's address and size name just the pages that lie wholly inside the range, or with no size, the one that holds the address.
+- A remap's addresses name the pages that hold them, and give no change exactly when that's one page.
 - A file's batches cover all of it without overlapping, wherever its lines are cut. Each batch of a stream ends between two accesses, and the last ends with the stream.
 - Each machine adds up the accesses of the batches that it's given, and the faults, evictions and freed pages that its memory recorded for them. It's never given a batch that was found to be damaged.
 
-No bytes can crash the decoder, which turns them into addresses and frees. That doesn't cover reading the file, or leaving out accesses.
+No bytes can crash the decoder, which turns them into addresses, frees and remaps. That doesn't cover reading the file, or leaving out accesses.
 
 ### Checked on every run
 
@@ -139,12 +149,12 @@ No proof follows the batches from core to core. Before it reports, the program c
 
 ### Only tested
 
-- That the hashed memory is given the trace's own pages and frees, in the trace's order, and the layout that the options ask for. Only the number of accesses is proved to be right.
+- That the hashed memory is given the trace's own pages, frees and remaps, in the trace's order, and the layout that the options ask for. Only the number of accesses is proved to be right.
 - That a good trace is accepted, and that one which is damaged or overwritten is refused.
 - That the accesses which are left out of a burst would all have hit, and would have changed no count. The rules above are proved of the accesses that are kept.
 - That the batches reach each stage in order, so that a trace always gives the same report, and that the damage that's reported is the first. A simulation runs the cores in many orders, with a failing disk.
-- The translation buffer, and so the misses, and when an entry leaves it.
-- The conventional memory, including which pages it frees and how many it holds.
+- The translation buffer, and so the misses, when an entry leaves it, and what a remap does to it.
+- The conventional memory, including which pages it frees, that a remapped page is at its new address, and how many it holds.
 - Both figures for the first eviction: its access, and how full memory was.
 - Both peaks.
 - The report's text and the synthetic traces.
