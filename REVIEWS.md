@@ -23,3 +23,33 @@ The owner has since settled all four, with no change in behavior. README.md give
 - **A file that's still being written gets a report on its beginning, with no warning.** That's the rule in NOTES.md, and it lets a running program's log be replayed. Refusing any file that changes would be safer, and simpler.
 - **A fault reads all of the newcomer's permitted frames.** A million faults took 0.3 s with the default 104 choices, 2.7 s with `--candidates 256` and 28 s with `--main-frames 65536`. The spec speaks of a few places for each page. If buckets of thousands matter, each needs its own order of use.
 - **The README's times weren't reached on this host.** Its rows for 0.30 s and 0.15 s took 0.9 s and 0.66 s at best, and scattered pages ran at 3 to 4 million accesses a second, not 8.
+
+## 2027-01-08, of 0680c15
+
+### What was tried
+- 18,774 random machines and traces of up to 1.5 million lines, against a new model in C++ that keeps each entry's contents. They mixed frees and remaps with bursts, and had moving blocks, remaps within an entry and onto live or evicted pages, the highest addresses, and files and pipes. Every count agreed, including the misses, the peaks and the first eviction, which are only tested.
+- 22,266 Lackey-style logs with a free, a remap or a few wrong bytes put in, some where a file is cut into pieces, against a separate parser. Each got the right report, or an error for the right line.
+- A real Lackey log, README.md's sample reports, remap lines on either side of 1 MiB, a link, one core, and a remap with `--memory 8193G`.
+- A file that's cut short, added to, renamed over or overwritten during a replay.
+- The time of millions of remaps, and of frees of several widths, in memories from 256K to 256G.
+
+### Bugs
+No wrong count was found. Both bugs are minutes of work where seconds would do.
+
+1. **Wide frees take minutes in a large memory, though nearly all of the range is untouched.** This trace uses 100 random pages of a terabyte and then frees the terabyte, 2,000 times, as a program might reset a sparse arena:
+   ```sh
+   tmp/main generate --pages 268435456 --accesses 200000 |
+     awk '1; NR % 100 == 0 { print "F 0,1099511627776" }' > wide
+   tmp/main replay wide --memory 64G
+   ```
+   It should take a second or two. README.md says that freeing a page costs about what a fault does, and that the untouched parts of a wide range are skipped. With an `F` line for each page, the same report took 0.2 s. **It took 149 s**, and 2.6 s in the default memory. Pages that were freed long ago cost time too: using 4G once, and then freeing it 20,000 times with ten pages live, took 15 s in the default memory.
+2. **A free of just 2 MiB takes longer the larger `--memory` is, even with one page in use.**
+   ```sh
+   awk 'BEGIN { for (i = 0; i < 4000000; i++) print "0\nF 0,2097152" }' > chunks
+   tmp/main replay chunks --memory 128G
+   ```
+   With frees of 1 MiB, the same report took 1.9 s, so this should take at most twice that. **It took 145 s**, and 4.8 s in the default memory.
+
+### For the owner to decide
+- **On the hashed machine, a remap can evict, and one move can lose a ninth of a block.** This is the open question in NOTES.md. A block of 250,000 pages fits in the default memory with no eviction. Moving it just once evicts 27,309 of them, and each is a fault at its next use. The report doesn't tell these evictions from those of faults, and they set "Full at first eviction".
+- **A remap that's cut short at the end of a trace can free the wrong page.** After accesses to `0` and `5000`, `N 5000 9`, cut from `N 5000 9000`, frees page 0 with no warning. The limit on last lines was settled before there were remaps.
