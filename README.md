@@ -123,25 +123,25 @@ The claims are about calls that return. That the program doesn't hang is only te
 
 ### Proved
 
-These hold for every access, free and remap that the hashed memory is given, in any mix and for any layout, whether an access goes in a run or by itself. `src/rules.stet` states them for a plain memory, and the claims on `Hashed` say that the real one follows it.
-- A page's address and choice number identify its exact frame. The page table has a choice number for just the pages that are in memory, and each translation leads to the frame that holds its page.
-- An access faults exactly when its page isn't in memory. No page is ever in two frames, and the pages in memory always number the faults, less the evictions and the pages freed.
-- A free takes out exactly the pages that it names, and their frames are then free like any other. Every other page keeps its frame, its choice number and its place in the order of use.
-- A remap frees any page at the new address. A page that was in memory at the old address is then in memory at the new one, as the most recently used, and no longer at the old. The next two rules hold for it as a newcomer, and any eviction is counted. No other page moves.
+**The hashed memory** keeps these rules, with buckets of any size, for any mix of accesses, frees and remaps that it's given. `src/rules.stet` states them for a plain memory, and the claims on `Hashed` say that the real one follows it.
+- A page's address and choice number identify its exact frame. A page has a choice number just when it's in memory, and changing one page's never changes another's.
 - Overflow is used only when the main bucket is full, and it goes to an emptiest candidate.
 - A page is evicted only when every permitted frame for the newcomer is occupied, and it's the least recently used page in those frames.
-- Setting or removing one page's choice number changes no other's, and the page table gives back what was set, to the vector code too.
+- An access faults exactly when its page isn't in memory. No page is ever in two frames, and the pages in memory always number the faults, less the evictions and the pages freed.
+- A free takes out exactly the pages that it names, and their frames are then free like any other. Every other page keeps its frame, its choice number and its place in the order of use.
+- A remap frees any page at the new address. A page that was in memory at the old address is then in memory at the new one, as the most recently used, and no longer at the old. It's placed as a newcomer, by the rules above. If it evicts a page, that's counted, and every other page keeps its frame.
 
-The permitted frames are those that `Layout.frame_of` names, and the vector hashes are proved to name the same ones. How evenly they spread is only tested, as is which frame wins a tie.
+The permitted frames are those that `Layout.frame_of` names. How evenly they spread is only tested, as is which frame wins a tie.
 
-These hold of reading a trace, if it's accepted and doesn't change meanwhile:
-- A batch counts each access in its part of the trace once, including those that it leaves out of a burst. An access is 8 bytes, or a line that isn't blank, a comment, a free or a remap.
+**A trace** is read in parts, called batches. These hold if it's accepted, and doesn't change meanwhile:
+- Between them, the batches count each of the trace's accesses once, including those that are left out of a burst. An access is 8 bytes, or a line that isn't blank, a comment, a free or a remap.
 - A free's address and size name just the pages that lie wholly inside the range, or with no size, the one that holds the address.
-- A remap's addresses name the pages that hold them, and give no change exactly when that's one page.
-- A file's batches cover all of it without overlapping, wherever its lines are cut. Each batch of a stream ends between two accesses, and the last ends with the stream.
+- A remap's addresses name the pages that hold them, and it's skipped just when that's one page.
 - Each machine adds up the accesses of the batches that it's given, and the faults, evictions and freed pages that its memory recorded for them. It's never given a batch that was found to be damaged.
 
-No bytes can crash the decoder, which turns them into addresses, frees and remaps. That doesn't cover reading the file, or leaving out accesses.
+Of what's read, only the *number* of accesses is proved. That addresses and sizes are read correctly is only tested, and so is that no free or remap is lost, repeated or put in the wrong place.
+
+No bytes can crash the decoder, which turns them into addresses, frees and remaps. That doesn't cover reading the file, or anything that's done after decoding.
 
 ### Checked on every run
 
@@ -149,7 +149,7 @@ No proof follows the batches from core to core. Before it reports, the program c
 
 ### Only tested
 
-- That the hashed memory is given the trace's own pages, frees and remaps, in the trace's order, and the layout that the options ask for. Only the number of accesses is proved to be right.
+- That the hashed memory is given the trace's own pages, frees and remaps, in the trace's order, and the buckets that the options ask for.
 - That a good trace is accepted, and that one which is damaged or overwritten is refused.
 - That the accesses which are left out of a burst would all have hit, and would have changed no count. The rules above are proved of the accesses that are kept.
 - That the batches reach each stage in order, so that a trace always gives the same report, and that the damage that's reported is the first. A simulation runs the cores in many orders, with a failing disk.
@@ -157,6 +157,7 @@ No proof follows the batches from core to core. Before it reports, the program c
 - The conventional memory, including which pages it frees, that a remapped page is at its new address, and how many it holds.
 - Both figures for the first eviction: its access, and how full memory was.
 - Both peaks.
-- The report's text and the synthetic traces.
+- The report, as text or JSON, including its percentages and that each count is in the right row and column.
+- The synthetic traces.
 
-Both machines are compared with a slow, plain model at every access, and whole runs with a plain version. Long runs are compared with the counts from before tuning, and `slow/long_clock.sh` does that for 4.5 billion accesses. `test/buffer_speed.sh` checks that the buffer's shape doesn't multiply a replay's time, and `test/frees.sh` that frees don't. A memory of more than 2^31 frames records each use in a 64-bit stamp. It's too large to fill in a test, so `slow/wide_stamps.sh` gives it a short trace, and evictions with such stamps are tested on small memories. `stet prove` lists one assumption, that reading such a stamp (`u64.time`) returns. It does for any stamp below 2^56, and they're proved to stay below 2^38.
+Both machines are compared with a slow, plain model at every access, and whole runs with a plain version. Long runs are compared with the counts from before tuning, and `slow/long_clock.sh` does that for 4.5 billion accesses. `test/buffer_speed.sh` checks that the buffer's shape doesn't multiply a replay's time, and `test/frees.sh` that frees don't in the default memory. A memory of more than 2^31 frames records each use in a 64-bit stamp. It's too large to fill in a test, so `slow/wide_stamps.sh` gives it a short trace, and evictions with such stamps are tested on small memories. `stet prove` lists one assumption, that reading such a stamp (`u64.time`) returns. It does for any stamp below 2^56, and the hashed memory's are proved to stay below 2^38.
