@@ -53,3 +53,55 @@ No wrong count was found. Both bugs are minutes of work where seconds would do.
 ### For the owner to decide
 - **On the hashed machine, a remap can evict, and one move can lose a ninth of a block.** This is the open question in NOTES.md. A block of 250,000 pages fits in the default memory with no eviction. Moving it just once evicts 27,309 of them, and each is a fault at its next use. The report doesn't tell these evictions from those of faults, and they set "Full at first eviction".
 - **A remap that's cut short at the end of a trace can free the wrong page.** After accesses to `0` and `5000`, `N 5000 9`, cut from `N 5000 9000`, frees page 0 with no warning. The limit on last lines was settled before there were remaps.
+
+## 2027-01-08, of 53c3e3f
+The code is the same as in the last review, whose two bugs are still open. This one looked elsewhere.
+
+### What was tried
+- The release build against a new model in C++, on 2,486 random machines and traces with frees and remaps. 263 of them ran under Valgrind, which has no AVX-512. 38 were large, with up to 4 million frames, 2^24 entries or buckets of 65,536. Every count agreed.
+- 4.5 billion accesses with frees and remaps, which outlast the 32-bit clocks. Every count agreed with the model there too.
+- A 40 GiB file whose first eviction comes after access 2^32, and damage after line 2^32.
+- Signals, sockets, a connection that's reset, terminals, non-blocking and closed streams, odd file names, low limits on the process, and spellings of sizes.
+- Traces that are still being written, including a running Lackey's log, and one that's written through a mapping.
+- How evenly strided pages are hashed, their speed, the memory that scattered pages and huge buffers take, and the distributions of `generate`.
+
+Not tried: running the host out of memory once a replay is under way.
+
+### Bugs
+No wrong count was found for a trace that's left alone. All three concern one that's being written.
+
+1. **A trace that's overwritten through `mmap` gets a report on a mixture of the two.** With `few` and `many` from the first review:
+   ```python
+   import mmap, subprocess, time
+   few, many = open("few", "rb").read(), open("many", "rb").read()
+   file = open("mapped", "w+b"); file.truncate(len(many))
+   trace = mmap.mmap(file.fileno(), 0); trace[:] = many
+   replay = subprocess.Popen("tmp/main replay mapped --format binary".split())
+   time.sleep(0.2); trace[:] = few; print(replay.wait())
+   ```
+   A tracer that reuses a mapped buffer writes like this. README.md promises exit code 2 for a trace that's overwritten during its replay, with no exception, though NOTES.md says that only a new size or time is looked for. Either trace's own count, of 9,974,114 or 1,000 faults, would also do. **It exited with 0 in all seven tries, and reported from 1,014,507 to 1,308,605 faults.**
+2. **A file that's empty when it's opened, and then only grows, can be refused as overwritten.**
+   ```sh
+   for i in $(seq 200); do
+     : > new
+     seq 5000000 >> new &
+     tmp/main replay new > /dev/null
+     wait
+   done
+   ```
+   README.md and NOTES.md say that a file that only grows gets a report, up to the size that it had when it was opened. For an empty one, that's a report of no accesses. **20 of the 200 runs failed with `it has changed since it was read`**, which has exit code 2. So did 63 of 200 with a slower writer of whole lines.
+3. **A last line that's cut just after its comma is refused, though it still has its address.**
+   ```sh
+   printf 'I  0401ab70,3\n L 04031db0,' | tmp/main replay
+   ```
+   README.md says that a cut line "is read as it stands, if it still has an address", which gives two accesses. **It called line 2 damaged.** Of 300 cuts of a real Lackey log at multiples of 4,096 bytes, as a buffered writer would leave it, 21 were refused for this. Another 44 were refused with the cut elsewhere in the line. README.md allows that before the address, but NOTES.md says that a file that only grows gets a report.
+
+### For the owner to decide
+- **README.md's "packing saves 31% of the misses" comes from `zipf` putting its popular pages side by side.** With the same trace's page numbers shuffled, packing saves 1.4%: 5,903,252 misses against 5,986,808. The counts are right, but neither README.md nor `--help` says how the pages are laid out, so a reader may take 31% as typical of a Zipf load.
+- **Different pages' hashes aren't always independent.** A trace of page numbers that were scrambled by multiplying by the 64-bit golden ratio, a common integer hash, evicts early:
+  ```sh
+  python3 -c 'for p in range(262144): print("%x" % (p * 0x61c8864680b583eb % 2**64))' |
+    tmp/main replay --page-size 1 --memory 256K
+  ```
+  Over six seeds, memory was 95.2% to 96.1% full at the first eviction, and 96.4% to 96.7% with 0x9e3779b97f4a7c15. Nine other multipliers all gave 97.1% to 97.9%. That's rare input, and a new hash would change the counts of existing traces.
+- **A text trace that's replayed with `--format binary` gets a report, if its size is a multiple of 8.** `generate --pattern scan --pages 1000 --accesses 8000` then gives 6,725 accesses and 4,669 faults, with no warning. Any 8 bytes are an address, so catching this would take a guess.
