@@ -1,7 +1,7 @@
 # Notes
 
 ## Open questions
-- **Should a remap be able to evict a page on the hashed machine?** The ticket has the operating system just edit the page table. But a page's permitted frames come from its address, so its old frame is seldom one of the new address's, and staying there would break rule 1 or 2. So the page gives up its frame, and is then placed as any newcomer is. If every permitted frame is occupied, that evicts a page, since dropping the remapped one would break rule 8. It counts in "Evictions", though there's no fault. The report has no figure for the copying.
+None.
 
 ## Rules that must always hold
 1. A page's address and choice number always identify its exact frame.
@@ -22,6 +22,7 @@
 - Memory and the buffer start empty. An access to a page that isn't in memory is a fault, and every fault is also a miss, even if the page's entry is buffered for its neighbors.
 - An eviction or a free clears only its own pages' parts of entries. An entry that then maps no page leaves the buffer, and its way is free.
 - A free is neither an access nor an eviction, and makes no page or entry more recent. One of size 0 frees nothing, and isn't damage. Its `F` is a capital, as the kinds of access are.
+- The report has no figure of its own for the evictions that remaps make, or for the copying of a page to its new frame.
 - If a remap makes the first eviction, "First eviction at access" is the number of accesses before it, and "Full at first eviction" counts the page that's moving. No figure counts that page in two frames at once.
 - If a remap evicts the only page that NEW's entry mapped, the entry stays in the buffer, since it maps NEW's page at once.
 - A remap's `N` is a capital. A damaged remap has its own error message.

@@ -33,7 +33,7 @@ Full at the end            100.000%      100.000%
 Overflow at its peak       100.000%             -
 ```
 
-Here packing saves 31% of the misses. The restriction costs 0.15% more faults, and forces an eviction while 2.4% of memory is still free.
+Here packing saves 31% of the misses, because `zipf` puts its popular pages side by side. The restriction costs 0.15% more faults, and forces an eviction while 2.4% of memory is still free.
 
 A memory that only fills flatters the scheme. *Churn* accesses a new page each time, and keeps `--pages` of them live by freeing one at random:
 
@@ -82,7 +82,7 @@ done
 
 ## Traces
 
-A text trace has a hexadecimal address on each line, with or without `0x`. A kind (`I`, `L`, `S`, `M`, `R` or `W`) may come before it, and `,SIZE` after it. Blank lines, and those that begin with `#`, `==` or `--`, are skipped. With `--format binary`, each address is 8 little-endian bytes.
+A text trace has a hexadecimal address on each line, with or without `0x`. A kind (`I`, `L`, `S`, `M`, `R` or `W`) may come before it, and `,SIZE` after it. Blank lines, and those that begin with `#`, `==` or `--`, are skipped. With `--format binary`, each address is 8 little-endian bytes, and any 8 bytes are an address.
 
 A text trace may also have frees, as `F ADDRESS[,SIZE]`. With a size, in decimal bytes, one frees each page that lies wholly inside the range, and without one, the page that holds the address. Each machine ignores the pages that it doesn't have in memory. A size of 2^64 or more, or a range that runs past the last address, is damage. `F` alone and `F,8` are accesses to address 15. Binary traces have no frees, so churn is only written as text.
 

@@ -51,6 +51,8 @@ No wrong count was found. Both bugs are minutes of work where seconds would do.
    With frees of 1 MiB, the same report took 1.9 s, so this should take at most twice that. **It took 145 s**, and 4.8 s in the default memory.
 
 ### For the owner to decide
+The owner has since settled both, with no change in behavior.
+
 - **On the hashed machine, a remap can evict, and one move can lose a ninth of a block.** This is the open question in NOTES.md. A block of 250,000 pages fits in the default memory with no eviction. Moving it just once evicts 27,309 of them, and each is a fault at its next use. The report doesn't tell these evictions from those of faults, and they set "Full at first eviction".
 - **A remap that's cut short at the end of a trace can free the wrong page.** After accesses to `0` and `5000`, `N 5000 9`, cut from `N 5000 9000`, frees page 0 with no warning. The limit on last lines was settled before there were remaps.
 
@@ -97,6 +99,8 @@ No wrong count was found for a trace that's left alone. All three concern one th
    README.md says that a cut line "is read as it stands, if it still has an address", which gives two accesses. **It called line 2 damaged.** Of 300 cuts of a real Lackey log at multiples of 4,096 bytes, as a buffered writer would leave it, 21 were refused for this. Another 44 were refused with the cut elsewhere in the line. README.md allows that before the address, but NOTES.md says that a file that only grows gets a report.
 
 ### For the owner to decide
+The owner has since settled all three, with no change in behavior.
+
 - **README.md's "packing saves 31% of the misses" comes from `zipf` putting its popular pages side by side.** With the same trace's page numbers shuffled, packing saves 1.4%: 5,903,252 misses against 5,986,808. The counts are right, but neither README.md nor `--help` says how the pages are laid out, so a reader may take 31% as typical of a Zipf load.
 - **Different pages' hashes aren't always independent.** A trace of page numbers that were scrambled by multiplying by the 64-bit golden ratio, a common integer hash, evicts early:
   ```sh
