@@ -149,6 +149,13 @@ test "a file is read up to the size that it had when it was opened" {
   expect replay_file<u32>(file, setup) == expected(pages)
 }
 
+test "so one that was empty has no accesses" {
+  Fs.files["trace"] = []
+  file = TraceFile(io.open("trace"), :text, 16)
+  io.open_to_write("trace").add("1\n2\n")
+  expect replay_file<u32>(file, setup) == expected([])
+}
+
 test "a file that shrinks while it's read gets an error" {
   format = each(Format.all)
   trace = encoded(format, any_pages(40, 1))
