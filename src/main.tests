@@ -154,9 +154,9 @@ fn replay_unchanged(trace: [u8]) -> CommandResult {
   run_command(replay_binary)
 }
 
-// The shorter trace is read as a stream, and the longer one in pieces.
+// The traces have no piece, one and two.
 test "however and whenever a file changes, a report is of one version of it" with scenarios {
-  count = each(2000, 20_000)
+  count = each(0, 2000, 20_000)
   (kept, added) = (each(0, count / 2, count), each(0, count / 2, 2 * count))
   before = accesses_to(1, count)
   after = accesses_to(1, kept) + accesses_to(2, added)

@@ -141,11 +141,10 @@ test "a binary file has to end with a whole address" {
 }
 
 test "a file is read up to the size that it had when it was opened" {
-  (format, pages) = (each(Format.all), any_pages(40, 1))
-  trace = encoded(format, pages)
-  Fs.files["trace"] = trace
-  file = TraceFile(io.open("trace"), format, 16)
-  io.open_to_write("trace").add(trace)
+  (format, pages) = (each(Format.all), any_pages(each(0, 1, 2, 3, 40), 1))
+  Fs.files["trace"] = encoded(format, pages)
+  file = TraceFile(io.open("trace"), format, each(16, usual_piece_bytes))
+  io.open_to_write("trace").add(encoded(format, any_pages(each(1, 40), 1)))
   expect replay_file<u32>(file, setup) == expected(pages)
 }
 

@@ -20,6 +20,11 @@ timeout 60 sh -c 'cat trace > pipe' &
 "$PROGRAM" replay pipe --page-size 1 --memory 2M | cmp - report
 wait
 
+# Each of these holds one number, but gives its size as 0 or as a whole page.
+for file in /proc/sys/kernel/pid_max /sys/devices/system/cpu/kernel_max; do
+  if [ -r $file ]; then "$PROGRAM" replay $file | grep -E '^Accesses +1$'; fi
+done
+
 # Takes a damaged trace on standard input, and the message that it should get.
 expect_refusal() {
   code=0
