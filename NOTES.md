@@ -30,5 +30,6 @@ None.
 - "Full at first eviction" is the share of frames that were occupied just before it. Percentages are rounded down. A figure that doesn't exist in a run is a dash, and JSON leaves it out.
 - An access counts once, for the page of its first byte, whatever its kind and size.
 - A trace file is read up to the size that it had when it was opened, and one that shrinks while it's read gets an error. If its size or time has changed by the end, it's replayed again, and gets an error unless the counts are the same. So a file that only grows gets a report, in twice the time.
+- A file that was empty when it was opened has no accesses, however it grows. One in /proc or /sys, whose size is false, is read to its end.
 - Of several damaged lines, the first is reported.
 - A line of a trace has to be shorter than 1 MiB, and memory is at most 2^32 frames. A simulation that doesn't fit in the host's memory exits with 102.

@@ -96,8 +96,7 @@ pub fn replay<S: Stamp>(
   setup: Setup,
   piece_bytes: Size = usual_piece_bytes,
 ) -> Results {
-  file = trace_reader.open_regular(path)
-    else return replay_stream<S>(() => io.reader_or_stdin(path), format, setup)
+  file = trace_reader.open_regular(path) else return replay_stream<S>(path, format, setup)
   replay_file<S>(TraceFile(file, format, piece_bytes), setup)
 }
 
@@ -111,11 +110,6 @@ fn replay_file<S: Stamp>(file: TraceFile, setup: Setup) -> Results {
 
 // Every core can read its own part of a file.
 fn replay_once<S: Stamp>(file: TraceFile, setup: Setup) -> Results {
-  // Files in /proc and /sys don't give their true size, but always a small one.
-  if file.is_one_piece() {
-    return replay_stream<S>(() => file.reader(), file.format, setup)
-  }
-
   with Board = Queues(file.batch_count()) {
     cores.each(cores.count().clamp(stage_count, max_cores), core => {
       var scratch = trace_reader.Scratch {}
@@ -133,18 +127,14 @@ fn replay_once<S: Stamp>(file: TraceFile, setup: Setup) -> Results {
 }
 
 // A stream gets a core of its own, so that no stage is held up while it waits for input.
-fn replay_stream<S: Stamp>(
-  open: concurrent fn() -> io.Reader fails io.Error,
-  format: Format,
-  setup: Setup,
-) -> Results {
+fn replay_stream<S: Stamp>(path: Path?, format: Format, setup: Setup) -> Results {
   with Board = Queues(none) {
     cores.each(1 + stage_count, core => {
       if core > 0 {
         return work<S>(setup, core - 1, false, (_, edit _batch) => {})
       }
 
-      var input = open(), scratch = trace_reader.Scratch {}
+      var input = io.reader_or_stdin(path), scratch = trace_reader.Scratch {}
       work<S>(
         setup,
         none,

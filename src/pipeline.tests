@@ -7,10 +7,11 @@ with Fs, Disk, FileInfo, FileControl = FakeDisk.new()
 
 const setup = Setup { memory: ByteSize { bytes: 64 * 4096 }, entries: 16, ways: 4 }
 
-// Pieces of a few bytes make many batches, and cut the lines everywhere.
-fn replayed(trace: [u8], format: Format, piece_bytes: Size) -> Results {
+// Pieces of a few bytes make many batches, and cut the lines everywhere. A stream has no pieces.
+fn replayed(trace: [u8], format: Format, piece_bytes: Size?) -> Results {
   Fs.files["trace"] = trace
-  replay<u32>("trace", format, setup, piece_bytes)
+  size = piece_bytes else return replay_stream<u32>("trace", format, setup)
+  replay<u32>("trace", format, setup, size)
 }
 
 fn expected(pages: [u64]) -> Results { expected_of_steps(plain.accesses(pages)) }
@@ -43,7 +44,7 @@ test "a file counts the same however it's cut into pieces" (count: u8, seed: u64
   format = each(Format.all)
   var trace = encoded(format, pages)
   if format is :text and seed % 2 == 0 { _ = trace.pop() }
-  expect replayed(trace, format, each(8, 40, 1 << 20)) == expected(pages)
+  expect replayed(trace, format, each(8, 40, 1 << 20, none)) == expected(pages)
 }
 
 test "so does one with frees" (count: u8, seed: u64) {
@@ -59,7 +60,7 @@ test "so does one with frees" (count: u8, seed: u64) {
     }
   }
 
-  expect replayed(trace, :text, each(8, 40, 1 << 20)) == expected_of_steps(steps)
+  expect replayed(trace, :text, each(8, 40, 1 << 20, none)) == expected_of_steps(steps)
 }
 
 // A trace in which every third line or so is a remap, and its steps.
@@ -82,12 +83,12 @@ fn remapping_trace(count: Size, seed: u64) -> (Text, List<Step>) {
 
 test "so does one with remaps" (count: u8, seed: u64) {
   (trace, steps) = remapping_trace(2 * Int(count), seed)
-  expect replayed(trace, :text, each(8, 40, 1 << 20)) == expected_of_steps(steps)
+  expect replayed(trace, :text, each(8, 40, 1 << 20, none)) == expected_of_steps(steps)
 }
 
 test "a damaged remap is reported by its line" {
   trace = "{"1000\nN 1000 2000\n".repeat(50)}N 2000\n"
-  problem = replayed(trace, :text, each(8, 1 << 20)) catch BadTrace(found) {
+  problem = replayed(trace, :text, each(8, 1 << 20, none)) catch BadTrace(found) {
     expect "{found}" == "line 101: expected N OLD NEW, with two hexadecimal addresses"
     return
   }
@@ -97,7 +98,7 @@ test "a damaged remap is reported by its line" {
 
 test "a range that's too long is reported by its line" {
   trace = "{"1000\nF 1000\n".repeat(50)}F 2,18446744073709551615\n"
-  problem = replayed(trace, :text, each(8, 1 << 20)) catch BadTrace(found) {
+  problem = replayed(trace, :text, each(8, 1 << 20, none)) catch BadTrace(found) {
     expect "{found}" == "line 101: the size is 2^64 or more, or runs past the last address"
     return
   }
@@ -117,7 +118,7 @@ test "cores that run in any order give the same counts, or else a disk's error" 
 test "the first damage is the one that's reported" {
   good = each(0, 1, 7, 100)
   trace = "{"1000\n".repeat(good)}oops\n{"1\nworse\n".repeat(50)}"
-  problem = replayed(trace, :text, each(8, 1 << 20)) catch BadTrace(found) {
+  problem = replayed(trace, :text, each(8, 1 << 20, none)) catch BadTrace(found) {
     expect "{found}".starts_with("line {good + 1}: expected")
     return
   }
@@ -128,7 +129,7 @@ test "the first damage is the one that's reported" {
 test "a file's line has to be shorter than 1 MiB" {
   longest = "1\n#{"-".repeat(traces.block_bytes - 2)}"
   ending = each("", "\n2\n")
-  piece_bytes = each(usual_piece_bytes, 1 << 22)
+  piece_bytes = each(usual_piece_bytes, 1 << 22, none)
   expect replayed("{longest}{ending}", :text, piece_bytes).hashed.accesses == 1 + ending.size / 3
   expect replayed("{longest}-{ending}", :text, piece_bytes) fails BadTrace {
     damage: :long_line(_),

@@ -109,6 +109,9 @@ const usual_overhang = 256
 
 pub const usual_piece_bytes = 1 << 17
 
+// Files in /proc give their size as 0, and those in /sys as one of the host's pages.
+const max_false_size = 1 << 17
+
 // Returns none for a stream, or for a path that can't be looked at. Reading it will then say why.
 pub fn open_regular(path: Path?) -> io.File? {
   name = path else return io.open_stdin()
@@ -120,20 +123,23 @@ pub fn TraceFile.new(take file: io.File, format: Format, piece_bytes: Size) -> T
   require 0 < piece_bytes <= 1 << 48, piece_bytes % 8 == 0
 
   opened = file.stat()
-  TraceFile { file, opened, size: opened.size, format, piece_bytes }
+  size = true_size(file, opened)
+  TraceFile { file, opened, size, format, piece_bytes }
+}
+
+// A file in /proc or /sys always gives the same small size, whatever it holds, so it's measured by
+// reading it. An ordinary file only differs from its size if it has changed since it was `opened`.
+fn true_size(file: io.File, opened: io.Stat) -> Size {
+  if opened.size > max_false_size { return opened.size }
+  var size: Size = 0
+  file.read_with(chunk => size += chunk.size)
+  if size == opened.size or file.stat() != opened { opened.size } else { size }
 }
 
 // Whether it has been written to since it was opened, to judge by its size and time.
 pub fn TraceFile.has_changed(self) -> Bool { @file.stat() != @opened }
 
 pub fn TraceFile.error(self, reason: FsError) -> io.Error { @file.error(reason) }
-
-pub fn TraceFile.is_one_piece(self) -> Bool { @size <= @piece_bytes }
-
-// Reads it in order, up to the size that it had when it was opened. One in /proc gives that as 0.
-pub fn TraceFile.reader(self) -> io.Reader {
-  if @size == 0 { @file.reader() } else { @file.reader(max_bytes: @size) }
-}
 
 // Text takes more bytes for each access, and tends to repeat its pages.
 fn TraceFile.batch_bytes(self) -> Size {
