@@ -1,4 +1,5 @@
 // These tests run the real main on a simulated machine.
+import file_details
 import sim
 import tasks
 import server/scenarios { CommandResult, run_command, write_file }
@@ -122,19 +123,31 @@ test "a report in JSON, in which hashing evicts while there are free frames" wit
 // A binary trace that stays on one page.
 fn accesses_to(page: u64, count: Size) -> List<u8> { (page * 4096).le_bytes().repeat(count) }
 
-const replay_binary = "replay trace --format binary --json --memory 1M"
+fn replay_trace(format: Format) -> CommandResult {
+  run_command("replay trace --format {format.name} --json --memory 1M")
+}
 
 // Replays a file that's rewritten just before one of the program's file operations. Returns none if
-// there aren't that many.
-fn replay_changing(before: [u8], after: [u8], operation: Size) -> CommandResult? {
+// there aren't that many. A write through a mapping keeps the file's time.
+fn replay_changing(
+  before: [u8],
+  after: [u8],
+  operation: Size,
+  format: Format = :binary,
+  keeps_time: Bool = false,
+) -> CommandResult? {
   write_file("trace", before)
+  time = io.open("trace").stat().modified
   (outcome, change) = sim.pause_at_file_operation(
     operation,
     1m,
-    () => run_command(replay_binary),
+    () => replay_trace(format),
     _ => {
       _ = tasks.sleep(1s)
       write_file("trace", after)
+      if keeps_time {
+        file_details.set_times("trace", time, time) catch e { panic("{e}") }
+      }
     },
   )
 
@@ -149,9 +162,18 @@ test "a trace that's overwritten isn't mixed with the new one" with scenarios {
   })
 }
 
-fn replay_unchanged(trace: [u8]) -> CommandResult {
+test "not even if its size and time stay the same" with scenarios {
+  operation = each(1..=20)
+  with_tool(() => {
+    (before, after) = (accesses_to(1, 40_000), accesses_to(2, 40_000))
+    outcome = replay_changing(before, after, operation, keeps_time: true) else return
+    expect not outcome.stdout.contains(`"faults":2`)
+  })
+}
+
+fn replay_unchanged(trace: [u8], format: Format = :binary) -> CommandResult {
   write_file("trace", trace)
-  run_command(replay_binary)
+  replay_trace(format)
 }
 
 // The traces have no piece, one and two.
