@@ -4,6 +4,7 @@ import sim
 import tasks
 import server/scenarios { CommandResult, run_command, write_file }
 import ./layout { Layout }
+import ./trace_reader { usual_piece_bytes }
 
 // Pages 0, 1, 0, 2, 0, 1, 4 and 2, which machine.tests works through by hand.
 const short_trace = "0\n1000\nfff\n2000\n0\n1008\n4000\n2000\n"
@@ -180,6 +181,7 @@ fn replay_unchanged(trace: [u8], format: Format = :binary) -> CommandResult {
 test "however and whenever a file changes, a report is of one version of it" with scenarios {
   count = each(0, 2000, 20_000)
   (kept, added) = (each(0, count / 2, count), each(0, count / 2, 2 * count))
+  keeps_time = each(false, true)
   before = accesses_to(1, count)
   after = accesses_to(1, kept) + accesses_to(2, added)
   with_tool(() => {
@@ -187,13 +189,34 @@ test "however and whenever a file changes, a report is of one version of it" wit
     reports =
       [before[..], after[..], after.first_items(before.size)].map(trace => replay_unchanged(trace))
     var operation = 1
-    while replay_changing(before, after, operation) is some(outcome) {
+    while replay_changing(before, after, operation, :binary, keeps_time) is some(outcome) {
       is_refused = outcome.exit_code == 2 and outcome.stdout == ""
       expect reports.has(outcome) or kept < count and is_refused
       operation += 1
     }
 
     expect operation > 5
+  })
+}
+
+// Some of these changes alter no count, and some make or mend damage. The longer trace has a line
+// that crosses the end of a piece.
+test "any byte that changes after it's read gets the trace refused" with scenarios {
+  (format, size) = (each(Format.all), each(40, usual_piece_bytes + 48))
+  at = each(0, size / 2, max(size - 49, 1), max(size - 48, 2), size - 1)
+  var before = "1000\n".repeat(size / 5).into_bytes(), after = copy before
+  (before[at], after[at]) = each((u8('1'), u8('2')), ('\n', '1'), ('z', '1'), ('1', 'z'))
+  with_tool(() => {
+    verdicts = [replay_unchanged(before, format), replay_unchanged(after, format)]
+    refusal = failure(2, "\"trace\": it has changed since it was read")
+    var outcomes = List<CommandResult>()
+    while replay_changing(before, after, outcomes.size + 1, format, keeps_time: true)
+        is some(outcome) {
+      expect verdicts.has(outcome) or outcome == refusal
+      outcomes.push(outcome)
+    }
+
+    expect outcomes.has(refusal)
   })
 }
 
