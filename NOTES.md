@@ -12,6 +12,7 @@ None.
 6. A free takes out exactly the pages that it names. Every other page keeps its frame and its choice number, even one in overflow whose main bucket gains room.
 7. On each machine, the pages in memory always number the faults, less the evictions and the pages freed.
 8. A page that's in memory when it's given a new address is then in memory at that address, and no longer at its old one. For rules 2 and 3 it's a newcomer, and its old frame is free.
+9. A report describes bytes that the file still holds when its replay ends.
 
 ## Other rules
 - The page that's evicted is the least recently used one in the newcomer's permitted frames. A trace is one address space.
@@ -29,7 +30,7 @@ None.
 - Churn accesses a new page each time, and only 2^52 pages have an address. So with that pattern, a larger `--accesses` is a wrong option.
 - "Full at first eviction" is the share of frames that were occupied just before it. Percentages are rounded down. A figure that doesn't exist in a run is a dash, and JSON leaves it out.
 - An access counts once, for the page of its first byte, whatever its kind and size.
-- A trace file is read up to the size that it had when it was opened, and one that shrinks while it's read gets an error. If its size or time has changed by the end, it's replayed again, and gets an error unless the counts are the same. So a file that only grows gets a report, in twice the time.
+- A trace file is read up to the size that it had when it was opened, and one that shrinks while it's read gets an error. A change to any byte that was replayed gets an error, even if it alters no count. A file that looked damaged, but no longer holds the bytes up to the damage, counts as overwritten.
 - A file that was empty when it was opened has no accesses, however it grows. One in /proc or /sys, whose size is false, is read to its end.
 - Of several damaged lines, the first is reported.
 - A line of a trace has to be shorter than 1 MiB, and memory is at most 2^32 frames. A simulation that doesn't fit in the host's memory exits with 102.

@@ -100,6 +100,13 @@ Two kinds of incomplete trace get a report, with no warning:
 
 The exit code is 1 for a damaged trace, and 2 for a wrong option, or a trace that can't be read or is overwritten during its replay. If the output can't be written, `replay` exits with 101 and `generate` with 2.
 
+A file gets a report, or is called damaged, only if it still holds the bytes that were replayed. To tell, it's read once more when the simulation ends, and a 64-bit checksum is compared. If its size or time changes during that reading, it's read a third time. These can still go unnoticed:
+- A write to a part that the last reading has already passed. The report is then of the bytes from before it.
+- A change that's undone in time, so that every reading finds the same bytes.
+- A change that keeps the checksum. That's vanishingly unlikely by accident, but it's made of CRCs, so it could be done on purpose.
+- A new file that takes the trace's name. The report is of the one that was opened.
+- Any change behind a pipe, which can only be read once. Standard input counts as one if it's a file that's partly read already, or is open for writing too.
+
 Traces are streamed, so they can be of any length. Name a file if you can, since all cores read one together, and a pipe is read by only one. These times are from four shared cores with AVX-512. A shared host can take four times as long. With only AVX2 they were about 1.6 times as long.
 
 | Trace | Options | Time | Memory |

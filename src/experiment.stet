@@ -5,6 +5,7 @@ import ./byte_size { ByteSize }
 import ./excerpt { Excerpt }
 import ./change { Timed }
 import ./change_line { ChangeLine }
+import ./fingerprint { Fingerprint }
 import ./hashed { Hashed }
 import ./layout { CandidateCount, Layout, MainFrames, OverflowFrames, max_frames }
 import ./machine { Counts, Meter }
@@ -48,6 +49,7 @@ pub data Batch {
   excerpt: Excerpt = Excerpt(),
   lines: Size = 0,  // of text, up to any damage
   damage: Damage? = none,
+  fingerprint: Fingerprint = Fingerprint {},  // of its bytes, if they came from a file
   is_last: Bool = false,
   paging: Paging = Paging {},  // from the latest memory that it has been through
 }
@@ -55,7 +57,7 @@ pub data Batch {
 // Empties the batch, and keeps its lists for the next one.
 pub fn Batch.reset(edit self) {
   @excerpt.clear()
-  (@lines, @damage, @is_last) = (0, none, false)
+  (@lines, @damage, @fingerprint, @is_last) = (0, none, Fingerprint {}, false)
 }
 
 pub fn Batch.add(edit self, setup: Setup, addresses: [u64], changes: [Timed<ChangeLine>]) {

@@ -220,6 +220,19 @@ test "any byte that changes after it's read gets the trace refused" with scenari
   })
 }
 
+test "an ordinary write is noticed even if the second reading has passed it" with scenarios {
+  before = accesses_to(1, 40_000)
+  after = accesses_to(2, 1) + accesses_to(1, 39_999)
+  with_tool(() => {
+    var exit_codes = List<Int>()
+    while replay_changing(before, after, exit_codes.size + 1) is some(outcome) {
+      exit_codes.push(outcome.exit_code)
+    }
+
+    expect exit_codes.last() == 2
+  })
+}
+
 test "a report on a trace with frees" with scenarios {
   input = "0\n1000\n2000\n3000\nF 1000,4096\n4000\n0\n1000\nF 2000,8192\n"
   stdout = """

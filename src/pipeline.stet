@@ -6,6 +6,7 @@ import cores
 import io
 import tasks
 import ./experiment { Batch, Results, Setup, Stage, stage_count }
+import ./fingerprint { Fingerprint }
 import ./machine { Counts }
 import ./stamps { Stamp }
 import ./trace_reader { BadTrace, TraceFile, usual_piece_bytes }
@@ -34,6 +35,7 @@ port type Queues {
   access_count: Size = 0,           // in all that have been decoded
   waiting: List<Map<Size, Batch>>,  // for each stage
   spare: List<Batch> = [],
+  fingerprint: Fingerprint = Fingerprint {},  // of those that the first stage has taken
   results: Results = Results {},
 }
 
@@ -46,6 +48,7 @@ fn Queues.new(batch_count: Size?) -> Queues {
 // Returns none if the core has to wait. `next` is the number of the batch that its stage needs.
 internal fn Queues.take_job(edit self, stage: Size?, next: Size, can_decode: Bool) -> Job? {
   if stage is some(own) and @waiting[own].swap_remove(next) is some(batch) {
+    if own == 0 { @fingerprint.add(batch.fingerprint) }
     return :replay(next, batch)
   }
 
@@ -77,6 +80,8 @@ internal fn Queues.pass_on(edit self, number: Size, take batch: Batch, stage: Si
 
 internal fn Queues.report(edit self, stage: Size, counts: Counts) { @results.add(stage, counts) }
 
+internal fn Queues.replayed(self) -> Fingerprint { @fingerprint }
+
 // No proof follows the batches from core to core, so every run checks this.
 fn Queues.is_all_counted(self) -> Bool {
   @batch_count == @ended
@@ -100,16 +105,8 @@ pub fn replay<S: Stamp>(
   replay_file<S>(TraceFile(file, format, piece_bytes), setup)
 }
 
-// A file that was written to meanwhile may have been read as a mixture of two traces, or may only
-// have grown. Replaying it again tells which, at no cost to a file that's left alone.
-fn replay_file<S: Stamp>(file: TraceFile, setup: Setup) -> Results {
-  results = replay_once<S>(file, setup)
-  if file.has_changed() and replay_once<S>(file, setup) != results { fail file.error(:changed) }
-  results
-}
-
 // Every core can read its own part of a file.
-fn replay_once<S: Stamp>(file: TraceFile, setup: Setup) -> Results {
+fn replay_file<S: Stamp>(file: TraceFile, setup: Setup) -> Results {
   with Board = Queues(file.batch_count()) {
     cores.each(cores.count().clamp(stage_count, max_cores), core => {
       var scratch = trace_reader.Scratch {}
@@ -120,10 +117,41 @@ fn replay_once<S: Stamp>(file: TraceFile, setup: Setup) -> Results {
         true,
         (number, edit batch) => file.read(number, setup, edit scratch, edit batch),
       )
-    })
+    }) catch BadTrace(problem) {
+      // A mixture of two good traces can look damaged.
+      confirm(file, Board.replayed())
+      fail problem
+    }
 
+    confirm(file, Board.replayed())
     Board.final_results()
   }
+}
+
+// Fails unless the file still holds what was replayed. Its size and time can't show that, since a
+// write through a mapping may change neither.
+fn confirm(file: TraceFile, replayed: Fingerprint) {
+  before = file.stat()
+  read_again(file, replayed)
+
+  // A write during that reading may have been to a part that it had passed.
+  if file.stat() != before { read_again(file, replayed) }
+}
+
+fn read_again(file: TraceFile, replayed: Fingerprint) {
+  core_count = min(cores.count(), max_cores)
+  shares = cores.map(List.filled_by(core_count, core => core), core => {
+    var share = Fingerprint {}, bytes = List<u8>()
+    for piece in core..replayed.piece_count by core_count {
+      share.add(file.fingerprint_of(piece, edit bytes))
+    }
+
+    share
+  })
+
+  var found = Fingerprint {}
+  for share in shares { found.add(share) }
+  if found != replayed { fail file.error(:changed) }
 }
 
 // A stream gets a core of its own, so that no stage is held up while it waits for input.

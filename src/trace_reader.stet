@@ -4,6 +4,7 @@ import system { FsError }
 import ./experiment { Batch, Setup }
 import ./change { Timed }
 import ./change_line { ChangeLine }
+import ./fingerprint { Fingerprint }
 import ./traces { Damage, Format, accesses_in, block_bytes, ends_in_long_line, is_boundary }
 
 part proofs/trace_reader
@@ -94,13 +95,7 @@ pub fn read_next(
 
 // A regular file, whose batches can be read in any order. It's read in pieces that fit in the
 // host's cache. A line belongs to the piece that it begins in.
-pub type TraceFile {
-  file: io.File,
-  opened: io.Stat,
-  size: Size,
-  pub readonly format: Format,
-  piece_bytes: Size,
-}
+pub type TraceFile { file: io.File, size: Size, pub readonly format: Format, piece_bytes: Size }
   // No piece is larger than a list can be, or splits a binary address.
   claim 0 < @piece_bytes <= 1 << 48 and @piece_bytes % 8 == 0
 
@@ -122,22 +117,21 @@ pub fn open_regular(path: Path?) -> io.File? {
 pub fn TraceFile.new(take file: io.File, format: Format, piece_bytes: Size) -> TraceFile {
   require 0 < piece_bytes <= 1 << 48, piece_bytes % 8 == 0
 
-  opened = file.stat()
-  size = true_size(file, opened)
-  TraceFile { file, opened, size, format, piece_bytes }
+  size = true_size(file)
+  TraceFile { file, size, format, piece_bytes }
 }
 
 // A file in /proc or /sys always gives the same small size, whatever it holds, so it's measured by
-// reading it. An ordinary file only differs from its size if it has changed since it was `opened`.
-fn true_size(file: io.File, opened: io.Stat) -> Size {
+// reading it. An ordinary file only differs from its size if it has changed meanwhile.
+fn true_size(file: io.File) -> Size {
+  opened = file.stat()
   if opened.size > max_false_size { return opened.size }
   var size: Size = 0
   file.read_with(chunk => size += chunk.size)
   if size == opened.size or file.stat() != opened { opened.size } else { size }
 }
 
-// Whether it has been written to since it was opened, to judge by its size and time.
-pub fn TraceFile.has_changed(self) -> Bool { @file.stat() != @opened }
+pub fn TraceFile.stat(self) -> io.Stat { @file.stat() }
 
 pub fn TraceFile.error(self, reason: FsError) -> io.Error { @file.error(reason) }
 
@@ -166,6 +160,7 @@ pub fn TraceFile.read(self, number: Size, setup: Setup, edit scratch: Scratch, e
     invariant reached <= @start_of(number + 1)
 
     (begin, end) = @read_piece(from, min(from + @piece_bytes, @size), edit scratch.bytes)
+    batch.fingerprint.add(Fingerprint.of_piece(from, scratch.bytes[begin..end]))
     scratch.addresses.clear()
     scratch.changes.clear()
     lines = traces.decode_all(
@@ -193,6 +188,15 @@ pub fn TraceFile.read(self, number: Size, setup: Setup, edit scratch: Scratch, e
 
     spec reached = next
   }
+}
+
+// Reads a piece just as `read` does, but doesn't decode it.
+pub fn TraceFile.fingerprint_of(self, piece: Size, edit bytes: List<u8>) -> Fingerprint {
+  require piece * @piece_bytes < @size
+
+  from = piece * @piece_bytes
+  (begin, end) = @read_piece(from, min(from + @piece_bytes, @size), edit bytes)
+  Fingerprint.of_piece(from, bytes[begin..end])
 }
 
 // Every read has found this trace, which is as long as the file was when it was opened.
