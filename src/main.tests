@@ -464,6 +464,27 @@ test "a remap that lacks an address or has a size is damage" with scenarios {
   })
 }
 
+test "a trace that's cut in its last line gets a report" with scenarios {
+  trace = each(
+    "I  0401ab70,3\n L 04031db0,",
+    "==7== Lackey\nI  0401ab70,3\n S 1ffefffd48,8\n L ",
+    "1000\n2000\nF 1000,",
+    "0\n5000\nN 5000 0x",
+  )
+
+  counts = `"accesses":2,"misses":2,"faults":2,"evictions":0,"freed":0,"peak_resident":2`
+  with_tool(() => expect_counts("", trace, counts + `,"peak_overflow":0`, counts))
+}
+
+test "but not if that line has a newline, or could never be valid" with scenarios {
+  with_tool(() => {
+    expect run_command("replay --json", input: "I  0401ab70,3\n L 04031db0,\n")
+      == failure(1, "line 2: expected [KIND] ADDRESS[,SIZE], with a hexadecimal address")
+    expect run_command("replay --json", input: "1000\n2000\nN 1000 2000,")
+      == failure(1, "line 3: expected N OLD NEW, with two hexadecimal addresses")
+  })
+}
+
 test "churn is only written as text, and only of pages that have addresses" with scenarios {
   churn = "generate --pattern churn"
   with_tool(() => {
