@@ -86,6 +86,14 @@ test "so does one with remaps" (count: u8, seed: u64) {
   expect replayed(trace, :text, each(8, 40, 1 << 20, none)) == expected_of_steps(steps)
 }
 
+test "a good trace gets a report wherever it's cut, from a file or a stream" {
+  trace = "==7== Lackey\nI  0401ab70,3\n--7-- note\n\n S\t0X1ffefffd48,16\r\n# note\nF,8\n"
+    + "N 0x401ab70  0x9000\r\n F 0x9000,4096\nF 0\n0x9000\n"
+  for size in 0..=trace.size {
+    expect replayed(trace[..size], :text, 8) == replayed(trace[..size], :text, none)
+  }
+}
+
 test "a damaged remap is reported by its line" {
   trace = "{"1000\nN 1000 2000\n".repeat(50)}N 2000\n"
   problem = replayed(trace, :text, each(8, 1 << 20, none)) catch BadTrace(found) {

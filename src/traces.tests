@@ -151,6 +151,35 @@ test "so is one that doesn't begin with a capital N and a blank" {
   expect quick_decoding("1\n{line}\n") == :damaged(:bad_line(1))
 }
 
+fn is_valid(line: Str) -> Bool { quick_decoding("{line}\n") is :whole(_, _, _) }
+
+// If anything finishes a line, one of these does.
+fn begins_valid_line(line: Str) -> Bool {
+  ["", "0", " 0", "0 0", " 0 0", "=", "-"].any(ending => is_valid("{line}{ending}"))
+}
+
+// The whole line that a last one with no newline is to be read as.
+fn meaning_of_cut(line: Str) -> Text {
+  if is_valid(line) or not begins_valid_line(line) { return line }
+  is_cut_access = line.ends_with(",") and quick_decoding("{line}0\n") is :whole([_], _, _)
+  if is_cut_access { "{line}0" } else { "" }
+}
+
+test "a last line is read if it's valid, and is damage only if it couldn't become so" {
+  words = [" ", "\r", "\u{c}", "L", "F", "N", "0", "x", "X", ",", "=", "-", "#", "ffffffffffffffff"]
+  var stems: List<Text> = [""]
+  for _ in 0..7 {
+    lines = stems.flat_map(stem => words.map(word => "{stem}{word}"))
+    for line in lines {
+      expect quick_decoding("1\n{line}") == quick_decoding("1\n{meaning_of_cut(line)}\n")
+    }
+
+    // Nothing that's added can mend damage, or damage a comment.
+    stems =
+      lines.filter(line => line.size < 3 or begins_valid_line(line) and not is_valid("{line}?"))
+  }
+}
+
 fn lackey_lines(count: Size, edit rng: Rng) -> List<u8> {
   var text = ""
   for _ in 0..count {
@@ -165,6 +194,15 @@ fn lackey_lines(count: Size, edit rng: Rng) -> List<u8> {
 test "a real log is decoded as it is line by line" {
   expect quick_decoding(lackey_sample) == plain_decoding(lackey_sample)
   expect decoded(:text, lackey_sample).size == 542
+}
+
+test "wherever it's cut, it has each access whose address has begun" {
+  var accesses = 0, start = 0
+  for size in 1..=lackey_sample.size {
+    if size == start + 4 and lackey_sample[start] is 'I' | ' ' { accesses += 1 }
+    if lackey_sample[size - 1] == '\n' { start = size }
+    expect decoded(:text, lackey_sample[..size]).size == accesses
+  }
 }
 
 test "the fast decoder takes ordinary lines itself" (seed: u64) {
