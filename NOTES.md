@@ -12,7 +12,7 @@ None.
 6. A free takes out exactly the pages that it names. Every other page keeps its frame and its choice number, even one in overflow whose main bucket gains room.
 7. On each machine, the pages in memory always number the faults, less the evictions and the pages freed.
 8. A page that's in memory when it's given a new address is then in memory at that address, and no longer at its old one. For rules 2 and 3 it's a newcomer, and its old frame is free.
-9. A report describes bytes that the file still holds when its replay ends.
+9. A report describes bytes that the file still holds when its replay ends. A good text trace gets one wherever it's cut, and however it grows.
 
 ## Other rules
 - The page that's evicted is the least recently used one in the newcomer's permitted frames. A trace is one address space.
@@ -33,4 +33,4 @@ None.
 - A trace file is read up to the size that it had when it was opened, and one that shrinks while it's read gets an error. A change to any byte that was replayed gets an error, even if it alters no count. A file that looked damaged, but no longer holds the bytes up to the damage, counts as overwritten.
 - A file that was empty when it was opened has no accesses, however it grows. One in /proc or /sys, whose size is false, is read to its end.
 - Of several damaged lines, the first is reported.
-- A line of a trace has to be shorter than 1 MiB, and memory is at most 2^32 frames. A simulation that doesn't fit in the host's memory exits with 102.
+- A line of a trace has to be shorter than 1 MiB, and one that's cut is measured as it stands. Memory is at most 2^32 frames. A simulation that doesn't fit in the host's memory exits with 102.

@@ -95,7 +95,7 @@ In the buffer, OLD's part of its entry is cleared as by a free. If NEW's entry i
 **On the hashed machine, a remap can evict.** A page's permitted frames depend on its address, so it leaves its frame and is placed as any newcomer is. If the new address's frames are all occupied, the least recently used page in them goes, and counts in "Evictions". So moving a block of 250,000 pages around the default memory evicts some of them, though the block fit where it began.
 
 Two kinds of incomplete trace get a report, with no warning:
-- A last line needs no newline. So one that's cut short is read as it stands, if it still has an address, and may give a false address or size.
+- A last line needs no newline. If it's valid, it's read as it stands, even a free or a remap, so one that's cut short may give a false address or size. An access that's cut just after its comma counts too. Any other beginning of a valid line is skipped, such as ` L `, `0x`, `=`, `N 1000` or `F 1000,`. Anything else is damage.
 - A file that's still being written gets a report on its beginning, up to the size that it had when it was opened.
 
 The exit code is 1 for a damaged trace, and 2 for a wrong option, or a trace that can't be read or is overwritten during its replay. If the output can't be written, `replay` exits with 101 and `generate` with 2.
@@ -141,7 +141,7 @@ The claims are about calls that return. That the program doesn't hang is only te
 The permitted frames are those that `Layout.frame_of` names. How evenly they spread is only tested, as is which frame wins a tie.
 
 **A trace** is read in parts, called batches. These hold if it's accepted, and doesn't change meanwhile:
-- Between them, the batches count each of the trace's accesses once, including those that are left out of a burst. An access is 8 bytes, or a line that isn't blank, a comment, a free or a remap.
+- Between them, the batches count each of the trace's accesses once, including those that are left out of a burst. An access is 8 bytes, or a line that isn't blank, a comment, a free or a remap. A last line with no newline also has to end in a hexadecimal digit or a comma, apart from any blanks.
 - A free's address and size name just the pages that lie wholly inside the range, or with no size, the one that holds the address.
 - A remap's addresses name the pages that hold them, and it's skipped just when that's one page.
 - Each machine adds up the accesses of the batches that it's given, and the faults, evictions and freed pages that its memory recorded for them. It's never given a batch that was found to be damaged.
@@ -157,7 +157,7 @@ No proof follows the batches from core to core. Before it reports, the program c
 ### Only tested
 
 - That the hashed memory is given the trace's own pages, frees and remaps, in the trace's order, and the buckets that the options ask for.
-- That a good trace is accepted, and that one which is damaged or overwritten is refused.
+- That a good trace is accepted, wherever its text is cut and however it grows, and that one which is damaged or overwritten is refused.
 - That the accesses which are left out of a burst would all have hit, and would have changed no count. The rules above are proved of the accesses that are kept.
 - That the batches reach each stage in order, so that a trace always gives the same report, and that the damage that's reported is the first. A simulation runs the cores in many orders, with a failing disk.
 - The translation buffer, and so the misses, when an entry leaves it, and what a remap does to it.

@@ -45,7 +45,7 @@ pub spec fn accesses_in(format: Format, trace: [u8], from: Int, to: Int) -> Int 
 pub spec fn begins_access(format: Format, trace: [u8], at: Int) -> Bool {
   0 <= at < trace.size
     and is_boundary(format, trace, at)
-    and (format is :binary or is_access(line_at(trace, at)))
+    and (format is :binary or is_access_at(trace, at))
 }
 
 // A line or a binary address may begin here.
@@ -58,6 +58,18 @@ spec fn line_at(text: [u8], at: Int) -> [u8] {
   require 0 <= at <= text.size
 
   text[at..at + text[at..].find_or_end('\n')]
+}
+
+// A last line with no newline may have been cut before its address.
+spec fn is_access_at(text: [u8], at: Int) -> Bool {
+  require 0 <= at <= text.size
+
+  line = line_at(text, at)
+  is_access(line) and (at + line.size < text.size or ends_in_operands(line.trim()))
+}
+
+spec fn ends_in_operands(line: [u8]) -> Bool {
+  line.size > 0 and line[line.size - 1] is '0'..='9' | 'a'..='f' | 'A'..='F' | ','
 }
 
 // Every line counts, unless it's blank, a comment, a free or a remap.
@@ -197,13 +209,14 @@ inline fn decode_line(
   claim if succeeds {
     result == at + line_at(text, at).size + 1
       and result - at <= block_bytes
-      and addresses.size == old addresses.size + Int(is_access(line_at(text, at)))
+      and addresses.size == old addresses.size + Int(is_access_at(text, at))
   }
 
   end = at + text[at..].find_or_end('\n')
   if end - at >= block_bytes { fail Damage.long_line(index) }
+  if end == text.size and decode_unfinished(text[at..end], edit addresses) { return end + 1 }
   line = text[at..end].trim()
-  if line is ['F' | 'N', gap, ..] and blanks.has(gap) {
+  if is_change(line) {
     changes.push(Timed { at: addresses.size, change: change_on(line, index) })
   } else if not is_comment(line) {
     addresses.push(address_on(line) else fail Damage.bad_line(index))
@@ -212,12 +225,53 @@ inline fn decode_line(
   end + 1
 }
 
+// Takes a last line that isn't valid, but is the beginning of one that is, and returns false for
+// any other. It's skipped, unless it's an access that lacks only its size.
+fn decode_unfinished(text: [u8], edit addresses: List<u64>) -> Bool {
+  claim addresses.size
+    == old addresses.size + Int(result and is_access(text) and ends_in_operands(text.trim()))
+
+  line = text.trim_start()
+  if is_change(line) { return is_unfinished_change(line) }
+  operands = without_kind(line)
+  if address_before_comma(operands) is some(address) {
+    addresses.push(address)
+    return true
+  }
+
+  is_unfinished_address(operands) or line is [only] and (kinds.has(only) or only is 'N' | '=' | '-')
+}
+
+fn is_unfinished_change(line: [u8]) -> Bool {
+  require line.size >= 1
+
+  operands = line[line.skip(1, blanks)..]
+  if line[0] == 'F' and operands.is_empty() { return false }  // That's an access to address 15.
+  if is_unfinished_address(operands) { return true }
+  if line[0] == 'F' { return address_before_comma(operands) is not none }
+  gap = operands.find_in(blanks) else operands.size
+  parse_address(operands[..gap]) is not none
+    and is_unfinished_address(operands[operands.skip(gap, blanks)..])
+}
+
+fn is_unfinished_address(text: [u8]) -> Bool { text is [] | ['0', 'x' | 'X'] }
+
+fn address_before_comma(operands: [u8]) -> u64? { parse_address(try operands.strip_suffix(",")) }
+
 // Valgrind begins its own messages with == or --.
 fn is_comment(line: [u8]) -> Bool { line is [] | ['#', ..] | ['=', '=', ..] | ['-', '-', ..] }
 
+inline fn is_change(line: [u8]) -> Bool { line is ['F' | 'N', gap, ..] and blanks.has(gap) }
+
 fn address_on(line: [u8]) -> u64? {
+  claim result is none or ends_in_operands(line)
+
+  (try parse_operands(without_kind(line))).0
+}
+
+inline fn without_kind(line: [u8]) -> [u8] {
   has_kind = line is [kind, gap, ..] and kinds.has(kind) and blanks.has(gap)
-  (try parse_operands(line[if has_kind { line.skip(1, blanks) } else { 0 }..])).0
+  line[if has_kind { line.skip(1, blanks) } else { 0 }..]
 }
 
 fn change_on(line: [u8], index: Size) -> ChangeLine {
@@ -263,6 +317,8 @@ inline fn parse_address(text: [u8]) -> u64? {
 
 // The standard `parse_digits` stops at 2^63, which is below a kernel's addresses.
 fn parse_hex(text: [u8]) -> u64? {
+  claim result is none or ends_in_operands(text)
+
   if text.is_empty() { return none }
   var number = u64(0)
   for byte in text {

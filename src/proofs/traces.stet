@@ -45,13 +45,13 @@ proof fn line_has_one_access(text: [u8], at: Int) {
 
   spec next = min(at + line_at(text, at).size + 1, text.size)
   claim accesses_in(:text, text, 0, next)
-    == accesses_in(:text, text, 0, at) + Int(is_access(line_at(text, at)))
+    == accesses_in(:text, text, 0, at) + Int(is_access_at(text, at))
 
   no_line_means_no_access(text, at + 1, next)
 }
 
 proof fn lackey_lines_are_accesses(text: [u8], from: Int, to: Int) {
-  require 0 <= from <= to <= text.size
+  require 0 <= from <= to <= text.size, from == to or text[to - 1..].has('\n')
   require every at in from..to {
     not lackey.begins_line(text, at) or lackey.has_kind(text, at)
   }
