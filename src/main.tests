@@ -323,6 +323,30 @@ test "a free of nearly every address takes effect in the middle of a burst" with
   )
 }
 
+test "frees of a terabyte in a large memory leave the page just past it" with scenarios {
+  pages = "a5cd687 4d3c1a6 ca264e1 18b8ffa 25165e6 3031d02 bb3b93f 1db208e 6deceb9 1332a1b "
+    + "2c0146b de06ceb d61aa93 23c4171 7b382e4 2e71efb d95a944 1e43bb6 3f62f84 724c60b "
+    + "1fac61e cb19b42 1963c53 7131a32 17d9af6 442f7d5 9447ab2 d699648 49dbcd4 3c4f438 "
+    + "9df1547 5c882b1 34c3b7c 6030a18 beaae40 31e26ba 2025e06 1e840b6 69736bb fe2a0a4 "
+    + "daed60f a0d7e5d ee635e2 e807c86 b92152b 997b0f5 7f31c4e 5c0a633 7cfa37f 29e8e67 "
+    + "99ba40a fd7fe40 afdc0b9 e5cd987 936c941 257a959 3c731e2 d61431d 5475e9a af21f05 "
+  var trace = "10000000000\n"
+  for at, page in pages.words().list() {
+    trace.add("{page}000\n")
+    if at % 3 == 2 { trace.add("F 0,1099511627776\n") }
+  }
+
+  trace.add("10000000000\n")
+  counts = `"accesses":62,"misses":61,"faults":61,"evictions":0,"freed":60,"peak_resident":4`
+  with_tool(() => expect_counts("--memory 64G", trace, counts + `,"peak_overflow":0`, counts))
+}
+
+test "so do frees of 2 MiB" with scenarios {
+  trace = "200000\n{"0\n1ff000\nF 0,2097152\n".repeat(5)}200000\n"
+  counts = `"accesses":12,"misses":11,"faults":11,"evictions":0,"freed":10,"peak_resident":3`
+  with_tool(() => expect_counts("--memory 128G", trace, counts + `,"peak_overflow":0`, counts))
+}
+
 test "a free that runs past the last address is damage" with scenarios {
   with_tool(() => {
     expect run_command("replay", input: "1000\nF fffffffffffff000,4097\n")

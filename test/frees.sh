@@ -1,20 +1,7 @@
 #!/bin/bash
 set -eu
 # Replays long traces with frees on the default machine.
-
-# Prints the processor time of a replay in milliseconds, which varies less than the time that passes.
-cost() {
-  local TIMEFORMAT=%3U
-  { time "$PROGRAM" replay "$@" > report; } 2> seconds || return
-  echo $((10#$(tr -dc 0-9 < seconds)))
-}
-
-# Takes a limit in milliseconds, and then the replay's arguments.
-expect_within() {
-  taken=$(cost "${@:2}")
-  echo "${*:2}: $taken ms, of $1 ms allowed"
-  [ "$taken" -le "$1" ]
-}
+source "$(dirname "$0")/cost.bash"
 
 # Each of churn's faults comes with a free, which should cost about as much again.
 "$PROGRAM" generate --pattern scan --pages 2000000 --accesses 2000000 > scan

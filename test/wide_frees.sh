@@ -1,0 +1,38 @@
+#!/bin/bash
+set -eu
+# A wide free should cost about what narrow frees of the same pages do.
+source "$(dirname "$0")/cost.bash"
+
+# Takes how many times as long the trace `wide` may take as `narrow`, and then the options.
+expect_like_narrow() {
+  usual=$(cost narrow "${@:2}")
+  mv report narrow_report
+  expect_within $(($1 * usual + 200)) wide "${@:2}"
+  cmp report narrow_report
+}
+
+# A hundred pages of a terabyte are used at a time.
+"$PROGRAM" generate --pages 268435456 --accesses 200000 > pages
+awk '1; NR % 100 == 0 { print "F 0,1099511627776" }' pages > wide
+awk '1; { live[NR % 100] = $0 } NR % 100 == 0 { for (i in live) print "F", live[i] }' pages > narrow
+expect_like_narrow 4 --memory 64G
+
+# A million pages are used once, and then only ten. Takes the size of each free but the first.
+shrinking() {
+  awk -v size="$1" 'BEGIN {
+    for (page = 0; page < 1048576; page++) printf "%x000\n", page
+    for (round = 0; round < 20000; round++) {
+      print "F 0," (round == 0 ? "4294967296" : size)
+      for (page = 0; page < 10; page++) printf "%x000\n", page
+    }
+  }'
+}
+
+shrinking 4294967296 > wide
+shrinking 40960 > narrow
+expect_like_narrow 4
+
+# One page is used, in a large memory.
+awk 'BEGIN { for (i = 0; i < 500000; i++) print "0\nF 0,2097152" }' > wide
+awk 'BEGIN { for (i = 0; i < 500000; i++) print "0\nF 0,1048576" }' > narrow
+expect_like_narrow 2 --memory 128G
