@@ -36,3 +36,26 @@ expect_like_narrow 4
 awk 'BEGIN { for (i = 0; i < 500000; i++) print "0\nF 0,2097152" }' > wide
 awk 'BEGIN { for (i = 0; i < 500000; i++) print "0\nF 0,1048576" }' > narrow
 expect_like_narrow 2 --memory 128G
+
+# Pages are used at a stride and then freed, and the one below them stays. Then three pages come and
+# go many times. Takes the stride in pages, and the size of their free, or nothing for one each.
+reusing() {
+  awk -v stride="$1" -v size="${2-}" 'BEGIN {
+    for (i = 0; i <= 20000; i++) printf "%x000\n", i * stride
+    print "F 1000,4611686018427387904"
+    for (round = 0; round < 20000; round++) {
+      for (i = 0; i < 3; i++) print live[i] = sprintf("%x000", 1 + (7 * round + 170 * i) % 512)
+      if (size) print "F 1000," size; else for (i in live) print "F", live[i]
+    }
+  }'
+}
+
+# Neither the width, nor the memory, nor the pages that are gone may multiply the time.
+for stride in 0 1 1021 65536; do
+  reusing $stride > narrow
+  for bits in 21 24 32 62; do
+    reusing $stride $((1 << bits)) > wide
+    echo "stride $stride, 2^$bits bytes"
+    for memory in 1M 1G 128G; do expect_like_narrow 4 --memory $memory; done
+  done
+done
