@@ -13,6 +13,7 @@ None.
 7. On each machine, the pages in memory always number the faults, less the evictions and the pages freed.
 8. A page that's in memory when it's given a new address is then in memory at that address, and no longer at its old one. For rules 2 and 3 it's a newcomer, and its old frame is free.
 9. A report describes bytes that the file still holds when its replay ends. A good text trace gets one wherever it's cut, and however it grows.
+10. Frees take time for the pages that they take out. The range's width, the memory's size and pages that are long gone don't multiply it.
 
 ## Other rules
 - The page that's evicted is the least recently used one in the newcomer's permitted frames. A trace is one address space.

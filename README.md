@@ -118,11 +118,11 @@ Traces are streamed, so they can be of any length. Name a file if you can, since
 
 Text in other forms than Lackey's runs at about 80 million accesses a second. Pages that are scattered over the address space, or a scan that's far longer than memory, run at 8 to 40 million. Buffers of 4, 8 or 16 ways are quickest, along with large fully associative ones, and others take up to a few times as long. A fault takes time in proportion to the number of choices, so buckets of thousands of frames are slow. Each simulated frame takes about 14 bytes if the pages lie in long runs, so `--memory 64G` took 230 MB, and up to about 250 if they're scattered. In sets of more than 64 ways, each entry that's in use takes about 90 bytes on each machine.
 
-Freeing a page costs about what a fault does, so churn takes two to three times as long as a scan of as many pages. The untouched parts of a wide range are skipped: a thousand frees of a terabyte each took under a second, with the default memory full. One free needs about 25 bytes for each page that it takes out. Moving 200,000 pages around ran at about 5 million remaps a second. The few hundred lines around a free or a remap in a Lackey log are read at the speed of other text.
+Freeing a page costs about what a fault does, so churn takes two to three times as long as a scan of as many pages. The parts of a wide range that have no pages are skipped, in a memory of any size: 2,000 frees of a terabyte with a hundred pages each took 0.3 s with `--memory 64G`. A page that has gone costs later frees only a look or two in all. One free needs about 25 bytes for each page that it takes out. Moving 200,000 pages around ran at about 5 million remaps a second. The few hundred lines around a free or a remap in a Lackey log are read at the speed of other text.
 
 ## How it works
 
-`src/pipeline.stet` passes batches of the trace through four stages, each on its own core: the conventional memory, its buffer, the hashed memory and its buffer. Accesses that can't change any count are left out first (`src/excerpt.stet`): in a *burst* of accesses to a few pages, only the first and last to each are kept. The hashed memory finds every frame from a packed choice number (`src/hashed.stet`), for a run of accesses at a time (`src/runs.stet`). The conventional one only tracks which pages were used most recently (`src/recency.stet`), as does a fully associative buffer. A free or a remap (`src/change.stet`) ends a burst and a run. Each memory finds a wide range's pages by keeping its scattered ones in order, which it only starts to do at the first such range (`src/sparse_array.stet`).
+`src/pipeline.stet` passes batches of the trace through four stages, each on its own core: the conventional memory, its buffer, the hashed memory and its buffer. Accesses that can't change any count are left out first (`src/excerpt.stet`): in a *burst* of accesses to a few pages, only the first and last to each are kept. The hashed memory finds every frame from a packed choice number (`src/hashed.stet`), for a run of accesses at a time (`src/runs.stet`). The conventional one only tracks which pages were used most recently (`src/recency.stet`), as does a fully associative buffer. A free or a remap (`src/change.stet`) ends a burst and a run. Each memory finds a wide range's pages by marking where its long runs are in use (`src/used_rows.stet`), and by keeping its scattered pages in order, which it only starts to do when frees need that (`src/sparse_array.stet`).
 
 ## What's checked
 
@@ -167,4 +167,4 @@ No proof follows the batches from core to core. Before it reports, the program c
 - The report, as text or JSON, including its percentages and that each count is in the right row and column.
 - The synthetic traces.
 
-Both machines are compared with a slow, plain model at every access, and whole runs with a plain version. Long runs are compared with the counts from before tuning, and `slow/long_clock.sh` does that for 4.5 billion accesses. `test/buffer_speed.sh` checks that the buffer's shape doesn't multiply a replay's time, and `test/frees.sh` that frees don't in the default memory. A memory of more than 2^31 frames records each use in a 64-bit stamp. It's too large to fill in a test, so `slow/wide_stamps.sh` gives it a short trace, and evictions with such stamps are tested on small memories. `stet prove` lists one assumption, that reading such a stamp (`u64.time`) returns. It does for any stamp below 2^56, and the hashed memory's are proved to stay below 2^38.
+Both machines are compared with a slow, plain model at every access, and whole runs with a plain version. Long runs are compared with the counts from before tuning, and `slow/long_clock.sh` does that for 4.5 billion accesses. `test/buffer_speed.sh` checks that the buffer's shape doesn't multiply a replay's time, and `test/frees.sh` that frees don't. `test/wide_frees.sh` checks that their time doesn't depend on their width, the memory's size or the pages that have gone. A memory of more than 2^31 frames records each use in a 64-bit stamp. It's too large to fill in a test, so `slow/wide_stamps.sh` gives it a short trace, and evictions with such stamps are tested on small memories. `stet prove` lists one assumption, that reading such a stamp (`u64.time`) returns. It does for any stamp below 2^56, and the hashed memory's are proved to stay below 2^38.

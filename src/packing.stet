@@ -21,7 +21,7 @@ pub fn Field.get(self, word: u64) -> Size? {
   if code == 0 { none } else { Int(code) - 1 }
 }
 
-pub fn Field.set(self, word: u64, choice: Size?) -> u64 {
+pub inline fn Field.set(self, word: u64, choice: Size?) -> u64 {
   require if choice is some(number) { number < @max_code() }
   claim @get(result) == choice
 

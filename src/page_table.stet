@@ -182,7 +182,7 @@ fn PageTable.is_blank(self, entry: u64) -> Bool {
 // Reading up to four words at an eviction is quicker than keeping a count.
 inline fn PageTable.has_wide_entries(self) -> Bool { @entry_shift > @word_shift + 2 }
 
-fn PageTable.field(self, page: Page) -> Field {
+inline fn PageTable.field(self, page: Page) -> Field {
   claim result.width == @width and result.start == page % (1 << @word_shift) * @width
 
   position = page & ((u64(1) << @word_shift) - 1)

@@ -8,7 +8,7 @@ import ./page_table { Shift }
 import ./span { Span }
 import ./word_map { WordMap }
 
-part proofs/sparse_array
+part used_rows, proofs/sparse_array
 
 const leaf_bits = 10
 const leaf_size = 1 << leaf_bits
@@ -31,6 +31,7 @@ const max_lookups = 256
 pub type SparseArray<T: Addable> {
   cells: List<T>,     // a power of two of them
   owners: List<u64>,  // for each leaf, or zero if it has none yet
+  rows: UsedRows,
   spilled: WordMap<T>,
 
   // The spilled keys, and some that have since become zero. Only a search of a wide span makes it.
@@ -46,6 +47,9 @@ pub type SparseArray<T: Addable> {
   // Nothing has been written to a leaf that has no owner, or has spilled from it.
   claim are_unused(@cells, @owners)
   claim every key: u64 { owner_at(@owners, key) != 0 or @spilled.word_of(key) == 0 }
+
+  // A search that only visits the used rows misses no cell.
+  claim @rows.fits(@owners) and @rows.covers(@cells)
 
   // A spilled key has no cell, and any order has it.
   claim every key: u64 { @spilled.word_of(key) == 0 or not is_owned(@owners, key) }
@@ -64,6 +68,7 @@ pub fn SparseArray.new<T: Addable>(cell_count: Size) -> SparseArray<T> {
   SparseArray {
     cells: List<T>.filled(size, 0),
     owners: List.filled(size / leaf_size, u64(0)),
+    rows: UsedRows(size / leaf_size),
     spilled: WordMap(),
   }
 }
@@ -84,6 +89,7 @@ pub inline fn SparseArray.replace(edit self, key: u64, value: T) -> T {
 
   if not @is_dense(key) { return @replace_elsewhere(key, value) }
   proof owned_keys_have_their_own_cells(@owners, @cells.size, key)
+  @rows.mark(@cell_of(key), key, proof_only(@owners))
   replace(edit @cells[@cell_of(key)], value)
 }
 
@@ -93,6 +99,7 @@ pub inline fn SparseArray.update(edit self, key: u64, change: fn(T) -> T) -> T {
 
   if @is_dense(key) {
     proof owned_keys_have_their_own_cells(@owners, @cells.size, key)
+    @rows.mark(@cell_of(key), key, proof_only(@owners))
     edit cell = @cells[@cell_of(key)]
     cell = change(cell)
     return cell
@@ -120,7 +127,7 @@ pub inline fn SparseArray.exchange_all(edit self, keys: [u64], shift: Shift, edi
   require values.size <= keys.size
 
   if @are_in_stretch(keys[..values.size], shift) {
-    return exchange(edit @cells, proof_only(@owners), keys, shift, edit values)
+    return exchange(edit @cells, edit @rows, proof_only(@owners), keys, shift, edit values)
   }
 
   for at, key in keys[..values.size] {
@@ -160,6 +167,7 @@ simd fn gather<T: Addable>(cells: [T], keys: [u64], shift: Shift, edit values: [
 
 simd fn exchange<T: Addable>(
   edit cells: [T],
+  edit rows: UsedRows,
   owners: ProofOnly<List<u64>>,
   keys: [u64],
   shift: Shift,
@@ -168,25 +176,41 @@ simd fn exchange<T: Addable>(
   require values.size <= keys.size, cells.size > 0
   proved require have_right_sizes(cells.size, owners.size) and are_unused(cells, owners)
   proved require every at in 0..values.size { is_owned(owners, keys[at] >> shift) }
-  claim are_unused(cells, owners)
+  proved require rows.fits(owners) and rows.covers(cells)
+  claim are_unused(cells, owners) and rows.fits(owners) and rows.covers(cells)
 
   last = u64(cells.size - 1)
   var row: Size = 0
   while row + 8 <= values.size and row + 8 + cells_ahead <= keys.size {
     keys.prefetch(row + 2 * keys_ahead)
     for k in 0..8 {
-      proof leaf_has_the_cell(owners, cells.size, keys[row + k] >> shift)
       cells.prefetch(Int((keys[row + k + cells_ahead] >> shift) & last))
-      swap(edit values[row + k], edit cells[(keys[row + k] >> shift) & last])
+      exchange_one(edit cells, edit rows, owners, keys[row + k] >> shift, edit values[row + k])
     }
 
     row += 8
   }
 
   for at in row..values.size {
-    proof leaf_has_the_cell(owners, cells.size, keys[at] >> shift)
-    swap(edit values[at], edit cells[(keys[at] >> shift) & last])
+    exchange_one(edit cells, edit rows, owners, keys[at] >> shift, edit values[at])
   }
+}
+
+inline fn exchange_one<T: Addable>(
+  edit cells: [T],
+  edit rows: UsedRows,
+  owners: ProofOnly<List<u64>>,
+  key: u64,
+  edit value: T,
+) {
+  proved require have_right_sizes(cells.size, owners.size) and is_owned(owners, key)
+  proved require are_unused(cells, owners) and rows.fits(owners) and rows.covers(cells)
+  claim are_unused(cells, owners) and rows.fits(owners) and rows.covers(cells)
+
+  proof leaf_has_the_cell(owners, cells.size, key)
+  cell = Int(key & u64(cells.size - 1))
+  swap(edit value, edit cells[cell])
+  if value == 0 { rows.mark(cell, key, owners) }
 }
 
 pub fn SparseArray.cell_count(self) -> Size { @cells.size }
@@ -201,24 +225,56 @@ pub fn SparseArray.keys_in(edit self, span: Span) -> List<u64> {
   if span.last - span.first < max_lookups { return @look_up_each(span) }
 
   var keys = @spilled_keys_in(span)
-  for leaf, owner in @owners {
-    invariant every key: u64 {
-      if keys.has(key) { span.has(key) and @value_of(key) != 0 }
-    }
+  starts = @rows.starts_in(span)
+  prove every key: u64 {
+    not is_owned(@owners, key) or @value_of(key) == 0 or @rows.has_key(key)
+  } by {
+    leaf_has_the_cell(@owners, @cells.size, key)
+  }
 
+  for done, start in starts {
+    invariant every key: u64 { @value_of(key) == (old self).value_of(key) }
+    invariant every key in keys { span.has(key) and @value_of(key) != 0 }
     invariant every key: u64 {
       if span.has(key) and @value_of(key) != 0 {
-        keys.has(key) or is_owned(@owners, key) and key / leaf_size % @owners.size >= leaf
+        keys.has(key) or starts[done..].has(key - key % row_size)
       }
     }
 
-    if not (run_of(span.first) <= owner <= run_of(span.last)) { continue }
-    start = (owner - 1) * leaf_size
-    overlap = Span { first: max(span.first, start), last: min(span.last, start + (leaf_size - 1)) }
-    keys.append(@look_up_each(overlap))
+    @search_row(start, span, edit keys)
   }
 
   keys
+}
+
+// Adds the row's keys that are in the span and aren't zero. An empty row loses its mark.
+fn SparseArray.search_row(edit self, start: u64, span: Span, edit keys: List<u64>) {
+  proved require start % row_size == 0
+  require @is_dense(start)
+  claim every key: u64 { @value_of(key) == (old self).value_of(key) }
+  claim every key: u64 {
+    keys.has(key)
+      == ((old keys).has(key)
+        or start <= key < start + row_size and span.has(key) and @value_of(key) != 0)
+  }
+
+  first = @cell_of(start)
+  proof row_is_in_one_leaf(@owners, @cells.size, start)
+  var is_empty = true
+  for at in 0..row_size {
+    invariant not is_empty or every cell in first..first + at { @cells[cell] == 0 }
+    invariant every key: u64 {
+      keys.has(key)
+        == ((old keys).has(key)
+          or start <= key < start + at and span.has(key) and @value_of(key) != 0)
+    }
+
+    if @cells[first + at] == 0 { continue }
+    is_empty = false
+    if span.has(start + u64(at)) { keys.push(start + u64(at)) }
+  }
+
+  if is_empty { @rows.unmark(first, start, proof_only(@owners)) }
 }
 
 fn SparseArray.spilled_keys_in(edit self, span: Span) -> List<u64> {
@@ -283,6 +339,7 @@ fn SparseArray.replace_elsewhere(edit self, key: u64, value: T) -> T {
   owner = run_of(key)
   proof owning_a_leaf_changes_no_value(old self, key)
   @measure_stretch(key & ~u64(leaf_size - 1))
+  @rows.mark(cell, key, proof_only(@owners))
   replace(edit @cells[cell], value)
 }
 

@@ -66,6 +66,26 @@ test "a span of any width has the keys that it has in a plain map" (seed: u64) {
   }
 }
 
+test "however keys are written, a search finds them, and later ones pass over their rows" (
+  seed: u64,
+) {
+  var rng = random.new(seed), array = SparseArray<u32>.new(0)
+  all = Span { first: 0, last: u64.max_value() }
+  for _ in 0..10 {
+    keys = List.filled_by(rng.below(200), _ => u64(rng.below(4 * leaf_size)) -% leaf_size)
+    var ones = List.filled(keys.size, u32(1))
+    match rng.below(3) {
+      0 => array.exchange_all(keys, 0, edit ones)
+      1 => for key in keys { _ = array.replace(key, 1) }
+      else => for key in keys { _ = array.update(key, value => value + 1) }
+    }
+
+    expect array.keys_in(all).sorted() == Set.of(keys).keys().sorted()
+    for key in keys { _ = array.replace(key, 0) }
+    expect array.keys_in(all) == [] and array.rows.runs.size() == 0
+  }
+}
+
 test "the order of the spilled keys doesn't grow as they come and go" {
   var array = SparseArray<u32>.new(0)
   for round in u64(1)..1000 {
