@@ -59,3 +59,17 @@ for stride in 0 1 1021 65536; do
     for memory in 1M 1G 128G; do expect_like_narrow 4 --memory $memory; done
   done
 done
+
+# Among many scattered pages, one at a time is used, and freed by a range of the given size.
+scattered() {
+  awk -v size="$1" '1; NR > 100000 { print "F " $0 "," size }' pages
+}
+
+"$PROGRAM" generate --pages 1099511627776 --accesses 400000 > pages
+scattered 4096 > narrow
+usual=$(cost narrow)
+for bits in 18 20 22 24; do
+  scattered $((1 << bits)) > wide
+  echo "scattered, 2^$bits bytes"
+  expect_within $((6 * usual + 200)) wide
+done
