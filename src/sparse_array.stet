@@ -25,8 +25,11 @@ const slots_ahead = 32
 const cells_ahead = 96
 const keys_ahead = 768
 
-// A span of up to this many keys is searched by looking up each.
+// A span of up to this many keys may be searched by looking up each.
 const max_lookups = 256
+
+// Keeping a spilled key in order costs about as much as this many lookups.
+const order_cost = 32
 
 pub type SparseArray<T: Addable> {
   cells: List<T>,     // a power of two of them
@@ -34,8 +37,11 @@ pub type SparseArray<T: Addable> {
   rows: UsedRows,
   spilled: WordMap<T>,
 
-  // The spilled keys, and some that have since become zero. Only a search of a wide span makes it.
+  // The spilled keys, and some that have since become zero. It's only made when a search needs it.
   order: KeyOrder? = none,
+
+  // How much more the latest searches' lookups have cost than keeping the order would have.
+  excess_lookups: Size = 0,
 
   // The longest stretch of keys that all have cells.
   stretch_start: u64 = 0,
@@ -222,7 +228,16 @@ pub fn SparseArray.keys_in(edit self, span: Span) -> List<u64> {
   claim every key: u64 { result.has(key) == (span.has(key) and @value_of(key) != 0) }
   claim every key: u64 { @value_of(key) == (old self).value_of(key) }
 
-  if span.last - span.first < max_lookups { return @look_up_each(span) }
+  width = span.last - span.first
+  is_narrow = width < max_lookups
+  if width < order_cost or is_narrow and @is_dense(span.first) and @is_dense(span.last) {
+    return @look_up_each(span)
+  }
+
+  if is_narrow and not @is_worth_ordering() {
+    @excess_lookups += Int(width)
+    return @look_up_each(span)
+  }
 
   var keys = @spilled_keys_in(span)
   starts = @rows.starts_in(span)
@@ -245,6 +260,12 @@ pub fn SparseArray.keys_in(edit self, span: Span) -> List<u64> {
   }
 
   keys
+}
+
+// Narrow spans only get an order made for them once it would have paid for itself. A table is
+// a quarter full when it has just grown.
+fn SparseArray.is_worth_ordering(self) -> Bool {
+  @order is not none or @excess_lookups > order_cost * @spilled.slot_count() / 4
 }
 
 // Adds the row's keys that are in the span and aren't zero. An empty row loses its mark.
@@ -332,8 +353,13 @@ fn SparseArray.replace_elsewhere(edit self, key: u64, value: T) -> T {
   proof leaf_has_the_cell(@owners, @cells.size, key)
   edit owner = @owners[cell >> leaf_bits]
   if owner != 0 {
-    if @order is not none and value != 0 { keep_in_order(edit @order, key, @spilled.slot_count()) }
-    return @spilled.replace(key, value)
+    before = @spilled.replace(key, value)
+    if before == 0 and value != 0 {
+      @excess_lookups = max(@excess_lookups - order_cost, 0)
+      if @order is not none { keep_in_order(edit @order, key, @spilled.slot_count()) }
+    }
+
+    return before
   }
 
   owner = run_of(key)

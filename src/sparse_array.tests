@@ -59,7 +59,8 @@ test "a span of any width has the keys that it has in a plain map" (seed: u64) {
     _ = array.replace(key, value)
     plain[key] = value
 
-    other = [key, key +% 5, keys[rng.below(keys.size)], 0, u64.max_value()][rng.below(5)]
+    other =
+      [key, key +% 5, key +% 200, keys[rng.below(keys.size)], 0, u64.max_value()][rng.below(6)]
     (first, last) = (min(key, other), max(key, other))
     expected = plain.keys().filter(known => first <= known <= last and plain.get(known) != 0)
     expect array.keys_in(Span { first, last }).sorted() == expected.sorted()
@@ -94,4 +95,18 @@ test "the order of the spilled keys doesn't grow as they come and go" {
     _ = array.replace(round << 20, 0)
     expect (array.order?.size() else 0) <= 4
   }
+}
+
+test "narrow searches of spilled keys only make an order if they're frequent" {
+  var array = SparseArray<u32>.new(0)
+  period = each(u64(1), 10)
+  for round in u64(1)..1000 {
+    key = round << 20
+    _ = array.replace(key, 1)
+    if round % period == 0 {
+      expect array.keys_in(Span { first: key, last: key + 255 }) == [key]
+    }
+  }
+
+  expect (array.order is not none) == (period == 1)
 }
