@@ -213,7 +213,6 @@ inline fn exchange_one<T: Addable>(
   proved require are_unused(cells, owners) and rows.fits(owners) and rows.covers(cells)
   claim are_unused(cells, owners) and rows.fits(owners) and rows.covers(cells)
 
-  proof leaf_has_the_cell(owners, cells.size, key)
   cell = Int(key & u64(cells.size - 1))
   swap(edit value, edit cells[cell])
   if value == 0 { rows.mark(cell, key, owners) }
@@ -241,14 +240,7 @@ pub fn SparseArray.keys_in(edit self, span: Span) -> List<u64> {
 
   var keys = @spilled_keys_in(span)
   starts = @rows.starts_in(span)
-  prove every key: u64 {
-    not is_owned(@owners, key) or @value_of(key) == 0 or @rows.has_key(key)
-  } by {
-    leaf_has_the_cell(@owners, @cells.size, key)
-  }
-
   for done, start in starts {
-    invariant every key: u64 { @value_of(key) == (old self).value_of(key) }
     invariant every key in keys { span.has(key) and @value_of(key) != 0 }
     invariant every key: u64 {
       if span.has(key) and @value_of(key) != 0 {
@@ -280,7 +272,6 @@ fn SparseArray.search_row(edit self, start: u64, span: Span, edit keys: List<u64
   }
 
   first = @cell_of(start)
-  proof row_is_in_one_leaf(@owners, @cells.size, start)
   var is_empty = true
   for at in 0..row_size {
     invariant not is_empty or every cell in first..first + at { @cells[cell] == 0 }

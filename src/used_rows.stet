@@ -75,15 +75,9 @@ fn UsedRows.starts_in(self, span: Span) -> List<u64> {
   runs = @runs.keys_in(Span { first: run_of(span.first), last: run_of(span.last) })
   for done, run in runs {
     invariant every start in starts { start % row_size == 0 }
-    invariant every key: u64 {
-      if span.has(key) and @has_key(key) and runs[..done].has(run_of(key)) {
-        starts.has(key - key % row_size)
-      }
-    }
 
     marks = @marks[(run - 1) % u64(@marks.size)]
     for row in 0..64 {
-      invariant every start in starts { start % row_size == 0 }
       invariant every key: u64 {
         if span.has(key)
             and @has_key(key)

@@ -30,22 +30,6 @@ proof fn leaf_has_the_cell(owners: [u64], cell_count: Size, key: u64) {
   claim owners[key % cell_count / leaf_size] == owner_at(owners, key)
 }
 
-proof fn row_is_in_one_leaf(owners: [u64], cell_count: Size, start: u64) {
-  require have_right_sizes(cell_count, owners.size), is_owned(owners, start), start % row_size == 0
-  claim start % cell_count % row_size == 0
-    and start % cell_count / leaf_size == start / leaf_size % owners.size
-  claim every key: u64 {
-    if start <= key < start + row_size {
-      is_owned(owners, key) and key % cell_count == start % cell_count + (key - start)
-    }
-  } by {
-    prove key / leaf_size == start / leaf_size
-    leaf_has_the_cell(owners, cell_count, key)
-  }
-
-  leaf_has_the_cell(owners, cell_count, start)
-}
-
 proof fn owned_keys_have_their_own_cells(owners: [u64], cell_count: Size, key: u64) {
   require have_right_sizes(cell_count, owners.size), is_owned(owners, key)
   claim owners[key % cell_count / leaf_size] != 0 by { leaf_has_the_cell(owners, cell_count, key) }
