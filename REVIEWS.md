@@ -34,7 +34,7 @@ The owner has since settled all four, with no change in behavior. README.md give
 - The time of millions of remaps, and of frees of several widths, in memories from 256K to 256G.
 
 ### Bugs
-No wrong count was found. Both bugs are minutes of work where seconds would do.
+No wrong count was found. Both bugs are minutes of work where seconds would do. Both are now fixed.
 
 1. **Wide frees take minutes in a large memory, though nearly all of the range is untouched.** This trace uses 100 random pages of a terabyte and then frees the terabyte, 2,000 times, as a program might reset a sparse arena:
    ```sh
@@ -57,7 +57,7 @@ The owner has since settled both, with no change in behavior.
 - **A remap that's cut short at the end of a trace can free the wrong page.** After accesses to `0` and `5000`, `N 5000 9`, cut from `N 5000 9000`, frees page 0 with no warning. The limit on last lines was settled before there were remaps.
 
 ## 2027-01-08, of 53c3e3f
-The code is the same as in the last review, whose two bugs are still open. This one looked elsewhere.
+The code is the same as in the last review, whose two bugs were still open. This one looked elsewhere.
 
 ### What was tried
 - The release build against a new model in C++, on 2,486 random machines and traces with frees and remaps. 263 of them ran under Valgrind, which has no AVX-512. 38 were large, with up to 4 million frames, 2^24 entries or buckets of 65,536. Every count agreed.
@@ -70,7 +70,7 @@ The code is the same as in the last review, whose two bugs are still open. This 
 Not tried: running the host out of memory once a replay is under way.
 
 ### Bugs
-No wrong count was found for a trace that's left alone. All three concern one that's being written.
+No wrong count was found for a trace that's left alone. All three concern one that's being written, and are now fixed.
 
 1. **A trace that's overwritten through `mmap` gets a report on a mixture of the two.** With `few` and `many` from the first review:
    ```python
