@@ -107,7 +107,7 @@ A file gets a report, or is called damaged, only if it still holds the bytes tha
 - A new file that takes the trace's name. The report is of the one that was opened.
 - Any change behind a pipe, which can only be read once. Standard input counts as one if it's a file that's partly read already, or is open for writing too.
 
-Traces are streamed, so they can be of any length. Name a file if you can, since all cores read one together, and a pipe is read by only one. These times are from four shared cores with AVX-512. A shared host can take four times as long. With only AVX2 they were about 1.6 times as long.
+Traces are streamed, so they can be of any length. Name a file if you can, since all cores read one together, and a pipe is read by only one. These times are from four shared cores with AVX-512. A shared host can take four times as long. With only AVX2 they were about 1.6 times as long. They leave out the second reading, which added under 0.1 s for each gigabyte that the host had cached.
 
 | Trace | Options | Time | Memory |
 |-|-|-|-|
