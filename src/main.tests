@@ -1,5 +1,6 @@
 // Helpers for the tests in end_to_end/, which run the real main on a simulated machine.
 import server/scenarios { CommandResult, run_command, write_file }
+import ./machine { Counts }
 
 // Pages 0, 1, 0, 2, 0, 1, 4 and 2, which machine.tests works through by hand.
 pub const short_trace = "0\n1000\nfff\n2000\n0\n1008\n4000\n2000\n"
@@ -13,12 +14,15 @@ pub fn failure(exit_code: Int, message: Str) -> CommandResult {
   CommandResult { exit_code, stderr: "tinyframes: {message}\n" }
 }
 
-// Takes what the JSON has between the braces of each machine's counts.
-pub fn expect_counts(options: Str, trace: Str, hashed: Str, conventional: Str) {
-  write_file("trace", trace)
-  outcome = run_command("replay trace --json {options}")
-  expect outcome.exit_code == 0 and run_command("replay --json {options}", input: trace) == outcome
-  counts = outcome.stdout.split_text(`"counts":{`)
-    .map(part => copy part.cut_text(`,"conventional"`).0.trim_suffix("}\n").trim_suffix("}}"))
-  expect counts[1..] == [hashed, conventional]
+// Replays a trace from a file and from standard input, and checks each machine's counts.
+pub fn expect_counts(options: Str, trace: Str, hashed: Counts, conventional: Counts) {
+  with_tool(() => {
+    write_file("trace", trace)
+    outcome = run_command("replay trace --json {options}")
+    expect outcome.exit_code == 0
+    expect run_command("replay --json {options}", input: trace) == outcome
+    report = json.decode<Report>(outcome.stdout)
+    expect report.hashed.counts == hashed
+    expect report.conventional.counts == conventional
+  })
 }

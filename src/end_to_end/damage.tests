@@ -1,5 +1,6 @@
 // Traces that are damaged, and those that are only cut short.
 import server/scenarios { run_command }
+import ../machine { Counts }
 import ../main { expect_counts, failure, tiny, with_tool }
 
 test "a trace that's damaged or missing gets no report" with scenarios {
@@ -37,8 +38,8 @@ test "a trace that's cut in its last line gets a report" with scenarios {
     "0\n5000\nN 5000 0x",
   )
 
-  counts = `"accesses":2,"misses":2,"faults":2,"evictions":0,"freed":0,"peak_resident":2`
-  with_tool(() => expect_counts("", trace, counts + `,"peak_overflow":0`, counts))
+  counts = Counts { accesses: 2, misses: 2, faults: 2, peak_resident: 2 }
+  expect_counts("", trace, Counts { ..counts, peak_overflow: 0 }, counts)
 }
 
 test "an unfinished line is damage if it has a newline, or could never be valid" with scenarios {

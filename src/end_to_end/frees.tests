@@ -1,4 +1,5 @@
 import server/scenarios { CommandResult, run_command }
+import ../machine { Counts }
 import ../main { expect_counts, with_tool }
 
 test "a report on a trace with frees" with scenarios {
@@ -34,50 +35,60 @@ test "a report on a trace with frees" with scenarios {
 }
 
 test "a free takes only whole pages that are in memory" with scenarios {
-  with_tool(
-    () => expect_counts(
-      "",
-      "0\n1000\n2000\n3000\nF 1,12286\nF 2000,4095\nF 0,0\n F\t0x3abc\nF 9000\nF\nF,8\n2000\n1000\n3000\n",
-      hashed: `"accesses":9,"misses":6,"faults":6,"evictions":0,"freed":2,`
-        + `"peak_resident":4,"peak_overflow":0`,
-      conventional: `"accesses":9,"misses":6,"faults":6,"evictions":0,"freed":2,"peak_resident":4`,
-    )
+  expect_counts(
+    "",
+    "0\n1000\n2000\n3000\nF 1,12286\nF 2000,4095\nF 0,0\n F\t0x3abc\nF 9000\nF\nF,8\n2000\n1000\n3000\n",
+    hashed: Counts {
+      accesses: 9,
+      misses: 6,
+      faults: 6,
+      freed: 2,
+      peak_resident: 4,
+      peak_overflow: 0,
+    },
+    conventional: Counts { accesses: 9, misses: 6, faults: 6, freed: 2, peak_resident: 4 },
   )
 }
 
 test "a page stays in overflow when its main bucket gains room" with scenarios {
-  with_tool(
-    () => expect_counts(
-      "--memory 24576 --main-frames 1 --overflow-frames 2 --candidates 1",
-      "3000\n4000\nF 3000\n0\n1000\n4000\n",
-      hashed: `"accesses":5,"misses":4,"faults":4,"evictions":0,"freed":1,`
-        + `"peak_resident":3,"peak_overflow":2`,
-      conventional: `"accesses":5,"misses":4,"faults":4,"evictions":0,"freed":1,"peak_resident":3`,
-    )
+  expect_counts(
+    "--memory 24576 --main-frames 1 --overflow-frames 2 --candidates 1",
+    "3000\n4000\nF 3000\n0\n1000\n4000\n",
+    hashed: Counts {
+      accesses: 5,
+      misses: 4,
+      faults: 4,
+      freed: 1,
+      peak_resident: 3,
+      peak_overflow: 2,
+    },
+    conventional: Counts { accesses: 5, misses: 4, faults: 4, freed: 1, peak_resident: 3 },
   )
 }
 
 test "a free gives up an entry's way only once the entry maps no page" with scenarios {
-  with_tool(
-    () => expect_counts(
-      "--entries 2 --ways 2 --pages-per-entry 2 --overflow-frames 0",
-      "0\n2000\nF 2000\n4000\n0\n1000\nF 1000\n0\n4000\n",
-      hashed: `"accesses":7,"misses":4,"faults":4,"evictions":0,"freed":2,"peak_resident":3`,
-      conventional: `"accesses":7,"misses":5,"faults":4,"evictions":0,"freed":2,"peak_resident":3`,
-    )
+  expect_counts(
+    "--entries 2 --ways 2 --pages-per-entry 2 --overflow-frames 0",
+    "0\n2000\nF 2000\n4000\n0\n1000\nF 1000\n0\n4000\n",
+    hashed: Counts { accesses: 7, misses: 4, faults: 4, freed: 2, peak_resident: 3 },
+    conventional: Counts { accesses: 7, misses: 5, faults: 4, freed: 2, peak_resident: 3 },
   )
 }
 
 test "a free of nearly every address takes effect in the middle of a burst" with scenarios {
   burst = " L 04001000,8\n S 04002008,8\n".repeat(20)
-  with_tool(
-    () => expect_counts(
-      "",
-      "ffffffffffffffff\n{burst}F 0,18446744073709551615\n{burst}fffffffffffff000\nF fffffffffffff000,4096\n",
-      hashed: `"accesses":82,"misses":5,"faults":5,"evictions":0,"freed":3,`
-        + `"peak_resident":3,"peak_overflow":0`,
-      conventional: `"accesses":82,"misses":5,"faults":5,"evictions":0,"freed":3,"peak_resident":3`,
-    )
+  expect_counts(
+    "",
+    "ffffffffffffffff\n{burst}F 0,18446744073709551615\n{burst}fffffffffffff000\nF fffffffffffff000,4096\n",
+    hashed: Counts {
+      accesses: 82,
+      misses: 5,
+      faults: 5,
+      freed: 3,
+      peak_resident: 3,
+      peak_overflow: 0,
+    },
+    conventional: Counts { accesses: 82, misses: 5, faults: 5, freed: 3, peak_resident: 3 },
   )
 }
 
@@ -95,12 +106,12 @@ test "frees of a terabyte in a large memory leave the page just past them" with 
   }
 
   trace.add("10000000000\n")
-  counts = `"accesses":62,"misses":61,"faults":61,"evictions":0,"freed":60,"peak_resident":4`
-  with_tool(() => expect_counts("--memory 64G", trace, counts + `,"peak_overflow":0`, counts))
+  counts = Counts { accesses: 62, misses: 61, faults: 61, freed: 60, peak_resident: 4 }
+  expect_counts("--memory 64G", trace, Counts { ..counts, peak_overflow: 0 }, counts)
 }
 
 test "frees of 2 MiB in a large memory leave the page just past them" with scenarios {
   trace = "200000\n{"0\n1ff000\nF 0,2097152\n".repeat(5)}200000\n"
-  counts = `"accesses":12,"misses":11,"faults":11,"evictions":0,"freed":10,"peak_resident":3`
-  with_tool(() => expect_counts("--memory 128G", trace, counts + `,"peak_overflow":0`, counts))
+  counts = Counts { accesses: 12, misses: 11, faults: 11, freed: 10, peak_resident: 3 }
+  expect_counts("--memory 128G", trace, Counts { ..counts, peak_overflow: 0 }, counts)
 }
