@@ -50,3 +50,14 @@ test "an unfinished line is damage if it has a newline, or could never be valid"
       == failure(1, "line 3: expected N OLD NEW, with two hexadecimal addresses")
   })
 }
+
+test "a remap that's cut in its new address is read as it stands" with scenarios {
+  counts = Counts { accesses: 2, misses: 2, faults: 2, freed: 1, peak_resident: 2 }
+  expect_counts("", "0\n5000\nN 5000 9", Counts { ..counts, peak_overflow: 0 }, counts)
+}
+
+test "text that's replayed as binary gets a report if its size is a multiple of 8" with scenarios {
+  trace = "00000000100000000@0000000010000000000000"
+  counts = Counts { accesses: 5, misses: 3, faults: 3, peak_resident: 3 }
+  expect_counts("--format binary", trace, Counts { ..counts, peak_overflow: 0 }, counts)
+}

@@ -25,6 +25,8 @@ test "generate writes a trace in either format" with scenarios {
     scan = "generate --pattern scan --pages 3 --accesses 4"
     text = run_command(scan)
     expect text == CommandResult { stdout: "0\n1000\n2000\n0\n" }
+    expect run_command("generate --pattern scan --pages 3 --accesses 5")
+      == CommandResult { stdout: "0\n1000\n2000\n0\n1000\n" }
     binary = run_command("{scan} --format binary")
     expect run_command("replay --format binary {tiny}", input: binary.stdout)
       == run_command("replay {tiny}", input: text.stdout)

@@ -145,3 +145,20 @@ test "a remap evicts if the new address's permitted frames are all occupied" wit
     conventional: Counts { accesses: 4, misses: 3, faults: 2, peak_resident: 2 },
   )
 }
+
+test "a first eviction by a remap counts the moving page, and not a freed one" with scenarios {
+  expect_counts(
+    "--memory 4 --page-size 1 --main-frames 1 --overflow-frames 0 --pages-per-entry 64",
+    "0\n41\n80\nF 80\nN 41 d\nd\n0\n",
+    hashed: Counts {
+      accesses: 5,
+      misses: 4,
+      faults: 4,
+      evictions: 2,
+      freed: 1,
+      peak_resident: 3,
+      first_eviction: FirstEviction { access: 3, resident: 2 },
+    },
+    conventional: Counts { accesses: 5, misses: 4, faults: 3, freed: 1, peak_resident: 3 },
+  )
+}
