@@ -214,7 +214,7 @@ inline fn move_in<S: Stamp>(
   // The page is mapped first, so that its entry stays buffered if it only mapped the victim.
   table.set(page, admission.choice)
   if admission.evicted is some(victim) {
-    unmap(edit table, victim, at, edit paging, is_by_remap: true)
+    unmap(edit table, victim, at, edit paging, cause: :remap)
   } else {
     paging.record_filling(admission.choice >= memory.layout.main_frames)
   }

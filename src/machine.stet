@@ -20,10 +20,11 @@ pub data Counts {
 pub fn Counts.resident(self) -> Size { @faults - @evictions - @freed }
 
 fn Counts.record(edit self, excerpt: Excerpt, paging: Paging, misses: Size) {
-  if @evictions == 0 and paging.first_eviction is some(at) {
-    resident = @resident() + paging.faults_in(0, at) - paging.freed_before_eviction
-    access = @accesses + excerpt.access_of(at) + Int(not paging.is_first_by_remap)
-    @first_eviction = FirstEviction { access, resident }
+  if @evictions == 0 and paging.first_eviction is some(first) {
+    @first_eviction = FirstEviction {
+      access: @accesses + excerpt.access_of(first.at) + Int(first.cause is :fault),
+      resident: @resident() + first.gain,
+    }
   }
 
   @peak_resident = max(@peak_resident, @resident() + paging.resident.peak)

@@ -16,14 +16,18 @@ pub inline fn Level.add(edit self, frames: Int) {
   @peak = max(@peak, @change)
 }
 
+// A page comes in by the fault at a place in the batch, or by a remap just before that place.
+pub type Cause = fault | remap
+
+// `gain` is how many more pages were in memory than as the batch began, counting one that's moving.
+pub data Eviction { at: Size, cause: Cause, gain: Int }
+
 pub data Paging {
   is_fault: List<Bool> = [],  // for each access
   evictions: Size = 0,
-  evictions_by_remaps: Size = 0,    // of those
-  first_eviction: Size? = none,     // its place in the batch
-  is_first_by_remap: Bool = false,  // if so, it came just before that place
+  evictions_by_remaps: Size = 0,  // of those
+  first_eviction: Eviction? = none,
   freed: Size = 0,
-  freed_before_eviction: Size = 0,  // the batch's first
   blanked: List<Blanked> = [],
   resident: Level = Level {},
   overflow: Level = Level {},
@@ -38,29 +42,28 @@ pub spec fn Paging.records(self, accesses: [Access]) -> Bool {
     })
     and @evictions == accesses.count(access => access.evicts) + @evictions_by_remaps
     and (@first_eviction is none) == (@evictions == 0)
-    and @evictions_by_remaps >= Int(@is_first_by_remap)
-    and (@is_first_by_remap or @first_eviction == accesses.find_where(access => access.evicts))
+    and if @first_eviction is some(first) {
+      match first.cause {
+        :fault => accesses.find_where(access => access.evicts) == first.at
+        :remap => @evictions_by_remaps >= 1
+      }
+    }
 }
 
 pub spec fn Paging.has_same_accesses(self, other: Paging) -> Bool {
   @is_fault == other.is_fault
     and @evictions == other.evictions
     and @first_eviction == other.first_eviction
-    and @has_same_remaps(other)
-}
-
-spec fn Paging.has_same_remaps(self, other: Paging) -> Bool {
-  @evictions_by_remaps == other.evictions_by_remaps
-    and @is_first_by_remap == other.is_first_by_remap
+    and @evictions_by_remaps == other.evictions_by_remaps
 }
 
 pub spec fn Paging.adds(self, before: Paging, at: Int, fault: Access) -> Bool {
   0 <= at < before.is_fault.size
     and @is_fault == before.is_fault.with_item_at(at, true)
     and @evictions == before.evictions + Int(fault.evicts)
-    and @has_same_remaps(before)
+    and @evictions_by_remaps == before.evictions_by_remaps
     and if fault.evicts and before.evictions == 0 {
-      @first_eviction == at
+      @first_eviction is some(first) and first.at == at and first.cause is :fault
     } else {
       @first_eviction == before.first_eviction
     }
@@ -88,9 +91,7 @@ pub fn Paging.reset(edit self, access_count: Size) {
   if @blanked.size > @is_fault.size { @blanked = [] } else { @blanked.clear() }
   @is_fault.clear()
   @is_fault.grow_to(access_count, false)
-  (@evictions, @evictions_by_remaps) = (0, 0)
-  (@first_eviction, @is_first_by_remap) = (none, false)
-  (@freed, @freed_before_eviction) = (0, 0)
+  (@evictions, @evictions_by_remaps, @first_eviction, @freed) = (0, 0, none, 0)
   (@resident, @overflow) = (Level {}, Level {})
 }
 
@@ -100,16 +101,30 @@ pub inline fn Paging.record_filling(edit self, is_overflow: Bool) {
   @overflow.add(Int(is_overflow))
 }
 
-pub fn Paging.record_eviction(edit self, at: Size, is_by_remap: Bool) {
-  if @evictions == 0 { (@first_eviction, @is_first_by_remap) = (at, is_by_remap) }
+// A fault or a remap has taken another page's frame.
+pub inline fn Paging.record_eviction(edit self, at: Size, cause: Cause) {
+  if @evictions == 0 { @record_first_eviction(at, cause) }
   @evictions += 1
-  @evictions_by_remaps += Int(is_by_remap)
+  @evictions_by_remaps += Int(cause is :remap)
+}
+
+// The faults that are marked in `from..to` have filled up to `room` frames, and the rest evicted.
+pub fn Paging.record_faults(edit self, from: Size, to: Size, room: Size) {
+  faults = count_true(@is_fault[from..to])
+  @resident.add(min(faults, room))
+  if faults <= room { return }
+  if @evictions == 0 { @record_first_eviction(@place_of_fault(from, room), :fault) }
+  @evictions += faults - room
+}
+
+inline fn Paging.record_first_eviction(edit self, at: Size, cause: Cause) {
+  // A page that's moving has left its old frame, but it's still in memory.
+  @first_eviction = Eviction { at, cause, gain: @resident.change + Int(cause is :remap) }
 }
 
 // A free has taken a page out of its frame.
 pub fn Paging.record_freeing(edit self, is_overflow: Bool) {
   @freed += 1
-  @freed_before_eviction += Int(@evictions == 0)
   @record_vacating(is_overflow)
 }
 
@@ -120,17 +135,15 @@ pub inline fn Paging.record_vacating(edit self, is_overflow: Bool) {
 
 pub fn Paging.fault_count(self) -> Size { count_true(@is_fault) }
 
-pub fn Paging.faults_in(self, from: Size, to: Size) -> Size { count_true(@is_fault[from..to]) }
-
 // Finds the fault that has so many between `from` and itself.
-pub fn Paging.place_of_fault(self, from: Size, earlier: Size) -> Size? {
+fn Paging.place_of_fault(self, from: Size, earlier: Size) -> Size {
   var seen = 0
   for at in from..@is_fault.size {
     seen += Int(@is_fault[at])
     if seen > earlier { return at }
   }
 
-  none
+  panic("there are more faults than that")
 }
 
 simd fn count_true(flags: [Bool]) -> Size { flags.count(flag => flag) }

@@ -10,7 +10,7 @@ import splitmix
 import ./iceberg { Iceberg, Key }
 import ./layout { Layout, Page, max_frames }
 import ./page_table { PageTable }
-import ./paging { Blanked, Paging, fault_is_recorded, hits_need_no_record }
+import ./paging { Blanked, Cause, Paging, fault_is_recorded, hits_need_no_record }
 import ./rules { Access, Memory }
 import ./stamps { Stamp }
 
@@ -419,9 +419,9 @@ pub inline fn unmap(
   victim: Page,
   at: Size,
   edit paging: Paging,
-  is_by_remap: Bool = false,
+  cause: Cause = :fault,
 ) {
-  paging.record_eviction(at, is_by_remap)
+  paging.record_eviction(at, cause)
   if table.remove(victim) {
     paging.blanked.push(Blanked { at, entry: table.entry_of(victim) })
   }

@@ -44,11 +44,7 @@ pub fn Unrestricted.replay(
 fn Unrestricted.access_all(edit self, pages: [Page], from: Size, edit paging: Paging) {
   room = @frame_count - @resident.size()
   @resident.touch_all(pages[from..], 0, edit paging.is_fault[from..pages.size])
-  faults = paging.faults_in(from, pages.size)
-  paging.resident.add(min(faults, room))
-  if faults <= room { return }
-  if paging.evictions == 0 { paging.first_eviction = paging.place_of_fault(from, room) }
-  paging.evictions += faults - room
+  paging.record_faults(from, pages.size, room)
 }
 
 fn Unrestricted.free(edit self, span: Span, at: Size, edit paging: Paging) {

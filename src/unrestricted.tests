@@ -1,4 +1,4 @@
-import ./paging { Level }
+import ./paging { Eviction, Level }
 
 test "it fills every frame, and then evicts the least recently used page" {
   var memory = Unrestricted<u32>.new(3), paging = Paging {}
@@ -9,5 +9,6 @@ test "it fills every frame, and then evicts the least recently used page" {
   // Pages 1, 0 and 3 are evicted in turn.
   memory.replay([0, 3, 2, 1, 0, 2, 1], [], edit paging)
   is_fault: List<Bool> = [false, true, false, true, true, false, false]
-  expect paging == Paging { is_fault, evictions: 3, first_eviction: 1 }
+  first_eviction = Eviction { at: 1, cause: :fault, gain: 0 }
+  expect paging == Paging { is_fault, evictions: 3, first_eviction }
 }
