@@ -5,10 +5,11 @@ import ./change { Change, Remap, Timed }
 import ./excerpt { look_ahead }
 import ./iceberg { Iceberg, Time }
 import ./layout { Layout, Page, max_frames }
+import ./mapping { map_newcomer, unmap }
 import ./page_table { PageTable, PagesPerEntry }
-import ./paging { Blanked, Paging, fault_is_recorded }
+import ./paging { Paging, fault_is_recorded }
 import ./rules { Access, Event, Memory }
-import ./runs { Scratch, run_size, unmap }
+import ./runs { Scratch, run_size }
 import ./span { Span }
 import ./stamps { Stamp }
 
@@ -210,15 +211,7 @@ inline fn move_in<S: Stamp>(
     and paging.evictions_by_remaps == old paging.evictions_by_remaps + Int(arrival.evicts)
 
   admission = memory.admit(page, now)
-
-  // The page is mapped first, so that its entry stays buffered if it only mapped the victim.
-  table.set(page, admission.choice)
-  if admission.evicted is some(victim) {
-    unmap(edit table, victim, at, edit paging, cause: :remap)
-  } else {
-    paging.record_filling(admission.choice >= memory.layout.main_frames)
-  }
-
+  map_newcomer(edit table, memory.layout, page, admission, :remap, at, edit paging)
   proof {
     iceberg.right_choice_is_allowed(old memory, plain, page, admission.choice)
     if arrival_of(table, plain, page) is some(arrival) {
@@ -258,10 +251,7 @@ inline fn take_out<S: Stamp>(
   frame = memory.layout.frame_of(page, choice)
   prove after.pages == plain.pages.with_item_at(frame, none)
   memory.vacate(frame)
-  if table.remove(page) {
-    paging.blanked.push(Blanked { at, entry: table.entry_of(page) })
-  }
-
+  unmap(edit table, page, at, edit paging)
   choice >= memory.layout.main_frames
 }
 
@@ -377,14 +367,7 @@ fn Hashed.replay_one(
   }
 
   admission = @memory.admit(page, now)
-  if admission.evicted is some(victim) {
-    unmap(edit @pages, victim, at, edit paging)
-  } else {
-    paging.record_filling(admission.choice >= layout.main_frames)
-  }
-
-  @pages.set(page, admission.choice)
-  paging.is_fault[at] = true
+  map_newcomer(edit @pages, layout, page, admission, :fault, at, edit paging)
 
   spec fault = Access {
     page,

@@ -133,6 +133,10 @@ pub inline fn Paging.record_vacating(edit self, is_overflow: Bool) {
   @overflow.add(-Int(is_overflow))
 }
 
+pub inline fn Paging.record_blanking(edit self, at: Size, entry: u64) {
+  @blanked.push(Blanked { at, entry })
+}
+
 pub fn Paging.fault_count(self) -> Size { count_true(@is_fault) }
 
 // Finds the fault that has so many between `from` and itself.

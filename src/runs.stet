@@ -7,10 +7,11 @@
 // It stops at a fault that would break that condition.
 import masks
 import splitmix
-import ./iceberg { Iceberg, Key }
+import ./iceberg { Admission, Iceberg, Key }
 import ./layout { Layout, Page, max_frames }
+import ./mapping { map_newcomer }
 import ./page_table { PageTable }
-import ./paging { Blanked, Cause, Paging, fault_is_recorded, hits_need_no_record }
+import ./paging { Paging, fault_is_recorded, hits_need_no_record }
 import ./rules { Access, Memory }
 import ./stamps { Stamp }
 
@@ -386,14 +387,20 @@ simd fn Scratch.move_pages<S: Stamp>(
     spec (table_before, paging_before, access) = (table, paging, @placed[fault.at])
     proof plan_has_fault(plain, @placed, faults, fault_count, number)
     proof hits_are_recorded(plain, @placed, paging, earlier, after_faults(faults, number), fault.at)
-    if fault.evicts {
-      unmap(edit table, fault.victim, first + fault.at, edit paging)
-    } else {
-      paging.record_filling(fault.choice >= memory.layout.main_frames)
+    admission = Admission {
+      choice: Int(fault.choice),
+      evicted: if fault.evicts { fault.victim } else { none },
     }
 
-    table.set(run[fault.at], Int(fault.choice))
-    paging.is_fault[first + fault.at] = true
+    map_newcomer(
+      edit table,
+      memory.layout,
+      run[fault.at],
+      admission,
+      :fault,
+      first + fault.at,
+      edit paging,
+    )
     proof {
       page_table.fault_is_mapped(table_before, table, plain.after_all(@placed[..fault.at]), access)
       fault_is_recorded(paging_before, paging, earlier + @placed[..fault.at], access)
@@ -410,19 +417,5 @@ simd fn Scratch.move_pages<S: Stamp>(
       after_faults(faults, fault_count),
       @placed.size,
     )
-  }
-}
-
-// An entry stays in the buffer for as long as it maps some other page.
-pub inline fn unmap(
-  edit table: PageTable,
-  victim: Page,
-  at: Size,
-  edit paging: Paging,
-  cause: Cause = :fault,
-) {
-  paging.record_eviction(at, cause)
-  if table.remove(victim) {
-    paging.blanked.push(Blanked { at, entry: table.entry_of(victim) })
   }
 }

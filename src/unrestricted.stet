@@ -7,7 +7,7 @@
 import ./change { Change, Remap, Timed }
 import ./excerpt { look_ahead }
 import ./layout { Page }
-import ./paging { Blanked, Paging }
+import ./paging { Paging }
 import ./recency { Recency }
 import ./span { Span }
 import ./stamps { Stamp }
@@ -50,7 +50,7 @@ fn Unrestricted.access_all(edit self, pages: [Page], from: Size, edit paging: Pa
 fn Unrestricted.free(edit self, span: Span, at: Size, edit paging: Paging) {
   @resident.remove_all(span, page => {
     paging.record_freeing(is_overflow: false)
-    paging.blanked.push(Blanked { at, entry: page })
+    paging.record_blanking(at, page)
   })
 }
 
@@ -59,8 +59,8 @@ fn Unrestricted.remap(edit self, remap: Remap, at: Size, edit paging: Paging) {
   if @resident.remove(remap.to) { paging.record_freeing(is_overflow: false) }
 
   // An evicted page may have left its entry behind, which mustn't map the page that moves in.
-  paging.blanked.push(Blanked { at, entry: remap.to })
+  paging.record_blanking(at, remap.to)
   if not @resident.remove(remap.from) { return }
-  paging.blanked.push(Blanked { at, entry: remap.from })
+  paging.record_blanking(at, remap.from)
   _ = @resident.touch(remap.to)
 }
