@@ -6,7 +6,7 @@
 import ./key_order { KeyOrder }
 import ./page_table { Shift }
 import ./span { Span }
-import ./word_map { WordMap }
+import ./spill { Spill, max_lookups }
 
 part used_rows, proofs/sparse_array
 
@@ -25,23 +25,14 @@ const slots_ahead = 32
 const cells_ahead = 96
 const keys_ahead = 768
 
-// A span of up to this many keys may be searched by looking up each.
-const max_lookups = 256
-
-// Keeping a spilled key in order costs about as much as this many lookups.
-const order_cost = 32
+// A span of up to this many keys is quickest to search by looking up each, wherever they are.
+const max_tiny_span = 32
 
 pub type SparseArray<T: Addable> {
   cells: List<T>,     // a power of two of them
   owners: List<u64>,  // for each leaf, or zero if it has none yet
   rows: UsedRows,
-  spilled: WordMap<T>,
-
-  // The spilled keys, and some that have since become zero. It's only made when a search needs it.
-  order: KeyOrder? = none,
-
-  // How much more the latest searches' lookups have cost than keeping the order would have.
-  excess_lookups: Size = 0,
+  spilled: Spill<T>,
 
   // The longest stretch of keys that all have cells.
   stretch_start: u64 = 0,
@@ -52,17 +43,16 @@ pub type SparseArray<T: Addable> {
 
   // Nothing has been written to a leaf that has no owner, or has spilled from it.
   claim are_unused(@cells, @owners)
-  claim every key: u64 { owner_at(@owners, key) != 0 or @spilled.word_of(key) == 0 }
+  claim every key: u64 { owner_at(@owners, key) != 0 or @spilled.value_of(key) == 0 }
 
   // A search that only visits the used rows misses no cell.
   claim @rows.fits(@owners) and @rows.covers(@cells)
 
-  // A spilled key has no cell, and any order has it.
-  claim every key: u64 { @spilled.word_of(key) == 0 or not is_owned(@owners, key) }
-  claim every key: u64 { @spilled.word_of(key) == 0 or (@order?.has(key) else true) }
+  // A spilled key has no cell.
+  claim every key: u64 { @spilled.value_of(key) == 0 or not is_owned(@owners, key) }
 
 pub spec fn SparseArray.value_of(self, key: u64) -> T {
-  if is_owned(@owners, key) { @cells[key % @cells.size] } else { @spilled.word_of(key) }
+  if is_owned(@owners, key) { @cells[key % @cells.size] } else { @spilled.value_of(key) }
 }
 
 // It has room for `cell_count` neighboring keys before it spills. The host provides no memory for
@@ -75,7 +65,7 @@ pub fn SparseArray.new<T: Addable>(cell_count: Size) -> SparseArray<T> {
     cells: List<T>.filled(size, 0),
     owners: List.filled(size / leaf_size, u64(0)),
     rows: UsedRows(size / leaf_size),
-    spilled: WordMap(),
+    spilled: Spill(),
   }
 }
 
@@ -220,7 +210,7 @@ inline fn exchange_one<T: Addable>(
 
 pub fn SparseArray.cell_count(self) -> Size { @cells.size }
 
-pub fn SparseArray.spilled_count(self) -> Size { @spilled.used }
+pub fn SparseArray.spilled_count(self) -> Size { @spilled.size() }
 
 // Lists the span's keys whose values aren't zero, without visiting each key of a wide one.
 pub fn SparseArray.keys_in(edit self, span: Span) -> List<u64> {
@@ -228,17 +218,10 @@ pub fn SparseArray.keys_in(edit self, span: Span) -> List<u64> {
   claim every key: u64 { @value_of(key) == (old self).value_of(key) }
 
   width = span.last - span.first
-  is_narrow = width < max_lookups
-  if width < order_cost or is_narrow and @is_dense(span.first) and @is_dense(span.last) {
-    return @look_up_each(span)
-  }
+  is_narrow_and_dense = width < max_lookups and @is_dense(span.first) and @is_dense(span.last)
+  if width < max_tiny_span or is_narrow_and_dense { return span.keys_where(key => @get(key) != 0) }
 
-  if is_narrow and not @is_worth_ordering() {
-    @excess_lookups += Int(width)
-    return @look_up_each(span)
-  }
-
-  var keys = @spilled_keys_in(span)
+  var keys = @spilled.keys_in(span)
   starts = @rows.starts_in(span)
   for done, start in starts {
     invariant every key in keys { span.has(key) and @value_of(key) != 0 }
@@ -252,12 +235,6 @@ pub fn SparseArray.keys_in(edit self, span: Span) -> List<u64> {
   }
 
   keys
-}
-
-// Narrow spans only get an order made for them once it would have paid for itself. A table is
-// a quarter full when it has just grown.
-fn SparseArray.is_worth_ordering(self) -> Bool {
-  @order is not none or @excess_lookups > order_cost * @spilled.slot_count() / 4
 }
 
 // Adds the row's keys that are in the span and aren't zero. An empty row loses its mark.
@@ -289,37 +266,6 @@ fn SparseArray.search_row(edit self, start: u64, span: Span, edit keys: List<u64
   if is_empty { @rows.unmark(first, start, proof_only(@owners)) }
 }
 
-fn SparseArray.spilled_keys_in(edit self, span: Span) -> List<u64> {
-  claim every key: u64 { @value_of(key) == (old self).value_of(key) }
-  claim every key in result { span.has(key) and @value_of(key) != 0 }
-  claim every key: u64 {
-    if span.has(key) and @value_of(key) != 0 { result.has(key) or is_owned(@owners, key) }
-  }
-
-  var order = @order.take() else KeyOrder(@spilled.keys())
-  var keys = List<u64>()
-  listed = order.keys_in(span)
-  for done, key in listed {
-    invariant every other in listed[..done] { @spilled.word_of(other) == 0 or keys.has(other) }
-
-    if @spilled.get(key) == 0 { order.remove(key) } else { keys.push(key) }
-  }
-
-  @order = order
-  keys
-}
-
-fn SparseArray.look_up_each(self, span: Span) -> List<u64> {
-  claim every key: u64 { result.has(key) == (span.has(key) and @value_of(key) != 0) }
-
-  var keys = List<u64>()
-  for key in span.first..=span.last {
-    if @get(key) != 0 { keys.push(key) }
-  }
-
-  keys
-}
-
 // Sets the spilled values that fail the test to zero, which frees their slots.
 pub fn SparseArray.retain_spilled(edit self, keep: fn(T) -> Bool) { @spilled.retain(keep) }
 
@@ -332,7 +278,6 @@ pub fn SparseArray.update_all(edit self, change: fn(T) -> T) {
     }
   }
 
-  @spilled.retain(value => change(value) != 0)
   @spilled.update_all(change)
 }
 
@@ -343,33 +288,13 @@ fn SparseArray.replace_elsewhere(edit self, key: u64, value: T) -> T {
   cell = @cell_of(key)
   proof leaf_has_the_cell(@owners, @cells.size, key)
   edit owner = @owners[cell >> leaf_bits]
-  if owner != 0 {
-    before = @spilled.replace(key, value)
-    if before == 0 and value != 0 {
-      @excess_lookups = max(@excess_lookups - order_cost, 0)
-      if @order is not none { keep_in_order(edit @order, key, @spilled.slot_count()) }
-    }
-
-    return before
-  }
+  if owner != 0 { return @spilled.replace(key, value) }
 
   owner = run_of(key)
   proof owning_a_leaf_changes_no_value(old self, key)
   @measure_stretch(key & ~u64(leaf_size - 1))
   @rows.mark(cell, key, proof_only(@owners))
   replace(edit @cells[cell], value)
-}
-
-// Once the order has more keys than the table has slots, most of them are stale. It's then dropped,
-// which limits its memory, and its cost to a trace that has no more wide spans.
-fn keep_in_order(edit order: KeyOrder?, key: u64, slot_count: Size) {
-  claim every other: u64 {
-    if other == key or ((old order)?.has(other) else true) { order?.has(other) else true }
-  }
-
-  edit keys = order else return
-  keys.add(key)
-  if keys.size() > slot_count { order = none }
 }
 
 // Measures the stretch that a new leaf is in, and skips over the longest so far if it meets that.

@@ -86,27 +86,3 @@ test "however keys are written, a search finds them, and later ones pass over th
     expect array.keys_in(all) == [] and array.rows.runs.size() == 0
   }
 }
-
-test "the order of the spilled keys doesn't grow as they come and go" {
-  var array = SparseArray<u32>.new(0)
-  for round in u64(1)..1000 {
-    _ = array.replace(round << 20, 1)
-    if round % 3 == 0 { expect array.keys_in(Span { first: 0, last: 1 << 19 }) == [] }
-    _ = array.replace(round << 20, 0)
-    expect (array.order?.size() else 0) <= 4
-  }
-}
-
-test "narrow searches of spilled keys only make an order if they're frequent" {
-  var array = SparseArray<u32>.new(0)
-  period = each(u64(1), 10)
-  for round in u64(1)..1000 {
-    key = round << 20
-    _ = array.replace(key, 1)
-    if round % period == 0 {
-      expect array.keys_in(Span { first: key, last: key + 255 }) == [key]
-    }
-  }
-
-  expect (array.order is not none) == (period == 1)
-}
