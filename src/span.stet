@@ -7,15 +7,3 @@ pub inline fn Span.has(self, key: u64) -> Bool {
   // With one comparison, keys on both sides of the span take the same branch.
   key -% @first <= @last - @first
 }
-
-// Tests every key, so it's only for a narrow span.
-pub inline fn Span.keys_where(self, is_wanted: fn(u64) -> Bool) -> List<u64> {
-  claim every key: u64 { result.has(key) == (@has(key) and is_wanted(key)) }
-
-  var keys = List<u64>()
-  for key in @first..=@last {
-    if is_wanted(key) { keys.push(key) }
-  }
-
-  keys
-}

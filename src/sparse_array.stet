@@ -8,7 +8,7 @@ import ./page_table { Shift }
 import ./span { Span }
 import ./spill { Spill, max_lookups }
 
-part used_rows, proofs/sparse_array
+part sparse_search, used_rows, proofs/sparse_array
 
 const leaf_bits = 10
 const leaf_size = 1 << leaf_bits
@@ -25,8 +25,8 @@ const slots_ahead = 32
 const cells_ahead = 96
 const keys_ahead = 768
 
-// A span of up to this many keys is quickest to search by looking up each, wherever they are.
-const max_tiny_span = 32
+// Keys are fetched a *group* at a time, which is one of the host's cache lines.
+const group_size = 8
 
 pub type SparseArray<T: Addable> {
   cells: List<T>,     // a power of two of them
@@ -150,12 +150,12 @@ simd fn gather<T: Addable>(cells: [T], keys: [u64], shift: Shift, edit values: [
   claim every at in 0..keys.size { values[at] == cells[(keys[at] >> shift) % cells.size] }
 
   last = u64(cells.size - 1)
-  whole = keys.size.round_down(8)
-  for row in 0..whole by 8 {
-    invariant every at in 0..min(row, whole) { values[at] == cells[(keys[at] >> shift) & last] }
+  whole = keys.size.round_down(group_size)
+  for first in 0..whole by group_size {
+    invariant every at in 0..min(first, whole) { values[at] == cells[(keys[at] >> shift) & last] }
 
-    keys.prefetch(row + keys_ahead)
-    for k in 0..8 { values[row + k] = cells[(keys[row + k] >> shift) & last] }
+    keys.prefetch(first + keys_ahead)
+    for k in 0..group_size { values[first + k] = cells[(keys[first + k] >> shift) & last] }
   }
 
   for at in whole..keys.size { values[at] = cells[(keys[at] >> shift) & last] }
@@ -176,18 +176,18 @@ simd fn exchange<T: Addable>(
   claim are_unused(cells, owners) and rows.fits(owners) and rows.covers(cells)
 
   last = u64(cells.size - 1)
-  var row: Size = 0
-  while row + 8 <= values.size and row + 8 + cells_ahead <= keys.size {
-    keys.prefetch(row + 2 * keys_ahead)
-    for k in 0..8 {
-      cells.prefetch(Int((keys[row + k + cells_ahead] >> shift) & last))
-      exchange_one(edit cells, edit rows, owners, keys[row + k] >> shift, edit values[row + k])
+  var first: Size = 0
+  while first + group_size <= values.size and first + group_size + cells_ahead <= keys.size {
+    keys.prefetch(first + 2 * keys_ahead)
+    for k in 0..group_size {
+      cells.prefetch(Int((keys[first + k + cells_ahead] >> shift) & last))
+      exchange_one(edit cells, edit rows, owners, keys[first + k] >> shift, edit values[first + k])
     }
 
-    row += 8
+    first += group_size
   }
 
-  for at in row..values.size {
+  for at in first..values.size {
     exchange_one(edit cells, edit rows, owners, keys[at] >> shift, edit values[at])
   }
 }
@@ -205,66 +205,14 @@ inline fn exchange_one<T: Addable>(
 
   cell = Int(key & u64(cells.size - 1))
   swap(edit value, edit cells[cell])
+
+  // A cell that wasn't zero is in a row that's already marked, so most exchanges skip the marks.
   if value == 0 { rows.mark(cell, key, owners) }
 }
 
 pub fn SparseArray.cell_count(self) -> Size { @cells.size }
 
 pub fn SparseArray.spilled_count(self) -> Size { @spilled.size() }
-
-// Lists the span's keys whose values aren't zero, without visiting each key of a wide one.
-pub fn SparseArray.keys_in(edit self, span: Span) -> List<u64> {
-  claim every key: u64 { result.has(key) == (span.has(key) and @value_of(key) != 0) }
-  claim every key: u64 { @value_of(key) == (old self).value_of(key) }
-
-  width = span.last - span.first
-  is_narrow_and_dense = width < max_lookups and @is_dense(span.first) and @is_dense(span.last)
-  if width < max_tiny_span or is_narrow_and_dense { return span.keys_where(key => @get(key) != 0) }
-
-  var keys = @spilled.keys_in(span)
-  starts = @rows.starts_in(span)
-  for done, start in starts {
-    invariant every key in keys { span.has(key) and @value_of(key) != 0 }
-    invariant every key: u64 {
-      if span.has(key) and @value_of(key) != 0 {
-        keys.has(key) or starts[done..].has(key - key % row_size)
-      }
-    }
-
-    @search_row(start, span, edit keys)
-  }
-
-  keys
-}
-
-// Adds the row's keys that are in the span and aren't zero. An empty row loses its mark.
-fn SparseArray.search_row(edit self, start: u64, span: Span, edit keys: List<u64>) {
-  proved require start % row_size == 0
-  require @is_dense(start)
-  claim every key: u64 { @value_of(key) == (old self).value_of(key) }
-  claim every key: u64 {
-    keys.has(key)
-      == ((old keys).has(key)
-        or start <= key < start + row_size and span.has(key) and @value_of(key) != 0)
-  }
-
-  first = @cell_of(start)
-  var is_empty = true
-  for at in 0..row_size {
-    invariant not is_empty or every cell in first..first + at { @cells[cell] == 0 }
-    invariant every key: u64 {
-      keys.has(key)
-        == ((old keys).has(key)
-          or start <= key < start + at and span.has(key) and @value_of(key) != 0)
-    }
-
-    if @cells[first + at] == 0 { continue }
-    is_empty = false
-    if span.has(start + u64(at)) { keys.push(start + u64(at)) }
-  }
-
-  if is_empty { @rows.unmark(first, start, proof_only(@owners)) }
-}
 
 // Sets the spilled values that fail the test to zero, which frees their slots.
 pub fn SparseArray.retain_spilled(edit self, keep: fn(T) -> Bool) { @spilled.retain(keep) }

@@ -71,13 +71,24 @@ pub fn Spill.keys_in(edit self, span: Span) -> List<u64> {
   width = span.last - span.first
   if width >= max_lookups or @is_worth_ordering() { return @search_order(span) }
   @excess_lookups += Int(width)
-  span.keys_where(key => @get(key) != 0)
+  @look_up_each(span)
 }
 
 // Narrow spans only get an order made for them once it would have paid for itself. A table is
 // a quarter full when it has just grown.
 fn Spill.is_worth_ordering(self) -> Bool {
   @order is not none or @excess_lookups > order_cost * @values.slot_count() / 4
+}
+
+fn Spill.look_up_each(self, span: Span) -> List<u64> {
+  claim every key: u64 { result.has(key) == (span.has(key) and @value_of(key) != 0) }
+
+  var keys = List<u64>()
+  for key in span.first..=span.last {
+    if @get(key) != 0 { keys.push(key) }
+  }
+
+  keys
 }
 
 // Makes the order if there's none, and takes the span's stale keys out of it.
