@@ -5,6 +5,7 @@ import ./byte_size { ByteSize }
 import ./excerpt { Excerpt }
 import ./change { Timed }
 import ./change_line { ChangeLine }
+import ./damage { Damage }
 import ./fingerprint { Fingerprint }
 import ./hashed { Hashed }
 import ./layout { CandidateCount, Layout, MainFrames, OverflowFrames, max_frames }
@@ -12,7 +13,6 @@ import ./machine { Counts, Meter }
 import ./page_table { PagesPerEntry }
 import ./paging { Paging }
 import ./stamps { Stamp }
-import ./traces { Damage }
 import ./unrestricted { Unrestricted }
 
 pub data Setup {
@@ -47,7 +47,7 @@ pub fn Setup.layout(self) -> Layout {
 // A stretch of the trace, on its way through the stages.
 pub data Batch {
   excerpt: Excerpt = Excerpt(),
-  lines: Size = 0,  // of text, up to any damage
+  lines: Size = 0,  // of text, before the bytes that any damage is in
   damage: Damage? = none,
   fingerprint: Fingerprint = Fingerprint {},  // of its bytes, if they came from a file
   is_last: Bool = false,

@@ -3,11 +3,11 @@
 import cli
 import io
 import json
+import ./damage { BadTrace }
 import ./experiment { Setup }
 import ./pipeline
 import ./report { Report }
 import ./stamps { Stamp, max_narrow_frames }
-import ./trace_reader { BadTrace }
 import ./traces { Format }
 import ./workload { Workload }
 

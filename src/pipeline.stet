@@ -5,11 +5,12 @@
 import cores
 import io
 import tasks
+import ./damage { BadTrace }
 import ./experiment { Batch, Results, Setup, Stage, stage_count }
 import ./fingerprint { Fingerprint }
 import ./machine { Counts }
 import ./stamps { Stamp }
-import ./trace_reader { BadTrace, TraceFile, usual_piece_bytes }
+import ./trace_reader { TraceFile, usual_piece_bytes }
 import ./traces { Format }
 
 // Decoding gets this far ahead of the last stage, to ride out a core that's held up.
@@ -201,8 +202,8 @@ fn work<S: Stamp>(
         var batch = ready
 
         // Batches are decoded in any order, so only a stage can tell which damage comes first.
-        if batch.damage is some(damage) { fail BadTrace { damage, lines_before } }
         lines_before += batch.lines
+        if batch.damage is some(damage) { fail BadTrace { damage, lines_before } }
         edit running = stage else panic("only a core with a stage replays")
         running.replay(edit batch)
         Board.pass_on(number, batch, running.number + 1)

@@ -140,7 +140,7 @@ test "a file's line has to be shorter than 1 MiB" {
   piece_bytes = each(usual_piece_bytes, 1 << 22, none)
   expect replayed("{longest}{ending}", :text, piece_bytes).hashed.accesses == 1 + ending.size / 3
   expect replayed("{longest}-{ending}", :text, piece_bytes) fails BadTrace {
-    damage: :long_line(_),
+    damage: :in_line(_, :long_line),
     ..,
   }
 }

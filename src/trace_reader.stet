@@ -5,28 +5,9 @@ import ./experiment { Batch, Setup }
 import ./change { Timed }
 import ./change_line { ChangeLine }
 import ./fingerprint { Fingerprint }
-import ./traces { Damage, Format, accesses_in, block_bytes, ends_in_long_line, is_boundary }
+import ./traces { Format, accesses_in, block_bytes, ends_in_long_line, is_boundary }
 
 part proofs/trace_reader
-
-// `lines_before` counts the lines in the batches before the damaged one.
-pub data BadTrace { damage: Damage, lines_before: Size }
-
-BadTrace is Shown {
-  fn text(self) -> LogLine {
-    first_line = @lines_before + 1
-    match @damage {
-      :bad_line(index) =>
-        "line {first_line + index}: expected [KIND] ADDRESS[,SIZE], with a hexadecimal address"
-      :bad_remap(index) =>
-        "line {first_line + index}: expected N OLD NEW, with two hexadecimal addresses"
-      :long_line(index) => "line {first_line + index}: longer than 1 MiB"
-      :long_range(index) =>
-        "line {first_line + index}: the size is 2^64 or more, or runs past the last address"
-      :partial_address => "the trace ends in the middle of an 8-byte address"
-    }
-  }
-}
 
 // One core's buffers.
 pub data Scratch {
@@ -169,7 +150,7 @@ pub fn TraceFile.read(self, number: Size, setup: Setup, edit scratch: Scratch, e
       edit scratch.addresses,
       edit scratch.changes,
     ) catch damage {
-      batch.damage = after_lines(damage, batch.lines)
+      batch.damage = damage
       return
     }
 
@@ -217,17 +198,6 @@ pub proof fn batches_cover_the_file(file: TraceFile, trace: [u8]) {
     == accesses_in(file.format, trace, 0, trace.size)
 
   first_batches_add_up(file, trace, file.batch_count())
-}
-
-// The same damage, counted from so many lines earlier.
-fn after_lines(damage: Damage, lines: Size) -> Damage {
-  match damage {
-    :bad_line(index) => :bad_line(lines + index)
-    :bad_remap(index) => :bad_remap(lines + index)
-    :long_line(index) => :long_line(lines + index)
-    :long_range(index) => :long_range(lines + index)
-    :partial_address => :partial_address
-  }
 }
 
 // Reads the accesses that begin in `from..to`, and returns where they are in `bytes`.

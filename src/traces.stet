@@ -9,6 +9,7 @@ must not panic
 
 import ./change { Timed }
 import ./change_line { ChangeLine, FreeLine }
+import ./damage { Damage }
 import ./lackey
 
 part proofs/traces
@@ -17,13 +18,6 @@ pub type Format = text | binary
 
 // A trace is decoded in blocks of this size, so no line can be longer.
 pub const block_bytes = 1 << 20
-
-pub type Damage =
-  | bad_line(Size)
-  | bad_remap(Size)
-  | long_line(Size)
-  | long_range(Size)
-  | partial_address
 
 // How many bytes are decoded line by line, before the fast decoder is tried again.
 const plain_stretch = 2048
@@ -158,7 +152,7 @@ simd fn decode_binary(block: [u8], edit addresses: List<u64>) {
 
 fn whole_lines(block: [u8]) -> [u8] {
   if block.size < block_bytes { return block }
-  last_newline = block.find_last('\n') else fail Damage.long_line(0)
+  last_newline = block.find_last('\n') else fail Damage.in_line(0, :long_line)
   block[..last_newline + 1]
 }
 
@@ -213,13 +207,13 @@ inline fn decode_line(
   }
 
   end = at + text[at..].find_or_end('\n')
-  if end - at >= block_bytes { fail Damage.long_line(index) }
+  if end - at >= block_bytes { fail Damage.in_line(index, :long_line) }
   if end == text.size and decode_unfinished(text[at..end], edit addresses) { return end + 1 }
   line = text[at..end].trim()
   if is_change(line) {
     changes.push(Timed { at: addresses.size, change: change_on(line, index) })
   } else if not is_comment(line) {
-    addresses.push(address_on(line) else fail Damage.bad_line(index))
+    addresses.push(address_on(line) else fail Damage.in_line(index, :bad_line))
   }
 
   end + 1
@@ -279,7 +273,7 @@ fn change_on(line: [u8], index: Size) -> ChangeLine {
 
   operands = line[line.skip(1, blanks)..]
   if line[0] == 'F' { return :free(parse_free(operands, index)) }
-  parse_remap(operands) else fail Damage.bad_remap(index)
+  parse_remap(operands) else fail Damage.in_line(index, :bad_remap)
 }
 
 fn parse_remap(operands: [u8]) -> ChangeLine? {
@@ -289,15 +283,15 @@ fn parse_remap(operands: [u8]) -> ChangeLine? {
 }
 
 fn parse_free(operands: [u8], index: Size) -> FreeLine {
-  (address, size_digits) = parse_operands(operands) else fail Damage.bad_line(index)
+  (address, size_digits) = parse_operands(operands) else fail Damage.in_line(index, :bad_line)
   size: u64? = if size_digits is some(number) {
-    number.to_u64() else fail Damage.long_range(index)
+    number.to_u64() else fail Damage.in_line(index, :long_range)
   } else {
     none
   }
 
   free = FreeLine { address, size }
-  if free.runs_past_last_address() { fail Damage.long_range(index) }
+  if free.runs_past_last_address() { fail Damage.in_line(index, :long_range) }
   free
 }
 

@@ -36,7 +36,7 @@ test "a line that isn't an access is refused" {
     "=",
     "10000000000000000",
   )
-  expect decoded(:text, "# first\n1\n{line}\n2\n") fails :bad_line(2)
+  expect decoded(:text, "# first\n1\n{line}\n2\n") fails :in_line(2, :bad_line)
 }
 
 test "binary addresses are little-endian, and have to be whole" {
@@ -48,7 +48,7 @@ test "a line that's cut by the end of a block is left for the next one" {
   var block = List.filled(block_bytes, u8('1'))
   var addresses = List<u64>()
   var changes = List<Timed<ChangeLine>>()
-  expect decode(:text, block, edit addresses, edit changes) fails :long_line(0)
+  expect decode(:text, block, edit addresses, edit changes) fails :in_line(0, :long_line)
   block[2] = '\n'
   expect decode(:text, block, edit addresses, edit changes) == Progress { bytes: 3, lines: 1 }
   expect addresses == [0x11]
@@ -108,12 +108,12 @@ test "a free that's misspelled is refused" {
     "L F 1",
     "f 1",
   )
-  expect quick_decoding("1\n{line}\n") == :damaged(:bad_line(1))
+  expect quick_decoding("1\n{line}\n") == :damaged(:in_line(1, :bad_line))
 }
 
 test "so is one whose size or range is too large" {
   line = each("F 0,18446744073709551616", "F 2,18446744073709551615", "F ffffffffffffffff,2")
-  expect quick_decoding("1\n{line}\n") == :damaged(:long_range(1))
+  expect quick_decoding("1\n{line}\n") == :damaged(:in_line(1, :long_range))
   expect decoded(:text, line.replace("F", "L")).size == 1
 }
 
@@ -143,12 +143,12 @@ test "a remap with anything but two addresses is refused" {
     "L 1 2",
     "1 10000000000000000",
   )
-  expect quick_decoding("1\nN {operands}\n") == :damaged(:bad_remap(1))
+  expect quick_decoding("1\nN {operands}\n") == :damaged(:in_line(1, :bad_remap))
 }
 
 test "so is one that doesn't begin with a capital N and a blank" {
   line = each("N", "N ", "N1 2", "n 1 2", "L N 1 2", "F N 1 2")
-  expect quick_decoding("1\n{line}\n") == :damaged(:bad_line(1))
+  expect quick_decoding("1\n{line}\n") == :damaged(:in_line(1, :bad_line))
 }
 
 fn is_valid(line: Str) -> Bool { quick_decoding("{line}\n") is :whole(_, _, _) }
