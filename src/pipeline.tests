@@ -1,6 +1,7 @@
 import random
 import system { FakeDisk }
 import ./byte_size { ByteSize }
+import ./encoder
 import ./plain { BufferShape, Step }
 
 with Fs, Disk, FileInfo, FileControl = FakeDisk.new()
@@ -33,7 +34,7 @@ fn encoded(format: Format, pages: [u64]) -> List<u8> {
   var trace = List<u8>()
   for at, page in pages {
     if format is :text and at % 100 == 50 { trace.extend("\n#{"-".repeat(at)}\r\n") }
-    traces.encode(format, page * 4096, edit trace)
+    encoder.encode(format, page * 4096, edit trace)
   }
 
   trace

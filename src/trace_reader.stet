@@ -4,6 +4,7 @@ import system { FsError }
 import ./experiment { Batch, Setup }
 import ./change { Timed }
 import ./change_line { ChangeLine }
+import ./decoder
 import ./fingerprint { Fingerprint }
 import ./traces { Format, accesses_in, block_bytes, ends_in_long_line, is_boundary }
 
@@ -47,7 +48,7 @@ pub fn read_next(
   batch.is_last = input.fill(block_bytes) < block_bytes
   scratch.addresses.clear()
   scratch.changes.clear()
-  progress = traces.decode(
+  progress = decoder.decode(
     format,
     input.buffered().first_items(block_bytes),
     edit scratch.addresses,
@@ -144,7 +145,7 @@ pub fn TraceFile.read(self, number: Size, setup: Setup, edit scratch: Scratch, e
     batch.fingerprint.add(Fingerprint.of_piece(from, scratch.bytes[begin..end]))
     scratch.addresses.clear()
     scratch.changes.clear()
-    lines = traces.decode_all(
+    lines = decoder.decode_all(
       @format,
       scratch.bytes[begin..end],
       edit scratch.addresses,

@@ -1,6 +1,7 @@
 // Synthetic traces, for trying the simulator without recording a program.
 import cli
 import random
+import ./encoder
 import ./traces { Format }
 
 const page_bytes = 4096
@@ -34,10 +35,10 @@ pub fn Workload.generate<E>(self, write: fn([u8]) fails E) {
     if @pattern is :churn and step >= @pages {
       if live.is_empty() { live = List.filled_by(@pages, page => u64(page)) }
       freed = replace(edit live[rng.below(@pages)], u64(step))
-      traces.encode_free(freed * page_bytes, page_bytes, edit piece)
+      encoder.encode_free(freed * page_bytes, page_bytes, edit piece)
     }
 
-    traces.encode(@format, u64(@page_at(step, edit rng)) * page_bytes, edit piece)
+    encoder.encode(@format, u64(@page_at(step, edit rng)) * page_bytes, edit piece)
     if piece.size >= traces.block_bytes {
       write(piece)
       piece.clear()

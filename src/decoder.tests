@@ -1,4 +1,5 @@
 import random { Rng }
+import ./encoder
 
 const lackey_sample: [u8] = embed "lackey_sample.txt"
 
@@ -56,7 +57,7 @@ test "a line that's cut by the end of a block is left for the next one" {
 
 test "decoding undoes encoding" (format: Format, addresses: List<u64>) {
   var bytes = List<u8>()
-  for address in addresses { encode(format, address, edit bytes) }
+  for address in addresses { encoder.encode(format, address, edit bytes) }
   expect decoded(format, bytes) == addresses
 }
 
