@@ -4,24 +4,18 @@
 must not panic
 
 import ./change { Timed }
-import ./change_line { ChangeLine, FreeLine }
+import ./change_line { ChangeLine }
 import ./damage { Damage }
 import ./lackey
+import ./trace_line
 import ./traces {
-  Format, accesses_in, block_bytes, ends_in_long_line, ends_in_operands, is_access, is_access_at,
-  is_boundary, line_at,
+  Format, accesses_in, block_bytes, ends_in_long_line, is_access_at, is_boundary, line_at,
 }
 
 part proofs/decoder
 
 // How many bytes are decoded line by line, before the fast decoder is tried again.
 const plain_stretch = 2048
-
-const blanks = ascii_set(" \t\r")
-const digits = ascii_set("0123456789")
-
-// An instruction fetch, load, store, modify, read or write. They're all translated alike.
-const kinds = ascii_set("ILSMRW")
 
 // How much of a block was decoded. The rest has to begin the next one.
 pub data Progress { bytes: Size, lines: Size = 0 }
@@ -140,117 +134,15 @@ inline fn decode_line(
 
   end = at + text[at..].find_or_end('\n')
   if end - at >= block_bytes { fail Damage.in_line(index, :long_line) }
-  if end == text.size and decode_unfinished(text[at..end], edit addresses) { return end + 1 }
-  line = text[at..end].trim()
-  if is_change(line) {
-    changes.push(Timed { at: addresses.size, change: change_on(line, index) })
-  } else if not is_comment(line) {
-    addresses.push(address_on(line) else fail Damage.in_line(index, :bad_line))
+  line = trace_line.read(text[at..end], has_newline: end < text.size) catch problem {
+    fail Damage.in_line(index, problem)
+  }
+
+  match line {
+    :access(address) => addresses.push(address)
+    :change(change) => changes.push(Timed { at: addresses.size, change })
+    :skipped => {}
   }
 
   end + 1
-}
-
-// Takes a last line that isn't valid, but is the beginning of one that is, and returns false for
-// any other. It's skipped, unless it's an access that lacks only its size.
-fn decode_unfinished(text: [u8], edit addresses: List<u64>) -> Bool {
-  claim addresses.size
-    == old addresses.size + Int(result and is_access(text) and ends_in_operands(text.trim()))
-
-  line = text.trim_start()
-  if is_change(line) { return is_unfinished_change(line) }
-  operands = without_kind(line)
-  if address_before_comma(operands) is some(address) {
-    addresses.push(address)
-    return true
-  }
-
-  is_unfinished_address(operands) or line is [only] and (kinds.has(only) or only is 'N' | '=' | '-')
-}
-
-fn is_unfinished_change(line: [u8]) -> Bool {
-  require line.size >= 1
-
-  operands = line[line.skip(1, blanks)..]
-  if line[0] == 'F' and operands.is_empty() { return false }  // That's an access to address 15.
-  if is_unfinished_address(operands) { return true }
-  if line[0] == 'F' { return address_before_comma(operands) is not none }
-  gap = operands.find_in(blanks) else operands.size
-  parse_address(operands[..gap]) is not none
-    and is_unfinished_address(operands[operands.skip(gap, blanks)..])
-}
-
-fn is_unfinished_address(text: [u8]) -> Bool { text is [] | ['0', 'x' | 'X'] }
-
-fn address_before_comma(operands: [u8]) -> u64? { parse_address(try operands.strip_suffix(",")) }
-
-// Valgrind begins its own messages with == or --.
-fn is_comment(line: [u8]) -> Bool { line is [] | ['#', ..] | ['=', '=', ..] | ['-', '-', ..] }
-
-inline fn is_change(line: [u8]) -> Bool { line is ['F' | 'N', gap, ..] and blanks.has(gap) }
-
-fn address_on(line: [u8]) -> u64? {
-  claim result is none or ends_in_operands(line)
-
-  (try parse_operands(without_kind(line))).0
-}
-
-inline fn without_kind(line: [u8]) -> [u8] {
-  has_kind = line is [kind, gap, ..] and kinds.has(kind) and blanks.has(gap)
-  line[if has_kind { line.skip(1, blanks) } else { 0 }..]
-}
-
-fn change_on(line: [u8], index: Size) -> ChangeLine {
-  require line.size >= 1
-
-  operands = line[line.skip(1, blanks)..]
-  if line[0] == 'F' { return :free(parse_free(operands, index)) }
-  parse_remap(operands) else fail Damage.in_line(index, :bad_remap)
-}
-
-fn parse_remap(operands: [u8]) -> ChangeLine? {
-  gap = try operands.find_in(blanks)
-  from = try parse_address(operands[..gap])
-  :remap(from, try parse_address(operands[operands.skip(gap, blanks)..]))
-}
-
-fn parse_free(operands: [u8], index: Size) -> FreeLine {
-  (address, size_digits) = parse_operands(operands) else fail Damage.in_line(index, :bad_line)
-  size: u64? = if size_digits is some(number) {
-    number.to_u64() else fail Damage.in_line(index, :long_range)
-  } else {
-    none
-  }
-
-  free = FreeLine { address, size }
-  if free.runs_past_last_address() { fail Damage.in_line(index, :long_range) }
-  free
-}
-
-// Reads `ADDRESS[,SIZE]`, and leaves the size as its digits.
-inline fn parse_operands(text: [u8]) -> (u64, [u8]?)? {
-  (address, size) = text.cut(',')
-  if size is some(number) and (number.is_empty() or number.skip(0, digits) < number.size) {
-    return none
-  }
-
-  (try parse_address(address), size)
-}
-
-inline fn parse_address(text: [u8]) -> u64? {
-  parse_hex(if text is ['0', 'x' | 'X', ..] { text[2..] } else { text })
-}
-
-// The standard `parse_digits` stops at 2^63, which is below a kernel's addresses.
-fn parse_hex(text: [u8]) -> u64? {
-  claim result is none or ends_in_operands(text)
-
-  if text.is_empty() { return none }
-  var number = u64(0)
-  for byte in text {
-    if number >> 60 != 0 { return none }
-    number = (number << 4) | u64(try byte.to_digit(16))
-  }
-
-  number
 }

@@ -1,4 +1,5 @@
 import random { Rng }
+import ./change_line { FreeLine }
 import ./encoder
 
 const lackey_sample: [u8] = embed "lackey_sample.txt"
