@@ -78,25 +78,28 @@ pub fn Batch.add(edit self, setup: Setup, addresses: [u64], changes: [Timed<Chan
 
 pub data Results { hashed: Counts = Counts {}, conventional: Counts = Counts {} }
 
-// Every batch goes through the conventional memory and its meter, and then the hashed ones.
-pub const stage_count = 4
+// The stages, in the order that every batch goes through them.
+pub type Role = conventional_memory | conventional_meter | hashed_memory | hashed_meter
 
-pub type Stage<S: Stamp> { pub readonly number: Size, part: Part<S> }
+pub const first_role = Role.all[0]
+
+pub fn Role.next(self) -> Role? { Role.all.get(Int(self) + 1) }
+
+pub type Stage<S: Stamp> { pub readonly role: Role, part: Part<S> }
 
 type Part<S: Stamp> = conventional(Unrestricted<S>) | hashed(Hashed<S>) | meter(Meter)
 
-pub fn Stage.new<S: Stamp>(setup: Setup, number: Size) -> Stage<S> {
-  require number < stage_count
-
+pub fn Stage.new<S: Stamp>(setup: Setup, role: Role) -> Stage<S> {
   layout = setup.layout()
-  part: Part<S> = match number {
-    0 => :conventional(Unrestricted(layout.frame_count()))
-    1 => :meter(setup.meter(1, has_overflow: false))
-    2 => :hashed(Hashed(layout, setup.pages_per_entry))
-    else => :meter(setup.meter(setup.pages_per_entry, has_overflow: layout.overflow_frames > 0))
+  part: Part<S> = match role {
+    :conventional_memory => :conventional(Unrestricted(layout.frame_count()))
+    :conventional_meter => :meter(setup.meter(1, has_overflow: false))
+    :hashed_memory => :hashed(Hashed(layout, setup.pages_per_entry))
+    :hashed_meter =>
+      :meter(setup.meter(setup.pages_per_entry, has_overflow: layout.overflow_frames > 0))
   }
 
-  Stage { number, part }
+  Stage { role, part }
 }
 
 fn Setup.meter(self, pages_per_entry: PagesPerEntry, has_overflow: Bool) -> Meter {
@@ -142,6 +145,9 @@ pub fn Stage.counts(self) -> Counts? {
   if @part is :meter(meter) { meter.counts } else { none }
 }
 
-pub fn Results.add(edit self, stage: Size, counts: Counts) {
-  if stage == 1 { @conventional = counts } else { @hashed = counts }
+pub fn Results.add(edit self, role: Role, counts: Counts) {
+  match role {
+    :conventional_memory | :conventional_meter => @conventional = counts
+    :hashed_memory | :hashed_meter => @hashed = counts
+  }
 }

@@ -9,7 +9,7 @@ const small = Setup { memory: ByteSize { bytes: 16 << 20 } }
 type Experiment<S: Stamp> { setup: Setup, stages: List<Stage<S>>, results: Results }
 
 fn Experiment.new<S: Stamp>(setup: Setup) -> Experiment<S> {
-  stages = List.filled_by(stage_count, number => Stage<S>.new(setup, number))
+  stages = Role.all.map(role => Stage<S>.new(setup, role))
   Experiment { setup, stages, results: Results {} }
 }
 
@@ -34,7 +34,7 @@ fn Experiment.run(edit self, steps: [Step]) {
   batch.add(@setup, addresses, [])
   for edit stage in @stages {
     stage.replay(edit batch)
-    if stage.counts() is some(counts) { @results.add(stage.number, counts) }
+    if stage.counts() is some(counts) { @results.add(stage.role, counts) }
   }
 }
 
@@ -172,7 +172,7 @@ fn compare_with_plain<S: Stamp>(setup: Setup, steps: [Step], batch_size: Size) {
   for batch in steps.chunks(batch_size) { experiment.run(batch) }
 
   // Each page's choice number names the frame that holds it, and no page is lost.
-  :hashed(hashed) = experiment.stages[2].part else panic("the third stage is the hashed memory")
+  :hashed(hashed) = experiment.stages[Int(Role.hashed_memory)].part else panic("it has that role")
   var mapped = 0
   for page in Set.of(steps.filter_map(step => page_brought_by(step))) {
     choice = hashed.pages.get(page) else continue

@@ -6,7 +6,7 @@ import cores
 import io
 import tasks
 import ./damage { BadTrace }
-import ./experiment { Batch, Results, Setup, Stage, stage_count }
+import ./experiment { Batch, Results, Role, Setup, Stage, first_role }
 import ./fingerprint { Fingerprint }
 import ./machine { Counts }
 import ./stamps { Stamp }
@@ -22,8 +22,10 @@ const max_cores = 8
 
 const changed = tasks.Notify.new()
 
-// What a stage's core waits on. The cores that have no stage share the number after the last.
-fn work_for(stage: Size) -> tasks.Notify { changed.derive(stage) }
+// What a stage's core waits on. The cores that have no stage share one.
+fn work_for(role: Role?) -> tasks.Notify {
+  changed.derive(if role is some(own) { Int(own) } else { Role.all.size })
+}
 
 type Job = decode(Size, Batch) | replay(Size, Batch) | stop
 
@@ -43,43 +45,45 @@ port type Queues {
 locked port Board = Queues
 
 fn Queues.new(batch_count: Size?) -> Queues {
-  Queues { batch_count, waiting: List.filled(stage_count, Map()) }
+  Queues { batch_count, waiting: List.filled(Role.all.size, Map()) }
 }
 
 // Returns none if the core has to wait. `next` is the number of the batch that its stage needs.
-internal fn Queues.take_job(edit self, stage: Size?, next: Size, can_decode: Bool) -> Job? {
-  if stage is some(own) and @waiting[own].swap_remove(next) is some(batch) {
-    if own == 0 { @fingerprint.add(batch.fingerprint) }
+internal fn Queues.take_job(edit self, role: Role?, next: Size, can_decode: Bool) -> Job? {
+  if role is some(own) and @waiting[Int(own)].swap_remove(next) is some(batch) {
+    if own == first_role { @fingerprint.add(batch.fingerprint) }
     return :replay(next, batch)
   }
 
-  if @batch_count == if stage is none { @begun } else { next } { return :stop }
+  if @batch_count == if role is none { @begun } else { next } { return :stop }
   has_room = @begun - @ended < max_batches and @step_count < max_steps
   if not can_decode or not has_room or @batch_count == @begun { return none }
   @begun += 1
   :decode(@begun - 1, @spare.pop() else Batch {})
 }
 
-// Hands a batch to a stage, or puts it aside once it has been through them all.
-internal fn Queues.pass_on(edit self, number: Size, take batch: Batch, stage: Size) uses tasks {
-  if stage == 0 {
-    @access_count += batch.excerpt.access_count
-    @step_count += batch.excerpt.step_count()
-    if batch.is_last { @batch_count = number + 1 }
-  }
+internal fn Queues.add_decoded(edit self, number: Size, take batch: Batch) uses tasks {
+  @access_count += batch.excerpt.access_count
+  @step_count += batch.excerpt.step_count()
+  if batch.is_last { @batch_count = number + 1 }
+  @pass_on(number, batch, to: first_role)
+}
 
-  if stage < stage_count {
-    @waiting[stage][number] = batch
-    return work_for(stage).wake_all()
+// Hands a batch to a stage, or puts it aside once it has been through them all.
+internal fn Queues.pass_on(edit self, number: Size, take batch: Batch, to: Role?) uses tasks {
+  if to is some(role) {
+    @waiting[Int(role)][number] = batch
+    return work_for(role).wake_all()
   }
 
   @ended += 1
   @step_count -= batch.excerpt.step_count()
   @spare.push(batch)
-  for any in 0..=stage_count { work_for(any).wake_all() }
+  for role in Role.all { work_for(role).wake_all() }
+  work_for(none).wake_all()
 }
 
-internal fn Queues.report(edit self, stage: Size, counts: Counts) { @results.add(stage, counts) }
+internal fn Queues.report(edit self, role: Role, counts: Counts) { @results.add(role, counts) }
 
 internal fn Queues.replayed(self) -> Fingerprint { @fingerprint }
 
@@ -109,12 +113,11 @@ pub fn replay<S: Stamp>(
 // Every core can read its own part of a file.
 fn replay_file<S: Stamp>(file: TraceFile, setup: Setup) -> Results {
   with Board = Queues(file.batch_count()) {
-    cores.each(cores.count().clamp(stage_count, max_cores), core => {
+    cores.each(cores.count().clamp(Role.all.size, max_cores), core => {
       var scratch = trace_reader.Scratch {}
-      stage = if core < stage_count { core } else { none }
       work<S>(
         setup,
-        stage,
+        Role.all.get(core),
         true,
         (number, edit batch) => file.read(number, setup, edit scratch, edit batch),
       )
@@ -158,9 +161,9 @@ fn read_again(file: TraceFile, replayed: Fingerprint) {
 // A stream gets a core of its own, so that no stage is held up while it waits for input.
 fn replay_stream<S: Stamp>(path: Path?, format: Format, setup: Setup) -> Results {
   with Board = Queues(none) {
-    cores.each(1 + stage_count, core => {
+    cores.each(1 + Role.all.size, core => {
       if core > 0 {
-        return work<S>(setup, core - 1, false, (_, edit _batch) => {})
+        return work<S>(setup, Role.all[core - 1], false, (_, edit _batch) => {})
       }
 
       var input = io.reader_or_stdin(path), scratch = trace_reader.Scratch {}
@@ -184,19 +187,18 @@ fn replay_stream<S: Stamp>(path: Path?, format: Format, setup: Setup) -> Results
 
 fn work<S: Stamp>(
   setup: Setup,
-  own: Size?,
+  role: Role?,
   can_decode: Bool,
   decode: fn(Size, edit Batch) fails io.Error,
 ) {
-  var stage = own.map(number => Stage<S>.new(setup, number))
+  var stage = role.map(own => Stage<S>.new(setup, own))
   var next: Size = 0, lines_before: Size = 0
-  while work_for(own else stage_count).wait_for_item(() => Board.take_job(own, next, can_decode))
-      is :ok(job) {
+  while work_for(role).wait_for_item(() => Board.take_job(role, next, can_decode)) is :ok(job) {
     match take job {
       :decode(number, spare) => {
         var batch = spare
         decode(number, edit batch)
-        Board.pass_on(number, batch, 0)
+        Board.add_decoded(number, batch)
       }
       :replay(number, ready) => {
         var batch = ready
@@ -206,12 +208,12 @@ fn work<S: Stamp>(
         if batch.damage is some(damage) { fail BadTrace { damage, lines_before } }
         edit running = stage else panic("only a core with a stage replays")
         running.replay(edit batch)
-        Board.pass_on(number, batch, running.number + 1)
+        Board.pass_on(number, batch, to: running.role.next())
         next += 1
       }
       :stop => break
     }
   }
 
-  if stage is some(ended) and ended.counts() is some(counts) { Board.report(ended.number, counts) }
+  if stage is some(ended) and ended.counts() is some(counts) { Board.report(ended.role, counts) }
 }

@@ -177,13 +177,14 @@ test "a file that shrinks while it's read gets an error" {
 test "there's no report unless both machines have counted every batch" {
   var queues = Queues(1), batch = Batch {}
   batch.add(setup, [0, 0, 4096], [])
-  for stage in 0..stage_count { queues.pass_on(0, batch, stage) }
-  queues.report(1, Counts { accesses: 3 })
-  queues.report(3, Counts { accesses: 3 })
+  queues.add_decoded(0, batch)
+  for role in Role.all[1..] { queues.pass_on(0, batch, to: role) }
+  queues.report(:conventional_meter, Counts { accesses: 3 })
+  queues.report(:hashed_meter, Counts { accesses: 3 })
   expect not queues.is_all_counted()
 
-  queues.pass_on(0, batch, stage_count)
+  queues.pass_on(0, batch, to: none)
   expect queues.final_results().hashed.accesses == 3
-  queues.report(each(1, 3), Counts { accesses: each(2, 4) })
+  queues.report(each(:conventional_meter, :hashed_meter), Counts { accesses: each(2, 4) })
   expect not queues.is_all_counted()
 }
