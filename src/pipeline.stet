@@ -7,8 +7,8 @@ import io
 import tasks
 import ./damage { BadTrace }
 import ./experiment { Batch, Results, Role, Setup, Stage, first_role }
-import ./fingerprint { Fingerprint }
 import ./machine { Counts }
+import ./overwrites { Replayed }
 import ./stamps { Stamp }
 import ./trace_reader { TraceFile, usual_piece_bytes }
 import ./traces { Format }
@@ -38,7 +38,6 @@ port type Queues {
   access_count: Size = 0,           // in all that have been decoded
   waiting: List<Map<Size, Batch>>,  // for each stage
   spare: List<Batch> = [],
-  fingerprint: Fingerprint = Fingerprint {},  // of those that the first stage has taken
   results: Results = Results {},
 }
 
@@ -51,7 +50,6 @@ fn Queues.new(batch_count: Size?) -> Queues {
 // Returns none if the core has to wait. `next` is the number of the batch that its stage needs.
 internal fn Queues.take_job(edit self, role: Role?, next: Size, can_decode: Bool) -> Job? {
   if role is some(own) and @waiting[Int(own)].swap_remove(next) is some(batch) {
-    if own == first_role { @fingerprint.add(batch.fingerprint) }
     return :replay(next, batch)
   }
 
@@ -85,8 +83,6 @@ internal fn Queues.pass_on(edit self, number: Size, take batch: Batch, to: Role?
 
 internal fn Queues.report(edit self, role: Role, counts: Counts) { @results.add(role, counts) }
 
-internal fn Queues.replayed(self) -> Fingerprint { @fingerprint }
-
 // No proof follows the batches from core to core, so every run checks this.
 fn Queues.is_all_counted(self) -> Bool {
   @batch_count == @ended
@@ -112,50 +108,26 @@ pub fn replay<S: Stamp>(
 
 // Every core can read its own part of a file.
 fn replay_file<S: Stamp>(file: TraceFile, setup: Setup) -> Results {
-  with Board = Queues(file.batch_count()) {
-    cores.each(cores.count().clamp(Role.all.size, max_cores), core => {
+  core_count = min(cores.count(), max_cores)
+  with Board = Queues(file.batch_count()), Replayed = overwrites.Pieces() {
+    cores.each(max(core_count, Role.all.size), core => {
       var scratch = trace_reader.Scratch {}
       work<S>(
         setup,
         Role.all.get(core),
-        true,
-        (number, edit batch) => file.read(number, setup, edit scratch, edit batch),
+        can_decode: true,
+        decode: (number, edit batch) => file.read(number, setup, edit scratch, edit batch),
+        on_begin: batch => Replayed.add(batch.fingerprint),
       )
     }) catch BadTrace(problem) {
       // A mixture of two good traces can look damaged.
-      confirm(file, Board.replayed())
+      overwrites.confirm(file, core_count)
       fail problem
     }
 
-    confirm(file, Board.replayed())
+    overwrites.confirm(file, core_count)
     Board.final_results()
   }
-}
-
-// Fails unless the file still holds what was replayed. Its size and time can't show that, since a
-// write through a mapping may change neither.
-fn confirm(file: TraceFile, replayed: Fingerprint) {
-  before = file.stat()
-  read_again(file, replayed)
-
-  // A write during that reading may have been to a part that it had passed.
-  if file.stat() != before { read_again(file, replayed) }
-}
-
-fn read_again(file: TraceFile, replayed: Fingerprint) {
-  core_count = min(cores.count(), max_cores)
-  shares = cores.map(List.filled_by(core_count, core => core), core => {
-    var share = Fingerprint {}, bytes = List<u8>()
-    for piece in core..replayed.piece_count by core_count {
-      share.add(file.fingerprint_of(piece, edit bytes))
-    }
-
-    share
-  })
-
-  var found = Fingerprint {}
-  for share in shares { found.add(share) }
-  if found != replayed { fail file.error(:changed) }
 }
 
 // A stream gets a core of its own, so that no stage is held up while it waits for input.
@@ -163,21 +135,28 @@ fn replay_stream<S: Stamp>(path: Path?, format: Format, setup: Setup) -> Results
   with Board = Queues(none) {
     cores.each(1 + Role.all.size, core => {
       if core > 0 {
-        return work<S>(setup, Role.all[core - 1], false, (_, edit _batch) => {})
+        return work<S>(
+          setup,
+          Role.all[core - 1],
+          can_decode: false,
+          decode: (_, edit _batch) => {},
+          on_begin: _ => {},
+        )
       }
 
       var input = io.reader_or_stdin(path), scratch = trace_reader.Scratch {}
       work<S>(
         setup,
         none,
-        true,
-        (_, edit batch) => trace_reader.read_next(
+        can_decode: true,
+        decode: (_, edit batch) => trace_reader.read_next(
           edit input,
           format,
           setup,
           edit scratch,
           edit batch,
         ),
+        on_begin: _ => {},
       )
     })
 
@@ -185,11 +164,14 @@ fn replay_stream<S: Stamp>(path: Path?, format: Format, setup: Setup) -> Results
   }
 }
 
+// Does one core's jobs. `on_begin` gets each batch in order as it reaches the first stage, up to
+// and including the first that's damaged.
 fn work<S: Stamp>(
   setup: Setup,
   role: Role?,
   can_decode: Bool,
   decode: fn(Size, edit Batch) fails io.Error,
+  on_begin: fn(Batch),
 ) {
   var stage = role.map(own => Stage<S>.new(setup, own))
   var next: Size = 0, lines_before: Size = 0
@@ -202,6 +184,7 @@ fn work<S: Stamp>(
       }
       :replay(number, ready) => {
         var batch = ready
+        if role == first_role { on_begin(batch) }
 
         // Batches are decoded in any order, so only a stage can tell which damage comes first.
         lines_before += batch.lines

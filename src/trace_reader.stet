@@ -172,7 +172,7 @@ pub fn TraceFile.read(self, number: Size, setup: Setup, edit scratch: Scratch, e
   }
 }
 
-// Reads a piece just as `read` does, but doesn't decode it.
+// What `read` would now add to a batch's fingerprint for this piece. It isn't decoded.
 pub fn TraceFile.fingerprint_of(self, piece: Size, edit bytes: List<u8>) -> Fingerprint {
   require piece * @piece_bytes < @size
 
