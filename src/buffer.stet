@@ -3,10 +3,10 @@
 // It records only which entries are buffered. A buffered entry is updated whenever one of its pages
 // comes or goes, so its contents are always those in the page table.
 import ./layout { Page }
-import ./page_table { Shift }
 import ./paging { Paging }
 import ./recency { Recency }
 import ./sets { Sets }
+import ./shift { Shift }
 import ./wide_sets { WideSets }
 
 // The limit is far above any processor's, and keeps a mistyped size from filling the host's memory.
@@ -21,7 +21,8 @@ pub type Buffer {
 // Searching a set that's wider than this takes longer than hashing.
 const max_searched_ways = 64
 
-// A fully associative buffer is too large to search.
+// A buffer with only one set holds just the most recently used entries. A Recency tracks those with
+// no search, however few or many they are.
 type Entries = in_sets(Sets) | in_wide_sets(WideSets) | fully_associative(Recency<u32>)
 
 pub fn Buffer.new(

@@ -7,7 +7,7 @@
 import masks
 import ./change { Change, Timed }
 import ./layout { Page }
-import ./page_table { Shift }
+import ./shift { Shift }
 
 const burst_size = 64
 

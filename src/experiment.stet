@@ -2,14 +2,14 @@
 import cli
 import ./buffer { Buffer, EntryCount }
 import ./byte_size { ByteSize }
-import ./excerpt { Excerpt }
 import ./change { Timed }
 import ./change_line { ChangeLine }
 import ./damage { Damage }
+import ./excerpt { Excerpt }
 import ./fingerprint { Fingerprint }
 import ./hashed { Hashed }
 import ./layout { CandidateCount, Layout, MainFrames, OverflowFrames, max_frames }
-import ./machine { Counts, Meter }
+import ./meter { Counts, Meter }
 import ./page_table { PagesPerEntry }
 import ./paging { Paging }
 import ./stamps { Stamp }

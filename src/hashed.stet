@@ -9,7 +9,7 @@ import ./mapping { map_newcomer, unmap }
 import ./page_table { PageTable, PagesPerEntry }
 import ./paging { Paging, fault_is_recorded }
 import ./rules { Access, Event, Memory }
-import ./runs { Scratch, run_size }
+import ./runs { Runner, run_size }
 import ./span { Span }
 import ./stamps { Stamp }
 
@@ -20,7 +20,7 @@ pub type Hashed<S: Stamp> {
   pub readonly memory: Iceberg<S>,
   pub readonly pages: PageTable,
   now: Time,  // of the next use
-  scratch: Scratch,
+  runner: Runner,
   pub readonly history: ProofOnly<List<Access>> = proof_only([]),
   pub readonly events: ProofOnly<List<Event>> = proof_only([]),
 }
@@ -31,7 +31,7 @@ pub type Hashed<S: Stamp> {
   claim @memory.matches(@plain()) and @pages.is_table_of(@plain())
 
   claim @memory.layout.frame_count() <= min(max_frames, S.last - run_size - 1)
-  claim @scratch.fits(@memory.layout) and @memory.is_before(@now)
+  claim @runner.fits(@memory.layout) and @memory.is_before(@now)
 
 spec fn Hashed.plain(self) -> Memory { rules.empty(@memory.layout).after_trace(@history, @events) }
 
@@ -54,7 +54,7 @@ pub fn Hashed.new<S: Stamp>(layout: Layout, pages_per_entry: PagesPerEntry) -> H
     memory: Iceberg(layout),
     pages: PageTable(layout.choice_count(), pages_per_entry, layout.frame_count()),
     now: 1,
-    scratch: Scratch(layout),
+    runner: Runner(layout),
   }
 }
 
@@ -321,7 +321,7 @@ inline fn Hashed.replay_run(
     and paging.is_fault.size == old paging.is_fault.size
   claim paging.evictions_by_remaps == old paging.evictions_by_remaps
 
-  done = @scratch.replay(
+  done = @runner.replay(
     edit @memory,
     edit @pages,
     run,
@@ -331,8 +331,8 @@ inline fn Hashed.replay_run(
     proof_only(@plain()),
     earlier,
   )
-  proof rules.accesses_extend_trace(rules.empty(@memory.layout), @history, @events, @scratch.placed)
-  @history = proof_only(@history + @scratch.placed)
+  proof rules.accesses_extend_trace(rules.empty(@memory.layout), @history, @events, @runner.placed)
+  @history = proof_only(@history + @runner.placed)
   @now += done
   done
 }

@@ -1,7 +1,12 @@
+// Each memory, with its meter, is compared with a slow model.
 import random
+import ./buffer { Buffer }
 import ./change { Remap }
+import ./excerpt { Excerpt }
 import ./hashed { Hashed }
 import ./layout { Layout, Page }
+import ./meter { Counts, FirstEviction, Meter }
+import ./paging { Paging }
 import ./span { Span }
 import ./unrestricted { Unrestricted }
 

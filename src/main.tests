@@ -1,6 +1,6 @@
 // Helpers for the tests in end_to_end/, which run the real main on a simulated machine.
 import server/scenarios { CommandResult, run_command, write_file }
-import ./machine { Counts }
+import ./meter { Counts }
 
 // Pages 0, 1, 0, 2, 0, 1, 4 and 2, which machine.tests works through by hand.
 pub const short_trace = "0\n1000\nfff\n2000\n0\n1008\n4000\n2000\n"

@@ -5,14 +5,12 @@
 import ./layout { Layout, Page }
 import ./packing { Field, Width }
 import ./rules { Access, Memory }
+import ./shift { Shift }
 import ./span { Span }
 import ./sparse_array { SparseArray }
 
 pub type PagesPerEntry = Int
   where 1 <= it <= 4096 and u64(it).is_power_of_two(), "must be a power of two, from 1 to 4096"
-
-// The logarithm of a number of pages.
-pub type Shift = Int where 0 <= it < 64
 
 pub type PageTable {
   pub readonly width: Width,

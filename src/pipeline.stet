@@ -7,7 +7,7 @@ import io
 import tasks
 import ./damage { BadTrace }
 import ./experiment { Batch, Results, Role, Setup, Stage, first_role }
-import ./machine { Counts }
+import ./meter { Counts }
 import ./overwrites { Replayed }
 import ./stamps { Stamp }
 import ./trace_reader { TraceFile, usual_piece_bytes }

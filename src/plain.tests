@@ -1,7 +1,7 @@
 // A plain version of the whole simulation, which takes one access at a time and packs nothing. It
 // shares only the hash functions with the real one, and is quick enough for thousands of accesses.
 import ./layout { Layout, Page }
-import ./machine { Counts, FirstEviction }
+import ./meter { Counts, FirstEviction }
 
 pub data BufferShape { sets: Size, ways: Size }
 

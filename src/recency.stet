@@ -9,7 +9,7 @@
 // The boundaries move once for each *step* of up to 64 uses, which adds a word to the bitmap. They
 // keep the doubtful part so small that nearly every use is decided by comparing two numbers.
 import masks
-import ./page_table { Shift }
+import ./shift { Shift }
 import ./span { Span }
 import ./sparse_array { SparseArray }
 import ./stamps { Stamp }

@@ -4,7 +4,7 @@ import unicode
 import ./byte_size { ByteSize }
 import ./experiment { Results, Setup }
 import ./layout { Layout }
-import ./machine { Counts }
+import ./meter { Counts }
 import ./packing
 
 pub data Report {

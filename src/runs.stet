@@ -25,8 +25,8 @@ const unknown = u32.max_value()
 // `at` is the access's place in its run. `victim` means nothing unless it evicts.
 data Fault { at: u8 = 0, evicts: Bool = false, choice: u32 = 0, victim: Page = 0 }
 
-// What's been worked out about a run.
-pub type Scratch {
+// Replays runs, and holds what it has worked out about the latest.
+pub type Runner {
   codes: [u64; run_size] = [0; run_size],
   frames: [u32; run_size] = [0; run_size],
   faults: [Fault; run_size] = [Fault {}; run_size],
@@ -39,19 +39,19 @@ pub type Scratch {
   pub readonly placed: ProofOnly<List<Access>> = proof_only([]),
 }
 
-pub fn Scratch.new(layout: Layout) -> Scratch {
+pub fn Runner.new(layout: Layout) -> Runner {
   claim result.fits(layout)
 
-  Scratch { starts: List.filled(run_size * layout.start_count(), 0) }
+  Runner { starts: List.filled(run_size * layout.start_count(), 0) }
 }
 
-pub spec fn Scratch.fits(self, layout: Layout) -> Bool {
+pub spec fn Runner.fits(self, layout: Layout) -> Bool {
   @starts.size == run_size * layout.start_count()
 }
 
 // Replays as many of the accesses as it can, and returns their number. The first is at the time
 // `now`, and at `first` in its batch. `plain` is the memory that the `earlier` ones have left.
-pub inline fn Scratch.replay<S: Stamp>(
+pub inline fn Runner.replay<S: Stamp>(
   edit self,
   edit memory: Iceberg<S>,
   edit table: PageTable,
@@ -81,7 +81,7 @@ pub inline fn Scratch.replay<S: Stamp>(
   done
 }
 
-pub spec fn Scratch.can_start<S: Stamp>(
+pub spec fn Runner.can_start<S: Stamp>(
   self,
   memory: Iceberg<S>,
   plain: Memory,
@@ -97,7 +97,7 @@ pub spec fn Scratch.can_start<S: Stamp>(
 }
 
 // Finds the frames of as many accesses as it can. Returns their number, and that of their faults.
-simd fn Scratch.place_run<S: Stamp>(
+simd fn Runner.place_run<S: Stamp>(
   edit self,
   edit memory: Iceberg<S>,
   table: PageTable,
@@ -121,7 +121,7 @@ simd fn Scratch.place_run<S: Stamp>(
   }
 }
 
-inline fn Scratch.place_with<S: Stamp>(
+inline fn Runner.place_with<S: Stamp>(
   edit self,
   edit memory: Iceberg<S>,
   layout: Layout,
@@ -160,7 +160,7 @@ inline fn translate(
 }
 
 // Lists the accesses to pages that weren't in memory as the run began, and returns their number.
-inline fn Scratch.list_absent<S: Stamp>(
+inline fn Runner.list_absent<S: Stamp>(
   edit self,
   memory: Iceberg<S>,
   layout: Layout,
@@ -201,7 +201,7 @@ inline fn Scratch.list_absent<S: Stamp>(
 }
 
 // Gives those accesses their frames, and leaves only the true faults in the list.
-inline fn Scratch.choose_frames<S: Stamp>(
+inline fn Runner.choose_frames<S: Stamp>(
   edit self,
   edit memory: Iceberg<S>,
   layout: Layout,
@@ -334,7 +334,7 @@ inline fn has(digests: [u16; run_size], digest: u16) -> Bool {
 }
 
 // Puts the newcomers in their frames and in the page table. The run begins at `first` in its batch.
-simd fn Scratch.move_pages<S: Stamp>(
+simd fn Runner.move_pages<S: Stamp>(
   edit self,
   edit memory: Iceberg<S>,
   edit table: PageTable,

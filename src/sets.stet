@@ -1,6 +1,6 @@
 // Two or more sets of a buffer's entries. A full set replaces its least recently used entry.
 import ./layout { Page }
-import ./page_table { Shift }
+import ./shift { Shift }
 
 // Set after set, each with its most recently used entry first and its free ways last.
 pub type Sets { count: Size, ways: Size, entries: List<u64> }

@@ -4,7 +4,7 @@
 // its cell in a dense list. That list is divided into leaves, each of which belongs to the first
 // run of keys that's written to it. Keys whose leaf was taken by another run go in a hash table.
 import ./key_order { KeyOrder }
-import ./page_table { Shift }
+import ./shift { Shift }
 import ./span { Span }
 import ./spill { Spill, max_lookups }
 

@@ -1,10 +1,10 @@
 // Reads a trace of any length, a batch at a time.
 import io
 import system { FsError }
-import ./experiment { Batch, Setup }
 import ./change { Timed }
 import ./change_line { ChangeLine }
 import ./decoder
+import ./experiment { Batch, Setup }
 import ./fingerprint { Fingerprint }
 import ./traces { Format, accesses_in, block_bytes, ends_in_long_line, is_boundary }
 

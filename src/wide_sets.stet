@@ -1,7 +1,7 @@
 // Sets of a buffer's entries that have too many ways to search, so that each needs a hash table.
 import lru { Lru }
 import ./layout { Page }
-import ./page_table { Shift }
+import ./shift { Shift }
 
 pub type WideSets { sets: List<Lru<u64, ()>> }
 

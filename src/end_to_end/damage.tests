@@ -1,7 +1,7 @@
 // Traces that are damaged, and those that are only cut short.
 import server/scenarios { run_command }
-import ../machine { Counts }
 import ../main { expect_counts, failure, tiny, with_tool }
+import ../meter { Counts }
 
 test "a trace that's damaged or missing gets no report" with scenarios {
   with_tool(() => {

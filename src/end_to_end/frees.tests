@@ -1,6 +1,6 @@
 import server/scenarios { CommandResult, run_command }
-import ../machine { Counts }
 import ../main { expect_counts, with_tool }
+import ../meter { Counts }
 
 test "a report on a trace with frees" with scenarios {
   input = "0\n1000\n2000\n3000\nF 1000,4096\n4000\n0\n1000\nF 2000,8192\n"

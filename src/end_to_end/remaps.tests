@@ -1,7 +1,7 @@
 import server/scenarios { CommandResult, run_command, write_file }
 import ../layout { Layout }
-import ../machine { Counts, FirstEviction }
 import ../main { expect_counts, with_tool }
+import ../meter { Counts, FirstEviction }
 
 test "a report on a trace with a remap" with scenarios {
   stdout = """

@@ -63,7 +63,7 @@ spec fn are_translated(
 }
 
 // The stamps show which frames the plan fills, but its pages haven't moved into them yet.
-spec fn Scratch.has_placed<S: Stamp>(
+spec fn Runner.has_placed<S: Stamp>(
   self,
   memory: Iceberg<S>,
   before: Iceberg<S>,
