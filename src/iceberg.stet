@@ -44,8 +44,11 @@ pub simd fn Iceberg.admit(edit self, page: Page, now: Time) -> Admission {
   require now <= S.last
   claim @layout == old @layout
   claim result.choice < @layout.choice_count()
-  claim (old self).is_right_choice(page, result.choice)
   claim if (old self).is_before(now) { @is_before(now + 1) }
+
+  // It takes a free frame or else the least recently used. Overflow is used only when the main
+  // bucket is full, and goes to the emptiest candidate.
+  claim (old self).is_right_choice(page, result.choice)
 
   // The page is in the frame that its choice number names, and no other frame changes.
   claim every at in 0..@layout.frame_count() {
@@ -63,11 +66,6 @@ pub simd fn Iceberg.admit(edit self, page: Page, now: Time) -> Admission {
 
   // The page that's reported is the one that was overwritten.
   claim result.evicted == (old self).permitted(page, result.choice)
-
-  // Overflow is used only when the main bucket is full, and goes to the emptiest candidate.
-  claim if result.choice >= @layout.main_frames {
-    (old self).is_main_full(page) and (old self).is_in_emptiest(page, result.choice)
-  }
 
   // A page is evicted only when every permitted frame is occupied.
   claim if result.evicted is not none {
