@@ -15,9 +15,7 @@ fn replayed(trace: [u8], format: Format, piece_bytes: Size?) -> Results {
   replay<u32>("trace", format, setup, size)
 }
 
-fn expected(pages: [u64]) -> Results { expected_of_steps(plain.accesses(pages)) }
-
-fn expected_of_steps(steps: [Step]) -> Results {
+fn expected(steps: [Step]) -> Results {
   buffer = BufferShape { sets: 4, ways: 4 }
   Results {
     hashed: plain.hashed(setup.layout(), buffer, 8, steps),
@@ -25,56 +23,31 @@ fn expected_of_steps(steps: [Step]) -> Results {
   }
 }
 
-fn any_pages(count: Size, seed: u64) -> List<u64> {
-  var rng = random.new(seed)
-  List.filled_by(count, _ => u64(rng.below(1 + rng.below(200))))
-}
+// Only text can have frees and remaps.
+type Mix = accesses | with_frees | with_remaps
 
-fn encoded(format: Format, pages: [u64]) -> List<u8> {
-  var trace = List<u8>()
-  for at, page in pages {
+// Returns a trace of so many steps, and those steps. Text has a longer comment every 100 lines.
+fn any_trace(
+  format: Format,
+  count: Size,
+  seed: u64,
+  mix: Mix = :accesses,
+) -> (List<u8>, List<Step>) {
+  var rng = random.new(seed), trace = List<u8>(), steps = List<Step>()
+  for at in 0..count {
     if format is :text and at % 100 == 50 { trace.extend("\n#{"-".repeat(at)}\r\n") }
-    encoder.encode(format, page * 4096, edit trace)
-  }
-
-  trace
-}
-
-test "a file counts the same however it's cut into pieces" (count: u8, seed: u64) {
-  pages = any_pages(2 * Int(count), seed)
-  format = each(Format.all)
-  var trace = encoded(format, pages)
-  if format is :text and seed % 2 == 0 { _ = trace.pop() }
-  expect replayed(trace, format, each(8, 40, 1 << 20, none)) == expected(pages)
-}
-
-test "so does one with frees" (count: u8, seed: u64) {
-  var rng = random.new(~seed), trace = "", steps = List<Step>()
-  for page in any_pages(2 * Int(count), seed) {
-    if rng.below(5) == 0 {
+    page = u64(rng.below(1 + rng.below(200)))
+    address = page * 4096 + u64(rng.below(2) * rng.below(4096))
+    if mix is :with_frees and rng.below(5) == 0 {
       more = u64(rng.below(3))
-      trace.add("F {(page * 4096).hex(1)},{(more + 1) * 4096 + u64(rng.below(4096))}\n")
+      encoder.encode_free(page * 4096, (more + 1) * 4096 + u64(rng.below(4096)), edit trace)
       steps.push(:free(page, page + more))
-    } else {
-      trace.add("{(page * 4096).hex(1)}\n")
-      steps.push(:access(page))
-    }
-  }
-
-  expect replayed(trace, :text, each(8, 40, 1 << 20, none)) == expected_of_steps(steps)
-}
-
-// A trace in which every third line or so is a remap, and its steps.
-fn remapping_trace(count: Size, seed: u64) -> (Text, List<Step>) {
-  var rng = random.new(~seed), trace = "", steps = List<Step>()
-  for page in any_pages(count, seed) {
-    address = (page * 4096 + u64(rng.below(4096))).hex(1)
-    if rng.below(3) == 0 {
+    } else if mix is :with_remaps and rng.below(3) == 0 {
       new_address = u64(rng.below(200 * 4096))
-      trace.add("N {address} {new_address.hex(1)}\n")
+      trace.extend("N {address.hex(1)} {new_address.hex(1)}\n")
       steps.push(:remap(page, new_address / 4096))
     } else {
-      trace.add("{address}\n")
+      encoder.encode(format, address, edit trace)
       steps.push(:access(page))
     }
   }
@@ -82,9 +55,23 @@ fn remapping_trace(count: Size, seed: u64) -> (Text, List<Step>) {
   (trace, steps)
 }
 
-test "so does one with remaps" (count: u8, seed: u64) {
-  (trace, steps) = remapping_trace(2 * Int(count), seed)
-  expect replayed(trace, :text, each(8, 40, 1 << 20, none)) == expected_of_steps(steps)
+fn compare_in_pieces(format: Format, count: u8, seed: u64, mix: Mix) {
+  (trace, steps) = any_trace(format, 2 * Int(count), seed, mix)
+  lacks_newline = format is :text and seed % 2 == 0
+  bytes = if lacks_newline { trace.trim_end() } else { trace[..] }
+  expect replayed(bytes, format, each(8, 40, 1 << 20, none)) == expected(steps)
+}
+
+test "a file counts the same however it's cut into pieces" (count: u8, seed: u64) {
+  compare_in_pieces(each(Format.all), count, seed, :accesses)
+}
+
+test "a file with frees counts the same however it's cut into pieces" (count: u8, seed: u64) {
+  compare_in_pieces(:text, count, seed, :with_frees)
+}
+
+test "a file with remaps counts the same however it's cut into pieces" (count: u8, seed: u64) {
+  compare_in_pieces(:text, count, seed, :with_remaps)
 }
 
 test "a good trace gets a report wherever it's cut, from a file or a stream" {
@@ -95,44 +82,37 @@ test "a good trace gets a report wherever it's cut, from a file or a stream" {
   }
 }
 
-test "a damaged remap is reported by its line" {
-  trace = "{"1000\nN 1000 2000\n".repeat(50)}N 2000\n"
-  problem = replayed(trace, :text, each(8, 1 << 20, none)) catch BadTrace(found) {
-    expect "{found}" == "line 101: expected N OLD NEW, with two hexadecimal addresses"
-    return
+test "cores that run in any order give the same counts, or else a disk's error" {
+  (trace, steps) = any_trace(:text, 300, 1)
+  simulate(() => {
+    results = replayed(trace, :text, 16) catch io.Error(_) { return }
+    expect results == expected(steps)
+  })
+}
+
+// The message for a damaged text trace, from small pieces, from large ones or from a stream.
+fn damage_in(trace: Str) -> Text {
+  results = replayed(trace, :text, each(8, 1 << 20, none)) catch BadTrace(found) {
+    return "{found}"
   }
 
-  panic("it gave {problem}")
+  panic("it gave {results}")
+}
+
+test "a damaged remap is reported by its line" {
+  expect damage_in("{"1000\nN 1000 2000\n".repeat(50)}N 2000\n")
+    == "line 101: expected N OLD NEW, with two hexadecimal addresses"
 }
 
 test "a range that's too long is reported by its line" {
-  trace = "{"1000\nF 1000\n".repeat(50)}F 2,18446744073709551615\n"
-  problem = replayed(trace, :text, each(8, 1 << 20, none)) catch BadTrace(found) {
-    expect "{found}" == "line 101: the size is 2^64 or more, or runs past the last address"
-    return
-  }
-
-  panic("it gave {problem}")
-}
-
-test "cores that run in any order give the same counts, or else a disk's error" {
-  pages = any_pages(300, 1)
-  trace = encoded(:text, pages)
-  simulate(() => {
-    results = replayed(trace, :text, 16) catch io.Error(_) { return }
-    expect results == expected(pages)
-  })
+  expect damage_in("{"1000\nF 1000\n".repeat(50)}F 2,18446744073709551615\n")
+    == "line 101: the size is 2^64 or more, or runs past the last address"
 }
 
 test "the first damage is the one that's reported" {
   good = each(0, 1, 7, 100)
-  trace = "{"1000\n".repeat(good)}oops\n{"1\nworse\n".repeat(50)}"
-  problem = replayed(trace, :text, each(8, 1 << 20, none)) catch BadTrace(found) {
-    expect "{found}".starts_with("line {good + 1}: expected")
-    return
-  }
-
-  panic("it gave {problem}")
+  expect damage_in("{"1000\n".repeat(good)}oops\n{"1\nworse\n".repeat(50)}")
+    .starts_with("line {good + 1}: expected")
 }
 
 test "a file's line has to be shorter than 1 MiB" {
@@ -151,14 +131,15 @@ test "a binary file has to end with a whole address" {
 }
 
 test "a file is read up to the size that it had when it was opened" {
-  (format, pages) = (each(Format.all), any_pages(each(0, 1, 2, 3, 40), 1))
-  Fs.files["trace"] = encoded(format, pages)
+  format = each(Format.all)
+  (trace, steps) = any_trace(format, each(0, 1, 2, 3, 40), 1)
+  Fs.files["trace"] = trace
   file = TraceFile(io.open("trace"), format, each(16, usual_piece_bytes))
-  io.open_to_write("trace").add(encoded(format, any_pages(each(1, 40), 1)))
-  expect replay_file<u32>(file, setup) == expected(pages)
+  io.open_to_write("trace").add(any_trace(format, each(1, 40), 1).0)
+  expect replay_file<u32>(file, setup) == expected(steps)
 }
 
-test "so one that was empty has no accesses" {
+test "a file that was empty when it was opened has no accesses" {
   Fs.files["trace"] = []
   file = TraceFile(io.open("trace"), :text, 16)
   io.open_to_write("trace").add("1\n2\n")
@@ -167,7 +148,7 @@ test "so one that was empty has no accesses" {
 
 test "a file that shrinks while it's read gets an error" {
   format = each(Format.all)
-  trace = encoded(format, any_pages(40, 1))
+  (trace, _) = any_trace(format, 40, 1)
   Fs.files["trace"] = trace
   file = TraceFile(io.open("trace"), format, 16)
   io.open_to_write("trace").resize(each(0, 16, trace.size - 8, trace.size - 1))
