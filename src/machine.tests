@@ -1,7 +1,7 @@
 // Each memory, with its meter, is compared with a slow model.
-import random
+import random { Rng }
 import ./buffer { Buffer }
-import ./change { Remap }
+import ./change { Change, Remap }
 import ./excerpt { Excerpt }
 import ./hashed { Hashed }
 import ./layout { Layout, Page }
@@ -10,46 +10,76 @@ import ./paging { Paging }
 import ./span { Span }
 import ./unrestricted { Unrestricted }
 
-// A memory with its meter.
-type Machine<M> { memory: M, meter: Meter }
+type Memory = hashed(Hashed<u32>) | conventional(Unrestricted<u32>, frame_count: Size)
+type Machine { memory: Memory, meter: Meter }
 
 fn meter_for(shape: BufferShape, pages_per_entry: Size, has_overflow: Bool = false) -> Meter {
   Meter(Buffer(shape.sets * shape.ways, shape.ways, pages_per_entry, 64), has_overflow)
 }
 
-fn hashed_machine(
-  layout: Layout,
-  shape: BufferShape,
-  pages_per_entry: Size,
-) -> Machine<Hashed<u32>> {
+fn hashed_machine(layout: Layout, shape: BufferShape, pages_per_entry: Size) -> Machine {
   Machine {
-    memory: Hashed(layout, pages_per_entry),
+    memory: :hashed(Hashed(layout, pages_per_entry)),
     meter: meter_for(shape, pages_per_entry, layout.overflow_frames > 0),
   }
 }
 
-fn lone(page: Page) -> Excerpt {
-  var excerpt = Excerpt()
-  excerpt.add([page], 0, 1)
-  excerpt
+fn conventional_machine(frame_count: Size, shape: BufferShape) -> Machine {
+  Machine {
+    memory: :conventional(Unrestricted(frame_count), frame_count),
+    meter: meter_for(shape, 1),
+  }
 }
+
+// Replays an access, or else a change, as a batch of its own.
+fn Machine.replay(edit self, pages: [Page], change: Change? = none) {
+  var excerpt = Excerpt(), paging = Paging {}
+  excerpt.add(pages, 0, 1)
+  if change is some(only) { excerpt.add_change(only) }
+  match edit @memory {
+    :hashed(memory) => memory.replay(excerpt.pages, excerpt.changes, edit paging)
+    :conventional(memory, _) => memory.replay(excerpt.pages, excerpt.changes, edit paging)
+  }
+
+  @meter.replay(excerpt, paging)
+}
+
+fn Machine.choice_of(self, page: Page) -> Size? {
+  :hashed(memory) = @memory else panic("only the hashed machine has choice numbers")
+  memory.pages.get(page)
+}
+
+// Lists the frames of the page's main bucket, and then of each candidate.
+fn Machine.buckets_of(self, page: Page) -> List<List<Int>> {
+  layout = match @memory {
+    :hashed(hashed) => hashed.memory.layout
+    :conventional(_, frame_count) => return [frames_from(0, frame_count)]
+  }
+
+  var buckets: List<List<Int>> = [frames_from(layout.main_start(page), layout.main_frames)]
+  for candidate in 0..layout.candidates {
+    buckets.push(frames_from(layout.candidate_start(page, candidate), layout.overflow_frames))
+  }
+
+  buckets
+}
+
+fn frames_from(start: Size, count: Size) -> List<Int> { List.filled_by(count, i => start + i) }
 
 type Outcome = hit | miss | fault
 data Event { outcome: Outcome, choice: Size, evicted: Page? = none }
 
-// Replays one access, and works out what happened from the counts and the page table. These tests
-// only use the pages from -3 to 70.
-fn access(edit machine: Machine<Hashed<u32>>, page: Page) -> Event {
+// Replays one access on the hashed machine, and works out what happened from the counts and the
+// page table. These tests only use the pages from -3 to 70.
+fn access(edit machine: Machine, page: Page) -> Event {
   before = machine.meter.counts
   known = List.filled_by(74, i => u64(i) -% 3)
-  resident = known.filter(other => machine.memory.pages.get(other) is not none)
-  var paging = Paging {}
-  machine.memory.replay([page], [], edit paging)
-  machine.meter.replay(lone(page), paging)
+  resident = known.filter(other => machine.choice_of(other) is not none)
+  machine.replay([page])
   Event {
     outcome: outcome_between(before, machine.meter.counts),
-    choice: machine.memory.pages.get(page) else panic("the page has just been used"),
-    evicted: resident.first_where(other => machine.memory.pages.get(other) is none),
+    choice: machine.choice_of(page) else panic("the page has just been used"),
+    evicted: resident.first_where(other => machine.choice_of(other) is none),
   }
 }
 
@@ -191,47 +221,30 @@ fn crowded_trace(frame_count: Size, seed: u64) -> List<Page> {
 }
 
 // Now and then, frees a few pages on both a machine and its model.
-fn maybe_free(
-  edit rng: random.Rng,
-  edit meter: Meter,
-  edit model: Model,
-  replay: fn(Excerpt, edit Paging),
-) {
+fn maybe_free(edit rng: Rng, edit machine: Machine, edit model: Model) {
   if rng.below(8) != 0 { return }
   first = u64(rng.below(2 * model.frames.size)) -% 3
   span = Span { first, last: max(first, first +% u64(rng.below(4))) }
-  var excerpt = Excerpt(), paging = Paging {}
-  excerpt.add_change(:free(span))
-  before = meter.counts
-  replay(excerpt, edit paging)
-  meter.replay(excerpt, paging)
-  expect meter.counts == Counts { ..before, freed: before.freed + model.free(span) }
+  before = machine.meter.counts
+  machine.replay([], :free(span))
+  expect machine.meter.counts == Counts { ..before, freed: before.freed + model.free(span) }
 }
 
 // Now and then, gives a page a new address on both a machine and its model.
-fn maybe_remap(
-  edit rng: random.Rng,
-  edit meter: Meter,
-  edit model: Model,
-  buckets: fn(Page) -> List<List<Int>>,
-  replay: fn(Excerpt, edit Paging),
-) {
+fn maybe_remap(edit rng: Rng, edit machine: Machine, edit model: Model) {
   page_count = 2 * model.frames.size
   (from, to) = (u64(rng.below(page_count)) -% 3, u64(rng.below(page_count)) -% 3)
   if from == to or rng.below(3) != 0 { return }
-  var excerpt = Excerpt(), paging = Paging {}
-  excerpt.add_change(:remap(Remap { from, to }))
-  before = meter.counts
-  replay(excerpt, edit paging)
-  meter.replay(excerpt, paging)
+  before = machine.meter.counts
+  machine.replay([], :remap(Remap { from, to }))
 
   first = FirstEviction {
     access: model.accesses,
     resident: model.frames.count(frame => frame is not none),
   }
 
-  (freed, evicted) = model.remap(from, to, buckets(to))
-  expect meter.counts == Counts {
+  (freed, evicted) = model.remap(from, to, machine.buckets_of(to))
+  expect machine.meter.counts == Counts {
     ..before,
     freed: before.freed + freed,
     evictions: before.evictions + evicted,
@@ -240,19 +253,42 @@ fn maybe_remap(
     } else {
       before.first_eviction
     },
-    peak_overflow: meter.counts.peak_overflow,  // which only the plain version counts
+    peak_overflow: machine.meter.counts.peak_overflow,  // which only the plain version counts
   }
 }
 
-fn frames_from(start: Size, count: Size) -> List<Int> { List.filled_by(count, i => start + i) }
-
-fn buckets_of(layout: Layout, page: Page) -> List<List<Int>> {
-  var buckets: List<List<Int>> = [frames_from(layout.main_start(page), layout.main_frames)]
-  for candidate in 0..layout.candidates {
-    buckets.push(frames_from(layout.candidate_start(page, candidate), layout.overflow_frames))
+// Takes a machine and its model through a trace, with and without frees and remaps.
+fn compare_with_model(
+  edit machine: Machine,
+  edit model: Model,
+  seed: u64,
+  compare_access: fn(edit Machine, edit Model, Page),
+) {
+  var rng = random.new(~seed)
+  (has_frees, has_remaps) = (each(false, true), each(false, true))
+  for page in crowded_trace(model.frames.size, seed) {
+    if has_frees { maybe_free(edit rng, edit machine, edit model) }
+    if has_remaps { maybe_remap(edit rng, edit machine, edit model) }
+    compare_access(edit machine, edit model, page)
   }
+}
 
-  buckets
+fn compare_hashed_access(edit machine: Machine, edit model: Model, page: Page) {
+  event = access(edit machine, page)
+  expect event == model.access(page, machine.buckets_of(page))
+  resident = model.frames.count(frame => frame is not none)
+  expect machine.meter.counts.resident() == resident
+  if event.evicted is not none and machine.meter.counts.evictions == 1 {
+    expect machine.meter.counts.first_eviction == FirstEviction { access: model.accesses, resident }
+  }
+}
+
+fn compare_conventional_access(edit machine: Machine, edit model: Model, page: Page) {
+  before = machine.meter.counts
+  machine.replay([page])
+  event = model.access(page, machine.buckets_of(page))
+  expect outcome_between(before, machine.meter.counts) == event.outcome
+  expect machine.meter.counts.evictions - before.evictions == Int(event.evicted is not none)
 }
 
 test "the hashed machine agrees with the model at every access" (
@@ -266,34 +302,7 @@ test "the hashed machine agrees with the model at every access" (
   pages_per_entry = [1, 2, 4, 32][packing - 1]
   var machine = hashed_machine(layout, shape, pages_per_entry)
   var model = Model(layout.frame_count(), shape, pages_per_entry)
-  var rng = random.new(~seed)
-  (has_frees, has_remaps) = (each(false, true), each(false, true))
-  for page in crowded_trace(layout.frame_count(), seed) {
-    if has_frees {
-      maybe_free(edit rng, edit machine.meter, edit model, (excerpt, edit paging) => {
-        machine.memory.replay([], excerpt.changes, edit paging)
-      })
-    }
-
-    if has_remaps {
-      maybe_remap(
-        edit rng,
-        edit machine.meter,
-        edit model,
-        to => buckets_of(layout, to),
-        (excerpt, edit paging) => machine.memory.replay([], excerpt.changes, edit paging),
-      )
-    }
-
-    event = access(edit machine, page)
-    expect event == model.access(page, buckets_of(layout, page))
-    resident = model.frames.count(frame => frame is not none)
-    expect machine.meter.counts.resident() == resident
-    if event.evicted is not none and machine.meter.counts.evictions == 1 {
-      expect machine.meter.counts.first_eviction
-        == FirstEviction { access: model.accesses, resident }
-    }
-  }
+  compare_with_model(edit machine, edit model, seed, compare_hashed_access)
 }
 
 test "the conventional machine agrees with the model at every access" (
@@ -302,33 +311,6 @@ test "the conventional machine agrees with the model at every access" (
   seed: u64,
 ) {
   frame_count = sizes.0 * sizes.1
-  var machine = Machine { memory: Unrestricted<u32>.new(frame_count), meter: meter_for(shape, 1) }
-  var model = Model(frame_count, shape, 1)
-  var rng = random.new(~seed)
-  (has_frees, has_remaps) = (each(false, true), each(false, true))
-  for page in crowded_trace(frame_count, seed) {
-    if has_frees {
-      maybe_free(edit rng, edit machine.meter, edit model, (excerpt, edit paging) => {
-        machine.memory.replay([], excerpt.changes, edit paging)
-      })
-    }
-
-    if has_remaps {
-      maybe_remap(
-        edit rng,
-        edit machine.meter,
-        edit model,
-        _ => [frames_from(0, frame_count)],
-        (excerpt, edit paging) => machine.memory.replay([], excerpt.changes, edit paging),
-      )
-    }
-
-    before = machine.meter.counts
-    var paging = Paging {}
-    machine.memory.replay([page], [], edit paging)
-    machine.meter.replay(lone(page), paging)
-    event = model.access(page, [frames_from(0, frame_count)])
-    expect outcome_between(before, machine.meter.counts) == event.outcome
-    expect machine.meter.counts.evictions - before.evictions == Int(event.evicted is not none)
-  }
+  var machine = conventional_machine(frame_count, shape), model = Model(frame_count, shape, 1)
+  compare_with_model(edit machine, edit model, seed, compare_conventional_access)
 }
