@@ -113,7 +113,7 @@ test "a free that's misspelled is refused" {
   expect quick_decoding("1\n{line}\n") == :damaged(:in_line(1, :bad_line))
 }
 
-test "so is one whose size or range is too large" {
+test "a free whose size or range is too large is refused" {
   line = each("F 0,18446744073709551616", "F 2,18446744073709551615", "F ffffffffffffffff,2")
   expect quick_decoding("1\n{line}\n") == :damaged(:in_line(1, :long_range))
   expect decoded(:text, line.replace("F", "L")).size == 1
@@ -148,7 +148,7 @@ test "a remap with anything but two addresses is refused" {
   expect quick_decoding("1\nN {operands}\n") == :damaged(:in_line(1, :bad_remap))
 }
 
-test "so is one that doesn't begin with a capital N and a blank" {
+test "a remap that doesn't begin with a capital N and a blank is refused" {
   line = each("N", "N ", "N1 2", "n 1 2", "L N 1 2", "F N 1 2")
   expect quick_decoding("1\n{line}\n") == :damaged(:in_line(1, :bad_line))
 }
@@ -198,7 +198,7 @@ test "a real log is decoded as it is line by line" {
   expect decoded(:text, lackey_sample).size == 542
 }
 
-test "wherever it's cut, it has each access whose address has begun" {
+test "wherever a real log is cut, it has each access whose address has begun" {
   var accesses = 0, start = 0
   for size in 1..=lackey_sample.size {
     if size == start + 4 and lackey_sample[start] is 'I' | ' ' { accesses += 1 }
@@ -238,7 +238,7 @@ test "no change of one byte gets past the fast decoder" {
   }
 }
 
-test "nor do bytes that are added or lost" (seed: u64) {
+test "no bytes that are added or lost get past the fast decoder" (seed: u64) {
   var rng = random.new(seed)
   text = lackey_lines(rng.between(1, if rng.below(4) == 0 { 700 } else { 20 }), edit rng)
   for _ in 0..20 {

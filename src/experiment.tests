@@ -187,11 +187,12 @@ fn compare_with_plain<S: Stamp>(setup: Setup, steps: [Step], batch_size: Size) {
   expect experiment.results.conventional == plain.conventional(layout.frame_count(), buffer, steps)
 }
 
-test "both machines count as the plain version does, however the trace is cut" (seed: u64) {
+// Compares them on a random machine. `steps_for` may add frees and remaps to its random accesses.
+fn compare_at_random(seed: u64, steps_for: fn(edit Rng, [Page]) -> List<Step>) {
   var rng = random.new(seed)
   setup = any_setup(edit rng)
   pages = any_trace(edit rng, setup.layout().frame_count())
-  steps = each(plain.accesses(pages), with_frees(edit rng, pages, pick(edit rng, [2, 10, 300])))
+  steps = steps_for(edit rng, pages)
   batch_size = pick(edit rng, [1, 37, 700, 10_000])
   if rng.below(4) == 0 {
     compare_with_plain<u64>(setup, steps, batch_size)
@@ -200,7 +201,20 @@ test "both machines count as the plain version does, however the trace is cut" (
   }
 }
 
-test "so do they with the default buckets, in a trace that outlasts their clocks" {
+test "both machines count as the plain version does, however the trace is cut" (seed: u64) {
+  compare_at_random(seed, (edit rng, pages) => {
+    each(plain.accesses(pages), with_frees(edit rng, pages, pick(edit rng, [2, 10, 300])))
+  })
+}
+
+test "both machines count as the plain version does, with remaps and frees" (seed: u64) {
+  compare_at_random(seed, (edit rng, pages) => {
+    others = with_frees(edit rng, pages, pick(edit rng, [3, 300]))
+    with_remaps(edit rng, others, pick(edit rng, [2, 10, 300]))
+  })
+}
+
+test "both machines count rightly with the default buckets, once their clocks run out" {
   var rng = random.new(1)
   setup = Setup { memory: ByteSize { bytes: 1024 }, page_size: ByteSize { bytes: 1 }, entries: 64 }
   pages = List.filled_by(140_000, _ => u64(rng.below(1060)))
@@ -211,21 +225,7 @@ test "so do they with the default buckets, in a trace that outlasts their clocks
   )
 }
 
-test "so do they with remaps among the accesses and frees" (seed: u64) {
-  var rng = random.new(seed)
-  setup = any_setup(edit rng)
-  pages = any_trace(edit rng, setup.layout().frame_count())
-  others = with_frees(edit rng, pages, pick(edit rng, [3, 300]))
-  steps = with_remaps(edit rng, others, pick(edit rng, [2, 10, 300]))
-  batch_size = pick(edit rng, [1, 37, 700, 10_000])
-  if rng.below(4) == 0 {
-    compare_with_plain<u64>(setup, steps, batch_size)
-  } else {
-    compare_with_plain<u32>(setup, steps, batch_size)
-  }
-}
-
-test "so do they when remaps alone outlast their clocks" {
+test "both machines count rightly when remaps alone run out their clocks" {
   var rng = random.new(1)
   setup = Setup { memory: ByteSize { bytes: 256 }, page_size: ByteSize { bytes: 1 }, entries: 64 }
   var live = List.filled_by(220, page => u64(page))

@@ -14,7 +14,7 @@ pub fn Fingerprint.add(edit self, other: Fingerprint) {
   @sum +%= other.sum
 }
 
-test "it depends on where each piece is, but not on when it's read" {
+test "a fingerprint depends on where each piece is, but not on when it's read" {
   (first, second) = (Fingerprint.of_piece(0, "1\n"), Fingerprint.of_piece(2, "2\n"))
   var forward = copy first, backward = copy second, swapped = Fingerprint.of_piece(0, "2\n")
   forward.add(second)

@@ -6,7 +6,7 @@ test "an entry's choice numbers share a word" {
   expect pages.entry_of(8) == 2 and pages.entry_of(11) == 2 and pages.entry_of(12) == 3
 }
 
-test "it agrees with a plain map" (changes: List<(u8, u32?)>) {
+test "a page table agrees with a plain map" (changes: List<(u8, u32?)>) {
   choice_count = each(1, 104, 300, 1 << 32)
   pages_per_entry = each(1, 8, 64)
   first = each(u64(0), u64.max_value() - 255)

@@ -15,7 +15,7 @@ test "removing a key makes room, but brings no other back" {
 }
 
 // Short runs use up 16-bit stamps quickly, and the long stride puts most keys in the hash table.
-test "it agrees with a plain list, as its clock runs out again and again" (seed: u64) {
+test "the recent keys agree with a plain list, as the clock keeps running out" (seed: u64) {
   var rng = random.new(seed)
   capacity = [1, 2, 63, 64, 65, 300][rng.below(6)]
   key_count = capacity + [0, 1, 20, 500, 20_000][rng.below(5)]

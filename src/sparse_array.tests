@@ -8,7 +8,7 @@ test "the first run of keys to use a leaf keeps it, and a rival is hashed" {
   expect array.get(5) == 1 and array.get(rival) == 2 and array.get(rival + 1) == 0
 }
 
-test "it agrees with a plain map" (seed: u64) {
+test "a sparse array agrees with a plain map" (seed: u64) {
   var rng = random.new(seed), array = SparseArray<u32>.new(0), plain = Map<u64, u32>()
   for _ in 0..500 {
     // These lie on both sides of the ends of leaves, of the list and of the keys.

@@ -1,6 +1,6 @@
 import ./paging { Eviction, Level }
 
-test "it fills every frame, and then evicts the least recently used page" {
+test "conventional memory fills every frame, and then evicts the least recently used page" {
   var memory = Unrestricted<u32>.new(3), paging = Paging {}
   memory.replay([0, 1, 2, 0], [], edit paging)
   expect paging

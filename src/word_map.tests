@@ -9,7 +9,7 @@ test "the lowest and highest keys are ordinary" {
 }
 
 // A third of the writes are zeros, so slots are often removed from the middle of a run.
-test "it agrees with a plain array, and stores no zeros" (seed: u64, last_key: u8) {
+test "a word map agrees with a plain array, and stores no zeros" (seed: u64, last_key: u8) {
   var rng = random.new(seed)
   var words = WordMap<u64>.new()
   var plain = List.filled(Int(last_key) + 1, u64(0))
