@@ -1,12 +1,14 @@
 # tinyframes
 
-Simulates iceberg hashing of pages to frames, and measures what the restriction costs.
+tinyframes is a command for systems researchers. It measures what it costs to restrict each page of memory to a few hashed frames, and what that gains in the processor's translation buffer.
 
-Each page may live in one main bucket of frames or, once that's full, in the emptiest of a few overflow buckets. With 56 main frames and 6 candidates of 8, that's 104 places, so a mapping is a 7-bit choice number and eight fit in one entry of the translation buffer. Every trace is also replayed on a conventional machine with as many frames and entries, where any page may use any frame and an entry maps one page.
+The scheme is called *iceberg hashing*. Each page may live in one main bucket of frames or, once that's full, in the emptiest of a few overflow buckets. With 56 main frames and 6 candidate buckets of 8, a page has 104 places. So its mapping is a 7-bit *choice number*, and eight of those fit in one entry of the buffer. The price is that a page may be evicted while other frames are still free.
+
+You give tinyframes a *trace*, which lists the addresses that a program used. It replays the trace on this *hashed* machine, and on a *conventional* one with as many frames and entries, where any page may use any frame and an entry maps one page. It then reports on both.
 
 ## Running it
 
-Build it with `stet release -o out/tinyframes`. Then:
+Build the command with `stet release -o out/tinyframes`, which takes several minutes the first time, since it also runs the proofs and tests. This example makes up a trace of ten million accesses, and replays it in 1 GiB of memory:
 
 ```text
 $ out/tinyframes generate --pattern zipf --pages 500000 --accesses 10000000 | out/tinyframes replay
@@ -33,9 +35,39 @@ Full at the end            100.000%      100.000%
 Overflow at its peak       100.000%             -
 ```
 
-Here packing saves 31% of the misses, because `zipf` puts its popular pages side by side. The restriction costs 0.15% more faults, and forces an eviction while 2.4% of memory is still free.
+Here packing eight pages into an entry saves 31% of the misses, though that depends on how `zipf` lays out its pages (see [Known limits](#known-limits)). The restriction costs 0.15% more faults, and forces an eviction while 2.4% of memory is still free.
 
-A memory that only fills flatters the scheme. *Churn* accesses a new page each time, and keeps `--pages` of them live by freeing one at random:
+To replay a real program, record its trace with Valgrind's Lackey, and name the file:
+
+```sh
+valgrind --tool=lackey --trace-mem=yes --log-file=ls.log ls
+out/tinyframes replay ls.log --entries 64 --ways 4
+```
+
+`replay --help` lists the settings for memory, buckets, packing and the buffer, and `generate --help` lists those for synthetic traces.
+
+## What's proved and what's only tested
+
+The rules for placing pages in the hashed memory are proved, for every mix of accesses, frees and remaps. A page's address and choice number identify its exact frame. Overflow is used only when the main bucket is full, and goes to an emptiest candidate. A page is evicted only when every permitted frame for the newcomer is occupied. It's also proved that reading a trace finds the right number of accesses, if it's accepted and doesn't change meanwhile, and that no bytes can crash the decoder.
+
+The translation buffer is only tested, and so the misses are too. So are the conventional machine, the figures for the first eviction and the peaks, the addresses that are read from a trace, and the report itself. [The checks in detail](#the-checks-in-detail) has the full lists.
+
+## More experiments
+
+### Sweeping a setting
+
+With `--json`, each report is one line, which suits a loop:
+
+```sh
+for n in 1 2 4 6; do
+  out/tinyframes generate --pattern scan --pages 300000 --accesses 300000 |
+    out/tinyframes replay --candidates $n --json
+done
+```
+
+### Memory that churns
+
+A memory that only fills flatters the scheme. The pattern `churn` accesses a new page each time, and keeps `--pages` of them live by freeing one at random:
 
 ```text
 $ out/tinyframes generate --pattern churn --pages 241000 --accesses 5000000 | out/tinyframes replay
@@ -64,29 +96,27 @@ Overflow at its peak        93.447%             -
 
 Now it evicts at 92% full, because a page stays in overflow when its main bucket gains room. Churn holds memory at the level that `--pages` sets, so sweep that to find where evictions begin. At this length, 238,000 pages (90.8%) had 102 evictions, and 236,000 (90.0%) had none.
 
-"Full at the peak" is the most frames that were ever occupied at once, and "Overflow at its peak" is the same for just the overflow frames. JSON gives them as numbers of frames, in `peak_resident` and `peak_overflow`.
+## Reading the report
 
-To replay a real program, or to sweep a setting:
-
-```sh
-valgrind --tool=lackey --trace-mem=yes --log-file=ls.log ls
-out/tinyframes replay ls.log --entries 64 --ways 4
-
-for n in 1 2 4 6; do
-  out/tinyframes generate --pattern scan --pages 300000 --accesses 300000 |
-    out/tinyframes replay --candidates $n --json
-done
-```
-
-`replay --help` lists the settings for memory, buckets, packing and the buffer, and `generate --help` those for synthetic traces.
+- A *fault* is an access to a page that isn't in memory. A *miss* is an access that the buffer can't translate.
+- An *eviction* takes a page out of memory to make room for another. "Pages freed" counts those that the trace itself took out.
+- "Full at the peak" is the most frames that were ever occupied at once, and "Overflow at its peak" is the same for just the overflow frames. JSON gives them as numbers of frames, in `peak_resident` and `peak_overflow`.
 
 ## Traces
 
-A text trace has a hexadecimal address on each line, with or without `0x`. A kind (`I`, `L`, `S`, `M`, `R` or `W`) may come before it, and `,SIZE` after it. Blank lines, and those that begin with `#`, `==` or `--`, are skipped. With `--format binary`, each address is 8 little-endian bytes, and any 8 bytes are an address.
+### Accesses
 
-A text trace may also have frees, as `F ADDRESS[,SIZE]`. With a size, in decimal bytes, one frees each page that lies wholly inside the range, and without one, the page that holds the address. Each machine ignores the pages that it doesn't have in memory. A size of 2^64 or more, or a range that runs past the last address, is damage. `F` alone and `F,8` are accesses to address 15. Binary traces have no frees, so churn is only written as text.
+A text trace has a hexadecimal address on each line, with or without `0x`. A kind (`I`, `L`, `S`, `M`, `R` or `W`) may come before it, and `,SIZE` may come after it. Blank lines are skipped, and so are those that begin with `#`, `==` or `--`.
 
-A line `N OLD NEW` is a *remap*, which gives a page a new address. Both addresses are spelled as in an access, and each names the page that holds it. A missing address, a third one or a size is damage, and binary traces have no remaps. If both name the same page, nothing happens. Otherwise, on each machine:
+With `--format binary`, each address is 8 little-endian bytes. Binary traces have no frees or remaps, so churn is only written as text.
+
+### Frees
+
+A line `F ADDRESS[,SIZE]` is a *free*. With a size, in decimal bytes, it frees each page that lies wholly inside the range. Without one, it frees the page that holds the address. Each machine ignores the pages that it doesn't have in memory. A size of 2^64 or more is damage, and so is a range that runs past the last address. `F` alone and `F,8` are accesses to address 15.
+
+### Remaps
+
+A line `N OLD NEW` is a *remap*, which gives a page a new address. Both addresses are spelled as in an access, and each names the page that holds it. A missing address, a third one or a size is damage. If both name the same page, nothing happens. Otherwise, on each machine:
 1. If NEW's page is in memory, it's freed and counts in "Pages freed", whether or not OLD's page is there.
 2. If OLD's page is in memory, it becomes NEW's page, and the most recently used. That isn't an access, a miss, a fault or a free.
 
@@ -94,39 +124,57 @@ In the buffer, OLD's part of its entry is cleared as by a free. If NEW's entry i
 
 **On the hashed machine, a remap can evict.** A page's permitted frames depend on its address, so it leaves its frame and is placed as any newcomer is. If the new address's frames are all occupied, the least recently used page in them goes, and counts in "Evictions". So moving a block of 250,000 pages around the default memory evicts some of them, though the block fit where it began.
 
+### Traces that are cut short or still growing
+
 Two kinds of incomplete trace get a report, with no warning:
-- A last line needs no newline. If it's valid, it's read as it stands, even a free or a remap, so one that's cut short may give a false address or size. An access that's cut just after its comma counts too. Any other beginning of a valid line is skipped, such as ` L `, `0x`, `=`, `N 1000` or `F 1000,`. Anything else is damage.
-- A file that's still being written gets a report on its beginning, up to the size that it had when it was opened.
+- A last line needs no newline. If it's valid, it's read as it stands, even if it's a free or a remap. An access that's cut just after its comma counts too. Any other beginning of a valid line is skipped, such as ` L `, `0x`, `=`, `N 1000` or `F 1000,`. Anything else is damage.
+- A file that's still being written gets a report on its beginning, up to the size that it had when it was opened. If it was empty then, it has no accesses.
 
-The exit code is 1 for a damaged trace, and 2 for a wrong option, or a trace that can't be read or is overwritten during its replay. If the output can't be written, `replay` exits with 101 and `generate` with 2.
+### Traces that are overwritten
 
-A file gets a report, or is called damaged, only if it still holds the bytes that were replayed. To tell, it's read once more when the simulation ends, and a 64-bit checksum is compared. If its size or time changes during that reading, it's read a third time. These can still go unnoticed:
-- A write to a part that the last reading has already passed. The report is then of the bytes from before it.
-- A change that's undone in time, so that every reading finds the same bytes.
-- A change that keeps the checksum. That's vanishingly unlikely by accident, but it's made of CRCs, so it could be done on purpose.
-- A new file that takes the trace's name. The report is of the one that was opened.
-- Any change behind a pipe, which can only be read once. Standard input counts as one if it's a file that's partly read already, or is open for writing too.
+A file gets a report, or is called damaged, only if it still holds the bytes that were replayed. To tell, tinyframes reads it once more when the simulation ends, and compares a 64-bit checksum. If its size or time changes during that reading, it's read a third time. Some changes can still go unnoticed:
+- A write may be to a part that the last reading has already passed. The report is then of the bytes from before it.
+- A change may be undone in time, so that every reading finds the same bytes.
+- A change may keep the checksum. That's vanishingly unlikely by accident, but it's made of CRCs, so it could be done on purpose.
+- A new file may take the trace's name. The report is of the one that was opened.
+- A pipe can only be read once, so no change behind it is seen. Standard input counts as one if it's a file that's partly read already, or is open for writing too.
 
-Traces are streamed, so they can be of any length. Name a file if you can, since all cores read one together, and a pipe is read by only one. These times are from four shared cores with AVX-512. A shared host can take four times as long. With only AVX2 they were about 1.6 times as long. They leave out the second reading, which added under 0.1 s for each gigabyte that the host had cached.
+## Exit codes
+
+The exit code is 1 for a damaged trace. It's 2 for a wrong option, or for a trace that can't be read or is overwritten during its replay. If the output can't be written, `replay` exits with 101 and `generate` with 2.
+
+## Known limits
+
+- **`zipf` puts its popular pages side by side,** which favors packing. Packing saves 31% of the first example's misses, but only 1.4% if the same trace's pages are shuffled.
+- **Different pages' hashes aren't always independent.** Page numbers that were multiplied by the 64-bit golden ratio, a common integer hash, first evict at 95.2% to 96.7% full. With other multipliers, they do so at 97.1% to 97.9%.
+- **Text that's replayed with `--format binary` gets a report if its size is a multiple of 8,** since any 8 bytes are an address. There's no warning, and the counts mean nothing.
+- **A last line that's cut short may give a false address or size, and a remap can then free the wrong page.** If `N 5000 9000` is cut to `N 5000 9`, it frees page 0, with no warning.
+
+## Speed and memory
+
+Traces are streamed, so they can be of any length. Name a file if you can, since all cores read one together, and only one reads a pipe.
+
+These are typical times for files that the host had cached, including their second reading. They come from four shared Xeon cores with AVX-512. In earlier measurements, another host was about four times as fast, and with only AVX2 the times were about 1.6 times as long.
 
 | Trace | Options | Time | Memory |
 |-|-|-|-|
-| A Lackey log of 69 million lines (1 GB) | | 0.08 s | 11 MB |
-| 50 million binary accesses, uniform over 1,200,000 pages | `--memory 4G` | 0.30 s | 27 MB |
-| The same, but zipf | `--memory 4G` | 0.15 s | 30 MB |
-| The same zipf trace | `--memory 4G --ways 1024` | 0.16 s | 37 MB |
+| A Lackey log of 69 million lines (1 GB) | | 0.4 s | 15 MB |
+| 50 million binary accesses, uniform over 1,200,000 pages | `--memory 4G` | 1.4 s | 27 MB |
+| The same, but zipf | `--memory 4G` | 0.6 s | 30 MB |
+| The same zipf trace | `--memory 4G --ways 1024` | 0.7 s | 37 MB |
 
-Text in other forms than Lackey's runs at about 80 million accesses a second. Pages that are scattered over the address space, or a scan that's far longer than memory, run at 8 to 40 million. Buffers of 4, 8 or 16 ways are quickest, along with large fully associative ones, and others take up to a few times as long. A fault takes time in proportion to the number of choices, so buckets of thousands of frames are slow. Each simulated frame takes about 14 bytes if the pages lie in long runs, so `--memory 64G` took 230 MB, and up to about 250 if they're scattered. In sets of more than 64 ways, each entry that's in use takes about 90 bytes on each machine.
+- Text in other forms than Lackey's runs at about 50 million accesses a second. Pages that are scattered over the address space, or a scan that's far longer than memory, run at 3 to 6 million.
+- Buffers of 4, 8 or 16 ways are quickest, along with large fully associative ones. Others take up to a few times as long.
+- A fault takes time in proportion to the number of choices, so buckets of thousands of frames are slow.
+- Freeing a page costs about what a fault does, so churn takes two to three times as long as a scan of as many pages.
+- The parts of a wide range that have no pages are skipped, in a memory of any size. With `--memory 64G`, 2,000 frees of a terabyte with a hundred pages each took about 0.25 s. A page that has gone costs later frees only a look or two in all.
+- Moving 200,000 pages around ran at about 3 million remaps a second. In a Lackey log, the few hundred lines around a free or a remap are read at the speed of other text.
+- Each simulated frame takes about 14 bytes of the host's memory if the pages lie in long runs, so filling `--memory 64G` took about 230 MB. It takes up to about 250 bytes if they're scattered.
+- In sets of more than 64 ways, each entry that's in use takes about 90 bytes on each machine. One free needs about 25 bytes for each page that it takes out.
 
-Freeing a page costs about what a fault does, so churn takes two to three times as long as a scan of as many pages. The parts of a wide range that have no pages are skipped, in a memory of any size: 2,000 frees of a terabyte with a hundred pages each took 0.3 s with `--memory 64G`. A page that has gone costs later frees only a look or two in all. One free needs about 25 bytes for each page that it takes out. Moving 200,000 pages around ran at about 5 million remaps a second. The few hundred lines around a free or a remap in a Lackey log are read at the speed of other text.
+## The checks in detail
 
-## How it works
-
-`src/pipeline.stet` passes batches of the trace through four stages, each on its own core: the conventional memory, its buffer, the hashed memory and its buffer. Accesses that can't change any count are left out first (`src/excerpt.stet`): in a *burst* of accesses to a few pages, only the first and last to each are kept. The hashed memory finds every frame from a packed choice number (`src/hashed.stet`), for a run of accesses at a time (`src/runs.stet`). The conventional one only tracks which pages were used most recently (`src/recency.stet`), as does a fully associative buffer. A free or a remap (`src/change.stet`) ends a burst and a run. Each memory finds a wide range's pages by marking where its long runs are in use (`src/used_rows.stet`), and by keeping its scattered pages in order, which it only starts to do when frees need that (`src/sparse_array.stet`).
-
-## What's checked
-
-The claims are about calls that return. That the program doesn't hang is only tested, and so is that it doesn't crash outside the decoder.
+The proofs are about calls that return. That the program doesn't hang is only tested, and so is that it doesn't crash outside the decoder.
 
 ### Proved
 
@@ -141,7 +189,7 @@ The claims are about calls that return. That the program doesn't hang is only te
 The permitted frames are those that `Layout.frame_of` names. How evenly they spread is only tested, as is which frame wins a tie.
 
 **A trace** is read in parts, called batches. These hold if it's accepted, and doesn't change meanwhile:
-- Between them, the batches count each of the trace's accesses once, including those that are left out of a burst. An access is 8 bytes, or a line that isn't blank, a comment, a free or a remap. A last line with no newline also has to end in a hexadecimal digit or a comma, apart from any blanks.
+- Between them, the batches count each of the trace's accesses once, including those that are left out of a burst (see [How the code is laid out](#how-the-code-is-laid-out)). An access is 8 bytes, or a line that isn't blank, a comment, a free or a remap. A last line with no newline also has to end in a hexadecimal digit or a comma, apart from any blanks.
 - A free's address and size name just the pages that lie wholly inside the range, or with no size, the one that holds the address.
 - A remap's addresses name the pages that hold them, and it's skipped just when that's one page.
 - Each machine adds up the accesses of the batches that it's given, and the faults, evictions and freed pages that its memory recorded for them. It's never given a batch that was found to be damaged.
@@ -150,12 +198,15 @@ Of what's read, only the *number* of accesses is proved. That addresses and size
 
 No bytes can crash the decoder, which turns them into addresses, frees and remaps. That doesn't cover reading the file, or anything that's done after decoding.
 
+`stet prove` lists one assumption, that reading a 64-bit stamp of a frame's last use (`u64.time`) returns. It does for any stamp below 2^56, and the hashed memory's are proved to stay below 2^38.
+
 ### Checked on every run
 
 No proof follows the batches from core to core. Before it reports, the program checks that every batch has been through all of the stages, and that both machines have counted as many accesses as were decoded. If not, it panics, with exit code 101.
 
 ### Only tested
 
+The following are tested, and not proved:
 - That the hashed memory is given the trace's own pages, frees and remaps, in the trace's order, and the buckets that the options ask for.
 - That a good trace is accepted, wherever its text is cut and however it grows, and that one which is damaged or overwritten is refused.
 - That the accesses which are left out of a burst would all have hit, and would have changed no count. The rules above are proved of the accesses that are kept.
@@ -167,4 +218,22 @@ No proof follows the batches from core to core. Before it reports, the program c
 - The report, as text or JSON, including its percentages and that each count is in the right row and column.
 - The synthetic traces.
 
-Both machines are compared with a slow, plain model at every access, and whole runs with a plain version. Long runs are compared with the counts from before tuning, and `slow/long_clock.sh` does that for 4.5 billion accesses. `test/buffer_speed.sh` checks that the buffer's shape doesn't multiply a replay's time, and `test/frees.sh` that frees don't. `test/wide_frees.sh` checks that their time doesn't depend on their width, the memory's size or the pages that have gone. A memory of more than 2^31 frames records each use in a 64-bit stamp. It's too large to fill in a test, so `slow/wide_stamps.sh` gives it a short trace, and evictions with such stamps are tested on small memories. `stet prove` lists one assumption, that reading such a stamp (`u64.time`) returns. It does for any stamp below 2^56, and the hashed memory's are proved to stay below 2^38.
+### Running the checks
+
+`stet prove --thorough` runs the proofs, and `stet test --thorough --scripts` runs the tests.
+
+- Both machines are compared with a slow, plain model at every access (`src/machine.tests`), and whole runs are compared with a plain version (`src/plain.tests`). Like `src/rules.stet`, these repeat the rules on purpose, and must stay apart from the code that they check.
+- The tests in `src/end_to_end/` run the whole command on a simulated host.
+- The scripts in `test/` run the built command on long traces. `known_counts.sh` compares its counts with those from before it was tuned. `buffer_speed.sh` checks that the buffer's shape doesn't multiply a replay's time, and `frees.sh` checks that frees don't. `wide_frees.sh` checks that their time doesn't depend on their width, the memory's size or the pages that have gone.
+- The scripts in `slow/` are run by hand, with `PROGRAM` set to a build. `long_clock.sh` checks the counts of 4.5 billion accesses. `wide_stamps.sh` gives a short trace to a memory of more than 2^31 frames, which records each use in a 64-bit stamp. That memory is too large to fill, so evictions with such stamps are tested on small ones.
+
+## How the code is laid out
+
+NOTES.md lists the rules that a change has to keep. These files are all in `src/`.
+
+1. `trace_reader.stet` reads a trace in batches. `decoder.stet` turns their bytes into addresses, frees and remaps, by the grammar in `trace_line.stet` or, for most of a Lackey log, by the vector code in `lackey.stet`.
+2. `excerpt.stet` leaves out the accesses that can't change any count. In a *burst* of accesses to a few pages, it keeps only the first and last to each. A free or a remap ends a burst.
+3. `pipeline.stet` passes each batch through the four stages of `experiment.stet`, each on its own core. They're the conventional memory, its meter, the hashed memory and its meter. A memory records what it did in a `Paging`, and a meter (`meter.stet`) runs the buffer and keeps the counts.
+4. The hashed memory (`hashed.stet`) finds every frame from a packed choice number, for a run of accesses at a time (`runs.stet`). The conventional one (`unrestricted.stet`) only tracks which pages were used most recently (`recency.stet`), as does a fully associative buffer.
+5. Both keep their pages in a sparse array (`sparse_array.stet`). It finds a wide range's pages (`sparse_search.stet`) by marking where its long runs are in use, and by keeping its scattered pages in order once frees need that (`spill.stet`).
+6. `overwrites.stet` reads a file again, and `report.stet` prints the results.
